@@ -1,0 +1,33 @@
+# Notes
+
+## Open questions
+The brief doesn't settle these. Each says what the app does until the owner decides otherwise.
+
+- **Does the edge that a cutter has now count?** Yes. A sharp cutter with three sharpenings left has four runs in it. A cutter that's out keeps that run until it's handed in, and one that's waiting to be sharpened doesn't have it.
+- **May a cutter be used at exactly its minimum thickness?** Yes, for one last run. Only a thinner one is worn out.
+- **What is a cutter worth before its first sharpening?** It goes by the other cutters of its type. If none of those has been sharpened either, it has no estimate, and the cabinet's total says that it's left out.
+- **Is every cutter that's handed in ground?** Yes, by at least 0.001 mm. A cutter that has cut nothing can be put back instead.
+- **Is whoever runs the app part of the toolroom?** Yes. The admin is the toolroom's lead, and so may record thickness.
+
+## Rules that always hold
+### Who may do what
+- Nobody sees anything until they've been invited and have signed in.
+- Everyone who is signed in sees every cutter, its history and the charts. Only the toolroom sees email addresses.
+- An **operator** takes cutters, and hands in or puts back the ones that they hold.
+- The **toolroom** can do that too. It also registers, sharpens, corrects and scraps cutters, hands one in for someone else, and invites or disables operators.
+- The **toolroom lead** can do all of that, and gives people their roles.
+
+### Cutters
+- Only the toolroom records thickness, whether that's a new cutter's, its minimum, or the metal that was ground away.
+- Nobody can take a cutter that is out or waiting to be sharpened. Nor can they take one that's worn out or scrapped.
+- Nobody can take a cutter in someone else's name.
+- Only the person who has a cutter, or the toolroom, can hand it in or put it back.
+- A cutter that has been handed in only gets back to the cabinet by being sharpened.
+- Nobody can grind away all the metal that a cutter has, or more.
+- No two cutters have the same number.
+- A cutter is never deleted. Every change to it is logged, and the log is never rewritten.
+
+### Estimates
+- Remaining sharpenings are rounded down, so the estimate never counts on one that would take a cutter below its minimum.
+- A cutter below its minimum thickness contributes no future gears, and nor does a scrapped one.
+- The cabinet's total is the sum of its cutters' estimates.
