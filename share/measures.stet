@@ -1,0 +1,6 @@
+// What the toolroom measures. A form shows the message that follows each `where`.
+
+// Millimeters, exact to the micrometer. `units` counts micrometers.
+pub type Mm = Decimal(3)
+
+pub type Thickness = Mm where 0 < it <= 1_000, "Enter a thickness from 0.001 to 1,000 mm."
