@@ -2,13 +2,33 @@
 // user themselves.
 import calls
 import server/backend { Tx, User }
-import ./cutter { Cutter }
+import ./cutter { Cutter, Loan }
 import ./roles
 import ./state { State }
 
 // Everyone who is signed in may see every cutter. They're listed by id.
 pub fn all_cutters(db: State, _user: User) -> Map<Text, Cutter> { db.cutters.all().to_map() }
 
+pub fn cutter(db: State, id: Str) -> Cutter {
+  db.cutters.get(id) else fail calls.not_found("There's no such cutter.")
+}
+
 pub fn check_is_toolroom(tx: Tx) {
   if not roles.is_toolroom(tx.role) { fail calls.forbidden("Only the toolroom can do that.") }
+}
+
+// The toolroom can act for an operator, who may have gone home or left.
+pub fn may_change_run(user_id: Str, rank: Int, loan: Loan) -> Bool {
+  loan.operator_id == user_id or roles.is_toolroom(rank)
+}
+
+// Returns the cutter's loan, if it's still the one for `run_id` and the caller may end it.
+pub fn loan_to_end(tx: Tx, saved: Cutter, run_id: Str) -> Loan {
+  number = saved.details.number
+  if saved.place is :out(loan) and loan.run_id == run_id {
+    if may_change_run(tx.user_id, tx.role, loan) { return loan }
+    fail calls.forbidden("Only the person who took {number}, or the toolroom, can do that.")
+  }
+
+  fail calls.invalid("{number} has already been handed in or put back.")
 }

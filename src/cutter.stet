@@ -1,6 +1,6 @@
 // A cutter, as it's saved. A form shows the message that follows each `where`.
 import unicode
-import ../share/measures { Thickness }
+import ../share/measures { Gears, Thickness }
 
 // What's etched on the cutter, such as H-104.
 pub type Number = Text
@@ -18,6 +18,27 @@ pub data Details {
   minimum_thickness: Thickness,
 }
 
-pub data Cutter { details: Details }
+pub type Note = Text where it.char_count() <= 300, "Keep the note to 300 characters."
+
+// The start of a run, when an operator takes a cutter.
+pub data Loan { run_id: Text, operator_id: Text, taken_at: Moment }
+
+// What a cutter did between being taken and being handed in.
+pub data Run { loan: Loan, gears: Gears, note: Note, handed_in_at: Moment }
+
+// A cutter goes round these in turn.
+pub type Place = cabinet | out(Loan) | waiting(Run)
+
+pub data Cutter { details: Details, place: Place = :cabinet }
+
+pub type Status = ready | out | waiting
+
+pub fn Cutter.status(self) -> Status {
+  match @place {
+    :cabinet => :ready
+    :out(_) => :out
+    :waiting(_) => :waiting
+  }
+}
 
 pub fn Details.number_key(self) -> Text { unicode.name_key(@number) }

@@ -5,6 +5,7 @@ import server/saved_state
 import server/store
 import ./cutter { Cutter }
 import ./roles { Role }
+import ./rules
 
 // A form shows the message that follows each `where`.
 pub type UserName = Text
@@ -58,6 +59,24 @@ pub State is saved_state.Stored {
     kept_thickness =
       tx.keeps_rule("only the toolroom records thickness", same_thickness or is_toolroom)
     proved require kept_thickness
+
+    taken_fairly = cutters.all_changes(before.cutters, (_, was, now) => {
+      rules.is_taken_fairly(was, now, tx.user_id)
+    })
+
+    kept_taking =
+      tx.keeps_rule("a cutter is only taken when it's ready, and in one's own name", taken_fairly)
+    proved require kept_taking
+
+    only_own_runs = cutters.all_changes(before.cutters, (_, was, now) => {
+      rules.leaves_others_runs(was, now, tx.user_id)
+    })
+
+    kept_runs = tx.keeps_rule(
+      "only its operator or the toolroom can change a run",
+      only_own_runs or is_toolroom,
+    )
+    proved require kept_runs
 
     none_deleted = cutters.all_changes(before.cutters, (_, _, now) => now is not none)
     kept_cutters = tx.keeps_rule("a cutter is never deleted", none_deleted)

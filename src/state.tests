@@ -1,8 +1,23 @@
 // These tests break each rule in `State.rules` on purpose. The mutations never do, so nothing else
 // would notice if a rule were weakened or removed.
+import ./cutter { Loan, Run }
 import ./register { hob }
 
 const fresh = Cutter { details: hob("H-1") }
+
+fn loan_to(operator_id: Str) -> Loan {
+  Loan { run_id: "run", operator_id, taken_at: Moment.epoch() }
+}
+
+fn run_by(operator_id: Str, gears: Int = 100) -> Run {
+  Run { loan: loan_to(operator_id), gears, note: "", handed_in_at: Moment.epoch() }
+}
+
+fn out_with(operator_id: Str) -> Cutter { Cutter { ..fresh, place: :out(loan_to(operator_id)) } }
+
+fn handed_in_by(operator_id: Str, gears: Int = 100) -> Cutter {
+  Cutter { ..fresh, place: :waiting(run_by(operator_id, gears: gears)) }
+}
 
 // Tess is in the toolroom, and everyone else is an operator.
 fn fake_tx(user_id: Str) -> saved_state.Tx {
@@ -39,6 +54,30 @@ test "only the toolroom records thickness" {
   (was, now) = each<(Cutter?, Cutter)>((none, fresh), (fresh, thicker), (fresh, lenient))
   expect rule_against("tess", was, now) is none
   expect rule_against("ann", was, now) == "only the toolroom records thickness"
+}
+
+const taking_rule = "a cutter is only taken when it's ready, and in one's own name"
+
+test "a cutter is only taken when it's ready" {
+  taker = each("bo", "tess")
+  expect rule_against(taker, fresh, out_with(taker)) is none
+  expect rule_against(taker, each(out_with("ann"), handed_in_by("ann")), out_with(taker))
+    == taking_rule
+}
+
+test "a cutter is only taken in one's own name" {
+  expect rule_against(each("bo", "tess"), fresh, out_with("ann")) == taking_rule
+  expect rule_against("tess", none, out_with("tess")) == taking_rule
+}
+
+test "only its operator or the toolroom can change a run" {
+  (was, now) = each(
+    (out_with("ann"), fresh),
+    (out_with("ann"), handed_in_by("ann")),
+    (handed_in_by("ann"), handed_in_by("ann", gears: 5)),
+  )
+  expect rule_against(each("ann", "tess"), was, now) is none
+  expect rule_against("bo", was, now) == "only its operator or the toolroom can change a run"
 }
 
 test "a cutter is never deleted" {

@@ -1,6 +1,7 @@
 // How the page writes things, so that every screen says them in the same way.
 import locale
 import ../../share/measures { Mm }
+import ../../src/cutter { Status }
 import ../../src/roles { Role }
 
 pub table role(of: Role) -> Str {
@@ -8,5 +9,13 @@ pub table role(of: Role) -> Str {
   :toolroom => "Toolroom"
   :lead     => "Toolroom lead"
 }
+
+pub table status(of: Status) -> Str {
+  :ready   => "Ready"
+  :out     => "Out"
+  :waiting => "To sharpen"
+}
+
+pub fn gears(count: Int) -> Text { count.with_noun("gear", "gears") }
 
 pub fn mm(length: Mm) -> Text { "{locale.number(length, decimals: 3)} mm" }

@@ -1,0 +1,77 @@
+// Taking a cutter, handing it in and putting it back.
+import widgets/dialog
+import widgets/toasts
+import ../../src/floor
+import ../../src/listing { Listed, OpenRun }
+import ./layout { Field }
+import ./parts { CardHeading }
+
+// This draws nothing unless the cutter is ready.
+pub view TakeButton(cutter: Listed, ...button) {
+  if cutter.status is :ready {
+    <button
+      aria-label="Take {cutter.number}"
+      on.click={
+        await Server.floor.take_out(cutter.id)
+        toasts.show("You have {cutter.number}.", kind: :success)
+      }
+      ...
+    >
+      "Take"
+    </button>
+  }
+}
+
+pub view HeldCard(cutter: Listed) {
+  <article class="card stack cutter-card" aria-label={cutter.number}>
+    <CardHeading cutter={cutter}/>
+    if cutter.run is some(run) { <HandInForm key={run.id} cutter={cutter} run={run}/> }
+  </article>
+}
+
+pub view HandInForm(cutter: Listed, run: OpenRun) {
+  fn put_back() {
+    is_sure = await dialog.confirm(
+      "Put {cutter.number} back unused?",
+      detail: "It goes back to the cabinet as a sharp cutter. If it has cut any gears, hand it in instead.",
+      accept: "Put it back",
+    )
+    if is_sure { await Server.floor.put_back(cutter.id, run.id) }
+  }
+
+  <form
+    on.submit={
+      await Server.floor.hand_in(cutter.id, run.id, form)
+      toasts.show("{cutter.number} is with the toolroom.", kind: :success)
+    }
+  >
+    <div class="count-and-note">
+      <Field
+        label="Gears cut"
+        aria-label="Gears cut with {cutter.number}"
+        name="gears"
+        inputmode="numeric"
+        autocomplete="off"
+        required
+      />
+      <Field
+        label="Note (optional)"
+        aria-label="Note on {cutter.number}"
+        name="note"
+        placeholder="Chipped tooth, poor finish…"
+        autocomplete="off"
+      />
+    </div>
+    <div class="row">
+      <button class="primary" aria-label="Hand in {cutter.number}">"Hand in"</button>
+      <button
+        type="button"
+        class="ghost"
+        aria-label="Put back {cutter.number}"
+        on.click={await put_back()}
+      >
+        "Put back unused"
+      </button>
+    </div>
+  </form>
+}

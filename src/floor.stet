@@ -1,0 +1,53 @@
+// What operators do on the shop floor: take a cutter, and then hand it in or put it back.
+//
+// A screen may be out of date, and a request may come late. So whatever ends a run names that run,
+// and can't end a later one.
+import calls
+import server/backend { Tx }
+import ../share/measures { Gears }
+import ./access
+import ./account
+import ./cutter { Cutter, Loan, Note, Run }
+import ./state { State }
+
+export mutation take_out(edit db: State, edit tx: Tx, id: Text) {
+  var saved = access.cutter(db, id)
+  check_can_be_taken(db, saved)
+  saved.place = :out(Loan { run_id: tx.new_id(), operator_id: tx.user_id, taken_at: tx.now })
+  db.cutters.put(id, saved)
+}
+
+fn check_can_be_taken(db: State, saved: Cutter) {
+  claim succeeds == (saved.place is :cabinet)
+
+  number = saved.details.number
+  match saved.place {
+    :cabinet => {}
+    :out(loan) => {
+      fail calls.invalid("{number} is already out with {account.name_of(db, loan.operator_id)}.")
+    }
+    :waiting(_) => fail calls.invalid("{number} is waiting to be sharpened.")
+  }
+}
+
+export mutation hand_in(
+  edit db: State,
+  edit tx: Tx,
+  id: Text,
+  run_id: Text,
+  gears: Gears,
+  note: Note,
+) {
+  var saved = access.cutter(db, id)
+  loan = access.loan_to_end(tx, saved, run_id)
+  saved.place = :waiting(Run { loan, gears, note, handed_in_at: tx.now })
+  db.cutters.put(id, saved)
+}
+
+// For a cutter that has cut nothing, and so is still sharp.
+export mutation put_back(edit db: State, edit tx: Tx, id: Text, run_id: Text) {
+  var saved = access.cutter(db, id)
+  _ = access.loan_to_end(tx, saved, run_id)
+  saved.place = :cabinet
+  db.cutters.put(id, saved)
+}

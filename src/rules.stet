@@ -1,0 +1,27 @@
+// What `State.rules` asks of each cutter that a change touches. `was` is none for a cutter that's
+// being added. The mutations don't call these, so a slip in one of them isn't repeated here.
+import ./cutter { Cutter }
+
+// A loan only begins on a cutter that was ready, and it's the caller's.
+pub fn is_taken_fairly(was: Cutter?, now: Cutter?, user_id: Str) -> Bool {
+  if now?.place is not some(:out(loan)) { return true }
+  before = was else return false
+  match before.place {
+    :cabinet => loan.operator_id == user_id
+    :out(same) => same == loan
+    :waiting(_) => false
+  }
+}
+
+// The change leaves the cutter where it was, or the run that it touches is the caller's own.
+pub fn leaves_others_runs(was: Cutter?, now: Cutter?, user_id: Str) -> Bool {
+  was?.place == now?.place or (is_own_or_none(was, user_id) and is_own_or_none(now, user_id))
+}
+
+fn is_own_or_none(saved: Cutter?, user_id: Str) -> Bool {
+  match saved?.place {
+    some(:out(loan)) => loan.operator_id == user_id
+    some(:waiting(run)) => run.loan.operator_id == user_id
+    some(:cabinet) | none => true
+  }
+}
