@@ -5,6 +5,8 @@ pub type Mm = Decimal(3)
 
 pub type Thickness = Mm where 0 < it <= 1_000, "Enter a thickness from 0.001 to 1,000 mm."
 
+pub type Grind = Mm where 0 < it <= 1_000, "Enter the metal that was ground off, such as 0.25."
+
 // A cutter that was damaged before it finished a gear is handed in with 0.
 pub type Gears = Int
   where 0 <= it <= 1_000_000, "Enter a whole number of gears, from 0 to 1,000,000."

@@ -15,12 +15,14 @@
 /* Forms */
 .field { display: grid; gap: .25rem; align-content: start }
 .pair { display: grid; grid-template-columns: repeat(auto-fit, minmax(11rem, 1fr)); gap: 1rem }
+.outcome { display: grid; align-self: end; line-height: 1.25; font-variant-numeric: tabular-nums }
 .short-form { max-width: 28rem }
-.count-and-note { display: grid; grid-template-columns: 7.5rem minmax(0, 1fr); gap: .75rem }
+.figure-and-note { display: grid; grid-template-columns: 8.5rem minmax(0, 1fr); gap: .75rem }
 
 /* Cutters */
 .cards { display: grid; grid-template-columns: repeat(auto-fill, minmax(min(21rem, 100%), 1fr)); gap: 1rem; align-items: start }
 .cutter-card h3 { margin: 0; font-size: 1.15rem }
+.cards:empty { display: none }
 .where { display: inline-flex; align-items: center; gap: .5rem }
 
 /* Signing in */

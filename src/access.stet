@@ -2,7 +2,7 @@
 // user themselves.
 import calls
 import server/backend { Tx, User }
-import ./cutter { Cutter, Loan }
+import ./cutter { Cutter, Loan, Run }
 import ./roles
 import ./state { State }
 
@@ -13,8 +13,8 @@ pub fn cutter(db: State, id: Str) -> Cutter {
   db.cutters.get(id) else fail calls.not_found("There's no such cutter.")
 }
 
-pub fn check_is_toolroom(tx: Tx) {
-  if not roles.is_toolroom(tx.role) { fail calls.forbidden("Only the toolroom can do that.") }
+pub fn check_is_toolroom(rank: Int) {
+  if not roles.is_toolroom(rank) { fail calls.forbidden("Only the toolroom can do that.") }
 }
 
 // The toolroom can act for an operator, who may have gone home or left.
@@ -26,9 +26,26 @@ pub fn may_change_run(user_id: Str, rank: Int, loan: Loan) -> Bool {
 pub fn loan_to_end(tx: Tx, saved: Cutter, run_id: Str) -> Loan {
   number = saved.details.number
   if saved.place is :out(loan) and loan.run_id == run_id {
-    if may_change_run(tx.user_id, tx.role, loan) { return loan }
-    fail calls.forbidden("Only the person who took {number}, or the toolroom, can do that.")
+    check_may_change_run(tx, number, loan)
+    return loan
   }
 
   fail calls.invalid("{number} has already been handed in or put back.")
+}
+
+// The same, for a run that has been handed in and is waiting to be sharpened.
+pub fn waiting_run(tx: Tx, saved: Cutter, run_id: Str) -> Run {
+  number = saved.details.number
+  if saved.place is :waiting(run) and run.loan.run_id == run_id {
+    check_may_change_run(tx, number, run.loan)
+    return run
+  }
+
+  fail calls.invalid("{number} has already been sharpened after that run.")
+}
+
+fn check_may_change_run(tx: Tx, number: Str, loan: Loan) {
+  if not may_change_run(tx.user_id, tx.role, loan) {
+    fail calls.forbidden("Only the person who took {number}, or the toolroom, can do that.")
+  }
 }

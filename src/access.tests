@@ -4,6 +4,7 @@ import server/two_worlds
 import ./account { joined, signed_in }
 import ./main { play }
 import ./people { invited }
+import ./toolroom
 
 // This finds each export by itself. It fails if a visitor or someone who has left can use one, or
 // if an operator can use one that's for the toolroom. Everyone works on the same cabinet.
@@ -27,6 +28,9 @@ test "only the toolroom can tell what someone's email address is" with scenarios
       () => admin.post_call(Server.people.invite("Ann", "ann@example.com", :operator)),
       () => admin.post_call(Server.people.invite("Ann", "amy@example.com", :operator)),
     )
+
+    // It can't make up this call by itself.
+    _ = bo.post_call(Server.toolroom.sharpen("a-cutter", "a-run", 0.2, false))
   })
 }
 
@@ -51,7 +55,9 @@ fn set_up_users(name: Str) -> Customer {
   Customer {
     people: [user],
     staff: [copy admin, copy clerk],  // They may see every user's data.
-    staff_only: ["/_calls/people/*", "/_calls/register/*"],
+    staff_only: [
+      "/_calls/people/*", "/_calls/register/*", "/_calls/toolroom/*", "/_calls/cabinet/bench",
+    ],
     refused: [(signed_out, needs_account), (leaver, needs_account), (clerk, only_for_leads)],
   }
 }

@@ -1,6 +1,6 @@
 // A cutter, as it's saved. A form shows the message that follows each `where`.
 import unicode
-import ../share/measures { Gears, Thickness }
+import ../share/measures { Gears, Grind, Mm, Thickness }
 
 // What's etched on the cutter, such as H-104.
 pub type Number = Text
@@ -26,16 +26,26 @@ pub data Loan { run_id: Text, operator_id: Text, taken_at: Moment }
 // What a cutter did between being taken and being handed in.
 pub data Run { loan: Loan, gears: Gears, note: Note, handed_in_at: Moment }
 
+// A run, and the metal that it cost. `was_damaged` says that the grind was for more than wear.
+pub data Sharpening { run: Run, ground: Grind, was_damaged: Bool, grinder_id: Text, at: Moment }
+
 // A cutter goes round these in turn.
 pub type Place = cabinet | out(Loan) | waiting(Run)
 
-pub data Cutter { details: Details, place: Place = :cabinet }
+// The sharpenings are oldest first. Thickness isn't saved, so it can't disagree with them.
+pub data Cutter { details: Details, sharpenings: List<Sharpening> = [], place: Place = :cabinet }
 
-pub type Status = ready | out | waiting
+pub fn Cutter.thickness(self) -> Mm {
+  @details.starting_thickness - @sharpenings.sum(it => Mm(it.ground))
+}
+
+pub fn Cutter.is_worn_out(self) -> Bool { @thickness() < @details.minimum_thickness }
+
+pub type Status = ready | out | waiting | worn_out
 
 pub fn Cutter.status(self) -> Status {
   match @place {
-    :cabinet => :ready
+    :cabinet => if @is_worn_out() { :worn_out } else { :ready }
     :out(_) => :out
     :waiting(_) => :waiting
   }

@@ -18,10 +18,12 @@ export mutation take_out(edit db: State, edit tx: Tx, id: Text) {
 }
 
 fn check_can_be_taken(db: State, saved: Cutter) {
-  claim succeeds == (saved.place is :cabinet)
+  claim succeeds == (saved.place is :cabinet and not saved.is_worn_out())
 
   number = saved.details.number
   match saved.place {
+    :cabinet if saved.is_worn_out() =>
+      fail calls.invalid("{number} is below its minimum thickness.")
     :cabinet => {}
     :out(loan) => {
       fail calls.invalid("{number} is already out with {account.name_of(db, loan.operator_id)}.")

@@ -37,7 +37,7 @@ pub fn listed(db: State, user: User, id: Str, saved: Cutter) -> Listed {
     number: saved.details.number,
     type_name: saved.details.type_name,
     status: saved.status(),
-    thickness: saved.details.starting_thickness,
+    thickness: saved.thickness(),
     minimum: saved.details.minimum_thickness,
     run: match saved.place {
       :cabinet => none

@@ -8,7 +8,7 @@ import ./state { State }
 
 // Returns the new cutter's id.
 export mutation add(edit db: State, edit tx: Tx, details: Details) -> Text {
-  access.check_is_toolroom(tx)
+  access.check_is_toolroom(tx.role)
   id = tx.new_id()
   db.cutters.insert(id, Cutter { details: checked(db, id, details) })
   id

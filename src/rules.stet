@@ -2,12 +2,17 @@
 // being added. The mutations don't call these, so a slip in one of them isn't repeated here.
 import ./cutter { Cutter }
 
+// Nothing that a cutter's thickness or its minimum comes from has changed.
+pub fn leaves_thickness(was: Cutter?, now: Cutter?) -> Bool {
+  was?.details == now?.details and was?.sharpenings == now?.sharpenings
+}
+
 // A loan only begins on a cutter that was ready, and it's the caller's.
 pub fn is_taken_fairly(was: Cutter?, now: Cutter?, user_id: Str) -> Bool {
   if now?.place is not some(:out(loan)) { return true }
   before = was else return false
   match before.place {
-    :cabinet => loan.operator_id == user_id
+    :cabinet => loan.operator_id == user_id and not before.is_worn_out()
     :out(same) => same == loan
     :waiting(_) => false
   }
@@ -24,4 +29,11 @@ fn is_own_or_none(saved: Cutter?, user_id: Str) -> Bool {
     some(:waiting(run)) => run.loan.operator_id == user_id
     some(:cabinet) | none => true
   }
+}
+
+// A cutter that was waiting still is, or it has one more sharpening, which is for that run.
+pub fn waits_until_sharpened(was: Cutter?, now: Cutter?) -> Bool {
+  (some(before), some(after)) = (was, now) else return true
+  if before.place is not :waiting(run) or after.place is :waiting(_) { return true }
+  after.sharpenings.size == before.sharpenings.size + 1 and after.sharpenings.last()?.run == run
 }

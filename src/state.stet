@@ -55,7 +55,7 @@ pub State is saved_state.Stored {
     tx.guard_rule("only the toolroom can set someone else's name", only_own_name or is_toolroom)
 
     same_thickness =
-      cutters.all_changes(before.cutters, (_, was, now) => { was?.details == now?.details })
+      cutters.all_changes(before.cutters, (_, was, now) => { rules.leaves_thickness(was, now) })
     kept_thickness =
       tx.keeps_rule("only the toolroom records thickness", same_thickness or is_toolroom)
     proved require kept_thickness
@@ -78,8 +78,22 @@ pub State is saved_state.Stored {
     )
     proved require kept_runs
 
+    is_sharpened = cutters.all_changes(before.cutters, (_, was, now) => {
+      rules.waits_until_sharpened(was, now)
+    })
+
+    kept_sharpening = tx.keeps_rule("a used cutter waits until it's sharpened", is_sharpened)
+    proved require kept_sharpening
+
     none_deleted = cutters.all_changes(before.cutters, (_, _, now) => now is not none)
     kept_cutters = tx.keeps_rule("a cutter is never deleted", none_deleted)
     proved require kept_cutters
+  }
+
+  // A release also tests this on the rows that it starts with.
+  fn invariants(before: State, after: State, edit checks: saved_state.Checks) {
+    has_metal = after.cutters.all_new_values(before.cutters, it => it.thickness(), mm => mm > 0)
+    kept_metal = checks.keeps_rule("a cutter always has some metal left", has_metal)
+    proved require kept_metal
   }
 }

@@ -1,6 +1,7 @@
 // These tests break each rule in `State.rules` on purpose. The mutations never do, so nothing else
 // would notice if a rule were weakened or removed.
-import ./cutter { Loan, Run }
+import ../share/measures { Grind }
+import ./cutter { Loan, Run, Sharpening }
 import ./register { hob }
 
 const fresh = Cutter { details: hob("H-1") }
@@ -17,6 +18,19 @@ fn out_with(operator_id: Str) -> Cutter { Cutter { ..fresh, place: :out(loan_to(
 
 fn handed_in_by(operator_id: Str, gears: Int = 100) -> Cutter {
   Cutter { ..fresh, place: :waiting(run_by(operator_id, gears: gears)) }
+}
+
+// A `hob` that's back in the cabinet, with one sharpening for each `(gears, ground)`.
+pub fn sharpened(history: [(Int, Grind)]) -> Cutter {
+  sharpenings = history.map(((gears, ground)) => Sharpening {
+    run: run_by("ann", gears: gears),
+    ground,
+    was_damaged: false,
+    grinder_id: "tess",
+    at: Moment.epoch(),
+  })
+
+  Cutter { ..fresh, sharpenings }
 }
 
 // Tess is in the toolroom, and everyone else is an operator.
@@ -51,7 +65,13 @@ test "only the toolroom records thickness" {
   var thicker = copy fresh, lenient = copy fresh
   thicker.details.starting_thickness = 13
   lenient.details.minimum_thickness = 1
-  (was, now) = each<(Cutter?, Cutter)>((none, fresh), (fresh, thicker), (fresh, lenient))
+  (was, now) = each<(Cutter?, Cutter)>(
+    (none, fresh),
+    (fresh, thicker),
+    (fresh, lenient),
+    (handed_in_by("ann"), sharpened([(100, 0.2)])),
+    (sharpened([(100, 0.2)]), sharpened([(100, 0.1)])),
+  )
   expect rule_against("tess", was, now) is none
   expect rule_against("ann", was, now) == "only the toolroom records thickness"
 }
@@ -62,6 +82,10 @@ test "a cutter is only taken when it's ready" {
   taker = each("bo", "tess")
   expect rule_against(taker, fresh, out_with(taker)) is none
   expect rule_against(taker, each(out_with("ann"), handed_in_by("ann")), out_with(taker))
+    == taking_rule
+
+  worn_out = sharpened([(100, 2.001)])
+  expect rule_against(taker, worn_out, Cutter { ..worn_out, place: :out(loan_to(taker)) })
     == taking_rule
 }
 
@@ -78,6 +102,17 @@ test "only its operator or the toolroom can change a run" {
   )
   expect rule_against(each("ann", "tess"), was, now) is none
   expect rule_against("bo", was, now) == "only its operator or the toolroom can change a run"
+}
+
+test "a used cutter waits until it's sharpened" {
+  expect rule_against("tess", handed_in_by("ann"), sharpened([(100, 0.2)])) is none
+  expect rule_against("tess", handed_in_by("ann"), each(fresh, sharpened([(999, 0.2)])))
+    == "a used cutter waits until it's sharpened"
+}
+
+test "a cutter always has some metal left" {
+  expect rule_against("tess", handed_in_by("ann"), sharpened([(100, 12)]))
+    == "a cutter always has some metal left"
 }
 
 test "a cutter is never deleted" {

@@ -7,6 +7,7 @@ import ./cabinet_screen
 import ./people_screen
 import ./reset_screens
 import ./sign_in { SignInForm }
+import ./toolroom_screen
 
 const config = site.Config {}
 

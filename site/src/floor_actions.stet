@@ -45,7 +45,7 @@ pub view HandInForm(cutter: Listed, run: OpenRun) {
       toasts.show("{cutter.number} is with the toolroom.", kind: :success)
     }
   >
-    <div class="count-and-note">
+    <div class="figure-and-note">
       <Field
         label="Gears cut"
         aria-label="Gears cut with {cutter.number}"

@@ -45,6 +45,9 @@ pub view Shell(children: view()) in Layout {
       <nav>
         <a href="/" aria-current={current("")}><Icon name={icons.archive}/>"Cabinet"</a>
         if @me.is_toolroom {
+          <a href="/toolroom" aria-current={current("toolroom")}>
+            <Icon name={icons.disc_3}/>"Toolroom"
+          </a>
           <a href="/people" aria-current={current("people")}><Icon name={icons.users}/>"People"</a>
         }
       </nav>

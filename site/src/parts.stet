@@ -5,9 +5,10 @@ import ../../src/listing { Listed }
 import ./words
 
 table tone(status: Status) -> Literal {
-  :ready   => "success"
-  :out     => "primary"
-  :waiting => "warning"
+  :ready    => "success"
+  :out      => "primary"
+  :waiting  => "warning"
+  :worn_out => "danger"
 }
 
 // Where a cutter is, and who has it.

@@ -11,9 +11,10 @@ pub table role(of: Role) -> Str {
 }
 
 pub table status(of: Status) -> Str {
-  :ready   => "Ready"
-  :out     => "Out"
-  :waiting => "To sharpen"
+  :ready    => "Ready"
+  :out      => "Out"
+  :waiting  => "To sharpen"
+  :worn_out => "Worn out"
 }
 
 pub fn gears(count: Int) -> Text { count.with_noun("gear", "gears") }

@@ -1,0 +1,66 @@
+// The form in which the toolroom records a grind.
+import widgets/dialog
+import widgets/toasts
+import ../../share/measures { Grind, Mm }
+import ../../src/listing { Listed, OpenRun }
+import ../../src/toolroom
+import ./layout { Field }
+import ./words
+
+pub view SharpeningForm(cutter: Listed, run: OpenRun) {
+  var typed = ""
+
+  // A slipped decimal point would write off a costly cutter, so that takes a second press.
+  fn record(ground: Grind, was_damaged: Bool) {
+    left = cutter.thickness - ground
+    if 0 < left < cutter.minimum and not await confirm_wearing_out(cutter, left) { return }
+    await Server.toolroom.sharpen(cutter.id, run.id, ground, was_damaged)
+    toasts.show("{cutter.number} is now {words.mm(left)} thick.", kind: :success)
+  }
+
+  <form on.submit={await record(form)}>
+    <div class="figure-and-note">
+      <Field
+        label="Ground off (mm)"
+        aria-label="Ground off {cutter.number} (mm)"
+        name="ground"
+        inputmode="decimal"
+        autocomplete="off"
+        required
+        on.input={@typed = value}
+      />
+      <Outcome cutter={cutter} ground={Mm.read(@typed.trim())}/>
+    </div>
+    <label>
+      <input type="checkbox" name="was_damaged" aria-label="{cutter.number} was damaged"/>
+      "Damaged, not just worn"
+    </label>
+    <div class="row">
+      <button class="primary" aria-label="Record sharpening {cutter.number}">
+        "Record sharpening"
+      </button>
+    </div>
+  </form>
+}
+
+fn confirm_wearing_out(cutter: Listed, left: Mm) -> Bool {
+  await dialog.confirm(
+    "This wears {cutter.number} out",
+    detail: "It leaves {words.mm(left)}, and the minimum is {words.mm(cutter.minimum)}. Nobody will be able to take it.",
+    accept: "Record it",
+    is_destructive: true,
+  )
+}
+
+// How thick the cutter is, or will be after the grind that has been typed.
+view Outcome(cutter: Listed, ground: Mm?) {
+  <output class="outcome">
+    if ground is some(amount) and 0 < amount < cutter.thickness {
+      left = cutter.thickness - amount
+      <strong class.danger={left < cutter.minimum}>"Leaves {words.mm(left)}"</strong>
+    } else {
+      <strong>"Now {words.mm(cutter.thickness)}"</strong>
+    }
+    <small class="muted">" Minimum {words.mm(cutter.minimum)}"</small>
+  </output>
+}

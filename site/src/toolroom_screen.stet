@@ -1,0 +1,57 @@
+// The toolroom's bench: the cutters that are waiting, and those that are still out.
+import ../../src/cabinet
+import ../../src/listing { Listed, OpenRun }
+import ./floor_actions { HandInForm }
+import ./layout { Shell }
+import ./parts { CardHeading }
+import ./sharpening_form { SharpeningForm }
+import ./words
+
+view ToolroomScreen() at "/toolroom" in Shell {
+  live bench = await Server.cabinet.bench()
+
+  <title>"Toolroom · Sharpenings Left"</title>
+  <header>
+    <hgroup>
+      <h1>"To sharpen"</h1>
+      <p>"The cutter that has waited longest comes first."</p>
+    </hgroup>
+  </header>
+  if @bench.waiting.is_empty() { <p class="empty">"Nothing is waiting to be sharpened."</p> }
+  <div class="cards waiting">
+    for cutter in @bench.waiting {
+      if cutter.run is some(run) { <WaitingCard key={run.id} cutter={cutter} run={run}/> }
+    }
+  </div>
+  <section>
+    <h2>"Out on the floor"</h2>
+    if @bench.out.is_empty() { <p class="empty">"No cutter is out."</p> }
+    <div class="cards out">
+      for cutter in @bench.out {
+        if cutter.run is some(run) { <OutCard key={run.id} cutter={cutter} run={run}/> }
+      }
+    </div>
+  </section>
+}
+
+view WaitingCard(cutter: Listed, run: OpenRun) {
+  <article class="card stack cutter-card" aria-label={cutter.number}>
+    <CardHeading cutter={cutter}/>
+    <p class="run">
+      "{run.operator} cut "
+      <strong>{words.gears(run.gears else 0)}</strong>
+      if not run.note.is_blank() { ": " <q>{run.note}</q> }
+    </p>
+    <SharpeningForm cutter={cutter} run={run}/>
+  </article>
+}
+
+view OutCard(cutter: Listed, run: OpenRun) {
+  <article class="card stack cutter-card" aria-label={cutter.number}>
+    <CardHeading cutter={cutter}/>
+    <details>
+      <summary>"Hand in for {run.operator}"</summary>
+      <HandInForm cutter={cutter} run={run}/>
+    </details>
+  </article>
+}
