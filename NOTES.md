@@ -6,6 +6,7 @@ The brief doesn't settle these. Each says what the app does until the owner deci
 - **Does the edge that a cutter has now count?** Yes. A sharp cutter with three sharpenings left has four runs in it. A cutter that's out keeps that run until it's handed in, and one that's waiting to be sharpened doesn't have it.
 - **May a cutter be used at exactly its minimum thickness?** Yes, for one last run. Only a thinner one is worn out.
 - **What is a cutter worth before its first sharpening?** It goes by the other cutters of its type. If none of those has been sharpened either, it has no estimate, and the cabinet's total says that it's left out.
+- **Does damage count as wear?** No. The metal is gone, so it comes off the thickness. But a sharpening that the toolroom marks as damage, or whose run cut no gears, is left out of the averages and the chart's verdict.
 - **Is every cutter that's handed in ground?** Yes, by at least 0.001 mm. A cutter that has cut nothing can be put back instead.
 - **Is whoever runs the app part of the toolroom?** Yes. The admin is the toolroom's lead, and so may record thickness.
 

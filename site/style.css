@@ -24,6 +24,12 @@
 .cutter-card h3 { margin: 0; font-size: 1.15rem }
 .cards:empty { display: none }
 .where { display: inline-flex; align-items: center; gap: .5rem }
+.gauge { display: inline-flex; align-items: center; gap: .75rem }
+.thickness { min-width: 5.25rem }
+.meter { display: inline-flex; width: 6rem; height: .5rem; border-radius: 2px; overflow: hidden; background: var(--border) }
+.meter > span { background: var(--primary) }
+.meter.low > span { background: var(--warning-mark) }
+.headline .figure { color: var(--primary-text) }
 
 /* Signing in */
 .sign-in { width: 100%; max-width: 24rem; margin-inline: auto }

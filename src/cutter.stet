@@ -18,6 +18,9 @@ pub data Details {
   minimum_thickness: Thickness,
 }
 
+pub fn Details.number_key(self) -> Text { unicode.name_key(@number) }
+pub fn Details.type_key(self) -> Text { unicode.name_key(@type_name) }
+
 pub type Note = Text where it.char_count() <= 300, "Keep the note to 300 characters."
 
 // The start of a run, when an operator takes a cutter.
@@ -28,6 +31,10 @@ pub data Run { loan: Loan, gears: Gears, note: Note, handed_in_at: Moment }
 
 // A run, and the metal that it cost. `was_damaged` says that the grind was for more than wear.
 pub data Sharpening { run: Run, ground: Grind, was_damaged: Bool, grinder_id: Text, at: Moment }
+
+// Damage is a one-off, so it says nothing about what a run usually costs. Nor does a run that cut
+// no gears.
+pub fn Sharpening.is_ordinary(self) -> Bool { not @was_damaged and @run.gears > 0 }
 
 // A cutter goes round these in turn.
 pub type Place = cabinet | out(Loan) | waiting(Run)
@@ -50,5 +57,3 @@ pub fn Cutter.status(self) -> Status {
     :waiting(_) => :waiting
   }
 }
-
-pub fn Details.number_key(self) -> Text { unicode.name_key(@number) }

@@ -1,19 +1,27 @@
 // A cutter as the page shows it.
 import fields
+import extra/text_order
 import server/backend { User }
 import ../share/measures { Mm }
 import ./access
 import ./account
 import ./cutter { Cutter, Loan, Status }
+import ./life { Life }
 import ./state { State }
 
+// What's left is none if there's no history to go by. `is_borrowed` says that it's estimated from
+// other cutters of the same type.
 pub data Listed {
   key id: Text,
   number: Text,
   type_name: Text,
   status: Status,
   thickness: Mm,
+  starting: Mm,
   minimum: Mm,
+  sharpenings_left: Int?,
+  gears_left: Int?,
+  is_borrowed: Bool,
   run: OpenRun?,
 }
 
@@ -31,14 +39,31 @@ pub data OpenRun {
   note: Text = "",
 }
 
-pub fn listed(db: State, user: User, id: Str, saved: Cutter) -> Listed {
+// Every cutter, in the order of their numbers.
+pub fn all(db: State, user: User) -> List<Listed> {
+  cutters = access.all_cutters(db, user)
+  tallies = life.tallies_by_type(cutters)
+  var rows = cutters.map((id, saved) => {
+    of_type = tallies.get(saved.details.type_key()) else panic("every cutter's type is tallied")
+    listed(db, user, id, saved, life.estimate(saved, of_type))
+  })
+
+  text_order.sort_by(edit rows, it => it.number)
+  rows
+}
+
+pub fn listed(db: State, user: User, id: Str, saved: Cutter, left: Life) -> Listed {
   Listed {
     id,
     number: saved.details.number,
     type_name: saved.details.type_name,
     status: saved.status(),
     thickness: saved.thickness(),
+    starting: saved.details.starting_thickness,
     minimum: saved.details.minimum_thickness,
+    sharpenings_left: left.sharpenings_left(),
+    gears_left: left.gears_left(),
+    is_borrowed: left is :estimated(working) and working.is_borrowed,
     run: match saved.place {
       :cabinet => none
       :out(loan) => open_run(db, user, loan)

@@ -16,7 +16,7 @@ fn run_by(operator_id: Str, gears: Int = 100) -> Run {
 
 fn out_with(operator_id: Str) -> Cutter { Cutter { ..fresh, place: :out(loan_to(operator_id)) } }
 
-fn handed_in_by(operator_id: Str, gears: Int = 100) -> Cutter {
+pub fn handed_in_by(operator_id: Str, gears: Int = 100) -> Cutter {
   Cutter { ..fresh, place: :waiting(run_by(operator_id, gears: gears)) }
 }
 

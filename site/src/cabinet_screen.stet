@@ -1,11 +1,13 @@
 // The first screen, which lists every cutter.
 import icons { Icon }
 import ../../src/account
-import ../../src/cabinet
+import ../../src/cabinet { Cabinet }
+import ../../src/cutter { Status }
 import ./cutter_table { CutterTable }
 import ./details_forms { RegisterDialog }
 import ./floor_actions { HeldCard }
 import ./layout { Shell }
+import ./words
 
 view CabinetScreen() at "/" in Shell {
   live me = await Server.account.me()
@@ -22,6 +24,7 @@ view CabinetScreen() at "/" in Shell {
       </button>
     }
   </header>
+  if not @stock.cutters.is_empty() { <Totals stock={@stock}/> }
   if not @held.is_empty() {
     <section aria-label="With you">
       <h2>"With you"</h2>
@@ -38,4 +41,22 @@ view CabinetScreen() at "/" in Shell {
     <CutterTable cutters={@stock.cutters}/>
   }
   if @is_registering { <RegisterDialog on.close={@is_registering = false}/> }
+}
+
+view Totals(stock: Cabinet) {
+  <dl class="stats totals">
+    <div class="headline">
+      <dt>"Gears left in the cabinet"</dt>
+      <dd class="figure">{stock.gears_left.with_commas()}</dd>
+      if stock.unestimated > 0 {
+        <dd>"Leaves out {stock.unestimated.with_noun("cutter", "cutters")} with no history"</dd>
+      }
+    </div>
+    for status in [Status.ready, Status.out, Status.waiting, Status.worn_out] {
+      <div>
+        <dt>{words.status(status)}</dt>
+        <dd class="figure">"{stock.cutters.count(it => it.status == status)}"</dd>
+      </div>
+    }
+  </dl>
 }

@@ -3,7 +3,7 @@ import extra/data_table { DataTable, FilterOption, column }
 import ../../src/cutter { Status }
 import ../../src/listing { Listed }
 import ./floor_actions { TakeButton }
-import ./parts { StatusBadge }
+import ./parts { GearsLeft, MetalMeter, StatusBadge }
 import ./words
 
 pub view CutterTable(cutters: List<Listed>) {
@@ -13,6 +13,8 @@ pub view CutterTable(cutters: List<Listed>) {
     column("type_name", "Type", filter: true),
     column("status", "Status", options: @statuses, also_shows: ["run.operator"]),
     column("thickness", "Thickness", searchable: false),
+    column("sharpenings_left", "Sharpenings left", searchable: false),
+    column("gears_left", "Gears left", searchable: false),
     data_table.actions_column("Take", width: 80),
   ]
   live table = data_table.table(cutters, it => it.id, @columns)
@@ -23,7 +25,14 @@ pub view CutterTable(cutters: List<Listed>) {
         "number" => <span class="row-link">{cutter.number}</span>
         "status" => <StatusBadge cutter={cutter}/>
         "actions" => <TakeButton cutter={cutter} class="small"/>
-        "thickness" => "{words.mm(cutter.thickness)}"
+        "thickness" => <span class="gauge">
+          <MetalMeter cutter={cutter}/>
+          <span class="thickness">{words.mm(cutter.thickness)}</span>
+        </span>
+        "sharpenings_left" => <span class="sharpenings-left">
+          {words.count(cutter.sharpenings_left)}
+        </span>
+        "gears_left" => <GearsLeft cutter={cutter}/>
         else => "{@table.cell_text(cutter, field)}"
       }
     }

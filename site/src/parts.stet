@@ -34,3 +34,35 @@ pub view CardHeading(cutter: Listed) {
     </p>
   </hgroup>
 }
+
+// A cutter with this many sharpenings left, or fewer, is shown as running low.
+const low_sharpenings = 2
+
+// How much of the metal between its starting and minimum thickness a cutter still has.
+pub view MetalMeter(cutter: Listed) {
+  spare = (cutter.thickness - cutter.minimum).units
+  percent = if spare <= 0 { 0 } else { spare * 100 / (cutter.starting - cutter.minimum).units }
+  is_low = cutter.sharpenings_left is some(left) and left <= low_sharpenings
+
+  <span
+    class="meter"
+    class.low={is_low}
+    role="img"
+    aria-label="{percent}% of its spare metal is left"
+  >
+    <span style.width="{percent}%"></span>
+  </span>
+}
+
+pub view GearsLeft(cutter: Listed) {
+  match cutter.gears_left {
+    none => <span class="gears-left muted">"No history"</span>
+    some(gears) if cutter.is_borrowed => <span
+      class="gears-left"
+      data-tip="Estimated from other cutters of this type"
+    >
+      "≈ {gears.with_commas()}"
+    </span>
+    some(gears) => <strong class="gears-left">{gears.with_commas()}</strong>
+  }
+}

@@ -17,6 +17,8 @@ pub table status(of: Status) -> Str {
   :worn_out => "Worn out"
 }
 
+pub fn count(known: Int?) -> Text { known?.with_commas() else "–" }
+
 pub fn gears(count: Int) -> Text { count.with_noun("gear", "gears") }
 
 pub fn mm(length: Mm) -> Text { "{locale.number(length, decimals: 3)} mm" }

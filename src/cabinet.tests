@@ -1,0 +1,37 @@
+import test_tabs { css }
+import server/scenarios
+import ./account { joined, signed_in }
+import ./floor { registered, taken, used }
+import ./main { play }
+import ./toolroom { work }
+
+test "the cabinet shows each cutter's life, and the total" with scenarios, test_tabs {
+  play(() => {
+    (lead, ann) = (signed_in("admin"), joined("ann"))
+    ids = ["H-1", "H-2", "H-3", "H-4"].map(number => registered(number))
+    work(lead, ids[0], [(100, 0.25), (121, 0.3)])  // 5 sharpenings and its edge, at 110 gears
+    work(lead, ids[1], [(200, 0.7)])               // 1 sharpening and no edge, at 200
+    work(lead, ids[2], [(60, 0.75), (119, 1.5)])   // below its minimum
+    _ = used(ann, ids[1], 50)
+    _ = taken(ann, ids[3])  // The type's 5 runs average 0.7 mm and 120 gears, so it has 3 runs.
+    _ = registered("H-5", type_name: "HOB M2")
+    _ = registered("S-1", type_name: "Shaper m4")
+
+    tab = ann.open_tab("/")
+    expect tab.texts(css("td .thickness"))
+      == ["11.450 mm", "11.300 mm", "9.750 mm", "12.000 mm", "12.000 mm", "12.000 mm"]
+    expect tab.texts(css("td .sharpenings-left")) == ["5", "1", "0", "2", "2", "–"]
+    expect tab.texts(css("td .gears-left")) == ["660", "200", "0", "≈ 360", "≈ 360", "No history"]
+    expect tab.texts(css("td .meter")).size == 6
+    expect tab.attribute(css("tbody tr:first-child .meter"), "aria-label")
+      == "72% of its spare metal is left"
+    expect tab.texts(css(".stats .figure")) == ["1,580", "3", "1", "1", "1"]
+    expect tab.is_visible("Leaves out 1 cutter with no history")
+  })
+}
+
+test "an empty cabinet says so" with scenarios, test_tabs {
+  play(() => {
+    expect joined("ann").open_tab("/").has_text(css("main"), "The cabinet is empty.")
+  })
+}
