@@ -6,6 +6,7 @@
 :root { --radius: 6px }
 
 /* The frame */
+.flow section { border-color: var(--border); border-top-width: 1px }
 .me { display: flex; align-items: center; gap: .5rem; color: inherit; text-decoration: none; line-height: 1.2 }
 .me small { display: block; color: var(--muted-foreground) }
 .lobby { max-width: 28rem; padding-top: 10vh }
@@ -15,21 +16,56 @@
 /* Forms */
 .field { display: grid; gap: .25rem; align-content: start }
 .pair { display: grid; grid-template-columns: repeat(auto-fit, minmax(11rem, 1fr)); gap: 1rem }
-.outcome { display: grid; align-self: end; line-height: 1.25; font-variant-numeric: tabular-nums }
 .short-form { max-width: 28rem }
-.figure-and-note { display: grid; grid-template-columns: 8.5rem minmax(0, 1fr); gap: .75rem }
+
+/* A figure, something beside it and then the buttons, which go on a line of their own on a phone. */
+.inline-form { display: flex; flex-flow: row wrap; align-items: end; gap: .75rem 1rem; margin: 0; max-width: none }
+.inline-form > :first-child { flex: 0 0 8rem }
+.inline-form > :nth-child(2) { flex: 1 1 9rem }
+.inline-form > .row { --gap: .75rem; margin: 0 }
+.inline-form > .form-error { flex-basis: 100% }
+.outcome { display: grid; line-height: 1.25; font-variant-numeric: tabular-nums }
+
+/* The panel of figures at the top of a screen */
+.totals {
+  display: grid;
+  grid-template-columns: minmax(0, 2.4fr) repeat(4, minmax(0, 1fr));
+  align-items: center;
+  gap: 1rem 0;
+  padding: 1.5rem 0;
+  border-radius: calc(var(--radius) * 2);
+  color: #fff;
+  background: repeating-linear-gradient(115deg, #ffffff08 0 1px, #0000 1px 7px), linear-gradient(115deg, #12294f, #1b4595);
+  print-color-adjust: exact;
+}
+.totals > div { display: grid; padding-inline: 1.5rem }
+.totals > div + div { border-inline-start: 1px solid #ffffff30 }
+.totals :is(dt, dd) { margin: 0; color: #cddbf5 }
+.totals .figure { color: #fff; font-size: 1.75rem; font-weight: 650; line-height: 1.25; font-variant-numeric: tabular-nums }
+.totals .headline .figure { font-size: 3rem; line-height: 1.1; letter-spacing: -.02em }
+@media (width < 48rem) {
+  .totals { grid-template-columns: repeat(4, auto); padding: 1rem 0; font-size: .85rem }
+  .totals > div { padding-inline: 1rem 0 }
+  .totals > div + div { border: 0 }
+  .totals .headline { grid-column: 1 / -1 }
+  .totals .figure { font-size: 1.25rem }
+}
 
 /* Cutters */
-.cards { display: grid; grid-template-columns: repeat(auto-fill, minmax(min(21rem, 100%), 1fr)); gap: 1rem; align-items: start }
-.cutter-card h3 { margin: 0; font-size: 1.15rem }
+.cards { display: grid; gap: .75rem }
 .cards:empty { display: none }
+.cutter-card { display: grid; grid-template-columns: minmax(0, 1fr) minmax(0, 1.9fr); align-items: center; gap: 1rem 2rem }
+.cutter-card > * { margin: 0 }
+.cutter-card h3 { margin: 0; font-size: 1.2rem }
+.cutter-card .run { margin: .5rem 0 0; overflow-wrap: anywhere }
+.cutter-card details { border: 0 }
+@media (width < 60rem) { .cutter-card { grid-template-columns: minmax(0, 1fr) } }
 .where { display: inline-flex; align-items: center; gap: .5rem }
 .gauge { display: inline-flex; align-items: center; gap: .75rem }
 .thickness { min-width: 5.25rem }
 .meter { display: inline-flex; width: 6rem; height: .5rem; border-radius: 2px; overflow: hidden; background: var(--border) }
-.meter > span { background: var(--primary) }
+.meter > span { background: var(--chart-1) }
 .meter.low > span { background: var(--warning-mark) }
-.headline .figure { color: var(--primary-text) }
 
 /* Signing in */
 .sign-in { width: 100%; max-width: 24rem; margin-inline: auto }

@@ -25,7 +25,7 @@ test "the cabinet shows each cutter's life, and the total" with scenarios, test_
     expect tab.texts(css("td .meter")).size == 6
     expect tab.attribute(css("tbody tr:first-child .meter"), "aria-label")
       == "72% of its spare metal is left"
-    expect tab.texts(css(".stats .figure")) == ["1,580", "3", "1", "1", "1"]
+    expect tab.texts(css(".totals .figure")) == ["1,580", "3", "1", "1", "1"]
     expect tab.is_visible("Leaves out 1 cutter with no history")
   })
 }

@@ -38,13 +38,16 @@ view CabinetScreen() at "/" in Shell {
       "The cabinet is empty. Cutters appear here once the toolroom registers them."
     </p>
   } else {
-    <CutterTable cutters={@stock.cutters}/>
+    <section>
+      <h2>"All cutters"</h2>
+      <CutterTable cutters={@stock.cutters}/>
+    </section>
   }
   if @is_registering { <RegisterDialog on.close={@is_registering = false}/> }
 }
 
 view Totals(stock: Cabinet) {
-  <dl class="stats totals">
+  <dl class="totals">
     <div class="headline">
       <dt>"Gears left in the cabinet"</dt>
       <dd class="figure">{stock.gears_left.with_commas()}</dd>

@@ -23,7 +23,7 @@ pub view TakeButton(cutter: Listed, ...button) {
 }
 
 pub view HeldCard(cutter: Listed) {
-  <article class="card stack cutter-card" aria-label={cutter.number}>
+  <article class="card cutter-card" aria-label={cutter.number}>
     <CardHeading cutter={cutter}/>
     if cutter.run is some(run) { <HandInForm key={run.id} cutter={cutter} run={run}/> }
   </article>
@@ -40,28 +40,27 @@ pub view HandInForm(cutter: Listed, run: OpenRun) {
   }
 
   <form
+    class="inline-form"
     on.submit={
       await Server.floor.hand_in(cutter.id, run.id, form)
       toasts.show("{cutter.number} is with the toolroom.", kind: :success)
     }
   >
-    <div class="figure-and-note">
-      <Field
-        label="Gears cut"
-        aria-label="Gears cut with {cutter.number}"
-        name="gears"
-        inputmode="numeric"
-        autocomplete="off"
-        required
-      />
-      <Field
-        label="Note (optional)"
-        aria-label="Note on {cutter.number}"
-        name="note"
-        placeholder="Chipped tooth, poor finish…"
-        autocomplete="off"
-      />
-    </div>
+    <Field
+      label="Gears cut"
+      aria-label="Gears cut with {cutter.number}"
+      name="gears"
+      inputmode="numeric"
+      autocomplete="off"
+      required
+    />
+    <Field
+      label="Note (optional)"
+      aria-label="Note on {cutter.number}"
+      name="note"
+      placeholder="Chipped tooth, poor finish…"
+      autocomplete="off"
+    />
     <div class="row">
       <button class="primary" aria-label="Hand in {cutter.number}">"Hand in"</button>
       <button

@@ -18,24 +18,22 @@ pub view SharpeningForm(cutter: Listed, run: OpenRun) {
     toasts.show("{cutter.number} is now {words.mm(left)} thick.", kind: :success)
   }
 
-  <form on.submit={await record(form)}>
-    <div class="figure-and-note">
-      <Field
-        label="Ground off (mm)"
-        aria-label="Ground off {cutter.number} (mm)"
-        name="ground"
-        inputmode="decimal"
-        autocomplete="off"
-        required
-        on.input={@typed = value}
-      />
-      <Outcome cutter={cutter} ground={Mm.read(@typed.trim())}/>
-    </div>
-    <label>
-      <input type="checkbox" name="was_damaged" aria-label="{cutter.number} was damaged"/>
-      "Damaged, not just worn"
-    </label>
+  <form class="inline-form" on.submit={await record(form)}>
+    <Field
+      label="Ground off (mm)"
+      aria-label="Ground off {cutter.number} (mm)"
+      name="ground"
+      inputmode="decimal"
+      autocomplete="off"
+      required
+      on.input={@typed = value}
+    />
+    <Outcome cutter={cutter} ground={Mm.read(@typed.trim())}/>
     <div class="row">
+      <label>
+        <input type="checkbox" name="was_damaged" aria-label="{cutter.number} was damaged"/>
+        "Damaged, not just worn"
+      </label>
       <button class="primary" aria-label="Record sharpening {cutter.number}">
         "Record sharpening"
       </button>

@@ -35,19 +35,21 @@ view ToolroomScreen() at "/toolroom" in Shell {
 }
 
 view WaitingCard(cutter: Listed, run: OpenRun) {
-  <article class="card stack cutter-card" aria-label={cutter.number}>
-    <CardHeading cutter={cutter}/>
-    <p class="run">
-      "{run.operator} cut "
-      <strong>{words.gears(run.gears else 0)}</strong>
-      if not run.note.is_blank() { ": " <q>{run.note}</q> }
-    </p>
+  <article class="card cutter-card" aria-label={cutter.number}>
+    <div>
+      <CardHeading cutter={cutter}/>
+      <p class="run">
+        "{run.operator} cut "
+        <strong>{words.gears(run.gears else 0)}</strong>
+        if not run.note.is_blank() { ": " <q>{run.note}</q> }
+      </p>
+    </div>
     <SharpeningForm cutter={cutter} run={run}/>
   </article>
 }
 
 view OutCard(cutter: Listed, run: OpenRun) {
-  <article class="card stack cutter-card" aria-label={cutter.number}>
+  <article class="card cutter-card" aria-label={cutter.number}>
     <CardHeading cutter={cutter}/>
     <details>
       <summary>"Hand in for {run.operator}"</summary>
