@@ -66,6 +66,17 @@
 .meter { display: inline-flex; width: 6rem; height: .5rem; border-radius: 2px; overflow: hidden; background: var(--border) }
 .meter > span { background: var(--chart-1) }
 .meter.low > span { background: var(--warning-mark) }
+tbody .row-link { font-weight: 600 }
+.note { overflow-wrap: anywhere }
+
+/* The steps of an estimate hang from a line, and the last is the answer. */
+.working { display: grid; margin: 0; padding: 0; list-style: none }
+.working li { position: relative; display: grid; margin: 0 0 0 .35rem; padding: 0 0 1rem 1.25rem; border-inline-start: 2px solid var(--border) }
+.working li::before { content: ""; position: absolute; inset: 0 auto auto -7px; width: 12px; height: 12px; border: 2px solid var(--chart-1); border-radius: 50%; background: var(--background) }
+.working li:last-child { padding-bottom: 0; border-color: transparent }
+.working li:last-child::before { background: var(--chart-1) }
+.working strong { margin-top: -.35rem; font-size: 1.1rem }
+.working small { color: var(--muted-foreground) }
 
 /* Signing in */
 .sign-in { width: 100%; max-width: 24rem; margin-inline: auto }

@@ -2,7 +2,7 @@
 // user themselves.
 import calls
 import server/backend { Tx, User }
-import ./cutter { Cutter, Loan, Run }
+import ./cutter { Cutter, Loan, Run, Sharpening }
 import ./roles
 import ./state { State }
 
@@ -11,6 +11,10 @@ pub fn all_cutters(db: State, _user: User) -> Map<Text, Cutter> { db.cutters.all
 
 pub fn cutter(db: State, id: Str) -> Cutter {
   db.cutters.get(id) else fail calls.not_found("There's no such cutter.")
+}
+
+pub fn sharpenings_of_type(db: State, type_key: Str) -> List<Sharpening> {
+  db.cutters.all_with_key(it => it.type_name, type_key).values().flat_map(it => it.sharpenings)
 }
 
 pub fn check_is_toolroom(rank: Int) {

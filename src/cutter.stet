@@ -36,6 +36,10 @@ pub data Sharpening { run: Run, ground: Grind, was_damaged: Bool, grinder_id: Te
 // no gears.
 pub fn Sharpening.is_ordinary(self) -> Bool { not @was_damaged and @run.gears > 0 }
 
+pub fn Sharpening.microns_per_gear(self) -> F64? {
+  if @run.gears == 0 { none } else { F64(@ground.units) / F64(@run.gears) }
+}
+
 // A cutter goes round these in turn.
 pub type Place = cabinet | out(Loan) | waiting(Run)
 
@@ -47,6 +51,12 @@ pub fn Cutter.thickness(self) -> Mm {
 }
 
 pub fn Cutter.is_worn_out(self) -> Bool { @thickness() < @details.minimum_thickness }
+
+// This includes a run that has been handed in and not yet sharpened.
+pub fn Cutter.gears_cut(self) -> Int {
+  latest = if @place is :waiting(run) { run.gears } else { 0 }
+  @sharpenings.sum(it => Int(it.run.gears)) + latest
+}
 
 pub type Status = ready | out | waiting | worn_out
 

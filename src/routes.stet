@@ -5,6 +5,7 @@ import ./account
 import ./account_mail
 import ./cabinet
 import ./floor
+import ./history
 import ./people
 import ./register
 import ./reset
@@ -23,6 +24,7 @@ pub fn add(edit router: backend.Router) {
   account.add_routes(edit router)
   cabinet.add_routes(edit router)
   floor.add_routes(edit router)
+  history.add_routes(edit router)
   people.add_routes(edit router)
   register.add_routes(edit router)
   reset.add_routes(edit router)

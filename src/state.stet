@@ -11,11 +11,12 @@ import ./rules
 pub type UserName = Text
   where not it.is_blank() and it.char_count() <= 100, "Enter a name of up to 100 characters."
 
-pub data CutterIndexes { number: store.Index<Text> }
+pub data CutterIndexes { number: store.Index<Text>, type_name: store.Index<Text> }
 
 pub CutterIndexes is store.Indexes<Text, Cutter> {
   fn add_keys(edit self, _id: Text, saved: Cutter) {
     @number.add_unique(saved.details.number_key())
+    @type_name.add(saved.details.type_key())
   }
 }
 

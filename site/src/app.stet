@@ -4,6 +4,7 @@ import site
 import ./layout { Lobby }
 import ./account_screen
 import ./cabinet_screen
+import ./cutter_screen
 import ./people_screen
 import ./reset_screens
 import ./sign_in { SignInForm }

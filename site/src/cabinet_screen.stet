@@ -7,6 +7,7 @@ import ./cutter_table { CutterTable }
 import ./details_forms { RegisterDialog }
 import ./floor_actions { HeldCard }
 import ./layout { Shell }
+import ./parts { Figure }
 import ./words
 
 view CabinetScreen() at "/" in Shell {
@@ -47,19 +48,20 @@ view CabinetScreen() at "/" in Shell {
 }
 
 view Totals(stock: Cabinet) {
+  left_out = "Leaves out {stock.unestimated.with_noun("cutter", "cutters")} with no history"
+
   <dl class="totals">
-    <div class="headline">
-      <dt>"Gears left in the cabinet"</dt>
-      <dd class="figure">{stock.gears_left.with_commas()}</dd>
-      if stock.unestimated > 0 {
-        <dd>"Leaves out {stock.unestimated.with_noun("cutter", "cutters")} with no history"</dd>
-      }
-    </div>
+    <Figure
+      label="Gears left in the cabinet"
+      value={stock.gears_left.with_commas()}
+      remark={if stock.unestimated > 0 { left_out } else { "" }}
+      class="headline"
+    />
     for status in [Status.ready, Status.out, Status.waiting, Status.worn_out] {
-      <div>
-        <dt>{words.status(status)}</dt>
-        <dd class="figure">"{stock.cutters.count(it => it.status == status)}"</dd>
-      </div>
+      <Figure
+        label={words.status(status)}
+        value="{stock.cutters.count(it => it.status == status)}"
+      />
     }
   </dl>
 }

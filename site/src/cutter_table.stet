@@ -22,7 +22,7 @@ pub view CutterTable(cutters: List<Listed>) {
   <DataTable table={@table} label="Cutters">
     view cell(cutter, field) {
       match field {
-        "number" => <span class="row-link">{cutter.number}</span>
+        "number" => <a class="row-link" href="/cutters/{cutter.id}">{cutter.number}</a>
         "status" => <StatusBadge cutter={cutter}/>
         "actions" => <TakeButton cutter={cutter} class="small"/>
         "thickness" => <span class="gauge">

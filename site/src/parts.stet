@@ -11,6 +11,15 @@ table tone(status: Status) -> Literal {
   :worn_out => "danger"
 }
 
+// One entry in a `<dl class="totals">`.
+pub view Figure(label: Str, value: Str, remark: Str = "", ...div) {
+  <div ...>
+    <dt>{label}</dt>
+    <dd class="figure">{value}</dd>
+    if not remark.is_empty() { <dd>{remark}</dd> }
+  </div>
+}
+
 // Where a cutter is, and who has it.
 pub view StatusBadge(cutter: Listed) {
   <span class="where">
@@ -24,7 +33,7 @@ pub view StatusBadge(cutter: Listed) {
 // The top of a card about a cutter that's out or waiting.
 pub view CardHeading(cutter: Listed) {
   <hgroup>
-    <h3>{cutter.number}</h3>
+    <h3><a href="/cutters/{cutter.id}">{cutter.number}</a></h3>
     <p class="muted">
       {cutter.type_name}
       if cutter.run is some(run) {

@@ -21,4 +21,10 @@ pub fn count(known: Int?) -> Text { known?.with_commas() else "–" }
 
 pub fn gears(count: Int) -> Text { count.with_noun("gear", "gears") }
 
-pub fn mm(length: Mm) -> Text { "{locale.number(length, decimals: 3)} mm" }
+pub fn decimal(length: Mm) -> Text { locale.number(length, decimals: 3) }
+pub fn mm(length: Mm) -> Text { "{decimal(length)} mm" }
+
+// A long run costs a fraction of a micrometer for each gear, which takes another digit.
+pub fn microns(length: F64) -> Text {
+  "{locale.number(length, decimals: if length < 1.0 { 3 } else { 2 })} µm"
+}

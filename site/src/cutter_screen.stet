@@ -1,0 +1,44 @@
+// One cutter: what's left of it, and how it got there.
+import ../../src/history { History }
+import ./floor_actions { HeldCard, TakeButton }
+import ./layout { Shell }
+import ./parts { Figure, StatusBadge }
+import ./runs_table { RunsTable }
+import ./words
+import ./working { Explanation }
+
+view CutterScreen(id: Text) at "/cutters/{id}" in Shell {
+  live record = await Server.history.of_cutter(id)
+  live cutter = @record.cutter
+
+  <title>"{@cutter.number} · Sharpenings Left"</title>
+  <header>
+    <hgroup>
+      <h1>{@cutter.number}</h1>
+      <p class="row"><span>{@cutter.type_name}</span> <StatusBadge cutter={@cutter}/></p>
+    </hgroup>
+    <TakeButton cutter={@cutter} class="primary"/>
+  </header>
+  <Totals record={@record}/>
+  if @cutter.status is :out and @cutter.run?.is_mine == true { <HeldCard cutter={@cutter}/> }
+  <section>
+    <h2>"How the estimate is worked out"</h2>
+    <Explanation cutter={@cutter} life={@record.life}/>
+  </section>
+  <section>
+    <h2>"Runs and sharpenings"</h2>
+    <RunsTable runs={@record.runs}/>
+  </section>
+}
+
+view Totals(record: History) {
+  cutter = record.cutter
+
+  <dl class="totals">
+    <Figure label="Gears left" value={words.count(cutter.gears_left)} class="headline"/>
+    <Figure label="Sharpenings left" value={words.count(cutter.sharpenings_left)}/>
+    <Figure label="Thickness (mm)" value={words.decimal(cutter.thickness)}/>
+    <Figure label="Minimum (mm)" value={words.decimal(cutter.minimum)}/>
+    <Figure label="Gears cut" value={record.gears_cut.with_commas()}/>
+  </dl>
+}

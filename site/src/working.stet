@@ -1,0 +1,49 @@
+// The sums behind a cutter's estimate, so that anyone can check them.
+import ../../src/life { Life, Working }
+import ../../src/listing { Listed }
+import ./words
+
+pub view Explanation(cutter: Listed, life: Life) {
+  match life {
+    :estimated(working) => <Steps cutter={cutter} working={working}/>
+    :finished => <p class="alert danger">
+      "It's {words.mm(cutter.minimum - cutter.thickness)} below its minimum, so it counts for no more gears."
+    </p>
+    :unknown => <p class="empty">
+      "There's no estimate until a cutter of this type has been sharpened after an ordinary run."
+    </p>
+  }
+}
+
+view Steps(cutter: Listed, working: Working) {
+  (history, left) = (working.history, working.sharpenings_left)
+  runs_left = if working.has_edge { left + 1 } else { left }
+  whose = if working.is_borrowed { "its type's" } else { "its own" }
+  source = "{whose} {history.runs.with_noun("ordinary run", "ordinary runs")}"
+  grind = words.mm(history.ground.div(max(history.runs, 1), :half_up))
+
+  <ol class="working">
+    <li>
+      <strong>"{words.mm(cutter.thickness - cutter.minimum)} to spare"</strong>
+      <small>
+        " {words.mm(cutter.thickness)} now, less the minimum of {words.mm(cutter.minimum)}"
+      </small>
+    </li>
+    <li>
+      <strong>{left.with_noun("sharpening", "sharpenings")}</strong>
+      <small>" at about {grind} each, rounded down"</small>
+    </li>
+    <li>
+      <strong>{runs_left.with_noun("run", "runs")}</strong>
+      <small>
+        " one after each sharpening"
+        if working.has_edge { ", and one on the edge it has now" }
+      </small>
+    </li>
+    <li>
+      <strong>{words.gears(working.gears_left)}</strong>
+      <small>" at {words.gears(working.gears_per_run)} a run"</small>
+    </li>
+  </ol>
+  <p class="muted">"The averages come from {source}."</p>
+}

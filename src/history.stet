@@ -1,0 +1,66 @@
+// All that's known about one cutter.
+import fields
+import server/backend { User }
+import ../share/measures { Mm }
+import ./access
+import ./account
+import ./cutter { Cutter }
+import ./life { Life }
+import ./listing { Listed }
+import ./state { State }
+
+// A run that has been followed by its sharpening. `ordinal` counts from 1, and `thickness` is what
+// the sharpening left.
+pub data PastRun {
+  key id: Text,
+  ordinal: Int,
+  operator: Text,
+  gears: Int,
+  note: Text,
+  ground: Mm,
+  was_damaged: Bool,
+  microns_per_gear: F64?,
+  thickness: Mm,
+  grinder: Text,
+  sharpened_at: Moment,
+}
+
+pub PastRun is fields.Fields
+
+// The runs are oldest first.
+pub data History { cutter: Listed, life: Life, gears_cut: Int, runs: List<PastRun> }
+
+export query of_cutter(user: User, db: State, id: Text) -> History {
+  saved = access.cutter(db, id)
+  left =
+    life.estimate(saved, life.tally_of(access.sharpenings_of_type(db, saved.details.type_key())))
+  History {
+    cutter: listing.listed(db, user, id, saved, left),
+    life: left,
+    gears_cut: saved.gears_cut(),
+    runs: past_runs(db, saved),
+  }
+}
+
+pub fn past_runs(db: State, saved: Cutter) -> List<PastRun> {
+  var runs = List<PastRun>(), thickness: Mm = saved.details.starting_thickness
+  for i, sharpening in saved.sharpenings {
+    run = sharpening.run
+    thickness -= sharpening.ground
+    runs.push(PastRun {
+      id: run.loan.run_id,
+      ordinal: i + 1,
+      operator: account.name_of(db, run.loan.operator_id),
+      gears: run.gears,
+      note: run.note,
+      ground: sharpening.ground,
+      was_damaged: sharpening.was_damaged,
+      microns_per_gear: sharpening.microns_per_gear(),
+      thickness,
+      grinder: account.name_of(db, sharpening.grinder_id),
+      sharpened_at: sharpening.at,
+    })
+  }
+
+  runs
+}

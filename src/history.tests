@@ -1,0 +1,54 @@
+import test_tabs { css }
+import server/scenarios
+import ./account { joined, signed_in }
+import ./floor { registered, used }
+import ./main { play }
+import ./toolroom { work }
+
+test "a cutter's screen shows its runs, and the sums behind its estimate"
+    with scenarios, test_tabs {
+  play(() => {
+    (id, lead, ann) = (registered("H-1"), signed_in("admin"), joined("ann"))
+    work(lead, id, [(100, 0.25), (121, 0.3)])
+    lead.send(Server.toolroom.sharpen(id, used(ann, id, 20, note: "Crashed"), 0.5, true))
+    tab = ann.open_tab("/")
+    tab.click("H-1")
+    expect tab.texts(css(".totals .figure")) == ["440", "3", "10.950", "10.000", "241"]
+    expect tab.texts(css(".working li")) == [
+      "0.950 mm to spare 10.950 mm now, less the minimum of 10.000 mm",
+      "3 sharpenings at about 0.275 mm each, rounded down",
+      "4 runs one after each sharpening, and one on the edge it has now",
+      "440 gears at 110 gears a run",
+    ]
+    expect tab.is_visible("The averages come from its own 2 ordinary runs.")
+    expect tab.texts(css(".runs tbody tr:first-child td"))[..8]
+      == ["3", "Mar 1, 2027", "ann", "20", "0.500 mm", "25.00 µm", "10.950 mm", "Damaged Crashed"]
+    expect tab.texts(css(".runs td:nth-child(7)")) == ["10.950 mm", "11.450 mm", "11.750 mm"]
+
+    tab.click("Take H-1")
+    tab.type("Gears cut with H-1", "59")
+    tab.click("Hand in H-1")
+    expect tab.texts(css(".totals .figure")) == ["330", "3", "10.950", "10.000", "300"]
+    expect tab.texts(css(".working li"))[2] == "3 runs one after each sharpening"
+  })
+}
+
+test "a cutter with no estimate of its own says why" with scenarios, test_tabs {
+  play(() => {
+    (first, second, lead) = (registered("H-1"), registered("H-2"), signed_in("admin"))
+    work(lead, registered("S-1", type_name: "Shaper"), [(900, 0.1)])
+    tab = lead.open_tab("/cutters/{second}")
+    expect tab.texts(css(".totals .figure")) == ["–", "–", "12.000", "10.000", "0"]
+    expect tab.is_visible("It hasn't been sharpened yet.")
+
+    work(lead, first, [(100, 0.9), (80, 1.11)])
+    tab.reload()
+    expect tab.texts(css(".totals .figure"))[..2] == ["180", "1"]
+    expect tab.is_visible("The averages come from its type's 2 ordinary runs.")
+
+    tab.visit("/cutters/{first}")
+    expect tab.is_visible("It's 0.010 mm below its minimum, so it counts for no more gears.")
+    tab.visit("/cutters/nothing")
+    expect tab.is_visible("There's no such cutter.")
+  })
+}
