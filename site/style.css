@@ -70,13 +70,33 @@ tbody .row-link { font-weight: 600 }
 .note { overflow-wrap: anywhere }
 
 /* The steps of an estimate hang from a line, and the last is the answer. */
-.working { display: grid; margin: 0; padding: 0; list-style: none }
+.working { display: grid; margin: 1.25rem 0 1rem; padding: 0; list-style: none }
 .working li { position: relative; display: grid; margin: 0 0 0 .35rem; padding: 0 0 1rem 1.25rem; border-inline-start: 2px solid var(--border) }
 .working li::before { content: ""; position: absolute; inset: 0 auto auto -7px; width: 12px; height: 12px; border: 2px solid var(--chart-1); border-radius: 50%; background: var(--background) }
 .working li:last-child { padding-bottom: 0; border-color: transparent }
 .working li:last-child::before { background: var(--chart-1) }
 .working strong { margin-top: -.35rem; font-size: 1.1rem }
 .working small { color: var(--muted-foreground) }
+
+/* Charts */
+.plot { display: grid; gap: .75rem; direction: ltr }
+.plot svg { width: calc(100% - 3.75rem); height: var(--plot-height, 15rem); margin: 0 1rem 1rem 2.75rem; overflow: visible }
+.plot text { font-size: .8rem; fill: var(--muted-foreground) }
+.plot .grid { stroke: var(--border) }
+.plot .y-tick { text-anchor: end; dominant-baseline: middle }
+.plot .x-tick { text-anchor: middle }
+.plot .x-title { justify-self: center }
+.plot .too-thin { fill: var(--destructive); opacity: .1 }
+.plot line.minimum { stroke: var(--destructive) }
+.plot text.minimum { fill: var(--destructive) }
+.plot .trace { stroke: var(--chart-1); stroke-width: 2 }
+.plot .trace.expected { stroke-width: 1; stroke-dasharray: 4 4 }
+.plot .dot { fill: var(--chart-1) }
+.plot .dot.hollow { fill: var(--background); stroke: var(--chart-1); stroke-width: 1.5 }
+.legend { display: flex; flex-wrap: wrap; justify-content: center; gap: .25rem 1.25rem; padding: 0; list-style: none; font-size: .85rem; color: var(--muted-foreground) }
+.legend li { display: flex; align-items: center; gap: .4rem; margin: 0 }
+.key { width: 10px; height: 10px; border: 1.5px solid var(--chart-1); border-radius: 50%; background: var(--chart-1) }
+.key.hollow { background: none }
 
 /* Signing in */
 .sign-in { width: 100%; max-width: 24rem; margin-inline: auto }

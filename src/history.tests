@@ -1,4 +1,4 @@
-import test_tabs { css }
+import test_tabs { BrowserTab, css }
 import server/scenarios
 import ./account { joined, signed_in }
 import ./floor { registered, used }
@@ -50,5 +50,27 @@ test "a cutter with no estimate of its own says why" with scenarios, test_tabs {
     expect tab.is_visible("It's 0.010 mm below its minimum, so it counts for no more gears.")
     tab.visit("/cutters/nothing")
     expect tab.is_visible("There's no such cutter.")
+  })
+}
+
+// Where each of a chart's circles of this class is, as percentages across and down.
+pub fn dots(tab: BrowserTab, class: Str) -> List<Text> {
+  List.filled_by(tab.count(css("circle.{class}")), i => {
+    dot = css("circle:nth-child({i + 1} of .{class})")
+    "{tab.attribute(dot, "cx") else "?"} {tab.attribute(dot, "cy") else "?"}"
+  })
+}
+
+test "the chart has a dot for each thickness, and for each sharpening that's left"
+    with scenarios, test_tabs {
+  play(() => {
+    (id, lead) = (registered("H-1"), signed_in("admin"))
+    work(lead, id, [(100, 0.25), (100, 0.75)])
+    tab = lead.open_tab("/cutters/{id}")
+    expect tab.texts(css(".x-tick")) == ["0", "1", "2", "3", "4"]
+    expect tab.texts(css(".y-tick")) == ["9.5", "10", "10.5", "11", "11.5", "12"]
+    expect dots(tab, "measured") == ["0% 0%", "25% 10%", "50% 40%"]
+    expect dots(tab, "hollow") == ["75% 60%", "100% 80%"]
+    expect tab.attribute(css("line.minimum"), "y1") == "80%"
   })
 }

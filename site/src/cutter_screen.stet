@@ -4,6 +4,7 @@ import ./floor_actions { HeldCard, TakeButton }
 import ./layout { Shell }
 import ./parts { Figure, StatusBadge }
 import ./runs_table { RunsTable }
+import ./thickness_chart { ThicknessChart }
 import ./words
 import ./working { Explanation }
 
@@ -21,10 +22,16 @@ view CutterScreen(id: Text) at "/cutters/{id}" in Shell {
   </header>
   <Totals record={@record}/>
   if @cutter.status is :out and @cutter.run?.is_mine == true { <HeldCard cutter={@cutter}/> }
-  <section>
-    <h2>"How the estimate is worked out"</h2>
-    <Explanation cutter={@cutter} life={@record.life}/>
-  </section>
+  <div class="columns">
+    <section class="wide">
+      <h2>"Metal lost to sharpening"</h2>
+      <ThicknessChart record={@record}/>
+    </section>
+    <section>
+      <h2>"How the estimate is worked out"</h2>
+      <Explanation cutter={@cutter} life={@record.life}/>
+    </section>
+  </div>
   <section>
     <h2>"Runs and sharpenings"</h2>
     <RunsTable runs={@record.runs}/>
