@@ -32,3 +32,11 @@ The brief doesn't settle these. Each says what the app does until the owner deci
 - Remaining sharpenings are rounded down, so the estimate never counts on one that would take a cutter below its minimum.
 - A cutter below its minimum thickness contributes no future gears, and nor does a scrapped one.
 - The cabinet's total is the sum of its cutters' estimates.
+
+## Other rules that people will notice
+- Numbers and types are matched without regard to case, or to spaces around them.
+- Thickness is in millimeters, to three decimal places. A run is from 0 to 1,000,000 gears.
+- The gears in an average run are rounded down too.
+- A grind that takes a cutter below its minimum is recorded, after the page has asked once more.
+- A cutter with two sharpenings left, or fewer, is shown as running low.
+- Runs are only compared within a type. They're split into thirds by length, and the longest third is compared with the cheaper of the other two. A third with only one run isn't compared, and a difference of under 10% counts as none.
