@@ -57,7 +57,7 @@
 .cutter-card { display: grid; grid-template-columns: minmax(0, 1fr) minmax(0, 1.9fr); align-items: center; gap: 1rem 2rem }
 .cutter-card > * { margin: 0 }
 .cutter-card h3 { margin: 0; font-size: 1.2rem }
-.cutter-card .run { margin: .5rem 0 0; overflow-wrap: anywhere }
+.cutter-card :is(.run, .advice) { margin: .5rem 0 0; overflow-wrap: anywhere }
 .cutter-card details { border: 0 }
 @media (width < 60rem) { .cutter-card { grid-template-columns: minmax(0, 1fr) } }
 .where { display: inline-flex; align-items: center; gap: .5rem }
@@ -93,10 +93,28 @@ tbody .row-link { font-weight: 600 }
 .plot .trace.expected { stroke-width: 1; stroke-dasharray: 4 4 }
 .plot .dot { fill: var(--chart-1) }
 .plot .dot.hollow { fill: var(--background); stroke: var(--chart-1); stroke-width: 1.5 }
+.plot .dot.ordinary { fill-opacity: .7 }
+.plot .dot.damaged { fill: var(--card); stroke: var(--destructive); stroke-width: 1.5 }
+.plot .band { stroke: var(--warning-mark); stroke-width: 5; stroke-linecap: round }
 .legend { display: flex; flex-wrap: wrap; justify-content: center; gap: .25rem 1.25rem; padding: 0; list-style: none; font-size: .85rem; color: var(--muted-foreground) }
 .legend li { display: flex; align-items: center; gap: .4rem; margin: 0 }
 .key { width: 10px; height: 10px; border: 1.5px solid var(--chart-1); border-radius: 50%; background: var(--chart-1) }
 .key.hollow { background: none }
+.key.damaged { border-color: var(--destructive); background: none }
+.key.band { width: 20px; height: 5px; border: 0; border-radius: 3px; background: var(--warning-mark) }
+
+/* The wear screen has its types down the side, or along the top on a phone. */
+.wear { --plot-height: 18rem; display: grid; grid-template-columns: 15rem minmax(0, 1fr); gap: 1.5rem; align-items: start }
+.wear nav { display: flex; flex-direction: column; gap: .25rem }
+.wear nav a { display: grid; justify-items: start; gap: .35rem; padding: .75rem; border-radius: var(--radius); color: inherit; font-weight: 600; text-decoration: none; overflow-wrap: anywhere }
+.wear nav a:hover { background: var(--secondary) }
+.wear nav a[aria-current] { background: var(--selected); box-shadow: inset 3px 0 var(--primary) }
+.wear .answer { color: var(--foreground); font-size: 1.1rem }
+@media (width < 48rem) {
+  .wear { grid-template-columns: minmax(0, 1fr) }
+  .wear nav { flex-direction: row; overflow-x: auto }
+  .wear nav a { flex: none }
+}
 
 /* Signing in */
 .sign-in { width: 100%; max-width: 24rem; margin-inline: auto }

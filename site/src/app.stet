@@ -9,6 +9,7 @@ import ./people_screen
 import ./reset_screens
 import ./sign_in { SignInForm }
 import ./toolroom_screen
+import ./wear_screen
 
 const config = site.Config {}
 

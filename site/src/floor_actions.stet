@@ -3,8 +3,10 @@ import widgets/dialog
 import widgets/toasts
 import ../../src/floor
 import ../../src/listing { Listed, OpenRun }
+import ../../src/wear
 import ./layout { Field }
 import ./parts { CardHeading }
+import ./words
 
 // This draws nothing unless the cutter is ready.
 pub view TakeButton(cutter: Listed, ...button) {
@@ -23,8 +25,17 @@ pub view TakeButton(cutter: Listed, ...button) {
 }
 
 pub view HeldCard(cutter: Listed) {
+  live cheapest = Server.wear.cheapest_runs(cutter.type_name)
+
   <article class="card cutter-card" aria-label={cutter.number}>
-    <CardHeading cutter={cutter}/>
+    <div>
+      <CardHeading cutter={cutter}/>
+      if @cheapest is some(some(band)) {
+        <p class="advice">
+          "Runs of " <strong>{words.lengths(band)}</strong> " cost the least metal."
+        </p>
+      }
+    </div>
     if cutter.run is some(run) { <HandInForm key={run.id} cutter={cutter} run={run}/> }
   </article>
 }

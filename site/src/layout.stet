@@ -50,6 +50,9 @@ pub view Shell(children: view()) in Layout {
           <a href="/toolroom" aria-current={current("toolroom")}>
             <Icon name={icons.disc_3}/>"Toolroom"
           </a>
+        }
+        <a href="/wear" aria-current={current("wear")}><Icon name={icons.chart_scatter}/>"Wear"</a>
+        if @me.is_toolroom {
           <a href="/people" aria-current={current("people")}><Icon name={icons.users}/>"People"</a>
         }
       </nav>

@@ -2,6 +2,7 @@
 import widgets/relative_time { RelativeTime }
 import ../../src/cutter { Status }
 import ../../src/listing { Listed }
+import ../../src/trend { Verdict }
 import ./words
 
 table tone(status: Status) -> Literal {
@@ -73,5 +74,14 @@ pub view GearsLeft(cutter: Listed) {
       "≈ {gears.with_commas()}"
     </span>
     some(gears) => <strong class="gears-left">{gears.with_commas()}</strong>
+  }
+}
+
+pub view VerdictBadge(verdict: Verdict) {
+  match verdict {
+    :too_few => <span class="badge">"Too soon to say"</span>
+    :costs_more(it) => <span class="badge warning">"Long runs cost {it.percent}% more"</span>
+    :costs_less(it) => <span class="badge success">"Long runs cost {it.percent}% less"</span>
+    :same(_) => <span class="badge">"Long runs cost no more"</span>
   }
 }

@@ -3,6 +3,7 @@ import locale
 import ../../share/measures { Mm }
 import ../../src/cutter { Status }
 import ../../src/roles { Role }
+import ../../src/trend { Band }
 
 pub table role(of: Role) -> Str {
   :operator => "Operator"
@@ -20,6 +21,11 @@ pub table status(of: Status) -> Str {
 pub fn count(known: Int?) -> Text { known?.with_commas() else "–" }
 
 pub fn gears(count: Int) -> Text { count.with_noun("gear", "gears") }
+
+pub fn lengths(band: Band) -> Text {
+  if band.shortest == band.longest { return gears(band.longest) }
+  "{band.shortest.with_commas()}–{gears(band.longest)}"
+}
 
 pub fn decimal(length: Mm) -> Text { locale.number(length, decimals: 3) }
 pub fn mm(length: Mm) -> Text { "{decimal(length)} mm" }

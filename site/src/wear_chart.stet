@@ -1,0 +1,54 @@
+// A dot for each run, by its length and the metal that each of its gears cost.
+import ../../src/wear { Chart }
+import ./axis
+import ./plot { Plot }
+import ./words
+
+pub view WearChart(chart: Chart) {
+  // A crash after a few gears can cost a hundred times the usual, which would flatten the rest. So
+  // damage doesn't set the scale, and sits along the top if it doesn't fit.
+  ordinary = chart.points.filter(point => not point.was_damaged)
+  scaled = if ordinary.is_empty() { chart.points } else { ordinary }
+  highest = scaled.map(point => point.microns_per_gear).max() else return
+  gears = chart.points.map(point => F64(point.gears))
+  x = axis.covering(gears.min() else 0.0, gears.max() else 0.0, 1.0)
+  y = axis.covering(0.0, highest, 0.001)
+
+  <Plot
+    label="Metal per gear against the length of the run, for {chart.type_name}"
+    x={x}
+    y={y}
+    x_title="Gears cut in the run"
+    y_title="Metal ground off per gear (µm)"
+  >
+    for band in chart.bands key band.shortest {
+      level = y.down(band.microns_per_gear)
+      <line
+        class="band"
+        x1="{x.across(F64(band.shortest))}%"
+        x2="{x.across(F64(band.longest))}%"
+        y1="{level}%"
+        y2="{level}%"
+      />
+    }
+    for point in chart.points {
+      <circle
+        class="dot {if point.was_damaged { "damaged" } else { "ordinary" }}"
+        cx="{x.across(F64(point.gears))}%"
+        cy="{max(0.0, y.down(point.microns_per_gear))}%"
+        r="5"
+        data-tip="{point.number}: {words.gears(point.gears)}, at {words.microns(point.microns_per_gear)} each"
+      />
+    }
+  </Plot>
+  <ul class="legend">
+    <li><span class="key"></span>"One run"</li>
+    <li><span class="key band"></span>"Average for runs of that length"</li>
+    if ordinary.size < chart.points.size {
+      <li>
+        <span class="key damaged"></span>
+        "Damaged, so not counted (at the top if it's off the scale)"
+      </li>
+    }
+  </ul>
+}
