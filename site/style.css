@@ -67,6 +67,8 @@
 .meter > span { background: var(--chart-1) }
 .meter.low > span { background: var(--warning-mark) }
 tbody .row-link { font-weight: 600 }
+.log p { flex: 1 1 16rem; overflow-wrap: anywhere }
+.log li { flex-wrap: wrap; row-gap: 0 }
 .note { overflow-wrap: anywhere }
 
 /* The steps of an estimate hang from a line, and the last is the answer. */

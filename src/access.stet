@@ -3,6 +3,7 @@
 import calls
 import server/backend { Tx, User }
 import ./cutter { Cutter, Loan, Run, Sharpening }
+import ./events { Entry }
 import ./roles
 import ./state { State }
 
@@ -11,6 +12,11 @@ pub fn all_cutters(db: State, _user: User) -> Map<Text, Cutter> { db.cutters.all
 
 pub fn cutter(db: State, id: Str) -> Cutter {
   db.cutters.get(id) else fail calls.not_found("There's no such cutter.")
+}
+
+// Newest first.
+pub fn log_of(db: State, id: Str) -> Map<(Text, Text), Entry> {
+  db.log.all().under(id).reversed().to_map()
 }
 
 pub fn sharpenings_of_type(db: State, type_key: Str) -> List<Sharpening> {

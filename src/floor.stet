@@ -14,7 +14,7 @@ export mutation take_out(edit db: State, edit tx: Tx, id: Text) {
   var saved = access.cutter(db, id)
   check_can_be_taken(db, saved)
   saved.place = :out(Loan { run_id: tx.new_id(), operator_id: tx.user_id, taken_at: tx.now })
-  db.cutters.put(id, saved)
+  db.record(edit tx, id, saved, :taken)
 }
 
 fn check_can_be_taken(db: State, saved: Cutter) {
@@ -43,7 +43,7 @@ export mutation hand_in(
   var saved = access.cutter(db, id)
   loan = access.loan_to_end(tx, saved, run_id)
   saved.place = :waiting(Run { loan, gears, note, handed_in_at: tx.now })
-  db.cutters.put(id, saved)
+  db.record(edit tx, id, saved, :handed_in(gears))
 }
 
 // For a cutter that has cut nothing, and so is still sharp.
@@ -51,5 +51,5 @@ export mutation put_back(edit db: State, edit tx: Tx, id: Text, run_id: Text) {
   var saved = access.cutter(db, id)
   _ = access.loan_to_end(tx, saved, run_id)
   saved.place = :cabinet
-  db.cutters.put(id, saved)
+  db.record(edit tx, id, saved, :put_back)
 }

@@ -5,6 +5,7 @@ import ../share/measures { Mm }
 import ./access
 import ./account
 import ./cutter { Cutter }
+import ./events { Event }
 import ./life { Life }
 import ./listing { Listed }
 import ./state { State }
@@ -27,8 +28,16 @@ pub data PastRun {
 
 pub PastRun is fields.Fields
 
-// The runs are oldest first.
-pub data History { cutter: Listed, life: Life, gears_cut: Int, runs: List<PastRun> }
+pub data Logged { key id: Text, event: Event, name: Text, at: Moment }
+
+// The runs are oldest first, and the log is newest first.
+pub data History {
+  cutter: Listed,
+  life: Life,
+  gears_cut: Int,
+  runs: List<PastRun>,
+  log: List<Logged>,
+}
 
 export query of_cutter(user: User, db: State, id: Text) -> History {
   saved = access.cutter(db, id)
@@ -39,6 +48,12 @@ export query of_cutter(user: User, db: State, id: Text) -> History {
     life: left,
     gears_cut: saved.gears_cut(),
     runs: past_runs(db, saved),
+    log: access.log_of(db, id).map((key, entry) => Logged {
+      id: key.1,
+      event: entry.event,
+      name: account.name_of(db, entry.user_id),
+      at: entry.at,
+    }),
   }
 }
 

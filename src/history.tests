@@ -1,7 +1,7 @@
 import test_tabs { BrowserTab, css }
 import server/scenarios
 import ./account { joined, signed_in }
-import ./floor { registered, used }
+import ./floor { registered, taken, used }
 import ./main { play }
 import ./toolroom { work }
 
@@ -72,5 +72,27 @@ test "the chart has a dot for each thickness, and for each sharpening that's lef
     expect dots(tab, "measured") == ["0% 0%", "25% 10%", "50% 40%"]
     expect dots(tab, "hollow") == ["75% 60%", "100% 80%"]
     expect tab.attribute(css("line.minimum"), "y1") == "80%"
+  })
+}
+
+test "the log says who did what to this cutter, newest first" with scenarios, test_tabs {
+  play(() => {
+    (id, lead, ann) = (registered("H-1"), signed_in("admin"), joined("ann"))
+    _ = used(ann, registered("H-2"), 5)
+    ann.send(Server.floor.put_back(id, taken(ann, id)))
+    lead.send(Server.toolroom.sharpen(id, used(ann, id, 90), 0.2, false))
+    _ = taken(lead, id)
+    tab = ann.open_tab("/cutters/{id}")
+    expect tab.count(css(".log li")) == 6
+    tab.click("Show all 7 entries")
+    expect tab.texts(css(".log p")) == [
+      "Toolroom lead took it",
+      "Toolroom lead ground off 0.200 mm",
+      "ann handed it in after 90 gears",
+      "ann took it",
+      "ann put it back unused",
+      "ann took it",
+      "Toolroom lead registered it at 12.000 mm",
+    ]
   })
 }

@@ -10,7 +10,9 @@ import ./state { State }
 export mutation add(edit db: State, edit tx: Tx, details: Details) -> Text {
   access.check_is_toolroom(tx.role)
   id = tx.new_id()
-  db.cutters.insert(id, Cutter { details: checked(db, id, details) })
+  if db.cutters.has(id) { panic("a new id is never in use") }
+  tidied = checked(db, id, details)
+  db.record(edit tx, id, Cutter { details: tidied }, :registered(tidied))
   id
 }
 

@@ -4,6 +4,7 @@ import server/members
 import server/saved_state
 import server/store
 import ./cutter { Cutter }
+import ./events { Entry, Event }
 import ./roles { Role }
 import ./rules
 
@@ -25,9 +26,23 @@ pub type State {
   // By user id. Show these to others, and not email addresses.
   pub names: store.Table<Text, UserName> = store.Table(),
   pub cutters: store.Table<Text, Cutter, store.InMemory, CutterIndexes> = store.Table(),  // by id
+  // By the cutter's id and then the entry's, which sorts after earlier ones.
+  pub log: store.Table<(Text, Text), Entry> = store.Table(),
 }
 
 pub State is store.Tables
+
+// Saves a cutter, and logs what happened to it.
+pub fn State.record(
+  edit self,
+  edit tx: saved_state.Tx,
+  id: Str,
+  take saved: Cutter,
+  take event: Event,
+) {
+  @cutters.put(id, saved)
+  @log.insert((id, tx.new_id()), Entry { event, user_id: tx.user_id, at: tx.now })
+}
 
 pub const database = saved_state.Database<State>.new()
 
@@ -49,7 +64,7 @@ pub State is saved_state.Stored {
   // This runs after every change. If a rule is broken, nothing is saved. `proved require` has
   // `stet prove` show that no mutation can break one, including any that's added later.
   fn rules(before: State, after: State, edit tx: saved_state.Tx) {
-    State { names, cutters } = after
+    State { names, cutters, log } = after
     is_toolroom = roles.is_toolroom(tx.role)
 
     only_own_name = names.all_changes(before.names, (member_id, _, _) => member_id == tx.user_id)
@@ -89,6 +104,18 @@ pub State is saved_state.Stored {
     none_deleted = cutters.all_changes(before.cutters, (_, _, now) => now is not none)
     kept_cutters = tx.keeps_rule("a cutter is never deleted", none_deleted)
     proved require kept_cutters
+
+    is_logged = cutters.all_changes(before.cutters, (id, _, _) => {
+      log.count_under(id) > before.log.count_under(id)
+    })
+
+    kept_logging = tx.keeps_rule("every change to a cutter is logged", is_logged)
+    proved require kept_logging
+
+    only_added =
+      log.all_changes(before.log, (_, was, now) => { was is none and now?.user_id == tx.user_id })
+    kept_log = tx.keeps_rule("the log is only added to, and in one's own name", only_added)
+    proved require kept_log
   }
 
   // A release also tests this on the rows that it starts with.

@@ -33,6 +33,8 @@ pub fn sharpened(history: [(Int, Grind)]) -> Cutter {
   Cutter { ..fresh, sharpenings }
 }
 
+fn entry_by(user_id: Str) -> Entry { Entry { event: :taken, user_id, at: Moment.epoch() } }
+
 // Tess is in the toolroom, and everyone else is an operator.
 fn fake_tx(user_id: Str) -> saved_state.Tx {
   role: Role = if user_id == "tess" { :toolroom } else { :operator }
@@ -53,6 +55,7 @@ fn rule_against(user_id: Str, was: Cutter?, now: Cutter?) -> Text? {
   if was is some(saved) { before.cutters.insert("1", saved) }
   broken_by(user_id, before, after => {
     if now is some(saved) { after.cutters.put("1", saved) } else { after.cutters.remove("1") }
+    after.log.insert(("1", "entry"), entry_by(user_id))
   })
 }
 
@@ -117,4 +120,21 @@ test "a cutter always has some metal left" {
 
 test "a cutter is never deleted" {
   expect rule_against("tess", fresh, none) == "a cutter is never deleted"
+}
+
+test "every change to a cutter is logged" {
+  expect broken_by("tess", State {}, after => {
+    after.cutters.insert("1", fresh)
+    if each(false, true) { after.log.insert(("another", "entry"), entry_by("tess")) }
+  }) == "every change to a cutter is logged"
+}
+
+test "the log is only added to, and in one's own name" {
+  var before = State {}
+  before.log.insert(("1", "a"), entry_by("ann"))
+  rule = "the log is only added to, and in one's own name"
+  expect broken_by("tess", before, after => after.log.put(("1", "b"), entry_by("tess"))) is none
+  expect broken_by("tess", before, after => after.log.put(("1", "b"), entry_by("ann"))) == rule
+  expect broken_by("tess", before, after => after.log.put(("1", "a"), entry_by("tess"))) == rule
+  expect broken_by("tess", before, after => after.log.remove(("1", "a"))) == rule
 }

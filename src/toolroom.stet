@@ -31,5 +31,5 @@ export mutation sharpen(
   })
 
   saved.place = :cabinet
-  db.cutters.put(id, saved)
+  db.record(edit tx, id, saved, :sharpened(ground))
 }

@@ -1,5 +1,6 @@
 // One cutter: what's left of it, and how it got there.
 import ../../src/history { History }
+import ./cutter_log { CutterLog }
 import ./floor_actions { HeldCard, TakeButton }
 import ./layout { Shell }
 import ./parts { Figure, StatusBadge }
@@ -35,6 +36,10 @@ view CutterScreen(id: Text) at "/cutters/{id}" in Shell {
   <section>
     <h2>"Runs and sharpenings"</h2>
     <RunsTable runs={@record.runs}/>
+  </section>
+  <section>
+    <h2>"Log"</h2>
+    <CutterLog lines={@record.log}/>
   </section>
 }
 

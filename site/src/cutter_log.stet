@@ -1,0 +1,35 @@
+// Who did what to a cutter, newest first.
+import locale
+import ../../src/events { Event }
+import ../../src/history { Logged }
+import ./words
+
+const shown_at_first = 6
+
+pub view CutterLog(lines: List<Logged>) {
+  var is_expanded = false
+
+  <ul class="list log">
+    for i, line in lines if @is_expanded or i < shown_at_first {
+      <li>
+        <p><strong>{line.name}</strong> " {described(line.event)}"</p>
+        <small class="muted">{locale.date_time(line.at)}</small>
+      </li>
+    }
+  </ul>
+  if lines.size > shown_at_first and not @is_expanded {
+    <div class="row">
+      <button on.click={@is_expanded = true}>"Show all {lines.size} entries"</button>
+    </div>
+  }
+}
+
+fn described(event: Event) -> Text {
+  match event {
+    :registered(details) => "registered it at {words.mm(details.starting_thickness)}"
+    :taken => "took it"
+    :put_back => "put it back unused"
+    :handed_in(gears) => "handed it in after {words.gears(gears)}"
+    :sharpened(ground) => "ground off {words.mm(ground)}"
+  }
+}
