@@ -1,3 +1,4 @@
+import calls { Edit }
 import server/access_test { Customer }
 import server/scenarios { anonymous }
 import server/two_worlds
@@ -5,6 +6,7 @@ import ./account { joined, signed_in }
 import ./main { play }
 import ./people { invited }
 import ./toolroom
+import ./corrections
 
 // This finds each export by itself. It fails if a visitor or someone who has left can use one, or
 // if an operator can use one that's for the toolroom. Everyone works on the same cabinet.
@@ -29,8 +31,9 @@ test "only the toolroom can tell what someone's email address is" with scenarios
       () => admin.post_call(Server.people.invite("Ann", "amy@example.com", :operator)),
     )
 
-    // It can't make up this call by itself.
+    // It can't make up these calls by itself.
     _ = bo.post_call(Server.toolroom.sharpen("a-cutter", "a-run", 0.2, false))
+    _ = bo.post_call(Server.corrections.recount("a-cutter", "a-run", Edit.of(1, 2)))
   })
 }
 
@@ -57,6 +60,7 @@ fn set_up_users(name: Str) -> Customer {
     staff: [copy admin, copy clerk],  // They may see every user's data.
     staff_only: [
       "/_calls/people/*", "/_calls/register/*", "/_calls/toolroom/*", "/_calls/cabinet/bench",
+      "/_calls/corrections/correct_run",
     ],
     refused: [(signed_out, needs_account), (leaver, needs_account), (clerk, only_for_leads)],
   }

@@ -32,6 +32,19 @@ pub data Run { loan: Loan, gears: Gears, note: Note, handed_in_at: Moment }
 // A run, and the metal that it cost. `was_damaged` says that the grind was for more than wear.
 pub data Sharpening { run: Run, ground: Grind, was_damaged: Bool, grinder_id: Text, at: Moment }
 
+// The parts of a sharpening that the toolroom can correct afterwards.
+pub data Figures { gears: Gears, ground: Grind, was_damaged: Bool }
+
+pub fn Sharpening.figures(self) -> Figures {
+  Figures { gears: @run.gears, ground: @ground, was_damaged: @was_damaged }
+}
+
+pub fn Sharpening.set_figures(edit self, figures: Figures) {
+  @run.gears = figures.gears
+  @ground = figures.ground
+  @was_damaged = figures.was_damaged
+}
+
 // Damage is a one-off, so it says nothing about what a run usually costs. Nor does a run that cut
 // no gears.
 pub fn Sharpening.is_ordinary(self) -> Bool { not @was_damaged and @run.gears > 0 }

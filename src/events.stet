@@ -1,7 +1,14 @@
 // The log, which says who did what to each cutter.
 import ../share/measures { Gears, Grind }
-import ./cutter { Details }
+import ./cutter { Details, Figures }
 
-pub type Event = registered(Details) | taken | put_back | handed_in(Gears) | sharpened(Grind)
+pub type Event =
+  | registered(Details)
+  | taken
+  | put_back
+  | handed_in(Gears)
+  | sharpened(Grind)
+  | recounted(was: Gears, now: Gears)
+  | corrected(ordinal: Int, was: Figures, now: Figures)
 
 pub data Entry { event: Event, user_id: Text, at: Moment }

@@ -4,7 +4,7 @@ import server/backend { User }
 import ../share/measures { Mm }
 import ./access
 import ./account
-import ./cutter { Cutter }
+import ./cutter { Cutter, Figures }
 import ./events { Event }
 import ./life { Life }
 import ./listing { Listed }
@@ -16,10 +16,8 @@ pub data PastRun {
   key id: Text,
   ordinal: Int,
   operator: Text,
-  gears: Int,
+  figures: Figures,
   note: Text,
-  ground: Mm,
-  was_damaged: Bool,
   microns_per_gear: F64?,
   thickness: Mm,
   grinder: Text,
@@ -66,10 +64,8 @@ pub fn past_runs(db: State, saved: Cutter) -> List<PastRun> {
       id: run.loan.run_id,
       ordinal: i + 1,
       operator: account.name_of(db, run.loan.operator_id),
-      gears: run.gears,
+      figures: sharpening.figures(),
       note: run.note,
-      ground: sharpening.ground,
-      was_damaged: sharpening.was_damaged,
       microns_per_gear: sharpening.microns_per_gear(),
       thickness,
       grinder: account.name_of(db, sharpening.grinder_id),

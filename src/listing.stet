@@ -2,7 +2,7 @@
 import fields
 import extra/text_order
 import server/backend { User }
-import ../share/measures { Mm }
+import ../share/measures { Gears, Mm }
 import ./access
 import ./account
 import ./cutter { Cutter, Loan, Status }
@@ -35,7 +35,7 @@ pub data OpenRun {
   is_mine: Bool,
   may_change: Bool,
   since: Moment,
-  gears: Int? = none,
+  gears: Gears? = none,
   note: Text = "",
 }
 

@@ -4,6 +4,7 @@ import server/http
 import ./account
 import ./account_mail
 import ./cabinet
+import ./corrections
 import ./floor
 import ./history
 import ./people
@@ -24,6 +25,7 @@ pub fn config() -> http.Config {
 pub fn add(edit router: backend.Router) {
   account.add_routes(edit router)
   cabinet.add_routes(edit router)
+  corrections.add_routes(edit router)
   floor.add_routes(edit router)
   history.add_routes(edit router)
   people.add_routes(edit router)

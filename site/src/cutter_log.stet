@@ -1,5 +1,6 @@
 // Who did what to a cutter, newest first.
 import locale
+import ../../src/cutter { Figures }
 import ../../src/events { Event }
 import ../../src/history { Logged }
 import ./words
@@ -31,5 +32,12 @@ fn described(event: Event) -> Text {
     :put_back => "put it back unused"
     :handed_in(gears) => "handed it in after {words.gears(gears)}"
     :sharpened(ground) => "ground off {words.mm(ground)}"
+    :recounted(was, now) => "corrected the count from {words.gears(was)} to {words.gears(now)}"
+    :corrected(ordinal, was, now) => "corrected run {ordinal} from {figures(was)} to {figures(now)}"
   }
+}
+
+fn figures(of: Figures) -> Text {
+  damage = if of.was_damaged { " (damaged)" } else { "" }
+  "{words.gears(of.gears)} and {words.mm(of.ground)}{damage}"
 }

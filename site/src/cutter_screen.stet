@@ -1,4 +1,5 @@
 // One cutter: what's left of it, and how it got there.
+import ../../src/account
 import ../../src/history { History }
 import ./cutter_log { CutterLog }
 import ./floor_actions { HeldCard, TakeButton }
@@ -6,10 +7,12 @@ import ./layout { Shell }
 import ./parts { Figure, StatusBadge }
 import ./runs_table { RunsTable }
 import ./thickness_chart { ThicknessChart }
+import ./waiting_card { WaitingCard }
 import ./words
 import ./working { Explanation }
 
 view CutterScreen(id: Text) at "/cutters/{id}" in Shell {
+  live me = await Server.account.me()
   live record = await Server.history.of_cutter(id)
   live cutter = @record.cutter
 
@@ -23,6 +26,9 @@ view CutterScreen(id: Text) at "/cutters/{id}" in Shell {
   </header>
   <Totals record={@record}/>
   if @cutter.status is :out and @cutter.run?.is_mine == true { <HeldCard cutter={@cutter}/> }
+  if @cutter.status is :waiting and @cutter.run is some(run) {
+    <WaitingCard key={run.id} cutter={@cutter} run={run} may_sharpen={@me.is_toolroom}/>
+  }
   <div class="columns">
     <section class="wide">
       <h2>"Metal lost to sharpening"</h2>
@@ -35,7 +41,7 @@ view CutterScreen(id: Text) at "/cutters/{id}" in Shell {
   </div>
   <section>
     <h2>"Runs and sharpenings"</h2>
-    <RunsTable runs={@record.runs}/>
+    <RunsTable cutter_id={id} runs={@record.runs} may_correct={@me.is_toolroom}/>
   </section>
   <section>
     <h2>"Log"</h2>

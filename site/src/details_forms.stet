@@ -1,16 +1,14 @@
 // The toolroom's form for a cutter's number, type and thicknesses.
 import editing { Draft }
-import widgets/dialog
 import widgets/toasts
 import ../../src/cutter { Details }
 import ../../src/register
-import ./layout { Field }
+import ./layout { Field, FormButtons, FormDialog }
 
 pub view RegisterDialog(on.close) {
   var draft = Draft<Details>.blank()
 
-  <dialog.Dialog aria-label="New cutter" on.close={on.close()}>
-    <h2>"New cutter"</h2>
+  <FormDialog title="New cutter" on.close={on.close()}>
     <form
       edits={edit @draft}
       key={1}
@@ -22,12 +20,9 @@ pub view RegisterDialog(on.close) {
       }
     >
       <DetailsFields details={edit @draft}/>
-      <footer>
-        <button type="button" on.click={on.close()}>"Cancel"</button>
-        <button class="primary">"Register"</button>
-      </footer>
+      <FormButtons accept="Register" on.cancel={on.close()}/>
     </form>
-  </dialog.Dialog>
+  </FormDialog>
 }
 
 view DetailsFields(edit details: Draft<Details>) {

@@ -30,7 +30,9 @@ pub view HeldCard(cutter: Listed) {
   <article class="card cutter-card" aria-label={cutter.number}>
     <div>
       <CardHeading cutter={cutter}/>
-      if @cheapest is some(some(band)) {
+      if cutter.thickness < cutter.minimum {
+        <p class="advice danger">"It's below its minimum thickness. Stop, and hand it in."</p>
+      } else if @cheapest is some(some(band)) {
         <p class="advice">
           "Runs of " <strong>{words.lengths(band)}</strong> " cost the least metal."
         </p>

@@ -83,3 +83,17 @@ pub view Field(label: Str, hint: Str = "", ...input) {
     if not hint.is_empty() { <small class="muted">{hint}</small> }
   </div>
 }
+
+pub view FormDialog(title: Str, children: view(), on.close) {
+  <dialog.Dialog aria-label={title} on.close={on.close()}>
+    <h2>{title}</h2>
+    children()
+  </dialog.Dialog>
+}
+
+pub view FormButtons(accept: Str, on.cancel) {
+  <footer>
+    <button type="button" on.click={on.cancel()}>"Cancel"</button>
+    <button class="primary">{accept}</button>
+  </footer>
+}

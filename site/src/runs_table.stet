@@ -1,19 +1,23 @@
 // A cutter's past runs, newest first.
+import icons { Icon }
 import locale
 import extra/data_table { column }
 import ../../src/history { PastRun }
+import ./correction_forms { CorrectionDialog }
 import ./words
 
-pub view RunsTable(runs: List<PastRun>) {
+pub view RunsTable(cutter_id: Str, runs: List<PastRun>, may_correct: Bool) {
+  var correcting_id: Text? = none
   live columns = [
     column("ordinal", "Run"),
     column("sharpened_at", "Sharpened"),
     column("operator", "Operator"),
-    column("gears", "Gears"),
-    column("ground", "Ground off"),
+    column("figures.gears", "Gears"),
+    column("figures.ground", "Ground off"),
     column("microns_per_gear", "Per gear"),
     column("thickness", "Thickness after"),
     column("note", "Note", sortable: false, cell_class: "wrap"),
+    data_table.actions_column("Correct"),
   ]
   live table = data_table.table(runs, it => it.id, @columns, default_sort: "-ordinal")
 
@@ -23,16 +27,29 @@ pub view RunsTable(runs: List<PastRun>) {
         "sharpened_at" => <span data-tip="By {run.grinder}">
           {locale.moment_date(run.sharpened_at)}
         </span>
-        "ground" => "{words.mm(run.ground)}"
+        "figures.ground" => "{words.mm(run.figures.ground)}"
         "microns_per_gear" => "{run.microns_per_gear.map(it => words.microns(it)) else "–"}"
         "thickness" => "{words.mm(run.thickness)}"
         "note" => <span class="note">
-          if run.was_damaged { <span class="badge danger">"Damaged"</span> " " }
+          if run.figures.was_damaged { <span class="badge danger">"Damaged"</span> " " }
           {run.note}
         </span>
+        "actions" => if may_correct {
+          <button
+            class="ghost icon small"
+            aria-label="Correct run {run.ordinal}"
+            data-tip="Correct this run"
+            on.click={@correcting_id = run.id}
+          >
+            <Icon name={icons.pencil}/>
+          </button>
+        }
         else => "{@table.cell_text(run, field)}"
       }
     }
   </data_table.Table>
   if @table.page_count > 1 { <data_table.Footer table={@table}/> }
+  if runs.first_where(it => it.id == @correcting_id) is some(run) {
+    <CorrectionDialog cutter_id={cutter_id} run={run} on.close={@correcting_id = none}/>
+  }
 }

@@ -4,8 +4,7 @@ import ../../src/listing { Listed, OpenRun }
 import ./floor_actions { HandInForm }
 import ./layout { Shell }
 import ./parts { CardHeading }
-import ./sharpening_form { SharpeningForm }
-import ./words
+import ./waiting_card { WaitingCard }
 
 view ToolroomScreen() at "/toolroom" in Shell {
   live bench = await Server.cabinet.bench()
@@ -20,7 +19,9 @@ view ToolroomScreen() at "/toolroom" in Shell {
   if @bench.waiting.is_empty() { <p class="empty">"Nothing is waiting to be sharpened."</p> }
   <div class="cards waiting">
     for cutter in @bench.waiting {
-      if cutter.run is some(run) { <WaitingCard key={run.id} cutter={cutter} run={run}/> }
+      if cutter.run is some(run) {
+        <WaitingCard key={run.id} cutter={cutter} run={run} may_sharpen={true}/>
+      }
     }
   </div>
   <section>
@@ -32,20 +33,6 @@ view ToolroomScreen() at "/toolroom" in Shell {
       }
     </div>
   </section>
-}
-
-view WaitingCard(cutter: Listed, run: OpenRun) {
-  <article class="card cutter-card" aria-label={cutter.number}>
-    <div>
-      <CardHeading cutter={cutter}/>
-      <p class="run">
-        "{run.operator} cut "
-        <strong>{words.gears(run.gears else 0)}</strong>
-        if not run.note.is_blank() { ": " <q>{run.note}</q> }
-      </p>
-    </div>
-    <SharpeningForm cutter={cutter} run={run}/>
-  </article>
 }
 
 view OutCard(cutter: Listed, run: OpenRun) {

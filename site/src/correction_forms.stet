@@ -1,0 +1,50 @@
+// The dialogs in which people correct a run's figures.
+import editing { Draft }
+import ../../share/measures { Gears }
+import ../../src/corrections
+import ../../src/history { PastRun }
+import ./layout { Field, FormButtons, FormDialog }
+
+pub view RecountDialog(cutter_id: Str, run_id: Str, gears: Gears, on.close) {
+  var draft = Draft.of(gears)
+
+  <FormDialog title="Correct the count" on.close={on.close()}>
+    <form
+      edits={edit @draft}
+      key={run_id}
+      on.submit={
+        await Server.corrections.recount(cutter_id, run_id, form)
+        on.close()
+      }
+    >
+      <Field label="Gears cut" inputmode="numeric" value={edit @draft} required/>
+      <FormButtons accept="Save" on.cancel={on.close()}/>
+    </form>
+  </FormDialog>
+}
+
+pub view CorrectionDialog(cutter_id: Str, run: PastRun, on.close) {
+  var draft = Draft.of(run.figures)
+
+  <FormDialog title="Correct run {run.ordinal}" on.close={on.close()}>
+    <form
+      edits={edit @draft}
+      key={run.id}
+      on.submit={
+        await Server.corrections.correct_run(cutter_id, run.id, form)
+        on.close()
+      }
+    >
+      <p class="muted">"The thickness and the estimate follow. The log keeps the old figures."</p>
+      <div class="pair">
+        <Field label="Gears cut" inputmode="numeric" value={edit @draft.gears} required/>
+        <Field label="Ground off (mm)" inputmode="decimal" value={edit @draft.ground} required/>
+      </div>
+      <label>
+        <input type="checkbox" checked={edit @draft.was_damaged}/>
+        "Damaged, not just worn"
+      </label>
+      <FormButtons accept="Save" on.cancel={on.close()}/>
+    </form>
+  </FormDialog>
+}

@@ -1,0 +1,82 @@
+import test_tabs { css }
+import server/scenarios
+import ./account { joined, signed_in }
+import ./floor { registered, shown, taken, used }
+import ./main { play }
+import ./toolroom { work }
+
+test "an operator corrects their own count until it's sharpened" with scenarios, test_tabs {
+  play(() => {
+    (id, ann, bo) = (registered("H-1"), joined("ann"), joined("bo"))
+    run_id = used(ann, id, 1_200)
+    tab = ann.open_tab("/cutters/{id}")
+    expect not tab.is_visible("Record sharpening H-1")
+    tab.click("Correct the count for H-1")
+    tab.type("Gears cut", "120")
+    tab.click("Save")
+    expect tab.texts(css(".run")) == ["ann cut 120 gears"]
+    expect tab.texts(css(".log p"))[0] == "ann corrected the count from 1,200 gears to 120 gears"
+
+    recounting = Server.corrections.recount(id, run_id, Edit.of(120, 5))
+    expect not bo.open_tab("/cutters/{id}").is_visible("Correct the count for H-1")
+    expect bo.send(recounting) fails e and e.kind is :forbidden
+    signed_in("admin").send(Server.toolroom.sharpen(id, run_id, 0.2, false))
+    expect ann.send(recounting) fails e and e.message.contains("has already been sharpened")
+  })
+}
+
+test "correcting a slipped decimal point brings a cutter back" with scenarios, test_tabs {
+  play(() => {
+    (id, lead) = (registered("H-1"), signed_in("admin"))
+    work(lead, id, [(100, 0.25), (10, 2.5)])
+    tab = lead.open_tab("/cutters/{id}")
+    tab.click("Correct run 2")
+    tab.type("Gears cut", "120")
+    tab.type("Ground off (mm)", "11.75")
+    tab.click("Save")
+    expect tab.is_visible("That would leave no metal at all.")
+    tab.type("Ground off (mm)", "0.25")
+    tab.click("Save")
+    expect tab.texts(css(".totals .figure")) == ["770", "6", "11.500", "10.000", "220"]
+    expect tab.is_visible("Take H-1")
+    expect tab.texts(css(".log p"))[0]
+      == "Toolroom lead corrected run 2 from 10 gears and 2.500 mm to 120 gears and 0.250 mm"
+  })
+}
+
+test "only the toolroom corrects a past run, and not over someone else's correction"
+    with scenarios, test_tabs {
+  play(() => {
+    (id, lead, ann) = (registered("H-1"), signed_in("admin"), joined("ann"))
+    run_id = used(ann, id, 100)
+    lead.send(Server.toolroom.sharpen(id, run_id, 0.3, false))
+    was = Figures { gears: 100, ground: 0.3, was_damaged: false }
+    thinner =
+      Server.corrections.correct_run(id, run_id, Edit.of(was, Figures { ..was, ground: 0.4 }))
+    expect not ann.open_tab("/cutters/{id}").is_visible("Correct run 1")
+    expect ann.send(thinner) fails e and e.kind is :forbidden
+
+    damaged = Figures { ..was, was_damaged: true }
+    _ = lead.send(Server.corrections.correct_run(id, run_id, Edit.of(was, damaged)))
+    expect lead.send(thinner) fails e and e.code == "changed_elsewhere"
+    expect shown(ann, id).thickness == 11.7 and shown(ann, id).gears_left is none
+  })
+}
+
+test "an operator is warned if a correction wears out the cutter that they have"
+    with scenarios, test_tabs {
+  play(() => {
+    (id, lead, ann) = (registered("H-1"), signed_in("admin"), joined("ann"))
+    run_id = used(ann, id, 100)
+    lead.send(Server.toolroom.sharpen(id, run_id, 0.21, false))
+    _ = taken(ann, id)
+    was = Figures { gears: 100, ground: 0.21, was_damaged: false }
+    _ = lead.send(Server.corrections.correct_run(id, run_id, Edit.of(was, Figures {
+      ..was,
+      ground: 2.1,
+    })))
+
+    expect ann.open_tab("/").is_visible("It's below its minimum thickness. Stop, and hand it in.")
+    expect shown(ann, id).gears_left == 0
+  })
+}
