@@ -10,5 +10,6 @@ pub type Event =
   | sharpened(Grind)
   | recounted(was: Gears, now: Gears)
   | corrected(ordinal: Int, was: Figures, now: Figures)
+  | edited(was: Details, now: Details)
 
 pub data Entry { event: Event, user_id: Text, at: Moment }

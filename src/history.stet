@@ -4,7 +4,7 @@ import server/backend { User }
 import ../share/measures { Mm }
 import ./access
 import ./account
-import ./cutter { Cutter, Figures }
+import ./cutter { Cutter, Details, Figures }
 import ./events { Event }
 import ./life { Life }
 import ./listing { Listed }
@@ -31,6 +31,7 @@ pub data Logged { key id: Text, event: Event, name: Text, at: Moment }
 // The runs are oldest first, and the log is newest first.
 pub data History {
   cutter: Listed,
+  details: Details,
   life: Life,
   gears_cut: Int,
   runs: List<PastRun>,
@@ -43,6 +44,7 @@ export query of_cutter(user: User, db: State, id: Text) -> History {
     life.estimate(saved, life.tally_of(access.sharpenings_of_type(db, saved.details.type_key())))
   History {
     cutter: listing.listed(db, user, id, saved, left),
+    details: saved.details,
     life: left,
     gears_cut: saved.gears_cut(),
     runs: past_runs(db, saved),

@@ -1,9 +1,10 @@
 // The toolroom's upkeep of the register.
-import calls
+import calls { Edit }
 import unicode
-import server/backend { Tx }
+import server/backend { Tx, User }
 import ./access
 import ./cutter { Cutter, Details, Number, TypeName }
+import ./cutter_types
 import ./state { State }
 
 // Returns the new cutter's id.
@@ -14,6 +15,28 @@ export mutation add(edit db: State, edit tx: Tx, details: Details) -> Text {
   tidied = checked(db, id, details)
   db.record(edit tx, id, Cutter { details: tidied }, :registered(tidied))
   id
+}
+
+export mutation update(edit db: State, edit tx: Tx, id: Text, change: Edit<Details>) -> Details {
+  access.check_is_toolroom(tx.role)
+  var saved = access.cutter(db, id)
+  was = copy saved.details
+  now = checked(db, id, change.over(was))
+  if now == was { return now }
+
+  saved.details = now
+  if saved.thickness() <= 0 {
+    fail calls.invalid("Its sharpenings would leave no metal at all.", field: "starting_thickness")
+  }
+
+  db.record(edit tx, id, saved, :edited(was: was, now: now))
+  now
+}
+
+// The form suggests these, so that a type isn't split in two by its spelling.
+export query type_names(user: User, db: State) -> List<Text> {
+  access.check_is_toolroom(user.role)
+  cutter_types.all(db, user).map(it => it.name)
 }
 
 // Returns the details as they should be saved for the cutter `id`, or says what's wrong with them.

@@ -1,6 +1,6 @@
 // Who did what to a cutter, newest first.
 import locale
-import ../../src/cutter { Figures }
+import ../../src/cutter { Details, Figures }
 import ../../src/events { Event }
 import ../../src/history { Logged }
 import ./words
@@ -34,10 +34,22 @@ fn described(event: Event) -> Text {
     :sharpened(ground) => "ground off {words.mm(ground)}"
     :recounted(was, now) => "corrected the count from {words.gears(was)} to {words.gears(now)}"
     :corrected(ordinal, was, now) => "corrected run {ordinal} from {figures(was)} to {figures(now)}"
+    :edited(was, now) => "changed {differences(was, now)}"
   }
 }
 
 fn figures(of: Figures) -> Text {
   damage = if of.was_damaged { " (damaged)" } else { "" }
   "{words.gears(of.gears)} and {words.mm(of.ground)}{damage}"
+}
+
+fn differences(was: Details, now: Details) -> Text {
+  parts: List<(Text, Text, Text)> = [
+    ("number", was.number, now.number),
+    ("type", was.type_name, now.type_name),
+    ("starting thickness", words.mm(was.starting_thickness), words.mm(now.starting_thickness)),
+    ("minimum", words.mm(was.minimum_thickness), words.mm(now.minimum_thickness)),
+  ]
+  changed = parts.filter(((_, from, to)) => from != to)
+  locale.list(changed.map(((name, from, to)) => "its {name} from {from} to {to}"))
 }

@@ -1,7 +1,9 @@
 // One cutter: what's left of it, and how it got there.
+import icons { Icon }
 import ../../src/account
 import ../../src/history { History }
 import ./cutter_log { CutterLog }
+import ./details_forms { DetailsDialog }
 import ./floor_actions { HeldCard, TakeButton }
 import ./layout { Shell }
 import ./parts { Figure, StatusBadge }
@@ -22,6 +24,7 @@ view CutterScreen(id: Text) at "/cutters/{id}" in Shell {
       <h1>{@cutter.number}</h1>
       <p class="row"><span>{@cutter.type_name}</span> <StatusBadge cutter={@cutter}/></p>
     </hgroup>
+    if @me.is_toolroom { <ToolroomButtons record={@record}/> }
     <TakeButton cutter={@cutter} class="primary"/>
   </header>
   <Totals record={@record}/>
@@ -47,6 +50,15 @@ view CutterScreen(id: Text) at "/cutters/{id}" in Shell {
     <h2>"Log"</h2>
     <CutterLog lines={@record.log}/>
   </section>
+}
+
+view ToolroomButtons(record: History) {
+  var is_editing = false
+
+  <button class="ghost" on.click={@is_editing = true}><Icon name={icons.pencil}/>"Edit"</button>
+  if @is_editing {
+    <DetailsDialog id={record.cutter.id} details={record.details} on.close={@is_editing = false}/>
+  }
 }
 
 view Totals(record: History) {

@@ -1,7 +1,9 @@
 // The toolroom's form for a cutter's number, type and thicknesses.
 import editing { Draft }
+import text_search
+import widgets/combobox { Combobox }
 import widgets/toasts
-import ../../src/cutter { Details }
+import ../../src/cutter { Details, TypeName }
 import ../../src/register
 import ./layout { Field, FormButtons, FormDialog }
 
@@ -25,14 +27,27 @@ pub view RegisterDialog(on.close) {
   </FormDialog>
 }
 
+pub view DetailsDialog(id: Str, details: Details, on.close) {
+  var draft = Draft.of(details)
+
+  <FormDialog title="Edit {details.number}" on.close={on.close()}>
+    <form
+      edits={edit @draft}
+      key={id}
+      on.submit={
+        await Server.register.update(id, form)
+        on.close()
+      }
+    >
+      <DetailsFields details={edit @draft}/>
+      <FormButtons accept="Save" on.cancel={on.close()}/>
+    </form>
+  </FormDialog>
+}
+
 view DetailsFields(edit details: Draft<Details>) {
   <Field label="Number" hint="As it's etched on the cutter." value={edit @details.number} required/>
-  <Field
-    label="Type"
-    hint="Cutters that do the same job share a type, such as “Hob m2.5”."
-    value={edit @details.type_name}
-    required
-  />
+  <TypeField name={edit @details.type_name}/>
   <div class="pair">
     <Field
       label="Starting thickness (mm)"
@@ -48,5 +63,28 @@ view DetailsFields(edit details: Draft<Details>) {
       value={edit @details.minimum_thickness}
       required
     />
+  </div>
+}
+
+// This suggests the types that are in use, and takes a new one too.
+view TypeField(edit name: Draft<TypeName>) {
+  live known = Server.register.type_names()
+  live matches = (@known else []).filter(it => text_search.contains(it, @name.text()))
+
+  <div class="field">
+    <label>
+      "Type"
+      <Combobox
+        text={@name.text()}
+        options={@matches}
+        no_options=""
+        form-part={edit @name}
+        on.input={editing.enter(edit @name, value)}
+        on.pick={editing.enter(edit @name, value)}
+      >
+        view row(type_name) { {type_name} }
+      </Combobox>
+    </label>
+    <small class="muted">"Cutters that do the same job share a type, such as “Hob m2.5”."</small>
   </div>
 }
