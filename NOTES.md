@@ -41,3 +41,4 @@ The brief doesn't settle these. Each says what the app does until the owner deci
 - A cutter with two sharpenings left, or fewer, is shown as running low.
 - Runs are only compared within a type. They're split into thirds by length, and the longest third is compared with the cheaper of the other two. A third with only one run isn't compared, and a difference of under 10% counts as none.
 - An operator can correct their own count until the cutter is sharpened. The toolroom can correct any run at any time, and the thickness and the estimate follow.
+- A cutter that's out has to be handed in before it's scrapped. A scrapped one keeps its number, its history still counts for its type, and it can be returned to service, in the place where it was.

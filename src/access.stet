@@ -19,6 +19,8 @@ pub fn log_of(db: State, id: Str) -> Map<(Text, Text), Entry> {
   db.log.all().under(id).reversed().to_map()
 }
 
+pub fn log_size(db: State, id: Str) -> Int { db.log.count_under(id) }
+
 pub fn sharpenings_of_type(db: State, type_key: Str) -> List<Sharpening> {
   db.cutters.all_with_key(it => it.type_name, type_key).values().flat_map(it => it.sharpenings)
 }
@@ -46,6 +48,7 @@ pub fn loan_to_end(tx: Tx, saved: Cutter, run_id: Str) -> Loan {
 // The same, for a run that has been handed in and is waiting to be sharpened.
 pub fn waiting_run(tx: Tx, saved: Cutter, run_id: Str) -> Run {
   number = saved.details.number
+  if saved.is_scrapped() { fail calls.invalid("{number} has been scrapped.") }
   if saved.place is :waiting(run) and run.loan.run_id == run_id {
     check_may_change_run(tx, number, run.loan)
     return run

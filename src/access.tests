@@ -59,8 +59,8 @@ fn set_up_users(name: Str) -> Customer {
     people: [user],
     staff: [copy admin, copy clerk],  // They may see every user's data.
     staff_only: [
-      "/_calls/people/*", "/_calls/register/*", "/_calls/toolroom/*", "/_calls/cabinet/bench",
-      "/_calls/corrections/correct_run",
+      "/_calls/people/*", "/_calls/register/*", "/_calls/scrapping/*", "/_calls/toolroom/*",
+      "/_calls/cabinet/bench", "/_calls/corrections/correct_run",
     ],
     refused: [(signed_out, needs_account), (leaver, needs_account), (clerk, only_for_leads)],
   }

@@ -23,6 +23,9 @@ pub fn Details.type_key(self) -> Text { unicode.name_key(@type_name) }
 
 pub type Note = Text where it.char_count() <= 300, "Keep the note to 300 characters."
 
+pub type Reason = Text
+  where not it.is_blank() and it.char_count() <= 300, "Give a reason, in up to 300 characters."
+
 // The start of a run, when an operator takes a cutter.
 pub data Loan { run_id: Text, operator_id: Text, taken_at: Moment }
 
@@ -57,12 +60,18 @@ pub fn Sharpening.microns_per_gear(self) -> F64? {
 pub type Place = cabinet | out(Loan) | waiting(Run)
 
 // The sharpenings are oldest first. Thickness isn't saved, so it can't disagree with them.
-pub data Cutter { details: Details, sharpenings: List<Sharpening> = [], place: Place = :cabinet }
+pub data Cutter {
+  details: Details,
+  sharpenings: List<Sharpening> = [],
+  place: Place = :cabinet,
+  scrapped_for: Reason? = none,
+}
 
 pub fn Cutter.thickness(self) -> Mm {
   @details.starting_thickness - @sharpenings.sum(it => Mm(it.ground))
 }
 
+pub fn Cutter.is_scrapped(self) -> Bool { @scrapped_for is not none }
 pub fn Cutter.is_worn_out(self) -> Bool { @thickness() < @details.minimum_thickness }
 
 // This includes a run that has been handed in and not yet sharpened.
@@ -71,9 +80,10 @@ pub fn Cutter.gears_cut(self) -> Int {
   @sharpenings.sum(it => Int(it.run.gears)) + latest
 }
 
-pub type Status = ready | out | waiting | worn_out
+pub type Status = ready | out | waiting | worn_out | scrapped
 
 pub fn Cutter.status(self) -> Status {
+  if @is_scrapped() { return :scrapped }
   match @place {
     :cabinet => if @is_worn_out() { :worn_out } else { :ready }
     :out(_) => :out

@@ -1,6 +1,6 @@
 // The log, which says who did what to each cutter.
 import ../share/measures { Gears, Grind }
-import ./cutter { Details, Figures }
+import ./cutter { Details, Figures, Reason }
 
 pub type Event =
   | registered(Details)
@@ -11,5 +11,7 @@ pub type Event =
   | recounted(was: Gears, now: Gears)
   | corrected(ordinal: Int, was: Figures, now: Figures)
   | edited(was: Details, now: Details)
+  | scrapped(Reason)
+  | restored
 
 pub data Entry { event: Event, user_id: Text, at: Moment }

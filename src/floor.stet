@@ -18,9 +18,11 @@ export mutation take_out(edit db: State, edit tx: Tx, id: Text) {
 }
 
 fn check_can_be_taken(db: State, saved: Cutter) {
-  claim succeeds == (saved.place is :cabinet and not saved.is_worn_out())
+  claim succeeds
+    == (saved.place is :cabinet and not saved.is_worn_out() and not saved.is_scrapped())
 
   number = saved.details.number
+  if saved.is_scrapped() { fail calls.invalid("{number} has been scrapped.") }
   match saved.place {
     :cabinet if saved.is_worn_out() =>
       fail calls.invalid("{number} is below its minimum thickness.")

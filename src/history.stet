@@ -28,9 +28,17 @@ pub PastRun is fields.Fields
 
 pub data Logged { key id: Text, event: Event, name: Text, at: Moment }
 
+// This is different after every change to the cutter, even one that has been undone.
+pub data Version { id: Text, changes: Int }
+
+pub fn version_of(db: State, id: Str) -> Version {
+  Version { id, changes: access.log_size(db, id) }
+}
+
 // The runs are oldest first, and the log is newest first.
 pub data History {
   cutter: Listed,
+  version: Version,
   details: Details,
   life: Life,
   gears_cut: Int,
@@ -44,6 +52,7 @@ export query of_cutter(user: User, db: State, id: Text) -> History {
     life.estimate(saved, life.tally_of(access.sharpenings_of_type(db, saved.details.type_key())))
   History {
     cutter: listing.listed(db, user, id, saved, left),
+    version: version_of(db, id),
     details: saved.details,
     life: left,
     gears_cut: saved.gears_cut(),

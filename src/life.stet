@@ -41,7 +41,7 @@ pub data Working {
   gears_left: Int,
 }
 
-// A cutter is `finished` if it can never be used again, and `unknown` if there's no history to go
+// A cutter is `finished` if it's worn out or scrapped, and `unknown` if there's no history to go
 // by.
 pub type Life = finished | unknown | estimated(Working)
 
@@ -63,30 +63,32 @@ pub fn Life.sharpenings_left(self) -> Int? {
 
 // A cutter goes by its own history if it has any, and otherwise by its type's.
 pub fn estimate(saved: Cutter, of_type: Tally) -> Life {
-  spec thickness =
-    saved.details.starting_thickness.units - saved.sharpenings.sum(it => it.ground.units)
-  spec spare = thickness - saved.details.minimum_thickness.units
-
-  // A cutter below its minimum thickness contributes no future gears, and no other is written off.
-  claim if spare < 0 { result.gears_left() == 0 and result.sharpenings_left() == 0 }
-  claim (result is :finished) == (spare < 0)
-
-  claim if result is :estimated(working) {
-    // The sharpenings that are counted on, at the average grind, never take it below its minimum.
-    working.sharpenings_left * working.history.ground.units <= spare * working.history.runs
-      // One more would.
-      and (working.sharpenings_left + 1) * working.history.ground.units
-        > spare * working.history.runs
+  // A cutter that's below its minimum or scrapped contributes nothing, and no other is written off.
+  claim (result is :finished) == (spare_microns(saved) < 0 or saved.scrapped_for is not none)
+  claim if spare_microns(saved) < 0 or saved.scrapped_for is not none {
+    result.gears_left() == 0 and result.sharpenings_left() == 0
   }
 
-  // It never promises a negative number of gears, or more than an average run from each edge.
+  // Any other has an estimate whenever its type has a history.
+  claim if result is :unknown { of_type.runs == 0 }
+
+  // Its sharpenings, at the average grind, never take it below its minimum. One more would.
   claim if result is :estimated(working) {
-    0 <= working.gears_left
-      and working.gears_left * working.history.runs
-        <= (working.sharpenings_left + 1) * working.history.gears
+    fits(working.sharpenings_left, working.history, spare_microns(saved))
+      and not fits(working.sharpenings_left + 1, working.history, spare_microns(saved))
   }
 
-  if saved.is_worn_out() { return :finished }
+  // It gets an average run from each sharpening, and from its present edge unless that's used up.
+  claim if result is :estimated(working) {
+    working.gears_left
+      == (working.sharpenings_left + (if saved.place is :waiting(_) { 0 } else { 1 }))
+        * (working.history.gears / working.history.runs)
+  }
+
+  // No cutter can make the cabinet's total smaller.
+  claim (result.gears_left() else 0) >= 0
+
+  if saved.is_worn_out() or saved.is_scrapped() { return :finished }
 
   own = tally_of(saved.sharpenings)
   history = if own.runs > 0 { own } else { of_type }
@@ -112,4 +114,15 @@ fn grinds_within(spare: Mm, history: Tally) -> Int {
   require spare >= 0 and history.runs > 0
 
   spare.units * history.runs / history.ground.units
+}
+
+// These two say what the claims mean, without the code that the estimate uses.
+spec fn spare_microns(saved: Cutter) -> Int {
+  saved.details.starting_thickness.units
+    - saved.sharpenings.sum(it => it.ground.units)
+    - saved.details.minimum_thickness.units
+}
+
+spec fn fits(grinds: Int, history: Tally, microns: Int) -> Bool {
+  grinds * history.ground.units <= microns * history.runs
 }

@@ -10,6 +10,7 @@ import ./history
 import ./people
 import ./register
 import ./reset
+import ./scrapping
 import ./state { database }
 import ./toolroom
 import ./wear
@@ -31,6 +32,7 @@ pub fn add(edit router: backend.Router) {
   people.add_routes(edit router)
   register.add_routes(edit router)
   reset.add_routes(edit router)
+  scrapping.add_routes(edit router)
   toolroom.add_routes(edit router)
   wear.add_routes(edit router)
   backend.add_sign_out(edit router, database)

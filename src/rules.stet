@@ -12,7 +12,8 @@ pub fn is_taken_fairly(was: Cutter?, now: Cutter?, user_id: Str) -> Bool {
   if now?.place is not some(:out(loan)) { return true }
   before = was else return false
   match before.place {
-    :cabinet => loan.operator_id == user_id and not before.is_worn_out()
+    :cabinet =>
+      loan.operator_id == user_id and not before.is_worn_out() and not before.is_scrapped()
     :out(same) => same == loan
     :waiting(_) => false
   }

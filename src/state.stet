@@ -76,6 +76,14 @@ pub State is saved_state.Stored {
       tx.keeps_rule("only the toolroom records thickness", same_thickness or is_toolroom)
     proved require kept_thickness
 
+    same_scrapping = cutters.all_changes(before.cutters, (_, was, now) => {
+      was?.scrapped_for == now?.scrapped_for
+    })
+
+    kept_scrapping =
+      tx.keeps_rule("only the toolroom scraps or restores a cutter", same_scrapping or is_toolroom)
+    proved require kept_scrapping
+
     taken_fairly = cutters.all_changes(before.cutters, (_, was, now) => {
       rules.is_taken_fairly(was, now, tx.user_id)
     })

@@ -5,6 +5,7 @@ import ./cutter { Loan, Run, Sharpening }
 import ./register { hob }
 
 const fresh = Cutter { details: hob("H-1") }
+const scrapped = Cutter { ..fresh, scrapped_for: "Cracked" }
 
 fn loan_to(operator_id: Str) -> Loan {
   Loan { run_id: "run", operator_id, taken_at: Moment.epoch() }
@@ -79,6 +80,12 @@ test "only the toolroom records thickness" {
   expect rule_against("ann", was, now) == "only the toolroom records thickness"
 }
 
+test "only the toolroom scraps or restores a cutter" {
+  (was, now) = each((fresh, scrapped), (scrapped, fresh))
+  expect rule_against("tess", was, now) is none
+  expect rule_against("ann", was, now) == "only the toolroom scraps or restores a cutter"
+}
+
 const taking_rule = "a cutter is only taken when it's ready, and in one's own name"
 
 test "a cutter is only taken when it's ready" {
@@ -87,9 +94,8 @@ test "a cutter is only taken when it's ready" {
   expect rule_against(taker, each(out_with("ann"), handed_in_by("ann")), out_with(taker))
     == taking_rule
 
-  worn_out = sharpened([(100, 2.001)])
-  expect rule_against(taker, worn_out, Cutter { ..worn_out, place: :out(loan_to(taker)) })
-    == taking_rule
+  unfit = each(sharpened([(100, 2.001)]), scrapped)
+  expect rule_against(taker, unfit, Cutter { ..unfit, place: :out(loan_to(taker)) }) == taking_rule
 }
 
 test "a cutter is only taken in one's own name" {

@@ -35,6 +35,8 @@ fn described(event: Event) -> Text {
     :recounted(was, now) => "corrected the count from {words.gears(was)} to {words.gears(now)}"
     :corrected(ordinal, was, now) => "corrected run {ordinal} from {figures(was)} to {figures(now)}"
     :edited(was, now) => "changed {differences(was, now)}"
+    :scrapped(reason) => "scrapped it: {reason}"
+    :restored => "returned it to service"
   }
 }
 

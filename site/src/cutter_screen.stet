@@ -1,14 +1,13 @@
 // One cutter: what's left of it, and how it got there.
-import icons { Icon }
 import ../../src/account
 import ../../src/history { History }
 import ./cutter_log { CutterLog }
-import ./details_forms { DetailsDialog }
 import ./floor_actions { HeldCard, TakeButton }
 import ./layout { Shell }
 import ./parts { Figure, StatusBadge }
 import ./runs_table { RunsTable }
 import ./thickness_chart { ThicknessChart }
+import ./toolroom_buttons { ToolroomButtons }
 import ./waiting_card { WaitingCard }
 import ./words
 import ./working { Explanation }
@@ -50,15 +49,6 @@ view CutterScreen(id: Text) at "/cutters/{id}" in Shell {
     <h2>"Log"</h2>
     <CutterLog lines={@record.log}/>
   </section>
-}
-
-view ToolroomButtons(record: History) {
-  var is_editing = false
-
-  <button class="ghost" on.click={@is_editing = true}><Icon name={icons.pencil}/>"Edit"</button>
-  if @is_editing {
-    <DetailsDialog id={record.cutter.id} details={record.details} on.close={@is_editing = false}/>
-  }
 }
 
 view Totals(record: History) {

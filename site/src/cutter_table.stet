@@ -7,7 +7,12 @@ import ./parts { GearsLeft, MetalMeter, StatusBadge }
 import ./words
 
 pub view CutterTable(cutters: List<Listed>) {
-  live statuses = Status.all.map(it => FilterOption { value: it.name, label: words.status(it) })
+  var shows_scrapped = false
+  live scrapped = cutters.count(it => it.status is :scrapped)
+  live rows = cutters.filter(it => @shows_scrapped or it.status is not :scrapped)
+  live statuses = Status.all
+    .filter(it => @shows_scrapped or it is not :scrapped)
+    .map(it => FilterOption { value: it.name, label: words.status(it) })
   live columns = [
     column("number", "Cutter"),
     column("type_name", "Type", filter: true),
@@ -17,9 +22,16 @@ pub view CutterTable(cutters: List<Listed>) {
     column("gears_left", "Gears left", searchable: false),
     data_table.actions_column("Take", width: 80),
   ]
-  live table = data_table.table(cutters, it => it.id, @columns)
+  live table = data_table.table(@rows, it => it.id, @columns)
 
-  <DataTable table={@table} label="Cutters">
+  <DataTable table={@table} label="Cutters" empty="Every cutter has been scrapped.">
+    view filters() {
+      if @scrapped > 0 {
+        <label>
+          <input type="checkbox" checked={edit @shows_scrapped}/>"Show {@scrapped} scrapped"
+        </label>
+      }
+    }
     view cell(cutter, field) {
       match field {
         "number" => <a class="row-link" href="/cutters/{cutter.id}">{cutter.number}</a>

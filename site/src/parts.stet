@@ -10,6 +10,7 @@ table tone(status: Status) -> Literal {
   :out      => "primary"
   :waiting  => "warning"
   :worn_out => "danger"
+  :scrapped => "muted"
 }
 
 // One entry in a `<dl class="totals">`.

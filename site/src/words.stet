@@ -16,6 +16,7 @@ pub table status(of: Status) -> Str {
   :out      => "Out"
   :waiting  => "To sharpen"
   :worn_out => "Worn out"
+  :scrapped => "Scrapped"
 }
 
 pub fn count(known: Int?) -> Text { known?.with_commas() else "–" }

@@ -6,6 +6,9 @@ import ./words
 pub view Explanation(cutter: Listed, life: Life) {
   match life {
     :estimated(working) => <Steps cutter={cutter} working={working}/>
+    :finished if cutter.status is :scrapped => <p class="alert">
+      "It has been scrapped, so it counts for no more gears."
+    </p>
     :finished => <p class="alert danger">
       "It's {words.mm(cutter.minimum - cutter.thickness)} below its minimum, so it counts for no more gears."
     </p>
