@@ -34,7 +34,7 @@ The brief doesn't settle these. Each says what the app does until the owner deci
 - The cabinet's total is the sum of its cutters' estimates.
 
 ## Other rules that people will notice
-- Numbers and types are matched without regard to case, or to spaces around them.
+- Numbers and types are matched without regard to case, or to spaces around them. A cutter takes the spelling that its type already has.
 - Thickness is in millimeters, to three decimal places. A run is from 0 to 1,000,000 gears.
 - The gears in an average run are rounded down too.
 - A grind that takes a cutter below its minimum is recorded, after the page has asked once more.
@@ -42,3 +42,4 @@ The brief doesn't settle these. Each says what the app does until the owner deci
 - Runs are only compared within a type. They're split into thirds by length, and the longest third is compared with the cheaper of the other two. A third with only one run isn't compared, and a difference of under 10% counts as none.
 - An operator can correct their own count until the cutter is sharpened. The toolroom can correct any run at any time, and the thickness and the estimate follow.
 - A cutter that's out has to be handed in before it's scrapped. A scrapped one keeps its number, its history still counts for its type, and it can be returned to service, in the place where it was.
+- A type's pace is the gears handed in over the last twelve weeks, or since its first use if that's later, and needs two weeks of use. A type that lasts under eight weeks at that pace is flagged to order.

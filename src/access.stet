@@ -21,8 +21,12 @@ pub fn log_of(db: State, id: Str) -> Map<(Text, Text), Entry> {
 
 pub fn log_size(db: State, id: Str) -> Int { db.log.count_under(id) }
 
+pub fn cutters_of_type(db: State, type_key: Str) -> Map<Text, Cutter> {
+  db.cutters.all_with_key(it => it.type_name, type_key).to_map()
+}
+
 pub fn sharpenings_of_type(db: State, type_key: Str) -> List<Sharpening> {
-  db.cutters.all_with_key(it => it.type_name, type_key).values().flat_map(it => it.sharpenings)
+  cutters_of_type(db, type_key).values().flat_map(it => it.sharpenings)
 }
 
 pub fn check_is_toolroom(rank: Int) {

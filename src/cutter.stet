@@ -74,10 +74,11 @@ pub fn Cutter.thickness(self) -> Mm {
 pub fn Cutter.is_scrapped(self) -> Bool { @scrapped_for is not none }
 pub fn Cutter.is_worn_out(self) -> Bool { @thickness() < @details.minimum_thickness }
 
-// This includes a run that has been handed in and not yet sharpened.
-pub fn Cutter.gears_cut(self) -> Int {
-  latest = if @place is :waiting(run) { run.gears } else { 0 }
-  @sharpenings.sum(it => Int(it.run.gears)) + latest
+// Every run that has been handed in, including one that's still waiting for its sharpening.
+pub fn Cutter.runs(self) -> List<Run> {
+  var runs = @sharpenings.map(it => it.run)
+  if @place is :waiting(run) { runs.push(run) }
+  runs
 }
 
 pub type Status = ready | out | waiting | worn_out | scrapped

@@ -5,7 +5,6 @@ import ./access
 import ./cutter { Cutter, Sharpening }
 import ./state { State }
 
-// `name` is spelled as it is on the type's oldest cutter.
 pub data CutterType { type_key: Text, name: Text, cutters: List<Cutter> = [] }
 
 pub fn CutterType.sharpenings(self) -> List<Sharpening> { @cutters.flat_map(it => it.sharpenings) }

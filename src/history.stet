@@ -55,7 +55,7 @@ export query of_cutter(user: User, db: State, id: Text) -> History {
     version: version_of(db, id),
     details: saved.details,
     life: left,
-    gears_cut: saved.gears_cut(),
+    gears_cut: saved.runs().sum(run => Int(run.gears)),
     runs: past_runs(db, saved),
     log: access.log_of(db, id).map((key, entry) => Logged {
       id: key.1,

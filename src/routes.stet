@@ -12,6 +12,7 @@ import ./register
 import ./reset
 import ./scrapping
 import ./state { database }
+import ./stock
 import ./toolroom
 import ./wear
 
@@ -33,6 +34,7 @@ pub fn add(edit router: backend.Router) {
   register.add_routes(edit router)
   reset.add_routes(edit router)
   scrapping.add_routes(edit router)
+  stock.add_routes(edit router)
   toolroom.add_routes(edit router)
   wear.add_routes(edit router)
   backend.add_sign_out(edit router, database)

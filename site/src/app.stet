@@ -8,6 +8,7 @@ import ./cutter_screen
 import ./people_screen
 import ./reset_screens
 import ./sign_in { SignInForm }
+import ./stock_screen
 import ./toolroom_screen
 import ./wear_screen
 

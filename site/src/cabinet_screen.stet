@@ -1,5 +1,6 @@
 // The first screen, which lists every cutter.
 import icons { Icon }
+import extra/data_table { Query }
 import ../../src/account
 import ../../src/cabinet { Cabinet }
 import ../../src/cutter { Status }
@@ -10,10 +11,25 @@ import ./layout { Shell }
 import ./parts { Figure }
 import ./words
 
-view CabinetScreen() at "/" in Shell {
+// The table's search, filters and order are in the address, so Back returns to the same rows.
+view CabinetScreen(
+  edit search: Text = "",
+  edit filter: Text = "",
+  edit sort: Text = "",
+  edit page: Int = 1,
+  edit page_size: Int = 50,
+) at "/" in Shell {
   live me = await Server.account.me()
   live stock = await Server.cabinet.list()
   live held = @stock.cutters.filter(it => it.status is :out and it.run?.is_mine == true)
+  live query = Query {
+    search: @search,
+    filter: @filter,
+    sort: @sort,
+    page: @page,
+    page_size: @page_size,
+  }
+
   var is_registering = false
 
   <title>"Cabinet · Sharpenings Left"</title>
@@ -41,7 +57,11 @@ view CabinetScreen() at "/" in Shell {
   } else {
     <section>
       <h2>"All cutters"</h2>
-      <CutterTable cutters={@stock.cutters}/>
+      <CutterTable
+        cutters={@stock.cutters}
+        query={@query}
+        on.query={(@search, @filter, @sort, @page, @page_size) = value.parts()}
+      />
     </section>
   }
   if @is_registering { <RegisterDialog on.close={@is_registering = false}/> }

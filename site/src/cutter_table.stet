@@ -1,12 +1,12 @@
 // The cabinet's table, which people can search, sort and filter.
-import extra/data_table { DataTable, FilterOption, column }
+import extra/data_table { DataTable, FilterOption, Query, column }
 import ../../src/cutter { Status }
 import ../../src/listing { Listed }
 import ./floor_actions { TakeButton }
 import ./parts { GearsLeft, MetalMeter, StatusBadge }
 import ./words
 
-pub view CutterTable(cutters: List<Listed>) {
+pub view CutterTable(cutters: List<Listed>, query: Query, on.query: Query) {
   var shows_scrapped = false
   live scrapped = cutters.count(it => it.status is :scrapped)
   live rows = cutters.filter(it => @shows_scrapped or it.status is not :scrapped)
@@ -22,7 +22,7 @@ pub view CutterTable(cutters: List<Listed>) {
     column("gears_left", "Gears left", searchable: false),
     data_table.actions_column("Take", width: 80),
   ]
-  live table = data_table.table(@rows, it => it.id, @columns)
+  live table = data_table.table(@rows, it => it.id, @columns, query, on.query: on.query(value))
 
   <DataTable table={@table} label="Cutters" empty="Every cutter has been scrapped.">
     view filters() {

@@ -52,6 +52,7 @@ pub view Shell(children: view()) in Layout {
           </a>
         }
         <a href="/wear" aria-current={current("wear")}><Icon name={icons.chart_scatter}/>"Wear"</a>
+        <a href="/stock" aria-current={current("stock")}><Icon name={icons.hourglass}/>"Stock"</a>
         if @me.is_toolroom {
           <a href="/people" aria-current={current("people")}><Icon name={icons.users}/>"People"</a>
         }

@@ -1,0 +1,70 @@
+// How long each type of cutter will last, which tells the toolroom what to order.
+import fields
+import server/backend { Now, User }
+import ./cutter { Run }
+import ./cutter_types { CutterType }
+import ./life
+import ./state { State }
+
+const week = 168h
+
+// The pace is taken from this far back, and isn't known until a type has been in use for a while.
+const longest_lookback = week * 12
+const shortest_lookback = week * 2
+
+// `in_service` counts the cutters that aren't worn out or scrapped. A figure is none if there's too
+// little history, and `weeks_left` is also none for a type that hasn't been used lately.
+pub data Supply {
+  key name: Text,
+  in_service: Int,
+  ready: Int,
+  gears_left: Int?,
+  gears_per_week: Int?,
+  weeks_left: Int?,
+}
+
+pub Supply is fields.Fields
+
+export query by_type(user: User, db: State, now: Now) -> List<Supply> {
+  cutter_types.all(db, user).map(group => supply_of(group, now))
+}
+
+fn supply_of(group: CutterType, now: Moment) -> Supply {
+  of_type = life.tally_of(group.sharpenings())
+  lives = group.cutters.map(saved => life.estimate(saved, of_type))
+  gears_left: Int? = if lives.any(it => it is :unknown) {
+    none
+  } else {
+    lives.sum(it => it.gears_left() else 0)
+  }
+
+  pace = gears_per_week(group.cutters.flat_map(saved => saved.runs()), now)
+
+  Supply {
+    name: group.name,
+    in_service: lives.count(it => it is not :finished),
+    ready: group.cutters.count(saved => saved.status() is :ready),
+    gears_left,
+    gears_per_week: pace,
+    weeks_left: weeks_left(gears_left, pace),
+  }
+}
+
+// A type that has run out comes first even before its pace is known, unless it's no longer used.
+fn weeks_left(gears_left: Int?, pace: Int?) -> Int? {
+  if pace == 0 { return none }
+  if gears_left == 0 { return 0 }
+  (try gears_left) / (try pace)
+}
+
+// This is rounded up, so that the weeks that are left err on the short side.
+fn gears_per_week(runs: [Run], now: Moment) -> Int? {
+  first_use = try runs.map(run => run.loan.taken_at).min()
+  lookback = min(now - first_use, longest_lookback)
+  if lookback < shortest_lookback { return none }
+
+  gears = runs.filter(run => run.handed_in_at >= now - lookback).sum(run => Int(run.gears))
+  (gears * hours_in(week)).ceil_div(hours_in(lookback))
+}
+
+fn hours_in(length: Duration) -> Int { length.ms() / 1h.ms() }
