@@ -3,15 +3,20 @@
 /* Engineer's blue, on the cool gray of ground steel. */
 @palette { color: #1f54b5; gray: cool }
 
-:root { --radius: 6px }
+:root { --radius: 6px; --blued-steel: linear-gradient(115deg, #12294f, #1b4595) }
 
 /* The frame */
 .flow section { border-color: var(--border); border-top-width: 1px }
 .me { display: flex; align-items: center; gap: .5rem; color: inherit; text-decoration: none; line-height: 1.2 }
 .me small { display: block; color: var(--muted-foreground) }
 .lobby { max-width: 28rem; padding-top: 10vh }
-.wordmark { display: flex; align-items: center; justify-content: center; gap: .5rem; font-size: 1.5rem; font-weight: 650 }
-.wordmark svg { width: 2rem; height: 2rem; color: var(--primary-text) }
+.masthead { display: grid; justify-items: center; gap: .25rem; margin-bottom: 1.5rem; text-align: center }
+.masthead svg { width: 3.5rem; height: 3.5rem; padding: .6rem; border-radius: 14px; color: #fff; background: var(--blued-steel) }
+.masthead strong { font-size: 1.75rem; letter-spacing: -.02em }
+.masthead p { margin: 0; color: var(--muted-foreground) }
+.lobby h1 { font-size: 1.25rem }
+.centered { text-align: center }
+.refusal { align-items: center; justify-items: center; padding: 15vh 1rem; text-align: center }
 
 /* Forms */
 .field { display: grid; gap: .25rem; align-content: start }
@@ -20,22 +25,23 @@
 
 /* A figure, something beside it and then the buttons, which go on a line of their own on a phone. */
 .inline-form { display: flex; flex-flow: row wrap; align-items: end; gap: .75rem 1rem; margin: 0; max-width: none }
-.inline-form > :first-child { flex: 0 0 8rem }
-.inline-form > :nth-child(2) { flex: 1 1 9rem }
+.inline-form > .field { display: contents }
+.inline-form > :first-child > label { flex: 0 0 8rem }
+.inline-form > :nth-child(2) > label, .outcome { flex: 1 1 9rem }
 .inline-form > .row { --gap: .75rem; margin: 0 }
-.inline-form > .form-error { flex-basis: 100% }
+.inline-form :is(.field-error, .form-error) { order: 1; flex-basis: 100%; margin: 0 }
 .outcome { display: grid; line-height: 1.25; font-variant-numeric: tabular-nums }
 
 /* The panel of figures at the top of a screen */
 .totals {
   display: grid;
-  grid-template-columns: minmax(0, 2.4fr) repeat(4, minmax(0, 1fr));
+  grid-template-columns: 2.4fr repeat(4, minmax(max-content, 1fr));
   align-items: center;
   gap: 1rem 0;
   padding: 1.5rem 0;
   border-radius: calc(var(--radius) * 2);
   color: #fff;
-  background: repeating-linear-gradient(115deg, #ffffff08 0 1px, #0000 1px 7px), linear-gradient(115deg, #12294f, #1b4595);
+  background: repeating-linear-gradient(115deg, #ffffff08 0 1px, #0000 1px 7px), var(--blued-steel);
   print-color-adjust: exact;
 }
 .totals > div { display: grid; padding-inline: 1.5rem }
@@ -44,7 +50,7 @@
 .totals .figure { color: #fff; font-size: 1.75rem; font-weight: 650; line-height: 1.25; font-variant-numeric: tabular-nums }
 .totals .headline .figure { font-size: 3rem; line-height: 1.1; letter-spacing: -.02em }
 @media (width < 48rem) {
-  .totals { grid-template-columns: repeat(4, auto); padding: 1rem 0; font-size: .85rem }
+  .totals { grid-template-columns: repeat(4, auto); align-items: end; padding: 1rem 1rem 1rem 0; font-size: .85rem }
   .totals > div { padding-inline: 1rem 0 }
   .totals > div + div { border: 0 }
   .totals .headline { grid-column: 1 / -1 }
@@ -60,7 +66,8 @@
 .cutter-card :is(.run, .advice) { margin: .5rem 0 0; overflow-wrap: anywhere }
 .cutter-card details { border: 0 }
 @media (width < 60rem) { .cutter-card { grid-template-columns: minmax(0, 1fr) } }
-.where { display: inline-flex; align-items: center; gap: .5rem }
+.outlook { flex-wrap: wrap }
+.outlook, .where { display: inline-flex; align-items: center; gap: .5rem }
 .gauge { display: inline-flex; align-items: center; gap: .75rem }
 .thickness { min-width: 5.25rem }
 .meter { display: inline-flex; width: 6rem; height: .5rem; border-radius: 2px; overflow: hidden; background: var(--border) }
@@ -90,7 +97,7 @@ tbody .row-link { font-weight: 600 }
 .plot .x-title { justify-self: center }
 .plot .too-thin { fill: var(--destructive); opacity: .1 }
 .plot line.minimum { stroke: var(--destructive) }
-.plot text.minimum { fill: var(--destructive) }
+.plot text.minimum { fill: var(--destructive); stroke: var(--background); stroke-width: 4; paint-order: stroke }
 .plot .trace { stroke: var(--chart-1); stroke-width: 2 }
 .plot .trace.expected { stroke-width: 1; stroke-dasharray: 4 4 }
 .plot .dot { fill: var(--chart-1) }
@@ -118,8 +125,23 @@ tbody .row-link { font-weight: 600 }
   .wear nav a { flex: none }
 }
 
+/* A tablet by a machine has no room for these, and still needs every figure and button. */
+@media (40rem <= width < 66rem) {
+  .me > .wide-only, .shell > header nav svg, td .meter { display: none }
+  .totals > div { padding-inline: 1rem }
+  .runs td.wrap { min-width: 0 }
+  .brand { white-space: nowrap }
+  td .where { flex-direction: column; align-items: start; gap: 0 }
+  .shell table :is(th, td):not(:first-child, :last-child) { padding-inline: .4rem }
+}
+
+/* People */
+.people { --column-width: 20rem }
+.people li { flex-wrap: wrap; align-items: center; gap: .5rem }
+.people li > div { flex: 1 1 12rem }
+
 /* Signing in */
-.sign-in { width: 100%; max-width: 24rem; margin-inline: auto }
+.sign-in { width: 100%; max-width: 28rem; margin-inline: auto }
 .signed-out { visibility: hidden }
 .sign-in-again { width: 26rem; border: 0; background: none; box-shadow: none }
 .sign-in-again[open] { display: grid; gap: 1rem }

@@ -52,6 +52,7 @@ test "a cutter can be taken at its minimum, and not once it's below" with scenar
     work(lead, id, [(100, 2)])
     _ = used(ann, id, 100)
     tab = lead.open_tab("/toolroom")
+    expect tab.is_visible("A usual grind would leave it below its minimum.")
     tab.type("Ground off H-1 (mm)", "0.001")
     tab.click("Record sharpening H-1")
     expect tab.is_visible("This wears H-1 out") and shown(ann, id).status is :waiting

@@ -5,7 +5,7 @@ import ./layout { Field, Shell }
 view AccountScreen() at "/account" in Shell {
   var is_changed = false
 
-  <title>"Your account"</title>
+  <title>"Your account · Sharpenings Left"</title>
   <h1>"Your account"</h1>
   <form
     class="card short-form"

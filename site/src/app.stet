@@ -1,7 +1,7 @@
 // The page. Each screen is a view with an address, in one of the files that's imported here.
 import calls { CallError }
 import site
-import ./layout { Lobby }
+import ./layout { Layout, Masthead }
 import ./account_screen
 import ./cabinet_screen
 import ./cutter_screen
@@ -16,12 +16,18 @@ const config = site.Config {}
 
 // This takes a screen's place if there's no such address, or if a query that the screen awaits is
 // refused.
-view ErrorPage(error: CallError) at else in Lobby {
+view ErrorPage(error: CallError) at else in Layout {
   // If a session has just ended, the layout is already offering a sign-in.
   if error.kind is :signed_out and not Server.session_ended {
-    <SignInForm/>
+    <main class="flow lobby">
+      <Masthead/>
+      <SignInForm/>
+      <p class="muted centered">"New here? Ask the toolroom to invite you."</p>
+    </main>
   } else {
-    <h1>{error.message}</h1>
-    <a href="/">"Go to the cabinet"</a>
+    <div class="stack refusal">
+      <h1>{error.message}</h1>
+      <a class="button" href="/">"Go to the cabinet"</a>
+    </div>
   }
 }

@@ -21,13 +21,13 @@ view CutterScreen(id: Text) at "/cutters/{id}" in Shell {
   <header>
     <hgroup>
       <h1>{@cutter.number}</h1>
-      <p class="row"><span>{@cutter.type_name}</span> <StatusBadge cutter={@cutter}/></p>
+      <p class="row"><a href="/wear?of={@cutter.type_name}" data-tip="See how this type wears">{@cutter.type_name}</a> <StatusBadge cutter={@cutter}/></p>
     </hgroup>
     if @me.is_toolroom { <ToolroomButtons record={@record}/> }
     <TakeButton cutter={@cutter} class="primary"/>
   </header>
   <Totals record={@record}/>
-  if @cutter.status is :out and @cutter.run?.is_mine == true { <HeldCard cutter={@cutter}/> }
+  if @cutter.status is :out and @cutter.run?.may_change == true { <HeldCard cutter={@cutter}/> }
   if @cutter.status is :waiting and @cutter.run is some(run) {
     <WaitingCard key={run.id} cutter={@cutter} run={run} may_sharpen={@me.is_toolroom}/>
   }

@@ -71,7 +71,7 @@ pub view HandInForm(cutter: Listed, run: OpenRun) {
       label="Note (optional)"
       aria-label="Note on {cutter.number}"
       name="note"
-      placeholder="Chipped tooth, poor finish…"
+      placeholder="Chipped tooth…"
       autocomplete="off"
     />
     <div class="row">

@@ -29,9 +29,17 @@ pub view Layout(children: view()) {
 // Goes around the screens that need no account.
 pub view Lobby(children: view()) in Layout {
   <main class="flow lobby">
-    <p class="wordmark"><Icon name={icons.cog}/>"Sharpenings Left"</p>
+    <Masthead/>
     children()
   </main>
+}
+
+pub view Masthead() {
+  <div class="masthead">
+    <Icon name={icons.cog}/>
+    <strong>"Sharpenings Left"</strong>
+    <p>"The cutter register that counts what's left in gears."</p>
+  </div>
 }
 
 // Goes around the screens that need one.
@@ -69,9 +77,9 @@ pub view Shell(children: view()) in Layout {
   </div>
 }
 
-// The `aria-current` of a link to the screens whose path begins with `section`.
 live section = Text(router.segments().first() else "")
 
+// The `aria-current` of the link to the screen at /`name`.
 fn current(name: Str) -> Literal? {
   if @section == name { "page" } else { none }
 }

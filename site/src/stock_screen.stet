@@ -6,6 +6,7 @@ import ./words
 
 // A type that lasts fewer weeks than this is flagged, since a new cutter takes weeks to arrive.
 const order_within_weeks = 8
+const full_bar_weeks = 26
 
 view StockScreen() at "/stock" in Shell {
   live supplies = await Server.stock.by_type()
@@ -17,12 +18,7 @@ view StockScreen() at "/stock" in Shell {
     column("gears_per_week", "Gears a week"),
     column("weeks_left", "Lasts about"),
   ]
-  live table = data_table.table(
-    @supplies,
-    it => it.name,
-    @columns,
-    default_sort: "weeks_left",
-  )
+  live table = data_table.table(@supplies, it => it.name, @columns, default_sort: "weeks_left")
 
   <title>"Stock · Sharpenings Left"</title>
   <header>
@@ -65,6 +61,9 @@ view Outlook(supply: Supply) {
     } else if supply.weeks_left is some(weeks) {
       if weeks < order_within_weeks { <span class="badge warning">"Order soon"</span> " " }
       if weeks == 0 { "Under a week" } else { "{weeks.with_noun("week", "weeks")}" }
+      <span class="meter" class.low={weeks < order_within_weeks} aria-hidden="true">
+        <span style.width="{min(weeks, full_bar_weeks) * 100 / full_bar_weeks}%"></span>
+      </span>
     } else {
       <span class="muted">"Too soon to say"</span>
     }

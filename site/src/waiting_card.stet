@@ -18,6 +18,9 @@ pub view WaitingCard(cutter: Listed, run: OpenRun, may_sharpen: Bool) {
         <strong>{words.gears(gears)}</strong>
         if not run.note.is_blank() { ": " <q>{run.note}</q> }
       </p>
+      if cutter.sharpenings_left == 0 {
+        <p class="advice warning">"A usual grind would leave it below its minimum."</p>
+      }
       if run.may_change {
         <button
           class="link"
