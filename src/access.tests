@@ -1,10 +1,14 @@
 import calls { Edit }
 import server/access_test { Customer }
+import server/request_search
 import server/scenarios { anonymous }
 import server/two_worlds
 import ./account { joined, signed_in }
+import ./cutter { Figures }
+import ./floor { registered, taken, used }
 import ./main { play }
 import ./people { invited }
+import ./scrapping { as_seen }
 import ./toolroom
 import ./corrections
 
@@ -64,4 +68,41 @@ fn set_up_users(name: Str) -> Customer {
     ],
     refused: [(signed_out, needs_account), (leaver, needs_account), (clerk, only_for_leads)],
   }
+}
+
+// The rules are proved, but a request could still panic, or be refused without a reason.
+test "no sequence of requests makes the server fail" (seed: request_search.Seed) with scenarios {
+  set_time_limit(10m)
+  request_search.run(play, seed, set_up_workshop, except: not_searched, requests: 300)
+}
+
+// These are about accounts, which have tests of their own.
+const not_searched: [Str] = [
+  "POST /_calls/account/join",
+  "POST /_calls/people/invite",
+  "POST /_calls/people/set_disabled",
+  "POST /_calls/people/set_role",
+  "POST /_calls/people/withdraw",
+  "POST /_calls/reset/set_password",
+]
+
+// This sends each kind of change once, which gives the search something to vary.
+fn set_up_workshop(name: Str) -> Customer {
+  (operator, (grinder, _)) = (joined(name), invited("clerk-{name}", :toolroom))
+  (id, spare) = (registered("{name}-1"), registered("{name}-2"))
+  operator.send(Server.floor.put_back(id, taken(operator, id)))
+  run_id = used(operator, id, 80)
+  _ = operator.send(Server.corrections.recount(id, run_id, Edit.of(80, 90)))
+  grinder.send(Server.toolroom.sharpen(id, run_id, 1, false))
+  was = Figures { gears: 90, ground: 1, was_damaged: false }
+  _ = grinder.send(Server.corrections.correct_run(id, run_id, Edit.of(was, Figures {
+    ..was,
+    ground: 2,
+  })))
+
+  grinder.send(Server.scrapping.scrap(as_seen(grinder, id), "Lost"))
+  grinder.send(Server.scrapping.restore(as_seen(grinder, id)))
+  _ = used(operator, id, 70)
+  _ = taken(operator, spare)
+  Customer { people: [grinder, operator] }
 }

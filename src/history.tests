@@ -1,8 +1,10 @@
 import test_tabs { BrowserTab, css }
 import server/scenarios
+import ../share/measures { Grind, Thickness }
 import ./account { joined, signed_in }
 import ./floor { registered, taken, used }
 import ./main { play }
+import ./register { hob }
 import ./toolroom { work }
 
 test "a cutter's screen shows its runs, and the sums behind its estimate"
@@ -94,5 +96,25 @@ test "the log says who did what to this cutter, newest first" with scenarios, te
       "ann took it",
       "Toolroom lead registered it at 12.000 mm",
     ]
+  })
+}
+
+test "the largest and smallest figures can be shown" with scenarios, test_tabs {
+  play(() => {
+    lead = signed_in("admin")
+    (minimum, ground, figures) = each(
+      (Thickness(0.001), Grind(0.001), "999,999,000,000 999,998 999.999 0.001 1,000,000"),
+      (Thickness(1_000), Grind(999.999), "0 0 0.001 1,000.000 1,000,000"),
+    )
+    details = Details { ..hob("H-1"), starting_thickness: 1_000, minimum_thickness: minimum }
+    id = lead.send(Server.register.add(details))
+    tab = lead.open_tab("/")
+    expect tab.is_visible("Take H-1")
+    work(lead, id, [(1_000_000, ground)])
+    tab.visit("/cutters/{id}")
+    expect tab.texts(css(".totals .figure")).join(" ") == figures
+    expect dots(tab, "measured").size == 2 and tab.count(css("circle.hollow")) == 0
+    tab.visit("/wear")
+    expect dots(tab, "ordinary").size == 1
   })
 }
