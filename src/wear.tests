@@ -70,3 +70,13 @@ test "with no cutters, there's nothing to chart" with scenarios, test_tabs {
     expect joined("ann").open_tab("/wear").has_text(css("main"), "There's nothing to chart")
   })
 }
+
+test "one very short run doesn't flatten the chart" with scenarios, test_tabs {
+  play(() => {
+    lead = signed_in("admin")
+    work(lead, wear_two_hobs(lead), [(1, 0.1)])
+    tab = lead.open_tab("/wear")
+    expect tab.texts(css(".y-tick")).last() == "5"  // The other runs cost up to 5 µm a gear.
+    expect tab.is_visible("Runs that are off the scale sit along the top")
+  })
+}

@@ -5,11 +5,11 @@ import ./plot { Plot }
 import ./words
 
 pub view WearChart(chart: Chart) {
-  // A crash after a few gears can cost a hundred times the usual, which would flatten the rest. So
-  // damage doesn't set the scale, and sits along the top if it doesn't fit.
-  ordinary = chart.points.filter(point => not point.was_damaged)
-  scaled = if ordinary.is_empty() { chart.points } else { ordinary }
-  highest = scaled.map(point => point.microns_per_gear).max() else return
+  // A run of one or two gears can cost a hundred times the usual, which would flatten the rest. So
+  // a run that's far above every average doesn't set the scale, and sits along the top.
+  costs = chart.points.map(point => point.microns_per_gear)
+  ceiling = chart.bands.map(band => 3.0 * band.microns_per_gear).max()
+  highest = costs.filter(cost => cost <= (ceiling else cost)).max() else return
   gears = chart.points.map(point => F64(point.gears))
   x = axis.covering(gears.min() else 0.0, gears.max() else 0.0, 1.0)
   y = axis.covering(0.0, highest, 0.001)
@@ -44,11 +44,9 @@ pub view WearChart(chart: Chart) {
   <ul class="legend">
     <li><span class="key"></span>"One run"</li>
     <li><span class="key band"></span>"Average for runs of that length"</li>
-    if ordinary.size < chart.points.size {
-      <li>
-        <span class="key damaged"></span>
-        "Damaged, so not counted (at the top if it's off the scale)"
-      </li>
+    if chart.points.any(point => point.was_damaged) {
+      <li><span class="key damaged"></span>"Damaged, so not counted"</li>
     }
+    if costs.any(cost => y.down(cost) < 0.0) { <li>"Runs that are off the scale sit along the top"</li> }
   </ul>
 }
