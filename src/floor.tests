@@ -140,3 +140,16 @@ test "a hand-in survives a lost reply and a restart" with scenarios, test_tabs {
     expect shown(ann, id).run?.gears == 120
   })
 }
+
+test "after a reload, a count that was typed is still with its own cutter"
+    with scenarios, test_tabs {
+  play(() => {
+    (first, second, ann) = (registered("H-1"), registered("H-2"), joined("ann"))
+    _ = taken(ann, second)
+    tab = ann.open_tab("/")
+    tab.type("Gears cut with H-2", "120")
+    _ = taken(ann, first)
+    tab.reload()
+    expect (tab.value("Gears cut with H-1"), tab.value("Gears cut with H-2")) == ("", "120")
+  })
+}

@@ -21,7 +21,11 @@ view CutterScreen(id: Text) at "/cutters/{id}" in Shell {
   <header>
     <hgroup>
       <h1>{@cutter.number}</h1>
-      <p class="row"><a href="/wear?of={@cutter.type_name}" data-tip="See how this type wears">{@cutter.type_name}</a> <StatusBadge cutter={@cutter}/></p>
+      <p class="row">
+        <a href="/wear?of={@cutter.type_name}" data-tip="See how this type wears">
+          {@cutter.type_name}
+        </a> <StatusBadge cutter={@cutter}/>
+      </p>
     </hgroup>
     if @me.is_toolroom { <ToolroomButtons record={@record}/> }
     <TakeButton cutter={@cutter} class="primary"/>
