@@ -22,7 +22,9 @@ test "the cabinet shows each cutter's life, and the total" with scenarios, test_
       == ["11.450 mm", "11.300 mm", "9.750 mm", "12.000 mm", "12.000 mm", "12.000 mm"]
     expect tab.texts(css("td .sharpenings-left")) == ["5", "1", "0", "2", "2", "–"]
     expect tab.texts(css("td .gears-left")) == ["660", "200", "0", "≈ 360", "≈ 360", "No history"]
-    expect tab.texts(css("td .meter")).size == 6
+    expect tab.texts(css("tr:has(.meter.low) .row-link")) == ["H-2", "H-3", "H-4", "H-5"]
+    expect tab.attribute(css("tbody tr:first-child .meter > span"), "style") is some(style)
+      and style.contains("72%")
     expect tab.attribute(css("tbody tr:first-child .meter"), "aria-label")
       == "72% of its spare metal is left"
     expect tab.texts(css(".totals .figure")) == ["1,580", "3", "1", "1", "1"]

@@ -41,6 +41,12 @@ test "correcting a slipped decimal point brings a cutter back" with scenarios, t
     expect tab.is_visible("Take H-1")
     expect tab.texts(css(".log p"))[0]
       == "Toolroom lead corrected run 2 from 10 gears and 2.500 mm to 120 gears and 0.250 mm"
+
+    // Once run 2 is marked as damage, the estimate goes by run 1's 100 gears alone.
+    tab.click("Correct run 2")
+    tab.click("Damaged, not just worn")
+    tab.click("Save")
+    expect tab.texts(css(".totals .figure"))[0] == "700"
   })
 }
 

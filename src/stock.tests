@@ -36,7 +36,7 @@ expect weeks_left(0, none) == 0 and weeks_left(0, 0) is none and weeks_left(99, 
 test "the stock screen puts the type that runs out first at the top" with scenarios, test_tabs {
   play(() => {
     lead = signed_in("admin")
-    work(lead, registered("B-1", type_name: "Bevel"), [(100, 0.25)])
+    work(lead, registered("B-1", type_name: "Bevel"), [(100, 0.5)])
     work(lead, registered("H-1"), [(100, 0.5), (100, 0.5)])
     work(lead, registered("S-1", type_name: "Shaper"), [(90, 2.5)])
     _ = used(lead, registered("H-2", type_name: "HOB M2"), 100)
@@ -47,10 +47,11 @@ test "the stock screen puts the type that runs out first at the top" with scenar
     expect tab.texts(css("tbody td")).chunks(6).map(row => row.join(" | ")) == [
       "Shaper | 0 | 0 | 0 | 45 | None left",
       "Hob m2 | 2 | 1 | 700 | 150 | Order soon 4 weeks",
-      "Bevel | 1 | 1 | 800 | 50 | 16 weeks",
+      "Bevel | 1 | 1 | 400 | 50 | 8 weeks",
       "Worm | 1 | 1 | – | – | Too soon to say",
     ]
-    expect lead.send(Server.cabinet.list()).gears_left == 1_500
+    expect lead.send(Server.cabinet.list()).gears_left == 1_100
+    expect tab.attribute(css(".meter.low > span"), "style") is some(style) and style.contains("15%")
 
     tab.click("Hob m2")
     expect tab.texts(css(".row-link")) == ["H-1", "H-2"]

@@ -5,6 +5,7 @@ import ./account { joined, signed_in }
 import ./floor { registered, shown, taken, used }
 import ./main { play }
 import ./people { invited }
+import ./history
 
 // Has someone in the toolroom use and sharpen a cutter once for each `(gears, ground)`.
 pub fn work(grinder: TestClient, id: Str, history: [(Int, Grind)]) {
@@ -26,7 +27,9 @@ test "the toolroom works through its queue, longest wait first" with scenarios, 
 
     tab.type("Ground off H-2 (mm)", "0.35")
     expect tab.texts(css("output strong")) == ["Leaves 11.650 mm", "Now 12.000 mm"]
+    tab.click("H-2 was damaged")
     tab.click("Record sharpening H-2")
+    expect ann.send(Server.history.of_cutter(second)).runs[0].figures.was_damaged
     expect tab.texts(css(".waiting h3")) == ["H-1"]
     expect shown(ann, second).thickness == 11.65 and shown(ann, second).status is :ready
   })

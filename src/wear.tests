@@ -31,6 +31,7 @@ test "the chart plots a type's runs, and says what the long ones cost" with scen
     expect dots(tab, "ordinary")
       == ["0% 0%", "40% 60%", "80% 40%", "10% 33.3%", "50% 60%", "100% 40%"]
     expect dots(tab, "damaged") == ["20% 0%"]
+    expect tab.attribute(css("circle.damaged"), "data-tip") == "H-2: 40 gears, at 20.00 µm each"
     expect tab.texts(css(".bands dd:first-of-type")) == ["4.00 µm", "2.00 µm", "3.00 µm"]
     short_runs = css("line:nth-child(1 of .band)")
     expect ["x1", "x2", "y1"].map(name => tab.attribute(short_runs, name) else "")
