@@ -2,9 +2,9 @@
 
 A gear factory's cutter register, which measures what's left of each cutter in gears. Operators take a cutter and hand it in with a count, and the toolroom records the metal that it grinds away. From that history the app estimates the gears left in each cutter and in the cabinet, charts whether longer runs cost more metal per gear, and says which type of cutter will run out first.
 
-    ADMIN_EMAIL=you@example.com ADMIN_PASSWORD=a-long-password stet run --watch
+    ADMIN_EMAIL=you@example.com ADMIN_PASSWORD=a-long-password stet run
 
-Open http://127.0.0.1:8081 and sign in, as the toolroom lead. Register a few cutters, and invite the others from People. Nobody can join without an invitation, and until mail is set up, each one's link is printed in the terminal. Any lead can demote or disable another. `stet run --watch` and `stet test` need Node 22.15 or later, and some tests need Chromium.
+Open http://127.0.0.1:8080 and sign in, as the toolroom lead. Register a few cutters, and invite the others from People. Nobody can join without an invitation, and until mail is set up, each one's link is printed in the terminal. Any lead can demote or disable another. `stet run --watch` reloads as you edit. That and `stet test` need Node 22.15 or later, and some tests need Chromium.
 
 ## The estimate
 

@@ -47,6 +47,8 @@ pub view WearChart(chart: Chart) {
     if chart.points.any(point => point.was_damaged) {
       <li><span class="key damaged"></span>"Damaged, so not counted"</li>
     }
-    if costs.any(cost => y.down(cost) < 0.0) { <li>"Runs that are off the scale sit along the top"</li> }
+    if costs.any(cost => y.down(cost) < 0.0) {
+      <li>"Runs that are off the scale sit along the top"</li>
+    }
   </ul>
 }
