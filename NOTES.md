@@ -1,14 +1,7 @@
 # Notes
 
 ## Open questions
-The brief doesn't settle these. Each says what the app does until the owner decides otherwise.
-
-- **Does the edge that a cutter has now count?** Yes. A sharp cutter with three sharpenings left has four runs in it. A cutter that's out keeps that run until it's handed in, and one that's waiting to be sharpened doesn't have it.
-- **May a cutter be used at exactly its minimum thickness?** Yes, for one last run. Only a thinner one is worn out.
-- **What is a cutter worth before its first sharpening?** It goes by the other cutters of its type. If none of those has been sharpened either, it has no estimate, and the cabinet's total says that it's left out.
-- **Does damage count as wear?** No. The metal is gone, so it comes off the thickness. But a sharpening that the toolroom marks as damage, or whose run cut no gears, is left out of the averages and the chart's verdict.
-- **Is every cutter that's handed in ground?** Yes, by at least 0.001 mm. A cutter that has cut nothing can be put back instead.
-- **Is whoever runs the app part of the toolroom?** Yes. The admin is the toolroom's lead, and so may record thickness.
+There are none.
 
 ## Rules that always hold
 ### Who may do what
@@ -16,20 +9,24 @@ The brief doesn't settle these. Each says what the app does until the owner deci
 - Everyone who is signed in sees every cutter, its history and the charts. Only the toolroom sees email addresses.
 - An **operator** takes cutters, and hands in or puts back the ones that they hold.
 - The **toolroom** can do that too. It also registers, sharpens, corrects and scraps cutters, hands one in for someone else, and invites or disables operators.
-- The **toolroom lead** can do all of that, and gives people their roles.
+- The **toolroom lead** can do all of that, and gives people their roles. Whoever runs the app, as its admin, is the lead, and so may record thickness.
 
 ### Cutters
 - Only the toolroom records thickness, whether that's a new cutter's, its minimum, or the metal that was ground away.
 - Nobody can take a cutter that is out or waiting to be sharpened. Nor can they take one that's worn out or scrapped.
+- A cutter at exactly its minimum thickness may be used for one last run. Only a thinner one is worn out.
 - Nobody can take a cutter in someone else's name.
 - Only the person who has a cutter, or the toolroom, can hand it in or put it back.
-- A cutter that has been handed in only gets back to the cabinet by being sharpened.
+- A cutter that has been handed in only gets back to the cabinet by being sharpened, which grinds off at least 0.001 mm. One that has cut nothing can be put back instead.
 - Nobody can grind away all the metal that a cutter has, or more.
 - No two cutters have the same number.
 - A cutter is never deleted. Every change to it is logged, and the log is never rewritten.
 
 ### Estimates
 - Remaining sharpenings are rounded down, so the estimate never counts on one that would take a cutter below its minimum.
+- The edge that a cutter has now counts, so a sharp cutter with three sharpenings left has four runs in it. A cutter that's out keeps that run until it's handed in, and one that's waiting to be sharpened doesn't have it.
+- Before its first sharpening, a cutter goes by the other cutters of its type. If none of those has been sharpened either, it has no estimate, and the cabinet's total says that it's left out.
+- Damage isn't wear. The metal is gone, so it comes off the thickness. But a sharpening that the toolroom marks as damage, or whose run cut no gears, isn't counted in the averages or the chart's verdict.
 - A cutter below its minimum thickness contributes no future gears, and nor does a scrapped one.
 - The cabinet's total is the sum of its cutters' estimates.
 
