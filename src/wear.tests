@@ -2,9 +2,11 @@ import test_tabs { css }
 import server/scenarios { TestClient }
 import ../share/measures { Grind }
 import ./account { joined, signed_in }
+import ./cutter { Details }
 import ./floor { registered, used }
 import ./history { dots }
 import ./main { play }
+import ./register
 import ./toolroom { work }
 
 // Has two hobs do short, middling and long runs, which cost 4, 2 and 3 µm for each gear.
@@ -79,5 +81,155 @@ test "one very short run doesn't flatten the chart" with scenarios, test_tabs {
     tab = lead.open_tab("/wear")
     expect tab.texts(css(".y-tick")).last() == "5"  // The other runs cost up to 5 µm a gear.
     expect tab.is_visible("Runs that are off the scale sit along the top")
+  })
+}
+
+// What the wear screen says of a type, and what someone who takes H-1 is told.
+data Findings { groups: List<Text>, answer: Text, badge: Text, advice: Text? = none }
+
+fn findings(lead: TestClient) -> Findings {
+  tab = lead.open_tab("/wear")
+  (lengths, costs) = (tab.texts(css(".bands dt")), tab.texts(css(".bands dd:first-of-type")))
+  counts = tab.texts(css(".bands dd.muted"))
+  groups = List.filled_by(lengths.size, i => "{lengths[i]}: {costs[i]} {counts[i]}")
+  (answer, badge) = (tab.texts(css(".answer"))[0], tab.texts(css(".wear nav .badge"))[0])
+  expect tab.count(css("line.band")) == groups.size
+
+  tab.visit("/")
+  tab.click("Take H-1")
+  advice = copy tab.texts(css(".advice")).first()
+  tab.click("Put back H-1")
+  tab.click("Put it back")
+  Findings { groups, answer, badge, advice }
+}
+
+// Registers H-1, and has it do each batch: so many runs, of so many gears, with this grind.
+fn wear_in_batches(lead: TestClient, batches: [(Int, Int, Grind)]) -> Text {
+  id = lead.send(Server.register.add(Details { ..register.hob("H-1"), starting_thickness: 50 }))
+  for (runs, gears, ground) in batches { work(lead, id, List.filled(runs, (gears, ground))) }
+  id
+}
+
+test "the chart has an answer when most runs are one long batch" with scenarios, test_tabs {
+  play(() => {
+    lead = signed_in("admin")
+    _ = wear_in_batches(lead, [(6, 50, 0.1), (15, 200, 0.8)])
+    expect findings(lead) == Findings {
+      groups: [
+        "Runs of 50 gears: 2.00 µm per gear, over 6 runs",
+        "Runs of 200 gears: 4.00 µm per gear, over 15 runs",
+      ],
+      answer: "Yes. Runs of 200 gears cost 100% more metal per gear than runs of 50 gears.",
+      badge: "Long runs cost 100% more",
+      advice: "Runs of 50 gears cost the least metal.",
+    }
+  })
+}
+
+test "costly short runs don't hide that the usual batch is cheapest" with scenarios, test_tabs {
+  play(() => {
+    lead = signed_in("admin")
+    _ = wear_in_batches(lead, [(4, 20, 0.2), (10, 100, 0.2), (4, 200, 0.5)])
+    expect findings(lead) == Findings {
+      groups: [
+        "Runs of 20 gears: 10.00 µm per gear, over 4 runs",
+        "Runs of 100 gears: 2.00 µm per gear, over 10 runs",
+        "Runs of 200 gears: 2.50 µm per gear, over 4 runs",
+      ],
+      answer: "Yes. Runs of 200 gears cost 25% more metal per gear than runs of 100 gears.",
+      badge: "Long runs cost 25% more",
+      advice: "Runs of 100 gears cost the least metal.",
+    }
+  })
+}
+
+test "two odd runs are enough to compare with the usual batch" with scenarios, test_tabs {
+  play(() => {
+    lead = signed_in("admin")
+    _ = wear_in_batches(lead, [(1, 40, 0.2), (1, 60, 0.2), (10, 200, 0.4)])
+    expect findings(lead) == Findings {
+      groups: [
+        "Runs of 40–60 gears: 4.00 µm per gear, over 2 runs",
+        "Runs of 200 gears: 2.00 µm per gear, over 10 runs",
+      ],
+      answer: "No. Runs of 200 gears cost 50% less metal per gear than runs of 40–60 gears.",
+      badge: "Long runs cost 50% less",
+    }
+  })
+}
+
+test "of equally even splits, the shorter groups get the fewest runs" with scenarios, test_tabs {
+  play(() => {
+    lead = signed_in("admin")
+    id = wear_in_batches(lead, [(1, 40, 0.2), (1, 60, 0.2), (1, 90, 0.2), (1, 110, 0.2)])
+    work(lead, id, [(190, 0.6), (200, 0.6), (210, 0.6)])
+    expect findings(lead) == Findings {
+      groups: [
+        "Runs of 40–60 gears: 4.00 µm per gear, over 2 runs",
+        "Runs of 90–110 gears: 2.00 µm per gear, over 2 runs",
+        "Runs of 190–210 gears: 3.00 µm per gear, over 3 runs",
+      ],
+      answer: "Yes. Runs of 190–210 gears cost 50% more metal per gear than runs of 90–110 gears.",
+      badge: "Long runs cost 50% more",
+      advice: "Runs of 90–110 gears cost the least metal.",
+    }
+  })
+}
+
+test "the runs on either side of the usual batch are split most evenly" with scenarios, test_tabs {
+  play(() => {
+    lead = signed_in("admin")
+    _ = wear_in_batches(lead, [
+      (1, 40, 0.15), (1, 60, 0.15), (9, 100, 0.2), (2, 150, 0.45), (2, 200, 0.6),
+    ])
+    expect findings(lead) == Findings {
+      groups: [
+        "Runs of 40–60 gears: 3.00 µm per gear, over 2 runs",
+        "Runs of 100 gears: 2.00 µm per gear, over 9 runs",
+        "Runs of 150–200 gears: 3.00 µm per gear, over 4 runs",
+      ],
+      answer: "Yes. Runs of 150–200 gears cost 50% more metal per gear than runs of 100 gears.",
+      badge: "Long runs cost 50% more",
+      advice: "Runs of 100 gears cost the least metal.",
+    }
+  })
+}
+
+test "it's too soon to say until a second short run is counted" with scenarios, test_tabs {
+  play(() => {
+    lead = signed_in("admin")
+    id = wear_in_batches(lead, [(1, 50, 0.1), (10, 200, 0.8), (1, 0, 0.1)])
+    lead.send(Server.toolroom.sharpen(id, used(lead, id, 50), 0.9, true))
+    expect findings(lead) == Findings {
+      groups: ["Runs of 50–200 gears: 3.95 µm per gear, over 11 runs"],
+      answer: "It's too soon to say. That takes a few more runs, of different lengths.",
+      badge: "Too soon to say",
+    }
+
+    work(lead, id, [(50, 0.1)])
+    expect findings(lead) == Findings {
+      groups: [
+        "Runs of 50 gears: 2.00 µm per gear, over 2 runs",
+        "Runs of 200 gears: 4.00 µm per gear, over 10 runs",
+      ],
+      answer: "Yes. Runs of 200 gears cost 100% more metal per gear than runs of 50 gears.",
+      badge: "Long runs cost 100% more",
+      advice: "Runs of 50 gears cost the least metal.",
+    }
+  })
+}
+
+test "four runs of different lengths make two groups" with scenarios, test_tabs {
+  play(() => {
+    lead = signed_in("admin")
+    _ = wear_in_batches(lead, [(1, 40, 0.1), (1, 60, 0.1), (1, 90, 0.2), (1, 110, 0.2)])
+    expect findings(lead) == Findings {
+      groups: [
+        "Runs of 40–60 gears: 2.00 µm per gear, over 2 runs",
+        "Runs of 90–110 gears: 2.00 µm per gear, over 2 runs",
+      ],
+      answer: "No. Runs of 90–110 gears cost about as much metal per gear as runs of 40–60 gears.",
+      badge: "Long runs cost no more",
+    }
   })
 }
