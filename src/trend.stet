@@ -21,6 +21,18 @@ const least_percent = 10
 
 // The ordinary runs in up to three bands, shortest first. Runs of equal length stay together.
 pub fn bands(sharpenings: [Sharpening]) -> List<Band> {
+  // There are bands to compare whenever the runs can be divided into shorter and longer ones.
+  claim (result.size >= 2) == can_be_divided(sharpenings)
+
+  // Every counted run is in exactly one band, with all the others of its length.
+  claim every it in sharpenings {
+    if is_counted(it) { result.count(band => spans(band, it)) == 1 }
+  }
+
+  claim every band in result {
+    band.runs == sharpenings.count(it => is_counted(it) and spans(band, it))
+  }
+
   runs = sharpenings.filter(it => it.is_ordinary()).sorted_by(it => it.run.gears)
   var found = List<Band>(), start = 0
   for third in 1..=3 {
@@ -45,6 +57,9 @@ fn band_of(sorted_runs: [Sharpening]) -> Band {
 }
 
 pub fn verdict(all_bands: [Band]) -> Verdict {
+  // It's only too soon to say when there's nothing to compare.
+  claim (result is :too_few) == (all_bands.size < 2)
+
   var others = all_bands.filter(band => band.runs >= least_runs_in_band)
   longest = others.pop() else return :too_few
   shorter = others.min_by(band => band.microns_per_gear) else return :too_few
@@ -53,4 +68,16 @@ pub fn verdict(all_bands: [Band]) -> Verdict {
   comparison = Comparison { longest, shorter, percent }
   if percent < least_percent { return :same(comparison) }
   if change > 0.0 { :costs_more(comparison) } else { :costs_less(comparison) }
+}
+
+// These three say what the claims mean, without the code that makes the bands.
+spec fn is_counted(it: Sharpening) -> Bool { it.run.gears > 0 and not it.was_damaged }
+
+spec fn spans(band: Band, it: Sharpening) -> Bool { band.shortest <= it.run.gears <= band.longest }
+
+spec fn can_be_divided(sharpenings: [Sharpening]) -> Bool {
+  any length: Int {
+    sharpenings.count(it => is_counted(it) and it.run.gears < length) >= 2
+      and sharpenings.count(it => is_counted(it) and it.run.gears >= length) >= 2
+  }
 }

@@ -22,6 +22,57 @@ test "every run that cut gears is in exactly one band" (gears: List<u8>) {
   expect found.sum(band => band.runs) == gears.count(count => count > 0)
 }
 
+// A slow model, which tries every split. It returns each group's lengths, in order.
+fn best_split(counted: [Int]) -> List<List<Int>> {
+  all = counted.sorted()
+  var splits = List<List<List<Int>>>()
+  for low in Set.of(all) {
+    (short, rest) = (all.filter(it => it <= low), all.filter(it => it > low))
+    splits.push([short, rest])
+    for high in Set.of(rest) {
+      splits.push([short, rest.filter(it => it <= high), rest.filter(it => it > high)])
+    }
+  }
+
+  splits.retain(split => split.all(group => group.size >= 2))
+  splits.sort_by(split => {
+    (-split.size, split.sum(group => group.size * group.size), split[0].size, split[1].size)
+  })
+
+  if splits.first() is some(best) { return best }
+  if all.is_empty() { [] } else { [all] }
+}
+
+fn expect_best_split(gears: [Int]) {
+  found = bands_of(gears.map(count => (count, Grind(0.01))))
+  expected = best_split(gears.filter(count => count > 0))
+  expect found.map(band => (band.shortest, band.longest, band.runs))
+    == expected.map(group => (group[0], group[group.size - 1], group.size))
+  expect (verdict(found) is :too_few) == (expected.size < 2)
+}
+
+// Few lengths and many repeats, so that batches often straddle the place for an even split.
+type Length = Int where 0 <= it <= 20
+type Repeats = Int where 1 <= it <= 30
+
+test "the bands are the most even split of any batches" (batches: List<(Length, Repeats)>) {
+  expect_best_split(batches.flat_map(((gears, runs)) => List.filled(runs, Int(gears))))
+}
+
+test "the bands are the most even split of runs of any lengths" (gears: List<u8>) {
+  expect_best_split(gears.map(count => Int(count)))
+}
+
+// Ties, and bands with barely enough runs, are commonest in a short history.
+test "the bands are the most even split of every history with up to four runs at five lengths" {
+  for history in 0..Int(5).pow(5) {
+    // Each digit in base five is the number of runs of one length.
+    gears =
+      [0, 1, 2, 3, 4].flat_map(place => List.filled(history / Int(5).pow(place) % 5, place + 1))
+    expect_best_split(gears)
+  }
+}
+
 // Two runs each of 50, 100 and 200 gears, which cost these grinds.
 fn judged(short: Grind, middle: Grind, long: Grind) -> Verdict {
   runs = [(50, short), (100, middle), (200, long)].list()
