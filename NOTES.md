@@ -30,13 +30,19 @@ There are none.
 - A cutter below its minimum thickness contributes no future gears, and nor does a scrapped one.
 - The cabinet's total is the sum of its cutters' estimates.
 
+### Wear
+- It's only too soon to say when a type's counted runs can't be divided into two or more shorter ones and two or more longer ones.
+- Every counted run is in exactly one group, with all the others of its length.
+
 ## Other rules that people will notice
 - Numbers and types are matched without regard to case, or to spaces around them. A cutter takes the spelling that its type already has.
 - Thickness is in millimeters, to three decimal places. A run is from 0 to 1,000,000 gears.
 - The gears in an average run are rounded down too.
 - A grind that takes a cutter below its minimum is recorded, after the page has asked once more.
 - A cutter with two sharpenings left, or fewer, is shown as running low.
-- Runs are only compared within a type. They're split into thirds by length, and the longest third is compared with the cheaper of the other two. A third with only one run isn't compared, and a difference of under 10% counts as none.
+- Runs are only compared within a type, in groups by length that have at least two runs each. There are three groups if that's possible, and otherwise two. If even two are impossible, any runs are shown as one group.
+- Of the possible splits, the most even is taken: the one whose groups' numbers of runs have the smallest sum of squares. On a tie, it's the one with fewest runs in the shortest group, and then in the middle one.
+- The longest group is compared with the cheapest other, and a difference of under 10% counts as none. The chart's lines, the figures under it, the list of types and the operator's advice all follow the same groups.
 - An operator can correct their own count until the cutter is sharpened. The toolroom can correct any run at any time, and the thickness and the estimate follow.
 - A cutter that's out has to be handed in before it's scrapped. A scrapped one keeps its number, its history still counts for its type, and it can be returned to service, in the place where it was.
 - A type's pace is the gears handed in over the last twelve weeks, or since its first use if that's later, and needs two weeks of use. A type that lasts under eight weeks at that pace is flagged to order.

@@ -29,11 +29,18 @@ These are proved of the function that estimates one cutter. Choosing and adding 
 - The sharpenings left are the most that fit above the minimum, at the average grind.
 - A cutter that's below its minimum or scrapped has no gears left. Any other that has an estimate gets an average run from each sharpening, and from its present edge unless it's waiting.
 
-Everything else is only tested: the cabinet's total, the wear chart and its verdict, the weeks of stock, unique numbers, who may read what, and all that the page shows. The tests include people acting at once, screens that are out of date, lost replies, crashes, and the built server with 500 cutters and 5,000 runs.
+These are proved of the functions that group and judge a type's runs. A run is counted if it cut gears and isn't marked as damage. Finding the type's runs is only tested.
+
+- It's too soon to say exactly when the counted runs can't be divided into two or more shorter ones and two or more longer ones.
+- Every counted run is in exactly one group, with all the others of its length, and each group that's compared has at least two.
+
+That there are three groups where possible, and that the split is the most even, are tested against a slow model that tries every split.
+
+Everything else is only tested: the cabinet's total, each group's cost and whether the verdict is Yes or No, the weeks of stock, unique numbers, who may read what, and all that the page shows. The tests include people acting at once, screens that are out of date, lost replies, crashes, and the built server with 500 cutters and 5,000 runs.
 
 ## Finding your way
 
-- src/ is the server. Start with cutter.stet for the data, state.stet and rules.stet for the rules, access.stet for who may do what, and life.stet for the estimate.
+- src/ is the server. Start with cutter.stet for the data, state.stet and rules.stet for the rules, access.stet for who may do what, life.stet for the estimate, and trend.stet for the wear chart's groups, which the code calls bands.
 - site/ is the page, which starts in site/src/app.stet.
 - The .tests files are the tests. `busy_workshop()` in src/workshop.tests fills a simulated server, which suits screenshots.
 - No table is private, since everyone who is signed in may see every cutter. Email addresses are kept with the accounts, and only the toolroom sees them.

@@ -2,7 +2,7 @@
 //
 // Every sharpening takes some metal, however short the run, and wear speeds up as an edge dulls. So
 // the cost often falls and then rises again. A straight line through the runs would hide that, and
-// so they're compared in thirds.
+// so they're compared in three bands where that's possible.
 import ./cutter { Sharpening }
 import ./life
 
@@ -19,10 +19,16 @@ pub data Comparison { longest: Band, shorter: Band, percent: Int }
 const least_runs_in_band = 2
 const least_percent = 10
 
-// The ordinary runs in up to three bands, shortest first. Runs of equal length stay together.
+// The ordinary runs in bands that are as even as they can be, shortest first. There are three if
+// that's possible, and otherwise two, or else one that can't be compared with anything.
 pub fn bands(sharpenings: [Sharpening]) -> List<Band> {
   // There are bands to compare whenever the runs can be divided into shorter and longer ones.
   claim (result.size >= 2) == can_be_divided(sharpenings)
+
+  // No band that's compared rests on a single run.
+  claim if result.size >= 2 {
+    every band in result { band.runs >= 2 }
+  }
 
   // Every counted run is in exactly one band, with all the others of its length.
   claim every it in sharpenings {
@@ -34,24 +40,79 @@ pub fn bands(sharpenings: [Sharpening]) -> List<Band> {
   }
 
   runs = sharpenings.filter(it => it.is_ordinary()).sorted_by(it => it.run.gears)
-  var found = List<Band>(), start = 0
-  for third in 1..=3 {
-    var end = max(start, runs.size * third / 3)
-    while 0 < end < runs.size and runs[end].run.gears == runs[end - 1].run.gears { end += 1 }
-    if end > start { found.push(band_of(runs[start..end])) }
-    start = end
+  proof cuts_divide(sharpenings, runs)
+  if cuts_in_three(runs) is some((first, second)) {
+    proof holds_its_lengths(sharpenings, runs, 0, first)
+    proof holds_its_lengths(sharpenings, runs, first, second)
+    proof holds_its_lengths(sharpenings, runs, second, runs.size)
+    return [band_of(runs[..first]), band_of(runs[first..second]), band_of(runs[second..])]
   }
 
-  found
+  if cut_in_two(runs) is some(cut) {
+    proof holds_its_lengths(sharpenings, runs, 0, cut)
+    proof holds_its_lengths(sharpenings, runs, cut, runs.size)
+    return [band_of(runs[..cut]), band_of(runs[cut..])]
+  }
+
+  if runs.is_empty() { return [] }
+  proof holds_its_lengths(sharpenings, runs, 0, runs.size)
+  [band_of(runs)]
+}
+
+// Whether a band may start here. Runs of equal length stay together, and each side needs enough.
+fn can_cut(sorted_runs: [Sharpening], at: Int) -> Bool {
+  least_runs_in_band <= at <= sorted_runs.size - least_runs_in_band
+    and sorted_runs[at - 1].run.gears < sorted_runs[at].run.gears
+}
+
+// The most even cut, or the earlier of two that tie. It's just before or just after the runs that
+// are as long as the middle one, since any other cut leaves one side with fewer.
+fn cut_in_two(sorted_runs: [Sharpening]) -> Int? {
+  proved require is_sorted(sorted_runs)
+  claim if result is some(cut) { can_cut(sorted_runs, cut) }
+  claim if result is none {
+    every at in 0..sorted_runs.size { not can_cut(sorted_runs, at) }
+  }
+
+  middle = try sorted_runs.get(sorted_runs.size / 2)
+  before = sorted_runs.partition_point(it => it.run.gears < middle.run.gears)
+  after = sorted_runs.partition_point(it => it.run.gears <= middle.run.gears)
+  cut = if before >= sorted_runs.size - after { before } else { after }
+  if can_cut(sorted_runs, cut) { cut } else { none }
+}
+
+// The most even pair of cuts, or the earliest of those that tie. Wherever the first is, the best
+// second is the one that divides the rest most evenly.
+fn cuts_in_three(sorted_runs: [Sharpening]) -> (Int, Int)? {
+  proved require is_sorted(sorted_runs)
+  claim if result is some((first, second)) {
+    can_cut(sorted_runs, first)
+      and can_cut(sorted_runs, second)
+      and second - first >= least_runs_in_band
+  }
+
+  var splits = List<(Int, Int)>()
+  for first in 0..sorted_runs.size {
+    if not can_cut(sorted_runs, first) { continue }
+    if cut_in_two(sorted_runs[first..]) is some(cut) { splits.push((first, first + cut)) }
+  }
+
+  splits.min_by(((first, second)) => {
+    first.pow(2) + (second - first).pow(2) + (sorted_runs.size - second).pow(2)
+  })
 }
 
 // A band's cost is all its metal over all its gears, so each gear counts the same.
 fn band_of(sorted_runs: [Sharpening]) -> Band {
+  claim result.runs == sorted_runs.size
+  claim result.shortest == sorted_runs[0].run.gears
+  claim result.longest == sorted_runs[sorted_runs.size - 1].run.gears
+
   total = life.tally_of(sorted_runs)
   Band {
     shortest: sorted_runs[0].run.gears,
     longest: sorted_runs[sorted_runs.size - 1].run.gears,
-    runs: total.runs,
+    runs: sorted_runs.size,
     microns_per_gear: F64(total.ground.units) / F64(total.gears),
   }
 }
@@ -60,7 +121,7 @@ pub fn verdict(all_bands: [Band]) -> Verdict {
   // It's only too soon to say when there's nothing to compare.
   claim (result is :too_few) == (all_bands.size < 2)
 
-  var others = all_bands.filter(band => band.runs >= least_runs_in_band)
+  var others = all_bands.list()
   longest = others.pop() else return :too_few
   shorter = others.min_by(band => band.microns_per_gear) else return :too_few
   change = 100.0 * (longest.microns_per_gear / shorter.microns_per_gear - 1.0)
@@ -70,14 +131,85 @@ pub fn verdict(all_bands: [Band]) -> Verdict {
   if change > 0.0 { :costs_more(comparison) } else { :costs_less(comparison) }
 }
 
-// These three say what the claims mean, without the code that makes the bands.
+// These four say what the claims mean, without the code that makes the bands.
 spec fn is_counted(it: Sharpening) -> Bool { it.run.gears > 0 and not it.was_damaged }
 
 spec fn spans(band: Band, it: Sharpening) -> Bool { band.shortest <= it.run.gears <= band.longest }
 
 spec fn can_be_divided(sharpenings: [Sharpening]) -> Bool {
-  any length: Int {
-    sharpenings.count(it => is_counted(it) and it.run.gears < length) >= 2
-      and sharpenings.count(it => is_counted(it) and it.run.gears >= length) >= 2
+  any length: Int { divides(sharpenings, length) }
+}
+
+spec fn divides(sharpenings: [Sharpening], length: Int) -> Bool {
+  sharpenings.count(it => is_counted(it) and it.run.gears < length) >= 2
+    and sharpenings.count(it => is_counted(it) and it.run.gears >= length) >= 2
+}
+
+// The rest is the proof, which turns positions among the sorted runs into counts of sharpenings.
+spec fn is_sorted(runs: [Sharpening]) -> Bool {
+  every i in 0..runs.size {
+    every j in i..runs.size { runs[i].run.gears <= runs[j].run.gears }
   }
+}
+
+spec fn are_counted_in_order(sharpenings: [Sharpening], runs: [Sharpening]) -> Bool {
+  is_permutation(runs, sharpenings.filter(is_counted)) and is_sorted(runs)
+}
+
+// If `passes` picks out one slice of the sorted runs, that slice's size is its count.
+proof fn count_is_slice(
+  sharpenings: [Sharpening],
+  runs: [Sharpening],
+  from: Int,
+  to: Int,
+  passes: fn(Sharpening) -> Bool,
+) {
+  require is_permutation(runs, sharpenings.filter(is_counted)) and 0 <= from <= to <= runs.size
+  require every i in 0..runs.size { passes(runs[i]) == (from <= i < to) }
+  claim sharpenings.count(it => is_counted(it) and passes(it)) == to - from
+
+  prove every n in 0..=runs.size { runs[..n].count(passes) == max(0, min(n, to) - from) }
+  prove sharpenings.filter(is_counted).count(passes) == to - from
+}
+
+// The runs that are shorter than `length` are those before `at`.
+proof fn splits_at(sharpenings: [Sharpening], runs: [Sharpening], length: Int, at: Int) {
+  require is_permutation(runs, sharpenings.filter(is_counted)) and 0 <= at <= runs.size
+  require every i in 0..runs.size { (runs[i].run.gears < length) == (i < at) }
+  claim sharpenings.count(it => is_counted(it) and it.run.gears < length) == at
+  claim sharpenings.count(it => is_counted(it) and it.run.gears >= length) == runs.size - at
+
+  count_is_slice(sharpenings, runs, 0, at, it => it.run.gears < length)
+  count_is_slice(sharpenings, runs, at, runs.size, it => it.run.gears >= length)
+}
+
+// Each cut divides the runs, and each way of dividing them is a cut.
+proof fn cuts_divide(sharpenings: [Sharpening], runs: [Sharpening]) {
+  require are_counted_in_order(sharpenings, runs)
+  claim every at in 0..runs.size {
+    if can_cut(runs, at) { divides(sharpenings, runs[at].run.gears) }
+  } by {
+    if can_cut(runs, at) { splits_at(sharpenings, runs, runs[at].run.gears, at) }
+  }
+
+  claim every length: Int {
+    if divides(sharpenings, length) {
+      can_cut(runs, runs.partition_point(it => it.run.gears < length))
+    }
+  } by {
+    splits_at(sharpenings, runs, length, runs.partition_point(it => it.run.gears < length))
+  }
+}
+
+// The runs between two cuts are all the runs of those lengths.
+proof fn holds_its_lengths(sharpenings: [Sharpening], runs: [Sharpening], from: Int, to: Int) {
+  require are_counted_in_order(sharpenings, runs) and 0 <= from < to <= runs.size
+  require (from == 0 or can_cut(runs, from)) and (to == runs.size or can_cut(runs, to))
+
+  claim sharpenings.count(it => {
+    is_counted(it) and runs[from].run.gears <= it.run.gears <= runs[to - 1].run.gears
+  }) == to - from
+
+  (shortest, longest) = (runs[from].run.gears, runs[to - 1].run.gears)
+  count_is_slice(sharpenings, runs, from, to, it => shortest <= it.run.gears <= longest)
 }

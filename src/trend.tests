@@ -9,7 +9,7 @@ fn lengths(gears: [Int]) -> List<(Int, Int)> {
 
 expect lengths([]) == []
 expect lengths([60, 10, 50, 20, 40, 30]) == [(10, 20), (30, 40), (50, 60)]
-expect lengths([10, 20, 20, 20, 20, 30]) == [(10, 20), (30, 30)]
+expect lengths([10, 20, 20, 20, 20, 30]) == [(10, 30)]
 expect lengths([0, 7, 7, 7, 7, 7, 7]) == [(7, 7)]
 
 test "every run that cut gears is in exactly one band" (gears: List<u8>) {
