@@ -233,3 +233,37 @@ test "four runs of different lengths make two groups" with scenarios, test_tabs 
     }
   })
 }
+
+test "a batch's line shows on both sides of its dots, and over them" with scenarios, test_tabs {
+  play(() => {
+    lead = signed_in("admin")
+    _ = wear_in_batches(lead, [(2, 20, 0.2), (2, 100, 0.2), (1, 199, 0.398), (1, 200, 0.4)])
+    tab = lead.open_tab("/wear")
+    tab.resize(each(390, 1280), 900)
+    marks = tab.bounding_boxes(css(".plot svg > :not(.grid, .dot, text)"))
+    for dot in tab.bounding_boxes(css(".plot .dot")) {
+      expect marks.any(mark => {
+        mark.overlaps(dot) and mark.x < dot.x and dot.x + dot.width < mark.x + mark.width
+      })
+    }
+
+    expect tab.count(css(".plot .band ~ .dot")) == 0
+  })
+}
+
+// The scale's top is at 0%, and its bottom at 100%.
+fn line_levels(lead: TestClient) -> List<F64> {
+  tab = lead.open_tab("/wear")
+  List.filled_by(tab.count(css("line.band")), i => {
+    level = tab.attribute(css("line:nth-child({i + 1} of .band)"), "y1")
+    level?.strip_suffix("%")?.to_float() else panic("a line's level is a percentage")
+  })
+}
+
+test "a line that a very short run has raised stays on the chart" with scenarios, test_tabs {
+  play(() => {
+    lead = signed_in("admin")
+    _ = wear_in_batches(lead, [(1, 1, 0.103), (1, 100, 0.2), (4, 200, 0.4)])
+    expect line_levels(lead) == [0.0, 33.3]  // These are 3 and 2 µm, on a scale up to 3.
+  })
+}
