@@ -267,3 +267,13 @@ test "a line that a very short run has raised stays on the chart" with scenarios
     expect line_levels(lead) == [0.0, 33.3]  // These are 3 and 2 µm, on a scale up to 3.
   })
 }
+
+test "every group's line is on the scale, whatever odd runs there are" with scenarios, test_tabs {
+  play(() => {
+    lead = signed_in("admin")
+    id = wear_in_batches(lead, [(each(0, 1, 4), 200, 0.4)])
+    work(lead, id, [(each(1, 50), 0.2), (each(1, 100, 1_000_000), 0.2)])
+    levels = line_levels(lead)
+    expect not levels.is_empty() and levels.all(level => 0.0 <= level <= 100.0)
+  })
+}
