@@ -104,7 +104,8 @@ tbody .row-link { font-weight: 600 }
 .plot .dot.hollow { fill: var(--background); stroke: var(--chart-1); stroke-width: 1.5 }
 .plot .dot.ordinary { fill-opacity: .7 }
 .plot .dot.damaged { fill: var(--card); stroke: var(--destructive); stroke-width: 1.5 }
-.plot .band { stroke: var(--warning-mark); stroke-width: 5; stroke-linecap: round }
+.plot .band { stroke: var(--warning-mark); stroke-width: 5; stroke-linecap: round; pointer-events: none }
+.plot .band-middle { fill: var(--warning-mark); transform: translate(-12px, -2.5px); pointer-events: none }
 .legend { display: flex; flex-wrap: wrap; justify-content: center; gap: .25rem 1.25rem; padding: 0; list-style: none; font-size: .85rem; color: var(--muted-foreground) }
 .legend li { display: flex; align-items: center; gap: .4rem; margin: 0 }
 .key { width: 10px; height: 10px; border: 1.5px solid var(--chart-1); border-radius: 50%; background: var(--chart-1) }

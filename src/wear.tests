@@ -33,6 +33,7 @@ test "the chart plots a type's runs, and says what the long ones cost" with scen
     expect dots(tab, "ordinary")
       == ["0% 0%", "40% 60%", "80% 40%", "10% 33.3%", "50% 60%", "100% 40%"]
     expect dots(tab, "damaged") == ["20% 0%"]
+    expect not tab.has_text(css(".legend"), "So does an average")
     expect tab.attribute(css("circle.damaged"), "data-tip") == "H-2: 40 gears, at 20.00 µm each"
     expect tab.texts(css(".bands dd:first-of-type")) == ["4.00 µm", "2.00 µm", "3.00 µm"]
     short_runs = css("line:nth-child(1 of .band)")
@@ -81,6 +82,8 @@ test "one very short run doesn't flatten the chart" with scenarios, test_tabs {
     tab = lead.open_tab("/wear")
     expect tab.texts(css(".y-tick")).last() == "5"  // The other runs cost up to 5 µm a gear.
     expect tab.is_visible("Runs that are off the scale sit along the top")
+    expect line_levels(lead) == [0.0, 51.1, 44.8]  // These are 9.52, 2.44 and 2.76 µm.
+    expect tab.is_visible("So does an average that's off the scale, whose figure is below")
   })
 }
 
@@ -264,7 +267,7 @@ test "a line that a very short run has raised stays on the chart" with scenarios
   play(() => {
     lead = signed_in("admin")
     _ = wear_in_batches(lead, [(1, 1, 0.103), (1, 100, 0.2), (4, 200, 0.4)])
-    expect line_levels(lead) == [0.0, 33.3]  // These are 3 and 2 µm, on a scale up to 3.
+    expect line_levels(lead) == [0.0, 0.0]  // These are 3 and 2 µm, on a scale up to 2.
   })
 }
 

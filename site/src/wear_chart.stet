@@ -6,7 +6,8 @@ import ./words
 
 pub view WearChart(chart: Chart) {
   // A run of one or two gears can cost a hundred times the usual, which would flatten the rest. So
-  // a run that's far above every average doesn't set the scale, and sits along the top.
+  // a run that's far above every average doesn't set the scale, and sits along the top. So does
+  // an average that it has raised off the scale.
   costs = chart.points.map(point => point.microns_per_gear)
   ceiling = chart.bands.map(band => 3.0 * band.microns_per_gear).max()
   highest = costs.filter(cost => cost <= (ceiling else cost)).max() else return
@@ -21,16 +22,6 @@ pub view WearChart(chart: Chart) {
     x_title="Gears cut in the run"
     y_title="Metal ground off per gear (µm)"
   >
-    for band in chart.bands key band.shortest {
-      level = y.down(band.microns_per_gear)
-      <line
-        class="band"
-        x1="{x.across(F64(band.shortest))}%"
-        x2="{x.across(F64(band.longest))}%"
-        y1="{level}%"
-        y2="{level}%"
-      />
-    }
     for point in chart.points {
       <circle
         class="dot {if point.was_damaged { "damaged" } else { "ordinary" }}"
@@ -39,6 +30,14 @@ pub view WearChart(chart: Chart) {
         r="5"
         data-tip="{point.number}: {words.gears(point.gears)}, at {words.microns(point.microns_per_gear)} each"
       />
+    }
+    // The lines go over the dots, which would hide them where runs are crowded.
+    for band in chart.bands key band.shortest {
+      (from, to) = (x.across(F64(band.shortest)), x.across(F64(band.longest)))
+      level = max(0.0, y.down(band.microns_per_gear))
+      <line class="band" x1="{from}%" x2="{to}%" y1="{level}%" y2="{level}%"/>
+      // If the runs are all one length, the line has none. This keeps it wider than a dot.
+      <rect class="band-middle" x="{(from + to) / 2.0}%" y="{level}%" width="24" height="5" rx="2.5"/>
     }
   </Plot>
   <ul class="legend">
@@ -49,6 +48,9 @@ pub view WearChart(chart: Chart) {
     }
     if costs.any(cost => y.down(cost) < 0.0) {
       <li>"Runs that are off the scale sit along the top"</li>
+    }
+    if chart.bands.any(band => y.down(band.microns_per_gear) < 0.0) {
+      <li>"So does an average that's off the scale, whose figure is below"</li>
     }
   </ul>
 }
