@@ -36,7 +36,7 @@ These are proved of the functions that group and judge a type's runs. A run is c
 
 That there are three groups where possible, and that the split is the most even, are tested against a slow model that tries every split.
 
-Everything else is only tested: the cabinet's total, each group's cost and whether the verdict is Yes or No, the weeks of stock, unique numbers, who may read what, and all that the page shows. The tests include people acting at once, screens that are out of date, lost replies, crashes, and the built server with 500 cutters and 5,000 runs.
+Everything else is only tested: the cabinet's total, each group's cost and whether the verdict is Yes or No, the weeks of stock, unique numbers, who may read what, and all that the page shows. The tests include people acting at once, screens that are out of date, lost replies, crashes, and the built server with 1,000 cutters and 10,000 runs, half of them of one type.
 
 ## Finding your way
 

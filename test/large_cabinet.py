@@ -1,5 +1,5 @@
 #!/usr/bin/env python3
-"""Fills the built server with a large factory's cutters, restarts it, and checks the totals."""
+"""Fills the built server with a large factory's cutters, restarts it, and checks the answers."""
 import http.client
 import json
 import os
@@ -53,19 +53,28 @@ def sign_in_once_started():
     raise TimeoutError("the server didn't start")
 
 
-def add_used_cutter(cookie, number):
+def add_used_cutter(cookie, number, type_name, lengths):
     details = {
         "number": f"H-{number}",
-        "type_name": f"Hob {number % TYPES}",
+        "type_name": type_name,
         "starting_thickness": 14,
         "minimum_thickness": 10,
     }
     cutter = call("register/add", cookie, details=details)
-    for _ in range(RUNS_EACH):
+    for gears in lengths:
         call("floor/take_out", cookie, id=cutter)
         run = call("history/of_cutter", cookie, id=cutter)["cutter"]["run"]["id"]
-        call("floor/hand_in", cookie, id=cutter, run_id=run, gears=100, note="")
+        call("floor/hand_in", cookie, id=cutter, run_id=run, gears=gears, note="")
         call("toolroom/sharpen", cookie, id=cutter, run_id=run, ground=0.3, was_damaged=False)
+
+
+def add_hob(cookie, number):
+    add_used_cutter(cookie, number, f"Hob {number % TYPES}", [100] * RUNS_EACH)
+
+
+def add_shaper(cookie, number):
+    first = number * RUNS_EACH + 1
+    add_used_cutter(cookie, CUTTERS + number, "Shaper", range(first, first + RUNS_EACH))
 
 
 def timed(name, cookie, **arguments):
@@ -76,7 +85,7 @@ def timed(name, cookie, **arguments):
 
 
 with signed_in_to_server() as cookie, ThreadPoolExecutor(8) as pool:
-    list(pool.map(lambda number: add_used_cutter(cookie, number), range(CUTTERS)))
+    list(pool.map(lambda number: add_hob(cookie, number), range(CUTTERS)))
 
 # Each cutter has 1 mm to spare, which is 3 sharpenings, and so 4 runs of 100 gears.
 with signed_in_to_server() as cookie:
@@ -84,3 +93,12 @@ with signed_in_to_server() as cookie:
     assert sum(it["gears_left"] for it in timed("stock/by_type", cookie)) == CUTTERS * 400
     chart = timed("wear/report", cookie, type_name="Hob 3")["chart"]
     assert len(chart["points"]) == CUTTERS // TYPES * RUNS_EACH
+
+# One type has a run of every length from 1 to 5,000, which gives the most splits to choose from.
+with signed_in_to_server() as cookie, ThreadPoolExecutor(8) as pool:
+    list(pool.map(lambda number: add_shaper(cookie, number), range(CUTTERS)))
+    chart = timed("wear/report", cookie, type_name="Shaper")["chart"]
+    assert len(chart["points"]) == CUTTERS * RUNS_EACH
+    groups = [(it["shortest"], it["longest"], it["runs"]) for it in chart["bands"]]
+    assert groups == [(1, 1666, 1666), (1667, 3333, 1667), (3334, 5000, 1667)], groups
+    assert timed("wear/cheapest_runs", cookie, type_name="Shaper") is None
