@@ -37,7 +37,14 @@ pub view WearChart(chart: Chart) {
       level = max(0.0, y.down(band.microns_per_gear))
       <line class="band" x1="{from}%" x2="{to}%" y1="{level}%" y2="{level}%"/>
       // If the runs are all one length, the line has none. This keeps it wider than a dot.
-      <rect class="band-middle" x="{(from + to) / 2.0}%" y="{level}%" width="24" height="5" rx="2.5"/>
+      <rect
+        class="band-middle"
+        x="{(from + to) / 2.0}%"
+        y="{level}%"
+        width="24"
+        height="5"
+        rx="2.5"
+      />
     }
   </Plot>
   <ul class="legend">
