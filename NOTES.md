@@ -25,7 +25,7 @@ There are none.
 ### Estimates
 - Remaining sharpenings are rounded down, so the estimate never counts on one that would take a cutter below its minimum.
 - The edge that a cutter has now counts, so a sharp cutter with three sharpenings left has four runs in it. A cutter that's out keeps that run until it's handed in, and one that's waiting to be sharpened doesn't have it.
-- Before its first sharpening, a cutter goes by the other cutters of its type. If none of those has been sharpened either, it has no estimate, and the cabinet's total says that it's left out.
+- A cutter goes by its own counted runs, and until it has one, by those of the other cutters of its type. If none of those has one either, it has no estimate, and the cabinet's total says that it's left out.
 - Damage isn't wear. The metal is gone, so it comes off the thickness. But a sharpening that the toolroom marks as damage, or whose run cut no gears, isn't counted in the averages or the chart's verdict.
 - A cutter below its minimum thickness contributes no future gears, and nor does a scrapped one.
 - The cabinet's total is the sum of its cutters' estimates.

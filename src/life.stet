@@ -6,6 +6,9 @@ import ./cutter { Cutter, Sharpening }
 pub data Tally { runs: Size = 0, gears: Size = 0, ground: Mm = 0 } where runs == 0 or ground > 0
 
 pub fn tally_of(sharpenings: [Sharpening]) -> Tally {
+  // It has every counted run, and nothing that's damage or that cut no gears.
+  claim sums_in(result) == sums_of(sharpenings)
+
   var total = Tally {}
   for sharpening in sharpenings {
     if not sharpening.is_ordinary() { continue }
@@ -69,8 +72,18 @@ pub fn estimate(saved: Cutter, of_type: Tally) -> Life {
     result.gears_left() == 0 and result.sharpenings_left() == 0
   }
 
-  // Any other has an estimate whenever its type has a history.
-  claim if result is :unknown { of_type.runs == 0 }
+  // Any other has an estimate exactly when it or its type has a counted run.
+  claim if result is not :finished {
+    (result is :unknown) == (not saved.sharpenings.any(is_counted) and of_type.runs == 0)
+  }
+
+  // The averages come from its own counted runs, or failing those from its type's, and it says
+  // which.
+  claim if result is :estimated(working) {
+    working.is_borrowed == not saved.sharpenings.any(is_counted)
+      and sums_in(working.history)
+        == if working.is_borrowed { sums_in(of_type) } else { sums_of(saved.sharpenings) }
+  }
 
   // Its sharpenings, at the average grind, never take it below its minimum. One more would.
   claim if result is :estimated(working) {
@@ -83,6 +96,12 @@ pub fn estimate(saved: Cutter, of_type: Tally) -> Life {
     working.gears_left
       == (working.sharpenings_left + (if saved.place is :waiting(_) { 0 } else { 1 }))
         * (working.history.gears / working.history.runs)
+  }
+
+  // The page shows these two steps of that sum.
+  claim if result is :estimated(working) {
+    working.has_edge == (saved.place is :cabinet | :out(_))
+      and working.gears_per_run == working.history.gears / working.history.runs
   }
 
   // No cutter can make the cabinet's total smaller.
@@ -116,7 +135,24 @@ fn grinds_within(spare: Mm, history: Tally) -> Int {
   spare.units * history.runs / history.ground.units
 }
 
-// These two say what the claims mean, without the code that the estimate uses.
+// The rest says what the claims mean, without the code that the estimate uses.
+pub spec fn is_counted(it: Sharpening) -> Bool { it.run.gears > 0 and not it.was_damaged }
+
+// A Tally as a proof sees it, with no limit on its numbers.
+pub spec data Sums { runs: Int, gears: Int, microns: Int }
+
+pub spec fn sums_in(tally: Tally) -> Sums {
+  Sums { runs: tally.runs, gears: tally.gears, microns: tally.ground.units }
+}
+
+pub spec fn sums_of(sharpenings: [Sharpening]) -> Sums {
+  Sums {
+    runs: sharpenings.count(is_counted),
+    gears: sharpenings.sum(it => if is_counted(it) { it.run.gears } else { 0 }),
+    microns: sharpenings.sum(it => if is_counted(it) { it.ground.units } else { 0 }),
+  }
+}
+
 spec fn spare_microns(saved: Cutter) -> Int {
   saved.details.starting_thickness.units
     - saved.sharpenings.sum(it => it.ground.units)

@@ -46,6 +46,21 @@ test "damage costs a cutter its metal, but isn't expected to happen again" {
   expect left(chipped) == (some(3), some(400))
 }
 
+test "a cutter whose only sharpenings weren't counted still goes by its type" {
+  var chipped = sharpened([(10, 0.9), (0, 0.1)])
+  chipped.sharpenings[0].was_damaged = true
+  of_type = Tally { runs: 2, gears: 101, ground: 0.6 }
+  expect estimate(chipped, Tally {}) is :unknown
+  expect estimate(chipped, of_type) == :estimated(Working {
+    history: of_type,
+    is_borrowed: true,
+    sharpenings_left: 3,
+    has_edge: true,
+    gears_per_run: 50,
+    gears_left: 200,
+  })
+}
+
 type SmallRun = Int where 1 <= it <= 500
 type SmallGrind = Int where 1 <= it <= 400
 

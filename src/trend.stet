@@ -4,7 +4,7 @@
 // the cost often falls and then rises again. A straight line through the runs would hide that, and
 // so they're compared in three bands where that's possible.
 import ./cutter { Sharpening }
-import ./life
+import ./life { is_counted }
 
 // Some runs of about the same length, which cut from `shortest` to `longest` gears each.
 pub data Band { shortest: Int, longest: Int, runs: Int, microns_per_gear: F64 }
@@ -131,9 +131,7 @@ pub fn verdict(all_bands: [Band]) -> Verdict {
   if change > 0.0 { :costs_more(comparison) } else { :costs_less(comparison) }
 }
 
-// These four say what the claims mean, without the code that makes the bands.
-spec fn is_counted(it: Sharpening) -> Bool { it.run.gears > 0 and not it.was_damaged }
-
+// These three say what the claims mean, without the code that makes the bands.
 spec fn spans(band: Band, it: Sharpening) -> Bool { band.shortest <= it.run.gears <= band.longest }
 
 spec fn can_be_divided(sharpenings: [Sharpening]) -> Bool {
