@@ -11,11 +11,11 @@ fn loan_to(operator_id: Str) -> Loan {
   Loan { run_id: "run", operator_id, taken_at: Moment.epoch() }
 }
 
-fn run_by(operator_id: Str, gears: Int = 100) -> Run {
+pub fn run_by(operator_id: Str, gears: Int = 100) -> Run {
   Run { loan: loan_to(operator_id), gears, note: "", handed_in_at: Moment.epoch() }
 }
 
-fn out_with(operator_id: Str) -> Cutter { Cutter { ..fresh, place: :out(loan_to(operator_id)) } }
+pub fn out_with(operator_id: Str) -> Cutter { Cutter { ..fresh, place: :out(loan_to(operator_id)) } }
 
 pub fn handed_in_by(operator_id: Str, gears: Int = 100) -> Cutter {
   Cutter { ..fresh, place: :waiting(run_by(operator_id, gears: gears)) }

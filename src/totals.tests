@@ -1,0 +1,130 @@
+// The cabinet, a cutter's screen and the stock each find a type's runs in their own way. These
+// tests draw whole cabinets, and compare all three with a slow model that shares no code with them.
+import server/backend { fake_user }
+import ../share/measures { Grind, Mm, Thickness }
+import ./cabinet
+import ./cutter { Cutter, Details, Place, Sharpening }
+import ./history
+import ./state { State, handed_in_by, out_with, run_by }
+import ./stock
+
+// Two of these are one type, and a third only looks like it.
+table Spelling | typed: Str | type_key: Str {
+  hob          | "Hob m2"   | "hob m2"
+  loud_hob     | " HOB M2 " | "hob m2"
+  another_hob  | "Hob m2.5" | "hob m2.5"
+  shaper       | "Shaper"   | "shaper"
+}
+
+type Where = cabinet | out | waiting
+type FewGears = Int where 0 <= it <= 300
+type FewMicrons = Int where 1 <= it <= 400
+type Spare = Int where 0 <= it <= 2_000
+data DrawnRun { gears: FewGears, microns: FewMicrons, was_damaged: Bool }
+type DrawnRuns = List<DrawnRun> where it.size <= 4
+type Fate = in_use | kept | scrapped  // Most cutters aren't scrapped.
+data Drawn { spelling: Spelling, spare: Spare, runs: DrawnRuns, place: Where, fate: Fate }
+
+fn saved_as(number: Int, drawn: Drawn) -> Cutter {
+  Cutter {
+    details: Details {
+      number: "H-{number}",
+      type_name: drawn.spelling.typed,
+      starting_thickness: 12,
+      minimum_thickness: Thickness(Mm.units(12_000 - drawn.spare)),
+    },
+    sharpenings: drawn.runs.map(run => Sharpening {
+      run: run_by("ann", gears: run.gears),
+      ground: Grind(Mm.units(run.microns)),
+      was_damaged: run.was_damaged,
+      grinder_id: "tess",
+      at: Moment.epoch(),
+    }),
+    place: match drawn.place {
+      :cabinet => Place.cabinet
+      :out => out_with("ann").place
+      :waiting => handed_in_by("ann").place
+    },
+    scrapped_for: if drawn.fate is :scrapped { "Cracked" } else { none },
+  }
+}
+
+// The ids aren't in the order of the numbers, since 10 comes before 2.
+fn register_of(all: [Drawn]) -> State {
+  var db = State {}
+  for i, drawn in all { db.cutters.insert("{i}", saved_as(i, drawn)) }
+  db
+}
+
+data Left { sharpenings: Int?, gears: Int?, is_borrowed: Bool = false }
+
+// Grinds the cutter down one average sharpening at a time.
+fn modeled(drawn: Drawn, all: [Drawn]) -> Left {
+  spare = drawn.spare - drawn.runs.sum(run => Int(run.microns))
+  if spare < 0 or drawn.fate is :scrapped { return Left { sharpenings: 0, gears: 0 } }
+
+  is_borrowed = counted([drawn]).is_empty()
+  runs = counted(if is_borrowed { of_type(all, drawn.spelling.type_key) } else { [drawn] })
+  if runs.is_empty() { return Left { sharpenings: none, gears: none } }
+
+  (microns, average_run) =
+    (runs.sum(it => Int(it.microns)), runs.sum(it => Int(it.gears)) / runs.size)
+  var sharpenings = 0, gears = if drawn.place is :waiting { 0 } else { average_run }
+  while (sharpenings + 1) * microns <= spare * runs.size {
+    sharpenings += 1
+    gears += average_run
+  }
+
+  Left { sharpenings, gears, is_borrowed }
+}
+
+fn of_type(all: [Drawn], type_key: Str) -> List<Drawn> {
+  all.filter(it => it.spelling.type_key == type_key)
+}
+
+fn counted(cutters: [Drawn]) -> List<DrawnRun> {
+  cutters.flat_map(it => it.runs.filter(run => run.gears > 0 and not run.was_damaged))
+}
+
+test "the cabinet lists each cutter's estimate, and its total is their sum" (all: List<Drawn>) {
+  shown = cabinet.list(fake_user("ann"), register_of(all))
+  expected = all.map(drawn => modeled(drawn, all))
+  expect shown.cutters.map(it => it.id) == List.filled_by(all.size, i => "{i}")
+  expect shown.cutters.map(it => Left {
+    sharpenings: it.sharpenings_left,
+    gears: it.gears_left,
+    is_borrowed: it.is_borrowed,
+  }) == expected
+
+  expect shown.gears_left == expected.sum(it => it.gears else 0)
+  expect shown.unestimated == expected.count(it => it.gears is none)
+}
+
+test "a cutter's screen agrees with its row in the cabinet" (all: List<Drawn>) {
+  (ann, db) = (fake_user("ann"), register_of(all))
+  for row in cabinet.list(ann, db).cutters {
+    screen = history.of_cutter(ann, db, row.id)
+    expect screen.cutter == row
+    expect screen.life.gears_left() == row.gears_left
+    expect screen.life.sharpenings_left() == row.sharpenings_left
+  }
+}
+
+test "the stock has each type once, with the sum of its cutters' estimates" (all: List<Drawn>) {
+  supplies = stock.by_type(fake_user("ann"), register_of(all), Moment.epoch())
+  type_keys = supplies.map(supply => supply.name.trim().lower_ascii())
+  expect type_keys.sorted() == Set.of(all.map(it => "{it.spelling.type_key}")).keys().sorted()
+  for i, supply in supplies {
+    cutters = of_type(all, type_keys[i])
+    gears = cutters.map(drawn => modeled(drawn, all).gears)
+    expect supply.gears_left
+      == if gears.has(none) { none } else { some(gears.sum(it => it else 0)) }
+
+    usable = cutters.filter(it => {
+      it.fate is not :scrapped and it.runs.sum(run => Int(run.microns)) <= it.spare
+    })
+
+    expect supply.in_service == usable.size
+    expect supply.ready == usable.count(it => it.place is :cabinet)
+  }
+}
