@@ -4,11 +4,16 @@ import calls
 import server/backend { Tx, User }
 import ./cutter { Cutter, Loan, Run, Sharpening }
 import ./events { Entry }
+import ./meaning
 import ./roles
 import ./state { State }
 
 // Everyone who is signed in may see every cutter. They're listed by id.
-pub fn all_cutters(db: State, _user: User) -> Map<Text, Cutter> { db.cutters.all().to_map() }
+pub fn all_cutters(db: State, _user: User) -> List<(Text, Cutter)> {
+  claim identical(result, db.cutters.entries())
+
+  db.cutters.all().to_list()
+}
 
 pub fn cutter(db: State, id: Str) -> Cutter {
   db.cutters.get(id) else fail calls.not_found("There's no such cutter.")
@@ -21,12 +26,44 @@ pub fn log_of(db: State, id: Str) -> Map<(Text, Text), Entry> {
 
 pub fn log_size(db: State, id: Str) -> Int { db.log.count_under(id) }
 
-pub fn cutters_of_type(db: State, type_key: Str) -> Map<Text, Cutter> {
-  db.cutters.all_with_key(it => it.type_name, type_key).to_map()
+pub fn cutters_of_type(db: State, type_key: Str) -> List<(Text, Cutter)> {
+  claim identical(result, meaning.rows_of_type(db.cutters.entries(), type_key))
+
+  found = db.cutters.all_with_key(it => it.type_name, type_key).to_list()
+  spec wanted = meaning.rows_of_type(db.cutters.entries(), type_key)
+  prove every (id, saved) in found {
+    identical(db.cutters.row(id), some(saved)) and saved.details.type_key() == type_key
+  }
+
+  prove every row in found { db.cutters.entries().has(row) }
+  prove every row in found { wanted.has(row) }
+  spec indexed = db.cutters.rows_with(it => it.type_name, type_key)
+  prove every (id, saved) in wanted {
+    identical(db.cutters.row(id), some(saved)) and saved.details.type_key() == type_key
+  }
+
+  prove every (id, _) in wanted { indexed.has(id) }
+  prove every id: Text {
+    if indexed.has(id) { found.map(it => it.0).has(id) }
+  }
+
+  prove every row in wanted { found.map(it => it.0).has(row.0) }
+  prove every row in wanted {
+    any other in found { other.0 == row.0 }
+  }
+
+  prove every row in wanted { found.has(row) }
+  prove db.cutters.entries().strictly_sorted((a, b) => a.0 < b.0)
+  prove wanted.strictly_sorted((a, b) => a.0 < b.0)
+  prove found.strictly_sorted((a, b) => a.0 < b.0)
+  proof same_members_sorted(found, wanted, (a, b) => a.0 < b.0)
+  found
 }
 
 pub fn sharpenings_of_type(db: State, type_key: Str) -> List<Sharpening> {
-  cutters_of_type(db, type_key).values().flat_map(it => it.sharpenings)
+  claim identical(result, meaning.sharpenings_of_type(db.cutters.entries(), type_key))
+
+  cutters_of_type(db, type_key).flat_map(it => it.1.sharpenings)
 }
 
 pub fn check_is_toolroom(rank: Int) {

@@ -2,12 +2,24 @@
 import server/backend { User }
 import ./access
 import ./listing { Listed }
+import ./meaning { gears_among }
 import ./state { State }
 
 // `gears_left` leaves out the cutters that have no estimate, which `unestimated` counts.
 pub data Cabinet { cutters: List<Listed>, gears_left: Int, unestimated: Int }
 
 export query list(user: User, db: State) -> Cabinet {
+  spec register = db.cutters.entries()
+
+  // There's a row for each cutter, and the total is the sum of the rows.
+  claim succeeds and result.cutters.size == register.size
+  claim succeeds and every row in result.cutters { row.is_estimated_from(db) }
+  claim succeeds and result.gears_left == result.cutters.sum(it => it.gears_left else 0)
+
+  // No saved cutter is counted twice, or left out without saying so.
+  claim succeeds and result.gears_left == register.sum(it => gears_among(it.1, register) else 0)
+  claim succeeds and result.unestimated == register.count(it => gears_among(it.1, register) is none)
+
   cutters = listing.all(db, user)
   Cabinet {
     gears_left: cutters.sum(it => it.gears_left else 0),

@@ -47,6 +47,18 @@ pub data History {
 }
 
 export query of_cutter(user: User, db: State, id: Text) -> History {
+  claim succeeds == (db.cutters.row(id) is not none)
+
+  // It has the same estimate as the cabinet does, and the sums that it shows end in that estimate.
+  claim if succeeds {
+    result.cutter.id == id and result.cutter.is_estimated_from(db)
+  }
+
+  claim if succeeds {
+    result.life.gears_left() == result.cutter.gears_left
+      and result.life.sharpenings_left() == result.cutter.sharpenings_left
+  }
+
   saved = access.cutter(db, id)
   left =
     life.estimate(saved, life.tally_of(access.sharpenings_of_type(db, saved.details.type_key())))

@@ -1,6 +1,7 @@
 // The estimate of how much life a cutter has left.
 import ../share/measures { Mm }
 import ./cutter { Cutter, Sharpening }
+import ./meaning { fits, is_counted, spare_microns, sums_in, sums_of, sums_of_type }
 
 // The totals of some ordinary runs, from which the averages come.
 pub data Tally { runs: Size = 0, gears: Size = 0, ground: Mm = 0 } where runs == 0 or ground > 0
@@ -23,9 +24,18 @@ fn Tally.plus(self, other: Tally) -> Tally {
 }
 
 // Each type's tally, by its key.
-pub fn tallies_by_type(cutters: Map<Text, Cutter>) -> Map<Text, Tally> {
+pub fn tallies_by_type(cutters: [(Text, Cutter)]) -> Map<Text, Tally> {
+  // Each has the counted runs of all that type's cutters, even scrapped ones, and of no others.
+  claim every type_key: Text {
+    sums_in(result.get(type_key) else Tally {}) == sums_of_type(cutters, type_key)
+  }
+
   var tallies = Map<Text, Tally>()
-  for _, saved in cutters {
+  for done, (_, saved) in cutters {
+    invariant every type_key: Text {
+      sums_in(tallies.get(type_key) else Tally {}) == sums_of_type(cutters[..done], type_key)
+    }
+
     edit total = tallies.get_or_insert(saved.details.type_key(), Tally {})
     total = total.plus(tally_of(saved.sharpenings))
   }
@@ -104,6 +114,10 @@ pub fn estimate(saved: Cutter, of_type: Tally) -> Life {
       and working.gears_per_run == working.history.gears / working.history.runs
   }
 
+  // What the cabinet, a cutter's screen and the stock show is claimed in these terms.
+  claim result.sharpenings_left() == meaning.sharpenings_in(saved, sums_in(of_type))
+  claim result.gears_left() == meaning.gears_in(saved, sums_in(of_type))
+
   // No cutter can make the cabinet's total smaller.
   claim (result.gears_left() else 0) >= 0
 
@@ -133,32 +147,4 @@ fn grinds_within(spare: Mm, history: Tally) -> Int {
   require spare >= 0 and history.runs > 0
 
   spare.units * history.runs / history.ground.units
-}
-
-// The rest says what the claims mean, without the code that the estimate uses.
-pub spec fn is_counted(it: Sharpening) -> Bool { it.run.gears > 0 and not it.was_damaged }
-
-// A Tally as a proof sees it, with no limit on its numbers.
-pub spec data Sums { runs: Int, gears: Int, microns: Int }
-
-pub spec fn sums_in(tally: Tally) -> Sums {
-  Sums { runs: tally.runs, gears: tally.gears, microns: tally.ground.units }
-}
-
-pub spec fn sums_of(sharpenings: [Sharpening]) -> Sums {
-  Sums {
-    runs: sharpenings.count(is_counted),
-    gears: sharpenings.sum(it => if is_counted(it) { it.run.gears } else { 0 }),
-    microns: sharpenings.sum(it => if is_counted(it) { it.ground.units } else { 0 }),
-  }
-}
-
-spec fn spare_microns(saved: Cutter) -> Int {
-  saved.details.starting_thickness.units
-    - saved.sharpenings.sum(it => it.ground.units)
-    - saved.details.minimum_thickness.units
-}
-
-spec fn fits(grinds: Int, history: Tally, microns: Int) -> Bool {
-  grinds * history.ground.units <= microns * history.runs
 }

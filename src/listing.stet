@@ -7,6 +7,7 @@ import ./access
 import ./account
 import ./cutter { Cutter, Loan, Status }
 import ./life { Life }
+import ./meaning { gears_among }
 import ./state { State }
 
 // What's left is none if there's no history to go by. `is_borrowed` says that it's estimated from
@@ -27,6 +28,16 @@ pub data Listed {
 
 pub Listed is fields.Fields
 
+// The row has the estimate of the cutter that's saved under its id.
+pub spec fn Listed.is_estimated_from(self, db: State) -> Bool {
+  saved = db.cutters.row(@id) else return false
+  of_type = meaning.sums_of_type(db.cutters.entries(), saved.details.type_key())
+  has_averages = not meaning.is_finished(saved) and @gears_left is not none
+  @sharpenings_left == meaning.sharpenings_in(saved, of_type)
+    and @gears_left == meaning.gears_in(saved, of_type)
+    and @is_borrowed == (has_averages and not saved.sharpenings.any(meaning.is_counted))
+}
+
 // The run of a cutter that's out or waiting. `since` is when it was taken or handed in, and `gears`
 // is none until it has been handed in.
 pub data OpenRun {
@@ -41,13 +52,26 @@ pub data OpenRun {
 
 // Every cutter, in the order of their numbers.
 pub fn all(db: State, user: User) -> List<Listed> {
+  spec register = db.cutters.entries()
+  claim result.size == register.size
+  claim every row in result { row.is_estimated_from(db) }
+  claim result.sum(it => it.gears_left else 0)
+    == register.sum(it => gears_among(it.1, register) else 0)
+  claim result.count(it => it.gears_left is none)
+    == register.count(it => gears_among(it.1, register) is none)
+
   cutters = access.all_cutters(db, user)
   tallies = life.tallies_by_type(cutters)
-  var rows = cutters.map((id, saved) => {
+  var rows = cutters.map(((id, saved)) => {
     of_type = tallies.get(saved.details.type_key()) else panic("every cutter's type is tallied")
     listed(db, user, id, saved, life.estimate(saved, of_type))
   })
 
+  prove every i, row in rows {
+    row.id == cutters[i].0 and row.gears_left == gears_among(cutters[i].1, cutters)
+  }
+
+  prove every row in rows { row.is_estimated_from(db) }
   text_order.sort_by(edit rows, it => it.number)
   rows
 }

@@ -63,7 +63,7 @@ fn checked(db: State, id: Str, typed: Details) -> Details {
 
 // Every cutter of a type spells it in the same way, so that the cabinet's filter finds them all.
 fn usual_spelling(db: State, id: Str, typed: TypeName) -> TypeName {
-  for other_id, other in access.cutters_of_type(db, unicode.name_key(typed)) {
+  for (other_id, other) in access.cutters_of_type(db, unicode.name_key(typed)) {
     if other_id != id { return other.details.type_name }
   }
 

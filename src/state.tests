@@ -15,7 +15,9 @@ pub fn run_by(operator_id: Str, gears: Int = 100) -> Run {
   Run { loan: loan_to(operator_id), gears, note: "", handed_in_at: Moment.epoch() }
 }
 
-pub fn out_with(operator_id: Str) -> Cutter { Cutter { ..fresh, place: :out(loan_to(operator_id)) } }
+pub fn out_with(operator_id: Str) -> Cutter {
+  Cutter { ..fresh, place: :out(loan_to(operator_id)) }
+}
 
 pub fn handed_in_by(operator_id: Str, gears: Int = 100) -> Cutter {
   Cutter { ..fresh, place: :waiting(run_by(operator_id, gears: gears)) }

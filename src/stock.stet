@@ -1,9 +1,11 @@
 // How long each type of cutter will last, which tells the toolroom what to order.
 import fields
+import unicode
 import server/backend { Now, User }
 import ./cutter { Run }
 import ./cutter_types { CutterType }
 import ./life
+import ./meaning { gears_in_all, gears_of_type, sums_of }
 import ./state { State }
 
 const week = 168h
@@ -26,10 +28,25 @@ pub data Supply {
 pub Supply is fields.Fields
 
 export query by_type(user: User, db: State, now: Now) -> List<Supply> {
+  spec register = db.cutters.entries()
+
+  // Each type is listed once, with the sum of the same estimates that the cabinet shows.
+  claim succeeds and every supply in result {
+    supply.gears_left == gears_of_type(register, unicode.name_key(supply.name))
+  }
+
+  claim succeeds and every (_, saved) in register {
+    result.count(supply => unicode.name_key(supply.name) == saved.details.type_key()) == 1
+  }
+
   cutter_types.all(db, user).map(group => supply_of(group, now))
 }
 
 fn supply_of(group: CutterType, now: Moment) -> Supply {
+  claim result.name == group.name
+  claim result.gears_left
+    == gears_in_all(group.cutters, sums_of(group.cutters.flat_map(it => it.sharpenings)))
+
   of_type = life.tally_of(group.sharpenings())
   lives = group.cutters.map(saved => life.estimate(saved, of_type))
   gears_left: Int? = if lives.any(it => it is :unknown) {

@@ -4,7 +4,8 @@
 // the cost often falls and then rises again. A straight line through the runs would hide that, and
 // so they're compared in three bands where that's possible.
 import ./cutter { Sharpening }
-import ./life { is_counted }
+import ./life
+import ./meaning { is_counted }
 
 // Some runs of about the same length, which cut from `shortest` to `longest` gears each.
 pub data Band { shortest: Int, longest: Int, runs: Int, microns_per_gear: F64 }
