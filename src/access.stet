@@ -30,32 +30,14 @@ pub fn cutters_of_type(db: State, type_key: Str) -> List<(Text, Cutter)> {
   claim identical(result, meaning.rows_of_type(db.cutters.entries(), type_key))
 
   found = db.cutters.all_with_key(it => it.type_name, type_key).to_list()
+
+  // The index and the filter give the same rows, and both give them in the order of their ids.
   spec wanted = meaning.rows_of_type(db.cutters.entries(), type_key)
-  prove every (id, saved) in found {
-    identical(db.cutters.row(id), some(saved)) and saved.details.type_key() == type_key
-  }
-
   prove every row in found { db.cutters.entries().has(row) }
-  prove every row in found { wanted.has(row) }
-  spec indexed = db.cutters.rows_with(it => it.type_name, type_key)
-  prove every (id, saved) in wanted {
-    identical(db.cutters.row(id), some(saved)) and saved.details.type_key() == type_key
-  }
-
-  prove every (id, _) in wanted { indexed.has(id) }
-  prove every id: Text {
-    if indexed.has(id) { found.map(it => it.0).has(id) }
-  }
-
+  prove every (id, _) in wanted { db.cutters.rows_with(it => it.type_name, type_key).has(id) }
   prove every row in wanted { found.map(it => it.0).has(row.0) }
-  prove every row in wanted {
-    any other in found { other.0 == row.0 }
-  }
-
   prove every row in wanted { found.has(row) }
-  prove db.cutters.entries().strictly_sorted((a, b) => a.0 < b.0)
   prove wanted.strictly_sorted((a, b) => a.0 < b.0)
-  prove found.strictly_sorted((a, b) => a.0 < b.0)
   proof same_members_sorted(found, wanted, (a, b) => a.0 < b.0)
   found
 }
