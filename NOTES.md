@@ -20,6 +20,9 @@ There are none.
 - A cutter that has been handed in only gets back to the cabinet by being sharpened, which grinds off at least 0.001 mm. One that has cut nothing can be put back instead.
 - Nobody can grind away all the metal that a cutter has, or more.
 - No two cutters have the same number.
+- A cutter's minimum is never more than its starting thickness.
+- Only a cutter that's out can be handed in. A run keeps its loan, which says who took the cutter and when, as it's handed in, recounted, sharpened and corrected. A past run is never made up or removed.
+- A cutter that's out has to be handed in or put back before it's scrapped.
 - A cutter is never deleted. Every change to it is logged, and the log is never rewritten.
 
 ### Estimates
@@ -45,5 +48,5 @@ There are none.
 - The longest group is compared with the cheapest other, and a difference of under 10%, to the nearest percent, counts as none. The chart's lines, the figures under it, the list of types and the operator's advice all follow the same groups.
 - Each group's line is drawn over the dots, and is wider than a dot even if its runs are all one length. One that's off the chart's scale sits along the top, and the legend says so.
 - An operator can correct their own count until the cutter is sharpened. The toolroom can correct any run at any time, and the thickness and the estimate follow.
-- A cutter that's out has to be handed in before it's scrapped. A scrapped one keeps its number, its history still counts for its type, and it can be returned to service, in the place where it was.
+- A scrapped cutter keeps its number, its history still counts for its type, and it can be returned to service, in the place where it was.
 - A type's pace is the gears handed in over the last twelve weeks, or since its first use if that's later, and needs two weeks of use. A type that lasts under eight weeks at that pace is flagged to order.

@@ -1,6 +1,7 @@
 // A cutter, as it's saved. A form shows the message that follows each `where`.
 import unicode
 import ../share/measures { Gears, Grind, Mm, Thickness }
+import ./meaning
 
 // What's etched on the cutter, such as H-104.
 pub type Number = Text
@@ -68,11 +69,19 @@ pub data Cutter {
 }
 
 pub fn Cutter.thickness(self) -> Mm {
+  // The saved rules call this and `is_worn_out`, as the mutations do, so each has its own claim.
+  claim result.units == @details.starting_thickness.units - @sharpenings.sum(it => it.ground.units)
+
   @details.starting_thickness - @sharpenings.sum(it => Mm(it.ground))
 }
 
 pub fn Cutter.is_scrapped(self) -> Bool { @scrapped_for is not none }
-pub fn Cutter.is_worn_out(self) -> Bool { @thickness() < @details.minimum_thickness }
+
+pub fn Cutter.is_worn_out(self) -> Bool {
+  claim result == (meaning.spare_microns(self) < 0)
+
+  @thickness() < @details.minimum_thickness
+}
 
 // Every run that has been handed in, including one that's still waiting for its sharpening.
 pub fn Cutter.runs(self) -> List<Run> {

@@ -46,7 +46,7 @@ fn checked(db: State, id: Str, typed: Details) -> Details {
   type_name = TypeName.of(unicode.trim(typed.type_name))
     else fail calls.invalid("Enter a type.", field: "type_name")
 
-  if db.cutters.find(it => it.number, typed.number_key()) is some((other_id, _))
+  if db.cutters.find(it => it.number, unicode.name_key(number)) is some((other_id, _))
       and other_id != id {
     fail calls.invalid("Another cutter already has that number.", field: "number")
   }

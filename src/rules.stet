@@ -38,3 +38,22 @@ pub fn waits_until_sharpened(was: Cutter?, now: Cutter?) -> Bool {
   if before.place is not :waiting(run) or after.place is :waiting(_) { return true }
   after.sharpenings.size == before.sharpenings.size + 1 and after.sharpenings.last()?.run == run
 }
+
+// A run that's waiting was out or waiting before, with the same id, operator and start.
+pub fn keeps_loan(was: Cutter?, now: Cutter?) -> Bool {
+  if now?.place is not some(:waiting(run)) { return true }
+  match was?.place {
+    some(:out(loan)) => run.loan == loan
+    some(:waiting(earlier)) => run.loan == earlier.loan
+    some(:cabinet) | none => false
+  }
+}
+
+// Each sharpening is still for the same loan. There's only one more if it ends a run's wait.
+pub fn keeps_past_runs(was: Cutter?, now: Cutter?) -> Bool {
+  after = now else return true
+  before = was else return after.sharpenings.is_empty()
+  added = if before.place is :waiting(_) and after.place is not :waiting(_) { 1 } else { 0 }
+  after.sharpenings.size == before.sharpenings.size + added
+    and every i, past in before.sharpenings { after.sharpenings[i].run.loan == past.run.loan }
+}

@@ -109,6 +109,15 @@ pub State is saved_state.Stored {
     kept_sharpening = tx.keeps_rule("a used cutter waits until it's sharpened", is_sharpened)
     proved require kept_sharpening
 
+    same_loans = cutters.all_changes(before.cutters, (_, was, now) => rules.keeps_loan(was, now))
+    kept_loans = tx.keeps_rule("a run keeps its loan when it's handed in or recounted", same_loans)
+    proved require kept_loans
+
+    same_past =
+      cutters.all_changes(before.cutters, (_, was, now) => rules.keeps_past_runs(was, now))
+    kept_past = tx.keeps_rule("a past run is never made up, removed or given to another", same_past)
+    proved require kept_past
+
     none_deleted = cutters.all_changes(before.cutters, (_, _, now) => now is not none)
     kept_cutters = tx.keeps_rule("a cutter is never deleted", none_deleted)
     proved require kept_cutters
@@ -128,8 +137,38 @@ pub State is saved_state.Stored {
 
   // A release also tests this on the rows that it starts with.
   fn invariants(before: State, after: State, edit checks: saved_state.Checks) {
-    has_metal = after.cutters.all_new_values(before.cutters, it => it.thickness(), mm => mm > 0)
+    State { cutters, .. } = after
+
+    has_metal = cutters.all_new_values(before.cutters, it => it.thickness(), mm => mm > 0)
     kept_metal = checks.keeps_rule("a cutter always has some metal left", has_metal)
     proved require kept_metal
+
+    is_unique = cutters.all_new_values(
+      before.cutters,
+      it => it.details.number_key(),
+      number => { cutters.count_by(it => it.number, number) == 1 },
+    )
+
+    kept_numbers = checks.keeps_rule("no two cutters have the same number", is_unique)
+    proved require kept_numbers
+
+    has_room = cutters.all_new_values(
+      before.cutters,
+      it => it.details,
+      details => { details.minimum_thickness <= details.starting_thickness },
+    )
+
+    kept_minimum =
+      checks.keeps_rule("a minimum is never more than the starting thickness", has_room)
+    proved require kept_minimum
+
+    is_back = cutters.all_new_values(
+      before.cutters,
+      it => it.place is :out(_) and it.scrapped_for is not none,
+      is_out_and_scrapped => not is_out_and_scrapped,
+    )
+
+    kept_back = checks.keeps_rule("a scrapped cutter is never out", is_back)
+    proved require kept_back
   }
 }

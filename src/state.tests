@@ -121,6 +121,79 @@ test "a used cutter waits until it's sharpened" {
     == "a used cutter waits until it's sharpened"
 }
 
+const loan_rule = "a run keeps its loan when it's handed in or recounted"
+
+// Ann's loan, with one of its parts changed.
+fn altered_loan() -> Loan {
+  loan = loan_to("ann")
+  each(
+    Loan { ..loan, operator_id: "bo" },
+    Loan { ..loan, run_id: "another" },
+    Loan { ..loan, taken_at: loan.taken_at + 1s },
+  )
+}
+
+test "a run keeps its loan when it's handed in or recounted" {
+  was = each(out_with("ann"), handed_in_by("ann", gears: 5))
+  expect rule_against("tess", was, handed_in_by("ann")) is none
+
+  altered = Cutter { ..fresh, place: :waiting(Run { ..run_by("ann"), loan: altered_loan() }) }
+  expect rule_against("tess", was, altered) == loan_rule
+}
+
+test "a cutter that wasn't taken can't be handed in" {
+  expect rule_against(each("ann", "tess"), fresh, handed_in_by("ann")) == loan_rule
+  expect rule_against("tess", none, handed_in_by("ann")) == loan_rule
+}
+
+const past_rule = "a past run is never made up, removed or given to another"
+
+test "a past run can be corrected, but keeps its loan" {
+  was = sharpened([(100, 0.2), (100, 0.2)])
+  var now = sharpened([(90, 0.1), (80, 0.3)])
+  expect rule_against("tess", was, now) is none
+  now.sharpenings[each(0, 1)].run.loan = altered_loan()
+  expect rule_against("tess", was, now) == past_rule
+}
+
+test "a past run is never made up or removed" {
+  once = sharpened([(100, 0.2)])
+  (was, now) = each<(Cutter?, Cutter)>(
+    (once, fresh),
+    (none, once),
+    (fresh, once),
+    (out_with("ann"), once),
+    (handed_in_by("ann"), Cutter { ..once, place: handed_in_by("ann").place }),
+  )
+  expect rule_against("tess", was, now) == past_rule
+}
+
+test "no two cutters have the same number" {
+  var before = State {}
+  before.cutters.insert("1", fresh)
+  before.cutters.insert("2", Cutter { details: hob("H-2") })
+  (id, rule) = (each("2", "new"), "no two cutters have the same number")
+  (number, broken) = each<(Str, Text?)>(("H-3", none), ("H-1", rule), (" h-1 ", rule))
+  expect broken_by("tess", before, after => {
+    after.cutters.put(id, Cutter { details: hob(number) })
+    after.log.insert((id, "entry"), entry_by("tess"))
+  }) == broken
+}
+
+test "a minimum is never more than the starting thickness" {
+  was = each<Cutter?>(none, fresh)
+  var now = copy fresh
+  now.details.starting_thickness = 10
+  expect rule_against("tess", was, now) is none
+  now.details.minimum_thickness = 10.001
+  expect rule_against("tess", was, now) == "a minimum is never more than the starting thickness"
+}
+
+test "a scrapped cutter is never out" {
+  expect rule_against("tess", out_with("ann"), Cutter { ..scrapped, place: out_with("ann").place })
+    == "a scrapped cutter is never out"
+}
+
 test "a cutter always has some metal left" {
   expect rule_against("tess", handed_in_by("ann"), sharpened([(100, 12)]))
     == "a cutter always has some metal left"
