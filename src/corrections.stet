@@ -3,7 +3,8 @@ import calls { Edit }
 import server/backend { Tx }
 import ../share/measures { Gears }
 import ./access
-import ./cutter { Figures, Run }
+import ./cutter { Cutter, Figures, Run, Sharpening }
+import ./meaning
 import ./state { State }
 
 // An operator can correct their own count until the cutter has been sharpened.
@@ -14,6 +15,18 @@ export mutation recount(
   run_id: Text,
   change: Edit<Gears>,
 ) -> Gears {
+  spec was = old db.cutters.row(id)
+  claim succeeds
+    == (was is some(it)
+      and it.scrapped_for is none
+      and it.place is :waiting(run)
+      and meaning.may_act_on(tx, run.loan, run_id)
+      and change.over(run.gears) returns _)
+  claim if succeeds and was is some(it) and it.place is :waiting(run) {
+    result == change.over(run.gears)
+      and db.saved_only(old db, id, Cutter { ..it, place: :waiting(Run { ..run, gears: result }) })
+  }
+
   var saved = access.cutter(db, id)
   run = access.waiting_run(tx, saved, run_id)
   gears = change.over(run.gears)
@@ -32,6 +45,34 @@ export mutation correct_run(
   run_id: Text,
   change: Edit<Figures>,
 ) -> Figures {
+  spec earlier = old db.cutters.row(id)
+  spec found = earlier?.sharpenings.find_where(it => it.run.loan.run_id == run_id)
+  claim if found is none { fails }
+
+  // `State.invariants` says that a saved cutter has some metal.
+  claim if earlier is some(it) and it.thickness() > 0 and found is some(at) {
+    past = it.sharpenings[at]
+    succeeds
+      == (meaning.is_toolroom(tx)
+        and change.over(past.figures()) returns typed
+        and typed.ground.units < it.thickness().units + past.ground.units)
+  }
+
+  claim if succeeds and earlier is some(it) and found is some(at) {
+    past = it.sharpenings[at]
+    corrected = Sharpening {
+      ..past,
+      run: Run { ..past.run, gears: result.gears },
+      ground: result.ground,
+      was_damaged: result.was_damaged,
+    }
+
+    result == change.over(past.figures())
+      and db.cutters.row(id) is some(later)
+      and later.sharpenings == it.sharpenings.with_item_at(at, corrected)
+      and db.saved_only(old db, id, Cutter { ..it, sharpenings: later.sharpenings })
+  }
+
   access.check_is_toolroom(tx.role)
   var saved = access.cutter(db, id)
   position = saved.sharpenings.find_where(it => it.run.loan.run_id == run_id)

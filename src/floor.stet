@@ -8,9 +8,19 @@ import ../share/measures { Gears }
 import ./access
 import ./account
 import ./cutter { Cutter, Loan, Note, Run }
+import ./meaning
 import ./state { State }
 
 export mutation take_out(edit db: State, edit tx: Tx, id: Text) {
+  spec was = old db.cutters.row(id)
+  claim succeeds == (was is some(it) and it.place is :cabinet and not meaning.is_finished(it))
+  claim if succeeds and was is some(it) {
+    db.cutters.row(id)?.place is some(:out(loan))
+      and loan.operator_id == tx.user_id
+      and loan.taken_at == tx.now
+      and db.saved_only(old db, id, Cutter { ..it, place: :out(loan) })
+  }
+
   var saved = access.cutter(db, id)
   check_can_be_taken(db, saved)
   saved.place = :out(Loan { run_id: tx.new_id(), operator_id: tx.user_id, taken_at: tx.now })
@@ -42,6 +52,15 @@ export mutation hand_in(
   gears: Gears,
   note: Note,
 ) {
+  spec was = old db.cutters.row(id)
+  claim succeeds == (was?.place is some(:out(loan)) and meaning.may_act_on(tx, loan, run_id))
+  claim if succeeds and was is some(it) and it.place is :out(loan) {
+    db.saved_only(old db, id, Cutter {
+      ..it,
+      place: :waiting(Run { loan, gears, note, handed_in_at: tx.now }),
+    })
+  }
+
   var saved = access.cutter(db, id)
   loan = access.loan_to_end(tx, saved, run_id)
   saved.place = :waiting(Run { loan, gears, note, handed_in_at: tx.now })
@@ -50,6 +69,12 @@ export mutation hand_in(
 
 // For a cutter that has cut nothing, and so is still sharp.
 export mutation put_back(edit db: State, edit tx: Tx, id: Text, run_id: Text) {
+  spec was = old db.cutters.row(id)
+  claim succeeds == (was?.place is some(:out(loan)) and meaning.may_act_on(tx, loan, run_id))
+  claim if succeeds and was is some(it) {
+    db.saved_only(old db, id, Cutter { ..it, place: :cabinet })
+  }
+
   var saved = access.cutter(db, id)
   _ = access.loan_to_end(tx, saved, run_id)
   saved.place = :cabinet

@@ -1,6 +1,8 @@
-// What the claims about estimates mean, in the words of NOTES.md. None of this is built, and it
-// doesn't call the code that works out an estimate. A `register` is every cutter, with its id.
-import ./cutter { Cutter, Sharpening }
+// What the claims of several modules mean, in the words of NOTES.md. None of this is built, and it
+// doesn't call the code that works out an estimate or tests a user. A `register` is every cutter,
+// with its id.
+import server/backend { Tx }
+import ./cutter { Cutter, Loan, Sharpening }
 import ./life { Tally }
 
 pub spec fn is_counted(it: Sharpening) -> Bool { it.run.gears > 0 and not it.was_damaged }
@@ -77,4 +79,12 @@ pub spec fn gears_in_all(cutters: [Cutter], of_type: Sums) -> Int? {
 
 pub spec fn gears_of_type(register: [(Text, Cutter)], type_key: Str) -> Int? {
   gears_in_all(rows_of_type(register, type_key).map(it => it.1), sums_of_type(register, type_key))
+}
+
+// A saved rank never changes its meaning, and an operator's is 0.
+pub spec fn is_toolroom(tx: Tx) -> Bool { tx.role >= 1 }
+
+// The request names this run, and comes from its operator or the toolroom.
+pub spec fn may_act_on(tx: Tx, loan: Loan, run_id: Str) -> Bool {
+  loan.run_id == run_id and (loan.operator_id == tx.user_id or is_toolroom(tx))
 }

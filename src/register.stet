@@ -5,10 +5,22 @@ import server/backend { Tx, User }
 import ./access
 import ./cutter { Cutter, Details, Number, TypeName }
 import ./cutter_types
+import ./meaning
 import ./state { State }
 
 // Returns the new cutter's id.
 export mutation add(edit db: State, edit tx: Tx, details: Details) -> Text {
+  claim succeeds
+    == (meaning.is_toolroom(tx)
+      and is_sensible(details)
+      and every (_, other) in old db.cutters.entries() { not clashes(details, other) })
+  claim if succeeds {
+    old db.cutters.row(result) is none
+      and db.cutters.row(result) is some(now)
+      and is_tidied(now.details, details)
+      and db.saved_only(old db, result, Cutter { details: now.details })
+  }
+
   access.check_is_toolroom(tx.role)
   id = tx.new_id()
   if db.cutters.has(id) { panic("a new id is never in use") }
@@ -18,6 +30,24 @@ export mutation add(edit db: State, edit tx: Tx, details: Details) -> Text {
 }
 
 export mutation update(edit db: State, edit tx: Tx, id: Text, change: Edit<Details>) -> Details {
+  spec earlier = old db.cutters.row(id)
+  claim if earlier is none { fails }
+
+  // `State.invariants` says that a saved cutter has some metal.
+  claim if earlier is some(it) and it.thickness() > 0 {
+    succeeds
+      == (meaning.is_toolroom(tx)
+        and change.over(it.details) returns typed
+        and is_sensible(typed)
+        and is_free(old db, id, typed)
+        and it.sharpenings.sum(past => past.ground.units) < typed.starting_thickness.units)
+  }
+
+  claim if succeeds and earlier is some(it) {
+    is_tidied(result, change.over(it.details))
+      and db.saved_only(old db, id, Cutter { ..it, details: result })
+  }
+
   access.check_is_toolroom(tx.role)
   var saved = access.cutter(db, id)
   was = copy saved.details
@@ -41,6 +71,9 @@ export query type_names(user: User, db: State) -> List<Text> {
 
 // Returns the details as they should be saved for the cutter `id`, or says what's wrong with them.
 fn checked(db: State, id: Str, typed: Details) -> Details {
+  claim succeeds == (is_sensible(typed) and is_free(db, id, typed))
+  claim if succeeds { is_tidied(result, typed) }
+
   number = Number.of(unicode.trim(typed.number))
     else fail calls.invalid("Enter a number.", field: "number")
   type_name = TypeName.of(unicode.trim(typed.type_name))
@@ -63,9 +96,33 @@ fn checked(db: State, id: Str, typed: Details) -> Details {
 
 // Every cutter of a type spells it in the same way, so that the cabinet's filter finds them all.
 fn usual_spelling(db: State, id: Str, typed: TypeName) -> TypeName {
+  claim unicode.name_key(result) == unicode.name_key(typed)
+
   for (other_id, other) in access.cutters_of_type(db, unicode.name_key(typed)) {
     if other_id != id { return other.details.type_name }
   }
 
   typed
+}
+
+// The rest says what the claims mean. A number or a type is saved without the spaces around it.
+spec fn is_sensible(typed: Details) -> Bool {
+  Number.of(unicode.trim(typed.number)) is not none
+    and TypeName.of(unicode.trim(typed.type_name)) is not none
+    and typed.minimum_thickness <= typed.starting_thickness
+}
+
+spec fn clashes(typed: Details, other: Cutter) -> Bool {
+  other.details.number_key() == unicode.name_key(unicode.trim(typed.number))
+}
+
+spec fn is_free(db: State, id: Str, typed: Details) -> Bool {
+  every (other_id, other) in db.cutters.entries() { other_id == id or not clashes(typed, other) }
+}
+
+spec fn is_tidied(saved: Details, typed: Details) -> Bool {
+  saved.number == unicode.trim(typed.number)
+    and saved.type_key() == unicode.name_key(unicode.trim(typed.type_name))
+    and saved.starting_thickness == typed.starting_thickness
+    and saved.minimum_thickness == typed.minimum_thickness
 }

@@ -3,11 +3,23 @@
 import calls { Seen }
 import server/backend { Tx }
 import ./access
-import ./cutter { Reason }
+import ./cutter { Cutter, Reason }
 import ./history { Version }
+import ./meaning
 import ./state { State }
 
 export mutation scrap(edit db: State, edit tx: Tx, seen: Seen<Version>, reason: Reason) {
+  spec was = old db.cutters.row(seen.value.id)
+  claim succeeds
+    == (meaning.is_toolroom(tx)
+      and is_current(seen, old db)
+      and was is some(it)
+      and it.scrapped_for is none
+      and it.place is not :out(_))
+  claim if succeeds and was is some(it) {
+    db.saved_only(old db, seen.value.id, Cutter { ..it, scrapped_for: reason })
+  }
+
   access.check_is_toolroom(tx.role)
   id = seen.value.id
   var saved = access.cutter(db, id)
@@ -22,6 +34,13 @@ export mutation scrap(edit db: State, edit tx: Tx, seen: Seen<Version>, reason: 
 
 // The cutter goes back to where it was, so one that was waiting still has to be sharpened.
 export mutation restore(edit db: State, edit tx: Tx, seen: Seen<Version>) {
+  spec was = old db.cutters.row(seen.value.id)
+  claim succeeds
+    == (meaning.is_toolroom(tx) and is_current(seen, old db) and was?.scrapped_for is not none)
+  claim if succeeds and was is some(it) {
+    db.saved_only(old db, seen.value.id, Cutter { ..it, scrapped_for: none })
+  }
+
   access.check_is_toolroom(tx.role)
   id = seen.value.id
   var saved = access.cutter(db, id)
@@ -33,4 +52,9 @@ export mutation restore(edit db: State, edit tx: Tx, seen: Seen<Version>) {
 
   saved.scrapped_for = none
   db.record(edit tx, id, saved, :restored)
+}
+
+// Nothing has been logged for the cutter since it was shown.
+spec fn is_current(seen: Seen<Version>, db: State) -> Bool {
+  seen.value.changes == db.log.count_in(:under(seen.value.id))
 }

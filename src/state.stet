@@ -44,6 +44,11 @@ pub fn State.record(
   @log.insert((id, tx.new_id()), Entry { event, user_id: tx.user_id, at: tx.now })
 }
 
+// For a mutation's claims: the cutter `id` is `now`, and every other is as it was `before`.
+pub spec fn State.saved_only(self, before: State, id: Str, now: Cutter) -> Bool {
+  @cutters.row(id) == now and @cutters.differs_only_at(before.cutters, id)
+}
+
 pub const database = saved_state.Database<State>.new()
 
 // Users sign in with an email address that they've shown is theirs. Their session is in a cookie.

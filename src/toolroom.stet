@@ -3,7 +3,8 @@ import calls
 import server/backend { Tx }
 import ../share/measures { Grind }
 import ./access
-import ./cutter { Sharpening }
+import ./cutter { Cutter, Sharpening }
+import ./meaning
 import ./state { State }
 
 // A grind that leaves the cutter below its minimum is recorded too, since it has happened.
@@ -15,6 +16,21 @@ export mutation sharpen(
   ground: Grind,
   was_damaged: Bool,
 ) {
+  spec was = old db.cutters.row(id)
+  claim succeeds
+    == (meaning.is_toolroom(tx)
+      and was is some(it)
+      and it.scrapped_for is none
+      and it.place is :waiting(run)
+      and run.loan.run_id == run_id
+      and ground < it.thickness())
+  claim if succeeds and was is some(it) and it.place is :waiting(run) {
+    added = Sharpening { run, ground, was_damaged, grinder_id: tx.user_id, at: tx.now }
+    db.cutters.row(id) is some(now)
+      and now.sharpenings == it.sharpenings + [added]
+      and db.saved_only(old db, id, Cutter { ..it, sharpenings: now.sharpenings, place: :cabinet })
+  }
+
   access.check_is_toolroom(tx.role)
   var saved = access.cutter(db, id)
   run = access.waiting_run(tx, saved, run_id)
