@@ -40,6 +40,8 @@ pub fn State.record(
   take saved: Cutter,
   take event: Event,
 ) {
+  proved require event.describes(@cutters.row(id), saved)
+
   @cutters.put(id, saved)
   @log.insert((id, tx.new_id()), Entry { event, user_id: tx.user_id, at: tx.now })
 }
