@@ -7,8 +7,17 @@ import ./cutter { Sharpening }
 import ./life
 import ./meaning { is_counted }
 
-// Some runs of about the same length, which cut from `shortest` to `longest` gears each.
-pub data Band { shortest: Int, longest: Int, runs: Int, microns_per_gear: F64 }
+// Some runs of about the same length, which cut from `shortest` to `longest` gears each. `gears`
+// and `microns` are their totals. Bands are compared by those, since a float can fall on the wrong
+// side of half a percent, and `microns_per_gear` is only for showing.
+pub data Band {
+  shortest: Int,
+  longest: Int,
+  runs: Int,
+  gears: Size,
+  microns: Size,
+  microns_per_gear: F64,
+} where gears > 0 and microns > 0
 
 // How the longest runs compare with the cheapest band of shorter ones.
 pub type Verdict = too_few | costs_more(Comparison) | costs_less(Comparison) | same(Comparison)
@@ -114,6 +123,8 @@ fn band_of(sorted_runs: [Sharpening]) -> Band {
     shortest: sorted_runs[0].run.gears,
     longest: sorted_runs[sorted_runs.size - 1].run.gears,
     runs: sorted_runs.size,
+    gears: total.gears,
+    microns: total.ground.units,
     microns_per_gear: F64(total.ground.units) / F64(total.gears),
   }
 }
@@ -122,14 +133,33 @@ pub fn verdict(all_bands: [Band]) -> Verdict {
   // It's only too soon to say when there's nothing to compare.
   claim (result is :too_few) == (all_bands.size < 2)
 
-  var others = all_bands.list()
-  longest = others.pop() else return :too_few
-  shorter = others.min_by(band => band.microns_per_gear) else return :too_few
-  change = 100.0 * (longest.microns_per_gear / shorter.microns_per_gear - 1.0)
-  percent = change.abs().round().to_int() else panic("a band's metal and gears are both limited")
+  if all_bands.size < 2 { return :too_few }
+  longest = all_bands[all_bands.size - 1]
+  shorter = cheapest(all_bands[..all_bands.size - 1])
+  percent = percent_from(shorter, longest)
   comparison = Comparison { longest, shorter, percent }
   if percent < least_percent { return :same(comparison) }
-  if change > 0.0 { :costs_more(comparison) } else { :costs_less(comparison) }
+  if shorter.is_cheaper_than(longest) { :costs_more(comparison) } else { :costs_less(comparison) }
+}
+
+// The first of those that tie.
+fn cheapest(some_bands: [Band]) -> Band {
+  var best = some_bands[0]
+  for band in some_bands[1..] {
+    if band.is_cheaper_than(best) { best = band }
+  }
+
+  best
+}
+
+fn Band.is_cheaper_than(self, other: Band) -> Bool {
+  i128(@microns) * other.gears < i128(other.microns) * @gears
+}
+
+// How much more or less `other` costs for each gear, to the nearest percent. A half goes up.
+fn percent_from(base: Band, other: Band) -> Int {
+  (base_cost, other_cost) = (i128(base.microns) * other.gears, i128(other.microns) * base.gears)
+  Int((200 * (other_cost - base_cost).abs() + base_cost) / (2 * base_cost))
 }
 
 // These three say what the claims mean, without the code that makes the bands.
