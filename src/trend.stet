@@ -49,6 +49,15 @@ pub fn bands(sharpenings: [Sharpening]) -> List<Band> {
     band.runs == sharpenings.count(it => is_counted(it) and spans(band, it))
   }
 
+  // A band's cost is the metal of those runs over their gears, and the longest band is the last.
+  claim every band in result {
+    band.gears == total_in(sharpenings, band.shortest, band.longest, it => it.run.gears)
+      and band.microns == total_in(sharpenings, band.shortest, band.longest, it => it.ground.units)
+      and band.microns_per_gear == F64(band.microns) / F64(band.gears)
+  }
+
+  claim every i in 1..result.size { result[i - 1].longest < result[i].shortest }
+
   runs = sharpenings.filter(it => it.is_ordinary()).sorted_by(it => it.run.gears)
   proof cuts_divide(sharpenings, runs)
   if cuts_in_three(runs) is some((first, second)) {
@@ -117,6 +126,9 @@ fn band_of(sorted_runs: [Sharpening]) -> Band {
   claim result.runs == sorted_runs.size
   claim result.shortest == sorted_runs[0].run.gears
   claim result.longest == sorted_runs[sorted_runs.size - 1].run.gears
+  claim result.gears == meaning.sums_of(sorted_runs).gears
+  claim result.microns == meaning.sums_of(sorted_runs).microns
+  claim result.microns_per_gear == F64(result.microns) / F64(result.gears)
 
   total = life.tally_of(sorted_runs)
   Band {
@@ -133,6 +145,27 @@ pub fn verdict(all_bands: [Band]) -> Verdict {
   // It's only too soon to say when there's nothing to compare.
   claim (result is :too_few) == (all_bands.size < 2)
 
+  // The last band is compared with the cheapest of the others.
+  claim if comparison_in(result) is some(it) {
+    others = all_bands[..all_bands.size - 1]
+    identical(it.longest, all_bands[others.size])
+      and is_first_cheapest(it.shorter, others)
+      and is_nearest_percent(it.percent, it.shorter, it.longest)
+  }
+
+  // It's Yes from 9.5% more, and the longest runs cost less from 9.5% less.
+  claim if comparison_in(result) is some(it) {
+    (result is :costs_more(_))
+        == (1_000 * metal(it.longest, it.shorter) >= 1_095 * metal(it.shorter, it.longest))
+      and (result is :costs_less(_))
+        == (1_000 * metal(it.longest, it.shorter) <= 905 * metal(it.shorter, it.longest))
+  }
+
+  // Operators are never advised to aim for runs that cost more than some others.
+  claim if result is :costs_more(it) {
+    every band in all_bands { metal(it.shorter, band) <= metal(band, it.shorter) }
+  }
+
   if all_bands.size < 2 { return :too_few }
   longest = all_bands[all_bands.size - 1]
   shorter = cheapest(all_bands[..all_bands.size - 1])
@@ -144,12 +177,21 @@ pub fn verdict(all_bands: [Band]) -> Verdict {
 
 // The first of those that tie.
 fn cheapest(some_bands: [Band]) -> Band {
-  var best = some_bands[0]
-  for band in some_bands[1..] {
-    if band.is_cheaper_than(best) { best = band }
+  require not some_bands.is_empty()
+  claim is_first_cheapest(result, some_bands)
+
+  var best = 0
+  for at, band in some_bands {
+    if band.is_cheaper_than(some_bands[best]) {
+      prove every i in 0..at { metal(band, some_bands[i]) < metal(some_bands[i], band) } by {
+        cheaper_is_transitive(band, some_bands[best], some_bands[i])
+      }
+
+      best = at
+    }
   }
 
-  best
+  some_bands[best]
 }
 
 fn Band.is_cheaper_than(self, other: Band) -> Bool {
@@ -158,11 +200,13 @@ fn Band.is_cheaper_than(self, other: Band) -> Bool {
 
 // How much more or less `other` costs for each gear, to the nearest percent. A half goes up.
 fn percent_from(base: Band, other: Band) -> Int {
+  claim is_nearest_percent(result, base, other)
+
   (base_cost, other_cost) = (i128(base.microns) * other.gears, i128(other.microns) * base.gears)
   Int((200 * (other_cost - base_cost).abs() + base_cost) / (2 * base_cost))
 }
 
-// These three say what the claims mean, without the code that makes the bands.
+// These say what the claims mean, without the code that makes and compares the bands.
 spec fn spans(band: Band, it: Sharpening) -> Bool { band.shortest <= it.run.gears <= band.longest }
 
 spec fn can_be_divided(sharpenings: [Sharpening]) -> Bool {
@@ -174,7 +218,41 @@ spec fn divides(sharpenings: [Sharpening], length: Int) -> Bool {
     and sharpenings.count(it => is_counted(it) and it.run.gears >= length) >= 2
 }
 
-// The rest is the proof, which turns positions among the sorted runs into counts of sharpenings.
+spec fn total_in(
+  sharpenings: [Sharpening],
+  shortest: Int,
+  longest: Int,
+  amount: fn(Sharpening) -> Int,
+) -> Int {
+  sharpenings.filter(it => is_counted(it) and shortest <= it.run.gears <= longest).sum(amount)
+}
+
+spec fn comparison_in(found: Verdict) -> Comparison? {
+  match found {
+    :too_few => none
+    :costs_more(it) | :costs_less(it) | :same(it) => it
+  }
+}
+
+// What `band` would cost over `band.gears * other.gears` gears, which compares the two exactly.
+spec fn metal(band: Band, other: Band) -> Int { band.microns * other.gears }
+
+spec fn is_first_cheapest(band: Band, among: [Band]) -> Bool {
+  (every other in among { metal(band, other) <= metal(other, band) }) and any at in 0..among.size {
+    identical(among[at], band)
+      and every i in 0..at { metal(band, among[i]) < metal(among[i], band) }
+  }
+}
+
+// The difference is at least `percent` less a half, and is under `percent` and a half.
+spec fn is_nearest_percent(percent: Int, base: Band, other: Band) -> Bool {
+  difference = (metal(other, base) - metal(base, other)).abs()
+  (2 * percent - 1) * metal(base, other)
+    <= 200 * difference
+    < (2 * percent + 1) * metal(base, other)
+}
+
+// The rest is the proof, which turns positions among the sorted runs into counts and totals.
 spec fn is_sorted(runs: [Sharpening]) -> Bool {
   every i in 0..runs.size {
     every j in i..runs.size { runs[i].run.gears <= runs[j].run.gears }
@@ -239,6 +317,47 @@ proof fn holds_its_lengths(sharpenings: [Sharpening], runs: [Sharpening], from: 
     is_counted(it) and runs[from].run.gears <= it.run.gears <= runs[to - 1].run.gears
   }) == to - from
 
+  claim total_in(sharpenings, runs[from].run.gears, runs[to - 1].run.gears, it => it.run.gears)
+    == meaning.sums_of(runs[from..to]).gears
+  claim total_in(sharpenings, runs[from].run.gears, runs[to - 1].run.gears, it => it.ground.units)
+    == meaning.sums_of(runs[from..to]).microns
+
   (shortest, longest) = (runs[from].run.gears, runs[to - 1].run.gears)
   count_is_slice(sharpenings, runs, from, to, it => shortest <= it.run.gears <= longest)
+  total_is_slice(sharpenings, runs, from, to, shortest, longest, it => it.run.gears)
+  total_is_slice(sharpenings, runs, from, to, shortest, longest, it => it.ground.units)
+}
+
+// If some lengths pick out one slice of the sorted runs, their total is that slice's.
+proof fn total_is_slice(
+  sharpenings: [Sharpening],
+  runs: [Sharpening],
+  from: Int,
+  to: Int,
+  shortest: Int,
+  longest: Int,
+  amount: fn(Sharpening) -> Int,
+) {
+  require is_permutation(runs, sharpenings.filter(is_counted)) and 0 <= from <= to <= runs.size
+  require every i in 0..runs.size {
+    (shortest <= runs[i].run.gears <= longest) == (from <= i < to)
+  }
+
+  claim total_in(sharpenings, shortest, longest, amount)
+    == runs[from..to].sum(it => if is_counted(it) { amount(it) } else { 0 })
+
+  prove total_in(sharpenings, shortest, longest, amount)
+    == runs.sum(it => if shortest <= it.run.gears <= longest { amount(it) } else { 0 })
+  prove every n in 0..=runs.size {
+    runs[..n].sum(it => if shortest <= it.run.gears <= longest { amount(it) } else { 0 })
+      == runs[from..max(from, min(n, to))].sum(it => if is_counted(it) { amount(it) } else { 0 })
+  }
+}
+
+proof fn cheaper_is_transitive(a: Band, b: Band, c: Band) {
+  require metal(a, b) < metal(b, a) and metal(b, c) <= metal(c, b)
+  claim metal(a, c) < metal(c, a)
+
+  prove metal(a, b) * c.gears < metal(b, a) * c.gears
+  prove metal(b, c) * a.gears <= metal(c, b) * a.gears
 }
