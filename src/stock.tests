@@ -33,6 +33,33 @@ expect pace([(30, 500)]) == 0
 
 expect weeks_left(0, none) == 0 and weeks_left(0, 0) is none and weeks_left(99, 50) == 1
 
+type DaysAgo = Int where 0 <= it <= 120
+type DaysOut = Int where 0 <= it <= 20
+type FewGears = Int where 0 <= it <= 500
+
+// A run counts by when it was handed in, and the first use by when it was taken.
+test "the pace is the least that covers the gears handed in lately" (
+  runs: List<(DaysAgo, DaysOut, FewGears)>,
+) {
+  now = Moment.epoch() + week * 1_000
+  found = gears_per_week(
+    runs.map(((days_ago, days_out, gears)) => Run {
+      loan: Loan { run_id: "", operator_id: "", taken_at: now - 24h * (days_ago + days_out) },
+      gears,
+      note: "",
+      handed_in_at: now - 24h * days_ago,
+    }),
+    now,
+  )
+
+  days = min(84, runs.map(it => it.0 + it.1).max() else 0)
+  expect (found is none) == (days < 14)
+  if found is some(weekly) {
+    gears = runs.filter(it => it.0 <= days).sum(it => Int(it.2))
+    expect (weekly - 1) * days < gears * 7 <= weekly * days
+  }
+}
+
 test "the stock screen puts the type that runs out first at the top" with scenarios, test_tabs {
   play(() => {
     lead = signed_in("admin")

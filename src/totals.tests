@@ -1,5 +1,5 @@
-// The cabinet, a cutter's screen and the stock each find a type's runs in their own way. These
-// tests draw whole cabinets, and compare all three with a slow model that shares no code with them.
+// The cabinet, a cutter's screen, the stock and the wear chart each find a type's runs in their own
+// way. These tests draw whole cabinets, and compare each with a slow model.
 import server/backend { fake_user }
 import ../share/measures { Grind, Mm, Thickness }
 import ./cabinet
@@ -7,6 +7,8 @@ import ./cutter { Cutter, Details, Place, Sharpening }
 import ./history
 import ./state { State, handed_in_by, out_with, run_by }
 import ./stock
+import ./trend
+import ./wear
 
 // Two of these are one type, and a third only looks like it.
 table Spelling | typed: Str | type_key: Str {
@@ -126,5 +128,33 @@ test "the stock has each type once, with the sum of its cutters' estimates" (all
 
     expect supply.in_service == usable.size
     expect supply.ready == usable.count(it => it.place is :cabinet)
+  }
+}
+
+// trend.stet proves what's made of a type's runs. This checks that each screen gives it the right
+// ones.
+test "the chart, the list of types and the advice all follow the type's own runs" (
+  all: List<Drawn>,
+) {
+  (ann, db) = (fake_user("ann"), register_of(all))
+  for spelling in Spelling.all {
+    cutters = of_type(all, spelling.type_key)
+    sharpenings = cutters.flat_map(drawn => saved_as(0, drawn).sharpenings)
+    bands = trend.bands(sharpenings)
+    verdict = trend.verdict(bands)
+    advice: trend.Band? = if verdict is :costs_more(found) { found.shorter } else { none }
+    expect wear.cheapest_runs(ann, db, spelling.typed) == advice
+    if cutters.is_empty() { continue }
+
+    report = wear.report(ann, db, spelling.typed)
+    chart = report.chart else panic("there are cutters")
+    expect chart.type_name.trim().lower_ascii() == spelling.type_key
+    expect chart.bands == bands and chart.verdict == verdict
+    expect report.types.filter(it => it.name == chart.type_name).map(it => it.verdict) == [verdict]
+
+    // Damage has a dot too, though it's in no group.
+    runs = cutters.flat_map(it => it.runs.filter(run => run.gears > 0))
+    expect chart.points.map(it => (it.gears, it.was_damaged)).sorted()
+      == runs.map(run => (Int(run.gears), run.was_damaged)).sorted()
   }
 }

@@ -237,6 +237,22 @@ test "four runs of different lengths make two groups" with scenarios, test_tabs 
   })
 }
 
+test "a difference of exactly nine and a half percent is a Yes" with scenarios, test_tabs {
+  play(() => {
+    lead = signed_in("admin")
+    _ = wear_in_batches(lead, [(2, 50, 0.1), (2, 200, 0.438)])
+    expect findings(lead) == Findings {
+      groups: [
+        "Runs of 50 gears: 2.00 µm per gear, over 2 runs",
+        "Runs of 200 gears: 2.19 µm per gear, over 2 runs",
+      ],
+      answer: "Yes. Runs of 200 gears cost 10% more metal per gear than runs of 50 gears.",
+      badge: "Long runs cost 10% more",
+      advice: "Runs of 50 gears cost the least metal.",
+    }
+  })
+}
+
 test "a batch's line shows on both sides of its dots, and over them" with scenarios, test_tabs {
   play(() => {
     lead = signed_in("admin")
