@@ -15,32 +15,58 @@ Each cutter's screen shows these sums. [NOTES.md](NOTES.md) has the rules, and w
 
 ## What's proved, and what's only tested
 
-These are proved for every change that the server can make, and checked again as each is saved. The proofs trust Stet's store and its accounts.
+The proofs trust Stet's store and its accounts, and its way of matching numbers and types whatever their case. They say nothing about a call that panics, so tests search for those.
+
+### What's saved
+These are proved for every change that the server can make, and checked again as each is saved. No change may skip its proof.
 
 - Only the toolroom registers or scraps a cutter, changes its starting or minimum thickness, or records or corrects a sharpening.
 - Nobody can take a cutter that is out, waiting to be sharpened, below its minimum or scrapped, or take one in someone else's name.
 - Only its operator or the toolroom can end a run or change its count.
-- A cutter that has been handed in only gets back to the cabinet by a sharpening for that run.
-- A cutter's thickness is always more than zero.
-- No cutter is deleted, each change to one adds to its log, and the log is never rewritten. That an entry describes its change correctly is only tested.
+- Only a cutter that's out can be handed in, and it then only gets back to the cabinet by a sharpening for that run.
+- A run keeps its id, its operator and the time that it began, however it's handed in, recounted, sharpened or corrected. A past run is never made up or removed.
+- No cutter is deleted, each change to one adds to its log, and the log is never rewritten.
+- No two cutters have the same number, a minimum is never more than the starting thickness, a thickness is always more than zero, and a scrapped cutter is never out. A new release also checks these four on the rows that it starts with.
 
-These are proved of the function that estimates one cutter. Choosing and adding up the runs that its averages come from is only tested.
+That only the toolroom can set someone else's name is checked as each change is saved, and isn't proved.
 
+### What's accepted
+These are proved of the ten functions that register, edit, take, put back, hand in, recount, sharpen, correct, scrap and restore a cutter. Getting a request to them, with the right person and role, is only tested.
+
+- Each succeeds exactly when its request is valid, so none of them can refuse everything. The claims at the top of each say what's valid.
+- Each then saves what was asked, and changes nothing else about that cutter or any other. That a cutter takes its type's usual spelling is only tested.
+- The event that each gives to the log is of the right kind, and has the right figures. Writing it there and showing it are only tested.
+
+### Estimates
+These are proved of the function that estimates one cutter. A run is counted if it cut gears and isn't marked as damage.
+
+- The averages come from exactly the cutter's own counted runs, or if it has none, from its type's, and it says which. With neither, a cutter that's in service has no estimate.
 - The sharpenings left are the most that fit above the minimum, at the average grind.
-- A cutter that's below its minimum or scrapped has no gears left. Any other that has an estimate gets an average run from each sharpening, and from its present edge unless it's waiting.
+- A cutter that's below its minimum or scrapped has no gears left. Any other that has an estimate gets an average run, rounded down, from each sharpening, and from its present edge unless it's waiting.
 
-These are proved of the functions that group and judge a type's runs. A run is counted if it cut gears and isn't marked as damage. Finding the type's runs is only tested.
+These are proved of the server's replies, starting from the saved cutters. Drawing them on the page is only tested.
+
+- The cabinet and a cutter's screen give it that same estimate. Its type's runs are those of every cutter of the type, even a scrapped one, and of no other.
+- The cabinet's total is the sum of its rows, and of every saved cutter's estimate. It says how many cutters it leaves out for having none.
+- The stock lists each cutter's type once, with the sum of that type's estimates, or with no figure if one is missing.
+
+### Wear
+These are proved of the functions that group and judge a type's runs. That the chart, the list of types and the operator's advice give them the right runs, and pass on their answer, is only tested.
 
 - It's too soon to say exactly when the counted runs can't be divided into two or more shorter ones and two or more longer ones.
 - Every counted run is in exactly one group, with all the others of its length, and each group that's compared has at least two.
+- A group's cost is the metal of its runs over their gears.
+- The longest group is compared with the cheapest other, or the shorter of two that tie, and their difference is given to the nearest percent.
+- The answer is Yes exactly when the longest runs cost at least 9.5% more, and the group that's advised then costs no more than any other. They're said to cost less from 9.5% less.
 
 That there are three groups where possible, and that the split is the most even, are tested against a slow model that tries every split.
 
-Everything else is only tested: the cabinet's total, each group's cost and whether the verdict is Yes or No, the weeks of stock, unique numbers, who may read what, and all that the page shows. The tests include people acting at once, screens that are out of date, lost replies, crashes, and the built server with 1,000 cutters and 10,000 runs, half of them of one type.
+### Only tested
+Everything else is only tested: the stock's pace, weeks and counts of cutters, the order of each list, accounts and roles, who may read what, and all that the page shows. The tests include drawn cabinets that are compared with a slow model, people acting at once, screens that are out of date, lost replies, crashes, and the built server with 1,000 cutters and 10,000 runs, half of them of one type.
 
 ## Finding your way
 
-- src/ is the server. Start with cutter.stet for the data, state.stet and rules.stet for the rules, access.stet for who may do what, life.stet for the estimate, and trend.stet for the wear chart's groups, which the code calls bands.
+- src/ is the server. Start with cutter.stet for the data, state.stet and rules.stet for the rules, access.stet for who may do what, life.stet for the estimate, and trend.stet for the wear chart's groups, which the code calls bands. meaning.stet defines the terms that the claims use.
 - site/ is the page, which starts in site/src/app.stet.
 - The .tests files are the tests. `busy_workshop()` in src/workshop.tests fills a simulated server, which suits screenshots.
 - No table is private, since everyone who is signed in may see every cutter. Email addresses are kept with the accounts, and only the toolroom sees them.
