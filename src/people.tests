@@ -58,3 +58,16 @@ test "a lead can disable another, even the first, but not themselves" with scena
     expect ann.send(Server.people.set_disabled(ann_id, true)) fails e and e.kind is :forbidden
   })
 }
+
+test "a lead who has been disabled can't come back by an invitation to themselves" with scenarios {
+  play(() => {
+    ((ann, ann_id), since) = (invited("ann", :lead), checkpoint())
+    ann.send(Server.people.invite("Spare", "spare@example.com", :lead))
+    code = mailed_code("spare", since)
+    signed_in("admin").send(Server.people.set_disabled(ann_id, true))
+
+    expect anonymous().send(Server.reset.set_password(code, "a-password")) fails e
+      and e.message == "This invitation no longer stands. Ask the toolroom to invite you again."
+    expect anonymous().send(Server.account.sign_in("spare@example.com", "a-password")) fails _
+  })
+}
