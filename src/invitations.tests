@@ -1,0 +1,76 @@
+import server/scenarios { TestClient, anonymous, checkpoint }
+import ./account { mailed_code, signed_in }
+import ./main { play }
+import ./people { id_of, invited }
+import ./reset
+import ./roles { Role }
+
+// An invitation's newest link, and the names of those who last sent it and gave it its role.
+data Pending { name: Text, code: Text, role: Role, sender: Text, role_giver: Text }
+
+fn sent(lead: Str, name: Str, role: Role) -> Pending {
+  since = checkpoint()
+  signed_in(lead).send(Server.people.invite(name, "{name}@example.com", role))
+  Pending { name, code: mailed_code(name, since), role, sender: lead, role_giver: lead }
+}
+
+// Ann invites people in each role. Some are left alone, and Ann or Bo gives each of the others
+// some role, or invites them again in it.
+fn every_kind_of_invitation() -> List<Pending> {
+  var all = List<Pending>()
+  for first in Role.all {
+    all.push(sent("ann", "new{all.size}", first))
+    for lead in ["ann", "bo"] {
+      for role in Role.all {
+        (client, changed) = (signed_in(lead), sent("ann", "new{all.size}", first))
+        client.send(Server.people.set_role(id_of(client, changed.name), role))
+        all.push(Pending { ..changed, role, role_giver: lead })
+        all.push(sent(lead, sent("ann", "new{all.size}", first).name, role))
+      }
+    }
+  }
+
+  all
+}
+
+// The roles in which they can invite a stranger now, which are found by trying.
+fn roles_they_can_give(name: Str) -> List<Role> {
+  _ = anonymous().send(Server.account.sign_in("{name}@example.com", "a-password")) catch _ {
+    return []
+  }
+
+  Role.all.filter(role => {
+    inviting = Server.people.invite("Stranger", "{name}-{role.name}@example.com", role)
+    signed_in(name).post_call(inviting).status() == 200
+  })
+}
+
+type Fate = becomes(Role) | disabled | enabled_again
+
+test "a link works exactly while those who sent it and gave its role could do so again"
+    with scenarios {
+  set_time_limit(3m)
+  play(() => {
+    (admin, ids) = (signed_in("admin"), [invited("ann", :lead).1, invited("bo", :lead).1])
+    pending = every_kind_of_invitation()
+    id = ids[each(0, 1)]
+    match each<Fate>(:becomes(:toolroom), :becomes(:operator), :disabled, :enabled_again) {
+      :becomes(role) => admin.send(Server.people.set_role(id, role))
+      :disabled => admin.send(Server.people.set_disabled(id, true))
+      :enabled_again => {
+        admin.send(Server.people.set_disabled(id, true))
+        admin.send(Server.people.set_disabled(id, false))
+      }
+    }
+
+    can_give = Map.of(["ann", "bo"], name => (Text(name), roles_they_can_give(name)))
+    for it in pending {
+      should_work = can_give[it.sender].has(:operator) and can_give[it.role_giver].has(it.role)
+      reply = anonymous().post_call(Server.reset.set_password(it.code, "a-password"))
+      expect (it, reply.status()) == (it, if should_work { 200 } else { 403 })
+      if should_work {
+        expect signed_in(it.name).send(Server.account.me()).role == it.role
+      }
+    }
+  })
+}
