@@ -10,6 +10,7 @@ There are none.
 - An **operator** takes cutters, and hands in or puts back the ones that they hold.
 - The **toolroom** can do that too. It also registers, sharpens, corrects and scraps cutters, hands one in for someone else, and invites or disables operators.
 - The **toolroom lead** can do all of that, and gives people their roles. Whoever runs the app, as its admin, is the lead, and so may record thickness.
+- An invitation doesn't outlast the rights of those who gave it. Its link only works while whoever last sent it may still invite people, and whoever gave its role may still give that role. If it has lapsed, the person has to be invited again. An account that has been accepted stays, whoever leaves.
 
 ### Cutters
 - Only the toolroom records thickness, whether that's a new cutter's, its minimum, or the metal that was ground away.

@@ -1,9 +1,9 @@
-import server/scenarios { TestClient, anonymous, checkpoint }
+import test_tabs { open_tab }
+import server/scenarios { anonymous, checkpoint, wait }
 import ./account { mailed_code, signed_in }
 import ./main { play }
 import ./people { id_of, invited }
 import ./reset
-import ./roles { Role }
 
 // An invitation's newest link, and the names of those who last sent it and gave it its role.
 data Pending { name: Text, code: Text, role: Role, sender: Text, role_giver: Text }
@@ -73,4 +73,32 @@ test "a link works exactly while those who sent it and gave its role could do so
       }
     }
   })
+}
+
+test "a lapsed invitation can be sent again, and once accepted it outlasts its sender"
+    with scenarios, test_tabs {
+  play(() => {
+    (admin, tess_id, bo_id) =
+      (signed_in("admin"), invited("tess", :toolroom).1, invited("bo", :toolroom).1)
+    _ = sent("tess", "cy", :operator)
+    admin.send(Server.people.set_disabled(tess_id, true))
+
+    // Asking for a new link doesn't get round it.
+    tab = open_tab("/reset#{code_on_request("cy")}")
+    tab.type("Password", "a-password")
+    tab.click("Set password")
+    expect tab.is_visible("This invitation no longer stands. Ask the toolroom to invite you again.")
+
+    anonymous().send(Server.reset.set_password(sent("bo", "cy", :operator).code, "a-password"))
+    admin.send(Server.people.set_disabled(bo_id, true))
+    anonymous().send(Server.reset.set_password(code_on_request("cy"), "a-password"))
+    expect signed_in("cy").send(Server.account.me()).role is :operator
+  })
+}
+
+fn code_on_request(name: Str) -> Text {
+  wait(11m)  // A link is mailed at most every ten minutes.
+  since = checkpoint()
+  anonymous().send(Server.reset.send_link("{name}@example.com"))
+  mailed_code(name, since)
 }

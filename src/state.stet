@@ -12,6 +12,9 @@ import ./rules
 pub type UserName = Text
   where not it.is_blank() and it.char_count() <= 100, "Enter a name of up to 100 characters."
 
+// Who last sent an invitation that hasn't been accepted, and who last gave it its role.
+pub data Sponsors { sender_id: Text, role_giver_id: Text }
+
 pub data CutterIndexes { number: store.Index<Text>, type_name: store.Index<Text> }
 
 pub CutterIndexes is store.Indexes<Text, Cutter> {
@@ -25,6 +28,7 @@ pub CutterIndexes is store.Indexes<Text, Cutter> {
 pub type State {
   // By user id. Show these to others, and not email addresses.
   pub names: store.Table<Text, UserName> = store.Table(),
+  pub invitations: store.Table<Text, Sponsors> = store.Table(),  // by the invited member's id
   pub cutters: store.Table<Text, Cutter, store.InMemory, CutterIndexes> = store.Table(),  // by id
   // By the cutter's id and then the entry's, which sorts after earlier ones.
   pub log: store.Table<(Text, Text), Entry> = store.Table(),
@@ -71,7 +75,7 @@ pub State is saved_state.Stored {
   // This runs after every change. If a rule is broken, nothing is saved. `proved require` has
   // `stet prove` show that no mutation can break one, including any that's added later.
   fn rules(before: State, after: State, edit tx: saved_state.Tx) {
-    State { names, cutters, log } = after
+    State { names, invitations: _, cutters, log } = after
     is_toolroom = roles.is_toolroom(tx.role)
 
     only_own_name = names.all_changes(before.names, (member_id, _, _) => member_id == tx.user_id)
