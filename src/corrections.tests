@@ -1,9 +1,11 @@
 import test_tabs { css }
-import server/scenarios
+import server/scenarios { wait }
 import ./account { joined, signed_in }
 import ./floor { registered, shown, taken, used }
 import ./main { play }
+import ./scrapping { as_seen }
 import ./toolroom { work }
+import ./stock
 
 test "an operator corrects their own count until it's sharpened" with scenarios, test_tabs {
   play(() => {
@@ -84,5 +86,25 @@ test "an operator is warned if a correction wears out the cutter that they have"
 
     expect ann.open_tab("/").is_visible("It's below its minimum thickness. Stop, and hand it in.")
     expect shown(ann, id).gears_left == 0
+  })
+}
+
+test "the last run of a cutter that was scrapped unsharpened can be seen and corrected"
+    with scenarios, test_tabs {
+  play(() => {
+    (id, lead) = (registered("H-1"), signed_in("admin"))
+    _ = used(joined("ann"), id, 12_000, note: "Crashed")
+    lead.send(Server.scrapping.scrap(as_seen(lead, id), "Bent"))
+    wait(336h + 1m)
+
+    tab = lead.open_tab("/cutters/{id}")
+    expect tab.texts(css(".run")) == ["ann cut 12,000 gears: Crashed"]
+    expect tab.count(css(".advice")) == 0 and not tab.is_visible("Record sharpening H-1")
+    tab.click("Correct the count for H-1")
+    tab.type("Gears cut", "120")
+    tab.click("Save")
+    expect tab.texts(css(".totals .figure")) == ["0", "0", "12.000", "10.000", "120"]
+    expect tab.texts(css(".where")) == ["Scrapped"]
+    expect lead.send(Server.stock.by_type())[0].gears_per_week == 60
   })
 }
