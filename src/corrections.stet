@@ -17,9 +17,7 @@ export mutation recount(
 ) -> Gears {
   spec was = old db.cutters.row(id)
   claim succeeds
-    == (was is some(it)
-      and it.scrapped_for is none
-      and it.place is :waiting(run)
+    == (was?.place is some(:waiting(run))
       and meaning.may_act_on(tx, run.loan, run_id)
       and change.over(run.gears) returns _)
   claim if succeeds and was is some(it) and it.place is :waiting(run) {

@@ -1,8 +1,10 @@
 import test_tabs { css }
 import server/scenarios { wait }
 import ./account { joined, signed_in }
+import ./cutter { Details }
 import ./floor { registered, shown, taken, used }
 import ./main { play }
+import ./register { hob }
 import ./scrapping { as_seen }
 import ./toolroom { work }
 import ./stock
@@ -106,5 +108,35 @@ test "the last run of a cutter that was scrapped unsharpened can be seen and cor
     expect tab.texts(css(".totals .figure")) == ["0", "0", "12.000", "10.000", "120"]
     expect tab.texts(css(".where")) == ["Scrapped"]
     expect lead.send(Server.stock.by_type())[0].gears_per_week == 60
+  })
+}
+
+test "whatever has become of a cutter, the toolroom can correct each run that its screen counts"
+    with scenarios, test_tabs {
+  play(() => {
+    (id, lead, ann) = (registered("H-1"), signed_in("admin"), joined("ann"))
+    first_run = used(ann, id, 100)
+    lead.send(Server.toolroom.sharpen(id, first_run, 0.2, false))
+    place = each("cabinet", "out", "waiting")
+    if place == "out" { _ = taken(ann, id) }
+    if place == "waiting" { _ = used(ann, id, 50) }
+    if each(false, true) {
+      worn_out = Edit.of(hob("H-1"), Details { ..hob("H-1"), minimum_thickness: 12 })
+      _ = lead.send(Server.register.update(id, worn_out))
+    }
+
+    if place != "out" and each(false, true) {
+      lead.send(Server.scrapping.scrap(as_seen(lead, id), "Bent"))
+    }
+
+    tab = lead.open_tab("/cutters/{id}")
+    for button in ["Correct run 1", "Correct the count for H-1"] {
+      if not tab.is_visible(button) { continue }
+      tab.click(button)
+      tab.type("Gears cut", "0")
+      tab.click("Save")
+    }
+
+    expect tab.texts(css(".totals .figure")).last() == "0"
   })
 }
