@@ -48,6 +48,6 @@ There are none.
 - Of the possible splits, the most even is taken: the one whose groups' numbers of runs have the smallest sum of squares. On a tie, it's the one with fewest runs in the shortest group, and then in the middle one.
 - A group's cost is all its metal over all its gears. The longest group is compared with the cheapest other, or the shorter of two that tie. A difference of under 10%, to the nearest percent, counts as none. A half goes up, so exactly 9.5% counts. The chart's lines, the figures under it, the list of types and the operator's advice all follow the same groups.
 - Each group's line is drawn over the dots, and is wider than a dot even if its runs are all one length. One that's off the chart's scale sits along the top, and the legend says so.
-- An operator can correct their own count until the cutter is sharpened. The toolroom can correct any run at any time, and the thickness and the estimate follow.
+- An operator can correct their own count until the cutter is sharpened. The toolroom can correct any run at any time, even a scrapped cutter's last one, and the thickness and the estimate follow.
 - A scrapped cutter keeps its number, its history still counts for its type, and it can be returned to service, in the place where it was.
 - A type's pace is the gears handed in over the last twelve weeks, or since its first use if that's later, and needs two weeks of use. A type that lasts under eight weeks at that pace is flagged to order.

@@ -68,10 +68,9 @@ pub fn loan_to_end(tx: Tx, saved: Cutter, run_id: Str) -> Loan {
   fail calls.invalid("{number} has already been handed in or put back.")
 }
 
-// The same, for a run that has been handed in and is waiting to be sharpened.
+// The same, for a run that has been handed in and hasn't had its sharpening.
 pub fn waiting_run(tx: Tx, saved: Cutter, run_id: Str) -> Run {
   number = saved.details.number
-  if saved.is_scrapped() { fail calls.invalid("{number} has been scrapped.") }
   if saved.place is :waiting(run) and run.loan.run_id == run_id {
     check_may_change_run(tx, number, run.loan)
     return run

@@ -33,6 +33,10 @@ export mutation sharpen(
 
   access.check_is_toolroom(tx.role)
   var saved = access.cutter(db, id)
+  if saved.is_scrapped() {
+    fail calls.invalid("{saved.details.number} has been scrapped.")
+  }
+
   run = access.waiting_run(tx, saved, run_id)
   if ground >= saved.thickness() {
     fail calls.invalid("It's only {saved.thickness()} mm thick.", field: "ground")

@@ -32,7 +32,7 @@ view CutterScreen(id: Text) at "/cutters/{id}" in Shell {
   </header>
   <Totals record={@record}/>
   if @cutter.status is :out and @cutter.run?.may_change == true { <HeldCard cutter={@cutter}/> }
-  if @cutter.status is :waiting and @cutter.run is some(run) {
+  if @cutter.run is some(run) and run.gears is not none {
     <WaitingCard key={run.id} cutter={@cutter} run={run} may_sharpen={@me.is_toolroom}/>
   }
   <div class="columns">

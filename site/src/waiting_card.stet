@@ -1,4 +1,5 @@
-// A cutter that has been handed in, with what this person may do about it.
+// A cutter that has been handed in, with what this person may do about it. If it was then
+// scrapped, its count can still be corrected.
 import ../../src/listing { Listed, OpenRun }
 import ./correction_forms { RecountDialog }
 import ./parts { CardHeading }
@@ -9,6 +10,7 @@ pub view WaitingCard(cutter: Listed, run: OpenRun, may_sharpen: Bool) {
   var is_recounting = false
 
   gears = run.gears else return
+  is_scrapped = cutter.status is :scrapped
 
   <article class="card cutter-card" aria-label={cutter.number}>
     <div>
@@ -18,7 +20,7 @@ pub view WaitingCard(cutter: Listed, run: OpenRun, may_sharpen: Bool) {
         <strong>{words.gears(gears)}</strong>
         if not run.note.is_blank() { ": " <q>{run.note}</q> }
       </p>
-      if cutter.sharpenings_left == 0 {
+      if cutter.sharpenings_left == 0 and not is_scrapped {
         <p class="advice warning">"A usual grind would leave it below its minimum."</p>
       }
       if run.may_change {
@@ -31,7 +33,9 @@ pub view WaitingCard(cutter: Listed, run: OpenRun, may_sharpen: Bool) {
         </button>
       }
     </div>
-    if may_sharpen {
+    if is_scrapped {
+      <p class="muted">"It was scrapped after this run, without being sharpened."</p>
+    } else if may_sharpen {
       <SharpeningForm cutter={cutter} run={run}/>
     } else {
       <p class="muted">"Nobody can take it until the toolroom has sharpened it."</p>
