@@ -37,3 +37,13 @@ test "an empty cabinet says so" with scenarios, test_tabs {
     expect joined("ann").open_tab("/").has_text(css("main"), "The cabinet is empty.")
   })
 }
+
+test "a tablet shows that a cutter is running low" with scenarios, test_tabs {
+  play(() => {
+    lead = signed_in("admin")
+    work(lead, registered("H-1"), [(100, 0.9)])  // It has one sharpening left.
+    tab = lead.open_tab("/")
+    tab.resize(820, 1_100)
+    expect tab.is_visible("Low")
+  })
+}
