@@ -1,8 +1,10 @@
 import test_tabs { css }
 import server/scenarios
+import ../share/measures { Grind }
 import ./account { joined, signed_in }
 import ./floor { registered, taken, used }
 import ./main { play }
+import ./scrapping { as_seen }
 import ./toolroom { work }
 
 test "the cabinet shows each cutter's life, and the total" with scenarios, test_tabs {
@@ -45,5 +47,27 @@ test "a tablet shows that a cutter is running low" with scenarios, test_tabs {
     tab = lead.open_tab("/")
     tab.resize(820, 1_100)
     expect tab.is_visible("Low")
+  })
+}
+
+test "at any width, the word Low marks just the usable cutters with two sharpenings or fewer"
+    with scenarios, test_tabs {
+  play(() => {
+    lead = signed_in("admin")
+
+    // These leave 3, 2, 1 and 0 sharpenings, and then the minimum exactly, and then less.
+    grinds: List<Grind> = [0.5, 0.501, 1, 1.5, 2, 2.001]
+    ids = List.filled_by(grinds.size, i => registered("H-{i + 1}"))
+    for i, id in ids { work(lead, id, [(100, grinds[i])]) }
+    _ = taken(lead, ids[1])
+    _ = used(lead, ids[2], 100)
+    _ = registered("S-1", type_name: "Shaper")
+    lead.send(Server.scrapping.scrap(as_seen(lead, registered("S-2", type_name: "Shaper")), "Lost"))
+
+    tab = lead.open_tab("/")
+    tab.click("Show 1 scrapped")
+    tab.resize(each(390, 820, 1_280), 900)
+    expect tab.texts(css("tbody tr")).map(row => row.contains("Low"))
+      == [false, true, true, true, true, false, false, false]
   })
 }
