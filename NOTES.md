@@ -43,7 +43,7 @@ There are none.
 - Thickness is in millimeters, to three decimal places. A run is from 0 to 1,000,000 gears.
 - The gears in an average run are rounded down too.
 - A grind that takes a cutter below its minimum is recorded, after the page has asked once more.
-- A cutter with two sharpenings left, or fewer, is shown as running low.
+- A cutter with two sharpenings left, or fewer, is marked Low in the cabinet, unless it's worn out or scrapped.
 - Runs are only compared within a type, in groups by length that have at least two runs each. There are three groups if that's possible, and otherwise two. If even two are impossible, any runs are shown as one group.
 - Of the possible splits, the most even is taken: the one whose groups' numbers of runs have the smallest sum of squares. On a tie, it's the one with fewest runs in the shortest group, and then in the middle one.
 - A group's cost is all its metal over all its gears. The longest group is compared with the cheapest other, or the shorter of two that tie. A difference of under 10%, to the nearest percent, counts as none. A half goes up, so exactly 9.5% counts. The chart's lines, the figures under it, the list of types and the operator's advice all follow the same groups.

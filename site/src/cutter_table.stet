@@ -3,7 +3,7 @@ import extra/data_table { DataTable, FilterOption, Query, column }
 import ../../src/cutter { Status }
 import ../../src/listing { Listed }
 import ./floor_actions { TakeButton }
-import ./parts { GearsLeft, MetalMeter, StatusBadge }
+import ./parts { GearsLeft, MetalMeter, SharpeningsLeft, StatusBadge }
 import ./words
 
 pub view CutterTable(cutters: List<Listed>, query: Query, on.query: Query) {
@@ -41,9 +41,7 @@ pub view CutterTable(cutters: List<Listed>, query: Query, on.query: Query) {
           <MetalMeter cutter={cutter}/>
           <span class="thickness">{words.mm(cutter.thickness)}</span>
         </span>
-        "sharpenings_left" => <span class="sharpenings-left">
-          {words.count(cutter.sharpenings_left)}
-        </span>
+        "sharpenings_left" => <SharpeningsLeft cutter={cutter}/>
         "gears_left" => <GearsLeft cutter={cutter}/>
         else => "{@table.cell_text(cutter, field)}"
       }

@@ -49,15 +49,28 @@ pub view CardHeading(cutter: Listed) {
 // A cutter with this many sharpenings left, or fewer, is shown as running low.
 const low_sharpenings = 2
 
+fn is_low(cutter: Listed) -> Bool {
+  cutter.sharpenings_left is some(left) and left <= low_sharpenings
+}
+
+// The meter's color isn't warning enough, since a tablet hides it and an empty one has none.
+pub view SharpeningsLeft(cutter: Listed) {
+  <span>
+    if is_low(cutter) and cutter.status is :ready | :out | :waiting {
+      <span class="badge warning">"Low"</span> " "
+    }
+    <span class="sharpenings-left">{words.count(cutter.sharpenings_left)}</span>
+  </span>
+}
+
 // How much of the metal between its starting and minimum thickness a cutter still has.
 pub view MetalMeter(cutter: Listed) {
   spare = (cutter.thickness - cutter.minimum).units
   percent = if spare <= 0 { 0 } else { spare * 100 / (cutter.starting - cutter.minimum).units }
-  is_low = cutter.sharpenings_left is some(left) and left <= low_sharpenings
 
   <span
     class="meter"
-    class.low={is_low}
+    class.low={is_low(cutter)}
     role="img"
     aria-label="{percent}% of its spare metal is left"
   >
