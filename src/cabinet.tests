@@ -1,4 +1,4 @@
-import test_tabs { css }
+import test_tabs { BrowserTab, css }
 import server/scenarios
 import ../share/measures { Grind }
 import ./account { joined, signed_in }
@@ -69,5 +69,20 @@ test "at any width, the word Low marks just the usable cutters with two sharpeni
     tab.resize(each(390, 820, 1_280), 900)
     expect tab.texts(css("tbody tr")).map(row => row.contains("Low"))
       == [false, true, true, true, true, false, false, false]
+  })
+}
+
+// How far a figure is from the left of its row. On a card, its label goes in that space.
+fn indent_of(tab: BrowserTab, figure: Str) -> F64 {
+  tab.bounding_box(css("tbody {figure}")).x - tab.bounding_box(css("tbody tr")).x
+}
+
+test "on an upright tablet, a cutter's card has room to label its gears left"
+    with scenarios, test_tabs {
+  play(() => {
+    _ = registered("H-1")
+    tab = signed_in("admin").open_tab("/")
+    tab.resize(768, 1_024)
+    expect indent_of(tab, ".gears-left") >= 100.0
   })
 }
