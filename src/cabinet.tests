@@ -86,3 +86,23 @@ test "on an upright tablet, a cutter's card has room to label its gears left"
     expect indent_of(tab, ".gears-left") >= 100.0
   })
 }
+
+test "at any width, every table has room to label its figures, and fits the screen"
+    with scenarios, test_tabs {
+  play(() => {
+    (id, lead) = (registered("H-1"), signed_in("admin"))
+    work(lead, id, [(100, 0.9)])
+    (address, figure) = each<(Text, Text)>(
+      ("/", ".gears-left"),
+      ("/stock", "strong"),
+      ("/cutters/{id}", "span[data-tip]"),
+    )
+
+    tab = lead.open_tab(address)
+    for width in 320..=1_280 by 32 {
+      tab.resize(width, 900)
+      has_room = indent_of(tab, figure) >= 48.0 and not tab.overflows_horizontally(css("html"))
+      expect (width, has_room) == (width, true)
+    }
+  })
+}
