@@ -128,10 +128,15 @@ tbody .row-link { font-weight: 600 }
 
 /* A tablet by a machine has no room for these, and still needs every figure and button. */
 @media (40rem <= width < 66rem) {
-  .me > .wide-only, .shell > header nav svg, td .meter { display: none }
+  .me > .wide-only, .shell > header nav svg { display: none }
   .totals > div { padding-inline: 1rem }
-  .runs td.wrap { min-width: 0 }
   .brand { white-space: nowrap }
+}
+
+/* Up to 48rem a table's rows are cards instead, and a cell's padding holds its label. */
+@media (48rem < width < 66rem) {
+  td .meter { display: none }
+  .runs td.wrap { min-width: 0 }
   td .where { flex-direction: column; align-items: start; gap: 0 }
   .shell table :is(th, td):not(:first-child, :last-child) { padding-inline: .4rem }
 }
