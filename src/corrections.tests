@@ -140,3 +140,23 @@ test "whatever has become of a cutter, the toolroom can correct each run that it
     expect tab.texts(css(".totals .figure")).last() == "0"
   })
 }
+
+test "a slipped decimal point in a correction doesn't wear a cutter out unasked"
+    with scenarios, test_tabs {
+  play(() => {
+    (id, lead) = (registered("H-1"), signed_in("admin"))
+    work(lead, id, [(100, 0.2)])
+    tab = lead.open_tab("/cutters/{id}")
+    tab.click("Correct run 1")
+    tab.type("Ground off (mm)", "2.5")
+    tab.click("Save")
+    expect shown(lead, id).status is :ready and tab.is_visible("This wears H-1 out")
+
+    // Backing out keeps the form, so that the figure can be put right.
+    tab.press("escape")
+    expect tab.value("Ground off (mm)") == "2.5"
+    tab.type("Ground off (mm)", "0.25")
+    tab.click("Save")
+    expect shown(lead, id).thickness == 11.75 and not tab.is_visible("Save")
+  })
+}
