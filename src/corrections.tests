@@ -1,5 +1,6 @@
 import test_tabs { css }
 import server/scenarios { wait }
+import ../share/measures { Mm }
 import ./account { joined, signed_in }
 import ./cutter { Details }
 import ./floor { registered, shown, taken, used }
@@ -158,5 +159,37 @@ test "a slipped decimal point in a correction doesn't wear a cutter out unasked"
     tab.type("Ground off (mm)", "0.25")
     tab.click("Save")
     expect shown(lead, id).thickness == 11.75 and not tab.is_visible("Save")
+  })
+}
+
+test "either form for a grind asks first exactly if it would leave too little, but some, metal"
+    with scenarios, test_tabs {
+  play(() => {
+    (id, lead) = (registered("H-1"), signed_in("admin"))
+    work(lead, id, [(100, 0.5)])
+    run_id = used(lead, id, 100)
+    is_correction = each(false, true)
+    if is_correction { lead.send(Server.toolroom.sharpen(id, run_id, 0.3, false)) }
+
+    // The second run starts at 11.5 mm, and the minimum is 10.
+    (typed, asks, thickness) = each<(Text, Bool, Mm?)>(
+      ("0.2", false, 11.3),
+      ("1.5", false, 10),
+      ("1.501", true, 9.999),
+      ("11.499", true, 0.001),
+      ("11.5", false, none),
+    )
+
+    (tab, before) = (lead.open_tab("/cutters/{id}"), shown(lead, id).thickness)
+    if is_correction { tab.click("Correct run 2") }
+    tab.type(if is_correction { "Ground off (mm)" } else { "Ground off H-1 (mm)" }, typed)
+    tab.click(if is_correction { "Save" } else { "Record sharpening H-1" })
+    expect tab.is_visible("This wears H-1 out") == asks
+    if asks {
+      expect shown(lead, id).thickness == before
+      tab.click("Record it")
+    }
+
+    expect shown(lead, id).thickness == (thickness else before)
   })
 }
