@@ -42,7 +42,7 @@ There are none.
 - Numbers and types are matched without regard to case, or to spaces around them. A cutter takes the spelling that its type already has.
 - Thickness is in millimeters, to three decimal places. A run is from 0 to 1,000,000 gears.
 - The gears in an average run are rounded down too.
-- A grind that takes a cutter below its minimum is recorded, after the page has asked once more.
+- A grind that takes a cutter below its minimum is recorded, after the page has asked once more. So is a correction to a grind that does that.
 - A cutter with two sharpenings left, or fewer, is marked Low in the cabinet, unless it's worn out or scrapped.
 - Runs are only compared within a type, in groups by length that have at least two runs each. There are three groups if that's possible, and otherwise two. If even two are impossible, any runs are shown as one group.
 - Of the possible splits, the most even is taken: the one whose groups' numbers of runs have the smallest sum of squares. On a tie, it's the one with fewest runs in the shortest group, and then in the middle one.

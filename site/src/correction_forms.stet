@@ -3,7 +3,9 @@ import editing { Draft }
 import ../../share/measures { Gears }
 import ../../src/corrections
 import ../../src/history { PastRun }
+import ../../src/listing { Listed }
 import ./layout { Field, FormButtons, FormDialog }
+import ./sharpening_form { may_leave }
 
 pub view RecountDialog(cutter_id: Str, run_id: Str, gears: Gears, on.close) {
   var draft = Draft.of(gears)
@@ -23,7 +25,7 @@ pub view RecountDialog(cutter_id: Str, run_id: Str, gears: Gears, on.close) {
   </FormDialog>
 }
 
-pub view CorrectionDialog(cutter_id: Str, run: PastRun, on.close) {
+pub view CorrectionDialog(cutter: Listed, run: PastRun, on.close) {
   var draft = Draft.of(run.figures)
 
   <FormDialog title="Correct run {run.ordinal}" on.close={on.close()}>
@@ -31,7 +33,11 @@ pub view CorrectionDialog(cutter_id: Str, run: PastRun, on.close) {
       edits={edit @draft}
       key={run.id}
       on.submit={
-        await Server.corrections.correct_run(cutter_id, run.id, form)
+        if @draft.ground.value() is some(ground) and cutter.thickness >= cutter.minimum {
+          if not await may_leave(cutter, cutter.thickness + run.figures.ground - ground) { return }
+        }
+
+        await Server.corrections.correct_run(cutter.id, run.id, form)
         on.close()
       }
     >

@@ -47,7 +47,7 @@ view CutterScreen(id: Text) at "/cutters/{id}" in Shell {
   </div>
   <section>
     <h2>"Runs and sharpenings"</h2>
-    <RunsTable cutter_id={id} runs={@record.runs} may_correct={@me.is_toolroom}/>
+    <RunsTable cutter={@cutter} runs={@record.runs} may_correct={@me.is_toolroom}/>
   </section>
   <section>
     <h2>"Log"</h2>

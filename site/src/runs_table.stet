@@ -3,10 +3,11 @@ import icons { Icon }
 import locale
 import extra/data_table { column }
 import ../../src/history { PastRun }
+import ../../src/listing { Listed }
 import ./correction_forms { CorrectionDialog }
 import ./words
 
-pub view RunsTable(cutter_id: Str, runs: List<PastRun>, may_correct: Bool) {
+pub view RunsTable(cutter: Listed, runs: List<PastRun>, may_correct: Bool) {
   var correcting_id: Text? = none
   live columns = [
     column("ordinal", "Run"),
@@ -50,6 +51,6 @@ pub view RunsTable(cutter_id: Str, runs: List<PastRun>, may_correct: Bool) {
   </data_table.Table>
   if @table.page_count > 1 { <data_table.Footer table={@table}/> }
   if runs.first_where(it => it.id == @correcting_id) is some(run) {
-    <CorrectionDialog cutter_id={cutter_id} run={run} on.close={@correcting_id = none}/>
+    <CorrectionDialog cutter={cutter} run={run} on.close={@correcting_id = none}/>
   }
 }

@@ -10,10 +10,9 @@ import ./words
 pub view SharpeningForm(cutter: Listed, run: OpenRun) {
   var typed = ""
 
-  // A slipped decimal point would write off a costly cutter, so that takes a second press.
   fn record(ground: Grind, was_damaged: Bool) {
     left = cutter.thickness - ground
-    if 0 < left < cutter.minimum and not await confirm_wearing_out(cutter, left) { return }
+    if not await may_leave(cutter, left) { return }
     await Server.toolroom.sharpen(cutter.id, run.id, ground, was_damaged)
     toasts.show("{cutter.number} is now {words.mm(left)} thick.", kind: :success)
   }
@@ -41,7 +40,10 @@ pub view SharpeningForm(cutter: Listed, run: OpenRun) {
   </form>
 }
 
-fn confirm_wearing_out(cutter: Listed, left: Mm) -> Bool {
+// A slipped decimal point would write off a costly cutter, so that takes a second press. A grind
+// that leaves no metal at all is for the server to refuse.
+pub fn may_leave(cutter: Listed, left: Mm) -> Bool {
+  if left >= cutter.minimum or left <= 0 { return true }
   await dialog.confirm(
     "This wears {cutter.number} out",
     detail: "It leaves {words.mm(left)}, and the minimum is {words.mm(cutter.minimum)}. Nobody will be able to take it.",
