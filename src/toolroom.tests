@@ -1,7 +1,7 @@
 import tasks
-import test_tabs { css }
+import test_tabs { css, open_blank_tab }
 import server/scenarios { TestClient, wait }
-import ./account { joined, signed_in }
+import ./account { joined, sign_in_by_form, signed_in }
 import ./floor { registered, shown, taken, used }
 import ./main { play }
 import ./people { invited }
@@ -113,6 +113,21 @@ test "a grind is counted once, even if the server crashes or its disk fails" wit
     same_call = lead.with_header("idempotency-key", "one-grind")
     _ = simulate(() => same_call.post_call(sharpening))
     same_call.send(sharpening)
+    expect shown(lead, id).thickness == 11.75
+  })
+}
+
+test "the form shows what a grind leaves, however the grinder writes a decimal"
+    with scenarios, test_tabs {
+  play(() => {
+    (id, lead, tab) = (registered("H-1"), signed_in("admin"), open_blank_tab())
+    _ = used(lead, id, 100)
+    tab.set_language("de-DE")
+    tab.visit("/toolroom")
+    sign_in_by_form(tab, "admin", "a-password")
+    tab.type("Ground off H-1 (mm)", each("0,25", "0.25", " 0,250 "))
+    expect tab.texts(css("output strong")) == ["Leaves 11.750 mm"]
+    tab.click("Record sharpening H-1")
     expect shown(lead, id).thickness == 11.75
   })
 }
