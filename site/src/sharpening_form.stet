@@ -8,7 +8,7 @@ import ./layout { Field }
 import ./words
 
 pub view SharpeningForm(cutter: Listed, run: OpenRun) {
-  var typed = ""
+  var typed: Mm? = none
 
   fn record(ground: Grind, was_damaged: Bool) {
     left = cutter.thickness - ground
@@ -25,9 +25,9 @@ pub view SharpeningForm(cutter: Listed, run: OpenRun) {
       inputmode="decimal"
       autocomplete="off"
       required
-      on.input={@typed = value}
+      value={edit @typed}
     />
-    <Outcome cutter={cutter} ground={Mm.read(@typed.trim())}/>
+    <Outcome cutter={cutter} ground={@typed}/>
     <div class="row">
       <label>
         <input type="checkbox" name="was_damaged" aria-label="{cutter.number} was damaged"/>
