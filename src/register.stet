@@ -59,6 +59,11 @@ export mutation update(edit db: State, edit tx: Tx, id: Text, change: Edit<Detai
     fail calls.invalid("Its sharpenings would leave no metal at all.", field: "starting_thickness")
   }
 
+  // Only this cutter can have had the number, so it stays unique.
+  spec number = now.number_key()
+  prove db.cutters.count_by(it => it.number, number)
+    == if was.number_key() == number { 1 } else { 0 }
+
   db.record(edit tx, id, saved, :edited(was: was, now: now))
   now
 }
