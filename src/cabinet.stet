@@ -11,8 +11,12 @@ pub data Cabinet { cutters: List<Listed>, gears_left: Int, unestimated: Int }
 export query list(user: User, db: State) -> Cabinet {
   spec register = db.cutters.entries()
 
-  // There's a row for each cutter, and the total is the sum of the rows.
+  // Each cutter has one row, with its own figures, and the total is the sum of the rows.
   claim succeeds and result.cutters.size == register.size
+  claim succeeds and every (id, saved) in register {
+    result.cutters.any(row => row.id == id and row.describes(saved))
+  }
+
   claim succeeds and every row in result.cutters { row.is_estimated_from(db) }
   claim succeeds and result.gears_left == result.cutters.sum(it => it.gears_left else 0)
 

@@ -16,6 +16,7 @@ export mutation take_out(edit db: State, edit tx: Tx, id: Text) {
   claim succeeds == (was is some(it) and it.place is :cabinet and not meaning.is_finished(it))
   claim if succeeds and was is some(it) {
     db.cutters.row(id)?.place is some(:out(loan))
+      and Tx.new_id returned loan.run_id
       and loan.operator_id == tx.user_id
       and loan.taken_at == tx.now
       and db.saved_only(old db, id, Cutter { ..it, place: :out(loan) })

@@ -48,6 +48,7 @@ pub data History {
 
 export query of_cutter(user: User, db: State, id: Text) -> History {
   claim succeeds == (db.cutters.row(id) is not none)
+  claim if db.cutters.row(id) is some(it) { succeeds and result.cutter.describes(it) }
 
   // It has the same estimate as the cabinet does, and the sums that it shows end in that estimate.
   claim if succeeds {

@@ -38,6 +38,16 @@ pub spec fn Listed.is_estimated_from(self, db: State) -> Bool {
     and @is_borrowed == (has_averages and not saved.sharpenings.any(meaning.is_counted))
 }
 
+// The row has the saved cutter's own figures, and is Ready exactly if it can be taken.
+pub spec fn Listed.describes(self, saved: Cutter) -> Bool {
+  @number == saved.details.number
+    and @type_name == saved.details.type_name
+    and @starting == saved.details.starting_thickness
+    and @minimum == saved.details.minimum_thickness
+    and @thickness.units - @minimum.units == meaning.spare_microns(saved)
+    and (@status is :ready) == (saved.place is :cabinet and not meaning.is_finished(saved))
+}
+
 // The run of a cutter that's out or waiting. `since` is when it was taken or handed in, and `gears`
 // is none until it has been handed in.
 pub data OpenRun {
@@ -54,6 +64,7 @@ pub data OpenRun {
 pub fn all(db: State, user: User) -> List<Listed> {
   spec register = db.cutters.entries()
   claim result.size == register.size
+  claim every (id, saved) in register { result.any(row => row.id == id and row.describes(saved)) }
   claim every row in result { row.is_estimated_from(db) }
   claim result.sum(it => it.gears_left else 0)
     == register.sum(it => gears_among(it.1, register) else 0)

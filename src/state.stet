@@ -30,8 +30,9 @@ pub type State {
   pub names: store.Table<Text, UserName> = store.Table(),
   pub invitations: store.Table<Text, Sponsors> = store.Table(),  // by the invited member's id
   pub cutters: store.Table<Text, Cutter, store.InMemory, CutterIndexes> = store.Table(),  // by id
-  // By the cutter's id and then the entry's, which sorts after earlier ones.
-  pub log: store.Table<(Text, Text), Entry> = store.Table(),
+  // By the cutter's id and then the entry's, which sorts after earlier ones. Only `record` can add
+  // to it, so a change can't be logged without a proof that its event is right.
+  pub readonly log: store.Table<(Text, Text), Entry> = store.Table(),
 }
 
 pub State is store.Tables
@@ -79,7 +80,9 @@ pub State is saved_state.Stored {
     is_toolroom = roles.is_toolroom(tx.role)
 
     only_own_name = names.all_changes(before.names, (member_id, _, _) => member_id == tx.user_id)
-    tx.guard_rule("only the toolroom can set someone else's name", only_own_name or is_toolroom)
+    kept_names =
+      tx.keeps_rule("only the toolroom can set someone else's name", only_own_name or is_toolroom)
+    proved require kept_names
 
     same_thickness =
       cutters.all_changes(before.cutters, (_, was, now) => { rules.leaves_thickness(was, now) })

@@ -7,6 +7,8 @@ import ./register { hob }
 const fresh = Cutter { details: hob("H-1") }
 const scrapped = Cutter { ..fresh, scrapped_for: "Cracked" }
 
+pub fn empty_state() -> State { State {} }
+
 fn loan_to(operator_id: Str) -> Loan {
   Loan { run_id: "run", operator_id, taken_at: Moment.epoch() }
 }

@@ -5,7 +5,7 @@ import ../share/measures { Grind, Mm, Thickness }
 import ./cabinet
 import ./cutter { Cutter, Details, Place, Sharpening }
 import ./history
-import ./state { State, handed_in_by, out_with, run_by }
+import ./state { State, empty_state, handed_in_by, out_with, run_by }
 import ./stock
 import ./trend
 import ./wear
@@ -53,7 +53,7 @@ fn saved_as(number: Int, drawn: Drawn) -> Cutter {
 
 // The ids aren't in the order of the numbers, since 10 comes before 2.
 fn register_of(all: [Drawn]) -> State {
-  var db = State {}
+  var db = empty_state()
   for i, drawn in all { db.cutters.insert("{i}", saved_as(i, drawn)) }
   db
 }
