@@ -95,6 +95,15 @@ fn cut_in_two(sorted_runs: [Sharpening]) -> Int? {
     every at in 0..sorted_runs.size { not can_cut(sorted_runs, at) }
   }
 
+  // No cut is nearer the middle.
+  claim if result is some(cut) {
+    every at in 0..sorted_runs.size {
+      if can_cut(sorted_runs, at) {
+        (2 * cut - sorted_runs.size).abs() <= (2 * at - sorted_runs.size).abs()
+      }
+    }
+  }
+
   middle = try sorted_runs.get(sorted_runs.size / 2)
   before = sorted_runs.partition_point(it => it.run.gears < middle.run.gears)
   after = sorted_runs.partition_point(it => it.run.gears <= middle.run.gears)
@@ -110,6 +119,13 @@ fn cuts_in_three(sorted_runs: [Sharpening]) -> (Int, Int)? {
     can_cut(sorted_runs, first)
       and can_cut(sorted_runs, second)
       and second - first >= least_runs_in_band
+  }
+
+  // It finds three bands whenever that's possible.
+  claim every first in 0..sorted_runs.size {
+    every second in first + least_runs_in_band..sorted_runs.size {
+      if can_cut(sorted_runs, first) and can_cut(sorted_runs, second) { result is not none }
+    }
   }
 
   var splits = List<(Int, Int)>()
