@@ -1,7 +1,12 @@
 # Notes
 
 ## Open questions
-There are none.
+1. **Should one run outweigh a type's whole history?** Today a cutter goes by its own runs from its first. If its type gives it 900 gears, one trial run of 5 gears cuts that to 40, and one first grind of 0.001 mm raises it to 200,000. The total and the stock follow. It could go by its type until it has three runs.
+2. **Should a type that has run out stay flagged?** Today it shows None left, and after twelve weeks with nothing handed in, Not in use, even if that's because there was nothing to use. A type whose only cutter has been out for that long shows Not in use too. It could stay flagged until its cutters are scrapped.
+3. **Should spaces inside a number or a type count?** Today they do, so H 1 typed with one space and with two are different cutters that look the same, and a type can split its history in that way. They could be collapsed, once any such pairs have been renamed.
+4. **Should editing a cutter's thicknesses ask before it wears the cutter out?** Today only a grind asks. The edit is logged, and can be undone.
+5. **Should one account's changes be limited?** Today a script that's signed in as an operator can add about 95,000 log entries in a minute before Stet refuses it. They're never removed, and that cutter's screen then downloads about 13 MB. There could be a daily limit, and the log could be sent a page at a time.
+6. **Should the wear chart have a table of its dots?** Today a dot's cutter is only in its tooltip, so someone with only a keyboard has to look through each cutter's runs.
 
 ## Rules that always hold
 ### Who may do what
@@ -39,7 +44,7 @@ There are none.
 - Every counted run is in exactly one group, with all the others of its length.
 
 ## Other rules that people will notice
-- Numbers and types are matched without regard to case, or to spaces around them. A cutter takes the spelling that its type already has.
+- Numbers and types are matched without regard to case, or to spaces around them. A cutter takes the spelling that its type already has, so while a type has several cutters, an edit can't change only its capitals.
 - Thickness is in millimeters, to three decimal places. A run is from 0 to 1,000,000 gears.
 - The gears in an average run are rounded down too.
 - A grind that takes a cutter below its minimum is recorded, after the page has asked once more. So is a correction to a grind that does that.
@@ -50,4 +55,4 @@ There are none.
 - Each group's line is drawn over the dots, and is wider than a dot even if its runs are all one length. One that's off the chart's scale sits along the top, and the legend says so.
 - An operator can correct their own count until the cutter is sharpened. The toolroom can correct any run at any time, even a scrapped cutter's last one, and the thickness and the estimate follow.
 - A scrapped cutter keeps its number, its history still counts for its type, and it can be returned to service, in the place where it was.
-- A type's pace is the gears handed in over the last twelve weeks, or since its first use if that's later, and needs two weeks of use. A type that lasts under eight weeks at that pace is flagged to order.
+- A type's pace is the gears handed in over the last twelve weeks, or since its first use if that's later, and needs two weeks of use. A run that's still out isn't use yet. The pace is rounded up to whole gears a week and the weeks are rounded down, so a type that's seldom used may be flagged early. A type that lasts under eight weeks at that pace is flagged to order.

@@ -27,14 +27,14 @@ These are proved for every change that the server can make, and checked again as
 - A run keeps its id, its operator and the time that it began, however it's handed in, recounted, sharpened or corrected. A past run is never made up or removed.
 - No cutter is deleted, each change to one adds to its log, and the log is never rewritten.
 - No two cutters have the same number, a minimum is never more than the starting thickness, a thickness is always more than zero, and a scrapped cutter is never out. A new release also checks these four on the rows that it starts with.
-
-That only the toolroom can set someone else's name is checked as each change is saved, and isn't proved.
+- Only the toolroom can set someone else's name.
 
 ### What's accepted
 These are proved of the ten functions that register, edit, take, put back, hand in, recount, sharpen, correct, scrap and restore a cutter. Getting a request to them, with the right person and role, is only tested.
 
 - Each succeeds exactly when its request is valid, so none of them can refuse everything. The claims at the top of each say what's valid.
 - Each then saves what was asked, and changes nothing else about that cutter or any other. That a cutter takes its type's usual spelling is only tested.
+- Taking a cutter starts a run with a new id from the store, and whatever ends, recounts or sharpens that run has to name it.
 - The event that each gives to the log is of the right kind, and has the right figures. Writing it there and showing it are only tested.
 
 ### Estimates
@@ -46,6 +46,7 @@ These are proved of the function that estimates one cutter. A run is counted if 
 
 These are proved of the server's replies, starting from the saved cutters. Drawing them on the page is only tested.
 
+- The cabinet has one row for each cutter. That row and the cutter's screen have its own number, type and thicknesses, and say Ready exactly when it can be taken.
 - The cabinet and a cutter's screen give it that same estimate. Its type's runs are those of every cutter of the type, even a scrapped one, and of no other.
 - The cabinet's total is the sum of its rows, and of every saved cutter's estimate. It says how many cutters it leaves out for having none.
 - The stock lists each cutter's type once, with the sum of that type's estimates, or with no figure if one is missing.
@@ -59,14 +60,14 @@ These are proved of the functions that group and judge a type's runs. That the c
 - The longest group is compared with the cheapest other, or the shorter of two that tie, and their difference is given to the nearest percent.
 - The answer is Yes exactly when the longest runs cost at least 9.5% more, and the group that's advised then costs no more than any other. They're said to cost less from 9.5% less.
 
-That there are three groups where possible, and that the split is the most even, are tested against a slow model that tries every split.
+The search for a cut is proved to find the most even one, and the search for two cuts to find a pair whenever there is one. That the groups then follow the most even pair, and how ties go, are only tested, against a slow model that tries every split.
 
 ### Only tested
-Everything else is only tested: the stock's pace, weeks and counts of cutters, the order of each list, accounts and roles, who may read what, and all that the page shows. The tests include drawn cabinets that are compared with a slow model, people acting at once, screens that are out of date, lost replies, crashes, and the built server with 1,000 cutters and 10,000 runs, half of them of one type.
+Everything else is only tested: the stock's pace, weeks and counts of cutters, the order of each list, a cutter's list of runs, accounts, roles and invitations, who may read what, and all that the page shows. The tests include drawn cabinets that are compared with a slow model, people acting at once, screens that are out of date, lost replies, crashes, each table at widths from a phone's to a desk's, and the built server with 1,000 cutters and 10,000 runs, half of them of one type.
 
 ## Finding your way
 
-- src/ is the server. Start with cutter.stet for the data, state.stet and rules.stet for the rules, access.stet for who may do what, life.stet for the estimate, and trend.stet for the wear chart's groups, which the code calls bands. meaning.stet defines the terms that the claims use.
+- src/ is the server. Start with cutter.stet for the data, state.stet and rules.stet for the rules, access.stet for who may do what, invitations.stet for when a link lapses, life.stet for the estimate, and trend.stet for the wear chart's groups, which the code calls bands. meaning.stet defines the terms that the claims use.
 - site/ is the page, which starts in site/src/app.stet.
 - The .tests files are the tests. `busy_workshop()` in src/workshop.tests fills a simulated server, which suits screenshots.
 - No table is private, since everyone who is signed in may see every cutter. Email addresses are kept with the accounts, and only the toolroom sees them.
