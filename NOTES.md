@@ -1,12 +1,7 @@
 # Notes
 
 ## Open questions
-1. **Should one run outweigh a type's whole history?** Today a cutter goes by its own runs from its first. If its type gives it 900 gears, one trial run of 5 gears cuts that to 40, and one first grind of 0.001 mm raises it to 200,000. The total and the stock follow. It could go by its type until it has three runs.
-2. **Should a type that has run out stay flagged?** Today it shows None left, and after twelve weeks with nothing handed in, Not in use, even if that's because there was nothing to use. A type whose only cutter has been out for that long shows Not in use too. It could stay flagged until its cutters are scrapped.
-3. **Should spaces inside a number or a type count?** Today they do, so H 1 typed with one space and with two are different cutters that look the same, and a type can split its history in that way. They could be collapsed, once any such pairs have been renamed.
-4. **Should editing a cutter's thicknesses ask before it wears the cutter out?** Today only a grind asks. The edit is logged, and can be undone.
-5. **Should one account's changes be limited?** Today a script that's signed in as an operator can add about 95,000 log entries in a minute before Stet refuses it. They're never removed, and that cutter's screen then downloads about 13 MB. There could be a daily limit, and the log could be sent a page at a time.
-6. **Should the wear chart have a table of its dots?** Today a dot's cutter is only in its tooltip, so someone with only a keyboard has to look through each cutter's runs.
+There are none.
 
 ## Rules that always hold
 ### Who may do what
@@ -26,6 +21,7 @@
 - A cutter that has been handed in only gets back to the cabinet by being sharpened, which grinds off at least 0.001 mm. One that has cut nothing can be put back instead.
 - Nobody can grind away all the metal that a cutter has, or more.
 - No two cutters have the same number.
+- No number or type is newly saved with extra spaces in it.
 - A cutter's minimum is never more than its starting thickness.
 - Only a cutter that's out can be handed in. A run keeps its loan, which says who took the cutter and when, as it's handed in, recounted, sharpened and corrected. A past run is never made up or removed.
 - A cutter that's out has to be handed in or put back before it's scrapped.
@@ -34,20 +30,28 @@
 ### Estimates
 - Remaining sharpenings are rounded down, so the estimate never counts on one that would take a cutter below its minimum.
 - The edge that a cutter has now counts, so a sharp cutter with three sharpenings left has four runs in it. A cutter that's out keeps that run until it's handed in, and one that's waiting to be sharpened doesn't have it.
-- A cutter goes by its own counted runs, and until it has one, by those of the other cutters of its type. If none of those has one either, it has no estimate, and the cabinet's total says that it's left out.
+- A cutter with fewer than three counted runs is estimated from all of its type's, including its own and those of scrapped cutters. Any other is estimated from its own alone. That holds on every screen and in every total, and after a correction too.
+- If its type has no counted run, a cutter has no estimate, and the cabinet's total says that it's left out.
 - Damage isn't wear. The metal is gone, so it comes off the thickness. But a sharpening that the toolroom marks as damage, or whose run cut no gears, isn't counted in the averages or the chart's verdict.
 - A cutter below its minimum thickness contributes no future gears, and nor does a scrapped one.
 - The cabinet's total is the sum of its cutters' estimates.
+
+### Stock
+- A type with no gears left and a cutter that isn't scrapped always shows None left, however long ago it was used. It sorts with those that have no weeks left.
+- A type isn't Not in use while one of its cutters is out.
 
 ### Wear
 - It's only too soon to say when a type's counted runs can't be divided into two or more shorter ones and two or more longer ones.
 - Every counted run is in exactly one group, with all the others of its length.
 
 ## Other rules that people will notice
-- Numbers and types are matched without regard to case, or to spaces around them. A cutter takes the spelling that its type already has, so while a type has several cutters, an edit can't change only its capitals.
+- When a cutter is registered or edited, each stretch of white space inside its number or type, including tabs and no-break spaces, is saved as one ordinary space. One space still differs from none, so H 1 and H1 are two cutters. The limits on their length apply to what was typed.
+- Numbers and types are then matched without regard to case, or to spaces around them. A cutter takes the spelling that its type already has, so while a type has several cutters, an edit can't change only its capitals.
 - Thickness is in millimeters, to three decimal places. A run is from 0 to 1,000,000 gears.
 - The gears in an average run are rounded down too.
 - A grind that takes a cutter below its minimum is recorded, after the page has asked once more. So is a correction to a grind that does that.
+- An edit asks in the same way if its starting or minimum thickness would take a cutter, even a scrapped one, from at or above its minimum to below it. Declining saves nothing, and leaves the form as it was typed. No other edit asks, so thicknesses that can't be saved are just refused.
+- A cutter's screen says whose runs its estimate used, and how many. While they're its type's, it also says that the cutter goes by its own once it has three, and the cabinet marks its gears with ≈.
 - A cutter with two sharpenings left, or fewer, is marked Low in the cabinet, unless it's worn out or scrapped.
 - Runs are only compared within a type, in groups by length that have at least two runs each. There are three groups if that's possible, and otherwise two. If even two are impossible, any runs are shown as one group.
 - Of the possible splits, the most even is taken: the one whose groups' numbers of runs have the smallest sum of squares. On a tie, it's the one with fewest runs in the shortest group, and then in the middle one.
@@ -56,3 +60,4 @@
 - An operator can correct their own count until the cutter is sharpened. The toolroom can correct any run at any time, even a scrapped cutter's last one, and the thickness and the estimate follow.
 - A scrapped cutter keeps its number, its history still counts for its type, and it can be returned to service, in the place where it was.
 - A type's pace is the gears handed in over the last twelve weeks, or since its first use if that's later, and needs two weeks of use. A run that's still out isn't use yet. The pace is rounded up to whole gears a week and the weeks are rounded down, so a type that's seldom used may be flagged early. A type that lasts under eight weeks at that pace is flagged to order.
+- If a type's pace would be zero while one of its cutters is out, it has no pace. It then shows Too soon to say, unless it's None left.
