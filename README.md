@@ -11,7 +11,7 @@ Open http://127.0.0.1:8080 and sign in, as the toolroom lead. Register a few cut
     sharpenings left = (thickness − minimum) ÷ the average grind, rounded down
     gears left       = (sharpenings left + the edge that it has now) × the average run
 
-Each cutter's screen shows these sums. [NOTES.md](NOTES.md) has the rules, and what was decided where the brief is silent.
+The averages are its type's until a cutter has three counted runs of its own. Each cutter's screen shows these sums. [NOTES.md](NOTES.md) has the rules, and what was decided where the brief is silent.
 
 ## What's proved, and what's only tested
 
@@ -40,14 +40,14 @@ These are proved of the ten functions that register, edit, take, put back, hand 
 ### Estimates
 These are proved of the function that estimates one cutter. A run is counted if it cut gears and isn't marked as damage.
 
-- The averages come from exactly the cutter's own counted runs, or if it has none, from its type's, and it says which. With neither, a cutter that's in service has no estimate.
+- The averages come from exactly the cutter's own counted runs if it has three, and otherwise from its type's, and it says which. So one or two runs never decide an estimate while the type has more. A cutter that's in service only has no estimate if there are no runs to go by.
 - The sharpenings left are the most that fit above the minimum, at the average grind.
 - A cutter that's below its minimum or scrapped has no gears left. Any other that has an estimate gets an average run, rounded down, from each sharpening, and from its present edge unless it's waiting.
 
 These are proved of the server's replies, starting from the saved cutters. Drawing them on the page is only tested.
 
 - The cabinet has one row for each cutter. That row and the cutter's screen have its own number, type and thicknesses, and say Ready exactly when it can be taken.
-- The cabinet and a cutter's screen give it that same estimate. Its type's runs are those of every cutter of the type, even a scrapped one, and of no other.
+- The cabinet and a cutter's screen give it that same estimate. Its type's runs are those of every cutter of the type, including itself and any that's scrapped, and of no other.
 - The cabinet's total is the sum of its rows, and of every saved cutter's estimate. It says how many cutters it leaves out for having none.
 - The stock lists each cutter's type once, with the sum of that type's estimates, or with no figure if one is missing.
 

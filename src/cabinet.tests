@@ -11,25 +11,25 @@ test "the cabinet shows each cutter's life, and the total" with scenarios, test_
   play(() => {
     (lead, ann) = (signed_in("admin"), joined("ann"))
     ids = ["H-1", "H-2", "H-3", "H-4"].map(number => registered(number))
-    work(lead, ids[0], [(100, 0.25), (121, 0.3)])  // 5 sharpenings and its edge, at 110 gears
-    work(lead, ids[1], [(200, 0.7)])               // 1 sharpening and no edge, at 200
-    work(lead, ids[2], [(60, 0.75), (119, 1.5)])   // below its minimum
+    work(lead, ids[0], [(100, 0.2), (121, 0.2), (110, 0.15)])  // 7 sharpenings and its edge, at 110
+    work(lead, ids[1], [(200, 0.7)])  // 1 sharpening and no edge, at its type's 120
+    work(lead, ids[2], [(60, 0.75), (129, 2.2)])  // below its minimum
     _ = used(ann, ids[1], 50)
-    _ = taken(ann, ids[3])  // The type's 5 runs average 0.7 mm and 120 gears, so it has 3 runs.
+    _ = taken(ann, ids[3])  // The type's 6 runs average 0.7 mm and 120 gears, so it has 3 runs.
     _ = registered("H-5", type_name: "HOB M2")
     _ = registered("S-1", type_name: "Shaper m4")
 
     tab = ann.open_tab("/")
     expect tab.texts(css("td .thickness"))
-      == ["11.450 mm", "11.300 mm", "9.750 mm", "12.000 mm", "12.000 mm", "12.000 mm"]
-    expect tab.texts(css("td .sharpenings-left")) == ["5", "1", "0", "2", "2", "–"]
-    expect tab.texts(css("td .gears-left")) == ["660", "200", "0", "≈ 360", "≈ 360", "No history"]
+      == ["11.450 mm", "11.300 mm", "9.050 mm", "12.000 mm", "12.000 mm", "12.000 mm"]
+    expect tab.texts(css("td .sharpenings-left")) == ["7", "1", "0", "2", "2", "–"]
+    expect tab.texts(css("td .gears-left")) == ["880", "≈ 120", "0", "≈ 360", "≈ 360", "No history"]
     expect tab.texts(css("tr:has(.meter.low) .row-link")) == ["H-2", "H-3", "H-4", "H-5"]
     expect tab.attribute(css("tbody tr:first-child .meter > span"), "style") is some(style)
       and style.contains("72%")
     expect tab.attribute(css("tbody tr:first-child .meter"), "aria-label")
       == "72% of its spare metal is left"
-    expect tab.texts(css(".totals .figure")) == ["1,580", "3", "1", "1", "1"]
+    expect tab.texts(css(".totals .figure")) == ["1,720", "3", "1", "1", "1"]
     expect tab.is_visible("Leaves out 1 cutter with no history")
   })
 }
@@ -55,9 +55,10 @@ test "at any width, the word Low marks just the usable cutters with two sharpeni
   play(() => {
     lead = signed_in("admin")
 
-    // These leave 3, 2, 1 and 0 sharpenings, and then the minimum exactly, and then less.
+    // These leave 3, 2, 1 and 0 sharpenings, and then the minimum exactly, and then less. Each
+    // has a type to itself, so that only its own grind is in its average.
     grinds: List<Grind> = [0.5, 0.501, 1, 1.5, 2, 2.001]
-    ids = List.filled_by(grinds.size, i => registered("H-{i + 1}"))
+    ids = List.filled_by(grinds.size, i => registered("H-{i + 1}", type_name: "Hob m{i + 1}"))
     for i, id in ids { work(lead, id, [(100, grinds[i])]) }
     _ = taken(lead, ids[1])
     _ = used(lead, ids[2], 100)

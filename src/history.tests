@@ -7,6 +7,13 @@ import ./main { play }
 import ./register { hob }
 import ./toolroom { work }
 
+// What a cutter's screen says about the runs behind its estimate.
+fn source(tab: BrowserTab) -> Text { tab.texts(css(".working + p")).join("") }
+
+fn from_type(runs: Str) -> Text {
+  "The averages come from its type's {runs}. It goes by its own once it has three."
+}
+
 test "a cutter's screen shows its runs, and the sums behind its estimate"
     with scenarios, test_tabs {
   play(() => {
@@ -22,7 +29,7 @@ test "a cutter's screen shows its runs, and the sums behind its estimate"
       "4 runs one after each sharpening, and one on the edge it has now",
       "440 gears at 110 gears a run",
     ]
-    expect tab.is_visible("The averages come from its own 2 ordinary runs.")
+    expect source(tab) == from_type("2 ordinary runs")
     expect tab.texts(css(".runs tbody tr:first-child td"))[..8]
       == ["3", "Mar 1, 2027", "ann", "20", "0.500 mm", "25.00 µm", "10.950 mm", "Damaged Crashed"]
     expect tab.texts(css(".runs td:nth-child(7)")) == ["10.950 mm", "11.450 mm", "11.750 mm"]
@@ -46,12 +53,74 @@ test "a cutter with no estimate of its own says why" with scenarios, test_tabs {
     work(lead, first, [(100, 0.9), (80, 1.11)])
     tab.reload()
     expect tab.texts(css(".totals .figure"))[..2] == ["180", "1"]
-    expect tab.is_visible("The averages come from its type's 2 ordinary runs.")
+    expect source(tab) == from_type("2 ordinary runs")
 
     tab.visit("/cutters/{first}")
     expect tab.is_visible("It's 0.010 mm below its minimum, so it counts for no more gears.")
     tab.visit("/cutters/nothing")
     expect tab.is_visible("There's no such cutter.")
+  })
+}
+
+// Has the lead register a cutter with 4 mm to grind away.
+pub fn registered_thick(number: Str, type_name: Str = "Hob m2") -> Text {
+  details = Details { ..hob(number, type_name: type_name), starting_thickness: 14 }
+  signed_in("admin").send(Server.register.add(details))
+}
+
+test "a trial run doesn't outweigh its type's history, on any screen" with scenarios, test_tabs {
+  play(() => {
+    (proven, young, lead) = (registered_thick("H-1"), registered_thick("H-2"), signed_in("admin"))
+    work(lead, proven, List.filled(10, (120, Grind(0.25))))
+    work(lead, young, [(8, 0.15)])
+    tab = lead.open_tab("/cutters/{young}")
+    expect tab.texts(css(".totals .figure"))[..2] == ["1,744", "15"]
+    expect tab.texts(css(".working li"))[3] == "1,744 gears at 109 gears a run"
+    expect source(tab) == from_type("11 ordinary runs")
+
+    tab.visit("/")
+    expect tab.texts(css("td .sharpenings-left")) == ["6", "15"]
+    expect tab.texts(css("td .gears-left")) == ["840", "≈ 1,744"]
+    expect tab.attribute(css("span.gears-left"), "data-tip")
+      == "Estimated from its type's runs, until it has three of its own"
+    expect tab.texts(css(".totals .figure"))[0] == "2,584"
+    tab.visit("/stock")
+    expect tab.texts(css("tbody strong")) == ["2,584"]
+  })
+}
+
+test "a cutter goes by its own runs from its third, until a correction takes that away"
+    with scenarios, test_tabs {
+  play(() => {
+    (id, lead) = (registered_thick("H-2"), signed_in("admin"))
+    work(lead, registered_thick("H-1"), List.filled(10, (120, Grind(0.25))))
+    work(lead, id, [(8, 0.15), (120, 0.25)])
+    tab = lead.open_tab("/cutters/{id}")
+    expect tab.texts(css(".totals .figure"))[..2] == ["1,650", "14"]
+    expect source(tab) == from_type("12 ordinary runs")
+
+    work(lead, id, [(100, 0.2)])
+    tab.reload()
+    expect tab.texts(css(".totals .figure"))[..2] == ["1,368", "17"]
+    expect tab.texts(css(".working li"))[3] == "1,368 gears at 76 gears a run"
+    expect source(tab) == "The averages come from its own 3 ordinary runs."
+
+    tab.click("Correct run 3")
+    tab.click("Damaged, not just worn")
+    tab.click("Save")
+    expect tab.texts(css(".totals .figure"))[..3] == ["1,650", "14", "13.400"]
+    expect source(tab) == from_type("12 ordinary runs")
+  })
+}
+
+test "the only cutter of a type has an estimate from its first run" with scenarios, test_tabs {
+  play(() => {
+    (id, lead) = (registered_thick("S-1", type_name: "Shaper"), signed_in("admin"))
+    work(lead, registered_thick("H-1"), [(8, 0.15)])
+    work(lead, id, [(120, 0.25)])
+    tab = lead.open_tab("/cutters/{id}")
+    expect tab.texts(css(".totals .figure"))[..2] == ["1,920", "15"]
+    expect source(tab) == from_type("1 ordinary run")
   })
 }
 

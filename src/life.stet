@@ -1,7 +1,11 @@
 // The estimate of how much life a cutter has left.
 import ../share/measures { Mm }
 import ./cutter { Cutter, Sharpening }
-import ./meaning { fits, is_counted, spare_microns, sums_in, sums_of, sums_of_type }
+import ./meaning { fits, is_young, spare_microns, sums_in, sums_of, sums_of_type }
+
+// A cutter needs this many counted runs to go by its own, so that one odd run can't outweigh its
+// type's history.
+const own_runs_needed = 3
 
 // The totals of some ordinary runs, from which the averages come.
 pub data Tally { runs: Size = 0, gears: Size = 0, ground: Mm = 0 } where runs == 0 or ground > 0
@@ -74,7 +78,8 @@ pub fn Life.sharpenings_left(self) -> Int? {
   }
 }
 
-// A cutter goes by its own history if it has any, and otherwise by its type's.
+// A cutter goes by its own history once it has enough, and until then by `of_type`, which includes
+// its own runs.
 pub fn estimate(saved: Cutter, of_type: Tally) -> Life {
   // A cutter that's below its minimum or scrapped contributes nothing, and no other is written off.
   claim (result is :finished) == (spare_microns(saved) < 0 or saved.scrapped_for is not none)
@@ -82,18 +87,21 @@ pub fn estimate(saved: Cutter, of_type: Tally) -> Life {
     result.gears_left() == 0 and result.sharpenings_left() == 0
   }
 
-  // Any other has an estimate exactly when it or its type has a counted run.
+  // Any other has an estimate exactly when it has three counted runs, or its type has one.
   claim if result is not :finished {
-    (result is :unknown) == (not saved.sharpenings.any(is_counted) and of_type.runs == 0)
+    (result is :unknown) == (is_young(saved) and of_type.runs == 0)
   }
 
-  // The averages come from its own counted runs, or failing those from its type's, and it says
-  // which.
+  // The averages come from its type's counted runs while it's young, and then from its own alone,
+  // and it says which.
   claim if result is :estimated(working) {
-    working.is_borrowed == not saved.sharpenings.any(is_counted)
+    working.is_borrowed == is_young(saved)
       and sums_in(working.history)
         == if working.is_borrowed { sums_in(of_type) } else { sums_of(saved.sharpenings) }
   }
+
+  // One or two runs never decide an estimate while its type has more to go by.
+  claim if result is :estimated(working) { working.history.runs >= min(of_type.runs, 3) }
 
   // Its sharpenings, at the average grind, never take it below its minimum. One more would.
   claim if result is :estimated(working) {
@@ -124,7 +132,8 @@ pub fn estimate(saved: Cutter, of_type: Tally) -> Life {
   if saved.is_worn_out() or saved.is_scrapped() { return :finished }
 
   own = tally_of(saved.sharpenings)
-  history = if own.runs > 0 { own } else { of_type }
+  is_borrowed = own.runs < own_runs_needed
+  history = if is_borrowed { of_type } else { own }
   if history.runs == 0 { return :unknown }
 
   sharpenings_left = grinds_within(saved.thickness() - saved.details.minimum_thickness, history)
@@ -133,7 +142,7 @@ pub fn estimate(saved: Cutter, of_type: Tally) -> Life {
   runs_left = if has_edge { sharpenings_left + 1 } else { sharpenings_left }
   :estimated(Working {
     history,
-    is_borrowed: own.runs == 0,
+    is_borrowed,
     sharpenings_left,
     has_edge,
     gears_per_run,

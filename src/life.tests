@@ -1,9 +1,10 @@
 import ../share/measures { Grind }
 import ./state { handed_in_by, sharpened }
 
-// Each of these cutters starts at 12 mm, and has a minimum of 10 mm.
-fn left(saved: Cutter, of_type: Tally = Tally {}) -> (Int?, Int?) {
-  life = estimate(saved, of_type)
+// Each of these cutters starts at 12 mm, and has a minimum of 10 mm. `others` has the runs of the
+// rest of its type.
+fn left(saved: Cutter, others: Tally = Tally {}) -> (Int?, Int?) {
+  life = estimate(saved, others.plus(tally_of(saved.sharpenings)))
   (life.sharpenings_left(), life.gears_left())
 }
 
@@ -33,11 +34,19 @@ test "a cutter that's waiting has used its edge" {
   expect left(Cutter { ..sharpened([(100, 1.5)]), place: waiting }) == (some(0), some(0))
 }
 
-test "a cutter goes by its type until it has a history of its own" {
-  of_type = Tally { runs: 2, gears: 100, ground: 1 }
+test "a cutter goes by its type until it has three runs of its own" {
+  others = Tally { runs: 2, gears: 100, ground: 1 }
+  run = (100, Grind(0.25))
   expect left(sharpened([])) == (none, none)
-  expect left(sharpened([]), of_type: of_type) == (some(4), some(250))
-  expect left(sharpened([(100, 0.25)]), of_type: of_type) == (some(7), some(800))
+  expect left(sharpened([]), others: others) == (some(4), some(250))
+
+  // With its own, the type's runs average 0.417 mm and 66 gears, and then 0.375 mm and 75.
+  expect left(sharpened([run]), others: others) == (some(4), some(330))
+  expect left(sharpened([run, run]), others: others) == (some(4), some(375))
+  expect left(sharpened([run, run, run]), others: others) == (some(5), some(600))
+
+  // A run that cut no gears isn't one of the three.
+  expect left(sharpened([run, run, (0, 0.25)]), others: others) == (some(3), some(300))
 }
 
 test "damage costs a cutter its metal, but isn't expected to happen again" {
@@ -76,5 +85,5 @@ test "the estimate is what grinding step by step would give" (runs: List<(SmallR
     thickness -= microns
   }
 
-  expect estimate(saved, Tally {}).gears_left() == cut
+  expect left(saved).1 == cut
 }

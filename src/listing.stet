@@ -11,7 +11,7 @@ import ./meaning { gears_among }
 import ./state { State }
 
 // What's left is none if there's no history to go by. `is_borrowed` says that it's estimated from
-// other cutters of the same type.
+// all the runs of its type, since it has too few of its own.
 pub data Listed {
   key id: Text,
   number: Text,
@@ -35,7 +35,7 @@ pub spec fn Listed.is_estimated_from(self, db: State) -> Bool {
   has_averages = not meaning.is_finished(saved) and @gears_left is not none
   @sharpenings_left == meaning.sharpenings_in(saved, of_type)
     and @gears_left == meaning.gears_in(saved, of_type)
-    and @is_borrowed == (has_averages and not saved.sharpenings.any(meaning.is_counted))
+    and @is_borrowed == (has_averages and meaning.is_young(saved))
 }
 
 // The row has the saved cutter's own figures, and is Ready exactly if it can be taken.

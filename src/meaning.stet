@@ -48,8 +48,10 @@ pub spec fn is_finished(saved: Cutter) -> Bool {
   spare_microns(saved) < 0 or saved.scrapped_for is not none
 }
 
+pub spec fn is_young(saved: Cutter) -> Bool { saved.sharpenings.count(is_counted) < 3 }
+
 spec fn history_of(saved: Cutter, of_type: Sums) -> Sums {
-  if saved.sharpenings.any(is_counted) { sums_of(saved.sharpenings) } else { of_type }
+  if is_young(saved) { of_type } else { sums_of(saved.sharpenings) }
 }
 
 // What a cutter has left is none if there's no history to go by.

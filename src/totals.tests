@@ -23,7 +23,7 @@ type FewGears = Int where 0 <= it <= 300
 type FewMicrons = Int where 1 <= it <= 400
 type Spare = Int where 0 <= it <= 2_000
 data DrawnRun { gears: FewGears, microns: FewMicrons, was_damaged: Bool }
-type DrawnRuns = List<DrawnRun> where it.size <= 4
+type DrawnRuns = List<DrawnRun> where it.size <= 6
 type Fate = in_use | kept | scrapped  // Most cutters aren't scrapped.
 data Drawn { spelling: Spelling, spare: Spare, runs: DrawnRuns, place: Where, fate: Fate }
 
@@ -65,7 +65,7 @@ fn modeled(drawn: Drawn, all: [Drawn]) -> Left {
   spare = drawn.spare - drawn.runs.sum(run => Int(run.microns))
   if spare < 0 or drawn.fate is :scrapped { return Left { sharpenings: 0, gears: 0 } }
 
-  is_borrowed = counted([drawn]).is_empty()
+  is_borrowed = counted([drawn]).size < 3
   runs = counted(if is_borrowed { of_type(all, drawn.spelling.type_key) } else { [drawn] })
   if runs.is_empty() { return Left { sharpenings: none, gears: none } }
 

@@ -83,7 +83,7 @@ pub view GearsLeft(cutter: Listed) {
     none => <span class="gears-left muted">"No history"</span>
     some(gears) if cutter.is_borrowed => <span
       class="gears-left"
-      data-tip="Estimated from other cutters of this type"
+      data-tip="Estimated from its type's runs, until it has three of its own"
     >
       "≈ {gears.with_commas()}"
     </span>

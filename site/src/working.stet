@@ -48,5 +48,8 @@ view Steps(cutter: Listed, working: Working) {
       <small>" at {words.gears(working.gears_per_run)} a run"</small>
     </li>
   </ol>
-  <p class="muted">"The averages come from {source}."</p>
+  <p class="muted">
+    "The averages come from {source}."
+    if working.is_borrowed { " It goes by its own once it has three." }
+  </p>
 }
