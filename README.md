@@ -13,6 +13,10 @@ Open http://127.0.0.1:8080 and sign in, as the toolroom lead. Register a few cut
 
 The averages are its type's until a cutter has three counted runs of its own. Each cutter's screen shows these sums. [NOTES.md](NOTES.md) has the rules, and what was decided where the brief is silent.
 
+## Retiring a type
+
+A type with no gears left shows None left at the top of the stock list, for as long as it has a cutter that isn't scrapped. To retire the type, scrap all its cutters. It turns to Not in use once its pace is zero, which is when nothing has been cut with it for twelve weeks. A type that was never used has no pace, so it stays None left.
+
 ## What's proved, and what's only tested
 
 The proofs trust Stet's store and its accounts, and its way of matching numbers and types whatever their case. They say nothing about a call that panics, so tests search for those.
@@ -50,6 +54,7 @@ These are proved of the server's replies, starting from the saved cutters. Drawi
 - The cabinet and a cutter's screen give it that same estimate. Its type's runs are those of every cutter of the type, including itself and any that's scrapped, and of no other.
 - The cabinet's total is the sum of its rows, and of every saved cutter's estimate. It says how many cutters it leaves out for having none.
 - The stock lists each cutter's type once, with the sum of that type's estimates, or with no figure if one is missing.
+- A type with no gears left has no weeks left, however long ago it was used, unless all its cutters are scrapped and its pace is zero. A type's pace is never zero while one of its cutters is out. Turning those into None left and Not in use is only tested.
 
 ### Wear
 These are proved of the functions that group and judge a type's runs. That the chart, the list of types and the operator's advice give them the right runs, and pass on their answer, is only tested.
@@ -63,7 +68,7 @@ These are proved of the functions that group and judge a type's runs. That the c
 The search for a cut is proved to find the most even one, and the search for two cuts to find a pair whenever there is one. That the groups then follow the most even pair, and how ties go, are only tested, against a slow model that tries every split.
 
 ### Only tested
-Everything else is only tested: the stock's pace, weeks and counts of cutters, the order of each list, a cutter's list of runs, accounts, roles and invitations, who may read what, and all that the page shows. The tests include drawn cabinets that are compared with a slow model, people acting at once, screens that are out of date, lost replies, crashes, each table at widths from a phone's to a desk's, and the built server with 1,000 cutters and 10,000 runs, half of them of one type.
+Everything else is only tested: the rest of the stock's pace and weeks, its counts of cutters, the order of each list, a cutter's list of runs, accounts, roles and invitations, who may read what, and all that the page shows. The tests include drawn cabinets that are compared with a slow model, people acting at once, screens that are out of date, lost replies, crashes, each table at widths from a phone's to a desk's, and the built server with 1,000 cutters and 10,000 runs, half of them of one type.
 
 ## Finding your way
 

@@ -2,10 +2,10 @@
 import fields
 import unicode
 import server/backend { Now, User }
-import ./cutter { Run }
+import ./cutter { Cutter, Run }
 import ./cutter_types { CutterType }
 import ./life
-import ./meaning { gears_in_all, gears_of_type, sums_of }
+import ./meaning { gears_in_all, gears_of_type, rows_of_type, sums_of }
 import ./state { State }
 
 const week = 168h
@@ -15,7 +15,7 @@ const longest_lookback = week * 12
 const shortest_lookback = week * 2
 
 // `in_service` counts the cutters that aren't worn out or scrapped. A figure is none if there's too
-// little history, and `weeks_left` is also none for a type that hasn't been used lately.
+// little history. A type that isn't in use has a pace of zero and no `weeks_left`.
 pub data Supply {
   key name: Text,
   in_service: Int,
@@ -26,6 +26,15 @@ pub data Supply {
 }
 
 pub Supply is fields.Fields
+
+// A type that has run out has no weeks left, however long ago it was used, until it's retired. One
+// that has a cutter out never has the pace of a type that isn't in use.
+spec fn Supply.is_flagged_fairly(self, cutters: [Cutter]) -> Bool {
+  is_retired = cutters.all(it => it.scrapped_for is not none) and @gears_per_week == 0
+  (if @gears_left == 0 {
+    if is_retired { @weeks_left is none } else { @weeks_left == 0 }
+  }) and (if cutters.any(it => it.place is :out(_)) { @gears_per_week != 0 })
+}
 
 export query by_type(user: User, db: State, now: Now) -> List<Supply> {
   spec register = db.cutters.entries()
@@ -39,6 +48,10 @@ export query by_type(user: User, db: State, now: Now) -> List<Supply> {
     result.count(supply => unicode.name_key(supply.name) == saved.details.type_key()) == 1
   }
 
+  claim succeeds and every supply in result {
+    supply.is_flagged_fairly(rows_of_type(register, unicode.name_key(supply.name)).map(it => it.1))
+  }
+
   cutter_types.all(db, user).map(group => supply_of(group, now))
 }
 
@@ -46,6 +59,7 @@ fn supply_of(group: CutterType, now: Moment) -> Supply {
   claim result.name == group.name
   claim result.gears_left
     == gears_in_all(group.cutters, sums_of(group.cutters.flat_map(it => it.sharpenings)))
+  claim result.is_flagged_fairly(group.cutters)
 
   of_type = life.tally_of(group.sharpenings())
   lives = group.cutters.map(saved => life.estimate(saved, of_type))
@@ -55,7 +69,10 @@ fn supply_of(group: CutterType, now: Moment) -> Supply {
     lives.sum(it => it.gears_left() else 0)
   }
 
-  pace = gears_per_week(group.cutters.flat_map(saved => saved.runs()), now)
+  // A cutter that's out is in use, though its gears aren't known until it's handed in.
+  handed_in = gears_per_week(group.cutters.flat_map(saved => saved.runs()), now)
+  is_any_out = group.cutters.any(saved => saved.place is :out(_))
+  pace: Int? = if handed_in == 0 and is_any_out { none } else { handed_in }
 
   Supply {
     name: group.name,
@@ -63,14 +80,15 @@ fn supply_of(group: CutterType, now: Moment) -> Supply {
     ready: group.cutters.count(saved => saved.status() is :ready),
     gears_left,
     gears_per_week: pace,
-    weeks_left: weeks_left(gears_left, pace),
+    weeks_left: weeks_left(gears_left, pace, group.cutters.all(saved => saved.is_scrapped())),
   }
 }
 
-// A type that has run out comes first even before its pace is known, unless it's no longer used.
-fn weeks_left(gears_left: Int?, pace: Int?) -> Int? {
+// A type that has run out comes first whatever its pace, since there may have been nothing to use.
+// That only ends once it's unused and all its cutters are scrapped.
+fn weeks_left(gears_left: Int?, pace: Int?, is_all_scrapped: Bool) -> Int? {
+  if gears_left == 0 and not (is_all_scrapped and pace == 0) { return 0 }
   if pace == 0 { return none }
-  if gears_left == 0 { return 0 }
   (try gears_left) / (try pace)
 }
 

@@ -1,9 +1,12 @@
-import test_tabs { css }
+import calls { Edit }
+import test_tabs { BrowserTab, css }
 import server/scenarios { wait }
-import ./account { signed_in }
-import ./cutter { Loan }
-import ./floor { registered, used }
+import ./account { joined, signed_in }
+import ./cutter { Details, Loan }
+import ./floor { registered, taken, used }
 import ./main { play }
+import ./register { hob }
+import ./scrapping { as_seen }
 import ./toolroom { work }
 import ./cabinet
 
@@ -31,7 +34,15 @@ expect pace([(1, 101), (4, 300)]) == 101
 expect pace([(13, 9_000), (12, 100), (0, 140)]) == 20
 expect pace([(30, 500)]) == 0
 
-expect weeks_left(0, none) == 0 and weeks_left(0, 0) is none and weeks_left(99, 50) == 1
+test weeks_left {
+  0, none, false => 0
+  0, 0, false    => 0
+  0, none, true  => 0
+  0, 5, true     => 0
+  0, 0, true     => none
+  99, 0, false   => none
+  99, 50, false  => 1
+}
 
 type DaysAgo = Int where 0 <= it <= 120
 type DaysOut = Int where 0 <= it <= 20
@@ -60,6 +71,10 @@ test "the pace is the least that covers the gears handed in lately" (
   }
 }
 
+fn rows(tab: BrowserTab) -> List<Text> {
+  tab.texts(css("tbody td")).chunks(6).map(row => row.join(" | "))
+}
+
 test "the stock screen puts the type that runs out first at the top" with scenarios, test_tabs {
   play(() => {
     lead = signed_in("admin")
@@ -71,7 +86,7 @@ test "the stock screen puts the type that runs out first at the top" with scenar
     wait(week * 2 + 1m)
 
     tab = lead.open_tab("/stock")
-    expect tab.texts(css("tbody td")).chunks(6).map(row => row.join(" | ")) == [
+    expect rows(tab) == [
       "Shaper | 0 | 0 | 0 | 45 | None left",
       "Hob m2 | 2 | 1 | 700 | 150 | Order soon 4 weeks",
       "Bevel | 1 | 1 | 400 | 50 | 8 weeks",
@@ -82,5 +97,76 @@ test "the stock screen puts the type that runs out first at the top" with scenar
 
     tab.click("Hob m2")
     expect tab.texts(css(".row-link")) == ["H-1", "H-2"]
+  })
+}
+
+test "a type that has run out stays at the top until its cutters are scrapped"
+    with scenarios, test_tabs {
+  play(() => {
+    shaper = registered("S-1", type_name: "Shaper")
+    work(signed_in("admin"), shaper, [(90, 2.5)])
+    wait(week * 11)
+    work(signed_in("admin"), registered("H-1"), [(100, 1)])
+    wait(week * 2 + 1m)
+
+    (lead, hobs) = (signed_in("admin"), "Hob m2 | 1 | 1 | 200 | 50 | Order soon 4 weeks")
+    tab = lead.open_tab("/stock")
+    expect rows(tab) == ["Shaper | 0 | 0 | 0 | 0 | None left", hobs]
+
+    lead.send(Server.scrapping.scrap(as_seen(lead, shaper), "Worn out"))
+    tab.reload()
+    expect rows(tab) == [hobs, "Shaper | 0 | 0 | 0 | 0 | Not in use"]
+
+    lead.send(Server.scrapping.restore(as_seen(lead, shaper)))
+    tab.reload()
+    expect rows(tab) == ["Shaper | 0 | 0 | 0 | 0 | None left", hobs]
+  })
+}
+
+test "a type whose cutters are all scrapped has none left until its pace is zero"
+    with scenarios, test_tabs {
+  play(() => {
+    (id, lead) = (registered("H-1"), signed_in("admin"))
+    work(lead, id, [(120, 0.5)])
+    lead.send(Server.scrapping.scrap(as_seen(lead, id), "Cracked"))
+    (weeks, outlook) = each((1, "– | None left"), (11, "11 | None left"), (13, "0 | Not in use"))
+    wait(week * weeks)
+    expect rows(signed_in("admin").open_tab("/stock")) == ["Hob m2 | 0 | 0 | 0 | {outlook}"]
+  })
+}
+
+test "a type is in use while one of its cutters is out" with scenarios, test_tabs {
+  play(() => {
+    id = registered("W-1", type_name: "Worm")
+    work(signed_in("admin"), id, [(100, 0.5)])
+    wait(week * 13)
+    ann = joined("ann")
+    tab = ann.open_tab("/stock")
+    expect rows(tab) == ["Worm | 1 | 1 | 400 | 0 | Not in use"]
+
+    run_id = taken(ann, id)
+    tab.reload()
+    expect rows(tab) == ["Worm | 1 | 0 | 400 | – | Too soon to say"]
+
+    ann.send(Server.floor.hand_in(id, run_id, 120, ""))
+    tab.reload()
+    expect rows(tab) == ["Worm | 1 | 0 | 300 | 10 | 30 weeks"]
+  })
+}
+
+test "a type has none left if its only cutter is out and below its minimum"
+    with scenarios, test_tabs {
+  play(() => {
+    id = registered("H-1")
+    work(signed_in("admin"), id, [(100, 0.5)])
+    wait(week * 13)
+    (lead, was) = (signed_in("admin"), hob("H-1"))
+    _ = taken(lead, id)
+    _ = lead.send(Server.register.update(id, Edit.of(was, Details {
+      ..was,
+      minimum_thickness: 12,
+    })))
+
+    expect rows(lead.open_tab("/stock")) == ["Hob m2 | 0 | 0 | 0 | – | None left"]
   })
 }

@@ -131,6 +131,22 @@ test "the stock has each type once, with the sum of its cutters' estimates" (all
   }
 }
 
+// Every drawn run was handed in at the epoch, so a year later no type has any pace from them.
+test "after a quiet year, just the types that have run out and aren't retired have no weeks left" (
+  all: List<Drawn>,
+) {
+  for supply in stock.by_type(fake_user("ann"), register_of(all), Moment.epoch() + 24h * 365) {
+    cutters = of_type(all, supply.name.trim().lower_ascii())
+    was_used = cutters.any(it => not it.runs.is_empty() or it.place is :waiting)
+    is_idle = was_used and not cutters.any(it => it.place is :out)
+    expect supply.gears_per_week == if is_idle { some(0) } else { none }
+
+    has_run_out = cutters.all(drawn => modeled(drawn, all).gears == 0)
+    is_retired = is_idle and cutters.all(it => it.fate is :scrapped)
+    expect supply.weeks_left == if has_run_out and not is_retired { some(0) } else { none }
+  }
+}
+
 // trend.stet proves what's made of a type's runs. This checks that each screen gives it the right
 // ones.
 test "the chart, the list of types and the advice all follow the type's own runs" (

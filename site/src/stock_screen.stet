@@ -54,7 +54,7 @@ view StockScreen() at "/stock" in Shell {
 
 view Outlook(supply: Supply) {
   <span class="outlook">
-    if supply.gears_per_week == 0 {
+    if supply.gears_per_week == 0 and supply.weeks_left is none {
       <span class="muted">"Not in use"</span>
     } else if supply.gears_left == 0 {
       <span class="badge danger">"None left"</span>
