@@ -17,6 +17,10 @@ The averages are its type's until a cutter has three counted runs of its own. Ea
 
 A type with no gears left shows None left at the top of the stock list, for as long as it has a cutter that isn't scrapped. To retire the type, scrap all its cutters. It turns to Not in use once its pace is zero, which is when nothing has been cut with it for twelve weeks. A type that was never used has no pace, so it stays None left.
 
+## Known limits
+
+- A number or a type that an earlier release saved with extra spaces keeps them until that cutter is next edited. So two cutters may still have numbers that look the same, and the one with the extra spaces can only be edited if it's given a number that's free. A type may still have two stock rows, each with part of its history. A cutter that's registered or edited joins the row without the extra spaces, so edit all of that type's cutters together. Opening Edit and pressing Save is enough.
+
 ## What's proved, and what's only tested
 
 The proofs trust Stet's store and its accounts, and its way of matching numbers and types whatever their case. They say nothing about a call that panics, so tests search for those.
@@ -33,11 +37,13 @@ These are proved for every change that the server can make, and checked again as
 - No two cutters have the same number, a minimum is never more than the starting thickness, a thickness is always more than zero, and a scrapped cutter is never out. A new release also checks these four on the rows that it starts with.
 - Only the toolroom can set someone else's name.
 
+One more rule is checked on every save, but isn't proved: no number or type is newly saved with extra spaces in it.
+
 ### What's accepted
 These are proved of the ten functions that register, edit, take, put back, hand in, recount, sharpen, correct, scrap and restore a cutter. Getting a request to them, with the right person and role, is only tested.
 
 - Each succeeds exactly when its request is valid, so none of them can refuse everything. The claims at the top of each say what's valid.
-- Each then saves what was asked, and changes nothing else about that cutter or any other. That a cutter takes its type's usual spelling is only tested.
+- Each then saves what was asked, and changes nothing else about that cutter or any other. The dropping of extra spaces, and that a cutter takes its type's usual spelling, are only tested.
 - Taking a cutter starts a run with a new id from the store, and whatever ends, recounts or sharpens that run has to name it.
 - The event that each gives to the log is of the right kind, and has the right figures. Writing it there and showing it are only tested.
 

@@ -79,9 +79,9 @@ fn checked(db: State, id: Str, typed: Details) -> Details {
   claim succeeds == (is_sensible(typed) and is_free(db, id, typed))
   claim if succeeds { is_tidied(result, typed) }
 
-  number = Number.of(unicode.trim(typed.number))
+  number = Number.of(single_spaced(typed.number))
     else fail calls.invalid("Enter a number.", field: "number")
-  type_name = TypeName.of(unicode.trim(typed.type_name))
+  type_name = TypeName.of(single_spaced(typed.type_name))
     else fail calls.invalid("Enter a type.", field: "type_name")
 
   if db.cutters.find(it => it.number, unicode.name_key(number)) is some((other_id, _))
@@ -99,6 +99,9 @@ fn checked(db: State, id: Str, typed: Details) -> Details {
   Details { ..typed, number, type_name: usual_spelling(db, id, type_name) }
 }
 
+// Drops the white space around `text`, and makes each stretch inside it one ordinary space.
+fn single_spaced(text: Str) -> Text { unicode.words(text).join(" ") }
+
 // Every cutter of a type spells it in the same way, so that the cabinet's filter finds them all.
 fn usual_spelling(db: State, id: Str, typed: TypeName) -> TypeName {
   claim unicode.name_key(result) == unicode.name_key(typed)
@@ -110,15 +113,15 @@ fn usual_spelling(db: State, id: Str, typed: TypeName) -> TypeName {
   typed
 }
 
-// The rest says what the claims mean. A number or a type is saved without the spaces around it.
+// The rest says what the claims mean. A number or a type is saved without its extra spaces.
 spec fn is_sensible(typed: Details) -> Bool {
-  Number.of(unicode.trim(typed.number)) is not none
-    and TypeName.of(unicode.trim(typed.type_name)) is not none
+  Number.of(single_spaced(typed.number)) is not none
+    and TypeName.of(single_spaced(typed.type_name)) is not none
     and typed.minimum_thickness <= typed.starting_thickness
 }
 
 spec fn clashes(typed: Details, other: Cutter) -> Bool {
-  other.details.number_key() == unicode.name_key(unicode.trim(typed.number))
+  other.details.number_key() == unicode.name_key(single_spaced(typed.number))
 }
 
 spec fn is_free(db: State, id: Str, typed: Details) -> Bool {
@@ -126,8 +129,8 @@ spec fn is_free(db: State, id: Str, typed: Details) -> Bool {
 }
 
 spec fn is_tidied(saved: Details, typed: Details) -> Bool {
-  saved.number == unicode.trim(typed.number)
-    and saved.type_key() == unicode.name_key(unicode.trim(typed.type_name))
+  saved.number == single_spaced(typed.number)
+    and saved.type_key() == unicode.name_key(single_spaced(typed.type_name))
     and saved.starting_thickness == typed.starting_thickness
     and saved.minimum_thickness == typed.minimum_thickness
 }

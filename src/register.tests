@@ -1,10 +1,16 @@
 import test_tabs { css }
+import server/backend { fake_user }
+import server/saved_state
 import server/scenarios { anonymous }
 import ./account { joined, signed_in }
 import ./floor { registered, shown }
 import ./main { play }
+import ./roles { Role }
+import ./state { empty_state }
 import ./toolroom { work }
 import ./cabinet
+import ./history
+import ./stock
 
 // A cutter with 2 mm to grind away.
 pub fn hob(number: Number, type_name: TypeName = "Hob m2") -> Details {
@@ -85,4 +91,101 @@ test "an edit is refused if it's an operator's, is out of date or makes no sense
     expect lead.send(Server.register.update(id, lenient)) fails e and e.code == "changed_elsewhere"
     expect shown(ann, id).minimum == 10
   })
+}
+
+test "extra spaces don't make another number or another type" with scenarios, test_tabs {
+  play(() => {
+    (_, lead) = (registered("H 1"), signed_in("admin"))
+    tab = lead.open_tab("/")
+    tab.click("Register a cutter")
+    tab.type("Number", each("h  1", "h\u{a0}1"))
+    tab.type("Type", "HOB   M2")
+    tab.type("Starting thickness (mm)", "12")
+    tab.type("Minimum thickness (mm)", "10")
+    tab.click("Register")
+    expect tab.is_visible("Another cutter already has that number.")
+
+    tab.type("Number", "H1")
+    tab.click("Register")
+    expect lead.send(Server.cabinet.list()).cutters.map(it => (it.number, it.type_name)).sorted()
+      == [("H 1", "Hob m2"), ("H1", "Hob m2")]
+    expect lead.send(Server.stock.by_type()).map(it => (it.name, it.in_service)) == [("Hob m2", 2)]
+  })
+}
+
+test "an edit drops extra spaces too, and adding some is no change" with scenarios {
+  play(() => {
+    (id, lead, was) = (registered("H 1"), signed_in("admin"), hob("H 1"))
+    _ = registered("H 2", type_name: "Worm m1")
+    expect lead.send(Server.register.update(id, Edit.of(was, hob("H\t2")))) fails e
+      and e.field == "number"
+    expect lead.send(Server.register.update(id, Edit.of(was, hob("H \u{a0}1")))) == was
+    expect lead.send(Server.history.of_cutter(id)).log.size == 1
+
+    typed = hob(" H\t\t3 ", type_name: "WORM \u{202f}M1")
+    expect lead.send(Server.register.update(id, Edit.of(was, typed)))
+      == hob("H 3", type_name: "Worm m1")
+  })
+}
+
+// Cutters as an earlier release may have saved them, with ids from "0".
+fn saved_earlier(all: [Details]) -> State {
+  var db = empty_state()
+  for i, details in all { db.cutters.insert("{i}", Cutter { details }) }
+  db
+}
+
+fn toolroom_tx() -> Tx {
+  saved_state.fake_tx("tess", Moment.epoch(), Role.toolroom.rank())
+}
+
+fn names_in(db: State) -> List<Text> {
+  db.cutters.all().values().map(it => "{it.details.number}: {it.details.type_name}")
+}
+
+test "extra spaces that are already saved stay until that cutter is edited" {
+  (single, double) = (hob("H 1"), hob("H  1", type_name: "Hob  m2"))
+  var db = saved_earlier([single, double, hob("H  2", type_name: "Hob  m2")]), tx = toolroom_tx()
+  expect stock.by_type(fake_user("ann"), db, Moment.epoch()).size == 2
+
+  // Of a pair, the one with extra spaces needs a new number, and the other is edited as usual.
+  expect update(edit db, edit tx, "1", Edit.of(double, double)) fails _
+  _ = update(edit db, edit tx, "0", Edit.of(single, Details { ..single, minimum_thickness: 9 }))
+  _ = update(edit db, edit tx, "1", Edit.of(double, Details { ..double, number: "H  3" }))
+  expect names_in(db) == ["H 1: Hob m2", "H 3: Hob m2", "H  2: Hob  m2"]
+}
+
+test "a new cutter doesn't take extra spaces from its type's earlier spelling" {
+  var db = saved_earlier([hob("H-1", type_name: "Hob  m2")]), tx = toolroom_tx()
+  _ = add(edit db, edit tx, hob("H-2", type_name: "Hob  m2"))
+  expect names_in(db).sorted() == ["H-1: Hob  m2", "H-2: Hob m2"]
+}
+
+table Gap     | text: Str {
+  space       | " "
+  tab         | "\t"
+  new_line    | "\n"
+  no_break    | "\u{a0}"
+  narrow      | "\u{202f}"
+  ideographic | "\u{3000}"
+}
+
+table Word | text: Str {
+  hob      | "Hob"
+  size     | "m2.5"
+  angle    | "20°"
+  german   | "Wälzfräser"
+}
+
+test "each stretch of white space between words becomes one space, and the rest goes" (
+  words: List<(Word, Gap, List<Gap>)>,
+  leading: List<Gap>,
+) {
+  var typed = leading.map(it => it.text).join(""), expected = ""
+  for (word, gap, more) in words {
+    typed += word.text + gap.text + more.map(it => it.text).join("")
+    expected += if expected.is_empty() { "{word.text}" } else { " {word.text}" }
+  }
+
+  expect single_spaced(typed) == expected
 }

@@ -1,5 +1,6 @@
 // What `State.rules` asks of each cutter that a change touches. `was` is none for a cutter that's
 // being added. The mutations don't call these, so a slip in one of them isn't repeated here.
+import unicode
 import ./cutter { Cutter }
 
 // Nothing that a cutter's thickness or its minimum comes from has changed.
@@ -56,4 +57,15 @@ pub fn keeps_past_runs(was: Cutter?, now: Cutter?) -> Bool {
   added = if before.place is :waiting(_) and after.place is not :waiting(_) { 1 } else { 0 }
   after.sharpenings.size == before.sharpenings.size + added
     and every i, past in before.sharpenings { after.sharpenings[i].run.loan == past.run.loan }
+}
+
+// Any white space inside a number or a type is a single ordinary space.
+pub fn has_no_extra_spaces(name: Str) -> Bool {
+  var follows_space = false
+  for c in unicode.trim(name).chars {
+    if c.is_space() and (c != ' ' or follows_space) { return false }
+    follows_space = c.is_space()
+  }
+
+  true
 }

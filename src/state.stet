@@ -74,7 +74,8 @@ pub State is saved_state.Stored {
   staff_role = Role.toolroom.rank()  // The lowest rank for an export that takes `Staff`.
 
   // This runs after every change. If a rule is broken, nothing is saved. `proved require` has
-  // `stet prove` show that no mutation can break one, including any that's added later.
+  // `stet prove` show that no mutation can break one, including any that's added later. A
+  // `guard_rule` is only checked.
   fn rules(before: State, after: State, edit tx: saved_state.Tx) {
     State { names, invitations: _, cutters, log } = after
     is_toolroom = roles.is_toolroom(tx.role)
@@ -89,6 +90,17 @@ pub State is saved_state.Stored {
     kept_thickness =
       tx.keeps_rule("only the toolroom records thickness", same_thickness or is_toolroom)
     proved require kept_thickness
+
+    // This isn't an invariant, since an earlier release's rows may break it until they're edited.
+    is_single_spaced = cutters.all_new_values(
+      before.cutters,
+      it => it.details,
+      details => {
+        rules.has_no_extra_spaces(details.number) and rules.has_no_extra_spaces(details.type_name)
+      },
+    )
+
+    tx.guard_rule("no number or type is newly saved with extra spaces", is_single_spaced)
 
     same_scrapping = cutters.all_changes(before.cutters, (_, was, now) => {
       was?.scrapped_for == now?.scrapped_for

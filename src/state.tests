@@ -1,7 +1,7 @@
 // These tests break each rule in `State.rules` on purpose. The mutations never do, so nothing else
 // would notice if a rule were weakened or removed.
 import ../share/measures { Grind }
-import ./cutter { Loan, Run, Sharpening }
+import ./cutter { Details, Loan, Run, Sharpening }
 import ./register { hob }
 
 const fresh = Cutter { details: hob("H-1") }
@@ -180,6 +180,27 @@ test "no two cutters have the same number" {
     after.cutters.put(id, Cutter { details: hob(number) })
     after.log.insert((id, "entry"), entry_by("tess"))
   }) == broken
+}
+
+test "no number or type is newly saved with extra spaces" {
+  (was, rule) = (each<Cutter?>(none, fresh), "no number or type is newly saved with extra spaces")
+  (name, broken) = each<(Str, Text?)>(
+    ("H 1 a", none),
+    ("H  1", rule),
+    ("H 1  a", rule),
+    ("H\t1", rule),
+    ("H\u{a0}1", rule),
+  )
+  details = each(hob(name), hob("H-1", type_name: name))
+  expect rule_against("tess", was, Cutter { details }) == broken
+}
+
+test "a cutter that already has extra spaces can be used, but can't keep them through an edit" {
+  details = hob("H  1", type_name: "Hob  m2")
+  was = Cutter { details }
+  expect rule_against("ann", was, Cutter { ..out_with("ann"), details }) is none
+  expect rule_against("tess", was, Cutter { details: Details { ..details, minimum_thickness: 9 } })
+    == "no number or type is newly saved with extra spaces"
 }
 
 test "a minimum is never more than the starting thickness" {
