@@ -47,6 +47,7 @@ There are none.
 ## Other rules that people will notice
 - When a cutter is registered or edited, each stretch of white space inside its number or type, including tabs and no-break spaces, is saved as one ordinary space. One space still differs from none, so H 1 and H1 are two cutters. The limits on their length apply to what was typed.
 - Numbers and types are then matched without regard to case, or to spaces around them. A cutter takes the spelling that its type already has, so while a type has several cutters, an edit can't change only its capitals.
+- A number that an earlier release saved with extra spaces is still taken, so no other cutter can be given it, with or without them.
 - Thickness is in millimeters, to three decimal places. A run is from 0 to 1,000,000 gears.
 - The gears in an average run are rounded down too.
 - A grind that takes a cutter below its minimum is recorded, after the page has asked once more. So is a correction to a grind that does that.

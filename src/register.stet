@@ -13,7 +13,10 @@ export mutation add(edit db: State, edit tx: Tx, details: Details) -> Text {
   claim succeeds
     == (meaning.is_toolroom(tx)
       and is_sensible(details)
-      and every (_, other) in old db.cutters.entries() { not clashes(details, other) })
+      and every (_, other) in old db.cutters.entries() {
+        not clashes(details, other) and not looks_like(details, other)
+      })
+
   claim if succeeds {
     old db.cutters.row(result) is none
       and db.cutters.row(result) is some(now)
@@ -84,8 +87,9 @@ fn checked(db: State, id: Str, typed: Details) -> Details {
   type_name = TypeName.of(single_spaced(typed.type_name))
     else fail calls.invalid("Enter a type.", field: "type_name")
 
-  if db.cutters.find(it => it.number, unicode.name_key(number)) is some((other_id, _))
-      and other_id != id {
+  number_key = unicode.name_key(number)
+  is_taken = db.cutters.find(it => it.number, number_key) is some((other_id, _)) and other_id != id
+  if is_taken or is_new_look_alike(db, id, number_key) {
     fail calls.invalid("Another cutter already has that number.", field: "number")
   }
 
@@ -97,6 +101,16 @@ fn checked(db: State, id: Str, typed: Details) -> Details {
   }
 
   Details { ..typed, number, type_name: usual_spelling(db, id, type_name) }
+}
+
+// An earlier release may have saved this number with extra spaces, where the index won't find it.
+// A cutter that's already one of such a pair isn't refused for that.
+fn is_new_look_alike(db: State, id: Str, number_key: Str) -> Bool {
+  alike = db.cutters.all().to_list().filter(((_, saved)) => {
+    unicode.name_key(single_spaced(saved.details.number)) == number_key
+  })
+
+  not alike.is_empty() and not alike.any(it => it.0 == id)
 }
 
 // Drops the white space around `text`, and makes each stretch inside it one ordinary space.
@@ -124,8 +138,16 @@ spec fn clashes(typed: Details, other: Cutter) -> Bool {
   other.details.number_key() == unicode.name_key(single_spaced(typed.number))
 }
 
+spec fn looks_like(typed: Details, other: Cutter) -> Bool {
+  unicode.name_key(single_spaced(other.details.number))
+    == unicode.name_key(single_spaced(typed.number))
+}
+
 spec fn is_free(db: State, id: Str, typed: Details) -> Bool {
-  every (other_id, other) in db.cutters.entries() { other_id == id or not clashes(typed, other) }
+  has_it = db.cutters.row(id) is some(own) and looks_like(typed, own)
+  every (other_id, other) in db.cutters.entries() {
+    other_id == id or (not clashes(typed, other) and (has_it or not looks_like(typed, other)))
+  }
 }
 
 spec fn is_tidied(saved: Details, typed: Details) -> Bool {

@@ -149,10 +149,24 @@ test "extra spaces that are already saved stay until that cutter is edited" {
   expect stock.by_type(fake_user("ann"), db, Moment.epoch()).size == 2
 
   // Of a pair, the one with extra spaces needs a new number, and the other is edited as usual.
-  expect update(edit db, edit tx, "1", Edit.of(double, double)) fails _
+  expect update(edit db, edit tx, "1", Edit.of(double, double)) fails calls.CallError(e)
+    and e.field == "number"
   _ = update(edit db, edit tx, "0", Edit.of(single, Details { ..single, minimum_thickness: 9 }))
   _ = update(edit db, edit tx, "1", Edit.of(double, Details { ..double, number: "H  3" }))
   expect names_in(db) == ["H 1: Hob m2", "H 3: Hob m2", "H  2: Hob  m2"]
+}
+
+test "a number that's already saved with extra spaces can't be given to another cutter" {
+  (double, other) = (hob("H  1"), hob("H 2"))
+  var db = saved_earlier([double, other]), tx = toolroom_tx()
+  typed = hob(each("H  1", "h 1", "H\u{a0}1"))
+  expect add(edit db, edit tx, typed) fails calls.CallError(e) and e.field == "number"
+  expect update(edit db, edit tx, "1", Edit.of(other, typed)) fails calls.CallError(e)
+    and e.field == "number"
+
+  _ = add(edit db, edit tx, hob("H1"))
+  _ = update(edit db, edit tx, "0", Edit.of(double, double))
+  expect names_in(db).sorted() == ["H 1: Hob m2", "H 2: Hob m2", "H1: Hob m2"]
 }
 
 test "a new cutter doesn't take extra spaces from its type's earlier spelling" {
