@@ -34,7 +34,8 @@ pub view CorrectionDialog(cutter: Listed, run: PastRun, on.close) {
       key={run.id}
       on.submit={
         if @draft.ground.value() is some(ground) and cutter.thickness >= cutter.minimum {
-          if not await may_leave(cutter, cutter.thickness + run.figures.ground - ground) { return }
+          left = cutter.thickness + run.figures.ground - ground
+          if not await may_leave(cutter.number, left, cutter.minimum) { return }
         }
 
         await Server.corrections.correct_run(cutter.id, run.id, form)

@@ -4,8 +4,10 @@ import text_search
 import widgets/combobox { Combobox }
 import widgets/toasts
 import ../../src/cutter { Details, TypeName }
+import ../../src/listing { Listed }
 import ../../src/register
 import ./layout { Field, FormButtons, FormDialog }
+import ./sharpening_form { may_leave }
 
 pub view RegisterDialog(on.close) {
   var draft = Draft<Details>.blank()
@@ -27,15 +29,16 @@ pub view RegisterDialog(on.close) {
   </FormDialog>
 }
 
-pub view DetailsDialog(id: Str, details: Details, on.close) {
+pub view DetailsDialog(cutter: Listed, details: Details, on.close) {
   var draft = Draft.of(details)
 
   <FormDialog title="Edit {details.number}" on.close={on.close()}>
     <form
       edits={edit @draft}
-      key={id}
+      key={cutter.id}
       on.submit={
-        await Server.register.update(id, form)
+        if @draft.value() is some(typed) and not await may_save(cutter, typed) { return }
+        await Server.register.update(cutter.id, form)
         on.close()
       }
     >
@@ -43,6 +46,14 @@ pub view DetailsDialog(id: Str, details: Details, on.close) {
       <FormButtons accept="Save" on.cancel={on.close()}/>
     </form>
   </FormDialog>
+}
+
+// Asks first if the new thicknesses would wear the cutter out. A minimum that's more than the
+// starting thickness is for the server to refuse.
+fn may_save(cutter: Listed, typed: Details) -> Bool {
+  (starting, minimum) = (typed.starting_thickness, typed.minimum_thickness)
+  if cutter.thickness < cutter.minimum or minimum > starting { return true }
+  await may_leave(cutter.number, cutter.thickness - cutter.starting + starting, minimum)
 }
 
 view DetailsFields(edit details: Draft<Details>) {

@@ -12,7 +12,7 @@ pub view SharpeningForm(cutter: Listed, run: OpenRun) {
 
   fn record(ground: Grind, was_damaged: Bool) {
     left = cutter.thickness - ground
-    if not await may_leave(cutter, left) { return }
+    if not await may_leave(cutter.number, left, cutter.minimum) { return }
     await Server.toolroom.sharpen(cutter.id, run.id, ground, was_damaged)
     toasts.show("{cutter.number} is now {words.mm(left)} thick.", kind: :success)
   }
@@ -40,13 +40,13 @@ pub view SharpeningForm(cutter: Listed, run: OpenRun) {
   </form>
 }
 
-// A slipped decimal point would write off a costly cutter, so that takes a second press. A grind
+// A slipped decimal point would write off a costly cutter, so that takes a second press. A change
 // that leaves no metal at all is for the server to refuse.
-pub fn may_leave(cutter: Listed, left: Mm) -> Bool {
-  if left >= cutter.minimum or left <= 0 { return true }
+pub fn may_leave(number: Str, left: Mm, minimum: Mm) -> Bool {
+  if left >= minimum or left <= 0 { return true }
   await dialog.confirm(
-    "This wears {cutter.number} out",
-    detail: "It leaves {words.mm(left)}, and the minimum is {words.mm(cutter.minimum)}. Nobody will be able to take it.",
+    "This wears {number} out",
+    detail: "It leaves {words.mm(left)}, and the minimum is {words.mm(minimum)}. Nobody will be able to take it.",
     accept: "Record it",
     is_destructive: true,
   )

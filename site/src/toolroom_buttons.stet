@@ -21,7 +21,7 @@ pub view ToolroomButtons(record: History) {
     </button>
   }
   if @is_editing {
-    <DetailsDialog id={@cutter.id} details={record.details} on.close={@is_editing = false}/>
+    <DetailsDialog cutter={@cutter} details={record.details} on.close={@is_editing = false}/>
   }
   if @is_scrapping {
     <FormDialog title="Scrap {@cutter.number}" on.close={@is_scrapping = false}>
