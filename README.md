@@ -20,6 +20,8 @@ A type with no gears left shows None left at the top of the stock list, for as l
 ## Known limits
 
 - A number or a type that an earlier release saved with extra spaces keeps them until that cutter is next edited. So two cutters may still have numbers that look the same, and the one with the extra spaces can only be edited if it's given a number that's free. A type may still have two stock rows, each with part of its history. A cutter that's registered or edited joins the row without the extra spaces, so edit all of that type's cutters together. Opening Edit and pressing Save is enough.
+- There's no daily limit on an account's changes, since everyone is invited and can be disabled. A script that's signed in could make a cutter's log very long, and its screen slow to load.
+- The wear chart has no table of its dots. A dot's cutter is only in its tooltip, so someone with only a keyboard has to look through each cutter's runs.
 
 ## What's proved, and what's only tested
 
