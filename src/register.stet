@@ -28,7 +28,11 @@ export mutation add(edit db: State, edit tx: Tx, details: Details) -> Text {
   id = tx.new_id()
   if db.cutters.has(id) { panic("a new id is never in use") }
   tidied = checked(db, id, details)
+  spec number = tidied.number_key()
+  prove db.cutters.row(id) is none and db.cutters.count_by(it => it.number, number) == 0
   db.record(edit tx, id, Cutter { details: tidied }, :registered(tidied))
+  prove db.cutters.row(id) is some(it) and it.details.number_key() == number
+  prove db.cutters.count_by(it => it.number, number) == 1
   id
 }
 
@@ -55,6 +59,9 @@ export mutation update(edit db: State, edit tx: Tx, id: Text, change: Edit<Detai
   var saved = access.cutter(db, id)
   was = copy saved.details
   now = checked(db, id, change.over(was))
+  prove is_tidied(now, change.over(was))
+  prove now.starting_thickness == change.over(was).starting_thickness
+  prove earlier is some(it) and identical(it.details, was)
   if now == was { return now }
 
   saved.details = now
@@ -64,10 +71,12 @@ export mutation update(edit db: State, edit tx: Tx, id: Text, change: Edit<Detai
 
   // Only this cutter can have had the number, so it stays unique.
   spec number = now.number_key()
-  prove db.cutters.count_by(it => it.number, number)
-    == if was.number_key() == number { 1 } else { 0 }
-
+  spec had_it = was.number_key() == number
+  prove db.cutters.row(id) is some(it) and (it.details.number_key() == number) == had_it
+  prove db.cutters.count_by(it => it.number, number) == Int(had_it)
   db.record(edit tx, id, saved, :edited(was: was, now: now))
+  prove db.cutters.row(id) is some(it) and it.details.number_key() == number
+  prove db.cutters.count_by(it => it.number, number) == 1 by { cases had_it }
   now
 }
 
@@ -80,7 +89,14 @@ export query type_names(user: User, db: State) -> List<Text> {
 // Returns the details as they should be saved for the cutter `id`, or says what's wrong with them.
 fn checked(db: State, id: Str, typed: Details) -> Details {
   claim succeeds == (is_sensible(typed) and is_free(db, id, typed))
-  claim if succeeds { is_tidied(result, typed) }
+  claim if succeeds {
+    db.cutters.count_by(it => it.number, result.number_key())
+      == if db.cutters.row(id)?.details.number_key() == result.number_key() { 1 } else { 0 }
+  }
+
+  claim if succeeds {
+    is_tidied(result, typed) and result.number_key() == plain_key(typed)
+  }
 
   number = Number.of(single_spaced(typed.number))
     else fail calls.invalid("Enter a number.", field: "number")
@@ -88,8 +104,8 @@ fn checked(db: State, id: Str, typed: Details) -> Details {
     else fail calls.invalid("Enter a type.", field: "type_name")
 
   number_key = unicode.name_key(number)
-  is_taken = db.cutters.find(it => it.number, number_key) is some((other_id, _)) and other_id != id
-  if is_taken or is_new_look_alike(db, id, number_key) {
+  prove number_key == plain_key(typed)
+  if is_taken(db, id, number_key) or is_new_look_alike(db, id, number_key) {
     fail calls.invalid("Another cutter already has that number.", field: "number")
   }
 
@@ -103,12 +119,36 @@ fn checked(db: State, id: Str, typed: Details) -> Details {
   Details { ..typed, number, type_name: usual_spelling(db, id, type_name) }
 }
 
+fn is_taken(db: State, id: Str, number_key: Str) -> Bool {
+  claim result == any (other_id, other) in db.cutters.entries() {
+    other_id != id and other.details.number_key() == number_key
+  }
+
+  claim result
+    or db.cutters.count_by(it => it.number, number_key)
+      == if db.cutters.row(id)?.details.number_key() == number_key { 1 } else { 0 }
+
+  db.cutters.find(it => it.number, number_key) is some((other_id, _)) and other_id != id
+}
+
 // An earlier release may have saved this number with extra spaces, where the index won't find it.
 // A cutter that's already one of such a pair isn't refused for that.
 fn is_new_look_alike(db: State, id: Str, number_key: Str) -> Bool {
+  claim result
+    == (not (db.cutters.row(id) is some(own) and plain_key(own.details) == number_key)
+      and any (_, other) in db.cutters.entries() { plain_key(other.details) == number_key })
+
   alike = db.cutters.all().to_list().filter(((_, saved)) => {
     unicode.name_key(single_spaced(saved.details.number)) == number_key
   })
+
+  prove every row in alike {
+    db.cutters.entries().has(row) and plain_key(row.1.details) == number_key
+  }
+
+  prove every row in db.cutters.entries() {
+    if plain_key(row.1.details) == number_key { alike.has(row) }
+  }
 
   not alike.is_empty() and not alike.any(it => it.0 == id)
 }
@@ -128,19 +168,25 @@ fn usual_spelling(db: State, id: Str, typed: TypeName) -> TypeName {
 }
 
 // The rest says what the claims mean. A number or a type is saved without its extra spaces.
+// These take `single_spaced` on trust, so `State.rules` checks what it gives on every save.
 spec fn is_sensible(typed: Details) -> Bool {
+  opaque
   Number.of(single_spaced(typed.number)) is not none
     and TypeName.of(single_spaced(typed.type_name)) is not none
     and typed.minimum_thickness <= typed.starting_thickness
 }
 
+spec fn plain_key(details: Details) -> Text {
+  opaque
+  unicode.name_key(single_spaced(details.number))
+}
+
 spec fn clashes(typed: Details, other: Cutter) -> Bool {
-  other.details.number_key() == unicode.name_key(single_spaced(typed.number))
+  other.details.number_key() == plain_key(typed)
 }
 
 spec fn looks_like(typed: Details, other: Cutter) -> Bool {
-  unicode.name_key(single_spaced(other.details.number))
-    == unicode.name_key(single_spaced(typed.number))
+  plain_key(other.details) == plain_key(typed)
 }
 
 spec fn is_free(db: State, id: Str, typed: Details) -> Bool {
