@@ -1,7 +1,7 @@
 # Notes
 
 ## Open questions
-There are none.
+1. **Should a type that was never used be retired too?** If all its cutters are scrapped before any run is handed in, it never has a pace, so it stays None left at the top of the stock list, as it did before. It could turn to Not in use at once.
 
 ## Rules that always hold
 ### Who may do what
