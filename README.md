@@ -15,7 +15,7 @@ The averages are its type's until a cutter has three counted runs of its own. Ea
 
 ## Retiring a type
 
-A type with no gears left shows None left at the top of the stock list, for as long as it has a cutter that isn't scrapped. To retire the type, scrap all its cutters. It turns to Not in use once its pace is zero, which is when nothing has been cut with it for twelve weeks. A type that was never used has no pace, so it stays None left.
+A type with no gears left shows None left at the top of the stock list, for as long as it has a cutter that isn't scrapped. To retire the type, scrap all its cutters. It turns to Not in use once its pace is zero, which is when nothing has been cut with it for twelve weeks. A type that has no job turns at once.
 
 ## Known limits
 

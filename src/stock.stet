@@ -69,8 +69,12 @@ fn supply_of(group: CutterType, now: Moment) -> Supply {
     lives.sum(it => it.gears_left() else 0)
   }
 
+  // A type that was scrapped without ever being used has no pace to wait for.
+  runs = group.cutters.flat_map(saved => saved.runs())
+  is_all_scrapped = group.cutters.all(saved => saved.is_scrapped())
+  handed_in: Int? = if runs.is_empty() and is_all_scrapped { 0 } else { gears_per_week(runs, now) }
+
   // A cutter that's out is in use, though its gears aren't known until it's handed in.
-  handed_in = gears_per_week(group.cutters.flat_map(saved => saved.runs()), now)
   is_any_out = group.cutters.any(saved => saved.place is :out(_))
   pace: Int? = if handed_in == 0 and is_any_out { none } else { handed_in }
 
@@ -80,7 +84,7 @@ fn supply_of(group: CutterType, now: Moment) -> Supply {
     ready: group.cutters.count(saved => saved.status() is :ready),
     gears_left,
     gears_per_week: pace,
-    weeks_left: weeks_left(gears_left, pace, group.cutters.all(saved => saved.is_scrapped())),
+    weeks_left: weeks_left(gears_left, pace, is_all_scrapped),
   }
 }
 

@@ -135,6 +135,25 @@ test "a type whose cutters are all scrapped has none left until its pace is zero
   })
 }
 
+test "a type with no job is not in use as soon as all its cutters are scrapped"
+    with scenarios, test_tabs {
+  play(() => {
+    lead = signed_in("admin")
+    ids = ["B-1", "B-2"].map(number => registered(number, type_name: "Bevel"))
+    lead.send(Server.floor.put_back(ids[0], taken(lead, ids[0])))
+    lead.send(Server.scrapping.scrap(as_seen(lead, ids[0]), "Lost"))
+    tab = lead.open_tab("/stock")
+    expect rows(tab) == ["Bevel | 1 | 1 | – | – | Too soon to say"]
+
+    has_job = each(false, true)
+    if has_job { _ = used(lead, ids[1], 0) }
+    lead.send(Server.scrapping.scrap(as_seen(lead, ids[1]), "Lost"))
+    tab.reload()
+    outlook = if has_job { "– | None left" } else { "0 | Not in use" }
+    expect rows(tab) == ["Bevel | 0 | 0 | 0 | {outlook}"]
+  })
+}
+
 test "a type is in use while one of its cutters is out" with scenarios, test_tabs {
   play(() => {
     id = registered("W-1", type_name: "Worm")

@@ -138,11 +138,12 @@ test "after a quiet year, just the types that have run out and aren't retired ha
   for supply in stock.by_type(fake_user("ann"), register_of(all), Moment.epoch() + 24h * 365) {
     cutters = of_type(all, supply.name.trim().lower_ascii())
     was_used = cutters.any(it => not it.runs.is_empty() or it.place is :waiting)
-    is_idle = was_used and not cutters.any(it => it.place is :out)
+    is_all_scrapped = cutters.all(it => it.fate is :scrapped)
+    is_idle = (was_used or is_all_scrapped) and not cutters.any(it => it.place is :out)
     expect supply.gears_per_week == if is_idle { some(0) } else { none }
 
     has_run_out = cutters.all(drawn => modeled(drawn, all).gears == 0)
-    is_retired = is_idle and cutters.all(it => it.fate is :scrapped)
+    is_retired = is_idle and is_all_scrapped
     expect supply.weeks_left == if has_run_out and not is_retired { some(0) } else { none }
   }
 }
