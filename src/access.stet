@@ -53,15 +53,15 @@ pub fn check_is_toolroom(rank: Int) {
 }
 
 // The toolroom can act for an operator, who may have gone home or left.
-pub fn may_change_run(user_id: Str, rank: Int, loan: Loan) -> Bool {
+pub fn may_change_job(user_id: Str, rank: Int, loan: Loan) -> Bool {
   loan.operator_id == user_id or roles.is_toolroom(rank)
 }
 
-// Returns the cutter's loan, if it's still the one for `run_id` and the caller may end it.
-pub fn loan_to_end(tx: Tx, saved: Cutter, run_id: Str) -> Loan {
+// Returns the cutter's loan, if it's still the one for `job_id` and the caller may end it.
+pub fn loan_to_end(tx: Tx, saved: Cutter, job_id: Str) -> Loan {
   number = saved.details.number
-  if saved.place is :out(loan) and loan.run_id == run_id {
-    check_may_change_run(tx, number, loan)
+  if saved.place is :out(loan) and loan.job_id == job_id {
+    check_may_change_job(tx, number, loan)
     return loan
   }
 
@@ -71,16 +71,16 @@ pub fn loan_to_end(tx: Tx, saved: Cutter, run_id: Str) -> Loan {
 // The same, for a run that has been handed in and hasn't had its sharpening.
 pub fn waiting_run(tx: Tx, saved: Cutter, run_id: Str) -> Run {
   number = saved.details.number
-  if saved.place is :waiting(run) and run.loan.run_id == run_id {
-    check_may_change_run(tx, number, run.loan)
+  if saved.place is :waiting(_) and saved.edge is some(run) and run.id() == run_id {
+    check_may_change_job(tx, number, run.jobs[0].loan)
     return run
   }
 
   fail calls.invalid("{number} has already been sharpened after that run.")
 }
 
-fn check_may_change_run(tx: Tx, number: Str, loan: Loan) {
-  if not may_change_run(tx.user_id, tx.role, loan) {
+fn check_may_change_job(tx: Tx, number: Str, loan: Loan) {
+  if not may_change_job(tx.user_id, tx.role, loan) {
     fail calls.forbidden("Only the person who took {number}, or the toolroom, can do that.")
   }
 }

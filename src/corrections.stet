@@ -3,7 +3,7 @@ import calls { Edit }
 import server/backend { Tx }
 import ../share/measures { Gears }
 import ./access
-import ./cutter { Cutter, Figures, Run, Sharpening }
+import ./cutter { Cutter, Figures, Job, Run, Sharpening }
 import ./meaning
 import ./state { State }
 
@@ -17,12 +17,13 @@ export mutation recount(
 ) -> Gears {
   spec was = old db.cutters.row(id)
   claim succeeds
-    == (was?.place is some(:waiting(run))
-      and meaning.may_act_on(tx, run.loan, run_id)
+    == (was?.place is some(:waiting(_))
+      and was?.edge is some(run)
+      and meaning.may_act_on(tx, run.jobs[0].loan, run_id)
       and change.over(run.gears) returns _)
-  claim if succeeds and was is some(it) and it.place is :waiting(run) {
+  claim if succeeds and was is some(it) and it.edge is some(run) {
     result == change.over(run.gears)
-      and db.saved_only(old db, id, Cutter { ..it, place: :waiting(Run { ..run, gears: result }) })
+      and db.saved_only(old db, id, Cutter { ..it, edge: recounted(run, result) })
   }
 
   var saved = access.cutter(db, id)
@@ -30,10 +31,12 @@ export mutation recount(
   gears = change.over(run.gears)
   if gears == run.gears { return gears }
 
-  saved.place = :waiting(Run { ..run, gears })
+  saved.edge = recounted(run, gears)
   db.record(edit tx, id, saved, :recounted(was: run.gears, now: gears))
   gears
 }
+
+fn recounted(run: Run, gears: Gears) -> Run { Run { jobs: [Job { ..run.jobs[0], gears }], gears } }
 
 // After that, only the toolroom can.
 export mutation correct_run(
@@ -44,7 +47,7 @@ export mutation correct_run(
   change: Edit<Figures>,
 ) -> Figures {
   spec earlier = old db.cutters.row(id)
-  spec found = earlier?.sharpenings.find_where(it => it.run.loan.run_id == run_id)
+  spec found = earlier?.sharpenings.find_where(it => it.run.id() == run_id)
   claim if found is none { fails }
 
   // `State.invariants` says that a saved cutter has some metal.
@@ -60,7 +63,7 @@ export mutation correct_run(
     past = it.sharpenings[at]
     corrected = Sharpening {
       ..past,
-      run: Run { ..past.run, gears: result.gears },
+      run: recounted(past.run, result.gears),
       ground: result.ground,
       was_damaged: result.was_damaged,
     }
@@ -73,7 +76,7 @@ export mutation correct_run(
 
   access.check_is_toolroom(tx.role)
   var saved = access.cutter(db, id)
-  position = saved.sharpenings.find_where(it => it.run.loan.run_id == run_id)
+  position = saved.sharpenings.find_where(it => it.run.id() == run_id)
     else fail calls.not_found("There's no such run.")
   was = saved.sharpenings[position].figures()
   now = change.over(was)

@@ -1,7 +1,9 @@
 // A cutter, as it's saved. A form shows the message that follows each `where`.
 import unicode
+import server/store
 import ../share/measures { Gears, Grind, Mm, Thickness }
 import ./meaning
+import ./upgrade { CutterV1 }
 
 // What's etched on the cutter, such as H-104.
 pub type Number = Text
@@ -27,11 +29,26 @@ pub type Note = Text where it.char_count() <= 300, "Keep the note to 300 charact
 pub type Reason = Text
   where not it.is_blank() and it.char_count() <= 300, "Give a reason, in up to 300 characters."
 
-// The start of a run, when an operator takes a cutter.
-pub data Loan { run_id: Text, operator_id: Text, taken_at: Moment }
+// The start of a job, when an operator takes a cutter.
+pub data Loan { job_id: Text, operator_id: Text, taken_at: Moment }
 
-// What a cutter did between being taken and being handed in.
-pub data Run { loan: Loan, gears: Gears, note: Note, handed_in_at: Moment }
+// One person's use of a cutter. `counted_at` is when its count was first given.
+pub data Job { loan: Loan, gears: Gears, note: Note, counted_at: Moment }
+
+// The jobs that one sharpening ends, oldest first.
+pub data Run { jobs: List<Job>, gears: Gears }
+  where not jobs.is_empty() and gears == jobs.sum(it => Int(it.gears))
+
+// Returns none if the jobs have more gears than a run may.
+pub fn run_of(take jobs: List<Job>) -> Run? {
+  require not jobs.is_empty()
+
+  gears = try Gears.of(jobs.sum(it => Int(it.gears)))
+  Run { jobs, gears }
+}
+
+// A run goes by its last job's id, so a request that names it can't take in a later job.
+pub fn Run.id(self) -> Text { @jobs[@jobs.size - 1].loan.job_id }
 
 // A run, and the metal that it cost. `was_damaged` says that the grind was for more than wear.
 pub data Sharpening { run: Run, ground: Grind, was_damaged: Bool, grinder_id: Text, at: Moment }
@@ -44,7 +61,7 @@ pub fn Sharpening.figures(self) -> Figures {
 }
 
 pub fn Sharpening.set_figures(edit self, figures: Figures) {
-  @run.gears = figures.gears
+  @run = Run { jobs: [Job { ..@run.jobs[0], gears: figures.gears }], gears: figures.gears }
   @ground = figures.ground
   @was_damaged = figures.was_damaged
 }
@@ -57,15 +74,24 @@ pub fn Sharpening.microns_per_gear(self) -> F64? {
   if @run.gears == 0 { none } else { F64(@ground.units) / F64(@run.gears) }
 }
 
-// A cutter goes round these in turn.
-pub type Place = cabinet | out(Loan) | waiting(Run)
+// When a cutter joined the toolroom's queue, and whether that was without being handed in.
+pub data Wait { since: Moment, was_called_in: Bool }
 
-// The sharpenings are oldest first. Thickness isn't saved, so it can't disagree with them.
+pub type Place = cabinet | out(Loan) | waiting(Wait)
+
+// The sharpenings are oldest first. Thickness isn't saved, so it can't disagree with them. `edge`
+// is the run that the next sharpening will end, and is none until that has a job.
 pub data Cutter {
   details: Details,
   sharpenings: List<Sharpening> = [],
+  edge: Run? = none,
   place: Place = :cabinet,
   scrapped_for: Reason? = none,
+}
+
+pub Cutter is store.Row {
+  version = 2
+  fn upgrade(take old: CutterV1) -> Cutter { old.upgraded() }
 }
 
 pub fn Cutter.thickness(self) -> Mm {
@@ -83,12 +109,10 @@ pub fn Cutter.is_worn_out(self) -> Bool {
   @thickness() < @details.minimum_thickness
 }
 
-// Every run that has been handed in, including one that's still waiting for its sharpening.
-pub fn Cutter.runs(self) -> List<Run> {
-  var runs = @sharpenings.map(it => it.run)
-  if @place is :waiting(run) { runs.push(run) }
-  runs
-}
+pub fn Cutter.edge_jobs(self) -> List<Job> { @edge?.jobs else [] }
+
+// Every job, whether or not it has been sharpened.
+pub fn Cutter.jobs(self) -> List<Job> { @sharpenings.flat_map(it => it.run.jobs) + @edge_jobs() }
 
 pub type Status = ready | out | waiting | worn_out | scrapped
 

@@ -1,6 +1,7 @@
 // The log, which says who did what to each cutter.
 import ../share/measures { Gears, Grind }
 import ./cutter { Cutter, Details, Figures, Reason }
+import ./meaning { jobs_on_edge }
 
 pub type Event =
   | registered(Details)
@@ -22,11 +23,12 @@ pub spec fn Event.describes(self, was: Cutter?, now: Cutter) -> Bool {
   match self {
     :registered(_) => false
     :taken => before.place is :cabinet and now.place is :out(_)
-    :put_back => before.place is :out(_) and now.place is :cabinet
-    :handed_in(gears) => before.place is :out(_) and gears_waiting(now) == gears
+    :put_back => before.place is :out(_) and now.place is :cabinet and now.edge == before.edge
+    :handed_in(gears) =>
+      before.place is :out(_) and now.place is :waiting(_) and gains_job(before, now, gears)
     :sharpened(ground) =>
       now.sharpenings.size > before.sharpenings.size and now.sharpenings.last()?.ground == ground
-    :recounted(from, to) => gears_waiting(before) == from and gears_waiting(now) == to
+    :recounted(from, to) => before.edge?.gears == from and now.edge?.gears == to
     :corrected(ordinal, from, to) => before.sharpenings.get(ordinal - 1)?.figures() == from
       and now.sharpenings.get(ordinal - 1)?.figures() == to
     :edited(from, to) => before.details == from and now.details == to
@@ -35,6 +37,6 @@ pub spec fn Event.describes(self, was: Cutter?, now: Cutter) -> Bool {
   }
 }
 
-spec fn gears_waiting(saved: Cutter) -> Gears? {
-  if saved.place is :waiting(run) { run.gears } else { none }
+spec fn gains_job(before: Cutter, now: Cutter, gears: Gears) -> Bool {
+  jobs_on_edge(now).size > jobs_on_edge(before).size and jobs_on_edge(now).last()?.gears == gears
 }

@@ -1,13 +1,13 @@
 // What operators do on the shop floor: take a cutter, and then hand it in or put it back.
 //
-// A screen may be out of date, and a request may come late. So whatever ends a run names that run,
+// A screen may be out of date, and a request may come late. So whatever ends a job names that job,
 // and can't end a later one.
 import calls
 import server/backend { Tx }
 import ../share/measures { Gears }
 import ./access
 import ./account
-import ./cutter { Cutter, Loan, Note, Run }
+import ./cutter { Cutter, Job, Loan, Note, Place, Wait }
 import ./meaning
 import ./state { State }
 
@@ -16,7 +16,7 @@ export mutation take_out(edit db: State, edit tx: Tx, id: Text) {
   claim succeeds == (was is some(it) and it.place is :cabinet and not meaning.is_finished(it))
   claim if succeeds and was is some(it) {
     db.cutters.row(id)?.place is some(:out(loan))
-      and Tx.new_id returned loan.run_id
+      and Tx.new_id returned loan.job_id
       and loan.operator_id == tx.user_id
       and loan.taken_at == tx.now
       and db.saved_only(old db, id, Cutter { ..it, place: :out(loan) })
@@ -24,7 +24,7 @@ export mutation take_out(edit db: State, edit tx: Tx, id: Text) {
 
   var saved = access.cutter(db, id)
   check_can_be_taken(db, saved)
-  saved.place = :out(Loan { run_id: tx.new_id(), operator_id: tx.user_id, taken_at: tx.now })
+  saved.place = :out(Loan { job_id: tx.new_id(), operator_id: tx.user_id, taken_at: tx.now })
   db.record(edit tx, id, saved, :taken)
 }
 
@@ -49,35 +49,52 @@ export mutation hand_in(
   edit db: State,
   edit tx: Tx,
   id: Text,
-  run_id: Text,
+  job_id: Text,
   gears: Gears,
   note: Note,
 ) {
   spec was = old db.cutters.row(id)
-  claim succeeds == (was?.place is some(:out(loan)) and meaning.may_act_on(tx, loan, run_id))
+  claim succeeds == (was is some(it) and may_record(tx, it, job_id, gears))
   claim if succeeds and was is some(it) and it.place is :out(loan) {
-    db.saved_only(old db, id, Cutter {
-      ..it,
-      place: :waiting(Run { loan, gears, note, handed_in_at: tx.now }),
-    })
+    place = Place.waiting(Wait { since: tx.now, was_called_in: false })
+    db.cutters.row(id) is some(now)
+      and adds_job(it, now, Job { loan, gears, note, counted_at: tx.now })
+      and db.saved_only(old db, id, Cutter { ..it, edge: now.edge, place })
   }
 
   var saved = access.cutter(db, id)
-  loan = access.loan_to_end(tx, saved, run_id)
-  saved.place = :waiting(Run { loan, gears, note, handed_in_at: tx.now })
+  loan = access.loan_to_end(tx, saved, job_id)
+  add_job(edit saved, Job { loan, gears, note, counted_at: tx.now })
+  saved.place = :waiting(Wait { since: tx.now, was_called_in: false })
   db.record(edit tx, id, saved, :handed_in(gears))
 }
 
-// For a cutter that has cut nothing, and so is still sharp.
-export mutation put_back(edit db: State, edit tx: Tx, id: Text, run_id: Text) {
+fn add_job(edit saved: Cutter, job: Job) {
+  saved.edge = cutter.run_of(saved.edge_jobs() + [job])
+    else fail calls.invalid("That would take the run over 1,000,000 gears.", field: "gears")
+}
+
+// For a cutter that has cut nothing since it was taken.
+export mutation put_back(edit db: State, edit tx: Tx, id: Text, job_id: Text) {
   spec was = old db.cutters.row(id)
-  claim succeeds == (was?.place is some(:out(loan)) and meaning.may_act_on(tx, loan, run_id))
+  claim succeeds == (was?.place is some(:out(loan)) and meaning.may_act_on(tx, loan, job_id))
   claim if succeeds and was is some(it) {
     db.saved_only(old db, id, Cutter { ..it, place: :cabinet })
   }
 
   var saved = access.cutter(db, id)
-  _ = access.loan_to_end(tx, saved, run_id)
+  _ = access.loan_to_end(tx, saved, job_id)
   saved.place = :cabinet
   db.record(edit tx, id, saved, :put_back)
+}
+
+// The cutter is out for this job, which the caller may end, and its run has room for the gears.
+spec fn may_record(tx: Tx, saved: Cutter, job_id: Str, gears: Int) -> Bool {
+  saved.place is :out(loan)
+    and meaning.may_act_on(tx, loan, job_id)
+    and meaning.gears_on_edge(saved) + gears <= 1_000_000
+}
+
+spec fn adds_job(was: Cutter, now: Cutter, job: Job) -> Bool {
+  meaning.jobs_on_edge(now) == meaning.jobs_on_edge(was) + [job]
 }

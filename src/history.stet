@@ -68,7 +68,7 @@ export query of_cutter(user: User, db: State, id: Text) -> History {
     version: version_of(db, id),
     details: saved.details,
     life: left,
-    gears_cut: saved.runs().sum(run => Int(run.gears)),
+    gears_cut: saved.jobs().sum(job => Int(job.gears)),
     runs: past_runs(db, saved),
     log: access.log_of(db, id).map((key, entry) => Logged {
       id: key.1,
@@ -85,11 +85,11 @@ pub fn past_runs(db: State, saved: Cutter) -> List<PastRun> {
     run = sharpening.run
     thickness -= sharpening.ground
     runs.push(PastRun {
-      id: run.loan.run_id,
+      id: run.id(),
       ordinal: i + 1,
-      operator: account.name_of(db, run.loan.operator_id),
+      operator: account.name_of(db, run.jobs[0].loan.operator_id),
       figures: sharpening.figures(),
-      note: run.note,
+      note: run.jobs[0].note,
       microns_per_gear: sharpening.microns_per_gear(),
       thickness,
       grinder: account.name_of(db, sharpening.grinder_id),

@@ -102,22 +102,22 @@ pub fn listed(db: State, user: User, id: Str, saved: Cutter, left: Life) -> List
     run: match saved.place {
       :cabinet => none
       :out(loan) => open_run(db, user, loan)
-      :waiting(run) => OpenRun {
-        ..open_run(db, user, run.loan),
-        since: run.handed_in_at,
-        gears: run.gears,
-        note: run.note,
-      }
+      :waiting(wait) => saved.edge_jobs().last().map(job => OpenRun {
+        ..open_run(db, user, job.loan),
+        since: wait.since,
+        gears: job.gears,
+        note: job.note,
+      })
     },
   }
 }
 
 fn open_run(db: State, user: User, loan: Loan) -> OpenRun {
   OpenRun {
-    id: loan.run_id,
+    id: loan.job_id,
     operator: account.name_of(db, loan.operator_id),
     is_mine: loan.operator_id == user.id,
-    may_change: access.may_change_run(user.id, user.role, loan),
+    may_change: access.may_change_job(user.id, user.role, loan),
     since: loan.taken_at,
   }
 }

@@ -2,7 +2,7 @@
 // doesn't call the code that works out an estimate or tests a user. A `register` is every cutter,
 // with its id.
 import server/backend { Tx }
-import ./cutter { Cutter, Loan, Sharpening }
+import ./cutter { Cutter, Job, Loan, Sharpening }
 import ./life { Tally }
 
 pub spec fn is_counted(it: Sharpening) -> Bool { it.run.gears > 0 and not it.was_damaged }
@@ -48,6 +48,12 @@ pub spec fn is_finished(saved: Cutter) -> Bool {
   spare_microns(saved) < 0 or saved.scrapped_for is not none
 }
 
+pub spec fn jobs_on_edge(saved: Cutter) -> [Job] {
+  if saved.edge is some(run) { run.jobs } else { [] }
+}
+
+pub spec fn gears_on_edge(saved: Cutter) -> Int { jobs_on_edge(saved).sum(it => it.gears) }
+
 pub spec fn is_young(saved: Cutter) -> Bool { saved.sharpenings.count(is_counted) < 3 }
 
 spec fn history_of(saved: Cutter, of_type: Sums) -> Sums {
@@ -86,7 +92,7 @@ pub spec fn gears_of_type(register: [(Text, Cutter)], type_key: Str) -> Int? {
 // A saved rank never changes its meaning, and an operator's is 0.
 pub spec fn is_toolroom(tx: Tx) -> Bool { tx.role >= 1 }
 
-// The request names this run, and comes from its operator or the toolroom.
-pub spec fn may_act_on(tx: Tx, loan: Loan, run_id: Str) -> Bool {
-  loan.run_id == run_id and (loan.operator_id == tx.user_id or is_toolroom(tx))
+// The request names this job, and comes from its operator or the toolroom.
+pub spec fn may_act_on(tx: Tx, loan: Loan, job_id: Str) -> Bool {
+  loan.job_id == job_id and (loan.operator_id == tx.user_id or is_toolroom(tx))
 }

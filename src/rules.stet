@@ -1,7 +1,7 @@
 // What `State.rules` asks of each cutter that a change touches. `was` is none for a cutter that's
 // being added. The mutations don't call these, so a slip in one of them isn't repeated here.
 import unicode
-import ./cutter { Cutter }
+import ./cutter { Cutter, Job }
 
 // Nothing that a cutter's thickness or its minimum comes from has changed.
 pub fn leaves_thickness(was: Cutter?, now: Cutter?) -> Bool {
@@ -20,43 +20,62 @@ pub fn is_taken_fairly(was: Cutter?, now: Cutter?, user_id: Str) -> Bool {
   }
 }
 
-// The change leaves the cutter where it was, or the run that it touches is the caller's own.
-pub fn leaves_others_runs(was: Cutter?, now: Cutter?, user_id: Str) -> Bool {
-  was?.place == now?.place or (is_own_or_none(was, user_id) and is_own_or_none(now, user_id))
-}
-
-fn is_own_or_none(saved: Cutter?, user_id: Str) -> Bool {
-  match saved?.place {
-    some(:out(loan)) => loan.operator_id == user_id
-    some(:waiting(run)) => run.loan.operator_id == user_id
-    some(:cabinet) | none => true
+// The change doesn't end someone else's loan, or alter a job of theirs that's on the edge.
+pub fn leaves_others_jobs(was: Cutter?, now: Cutter?, user_id: Str) -> Bool {
+  (some(before), some(after)) = (was, now) else return true
+  if before.place is :out(loan) and loan.operator_id != user_id and after.place != before.place {
+    return false
   }
+
+  earlier = before.edge else return true
+  later = after.edge else return false
+  every i, job in earlier.jobs { job.loan.operator_id == user_id or later.jobs.get(i) == job }
 }
 
 // A cutter that was waiting still is, or it has one more sharpening, which is for that run.
 pub fn waits_until_sharpened(was: Cutter?, now: Cutter?) -> Bool {
   (some(before), some(after)) = (was, now) else return true
-  if before.place is not :waiting(run) or after.place is :waiting(_) { return true }
-  after.sharpenings.size == before.sharpenings.size + 1 and after.sharpenings.last()?.run == run
-}
-
-// A run that's waiting was out or waiting before, with the same id, operator and start.
-pub fn keeps_loan(was: Cutter?, now: Cutter?) -> Bool {
-  if now?.place is not some(:waiting(run)) { return true }
-  match was?.place {
-    some(:out(loan)) => run.loan == loan
-    some(:waiting(earlier)) => run.loan == earlier.loan
-    some(:cabinet) | none => false
+  if not ends_wait(before, after) {
+    return after.place == before.place or before.place is not :waiting(_)
   }
+
+  after.sharpenings.size == before.sharpenings.size + 1
+    and after.sharpenings.last()?.run == before.edge
 }
 
-// Each sharpening is still for the same loan. There's only one more if it ends a run's wait.
+// The edge keeps its jobs until a sharpening takes them all. It only gains one as a loan ends, and
+// that's the loan's.
+pub fn keeps_edge(was: Cutter?, now: Cutter?) -> Bool {
+  after = now else return true
+  before = was else return after.edge is none and after.place is not :waiting(_)
+  if ends_wait(before, after) { return after.edge is none }
+
+  (earlier, later) = (before.edge_jobs(), after.edge_jobs())
+  if before.place is :out(loan) and after.place is :waiting(_) {
+    return later.last()?.loan == loan and are_same_jobs(earlier, later[..later.size - 1])
+  }
+
+  are_same_jobs(earlier, later) and (after.place is :waiting(_)) == (before.place is :waiting(_))
+}
+
+// Each sharpening is still for the same jobs. There's only one more if it ends a wait.
 pub fn keeps_past_runs(was: Cutter?, now: Cutter?) -> Bool {
   after = now else return true
   before = was else return after.sharpenings.is_empty()
-  added = if before.place is :waiting(_) and after.place is not :waiting(_) { 1 } else { 0 }
-  after.sharpenings.size == before.sharpenings.size + added
-    and every i, past in before.sharpenings { after.sharpenings[i].run.loan == past.run.loan }
+  after.sharpenings.size == before.sharpenings.size + Int(ends_wait(before, after))
+    and every i, past in before.sharpenings {
+      are_same_jobs(past.run.jobs, after.sharpenings[i].run.jobs)
+    }
+}
+
+fn ends_wait(before: Cutter, after: Cutter) -> Bool {
+  before.place is :waiting(_) and after.place is not :waiting(_)
+}
+
+// Only their counts may differ.
+fn are_same_jobs(earlier: [Job], later: [Job]) -> Bool {
+  later.size == earlier.size
+    and every i, job in earlier { later[i] == Job { ..job, gears: later[i].gears } }
 }
 
 // Any white space inside a number or a type is a single ordinary space.

@@ -118,15 +118,15 @@ pub State is saved_state.Stored {
       tx.keeps_rule("a cutter is only taken when it's ready, and in one's own name", taken_fairly)
     proved require kept_taking
 
-    only_own_runs = cutters.all_changes(before.cutters, (_, was, now) => {
-      rules.leaves_others_runs(was, now, tx.user_id)
+    only_own_jobs = cutters.all_changes(before.cutters, (_, was, now) => {
+      rules.leaves_others_jobs(was, now, tx.user_id)
     })
 
-    kept_runs = tx.keeps_rule(
-      "only its operator or the toolroom can change a run",
-      only_own_runs or is_toolroom,
+    kept_jobs = tx.keeps_rule(
+      "only its operator or the toolroom can change a job",
+      only_own_jobs or is_toolroom,
     )
-    proved require kept_runs
+    proved require kept_jobs
 
     is_sharpened = cutters.all_changes(before.cutters, (_, was, now) => {
       rules.waits_until_sharpened(was, now)
@@ -135,9 +135,10 @@ pub State is saved_state.Stored {
     kept_sharpening = tx.keeps_rule("a used cutter waits until it's sharpened", is_sharpened)
     proved require kept_sharpening
 
-    same_loans = cutters.all_changes(before.cutters, (_, was, now) => rules.keeps_loan(was, now))
-    kept_loans = tx.keeps_rule("a run keeps its loan when it's handed in or recounted", same_loans)
-    proved require kept_loans
+    same_edge = cutters.all_changes(before.cutters, (_, was, now) => rules.keeps_edge(was, now))
+    kept_edge =
+      tx.keeps_rule("a job on the edge is never made up, lost or given to another", same_edge)
+    proved require kept_edge
 
     same_past =
       cutters.all_changes(before.cutters, (_, was, now) => rules.keeps_past_runs(was, now))

@@ -1,7 +1,7 @@
 // These tests break each rule in `State.rules` on purpose. The mutations never do, so nothing else
 // would notice if a rule were weakened or removed.
 import ../share/measures { Grind }
-import ./cutter { Details, Loan, Run, Sharpening }
+import ./cutter { Details, Job, Loan, Place, Run, Sharpening, Wait }
 import ./register { hob }
 
 const fresh = Cutter { details: hob("H-1") }
@@ -10,19 +10,32 @@ const scrapped = Cutter { ..fresh, scrapped_for: "Cracked" }
 pub fn empty_state() -> State { State {} }
 
 fn loan_to(operator_id: Str) -> Loan {
-  Loan { run_id: "run", operator_id, taken_at: Moment.epoch() }
+  Loan { job_id: "job", operator_id, taken_at: Moment.epoch() }
 }
 
+pub fn job_by(operator_id: Str, gears: Int = 100) -> Job {
+  Job { loan: loan_to(operator_id), gears, note: "", counted_at: Moment.epoch() }
+}
+
+pub fn run_with(jobs: List<Job>) -> Run { cutter.run_of(jobs) else panic("it's too long") }
+
 pub fn run_by(operator_id: Str, gears: Int = 100) -> Run {
-  Run { loan: loan_to(operator_id), gears, note: "", handed_in_at: Moment.epoch() }
+  run_with([job_by(operator_id, gears: gears)])
 }
 
 pub fn out_with(operator_id: Str) -> Cutter {
   Cutter { ..fresh, place: :out(loan_to(operator_id)) }
 }
 
+const waiting = Place.waiting(Wait { since: Moment.epoch(), was_called_in: false })
+
 pub fn handed_in_by(operator_id: Str, gears: Int = 100) -> Cutter {
-  Cutter { ..fresh, place: :waiting(run_by(operator_id, gears: gears)) }
+  Cutter { ..fresh, edge: run_by(operator_id, gears: gears), place: waiting }
+}
+
+// A `hob` with these jobs on its edge.
+fn after_jobs(jobs: List<Job>, place: Place) -> Cutter {
+  Cutter { ..fresh, edge: run_with(jobs), place }
 }
 
 // A `hob` that's back in the cabinet, with one sharpening for each `(gears, ground)`.
@@ -107,54 +120,109 @@ test "a cutter is only taken in one's own name" {
   expect rule_against("tess", none, out_with("tess")) == taking_rule
 }
 
-test "only its operator or the toolroom can change a run" {
+test "only its operator or the toolroom can change a job" {
   (was, now) = each(
     (out_with("ann"), fresh),
     (out_with("ann"), handed_in_by("ann")),
     (handed_in_by("ann"), handed_in_by("ann", gears: 5)),
   )
   expect rule_against(each("ann", "tess"), was, now) is none
-  expect rule_against("bo", was, now) == "only its operator or the toolroom can change a run"
+  expect rule_against("bo", was, now) == "only its operator or the toolroom can change a job"
+}
+
+test "an operator can change their own job on an edge, and not the one beside it" {
+  place = each(Place.cabinet, out_with("bo").place, waiting)
+  was = after_jobs([job_by("ann"), job_by("bo")], place)
+  now = after_jobs([job_by("ann", gears: 0), job_by("bo")], place)
+  expect rule_against(each("ann", "tess"), was, now) is none
+  expect rule_against("bo", was, now) == "only its operator or the toolroom can change a job"
 }
 
 test "a used cutter waits until it's sharpened" {
   expect rule_against("tess", handed_in_by("ann"), sharpened([(100, 0.2)])) is none
-  expect rule_against("tess", handed_in_by("ann"), each(fresh, sharpened([(999, 0.2)])))
-    == "a used cutter waits until it's sharpened"
+  requeued = Cutter {
+    ..handed_in_by("ann"),
+    place: :waiting(Wait { since: Moment.epoch() + 1s, was_called_in: false }),
+  }
+
+  part_used = after_jobs([job_by("ann")], :cabinet)
+  expect rule_against(
+    "tess",
+    handed_in_by("ann"),
+    each(fresh, part_used, requeued, sharpened([(999, 0.2)])),
+  ) == "a used cutter waits until it's sharpened"
 }
 
-const loan_rule = "a run keeps its loan when it's handed in or recounted"
+const edge_rule = "a job on the edge is never made up, lost or given to another"
 
 // Ann's loan, with one of its parts changed.
 fn altered_loan() -> Loan {
   loan = loan_to("ann")
   each(
     Loan { ..loan, operator_id: "bo" },
-    Loan { ..loan, run_id: "another" },
+    Loan { ..loan, job_id: "another" },
     Loan { ..loan, taken_at: loan.taken_at + 1s },
   )
 }
 
-test "a run keeps its loan when it's handed in or recounted" {
+// Ann's job, with a part changed that isn't its count.
+fn altered_job() -> Job {
+  job = job_by("ann")
+  each(
+    Job { ..job, loan: altered_loan() },
+    Job { ..job, note: "Chipped" },
+    Job { ..job, counted_at: job.counted_at + 1s },
+  )
+}
+
+test "a job keeps its loan when it's handed in or recounted" {
   was = each(out_with("ann"), handed_in_by("ann", gears: 5))
   expect rule_against("tess", was, handed_in_by("ann")) is none
 
-  altered = Cutter { ..fresh, place: :waiting(Run { ..run_by("ann"), loan: altered_loan() }) }
-  expect rule_against("tess", was, altered) == loan_rule
+  altered = after_jobs([Job { ..job_by("ann"), loan: altered_loan() }], waiting)
+  expect rule_against("tess", was, altered) == edge_rule
+}
+
+test "only a job's count changes while it's on the edge" {
+  expect rule_against("tess", handed_in_by("ann"), after_jobs([altered_job()], waiting))
+    == edge_rule
 }
 
 test "a cutter that wasn't taken can't be handed in" {
-  expect rule_against(each("ann", "tess"), fresh, handed_in_by("ann")) == loan_rule
-  expect rule_against("tess", none, handed_in_by("ann")) == loan_rule
+  expect rule_against(each("ann", "tess"), fresh, handed_in_by("ann")) == edge_rule
+  expect rule_against("tess", none, handed_in_by("ann")) == edge_rule
+}
+
+test "a hand-in adds one job, after the earlier ones" {
+  (first, last) = (job_by("bo"), job_by("ann"))
+  was = after_jobs([first], out_with("ann").place)
+  expect rule_against("ann", was, after_jobs([first, last], waiting)) is none
+
+  wrong = each<List<Job>>([first], [last], [last, first], [first, last, last], [first, first, last])
+  expect rule_against("tess", was, after_jobs(wrong, waiting)) == edge_rule
+}
+
+test "a job isn't lost or doubled as its cutter is taken, put back, scrapped or sharpened" {
+  (job, out) = (job_by("ann"), out_with("tess"))
+  part_used = after_jobs([job], :cabinet)
+  (was, now) = each(
+    (part_used, out),
+    (after_jobs([job], out.place), fresh),
+    (part_used, scrapped),
+    (part_used, after_jobs([job, job], :cabinet)),
+    (handed_in_by("ann"), Cutter { ..sharpened([(100, 0.2)]), edge: part_used.edge }),
+  )
+  expect rule_against("tess", was, now) == edge_rule
 }
 
 const past_rule = "a past run is never made up, removed or given to another"
 
-test "a past run can be corrected, but keeps its loan" {
+test "a past run can be corrected, but keeps its jobs" {
   was = sharpened([(100, 0.2), (100, 0.2)])
   var now = sharpened([(90, 0.1), (80, 0.3)])
   expect rule_against("tess", was, now) is none
-  now.sharpenings[each(0, 1)].run.loan = altered_loan()
+  now.sharpenings[each(0, 1)].run =
+    run_with(each<List<Job>>([altered_job()], [job_by("ann"), job_by("ann")]))
   expect rule_against("tess", was, now) == past_rule
 }
 
@@ -165,7 +233,7 @@ test "a past run is never made up or removed" {
     (none, once),
     (fresh, once),
     (out_with("ann"), once),
-    (handed_in_by("ann"), Cutter { ..once, place: handed_in_by("ann").place }),
+    (handed_in_by("ann"), Cutter { ..handed_in_by("ann"), sharpenings: once.sharpenings }),
   )
   expect rule_against("tess", was, now) == past_rule
 }

@@ -2,7 +2,7 @@
 import fields
 import unicode
 import server/backend { Now, User }
-import ./cutter { Cutter, Run }
+import ./cutter { Cutter, Job }
 import ./cutter_types { CutterType }
 import ./life
 import ./meaning { gears_in_all, gears_of_type, rows_of_type, sums_of }
@@ -70,13 +70,13 @@ fn supply_of(group: CutterType, now: Moment) -> Supply {
   }
 
   // A type that was scrapped without ever being used has no pace to wait for.
-  runs = group.cutters.flat_map(saved => saved.runs())
+  jobs = group.cutters.flat_map(saved => saved.jobs())
   is_all_scrapped = group.cutters.all(saved => saved.is_scrapped())
-  handed_in: Int? = if runs.is_empty() and is_all_scrapped { 0 } else { gears_per_week(runs, now) }
+  counted: Int? = if jobs.is_empty() and is_all_scrapped { 0 } else { gears_per_week(jobs, now) }
 
-  // A cutter that's out is in use, though its gears aren't known until it's handed in.
+  // A cutter that's out is in use, though its gears aren't known until the job ends.
   is_any_out = group.cutters.any(saved => saved.place is :out(_))
-  pace: Int? = if handed_in == 0 and is_any_out { none } else { handed_in }
+  pace: Int? = if counted == 0 and is_any_out { none } else { counted }
 
   Supply {
     name: group.name,
@@ -97,12 +97,12 @@ fn weeks_left(gears_left: Int?, pace: Int?, is_all_scrapped: Bool) -> Int? {
 }
 
 // This is rounded up, so that the weeks that are left err on the short side.
-fn gears_per_week(runs: [Run], now: Moment) -> Int? {
-  first_use = try runs.map(run => run.loan.taken_at).min()
+fn gears_per_week(jobs: [Job], now: Moment) -> Int? {
+  first_use = try jobs.map(job => job.loan.taken_at).min()
   lookback = min(now - first_use, longest_lookback)
   if lookback < shortest_lookback { return none }
 
-  gears = runs.filter(run => run.handed_in_at >= now - lookback).sum(run => Int(run.gears))
+  gears = jobs.filter(job => job.counted_at >= now - lookback).sum(job => Int(job.gears))
   (gears * hours_in(week)).ceil_div(hours_in(lookback))
 }
 

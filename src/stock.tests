@@ -10,17 +10,17 @@ import ./scrapping { as_seen }
 import ./toolroom { work }
 import ./cabinet
 
-// The pace of these runs, which are each `(weeks ago, gears)`.
-fn pace(runs: [(Int, Int)]) -> Int? {
+// The pace of these jobs, which are each `(weeks ago, gears)`.
+fn pace(jobs: [(Int, Int)]) -> Int? {
   now = Moment.epoch() + week * 1_000
   gears_per_week(
-    runs.map(((weeks_ago, gears)) => {
+    jobs.map(((weeks_ago, gears)) => {
       at = now - week * weeks_ago
-      Run {
-        loan: Loan { run_id: "", operator_id: "", taken_at: at },
+      Job {
+        loan: Loan { job_id: "", operator_id: "", taken_at: at },
         gears,
         note: "",
-        handed_in_at: at,
+        counted_at: at,
       }
     }),
     now,
@@ -48,25 +48,25 @@ type DaysAgo = Int where 0 <= it <= 120
 type DaysOut = Int where 0 <= it <= 20
 type FewGears = Int where 0 <= it <= 500
 
-// A run counts by when it was handed in, and the first use by when it was taken.
-test "the pace is the least that covers the gears handed in lately" (
-  runs: List<(DaysAgo, DaysOut, FewGears)>,
+// A job counts by when its count was given, and the first use by when it was taken.
+test "the pace is the least that covers the gears counted lately" (
+  jobs: List<(DaysAgo, DaysOut, FewGears)>,
 ) {
   now = Moment.epoch() + week * 1_000
   found = gears_per_week(
-    runs.map(((days_ago, days_out, gears)) => Run {
-      loan: Loan { run_id: "", operator_id: "", taken_at: now - 24h * (days_ago + days_out) },
+    jobs.map(((days_ago, days_out, gears)) => Job {
+      loan: Loan { job_id: "", operator_id: "", taken_at: now - 24h * (days_ago + days_out) },
       gears,
       note: "",
-      handed_in_at: now - 24h * days_ago,
+      counted_at: now - 24h * days_ago,
     }),
     now,
   )
 
-  days = min(84, runs.map(it => it.0 + it.1).max() else 0)
+  days = min(84, jobs.map(it => it.0 + it.1).max() else 0)
   expect (found is none) == (days < 14)
   if found is some(weekly) {
-    gears = runs.filter(it => it.0 <= days).sum(it => Int(it.2))
+    gears = jobs.filter(it => it.0 <= days).sum(it => Int(it.2))
     expect (weekly - 1) * days < gears * 7 <= weekly * days
   }
 }

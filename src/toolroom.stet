@@ -21,14 +21,19 @@ export mutation sharpen(
     == (meaning.is_toolroom(tx)
       and was is some(it)
       and it.scrapped_for is none
-      and it.place is :waiting(run)
-      and run.loan.run_id == run_id
+      and it.place is :waiting(_)
+      and meaning.jobs_on_edge(it).last()?.loan.job_id == run_id
       and ground < it.thickness())
-  claim if succeeds and was is some(it) and it.place is :waiting(run) {
+  claim if succeeds and was is some(it) and it.edge is some(run) {
     added = Sharpening { run, ground, was_damaged, grinder_id: tx.user_id, at: tx.now }
     db.cutters.row(id) is some(now)
       and now.sharpenings == it.sharpenings + [added]
-      and db.saved_only(old db, id, Cutter { ..it, sharpenings: now.sharpenings, place: :cabinet })
+      and db.saved_only(old db, id, Cutter {
+        ..it,
+        sharpenings: now.sharpenings,
+        edge: none,
+        place: :cabinet,
+      })
   }
 
   access.check_is_toolroom(tx.role)
@@ -50,6 +55,7 @@ export mutation sharpen(
     at: tx.now,
   })
 
+  saved.edge = none
   saved.place = :cabinet
   db.record(edit tx, id, saved, :sharpened(ground))
 }

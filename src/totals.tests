@@ -42,6 +42,7 @@ fn saved_as(number: Int, drawn: Drawn) -> Cutter {
       grinder_id: "tess",
       at: Moment.epoch(),
     }),
+    edge: if drawn.place is :waiting { run_by("ann") } else { none },
     place: match drawn.place {
       :cabinet => Place.cabinet
       :out => out_with("ann").place

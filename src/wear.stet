@@ -44,7 +44,7 @@ fn chart_of(group: CutterType) -> Chart {
     for sharpening in saved.sharpenings {
       microns_per_gear = sharpening.microns_per_gear() else continue
       points.push(Point {
-        run_id: sharpening.run.loan.run_id,
+        run_id: sharpening.run.id(),
         number: saved.details.number,
         gears: sharpening.run.gears,
         microns_per_gear,
