@@ -63,7 +63,7 @@
 .cutter-card { display: grid; grid-template-columns: minmax(0, 1fr) minmax(0, 1.9fr); align-items: center; gap: 1rem 2rem }
 .cutter-card > * { margin: 0 }
 .cutter-card h3 { margin: 0; font-size: 1.2rem }
-.cutter-card :is(.run, .advice) { margin: .5rem 0 0; overflow-wrap: anywhere }
+.cutter-card :is(.edge, .advice) { margin: .5rem 0 0; overflow-wrap: anywhere }
 .cutter-card details { border: 0 }
 @media (width < 60rem) { .cutter-card { grid-template-columns: minmax(0, 1fr) } }
 .outlook { flex-wrap: wrap }
@@ -76,7 +76,10 @@
 tbody .row-link { font-weight: 600 }
 .log p { flex: 1 1 16rem; overflow-wrap: anywhere }
 .log li { flex-wrap: wrap; row-gap: 0 }
-.note { overflow-wrap: anywhere }
+.jobs { display: grid; margin: 0; padding: 0; list-style: none }
+.jobs li { display: flex; align-items: center; gap: .25rem; margin: 0 }
+.jobs button { flex: none }
+.job { min-width: 0; overflow-wrap: anywhere }
 
 /* The steps of an estimate hang from a line, and the last is the answer. */
 .working { display: grid; margin: 1.25rem 0 1rem; padding: 0; list-style: none }

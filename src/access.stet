@@ -2,7 +2,7 @@
 // user themselves.
 import calls
 import server/backend { Tx, User }
-import ./cutter { Cutter, Loan, Run, Sharpening }
+import ./cutter { Cutter, JobPosition, Loan, Run, Sharpening }
 import ./events { Entry }
 import ./meaning
 import ./roles
@@ -68,15 +68,23 @@ pub fn loan_to_end(tx: Tx, saved: Cutter, job_id: Str) -> Loan {
   fail calls.invalid("{number} has already been handed in or put back.")
 }
 
-// The same, for a run that has been handed in and hasn't had its sharpening.
-pub fn waiting_run(tx: Tx, saved: Cutter, run_id: Str) -> Run {
-  number = saved.details.number
-  if saved.place is :waiting(_) and saved.edge is some(run) and run.id() == run_id {
-    check_may_change_job(tx, number, run.jobs[0].loan)
-    return run
+// An operator's own job is only theirs to correct until it has been sharpened.
+pub fn may_correct_job(user_id: Str, rank: Int, loan: Loan, is_sharpened: Bool) -> Bool {
+  if is_sharpened { roles.is_toolroom(rank) } else { may_change_job(user_id, rank, loan) }
+}
+
+// Returns where a job is, and its run, if the caller may correct it.
+pub fn job_to_correct(tx: Tx, saved: Cutter, job_id: Str) -> (JobPosition, Run) {
+  (at, run) = saved.find_job(job_id) else fail calls.not_found("There's no such job.")
+  (number, loan) = (saved.details.number, run.jobs[at.job].loan)
+  check_may_change_job(tx, number, loan)
+  if not may_correct_job(tx.user_id, tx.role, loan, at.run < saved.sharpenings.size) {
+    fail calls.forbidden(
+      "{number} has already been sharpened, so only the toolroom can correct that."
+    )
   }
 
-  fail calls.invalid("{number} has already been sharpened after that run.")
+  (at, run)
 }
 
 fn check_may_change_job(tx: Tx, number: Str, loan: Loan) {

@@ -4,7 +4,7 @@ import server/request_search
 import server/scenarios { anonymous }
 import server/two_worlds
 import ./account { joined, signed_in }
-import ./cutter { Figures }
+import ./cutter { Grinding }
 import ./floor { registered, taken, used }
 import ./main { play }
 import ./people { invited }
@@ -94,8 +94,8 @@ fn set_up_workshop(name: Str) -> Customer {
   run_id = used(operator, id, 80)
   _ = operator.send(Server.corrections.recount(id, run_id, Edit.of(80, 90)))
   grinder.send(Server.toolroom.sharpen(id, run_id, 1, false))
-  was = Figures { gears: 90, ground: 1, was_damaged: false }
-  _ = grinder.send(Server.corrections.correct_run(id, run_id, Edit.of(was, Figures {
+  was = Grinding { ground: 1, was_damaged: false }
+  _ = grinder.send(Server.corrections.correct_run(id, run_id, Edit.of(was, Grinding {
     ..was,
     ground: 2,
   })))

@@ -37,9 +37,13 @@ pub data Bench { waiting: List<Listed>, out: List<Listed> }
 
 export query bench(user: User, db: State) -> Bench {
   access.check_is_toolroom(user.role)
-  cutters = listing.all(db, user).sorted_by(it => it.run?.since else Moment.epoch())
+  cutters = listing.all(db, user)
   Bench {
-    waiting: cutters.filter(it => it.status is :waiting),
-    out: cutters.filter(it => it.status is :out),
+    waiting: cutters
+      .filter(it => it.status is :waiting)
+      .sorted_by(it => it.wait?.since else Moment.epoch()),
+    out: cutters
+      .filter(it => it.status is :out)
+      .sorted_by(it => it.loan?.since else Moment.epoch()),
   }
 }

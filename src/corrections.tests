@@ -16,17 +16,29 @@ test "an operator corrects their own count until it's sharpened" with scenarios,
     run_id = used(ann, id, 1_200)
     tab = ann.open_tab("/cutters/{id}")
     expect not tab.is_visible("Record sharpening H-1")
-    tab.click("Correct the count for H-1")
+    tab.click("Correct job 1 on H-1")
     tab.type("Gears cut", "120")
     tab.click("Save")
-    expect tab.texts(css(".run")) == ["ann cut 120 gears"]
-    expect tab.texts(css(".log p"))[0] == "ann corrected the count from 1,200 gears to 120 gears"
+    expect tab.texts(css(".job")) == ["ann cut 120 gears"]
+    expect tab.texts(css(".log p"))[0]
+      == "ann corrected their count from 1,200 gears to 120 gears, in job 1 of run 1"
 
     recounting = Server.corrections.recount(id, run_id, Edit.of(120, 5))
-    expect not bo.open_tab("/cutters/{id}").is_visible("Correct the count for H-1")
+    expect not bo.open_tab("/cutters/{id}").is_visible("Correct job 1 on H-1")
     expect bo.send(recounting) fails e and e.kind is :forbidden
     signed_in("admin").send(Server.toolroom.sharpen(id, run_id, 0.2, false))
     expect ann.send(recounting) fails e and e.message.contains("has already been sharpened")
+    tab.reload()
+    expect tab.texts(css(".job")) == ["ann cut 120 gears"] and tab.count(css(".jobs button")) == 0
+
+    // The toolroom still can, but not over a count that it hasn't seen.
+    lead = signed_in("admin")
+    expect lead.send(recounting) == 5
+    expect lead.send(Server.corrections.recount(id, run_id, Edit.of(120, 6))) fails e
+      and e.code == "changed_elsewhere"
+    tab.reload()
+    expect tab.texts(css(".log p"))[0]
+      == "Toolroom lead corrected ann's count from 120 gears to 5 gears, in job 1 of run 1"
   })
 }
 
@@ -35,8 +47,10 @@ test "correcting a slipped decimal point brings a cutter back" with scenarios, t
     (id, lead) = (registered("H-1"), signed_in("admin"))
     work(lead, id, [(100, 0.25), (10, 2.5)])
     tab = lead.open_tab("/cutters/{id}")
-    tab.click("Correct run 2")
+    tab.click("Correct job 1 of run 2")
     tab.type("Gears cut", "120")
+    tab.click("Save")
+    tab.click("Correct run 2")
     tab.type("Ground off (mm)", "11.75")
     tab.click("Save")
     expect tab.is_visible("That would leave no metal at all.")
@@ -44,8 +58,10 @@ test "correcting a slipped decimal point brings a cutter back" with scenarios, t
     tab.click("Save")
     expect tab.texts(css(".totals .figure")) == ["770", "6", "11.500", "10.000", "220"]
     expect tab.is_visible("Take H-1")
-    expect tab.texts(css(".log p"))[0]
-      == "Toolroom lead corrected run 2 from 10 gears and 2.500 mm to 120 gears and 0.250 mm"
+    expect tab.texts(css(".log p"))[..2] == [
+      "Toolroom lead corrected run 2 from 120 gears and 2.500 mm to 120 gears and 0.250 mm",
+      "Toolroom lead corrected their count from 10 gears to 120 gears, in job 1 of run 2",
+    ]
 
     // Once run 2 is marked as damage, the estimate goes by run 1's 100 gears alone.
     tab.click("Correct run 2")
@@ -61,13 +77,13 @@ test "only the toolroom corrects a past run, and not over someone else's correct
     (id, lead, ann) = (registered("H-1"), signed_in("admin"), joined("ann"))
     run_id = used(ann, id, 100)
     lead.send(Server.toolroom.sharpen(id, run_id, 0.3, false))
-    was = Figures { gears: 100, ground: 0.3, was_damaged: false }
+    was = Grinding { ground: 0.3, was_damaged: false }
     thinner =
-      Server.corrections.correct_run(id, run_id, Edit.of(was, Figures { ..was, ground: 0.4 }))
+      Server.corrections.correct_run(id, run_id, Edit.of(was, Grinding { ..was, ground: 0.4 }))
     expect not ann.open_tab("/cutters/{id}").is_visible("Correct run 1")
     expect ann.send(thinner) fails e and e.kind is :forbidden
 
-    damaged = Figures { ..was, was_damaged: true }
+    damaged = Grinding { ..was, was_damaged: true }
     _ = lead.send(Server.corrections.correct_run(id, run_id, Edit.of(was, damaged)))
     expect lead.send(thinner) fails e and e.code == "changed_elsewhere"
     expect shown(ann, id).thickness == 11.7 and shown(ann, id).gears_left is none
@@ -81,8 +97,8 @@ test "an operator is warned if a correction wears out the cutter that they have"
     run_id = used(ann, id, 100)
     lead.send(Server.toolroom.sharpen(id, run_id, 0.21, false))
     _ = taken(ann, id)
-    was = Figures { gears: 100, ground: 0.21, was_damaged: false }
-    _ = lead.send(Server.corrections.correct_run(id, run_id, Edit.of(was, Figures {
+    was = Grinding { ground: 0.21, was_damaged: false }
+    _ = lead.send(Server.corrections.correct_run(id, run_id, Edit.of(was, Grinding {
       ..was,
       ground: 2.1,
     })))
@@ -101,9 +117,9 @@ test "the last run of a cutter that was scrapped unsharpened can be seen and cor
     wait(336h + 1m)
 
     tab = lead.open_tab("/cutters/{id}")
-    expect tab.texts(css(".run")) == ["ann cut 12,000 gears: Crashed"]
+    expect tab.texts(css(".job")) == ["ann cut 12,000 gears: Crashed"]
     expect tab.count(css(".advice")) == 0 and not tab.is_visible("Record sharpening H-1")
-    tab.click("Correct the count for H-1")
+    tab.click("Correct job 1 on H-1")
     tab.type("Gears cut", "120")
     tab.click("Save")
     expect tab.texts(css(".totals .figure")) == ["0", "0", "12.000", "10.000", "120"]
@@ -112,7 +128,7 @@ test "the last run of a cutter that was scrapped unsharpened can be seen and cor
   })
 }
 
-test "whatever has become of a cutter, the toolroom can correct each run that its screen counts"
+test "whatever has become of a cutter, the toolroom can correct each job that its screen counts"
     with scenarios, test_tabs {
   play(() => {
     (id, lead, ann) = (registered("H-1"), signed_in("admin"), joined("ann"))
@@ -131,7 +147,7 @@ test "whatever has become of a cutter, the toolroom can correct each run that it
     }
 
     tab = lead.open_tab("/cutters/{id}")
-    for button in ["Correct run 1", "Correct the count for H-1"] {
+    for button in ["Correct job 1 of run 1", "Correct job 1 on H-1"] {
       if not tab.is_visible(button) { continue }
       tab.click(button)
       tab.type("Gears cut", "0")

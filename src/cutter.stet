@@ -39,6 +39,8 @@ pub data Job { loan: Loan, gears: Gears, note: Note, counted_at: Moment }
 pub data Run { jobs: List<Job>, gears: Gears }
   where not jobs.is_empty() and gears == jobs.sum(it => Int(it.gears))
 
+pub const too_many_gears = "That would take the run over 1,000,000 gears."
+
 // Returns none if the jobs have more gears than a run may.
 pub fn run_of(take jobs: List<Job>) -> Run? {
   require not jobs.is_empty()
@@ -50,20 +52,23 @@ pub fn run_of(take jobs: List<Job>) -> Run? {
 // A run goes by its last job's id, so a request that names it can't take in a later job.
 pub fn Run.id(self) -> Text { @jobs[@jobs.size - 1].loan.job_id }
 
+fn Run.find(self, job_id: Str) -> Size? { @jobs.find_where(it => it.loan.job_id == job_id) }
+
 // A run, and the metal that it cost. `was_damaged` says that the grind was for more than wear.
 pub data Sharpening { run: Run, ground: Grind, was_damaged: Bool, grinder_id: Text, at: Moment }
 
-// The parts of a sharpening that the toolroom can correct afterwards.
+// The parts of a sharpening that the toolroom can correct. Its gears only change through its jobs.
+pub data Grinding { ground: Grind, was_damaged: Bool }
+
+pub fn Sharpening.grinding(self) -> Grinding {
+  Grinding { ground: @ground, was_damaged: @was_damaged }
+}
+
+// A sharpening as the log shows it.
 pub data Figures { gears: Gears, ground: Grind, was_damaged: Bool }
 
 pub fn Sharpening.figures(self) -> Figures {
   Figures { gears: @run.gears, ground: @ground, was_damaged: @was_damaged }
-}
-
-pub fn Sharpening.set_figures(edit self, figures: Figures) {
-  @run = Run { jobs: [Job { ..@run.jobs[0], gears: figures.gears }], gears: figures.gears }
-  @ground = figures.ground
-  @was_damaged = figures.was_damaged
 }
 
 // Damage is a one-off, so it says nothing about what a run usually costs. Nor does a run that cut
@@ -113,6 +118,27 @@ pub fn Cutter.edge_jobs(self) -> List<Job> { @edge?.jobs else [] }
 
 // Every job, whether or not it has been sharpened.
 pub fn Cutter.jobs(self) -> List<Job> { @sharpenings.flat_map(it => it.run.jobs) + @edge_jobs() }
+
+// Both count from 0, and the run on the edge comes after those that have been sharpened.
+pub data JobPosition { run: Size, job: Size }
+
+pub fn Cutter.find_job(self, job_id: Str) -> (JobPosition, Run)? {
+  claim if result is some((at, run)) {
+    meaning.run_at(self, at.run) == run and run.jobs.get(at.job)?.loan.job_id == job_id
+  }
+
+  claim if result is none {
+    meaning.jobs_on_edge(self).all(job => job.loan.job_id != job_id)
+      and @sharpenings.all(it => it.run.jobs.all(job => job.loan.job_id != job_id))
+  }
+
+  for i, past in @sharpenings {
+    if past.run.find(job_id) is some(job) { return (JobPosition { run: i, job }, past.run) }
+  }
+
+  run = try @edge
+  (JobPosition { run: @sharpenings.size, job: try run.find(job_id) }, run)
+}
 
 pub type Status = ready | out | waiting | worn_out | scrapped
 

@@ -1,7 +1,7 @@
 // The log, which says who did what to each cutter.
 import ../share/measures { Gears, Grind }
-import ./cutter { Cutter, Details, Figures, Reason }
-import ./meaning { jobs_on_edge }
+import ./cutter { Cutter, Details, Figures, JobPosition, Reason }
+import ./meaning { job_at, jobs_on_edge }
 
 pub type Event =
   | registered(Details)
@@ -9,11 +9,14 @@ pub type Event =
   | put_back
   | handed_in(Gears)
   | sharpened(Grind)
-  | recounted(was: Gears, now: Gears)
+  | recounted(was: Gears, now: Gears)  // Only logged by earlier releases, when a run was one job.
+  | job_recounted(Recount)
   | corrected(ordinal: Int, was: Figures, now: Figures)
   | edited(was: Details, now: Details)
   | scrapped(Reason)
   | restored
+
+pub data Recount { at: JobPosition, operator_id: Text, was: Gears, now: Gears }
 
 pub data Entry { event: Event, user_id: Text, at: Moment }
 
@@ -21,14 +24,16 @@ pub data Entry { event: Event, user_id: Text, at: Moment }
 pub spec fn Event.describes(self, was: Cutter?, now: Cutter) -> Bool {
   before = was else return self == :registered(now.details)
   match self {
-    :registered(_) => false
+    :registered(_) | :recounted(_, _) => false
     :taken => before.place is :cabinet and now.place is :out(_)
     :put_back => before.place is :out(_) and now.place is :cabinet and now.edge == before.edge
     :handed_in(gears) =>
       before.place is :out(_) and now.place is :waiting(_) and gains_job(before, now, gears)
     :sharpened(ground) =>
       now.sharpenings.size > before.sharpenings.size and now.sharpenings.last()?.ground == ground
-    :recounted(from, to) => before.edge?.gears == from and now.edge?.gears == to
+    :job_recounted(it) => job_at(before, it.at)?.loan.operator_id == it.operator_id
+      and job_at(before, it.at)?.gears == it.was
+      and job_at(now, it.at)?.gears == it.now
     :corrected(ordinal, from, to) => before.sharpenings.get(ordinal - 1)?.figures() == from
       and now.sharpenings.get(ordinal - 1)?.figures() == to
     :edited(from, to) => before.details == from and now.details == to

@@ -71,7 +71,7 @@ export mutation hand_in(
 
 fn add_job(edit saved: Cutter, job: Job) {
   saved.edge = cutter.run_of(saved.edge_jobs() + [job])
-    else fail calls.invalid("That would take the run over 1,000,000 gears.", field: "gears")
+    else fail calls.invalid(cutter.too_many_gears, field: "gears")
 }
 
 // For a cutter that has cut nothing since it was taken.

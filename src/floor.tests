@@ -17,17 +17,17 @@ pub fn shown(viewer: TestClient, id: Str) -> Listed {
   copy (cutters.first_where(it => it.id == id) else panic("it isn't listed"))
 }
 
-// Takes a cutter, and returns the run's id.
+// Takes a cutter, and returns the job's id.
 pub fn taken(operator: TestClient, id: Str) -> Text {
   operator.send(Server.floor.take_out(id))
-  shown(operator, id).run?.id else panic("it has just been taken")
+  shown(operator, id).loan?.job_id else panic("it has just been taken")
 }
 
-// Takes a cutter and hands it in, and returns the run's id.
+// Takes a cutter and hands it in, and returns the job's id, which is also its run's.
 pub fn used(operator: TestClient, id: Str, gears: Int, note: Str = "") -> Text {
-  run_id = taken(operator, id)
-  operator.send(Server.floor.hand_in(id, run_id, gears, note))
-  run_id
+  job_id = taken(operator, id)
+  operator.send(Server.floor.hand_in(id, job_id, gears, note))
+  job_id
 }
 
 test "an operator takes a cutter and hands it in, as another watches" with scenarios, test_tabs {
@@ -46,7 +46,7 @@ test "an operator takes a cutter and hands it in, as another watches" with scena
     tab.click("Hand in H-1")
     expect tab.texts(css(".where")) == ["To sharpen"]
     expect not tab.is_visible("Take H-1") and not tab.is_visible("With you")
-    expect shown(ann, id).run is some(run) and run.gears == 120 and run.note == "Poor finish"
+    expect shown(ann, id).edge?.jobs.map(it => (it.gears, it.note)) == [(120, "Poor finish")]
   })
 }
 
@@ -70,27 +70,27 @@ test "nobody can take a cutter that's out or waiting to be sharpened" with scena
       else => signed_in("admin")
     }
 
-    run_id = taken(ann, id)
+    job_id = taken(ann, id)
     expect taker.send(Server.floor.take_out(id)) fails e
       and e.message == "H-1 is already out with ann."
-    ann.send(Server.floor.hand_in(id, run_id, 100, ""))
+    ann.send(Server.floor.hand_in(id, job_id, 100, ""))
     expect taker.send(Server.floor.take_out(id)) fails e
       and e.message == "H-1 is waiting to be sharpened."
   })
 }
 
-test "the toolroom can end someone's run, and another operator can't" with scenarios {
+test "the toolroom can end someone's job, and another operator can't" with scenarios {
   play(() => {
     (id, ann, bo) = (registered("H-1"), joined("ann"), joined("bo"))
-    run_id = taken(ann, id)
-    expect bo.send(Server.floor.put_back(id, run_id)) fails e and e.kind is :forbidden
-    expect bo.send(Server.floor.hand_in(id, run_id, 9, "")) fails e and e.kind is :forbidden
-    signed_in("admin").send(Server.floor.hand_in(id, run_id, 80, ""))
-    expect shown(bo, id).run is some(run) and run.operator == "ann" and run.gears == 80
+    job_id = taken(ann, id)
+    expect bo.send(Server.floor.put_back(id, job_id)) fails e and e.kind is :forbidden
+    expect bo.send(Server.floor.hand_in(id, job_id, 9, "")) fails e and e.kind is :forbidden
+    signed_in("admin").send(Server.floor.hand_in(id, job_id, 80, ""))
+    expect shown(bo, id).edge?.jobs.map(it => (it.operator, it.gears)) == [("ann", 80)]
   })
 }
 
-test "a screen that's out of date can't end a later run" with scenarios {
+test "a screen that's out of date can't end a later job" with scenarios {
   play(() => {
     (id, ann) = (registered("H-1"), joined("ann"))
     earlier = taken(ann, id)
@@ -110,7 +110,7 @@ test "of four operators who reach for a cutter at once, one gets it" with scenar
       tasks.map_index(crew.size, i => crew[i].post_call(Server.floor.take_out(id)).status())
     })
 
-    holders = crew.map(operator => shown(operator, id).run?.is_mine == true)
+    holders = crew.map(operator => shown(operator, id).loan?.is_mine == true)
     expect holders.count(it => it) == 1 and holders == replies.map(status => status == 200)
   })
 }
@@ -137,7 +137,7 @@ test "a hand-in survives a lost reply and a restart" with scenarios, test_tabs {
     expect not tab.has_text(css("body"), "already been handed in")
     kill()
     start([])
-    expect shown(ann, id).run?.gears == 120
+    expect shown(ann, id).edge?.gears == 120
   })
 }
 

@@ -1,23 +1,24 @@
 // All that's known about one cutter.
 import fields
 import server/backend { User }
-import ../share/measures { Mm }
+import ../share/measures { Gears, Mm }
 import ./access
 import ./account
-import ./cutter { Cutter, Details, Figures }
+import ./cutter { Cutter, Details, Grinding }
 import ./events { Event }
 import ./life { Life }
-import ./listing { Listed }
+import ./listing { Listed, ListedJob }
 import ./state { State }
 
 // A run that has been followed by its sharpening. `ordinal` counts from 1, and `thickness` is what
-// the sharpening left.
+// the sharpening left. `operators` is for sorting by.
 pub data PastRun {
   key id: Text,
   ordinal: Int,
-  operator: Text,
-  figures: Figures,
-  note: Text,
+  jobs: List<ListedJob>,
+  operators: Text,
+  gears: Gears,
+  grinding: Grinding,
   microns_per_gear: F64?,
   thickness: Mm,
   grinder: Text,
@@ -26,7 +27,8 @@ pub data PastRun {
 
 pub PastRun is fields.Fields
 
-pub data Logged { key id: Text, event: Event, name: Text, at: Moment }
+// `operator` names whose job was recounted, if that was someone else's.
+pub data Logged { key id: Text, event: Event, name: Text, operator: Text?, at: Moment }
 
 // This is different after every change to the cutter, even one that has been undone.
 pub data Version { id: Text, changes: Int }
@@ -69,27 +71,33 @@ export query of_cutter(user: User, db: State, id: Text) -> History {
     details: saved.details,
     life: left,
     gears_cut: saved.jobs().sum(job => Int(job.gears)),
-    runs: past_runs(db, saved),
+    runs: past_runs(db, user, saved),
     log: access.log_of(db, id).map((key, entry) => Logged {
       id: key.1,
       event: entry.event,
       name: account.name_of(db, entry.user_id),
+      operator: match entry.event {
+        :job_recounted(it) if it.operator_id != entry.user_id => account.name_of(db, it.operator_id)
+        else => none
+      },
       at: entry.at,
     }),
   }
 }
 
-pub fn past_runs(db: State, saved: Cutter) -> List<PastRun> {
+pub fn past_runs(db: State, user: User, saved: Cutter) -> List<PastRun> {
   var runs = List<PastRun>(), thickness: Mm = saved.details.starting_thickness
   for i, sharpening in saved.sharpenings {
     run = sharpening.run
+    jobs = listing.listed_jobs(db, user, run, is_sharpened: true)
     thickness -= sharpening.ground
     runs.push(PastRun {
       id: run.id(),
       ordinal: i + 1,
-      operator: account.name_of(db, run.jobs[0].loan.operator_id),
-      figures: sharpening.figures(),
-      note: run.jobs[0].note,
+      operators: jobs.map(it => it.operator).join(", "),
+      jobs,
+      gears: run.gears,
+      grinding: sharpening.grinding(),
       microns_per_gear: sharpening.microns_per_gear(),
       thickness,
       grinder: account.name_of(db, sharpening.grinder_id),

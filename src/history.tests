@@ -30,8 +30,15 @@ test "a cutter's screen shows its runs, and the sums behind its estimate"
       "440 gears at 110 gears a run",
     ]
     expect source(tab) == from_type("2 ordinary runs")
-    expect tab.texts(css(".runs tbody tr:first-child td"))[..8]
-      == ["3", "Mar 1, 2027", "ann", "20", "0.500 mm", "25.00 µm", "10.950 mm", "Damaged Crashed"]
+    expect tab.texts(css(".runs tbody tr:first-child td"))[..7] == [
+      "3",
+      "Mar 1, 2027",
+      "ann cut 20 gears: Crashed",
+      "20",
+      "Damaged 0.500 mm",
+      "25.00 µm",
+      "10.950 mm",
+    ]
     expect tab.texts(css(".runs td:nth-child(7)")) == ["10.950 mm", "11.450 mm", "11.750 mm"]
 
     tab.click("Take H-1")

@@ -5,13 +5,14 @@ import server/backend { User }
 import ../share/measures { Gears, Mm }
 import ./access
 import ./account
-import ./cutter { Cutter, Loan, Status }
+import ./cutter { Cutter, Loan, Run, Status, Wait }
 import ./life { Life }
 import ./meaning { gears_among }
 import ./state { State }
 
 // What's left is none if there's no history to go by. `is_borrowed` says that it's estimated from
-// all the runs of its type, since it has too few of its own.
+// all the runs of its type, since it has too few of its own. It has a `loan` while it's out, a
+// `wait` while it's waiting, and an `edge` if any job hasn't been sharpened.
 pub data Listed {
   key id: Text,
   number: Text,
@@ -23,7 +24,9 @@ pub data Listed {
   sharpenings_left: Int?,
   gears_left: Int?,
   is_borrowed: Bool,
-  run: OpenRun?,
+  loan: ListedLoan?,
+  wait: Wait?,
+  edge: ListedRun?,
 }
 
 pub Listed is fields.Fields
@@ -48,17 +51,9 @@ pub spec fn Listed.describes(self, saved: Cutter) -> Bool {
     and (@status is :ready) == (saved.place is :cabinet and not meaning.is_finished(saved))
 }
 
-// The run of a cutter that's out or waiting. `since` is when it was taken or handed in, and `gears`
-// is none until it has been handed in.
-pub data OpenRun {
-  id: Text,
-  operator: Text,
-  is_mine: Bool,
-  may_change: Bool,
-  since: Moment,
-  gears: Gears? = none,
-  note: Text = "",
-}
+pub data ListedLoan { job_id: Text, operator: Text, is_mine: Bool, may_end: Bool, since: Moment }
+pub data ListedJob { key id: Text, operator: Text, gears: Gears, note: Text, may_correct: Bool }
+pub data ListedRun { id: Text, gears: Gears, jobs: List<ListedJob> }
 
 // Every cutter, in the order of their numbers.
 pub fn all(db: State, user: User) -> List<Listed> {
@@ -99,25 +94,32 @@ pub fn listed(db: State, user: User, id: Str, saved: Cutter, left: Life) -> List
     sharpenings_left: left.sharpenings_left(),
     gears_left: left.gears_left(),
     is_borrowed: left is :estimated(working) and working.is_borrowed,
-    run: match saved.place {
-      :cabinet => none
-      :out(loan) => open_run(db, user, loan)
-      :waiting(wait) => saved.edge_jobs().last().map(job => OpenRun {
-        ..open_run(db, user, job.loan),
-        since: wait.since,
-        gears: job.gears,
-        note: job.note,
-      })
-    },
+    loan: if saved.place is :out(loan) { listed_loan(db, user, loan) } else { none },
+    wait: if saved.place is :waiting(wait) { wait } else { none },
+    edge: saved.edge.map(run => ListedRun {
+      id: run.id(),
+      gears: run.gears,
+      jobs: listed_jobs(db, user, run),
+    }),
   }
 }
 
-fn open_run(db: State, user: User, loan: Loan) -> OpenRun {
-  OpenRun {
-    id: loan.job_id,
+fn listed_loan(db: State, user: User, loan: Loan) -> ListedLoan {
+  ListedLoan {
+    job_id: loan.job_id,
     operator: account.name_of(db, loan.operator_id),
     is_mine: loan.operator_id == user.id,
-    may_change: access.may_change_job(user.id, user.role, loan),
+    may_end: access.may_change_job(user.id, user.role, loan),
     since: loan.taken_at,
   }
+}
+
+pub fn listed_jobs(db: State, user: User, run: Run, is_sharpened: Bool = false) -> List<ListedJob> {
+  run.jobs.map(job => ListedJob {
+    id: job.loan.job_id,
+    operator: account.name_of(db, job.loan.operator_id),
+    gears: job.gears,
+    note: job.note,
+    may_correct: access.may_correct_job(user.id, user.role, job.loan, is_sharpened),
+  })
 }

@@ -2,7 +2,7 @@
 // doesn't call the code that works out an estimate or tests a user. A `register` is every cutter,
 // with its id.
 import server/backend { Tx }
-import ./cutter { Cutter, Job, Loan, Sharpening }
+import ./cutter { Cutter, Job, JobPosition, Loan, Run, Sharpening }
 import ./life { Tally }
 
 pub spec fn is_counted(it: Sharpening) -> Bool { it.run.gears > 0 and not it.was_damaged }
@@ -53,6 +53,14 @@ pub spec fn jobs_on_edge(saved: Cutter) -> [Job] {
 }
 
 pub spec fn gears_on_edge(saved: Cutter) -> Int { jobs_on_edge(saved).sum(it => it.gears) }
+
+pub spec fn run_at(saved: Cutter, position: Int) -> Run? {
+  if position == saved.sharpenings.size { saved.edge } else { saved.sharpenings.get(position)?.run }
+}
+
+pub spec fn job_at(saved: Cutter, at: JobPosition) -> Job? {
+  run_at(saved, at.run)?.jobs.get(at.job)
+}
 
 pub spec fn is_young(saved: Cutter) -> Bool { saved.sharpenings.count(is_counted) < 3 }
 

@@ -3,7 +3,7 @@ import calls
 import server/backend { Tx }
 import ../share/measures { Grind }
 import ./access
-import ./cutter { Cutter, Sharpening }
+import ./cutter { Cutter, Run, Sharpening }
 import ./meaning
 import ./state { State }
 
@@ -42,7 +42,7 @@ export mutation sharpen(
     fail calls.invalid("{saved.details.number} has been scrapped.")
   }
 
-  run = access.waiting_run(tx, saved, run_id)
+  run = waiting_run(saved, run_id)
   if ground >= saved.thickness() {
     fail calls.invalid("It's only {saved.thickness()} mm thick.", field: "ground")
   }
@@ -58,4 +58,9 @@ export mutation sharpen(
   saved.edge = none
   saved.place = :cabinet
   db.record(edit tx, id, saved, :sharpened(ground))
+}
+
+fn waiting_run(saved: Cutter, run_id: Str) -> Run {
+  if saved.place is :waiting(_) and saved.edge is some(run) and run.id() == run_id { return run }
+  fail calls.invalid("{saved.details.number} has already been sharpened after that run.")
 }

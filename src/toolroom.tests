@@ -23,13 +23,13 @@ test "the toolroom works through its queue, longest wait first" with scenarios, 
     ann.send(Server.floor.hand_in(first, slow_run, 1, ""))
     tab = invited("tess", :toolroom).0.open_tab("/toolroom")
     expect tab.texts(css(".waiting h3")) == ["H-2", "H-1"]
-    expect tab.texts(css(".run")) == ["ann cut 1,200 gears: Chipped", "ann cut 1 gear"]
+    expect tab.texts(css(".job")) == ["ann cut 1,200 gears: Chipped", "ann cut 1 gear"]
 
     tab.type("Ground off H-2 (mm)", "0.35")
     expect tab.texts(css("output strong")) == ["Leaves 11.650 mm", "Now 12.000 mm"]
     tab.click("H-2 was damaged")
     tab.click("Record sharpening H-2")
-    expect ann.send(Server.history.of_cutter(second)).runs[0].figures.was_damaged
+    expect ann.send(Server.history.of_cutter(second)).runs[0].grinding.was_damaged
     expect tab.texts(css(".waiting h3")) == ["H-1"]
     expect shown(ann, second).thickness == 11.65 and shown(ann, second).status is :ready
   })
@@ -84,7 +84,7 @@ test "the toolroom hands a cutter in for an operator who has gone home" with sce
     tab.click("Hand in for ann")
     tab.type("Gears cut with H-1", "75")
     tab.click("Hand in H-1")
-    expect tab.texts(css(".run")) == ["ann cut 75 gears"] and tab.is_visible("No cutter is out.")
+    expect tab.texts(css(".job")) == ["ann cut 75 gears"] and tab.is_visible("No cutter is out.")
   })
 }
 

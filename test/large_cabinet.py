@@ -63,7 +63,7 @@ def add_used_cutter(cookie, number, type_name, lengths):
     cutter = call("register/add", cookie, details=details)
     for gears in lengths:
         call("floor/take_out", cookie, id=cutter)
-        run = call("history/of_cutter", cookie, id=cutter)["cutter"]["run"]["id"]
+        run = call("history/of_cutter", cookie, id=cutter)["cutter"]["loan"]["job_id"]
         call("floor/hand_in", cookie, id=cutter, job_id=run, gears=gears, note="")
         call("toolroom/sharpen", cookie, id=cutter, run_id=run, ground=0.3, was_damaged=False)
 

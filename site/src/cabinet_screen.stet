@@ -21,7 +21,7 @@ view CabinetScreen(
 ) at "/" in Shell {
   live me = await Server.account.me()
   live stock = await Server.cabinet.list()
-  live held = @stock.cutters.filter(it => it.status is :out and it.run?.is_mine == true)
+  live held = @stock.cutters.filter(it => it.loan?.is_mine == true)
   live query = Query {
     search: @search,
     filter: @filter,

@@ -1,21 +1,20 @@
-// The dialogs in which people correct a run's figures.
+// The dialogs in which people correct a job's count, or a run's grind.
 import editing { Draft }
-import ../../share/measures { Gears }
 import ../../src/corrections
 import ../../src/history { PastRun }
-import ../../src/listing { Listed }
+import ../../src/listing { Listed, ListedJob }
 import ./layout { Field, FormButtons, FormDialog }
 import ./sharpening_form { may_leave }
 
-pub view RecountDialog(cutter_id: Str, run_id: Str, gears: Gears, on.close) {
-  var draft = Draft.of(gears)
+pub view RecountDialog(cutter_id: Str, job: ListedJob, on.close) {
+  var draft = Draft.of(job.gears)
 
-  <FormDialog title="Correct the count" on.close={on.close()}>
+  <FormDialog title="Correct {job.operator}'s count" on.close={on.close()}>
     <form
       edits={edit @draft}
-      key={run_id}
+      key={job.id}
       on.submit={
-        await Server.corrections.recount(cutter_id, run_id, form)
+        await Server.corrections.recount(cutter_id, job.id, form)
         on.close()
       }
     >
@@ -26,7 +25,7 @@ pub view RecountDialog(cutter_id: Str, run_id: Str, gears: Gears, on.close) {
 }
 
 pub view CorrectionDialog(cutter: Listed, run: PastRun, on.close) {
-  var draft = Draft.of(run.figures)
+  var draft = Draft.of(run.grinding)
 
   <FormDialog title="Correct run {run.ordinal}" on.close={on.close()}>
     <form
@@ -34,7 +33,7 @@ pub view CorrectionDialog(cutter: Listed, run: PastRun, on.close) {
       key={run.id}
       on.submit={
         if @draft.ground.value() is some(ground) and cutter.thickness >= cutter.minimum {
-          left = cutter.thickness + run.figures.ground - ground
+          left = cutter.thickness + run.grinding.ground - ground
           if not await may_leave(cutter.number, left, cutter.minimum) { return }
         }
 
@@ -42,11 +41,10 @@ pub view CorrectionDialog(cutter: Listed, run: PastRun, on.close) {
         on.close()
       }
     >
-      <p class="muted">"The thickness and the estimate follow. The log keeps the old figures."</p>
-      <div class="pair">
-        <Field label="Gears cut" inputmode="numeric" value={edit @draft.gears} required/>
-        <Field label="Ground off (mm)" inputmode="decimal" value={edit @draft.ground} required/>
-      </div>
+      <p class="muted">
+        "The thickness and the estimate follow. The log keeps the old figures. To change its gears, correct one of its jobs."
+      </p>
+      <Field label="Ground off (mm)" inputmode="decimal" value={edit @draft.ground} required/>
       <label>
         <input type="checkbox" checked={edit @draft.was_damaged}/>
         "Damaged, not just worn"

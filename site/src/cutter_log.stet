@@ -1,7 +1,6 @@
 // Who did what to a cutter, newest first.
 import locale
 import ../../src/cutter { Details, Figures }
-import ../../src/events { Event }
 import ../../src/history { Logged }
 import ./words
 
@@ -13,7 +12,7 @@ pub view CutterLog(lines: List<Logged>) {
   <ul class="list log">
     for i, line in lines if @is_expanded or i < shown_at_first {
       <li>
-        <p><strong>{line.name}</strong> " {described(line.event)}"</p>
+        <p><strong>{line.name}</strong> " {described(line)}"</p>
         <small class="muted">{locale.date_time(line.at)}</small>
       </li>
     }
@@ -25,14 +24,19 @@ pub view CutterLog(lines: List<Logged>) {
   }
 }
 
-fn described(event: Event) -> Text {
-  match event {
+fn described(line: Logged) -> Text {
+  match line.event {
     :registered(details) => "registered it at {words.mm(details.starting_thickness)}"
     :taken => "took it"
     :put_back => "put it back unused"
     :handed_in(gears) => "handed it in after {words.gears(gears)}"
     :sharpened(ground) => "ground off {words.mm(ground)}"
     :recounted(was, now) => "corrected the count from {words.gears(was)} to {words.gears(now)}"
+    :job_recounted(it) => {
+      whose = if line.operator is some(name) { "{name}'s" } else { "their" }
+      job = "job {it.at.job + 1} of run {it.at.run + 1}"
+      "corrected {whose} count from {words.gears(it.was)} to {words.gears(it.now)}, in {job}"
+    }
     :corrected(ordinal, was, now) => "corrected run {ordinal} from {figures(was)} to {figures(now)}"
     :edited(was, now) => "changed {differences(was, now)}"
     :scrapped(reason) => "scrapped it: {reason}"

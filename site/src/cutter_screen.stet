@@ -31,8 +31,8 @@ view CutterScreen(id: Text) at "/cutters/{id}" in Shell {
     <TakeButton cutter={@cutter} class="primary"/>
   </header>
   <Totals record={@record}/>
-  if @cutter.status is :out and @cutter.run?.may_change == true { <HeldCard cutter={@cutter}/> }
-  if @cutter.run is some(run) and run.gears is not none {
+  if @cutter.loan?.may_end == true { <HeldCard cutter={@cutter}/> }
+  if @cutter.wait is not none and @cutter.edge is some(run) {
     <WaitingCard key={run.id} cutter={@cutter} run={run} may_sharpen={@me.is_toolroom}/>
   }
   <div class="columns">

@@ -16,7 +16,7 @@ pub view CutterTable(cutters: List<Listed>, query: Query, on.query: Query) {
   live columns = [
     column("number", "Cutter"),
     column("type_name", "Type", filter: true),
-    column("status", "Status", options: @statuses, also_shows: ["run.operator"]),
+    column("status", "Status", options: @statuses, also_shows: ["loan.operator"]),
     column("thickness", "Thickness", searchable: false),
     column("sharpenings_left", "Sharpenings left", searchable: false),
     column("gears_left", "Gears left", searchable: false),

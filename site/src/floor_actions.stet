@@ -2,7 +2,7 @@
 import widgets/dialog
 import widgets/toasts
 import ../../src/floor
-import ../../src/listing { Listed, OpenRun }
+import ../../src/listing { Listed, ListedLoan }
 import ../../src/wear
 import ./layout { Field }
 import ./parts { CardHeading }
@@ -38,24 +38,26 @@ pub view HeldCard(cutter: Listed) {
         </p>
       }
     </div>
-    if cutter.run is some(run) { <HandInForm key={run.id} cutter={cutter} run={run}/> }
+    if cutter.loan is some(loan) {
+      <HandInForm key={loan.job_id} cutter={cutter} loan={loan}/>
+    }
   </article>
 }
 
-pub view HandInForm(cutter: Listed, run: OpenRun) {
+pub view HandInForm(cutter: Listed, loan: ListedLoan) {
   fn put_back() {
     is_sure = await dialog.confirm(
       "Put {cutter.number} back unused?",
       detail: "It goes back to the cabinet as a sharp cutter. If it has cut any gears, hand it in instead.",
       accept: "Put it back",
     )
-    if is_sure { await Server.floor.put_back(cutter.id, run.id) }
+    if is_sure { await Server.floor.put_back(cutter.id, loan.job_id) }
   }
 
   <form
     class="inline-form"
     on.submit={
-      await Server.floor.hand_in(cutter.id, run.id, form)
+      await Server.floor.hand_in(cutter.id, loan.job_id, form)
       toasts.show("{cutter.number} is with the toolroom.", kind: :success)
     }
   >

@@ -26,8 +26,8 @@ pub view Figure(label: Str, value: Str, remark: Str = "", ...div) {
 pub view StatusBadge(cutter: Listed) {
   <span class="where">
     <span class="badge {tone(cutter.status)}">{words.status(cutter.status)}</span>
-    if cutter.status is :out and cutter.run is some(run) {
-      <small class="muted">" with {run.operator}"</small>
+    if cutter.loan is some(loan) {
+      <small class="muted">" with {loan.operator}"</small>
     }
   </span>
 }
@@ -38,9 +38,11 @@ pub view CardHeading(cutter: Listed) {
     <h3><a href="/cutters/{cutter.id}">{cutter.number}</a></h3>
     <p class="muted">
       {cutter.type_name}
-      if cutter.run is some(run) {
-        if cutter.status is :out { " · taken " } else { " · handed in " }
-        <RelativeTime at={run.since} is_past={true}/>
+      if cutter.loan is some(loan) {
+        " · taken " <RelativeTime at={loan.since} is_past={true}/>
+      }
+      if cutter.wait is some(wait) {
+        " · handed in " <RelativeTime at={wait.since} is_past={true}/>
       }
     </p>
   </hgroup>

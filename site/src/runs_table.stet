@@ -5,6 +5,7 @@ import extra/data_table { column }
 import ../../src/history { PastRun }
 import ../../src/listing { Listed }
 import ./correction_forms { CorrectionDialog }
+import ./jobs { JobList }
 import ./words
 
 pub view RunsTable(cutter: Listed, runs: List<PastRun>, may_correct: Bool) {
@@ -12,12 +13,11 @@ pub view RunsTable(cutter: Listed, runs: List<PastRun>, may_correct: Bool) {
   live columns = [
     column("ordinal", "Run"),
     column("sharpened_at", "Sharpened"),
-    column("operator", "Operator"),
-    column("figures.gears", "Gears"),
-    column("figures.ground", "Ground off"),
+    column("operators", "Jobs", cell_class: "wrap"),
+    column("gears", "Gears"),
+    column("grinding.ground", "Ground off"),
     column("microns_per_gear", "Per gear"),
     column("thickness", "Thickness after"),
-    column("note", "Note", sortable: false, cell_class: "wrap"),
     data_table.actions_column("Correct"),
   ]
   live table = data_table.table(runs, it => it.id, @columns, default_sort: "-ordinal")
@@ -28,18 +28,18 @@ pub view RunsTable(cutter: Listed, runs: List<PastRun>, may_correct: Bool) {
         "sharpened_at" => <span data-tip="By {run.grinder}">
           {locale.moment_date(run.sharpened_at)}
         </span>
-        "figures.ground" => "{words.mm(run.figures.ground)}"
+        "operators" => <JobList cutter_id={cutter.id} jobs={run.jobs} of="of run {run.ordinal}"/>
+        "grinding.ground" => <span>
+          if run.grinding.was_damaged { <span class="badge danger">"Damaged"</span> " " }
+          {words.mm(run.grinding.ground)}
+        </span>
         "microns_per_gear" => "{run.microns_per_gear.map(it => words.microns(it)) else "–"}"
         "thickness" => "{words.mm(run.thickness)}"
-        "note" => <span class="note">
-          if run.figures.was_damaged { <span class="badge danger">"Damaged"</span> " " }
-          {run.note}
-        </span>
         "actions" => if may_correct {
           <button
             class="ghost icon small"
             aria-label="Correct run {run.ordinal}"
-            data-tip="Correct this run"
+            data-tip="Correct this grind"
             on.click={@correcting_id = run.id}
           >
             <Icon name={icons.pencil}/>

@@ -2,12 +2,12 @@
 import widgets/dialog
 import widgets/toasts
 import ../../share/measures { Grind, Mm }
-import ../../src/listing { Listed, OpenRun }
+import ../../src/listing { Listed, ListedRun }
 import ../../src/toolroom
 import ./layout { Field }
 import ./words
 
-pub view SharpeningForm(cutter: Listed, run: OpenRun) {
+pub view SharpeningForm(cutter: Listed, run: ListedRun) {
   var typed: Mm? = none
 
   fn record(ground: Grind, was_damaged: Bool) {

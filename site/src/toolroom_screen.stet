@@ -1,6 +1,6 @@
 // The toolroom's bench: the cutters that are waiting, and those that are still out.
 import ../../src/cabinet
-import ../../src/listing { Listed, OpenRun }
+import ../../src/listing { Listed, ListedLoan }
 import ./floor_actions { HandInForm }
 import ./layout { Shell }
 import ./parts { CardHeading }
@@ -19,7 +19,7 @@ view ToolroomScreen() at "/toolroom" in Shell {
   if @bench.waiting.is_empty() { <p class="empty">"Nothing is waiting to be sharpened."</p> }
   <div class="cards waiting">
     for cutter in @bench.waiting {
-      if cutter.run is some(run) {
+      if cutter.edge is some(run) {
         <WaitingCard key={run.id} cutter={cutter} run={run} may_sharpen={true}/>
       }
     }
@@ -29,18 +29,20 @@ view ToolroomScreen() at "/toolroom" in Shell {
     if @bench.out.is_empty() { <p class="empty">"No cutter is out."</p> }
     <div class="cards out">
       for cutter in @bench.out {
-        if cutter.run is some(run) { <OutCard key={run.id} cutter={cutter} run={run}/> }
+        if cutter.loan is some(loan) {
+          <OutCard key={loan.job_id} cutter={cutter} loan={loan}/>
+        }
       }
     </div>
   </section>
 }
 
-view OutCard(cutter: Listed, run: OpenRun) {
+view OutCard(cutter: Listed, loan: ListedLoan) {
   <article class="card cutter-card" aria-label={cutter.number}>
     <CardHeading cutter={cutter}/>
     <details>
-      <summary>"Hand in for {run.operator}"</summary>
-      <HandInForm cutter={cutter} run={run}/>
+      <summary>"Hand in for {loan.operator}"</summary>
+      <HandInForm cutter={cutter} loan={loan}/>
     </details>
   </article>
 }
