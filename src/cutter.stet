@@ -116,6 +116,8 @@ pub fn Cutter.is_worn_out(self) -> Bool {
 
 pub fn Cutter.edge_jobs(self) -> List<Job> { @edge?.jobs else [] }
 
+pub fn Cutter.edge_gears(self) -> Gears { @edge?.gears else 0 }
+
 // Every job, whether or not it has been sharpened.
 pub fn Cutter.jobs(self) -> List<Job> { @sharpenings.flat_map(it => it.run.jobs) + @edge_jobs() }
 

@@ -48,13 +48,15 @@ pub fn tallies_by_type(cutters: [(Text, Cutter)]) -> Map<Text, Tally> {
 }
 
 // How an estimate was worked out. `is_borrowed` says that the history is that of the cutter's type,
-// and `has_edge` that the cutter has a run in it before its next sharpening.
+// `has_edge` that the cutter can be used before its next sharpening, and `edge_left` for how many
+// gears.
 pub data Working {
   history: Tally,
   is_borrowed: Bool,
   sharpenings_left: Int,
   has_edge: Bool,
   gears_per_run: Int,
+  edge_left: Int,
   gears_left: Int,
 }
 
@@ -109,17 +111,21 @@ pub fn estimate(saved: Cutter, of_type: Tally) -> Life {
       and not fits(working.sharpenings_left + 1, working.history, spare_microns(saved))
   }
 
-  // It gets an average run from each sharpening, and from its present edge unless that's used up.
+  // It gets an average run from each sharpening, and what's left of one from its present edge.
   claim if result is :estimated(working) {
-    working.gears_left
-      == (working.sharpenings_left + (if saved.place is :waiting(_) { 0 } else { 1 }))
-        * (working.history.gears / working.history.runs)
+    average = working.history.gears / working.history.runs
+    working.gears_left == working.sharpenings_left * average + meaning.edge_worth(saved, average)
   }
 
-  // The page shows these two steps of that sum.
+  // However much an edge has cut, it takes nothing from the runs after it, and is never worth more
+  // than one of them.
+  claim if result is :estimated(working) { 0 <= working.edge_left <= working.gears_per_run }
+
+  // The page shows these steps of that sum.
   claim if result is :estimated(working) {
     working.has_edge == (saved.place is :cabinet | :out(_))
       and working.gears_per_run == working.history.gears / working.history.runs
+      and working.edge_left == meaning.edge_worth(saved, working.gears_per_run)
   }
 
   // What the cabinet, a cutter's screen and the stock show is claimed in these terms.
@@ -139,14 +145,15 @@ pub fn estimate(saved: Cutter, of_type: Tally) -> Life {
   sharpenings_left = grinds_within(saved.thickness() - saved.details.minimum_thickness, history)
   has_edge = saved.place is not :waiting(_)
   gears_per_run = history.gears / history.runs
-  runs_left = if has_edge { sharpenings_left + 1 } else { sharpenings_left }
+  edge_left = if has_edge { max(gears_per_run - saved.edge_gears(), 0) } else { 0 }
   :estimated(Working {
     history,
     is_borrowed,
     sharpenings_left,
     has_edge,
     gears_per_run,
-    gears_left: runs_left * gears_per_run,
+    edge_left,
+    gears_left: sharpenings_left * gears_per_run + edge_left,
   })
 }
 

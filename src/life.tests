@@ -1,5 +1,5 @@
 import ../share/measures { Grind }
-import ./state { handed_in_by, sharpened }
+import ./state { handed_in_by, job_by, out_with, run_with, sharpened }
 
 // Each of these cutters starts at 12 mm, and has a minimum of 10 mm. `others` has the runs of the
 // rest of its type.
@@ -34,6 +34,16 @@ test "a cutter that's waiting has used its edge" {
   expect left(Cutter { ..sharpened([(100, 1.5)]), place: waiting }) == (some(0), some(0))
 }
 
+test "an edge is worth an average run less its jobs, and never less than zero" {
+  (gears, worth) = each((0, 70), (69, 1), (70, 0), (71, 0), (999_970, 0))
+  edge = run_with([job_by("ann", gears: 30), job_by("bo", gears: gears)])
+  ready = Cutter { ..sharpened([(100, 0.25)]), edge }
+  expect left(ready) == (some(7), some(700 + worth))
+  expect left(Cutter { ..ready, place: out_with("ann").place }) == (some(7), some(700 + worth))
+  expect left(Cutter { ..ready, place: handed_in_by("ann").place }) == (some(7), some(700))
+  expect left(Cutter { ..sharpened([]), edge }) == (none, none)
+}
+
 test "a cutter goes by its type until it has three runs of its own" {
   others = Tally { runs: 2, gears: 100, ground: 1 }
   run = (100, Grind(0.25))
@@ -66,6 +76,7 @@ test "a cutter whose only sharpenings weren't counted still goes by its type" {
     sharpenings_left: 3,
     has_edge: true,
     gears_per_run: 50,
+    edge_left: 50,
     gears_left: 200,
   })
 }

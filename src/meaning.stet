@@ -79,8 +79,14 @@ pub spec fn sharpenings_in(saved: Cutter, of_type: Sums) -> Int? {
 pub spec fn gears_in(saved: Cutter, of_type: Sums) -> Int? {
   if is_finished(saved) { return 0 }
   sharpenings = try sharpenings_in(saved, of_type)
-  (history, edges) = (history_of(saved, of_type), if saved.place is :waiting(_) { 0 } else { 1 })
-  (sharpenings + edges) * (history.gears / history.runs)
+  history = history_of(saved, of_type)
+  average = history.gears / history.runs
+  sharpenings * average + edge_worth(saved, average)
+}
+
+pub spec fn edge_worth(saved: Cutter, average: Int) -> Int {
+  if saved.place is :waiting(_) or gears_on_edge(saved) >= average { return 0 }
+  average - gears_on_edge(saved)
 }
 
 pub spec fn gears_among(saved: Cutter, register: [(Text, Cutter)]) -> Int? {

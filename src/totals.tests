@@ -5,7 +5,7 @@ import ../share/measures { Grind, Mm, Thickness }
 import ./cabinet
 import ./cutter { Cutter, Details, Place, Sharpening }
 import ./history
-import ./state { State, empty_state, handed_in_by, out_with, run_by }
+import ./state { State, empty_state, handed_in_by, job_by, out_with, run_by, run_with }
 import ./stock
 import ./trend
 import ./wear
@@ -25,9 +25,21 @@ type Spare = Int where 0 <= it <= 2_000
 data DrawnRun { gears: FewGears, microns: FewMicrons, was_damaged: Bool }
 type DrawnRuns = List<DrawnRun> where it.size <= 6
 type Fate = in_use | kept | scrapped  // Most cutters aren't scrapped.
-data Drawn { spelling: Spelling, spare: Spare, runs: DrawnRuns, place: Where, fate: Fate }
+type SmallJob = Int where 0 <= it <= 100
+type DrawnJobs = List<SmallJob> where it.size <= 3
+
+data Drawn {
+  spelling: Spelling,
+  spare: Spare,
+  runs: DrawnRuns,
+  edge: DrawnJobs,
+  place: Where,
+  fate: Fate,
+}
 
 fn saved_as(number: Int, drawn: Drawn) -> Cutter {
+  var jobs = drawn.edge.map(gears => job_by("bo", gears: gears))
+  if drawn.place is :waiting { jobs.push(job_by("ann")) }
   Cutter {
     details: Details {
       number: "H-{number}",
@@ -42,7 +54,7 @@ fn saved_as(number: Int, drawn: Drawn) -> Cutter {
       grinder_id: "tess",
       at: Moment.epoch(),
     }),
-    edge: if drawn.place is :waiting { run_by("ann") } else { none },
+    edge: if jobs.is_empty() { none } else { run_with(jobs) },
     place: match drawn.place {
       :cabinet => Place.cabinet
       :out => out_with("ann").place
@@ -73,6 +85,7 @@ fn modeled(drawn: Drawn, all: [Drawn]) -> Left {
   (microns, average_run) =
     (runs.sum(it => Int(it.microns)), runs.sum(it => Int(it.gears)) / runs.size)
   var sharpenings = 0, gears = if drawn.place is :waiting { 0 } else { average_run }
+  for job in drawn.edge { gears -= min(gears, job) }
   while (sharpenings + 1) * microns <= spare * runs.size {
     sharpenings += 1
     gears += average_run
@@ -132,13 +145,14 @@ test "the stock has each type once, with the sum of its cutters' estimates" (all
   }
 }
 
-// Every drawn run was handed in at the epoch, so a year later no type has any pace from them.
+// Every drawn job was counted at the epoch, so a year later no type has any pace from them.
 test "after a quiet year, just the types that have run out and aren't retired have no weeks left" (
   all: List<Drawn>,
 ) {
   for supply in stock.by_type(fake_user("ann"), register_of(all), Moment.epoch() + 24h * 365) {
     cutters = of_type(all, supply.name.trim().lower_ascii())
-    was_used = cutters.any(it => not it.runs.is_empty() or it.place is :waiting)
+    was_used =
+      cutters.any(it => not it.runs.is_empty() or not it.edge.is_empty() or it.place is :waiting)
     is_all_scrapped = cutters.all(it => it.fate is :scrapped)
     is_idle = (was_used or is_all_scrapped) and not cutters.any(it => it.place is :out)
     expect supply.gears_per_week == if is_idle { some(0) } else { none }

@@ -20,7 +20,11 @@ pub view Explanation(cutter: Listed, life: Life) {
 
 view Steps(cutter: Listed, working: Working) {
   (history, left) = (working.history, working.sharpenings_left)
-  runs_left = if working.has_edge { left + 1 } else { left }
+  on_edge = cutter.edge?.gears else 0
+
+  // An edge that has cut nothing is just one more run, and a part of one gets a step of its own.
+  (is_fresh, is_part_used) = (working.has_edge and on_edge == 0, working.has_edge and on_edge > 0)
+  runs_left = if is_fresh { left + 1 } else { left }
   whose = if working.is_borrowed { "its type's" } else { "its own" }
   source = "{whose} {history.runs.with_noun("ordinary run", "ordinary runs")}"
   grind = words.mm(history.ground.div(max(history.runs, 1), :half_up))
@@ -40,12 +44,24 @@ view Steps(cutter: Listed, working: Working) {
       <strong>{runs_left.with_noun("run", "runs")}</strong>
       <small>
         " one after each sharpening"
-        if working.has_edge { ", and one on the edge it has now" }
+        if is_fresh { ", and one on the edge it has now" }
       </small>
     </li>
+    if is_part_used {
+      <li>
+        <strong>"{words.gears(working.edge_left)} from the edge it has now"</strong>
+        <small>
+          " an average run of {working.gears_per_run.with_commas()}, less the {on_edge.with_commas()} on it"
+          if on_edge > working.gears_per_run { ", but never less than zero" }
+        </small>
+      </li>
+    }
     <li>
       <strong>{words.gears(working.gears_left)}</strong>
-      <small>" at {words.gears(working.gears_per_run)} a run"</small>
+      <small>
+        " at {words.gears(working.gears_per_run)} a run"
+        if is_part_used { ", plus the {working.edge_left.with_commas()} from its edge" }
+      </small>
     </li>
   </ol>
   <p class="muted">
