@@ -66,7 +66,7 @@
 .cutter-card :is(.edge, .advice) { margin: .5rem 0 0; overflow-wrap: anywhere }
 .cutter-card details { border: 0 }
 @media (width < 60rem) { .cutter-card { grid-template-columns: minmax(0, 1fr) } }
-.outlook { flex-wrap: wrap }
+.outlook, .where { flex-wrap: wrap }
 .outlook, .where { display: inline-flex; align-items: center; gap: .5rem }
 .gauge { display: inline-flex; align-items: center; gap: .75rem }
 .thickness { min-width: 5.25rem }

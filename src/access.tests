@@ -5,7 +5,7 @@ import server/scenarios { anonymous }
 import server/two_worlds
 import ./account { joined, signed_in }
 import ./cutter { Grinding }
-import ./floor { registered, taken, used }
+import ./floor { part_used, registered, taken, used }
 import ./main { play }
 import ./people { invited }
 import ./scrapping { as_seen }
@@ -91,6 +91,7 @@ fn set_up_workshop(name: Str) -> Customer {
   (operator, (grinder, _)) = (joined(name), invited("clerk-{name}", :toolroom))
   (id, spare) = (registered("{name}-1"), registered("{name}-2"))
   operator.send(Server.floor.put_back(id, taken(operator, id)))
+  _ = part_used(operator, id, 30)
   run_id = used(operator, id, 80)
   _ = operator.send(Server.corrections.recount(id, run_id, Edit.of(80, 90)))
   grinder.send(Server.toolroom.sharpen(id, run_id, 1, false))

@@ -7,6 +7,7 @@ pub type Event =
   | registered(Details)
   | taken
   | put_back
+  | put_back_sharp(Gears)
   | handed_in(Gears)
   | sharpened(Grind)
   | recounted(was: Gears, now: Gears)  // Only logged by earlier releases, when a run was one job.
@@ -27,6 +28,8 @@ pub spec fn Event.describes(self, was: Cutter?, now: Cutter) -> Bool {
     :registered(_) | :recounted(_, _) => false
     :taken => before.place is :cabinet and now.place is :out(_)
     :put_back => before.place is :out(_) and now.place is :cabinet and now.edge == before.edge
+    :put_back_sharp(gears) =>
+      before.place is :out(_) and now.place is :cabinet and gains_job(before, now, gears)
     :handed_in(gears) =>
       before.place is :out(_) and now.place is :waiting(_) and gains_job(before, now, gears)
     :sharpened(ground) =>

@@ -69,6 +69,42 @@ export mutation hand_in(
   db.record(edit tx, id, saved, :handed_in(gears))
 }
 
+// The cutter is ready again, with this job's gears on its edge.
+export mutation put_back_sharp(
+  edit db: State,
+  edit tx: Tx,
+  id: Text,
+  job_id: Text,
+  gears: Gears,
+  note: Note,
+) {
+  spec was = old db.cutters.row(id)
+  claim succeeds
+    == (was is some(it)
+      and may_record(tx, it, job_id, gears)
+      and gears >= 1
+      and meaning.spare_microns(it) >= 0)
+  claim if succeeds and was is some(it) and it.place is :out(loan) {
+    db.cutters.row(id) is some(now)
+      and adds_job(it, now, Job { loan, gears, note, counted_at: tx.now })
+      and db.saved_only(old db, id, Cutter { ..it, edge: now.edge, place: :cabinet })
+  }
+
+  var saved = access.cutter(db, id)
+  loan = access.loan_to_end(tx, saved, job_id)
+  if saved.is_worn_out() {
+    fail calls.invalid("{saved.details.number} is below its minimum thickness. Hand it in instead.")
+  }
+
+  if gears == 0 {
+    fail calls.invalid("If it cut no gears, put it back unused.", field: "gears")
+  }
+
+  add_job(edit saved, Job { loan, gears, note, counted_at: tx.now })
+  saved.place = :cabinet
+  db.record(edit tx, id, saved, :put_back_sharp(gears))
+}
+
 fn add_job(edit saved: Cutter, job: Job) {
   saved.edge = cutter.run_of(saved.edge_jobs() + [job])
     else fail calls.invalid(cutter.too_many_gears, field: "gears")

@@ -30,6 +30,13 @@ pub fn used(operator: TestClient, id: Str, gears: Int, note: Str = "") -> Text {
   job_id
 }
 
+// Takes a cutter and puts it back still sharp, and returns the job's id.
+pub fn part_used(operator: TestClient, id: Str, gears: Int, note: Str = "") -> Text {
+  job_id = taken(operator, id)
+  operator.send(Server.floor.put_back_sharp(id, job_id, gears, note))
+  job_id
+}
+
 test "an operator takes a cutter and hands it in, as another watches" with scenarios, test_tabs {
   play(() => {
     (id, ann) = (registered("H-1"), joined("ann"))
@@ -84,8 +91,14 @@ test "the toolroom can end someone's job, and another operator can't" with scena
     (id, ann, bo) = (registered("H-1"), joined("ann"), joined("bo"))
     job_id = taken(ann, id)
     expect bo.send(Server.floor.put_back(id, job_id)) fails e and e.kind is :forbidden
+    expect bo.send(Server.floor.put_back_sharp(id, job_id, 9, "")) fails e and e.kind is :forbidden
     expect bo.send(Server.floor.hand_in(id, job_id, 9, "")) fails e and e.kind is :forbidden
-    signed_in("admin").send(Server.floor.hand_in(id, job_id, 80, ""))
+    signed_in("admin").send(
+      each(
+        Server.floor.hand_in(id, job_id, 80, ""),
+        Server.floor.put_back_sharp(id, job_id, 80, ""),
+      )
+    )
     expect shown(bo, id).edge?.jobs.map(it => (it.operator, it.gears)) == [("ann", 80)]
   })
 }
@@ -99,6 +112,7 @@ test "a screen that's out of date can't end a later job" with scenarios {
     expect ann.send(Server.floor.hand_in(id, earlier, 100, "")) fails e
       and e.message == "H-1 has already been handed in or put back."
     expect ann.send(Server.floor.put_back(id, earlier)) fails _
+    expect ann.send(Server.floor.put_back_sharp(id, earlier, 100, "")) fails _
     expect shown(ann, id).status is :out
   })
 }
@@ -125,14 +139,14 @@ test "an operator who is beaten to a cutter is told who has it" with scenarios, 
   })
 }
 
-test "a hand-in survives a lost reply and a restart" with scenarios, test_tabs {
+test "a count survives a lost reply and a restart" with scenarios, test_tabs {
   play(() => {
     (id, ann) = (registered("H-1"), joined("ann"))
     _ = taken(ann, id)
     tab = ann.open_tab("/")
     tab.type("Gears cut with H-1", "120")
     tab.set_network(each(:lost_request(1), :lost_reply(1), :repeat(5s)))
-    tab.click("Hand in H-1")
+    tab.click(each("Hand in H-1", "Put back still sharp H-1"))
     wait(45s)
     expect not tab.has_text(css("body"), "already been handed in")
     kill()

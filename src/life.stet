@@ -80,6 +80,10 @@ pub fn Life.sharpenings_left(self) -> Int? {
   }
 }
 
+pub fn Life.average_run(self) -> Int? {
+  if self is :estimated(working) { working.gears_per_run } else { none }
+}
+
 // A cutter goes by its own history once it has enough, and until then by `of_type`, which includes
 // its own runs.
 pub fn estimate(saved: Cutter, of_type: Tally) -> Life {
@@ -131,6 +135,7 @@ pub fn estimate(saved: Cutter, of_type: Tally) -> Life {
   // What the cabinet, a cutter's screen and the stock show is claimed in these terms.
   claim result.sharpenings_left() == meaning.sharpenings_in(saved, sums_in(of_type))
   claim result.gears_left() == meaning.gears_in(saved, sums_in(of_type))
+  claim result.average_run() == meaning.average_run(saved, sums_in(of_type))
 
   // No cutter can make the cabinet's total smaller.
   claim (result.gears_left() else 0) >= 0

@@ -23,6 +23,7 @@ pub data Listed {
   minimum: Mm,
   sharpenings_left: Int?,
   gears_left: Int?,
+  average_run: Int?,
   is_borrowed: Bool,
   loan: ListedLoan?,
   wait: Wait?,
@@ -38,6 +39,7 @@ pub spec fn Listed.is_estimated_from(self, db: State) -> Bool {
   has_averages = not meaning.is_finished(saved) and @gears_left is not none
   @sharpenings_left == meaning.sharpenings_in(saved, of_type)
     and @gears_left == meaning.gears_in(saved, of_type)
+    and @average_run == meaning.average_run(saved, of_type)
     and @is_borrowed == (has_averages and meaning.is_young(saved))
 }
 
@@ -48,6 +50,7 @@ pub spec fn Listed.describes(self, saved: Cutter) -> Bool {
     and @starting == saved.details.starting_thickness
     and @minimum == saved.details.minimum_thickness
     and @thickness.units - @minimum.units == meaning.spare_microns(saved)
+    and (@edge?.gears else 0) == meaning.gears_on_edge(saved)
     and (@status is :ready) == (saved.place is :cabinet and not meaning.is_finished(saved))
 }
 
@@ -93,6 +96,7 @@ pub fn listed(db: State, user: User, id: Str, saved: Cutter, left: Life) -> List
     minimum: saved.details.minimum_thickness,
     sharpenings_left: left.sharpenings_left(),
     gears_left: left.gears_left(),
+    average_run: left.average_run(),
     is_borrowed: left is :estimated(working) and working.is_borrowed,
     loan: if saved.place is :out(loan) { listed_loan(db, user, loan) } else { none },
     wait: if saved.place is :waiting(wait) { wait } else { none },

@@ -84,6 +84,12 @@ pub spec fn gears_in(saved: Cutter, of_type: Sums) -> Int? {
   sharpenings * average + edge_worth(saved, average)
 }
 
+pub spec fn average_run(saved: Cutter, of_type: Sums) -> Int? {
+  if is_finished(saved) or sharpenings_in(saved, of_type) is none { return none }
+  history = history_of(saved, of_type)
+  history.gears / history.runs
+}
+
 pub spec fn edge_worth(saved: Cutter, average: Int) -> Int {
   if saved.place is :waiting(_) or gears_on_edge(saved) >= average { return 0 }
   average - gears_on_edge(saved)

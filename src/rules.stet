@@ -51,11 +51,22 @@ pub fn keeps_edge(was: Cutter?, now: Cutter?) -> Bool {
   if ends_wait(before, after) { return after.edge is none }
 
   (earlier, later) = (before.edge_jobs(), after.edge_jobs())
-  if before.place is :out(loan) and after.place is :waiting(_) {
+  is_put_back_sharp = after.place is :cabinet and later.size > earlier.size
+  if before.place is :out(loan) and (after.place is :waiting(_) or is_put_back_sharp) {
     return later.last()?.loan == loan and are_same_jobs(earlier, later[..later.size - 1])
   }
 
   are_same_jobs(earlier, later) and (after.place is :waiting(_)) == (before.place is :waiting(_))
+}
+
+// A job only leaves its cutter in the cabinet if it cut something, and the cutter isn't worn out.
+pub fn is_put_back_fairly(was: Cutter?, now: Cutter?) -> Bool {
+  (some(before), some(after)) = (was, now) else return true
+  if after.place is not :cabinet or after.edge_jobs().size <= before.edge_jobs().size {
+    return true
+  }
+
+  after.edge_jobs().last()?.gears != 0 and not after.is_worn_out()
 }
 
 // Each sharpening is still for the same jobs. There's only one more if it ends a wait.

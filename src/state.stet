@@ -140,6 +140,14 @@ pub State is saved_state.Stored {
       tx.keeps_rule("a job on the edge is never made up, lost or given to another", same_edge)
     proved require kept_edge
 
+    put_back_fairly =
+      cutters.all_changes(before.cutters, (_, was, now) => rules.is_put_back_fairly(was, now))
+    kept_sharp = tx.keeps_rule(
+      "a cutter is only put back still sharp if it cut gears and isn't worn out",
+      put_back_fairly,
+    )
+    proved require kept_sharp
+
     same_past =
       cutters.all_changes(before.cutters, (_, was, now) => rules.keeps_past_runs(was, now))
     kept_past = tx.keeps_rule("a past run is never made up, removed or given to another", same_past)

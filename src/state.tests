@@ -193,13 +193,24 @@ test "a cutter that wasn't taken can't be handed in" {
   expect rule_against("tess", none, handed_in_by("ann")) == edge_rule
 }
 
-test "a hand-in adds one job, after the earlier ones" {
+test "ending a loan adds one job, after the earlier ones" {
+  place = each(waiting, Place.cabinet)
   (first, last) = (job_by("bo"), job_by("ann"))
   was = after_jobs([first], out_with("ann").place)
-  expect rule_against("ann", was, after_jobs([first, last], waiting)) is none
+  expect rule_against("ann", was, after_jobs([first, last], place)) is none
+  expect rule_against("ann", was, after_jobs([first], :cabinet)) is none
+  expect rule_against("ann", was, after_jobs([first], waiting)) == edge_rule
 
-  wrong = each<List<Job>>([first], [last], [last, first], [first, last, last], [first, first, last])
-  expect rule_against("tess", was, after_jobs(wrong, waiting)) == edge_rule
+  wrong = each<List<Job>>([last], [last, first], [first, last, last], [first, first, last])
+  expect rule_against("tess", was, after_jobs(wrong, place)) == edge_rule
+}
+
+test "a cutter is only put back still sharp if it cut gears and isn't worn out" {
+  rule = "a cutter is only put back still sharp if it cut gears and isn't worn out"
+  (ground, gears, broken) = each<(Grind, Int, Text?)>((2, 1, none), (2, 0, rule), (2.001, 1, rule))
+  thin = sharpened([(100, ground)])
+  was = Cutter { ..thin, place: out_with("ann").place }
+  expect rule_against("ann", was, Cutter { ..thin, edge: run_by("ann", gears: gears) }) == broken
 }
 
 test "a job isn't lost or doubled as its cutter is taken, put back, scrapped or sharpened" {

@@ -65,7 +65,8 @@ test "an operator who takes a cutter is told which runs cost least" with scenari
     _ = wear_two_hobs(signed_in("admin"))
     tab = joined("ann").open_tab("/")
     tab.click("Take H-1")
-    expect tab.texts(css(".advice")) == ["Runs of 60–70 gears cost the least metal."]
+    expect tab.texts(css(".advice"))
+      == ["Runs of 60–70 gears cost the least metal. That includes the gears already on the edge."]
   })
 }
 
@@ -124,7 +125,7 @@ test "the chart has an answer when most runs are one long batch" with scenarios,
       ],
       answer: "Yes. Runs of 200 gears cost 100% more metal per gear than runs of 50 gears.",
       badge: "Long runs cost 100% more",
-      advice: "Runs of 50 gears cost the least metal.",
+      advice: "Runs of 50 gears cost the least metal. That includes the gears already on the edge.",
     }
   })
 }
@@ -141,7 +142,7 @@ test "costly short runs don't hide that the usual batch is cheapest" with scenar
       ],
       answer: "Yes. Runs of 200 gears cost 25% more metal per gear than runs of 100 gears.",
       badge: "Long runs cost 25% more",
-      advice: "Runs of 100 gears cost the least metal.",
+      advice: "Runs of 100 gears cost the least metal. That includes the gears already on the edge.",
     }
   })
 }
@@ -174,7 +175,7 @@ test "of equally even splits, the shorter groups get the fewest runs" with scena
       ],
       answer: "Yes. Runs of 190–210 gears cost 50% more metal per gear than runs of 90–110 gears.",
       badge: "Long runs cost 50% more",
-      advice: "Runs of 90–110 gears cost the least metal.",
+      advice: "Runs of 90–110 gears cost the least metal. That includes the gears already on the edge.",
     }
   })
 }
@@ -193,7 +194,7 @@ test "the runs on either side of the usual batch are split most evenly" with sce
       ],
       answer: "Yes. Runs of 150–200 gears cost 50% more metal per gear than runs of 100 gears.",
       badge: "Long runs cost 50% more",
-      advice: "Runs of 100 gears cost the least metal.",
+      advice: "Runs of 100 gears cost the least metal. That includes the gears already on the edge.",
     }
   })
 }
@@ -217,7 +218,7 @@ test "it's too soon to say until a second short run is counted" with scenarios, 
       ],
       answer: "Yes. Runs of 200 gears cost 100% more metal per gear than runs of 50 gears.",
       badge: "Long runs cost 100% more",
-      advice: "Runs of 50 gears cost the least metal.",
+      advice: "Runs of 50 gears cost the least metal. That includes the gears already on the edge.",
     }
   })
 }
@@ -248,7 +249,7 @@ test "a difference of exactly nine and a half percent is a Yes" with scenarios, 
       ],
       answer: "Yes. Runs of 200 gears cost 10% more metal per gear than runs of 50 gears.",
       badge: "Long runs cost 10% more",
-      advice: "Runs of 50 gears cost the least metal.",
+      advice: "Runs of 50 gears cost the least metal. That includes the gears already on the edge.",
     }
   })
 }

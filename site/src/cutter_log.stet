@@ -29,6 +29,7 @@ fn described(line: Logged) -> Text {
     :registered(details) => "registered it at {words.mm(details.starting_thickness)}"
     :taken => "took it"
     :put_back => "put it back unused"
+    :put_back_sharp(gears) => "put it back still sharp after {words.gears(gears)}"
     :handed_in(gears) => "handed it in after {words.gears(gears)}"
     :sharpened(ground) => "ground off {words.mm(ground)}"
     :recounted(was, now) => "corrected the count from {words.gears(was)} to {words.gears(now)}"

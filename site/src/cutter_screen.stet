@@ -2,6 +2,7 @@
 import ../../src/account
 import ../../src/history { History }
 import ./cutter_log { CutterLog }
+import ./edge_card { EdgeCard }
 import ./floor_actions { HeldCard, TakeButton }
 import ./layout { Shell }
 import ./parts { Figure, StatusBadge }
@@ -31,9 +32,12 @@ view CutterScreen(id: Text) at "/cutters/{id}" in Shell {
     <TakeButton cutter={@cutter} class="primary"/>
   </header>
   <Totals record={@record}/>
-  if @cutter.loan?.may_end == true { <HeldCard cutter={@cutter}/> }
-  if @cutter.wait is not none and @cutter.edge is some(run) {
+  if @cutter.loan?.may_end == true {
+    <HeldCard cutter={@cutter}/>
+  } else if @cutter.wait is not none and @cutter.edge is some(run) {
     <WaitingCard key={run.id} cutter={@cutter} run={run} may_sharpen={@me.is_toolroom}/>
+  } else if @cutter.edge is not none {
+    <EdgeCard cutter={@cutter}/>
   }
   <div class="columns">
     <section class="wide">

@@ -1,9 +1,12 @@
 // Taking a cutter, handing it in and putting it back.
 import widgets/dialog
 import widgets/toasts
+import ../../share/measures { Gears }
+import ../../src/cutter { Note }
 import ../../src/floor
 import ../../src/listing { Listed, ListedLoan }
 import ../../src/wear
+import ./jobs { EdgeJobs }
 import ./layout { Field }
 import ./parts { CardHeading }
 import ./words
@@ -30,11 +33,13 @@ pub view HeldCard(cutter: Listed) {
   <article class="card cutter-card" aria-label={cutter.number}>
     <div>
       <CardHeading cutter={cutter}/>
+      <EdgeJobs cutter={cutter}/>
       if cutter.thickness < cutter.minimum {
         <p class="advice danger">"It's below its minimum thickness. Stop, and hand it in."</p>
       } else if @cheapest is some(some(band)) {
         <p class="advice">
           "Runs of " <strong>{words.lengths(band)}</strong> " cost the least metal."
+          " That includes the gears already on the edge."
         </p>
       }
     </div>
@@ -44,23 +49,34 @@ pub view HeldCard(cutter: Listed) {
   </article>
 }
 
+// Which of the form's buttons was pressed.
+type Ending = hand_in | still_sharp
+
 pub view HandInForm(cutter: Listed, loan: ListedLoan) {
+  fn end_job(gears: Gears, note: Note, ending: Ending = :hand_in) {
+    match ending {
+      :hand_in => {
+        await Server.floor.hand_in(cutter.id, loan.job_id, gears, note)
+        toasts.show("{cutter.number} is with the toolroom.", kind: :success)
+      }
+      :still_sharp => {
+        if not await may_stay_sharp(cutter, gears) { return }
+        await Server.floor.put_back_sharp(cutter.id, loan.job_id, gears, note)
+        toasts.show("{cutter.number} is back in the cabinet.", kind: :success)
+      }
+    }
+  }
+
   fn put_back() {
     is_sure = await dialog.confirm(
       "Put {cutter.number} back unused?",
-      detail: "It goes back to the cabinet as a sharp cutter. If it has cut any gears, hand it in instead.",
+      detail: "It goes back to the cabinet as it was. If it has cut any gears since it was taken, enter them instead.",
       accept: "Put it back",
     )
     if is_sure { await Server.floor.put_back(cutter.id, loan.job_id) }
   }
 
-  <form
-    class="inline-form"
-    on.submit={
-      await Server.floor.hand_in(cutter.id, loan.job_id, form)
-      toasts.show("{cutter.number} is with the toolroom.", kind: :success)
-    }
-  >
+  <form class="inline-form" on.submit={await end_job(form)}>
     <Field
       label="Gears cut"
       aria-label="Gears cut with {cutter.number}"
@@ -77,7 +93,12 @@ pub view HandInForm(cutter: Listed, loan: ListedLoan) {
       autocomplete="off"
     />
     <div class="row">
-      <button class="primary" aria-label="Hand in {cutter.number}">"Hand in"</button>
+      <button class="primary" name="ending" value="hand_in" aria-label="Hand in {cutter.number}">
+        "Hand in"
+      </button>
+      <button name="ending" value="still_sharp" aria-label="Put back still sharp {cutter.number}">
+        "Put back still sharp"
+      </button>
       <button
         type="button"
         class="ghost"
@@ -88,4 +109,17 @@ pub view HandInForm(cutter: Listed, loan: ListedLoan) {
       </button>
     </div>
   </form>
+}
+
+// An edge that has cut an average run is probably dull, so putting it back takes a second press. A
+// count of nothing, or of more than a run may have, is for the server to refuse.
+fn may_stay_sharp(cutter: Listed, gears: Gears) -> Bool {
+  average = cutter.average_run else return true
+  on_edge = Int(gears) + (cutter.edge?.gears else 0)
+  if on_edge < average or gears == 0 or Gears.of(on_edge) is none { return true }
+  await dialog.confirm(
+    "Is {cutter.number} still sharp?",
+    detail: "Its edge would have {words.gears(on_edge)} on it, and an average run is {words.gears(average)}.",
+    accept: "Put it back",
+  )
 }

@@ -22,10 +22,13 @@ pub view Figure(label: Str, value: Str, remark: Str = "", ...div) {
   </div>
 }
 
-// Where a cutter is, and who has it.
+// Where a cutter is, and who has it or what's on its edge.
 pub view StatusBadge(cutter: Listed) {
   <span class="where">
     <span class="badge {tone(cutter.status)}">{words.status(cutter.status)}</span>
+    if cutter.status is :ready and cutter.edge is some(run) and run.gears > 0 {
+      " " <span class="badge">"Part used: {words.gears(run.gears)}"</span>
+    }
     if cutter.loan is some(loan) {
       <small class="muted">" with {loan.operator}"</small>
     }

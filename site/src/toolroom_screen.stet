@@ -2,6 +2,7 @@
 import ../../src/cabinet
 import ../../src/listing { Listed, ListedLoan }
 import ./floor_actions { HandInForm }
+import ./jobs { EdgeJobs }
 import ./layout { Shell }
 import ./parts { CardHeading }
 import ./waiting_card { WaitingCard }
@@ -39,7 +40,10 @@ view ToolroomScreen() at "/toolroom" in Shell {
 
 view OutCard(cutter: Listed, loan: ListedLoan) {
   <article class="card cutter-card" aria-label={cutter.number}>
-    <CardHeading cutter={cutter}/>
+    <div>
+      <CardHeading cutter={cutter}/>
+      <EdgeJobs cutter={cutter}/>
+    </div>
     <details>
       <summary>"Hand in for {loan.operator}"</summary>
       <HandInForm cutter={cutter} loan={loan}/>
