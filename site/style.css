@@ -65,6 +65,7 @@
 .cutter-card h3 { margin: 0; font-size: 1.2rem }
 .cutter-card :is(.edge, .advice) { margin: .5rem 0 0; overflow-wrap: anywhere }
 .cutter-card details { border: 0 }
+.edge-card { grid-template-columns: minmax(0, 1fr) auto }
 @media (width < 60rem) { .cutter-card { grid-template-columns: minmax(0, 1fr) } }
 .outlook, .where { flex-wrap: wrap }
 .outlook, .where { display: inline-flex; align-items: center; gap: .5rem }

@@ -1,4 +1,4 @@
-import calls { Edit }
+import calls { Edit, Seen }
 import server/access_test { Customer }
 import server/request_search
 import server/scenarios { anonymous }
@@ -9,7 +9,7 @@ import ./floor { part_used, registered, taken, used }
 import ./main { play }
 import ./people { invited }
 import ./scrapping { as_seen }
-import ./toolroom
+import ./toolroom { SeenEdge, edge_seen }
 import ./corrections
 
 // This finds each export by itself. It fails if a visitor or someone who has left can use one, or
@@ -37,7 +37,8 @@ test "only the toolroom can tell what someone's email address is" with scenarios
 
     // It can't make up these calls by itself.
     _ = bo.post_call(Server.toolroom.sharpen("a-cutter", "a-run", 0.2, false))
-    _ = bo.post_call(Server.corrections.recount("a-cutter", "a-run", Edit.of(1, 2)))
+    _ = bo.post_call(Server.corrections.recount("a-cutter", "a-job", Edit.of(1, 2)))
+    _ = bo.post_call(Server.toolroom.call_in(edge_seen(bo, registered("H-1"))))
   })
 }
 
@@ -105,5 +106,8 @@ fn set_up_workshop(name: Str) -> Customer {
   grinder.send(Server.scrapping.restore(as_seen(grinder, id)))
   _ = used(operator, id, 70)
   _ = taken(operator, spare)
+  dull = registered("{name}-3")
+  _ = part_used(operator, dull, 30)
+  grinder.send(Server.toolroom.call_in(edge_seen(grinder, dull)))
   Customer { people: [grinder, operator] }
 }

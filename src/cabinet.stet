@@ -33,7 +33,8 @@ export query list(user: User, db: State) -> Cabinet {
 }
 
 // The cutters that are away from the cabinet, with those that left or came back first at the top.
-pub data Bench { waiting: List<Listed>, out: List<Listed> }
+// `part_used` has those that can be called in, by most gears and then by number.
+pub data Bench { waiting: List<Listed>, out: List<Listed>, part_used: List<Listed> }
 
 export query bench(user: User, db: State) -> Bench {
   access.check_is_toolroom(user.role)
@@ -45,5 +46,8 @@ export query bench(user: User, db: State) -> Bench {
     out: cutters
       .filter(it => it.status is :out)
       .sorted_by(it => it.loan?.since else Moment.epoch()),
+    part_used: cutters
+      .filter(it => it.can_be_called_in)
+      .sorted_by(it => -Int(it.edge?.gears else 0)),
   }
 }

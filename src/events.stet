@@ -1,7 +1,7 @@
 // The log, which says who did what to each cutter.
 import ../share/measures { Gears, Grind }
 import ./cutter { Cutter, Details, Figures, JobPosition, Reason }
-import ./meaning { job_at, jobs_on_edge }
+import ./meaning { gears_on_edge, job_at, jobs_on_edge }
 
 pub type Event =
   | registered(Details)
@@ -9,6 +9,7 @@ pub type Event =
   | put_back
   | put_back_sharp(Gears)
   | handed_in(Gears)
+  | called_in(Gears)
   | sharpened(Grind)
   | recounted(was: Gears, now: Gears)  // Only logged by earlier releases, when a run was one job.
   | job_recounted(Recount)
@@ -32,6 +33,8 @@ pub spec fn Event.describes(self, was: Cutter?, now: Cutter) -> Bool {
       before.place is :out(_) and now.place is :cabinet and gains_job(before, now, gears)
     :handed_in(gears) =>
       before.place is :out(_) and now.place is :waiting(_) and gains_job(before, now, gears)
+    :called_in(gears) =>
+      before.place is :cabinet and now.place is :waiting(_) and gears_on_edge(now) == gears
     :sharpened(ground) =>
       now.sharpenings.size > before.sharpenings.size and now.sharpenings.last()?.ground == ground
     :job_recounted(it) => job_at(before, it.at)?.loan.operator_id == it.operator_id

@@ -111,7 +111,10 @@ test "the page asks before an edge with an average run on it goes back" with sce
     put_back_sharp(tab, "119")
     expect shown(ann, id).gears_left == 721
 
+    // The count that was saved doesn't come back with the next job.
     tab.click("Take H-1")
+    if each(false, true) { tab.reload() }
+    expect tab.value("Gears cut with H-1") == ""
     before = ann.send(Server.history.of_cutter(id))
     put_back_sharp(tab, "1")
     expect tab.is_visible("Its edge would have 120 gears on it, and an average run is 120 gears.")

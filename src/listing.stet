@@ -28,6 +28,7 @@ pub data Listed {
   loan: ListedLoan?,
   wait: Wait?,
   edge: ListedRun?,
+  can_be_called_in: Bool,
 }
 
 pub Listed is fields.Fields
@@ -51,6 +52,7 @@ pub spec fn Listed.describes(self, saved: Cutter) -> Bool {
     and @minimum == saved.details.minimum_thickness
     and @thickness.units - @minimum.units == meaning.spare_microns(saved)
     and (@edge?.gears else 0) == meaning.gears_on_edge(saved)
+    and @can_be_called_in == meaning.can_be_called_in(saved)
     and (@status is :ready) == (saved.place is :cabinet and not meaning.is_finished(saved))
 }
 
@@ -100,6 +102,9 @@ pub fn listed(db: State, user: User, id: Str, saved: Cutter, left: Life) -> List
     is_borrowed: left is :estimated(working) and working.is_borrowed,
     loan: if saved.place is :out(loan) { listed_loan(db, user, loan) } else { none },
     wait: if saved.place is :waiting(wait) { wait } else { none },
+    can_be_called_in: saved.place is :cabinet
+      and saved.edge_gears() > 0
+      and not saved.is_scrapped(),
     edge: saved.edge.map(run => ListedRun {
       id: run.id(),
       gears: run.gears,

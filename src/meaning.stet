@@ -54,6 +54,10 @@ pub spec fn jobs_on_edge(saved: Cutter) -> [Job] {
 
 pub spec fn gears_on_edge(saved: Cutter) -> Int { jobs_on_edge(saved).sum(it => it.gears) }
 
+pub spec fn can_be_called_in(saved: Cutter) -> Bool {
+  saved.place is :cabinet and gears_on_edge(saved) > 0 and saved.scrapped_for is none
+}
+
 pub spec fn run_at(saved: Cutter, position: Int) -> Run? {
   if position == saved.sharpenings.size { saved.edge } else { saved.sharpenings.get(position)?.run }
 }

@@ -56,7 +56,7 @@ pub fn keeps_edge(was: Cutter?, now: Cutter?) -> Bool {
     return later.last()?.loan == loan and are_same_jobs(earlier, later[..later.size - 1])
   }
 
-  are_same_jobs(earlier, later) and (after.place is :waiting(_)) == (before.place is :waiting(_))
+  are_same_jobs(earlier, later)
 }
 
 // A job only leaves its cutter in the cabinet if it cut something, and the cutter isn't worn out.
@@ -67,6 +67,13 @@ pub fn is_put_back_fairly(was: Cutter?, now: Cutter?) -> Bool {
   }
 
   after.edge_jobs().last()?.gears != 0 and not after.is_worn_out()
+}
+
+// A cutter only goes from the cabinet to the queue if it's in service, with gears on its edge.
+pub fn is_called_in_fairly(was: Cutter?, now: Cutter?, is_toolroom: Bool) -> Bool {
+  (some(before), some(after)) = (was, now) else return true
+  if before.place is not :cabinet or after.place is not :waiting(_) { return true }
+  is_toolroom and before.edge_gears() > 0 and not before.is_scrapped()
 }
 
 // Each sharpening is still for the same jobs. There's only one more if it ends a wait.

@@ -148,6 +148,16 @@ pub State is saved_state.Stored {
     )
     proved require kept_sharp
 
+    called_in_fairly = cutters.all_changes(before.cutters, (_, was, now) => {
+      rules.is_called_in_fairly(was, now, is_toolroom)
+    })
+
+    kept_calling = tx.keeps_rule(
+      "only the toolroom calls a cutter in, and only with gears on its edge",
+      called_in_fairly,
+    )
+    proved require kept_calling
+
     same_past =
       cutters.all_changes(before.cutters, (_, was, now) => rules.keeps_past_runs(was, now))
     kept_past = tx.keeps_rule("a past run is never made up, removed or given to another", same_past)

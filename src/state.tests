@@ -188,6 +188,20 @@ test "only a job's count changes while it's on the edge" {
     == edge_rule
 }
 
+test "only the toolroom calls a cutter in, and only with gears on its edge" {
+  rule = "only the toolroom calls a cutter in, and only with gears on its edge"
+  part_used = after_jobs([job_by("ann")], :cabinet)
+  expect rule_against("tess", part_used, handed_in_by("ann")) is none
+  expect rule_against("ann", part_used, handed_in_by("ann")) == rule
+
+  unfit = each(fresh, after_jobs([job_by("ann", gears: 0)], :cabinet), Cutter {
+    ..part_used,
+    scrapped_for: "Lost",
+  })
+
+  expect rule_against("tess", unfit, Cutter { ..unfit, place: waiting }) == rule
+}
+
 test "a cutter that wasn't taken can't be handed in" {
   expect rule_against(each("ann", "tess"), fresh, handed_in_by("ann")) == edge_rule
   expect rule_against("tess", none, handed_in_by("ann")) == edge_rule

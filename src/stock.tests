@@ -3,12 +3,13 @@ import test_tabs { BrowserTab, css }
 import server/scenarios { wait }
 import ./account { joined, signed_in }
 import ./cutter { Details, Loan }
-import ./floor { registered, taken, used }
+import ./floor { part_used, registered, taken, used }
 import ./main { play }
 import ./register { hob }
 import ./scrapping { as_seen }
-import ./toolroom { work }
+import ./toolroom { edge_seen, work }
 import ./cabinet
+import ./corrections
 
 // The pace of these jobs, which are each `(weeks ago, gears)`.
 fn pace(jobs: [(Int, Int)]) -> Int? {
@@ -170,6 +171,30 @@ test "a type is in use while one of its cutters is out" with scenarios, test_tab
     ann.send(Server.floor.hand_in(id, run_id, 120, ""))
     tab.reload()
     expect rows(tab) == ["Worm | 1 | 0 | 300 | 10 | 30 weeks"]
+  })
+}
+
+test "each job counts toward the pace from when its own count was first given"
+    with scenarios, test_tabs {
+  play(() => {
+    id = registered("W-1", type_name: "Worm")
+    work(signed_in("admin"), id, [(100, 0.5)])
+    early = part_used(joined("ann"), id, 60)
+    wait(week * 13)
+    late = part_used(joined("bo"), id, 24)
+    lead = signed_in("admin")
+    tab = lead.open_tab("/stock")
+    expect rows(tab) == ["Worm | 1 | 1 | 316 | 2 | 158 weeks"]
+
+    lead.send(Server.toolroom.call_in(edge_seen(lead, id)))
+    tab.reload()
+    expect rows(tab) == ["Worm | 1 | 0 | 300 | 2 | 150 weeks"]
+
+    // Neither a sharpening nor a correction makes the early job recent.
+    lead.send(Server.toolroom.sharpen(id, late, 0.5, false))
+    _ = lead.send(Server.corrections.recount(id, early, Edit.of(60, 76)))
+    tab.reload()
+    expect rows(tab) == ["Worm | 1 | 1 | 300 | 2 | 150 weeks"]
   })
 }
 

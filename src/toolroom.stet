@@ -1,11 +1,49 @@
-// Recording what the toolroom grinds away.
-import calls
+// Calling a cutter in, and recording what the toolroom grinds away.
+import calls { Seen }
 import server/backend { Tx }
-import ../share/measures { Grind }
+import ../share/measures { Gears, Grind }
 import ./access
-import ./cutter { Cutter, Run, Sharpening }
+import ./cutter { Cutter, Place, Run, Sharpening, Wait }
 import ./meaning
 import ./state { State }
+
+// What the toolroom saw on the cutter `id` when it chose to call it in.
+pub data SeenEdge { id: Text, run_id: Text, gears: Gears }
+
+// This can't be undone without grinding, so it's refused if the edge isn't as it was shown.
+export mutation call_in(edit db: State, edit tx: Tx, seen: Seen<SeenEdge>) {
+  spec was = old db.cutters.row(seen.value.id)
+  claim succeeds
+    == (meaning.is_toolroom(tx)
+      and was is some(it)
+      and meaning.can_be_called_in(it)
+      and meaning.jobs_on_edge(it).last()?.loan.job_id == seen.value.run_id
+      and meaning.gears_on_edge(it) == seen.value.gears)
+  claim if succeeds and was is some(it) {
+    place = Place.waiting(Wait { since: tx.now, was_called_in: true })
+    db.saved_only(old db, seen.value.id, Cutter { ..it, place })
+  }
+
+  access.check_is_toolroom(tx.role)
+  id = seen.value.id
+  var saved = access.cutter(db, id)
+  run = run_to_call_in(saved)
+  seen.check_unchanged(SeenEdge { id, run_id: run.id(), gears: run.gears })
+
+  saved.place = :waiting(Wait { since: tx.now, was_called_in: true })
+  db.record(edit tx, id, saved, :called_in(run.gears))
+}
+
+fn run_to_call_in(saved: Cutter) -> Run {
+  number = saved.details.number
+  if saved.is_scrapped() { fail calls.invalid("{number} has been scrapped.") }
+  match saved.place {
+    :cabinet if saved.edge is some(run) and run.gears > 0 => run
+    :cabinet => fail calls.invalid("{number} has no gears on its edge.")
+    :out(_) => fail calls.invalid("{number} is out, so it can't be called in.")
+    :waiting(_) => fail calls.invalid("{number} is already waiting to be sharpened.")
+  }
+}
 
 // A grind that leaves the cutter below its minimum is recorded too, since it has happened.
 export mutation sharpen(

@@ -4,7 +4,7 @@ import server/scenarios { TestClient, anonymous, checkpoint, wait }
 import ../share/measures { Grind, Mm }
 import ./account { mailed_code, signed_in }
 import ./cutter { Details }
-import ./floor { shown, taken, used }
+import ./floor { part_used, shown, taken, used }
 import ./roles { Role }
 import ./people
 import ./reset
@@ -77,7 +77,10 @@ pub fn busy_workshop() -> List<Text> {
   _ = taken(priya, ids[8])
   wait(3h)
   _ = used(priya, ids[6], 134)
+  _ = part_used(marek, ids[3], 35, note: "End of shift")
   _ = taken(ann, ids[3])
+  _ = part_used(ann, ids[5], 80)
+  _ = part_used(priya, ids[5], 95)
   wait(20m)
   ids
 }

@@ -31,6 +31,7 @@ fn described(line: Logged) -> Text {
     :put_back => "put it back unused"
     :put_back_sharp(gears) => "put it back still sharp after {words.gears(gears)}"
     :handed_in(gears) => "handed it in after {words.gears(gears)}"
+    :called_in(gears) => "called it in with {words.gears(gears)} on its edge"
     :sharpened(ground) => "ground off {words.mm(ground)}"
     :recounted(was, now) => "corrected the count from {words.gears(was)} to {words.gears(now)}"
     :job_recounted(it) => {

@@ -36,8 +36,8 @@ view CutterScreen(id: Text) at "/cutters/{id}" in Shell {
     <HeldCard cutter={@cutter}/>
   } else if @cutter.wait is not none and @cutter.edge is some(run) {
     <WaitingCard key={run.id} cutter={@cutter} run={run} may_sharpen={@me.is_toolroom}/>
-  } else if @cutter.edge is not none {
-    <EdgeCard cutter={@cutter}/>
+  } else if @cutter.edge is some(run) {
+    <EdgeCard cutter={@cutter} run={run} may_call_in={@me.is_toolroom}/>
   }
   <div class="columns">
     <section class="wide">

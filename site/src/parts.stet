@@ -35,7 +35,7 @@ pub view StatusBadge(cutter: Listed) {
   </span>
 }
 
-// The top of a card about a cutter that's out or waiting.
+// The top of a card about a cutter, with when it was taken or began to wait.
 pub view CardHeading(cutter: Listed) {
   <hgroup>
     <h3><a href="/cutters/{cutter.id}">{cutter.number}</a></h3>
@@ -45,7 +45,10 @@ pub view CardHeading(cutter: Listed) {
         " · taken " <RelativeTime at={loan.since} is_past={true}/>
       }
       if cutter.wait is some(wait) {
-        " · handed in " <RelativeTime at={wait.since} is_past={true}/>
+        if wait.was_called_in { " · called in " } else { " · handed in " } <RelativeTime
+          at={wait.since}
+          is_past={true}
+        />
       }
     </p>
   </hgroup>

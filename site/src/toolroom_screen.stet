@@ -1,6 +1,7 @@
-// The toolroom's bench: the cutters that are waiting, and those that are still out.
+// The toolroom's bench: the cutters that are waiting, those that are out, and those to call in.
 import ../../src/cabinet
 import ../../src/listing { Listed, ListedLoan }
+import ./edge_card { EdgeCard }
 import ./floor_actions { HandInForm }
 import ./jobs { EdgeJobs }
 import ./layout { Shell }
@@ -32,6 +33,19 @@ view ToolroomScreen() at "/toolroom" in Shell {
       for cutter in @bench.out {
         if cutter.loan is some(loan) {
           <OutCard key={loan.job_id} cutter={cutter} loan={loan}/>
+        }
+      }
+    </div>
+  </section>
+  <section>
+    <h2>"Part used, in the cabinet"</h2>
+    if @bench.part_used.is_empty() {
+      <p class="empty">"No cutter in the cabinet is part used."</p>
+    }
+    <div class="cards part-used">
+      for cutter in @bench.part_used {
+        if cutter.edge is some(run) {
+          <EdgeCard cutter={cutter} run={run} may_call_in={true}/>
         }
       }
     </div>

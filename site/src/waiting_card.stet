@@ -1,5 +1,5 @@
-// A cutter that has been handed in, with what this person may do about it. If it was then
-// scrapped, its counts can still be corrected.
+// A cutter that has been handed in or called in, with what this person may do about it. If it was
+// then scrapped, its counts can still be corrected.
 import ../../src/listing { Listed, ListedRun }
 import ./jobs { EdgeJobs }
 import ./parts { CardHeading }
