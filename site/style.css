@@ -50,10 +50,10 @@
 .totals .figure { color: #fff; font-size: 1.75rem; font-weight: 650; line-height: 1.25; font-variant-numeric: tabular-nums }
 .totals .headline .figure { font-size: 3rem; line-height: 1.1; letter-spacing: -.02em }
 @media (width < 48rem) {
-  .totals { grid-template-columns: repeat(4, auto); align-items: end; padding: 1rem 1rem 1rem 0; font-size: .85rem }
-  .totals > div { padding-inline: 1rem 0 }
+  .totals { display: flex; flex-wrap: wrap; align-items: end; padding: 1rem 1rem 1rem 0; font-size: .85rem }
+  .totals > div { flex: 1 1 min-content; padding-inline: 1rem 0 }
   .totals > div + div { border: 0 }
-  .totals .headline { grid-column: 1 / -1 }
+  .totals .headline { flex-basis: 100% }
   .totals .figure { font-size: 1.25rem }
 }
 
@@ -81,6 +81,13 @@ tbody .row-link { font-weight: 600 }
 .jobs li { display: flex; align-items: center; gap: .25rem; margin: 0 }
 .jobs button { flex: none }
 .job { min-width: 0; overflow-wrap: anywhere }
+
+/* On a phone, a job's buttons are large enough for a thumb. */
+@media (width < 48rem) {
+  .jobs button { min-width: 2.75rem; min-height: 2.75rem; margin-inline-start: auto }
+  .hand-in > .row { flex-basis: 100% }
+  .hand-in > .row > button, .edge-card > button { flex: 1 1 auto; min-height: 2.75rem }
+}
 
 /* The steps of an estimate hang from a line, and the last is the answer. */
 .working { display: grid; margin: 1.25rem 0 1rem; padding: 0; list-style: none }
@@ -141,6 +148,7 @@ tbody .row-link { font-weight: 600 }
 @media (48rem < width < 66rem) {
   td .meter { display: none }
   .runs td.wrap { min-width: 0 }
+  .runs .ground { display: inline-grid; justify-items: end }
   td .where { flex-direction: column; align-items: start; gap: 0 }
   .shell table :is(th, td):not(:first-child, :last-child) { padding-inline: .4rem }
 }

@@ -254,3 +254,29 @@ test "of several who end one job at once, one does, as another corrects theirs" 
       == [("bo", 30), ("ann", winner + 1)]
   })
 }
+
+test "at any width, the longest jobs fit, and on a phone their buttons suit a thumb"
+    with scenarios, test_tabs {
+  play(() => {
+    (held, spare, lead) = (registered("H-1"), registered("H-2"), signed_in("admin"))
+    _ = part_used(lead, held, 999_999, note: "x".repeat(300))
+    lead.send(Server.toolroom.sharpen(held, used(lead, held, 1), 0.2, true))
+    for id in [held, spare] { _ = part_used(lead, id, 999_999, note: "x".repeat(300)) }
+    _ = taken(lead, held)
+    (address, button) = each<(Text, Text)>(
+      ("/", "Put back still sharp H-1"),
+      ("/", "Correct job 1 on H-1"),
+      ("/toolroom", "Call in H-2"),
+      ("/cutters/{held}", "Correct job 2 of run 1"),
+    )
+
+    tab = lead.open_tab(address)
+    for width in [320, 390, 768, 800, 1_024, 1_280] {
+      tab.resize(width, 900)
+      box = tab.bounding_box(button)
+      fits = not tab.overflows_horizontally(css("html")) and box.x + box.width <= F64(width)
+      is_large = width > 390 or min(box.width, box.height) >= 44.0
+      expect (width, fits, is_large) == (width, true, true)
+    }
+  })
+}

@@ -76,7 +76,7 @@ pub view HandInForm(cutter: Listed, loan: ListedLoan) {
     if is_sure { await Server.floor.put_back(cutter.id, loan.job_id) }
   }
 
-  <form class="inline-form" on.submit={await end_job(form)}>
+  <form class="inline-form hand-in" on.submit={await end_job(form)}>
     <Field
       label="Gears cut"
       aria-label="Gears cut with {cutter.number}"

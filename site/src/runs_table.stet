@@ -29,7 +29,7 @@ pub view RunsTable(cutter: Listed, runs: List<PastRun>, may_correct: Bool) {
           {locale.moment_date(run.sharpened_at)}
         </span>
         "operators" => <JobList cutter_id={cutter.id} jobs={run.jobs} of="of run {run.ordinal}"/>
-        "grinding.ground" => <span>
+        "grinding.ground" => <span class="ground">
           if run.grinding.was_damaged { <span class="badge danger">"Damaged"</span> " " }
           {words.mm(run.grinding.ground)}
         </span>
