@@ -1,56 +1,21 @@
 #!/usr/bin/env python3
 """Fills the built server with a large factory's cutters, restarts it, and checks the answers."""
-import http.client
-import json
-import os
-import subprocess
 import time
-import uuid
 from concurrent.futures import ThreadPoolExecutor
-from contextlib import contextmanager
+
+from support.server import call, signed_in_to_server
 
 CUTTERS, TYPES, RUNS_EACH = 500, 25, 10
-PORT = int(os.environ["PORT"])
-LEAD = {"email": "lead@example.com", "password": "a-long-password"}
 
 
-def call(name, cookie="", **arguments):
-    connection = http.client.HTTPConnection("127.0.0.1", PORT, timeout=60)
-    headers = {
-        "Content-Type": "application/json",
-        "Origin": f"http://127.0.0.1:{PORT}",
-        "Cookie": cookie,
-        "Idempotency-Key": str(uuid.uuid4()),
-    }
-    connection.request("POST", f"/_calls/{name}", json.dumps(arguments), headers)
-    reply = connection.getresponse()
-    body = reply.read()
-    connection.close()
-    assert reply.status < 300, f"{name}: {reply.status} {body}"
-    if name == "account/sign_in":
-        return reply.getheader("Set-Cookie").split(";")[0]
-    return json.loads(body) if body else None
+def take(cookie, cutter):
+    call("floor/take_out", cookie, id=cutter)
+    return call("history/of_cutter", cookie, id=cutter)["cutter"]["loan"]["job_id"]
 
 
-@contextmanager
-def signed_in_to_server():
-    settings = {"ADMIN_EMAIL": LEAD["email"], "ADMIN_PASSWORD": LEAD["password"]}
-    with open("server.log", "a") as log:
-        server = subprocess.Popen([os.environ["PROGRAM"]], env=os.environ | settings, stderr=log)
-    try:
-        yield sign_in_once_started()
-    finally:
-        server.terminate()
-        server.wait()
-
-
-def sign_in_once_started():
-    for _ in range(600):
-        try:
-            return call("account/sign_in", **LEAD)
-        except ConnectionError:
-            time.sleep(0.1)
-    raise TimeoutError("the server didn't start")
+def put_back_sharp(cookie, cutter, gears):
+    job = take(cookie, cutter)
+    call("floor/put_back_sharp", cookie, id=cutter, job_id=job, gears=gears, note="n" * 300)
 
 
 def add_used_cutter(cookie, number, type_name, lengths):
@@ -62,8 +27,7 @@ def add_used_cutter(cookie, number, type_name, lengths):
     }
     cutter = call("register/add", cookie, details=details)
     for gears in lengths:
-        call("floor/take_out", cookie, id=cutter)
-        run = call("history/of_cutter", cookie, id=cutter)["cutter"]["loan"]["job_id"]
+        run = take(cookie, cutter)
         call("floor/hand_in", cookie, id=cutter, job_id=run, gears=gears, note="")
         call("toolroom/sharpen", cookie, id=cutter, run_id=run, ground=0.3, was_damaged=False)
 
@@ -93,6 +57,25 @@ with signed_in_to_server() as cookie:
     assert sum(it["gears_left"] for it in timed("stock/by_type", cookie)) == CUTTERS * 400
     chart = timed("wear/report", cookie, type_name="Hob 3")["chart"]
     assert len(chart["points"]) == CUTTERS // TYPES * RUNS_EACH
+
+# Every cutter is then part used, and one has a long edge of jobs of a single gear.
+with signed_in_to_server() as cookie, ThreadPoolExecutor(8) as pool:
+    ids = [it["id"] for it in call("cabinet/list", cookie)["cutters"]]
+    list(pool.map(lambda cutter: put_back_sharp(cookie, cutter, 30), ids))
+    for _ in range(200):
+        put_back_sharp(cookie, ids[-1], 1)
+    assert timed("cabinet/list", cookie)["gears_left"] == (CUTTERS - 1) * 370 + 300
+    part_used = timed("cabinet/bench", cookie)["part_used"]
+    assert [it["id"] for it in part_used] == ids[-1:] + ids[:-1]
+
+    edge = part_used[0]["edge"]
+    change = {"was": 30, "now": 999_800}
+    timed("corrections/recount", cookie, id=ids[-1], job_id=edge["jobs"][0]["id"], change=change)
+    seen = {"id": ids[-1], "run_id": edge["id"], "gears": 1_000_000}
+    timed("toolroom/call_in", cookie, seen=seen)
+    timed("toolroom/sharpen", cookie, id=ids[-1], run_id=edge["id"], ground=0.3, was_damaged=False)
+    run = timed("history/of_cutter", cookie, id=ids[-1])["runs"][-1]
+    assert (run["gears"], len(run["jobs"])) == (1_000_000, 201)
 
 # One type has a run of every length from 1 to 5,000, which gives the most splits to choose from.
 with signed_in_to_server() as cookie, ThreadPoolExecutor(8) as pool:
