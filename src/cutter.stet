@@ -114,9 +114,18 @@ pub fn Cutter.is_worn_out(self) -> Bool {
   @thickness() < @details.minimum_thickness
 }
 
-pub fn Cutter.edge_jobs(self) -> List<Job> { @edge?.jobs else [] }
+pub fn Cutter.edge_jobs(self) -> List<Job> {
+  // The saved rules and the mutations share this and `edge_gears` too.
+  claim result == meaning.jobs_on_edge(self)
 
-pub fn Cutter.edge_gears(self) -> Gears { @edge?.gears else 0 }
+  @edge?.jobs else []
+}
+
+pub fn Cutter.edge_gears(self) -> Gears {
+  claim result == meaning.gears_on_edge(self)
+
+  @edge?.gears else 0
+}
 
 // Every job, whether or not it has been sharpened.
 pub fn Cutter.jobs(self) -> List<Job> { @sharpenings.flat_map(it => it.run.jobs) + @edge_jobs() }

@@ -8,6 +8,7 @@ import ../share/measures { Gears }
 import ./access
 import ./account
 import ./cutter { Cutter, Job, Loan, Note, Place, Wait }
+import ./life { Tally }
 import ./meaning
 import ./state { State }
 
@@ -62,6 +63,10 @@ export mutation hand_in(
       and db.saved_only(old db, id, Cutter { ..it, edge: now.edge, place })
   }
 
+  claim if succeeds and was is some(it) {
+    db.cutters.row(id) is some(now) and adds_no_life(it, now)
+  }
+
   var saved = access.cutter(db, id)
   loan = access.loan_to_end(tx, saved, job_id)
   add_job(edit saved, Job { loan, gears, note, counted_at: tx.now })
@@ -88,6 +93,10 @@ export mutation put_back_sharp(
     db.cutters.row(id) is some(now)
       and adds_job(it, now, Job { loan, gears, note, counted_at: tx.now })
       and db.saved_only(old db, id, Cutter { ..it, edge: now.edge, place: :cabinet })
+  }
+
+  claim if succeeds and was is some(it) {
+    db.cutters.row(id) is some(now) and adds_no_life(it, now)
   }
 
   var saved = access.cutter(db, id)
@@ -133,4 +142,16 @@ spec fn may_record(tx: Tx, saved: Cutter, job_id: Str, gears: Int) -> Bool {
 
 spec fn adds_job(was: Cutter, now: Cutter, job: Job) -> Bool {
   meaning.jobs_on_edge(now) == meaning.jobs_on_edge(was) + [job]
+}
+
+// Whatever its type's history, a job never raises a cutter's gears left or changes its thickness.
+// Nor does it change that history, or give an estimate to a cutter that had none.
+spec fn adds_no_life(was: Cutter, now: Cutter) -> Bool {
+  now.thickness() == was.thickness()
+    and now.sharpenings == was.sharpenings
+    and every of_type: Tally {
+      before = meaning.gears_in(was, meaning.sums_in(of_type))
+      after = meaning.gears_in(now, meaning.sums_in(of_type))
+      (after is none) == (before is none) and (after else 0) <= (before else 0)
+    }
 }

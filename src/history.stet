@@ -8,6 +8,7 @@ import ./cutter { Cutter, Details, Grinding }
 import ./events { Event }
 import ./life { Life }
 import ./listing { Listed, ListedJob }
+import ./meaning
 import ./state { State }
 
 // A run that has been followed by its sharpening. `ordinal` counts from 1, and `thickness` is what
@@ -62,6 +63,11 @@ export query of_cutter(user: User, db: State, id: Text) -> History {
       and result.life.sharpenings_left() == result.cutter.sharpenings_left
   }
 
+  // Every recorded gear is counted once, whether or not it has been sharpened.
+  claim if succeeds and db.cutters.row(id) is some(it) {
+    result.gears_cut == it.sharpenings.sum(past => past.run.gears) + meaning.gears_on_edge(it)
+  }
+
   saved = access.cutter(db, id)
   left =
     life.estimate(saved, life.tally_of(access.sharpenings_of_type(db, saved.details.type_key())))
@@ -70,7 +76,7 @@ export query of_cutter(user: User, db: State, id: Text) -> History {
     version: version_of(db, id),
     details: saved.details,
     life: left,
-    gears_cut: saved.jobs().sum(job => Int(job.gears)),
+    gears_cut: saved.sharpenings.sum(it => Int(it.run.gears)) + saved.edge_gears(),
     runs: past_runs(db, user, saved),
     log: access.log_of(db, id).map((key, entry) => Logged {
       id: key.1,

@@ -44,7 +44,8 @@ pub spec fn Listed.is_estimated_from(self, db: State) -> Bool {
     and @is_borrowed == (has_averages and meaning.is_young(saved))
 }
 
-// The row has the saved cutter's own figures, and is Ready exactly if it can be taken.
+// The row has the saved cutter's own figures. It's Ready exactly if it can be taken, and says
+// whether it can be called in.
 pub spec fn Listed.describes(self, saved: Cutter) -> Bool {
   @number == saved.details.number
     and @type_name == saved.details.type_name
@@ -82,12 +83,15 @@ pub fn all(db: State, user: User) -> List<Listed> {
     row.id == cutters[i].0 and row.gears_left == gears_among(cutters[i].1, cutters)
   }
 
+  prove every i, row in rows { row.describes(cutters[i].1) }
   prove every row in rows { row.is_estimated_from(db) }
   text_order.sort_by(edit rows, it => it.number)
   rows
 }
 
 pub fn listed(db: State, user: User, id: Str, saved: Cutter, left: Life) -> Listed {
+  claim result.id == id and result.describes(saved)
+
   Listed {
     id,
     number: saved.details.number,

@@ -28,12 +28,22 @@ pub data Supply {
 pub Supply is fields.Fields
 
 // A type that has run out has no weeks left, however long ago it was used, until it's retired. One
-// that has a cutter out never has the pace of a type that isn't in use.
+// that has a cutter out never has the pace of a type that isn't in use. Any other is retired at
+// once if it's all scrapped and has no job.
 spec fn Supply.is_flagged_fairly(self, cutters: [Cutter]) -> Bool {
   is_retired = cutters.all(it => it.scrapped_for is not none) and @gears_per_week == 0
-  (if @gears_left == 0 {
-    if is_retired { @weeks_left is none } else { @weeks_left == 0 }
-  }) and (if cutters.any(it => it.place is :out(_)) { @gears_per_week != 0 })
+  is_unused = cutters.all(it => {
+    it.scrapped_for is not none
+      and it.sharpenings.is_empty()
+      and it.edge is none
+      and it.place is not :out(_)
+  })
+
+  (if is_unused { is_retired and @weeks_left is none })
+    and (if @gears_left == 0 {
+      if is_retired { @weeks_left is none } else { @weeks_left == 0 }
+    })
+    and (if cutters.any(it => it.place is :out(_)) { @gears_per_week != 0 })
 }
 
 export query by_type(user: User, db: State, now: Now) -> List<Supply> {
