@@ -1,6 +1,6 @@
 # Sharpenings Left
 
-A gear factory's cutter register, which measures what's left of each cutter in gears. Operators take a cutter and hand it in with a count, and the toolroom records the metal that it grinds away. From that history the app estimates the gears left in each cutter and in the cabinet, charts whether longer runs cost more metal per gear, and says which type of cutter will run out first.
+A gear factory's cutter register, which measures what's left of each cutter in gears. Operators take a cutter, and then hand it in with a count or put it back still sharp. The toolroom can call in one that's part used, and records the metal that it grinds away. From that history the app estimates the gears left in each cutter and in the cabinet, charts whether longer runs cost more metal per gear, and says which type of cutter will run out first.
 
     ADMIN_EMAIL=you@example.com ADMIN_PASSWORD=a-long-password stet run
 
@@ -9,9 +9,10 @@ Open http://127.0.0.1:8080 and sign in, as the toolroom lead. Register a few cut
 ## The estimate
 
     sharpenings left = (thickness − minimum) ÷ the average grind, rounded down
-    gears left       = (sharpenings left + the edge that it has now) × the average run
+    its edge now     = the average run − the gears on it, never below 0, and 0 while it waits
+    gears left       = sharpenings left × the average run + its edge now
 
-The averages are its type's until a cutter has three counted runs of its own. Each cutter's screen shows these sums. [NOTES.md](NOTES.md) has the rules, and what was decided where the brief is silent.
+A job is one person's use of a cutter, and a run is all the jobs that one sharpening ends. The averages are its type's until a cutter has three counted runs of its own. Each cutter's screen shows these sums. [NOTES.md](NOTES.md) has the rules, and what was decided where the brief is silent.
 
 ## Retiring a type
 
@@ -20,7 +21,7 @@ A type with no gears left shows None left at the top of the stock list, for as l
 ## Known limits
 
 - A number or a type that an earlier release saved with extra spaces keeps them until that cutter is next edited. So two cutters may still have numbers that look the same, and the one with the extra spaces can only be edited if it's given a number that's free. A type may still have two stock rows, each with part of its history. A cutter that's registered or edited joins the row without the extra spaces, so edit all of that type's cutters together. Opening Edit and pressing Save is enough.
-- There's no daily limit on an account's changes, since everyone is invited and can be disabled. A script that's signed in could make a cutter's log very long, and its screen slow to load.
+- There's no daily limit on an account's changes, since everyone is invited and can be disabled. A script that's signed in could make a cutter's log or its list of jobs very long, and its screen slow to load.
 - The wear chart has no table of its dots. A dot's cutter is only in its tooltip, so someone with only a keyboard has to look through each cutter's runs.
 
 ## What's proved, and what's only tested
@@ -32,21 +33,26 @@ These are proved for every change that the server can make, and checked again as
 
 - Only the toolroom registers or scraps a cutter, changes its starting or minimum thickness, or records or corrects a sharpening.
 - Nobody can take a cutter that is out, waiting to be sharpened, below its minimum or scrapped, or take one in someone else's name.
-- Only its operator or the toolroom can end a run or change its count.
-- Only a cutter that's out can be handed in, and it then only gets back to the cabinet by a sharpening for that run.
-- A run keeps its id, its operator and the time that it began, however it's handed in, recounted, sharpened or corrected. A past run is never made up or removed.
+- Only its operator or the toolroom can end a job or change its count, and once it's sharpened, only the toolroom.
+- A job is only added as its loan ends, and a hand-in always adds one. A cutter is only put back still sharp with at least one gear, and never below its minimum.
+- Only the toolroom calls a cutter in, and only one that's in the cabinet, has gears on its edge and isn't scrapped.
+- A cutter that's waiting keeps its place in the queue, and only gets back to the cabinet by a sharpening, which takes all the jobs on its edge as one run.
+- No job is lost, doubled, or moved to another run or operator, and nothing about it changes but its count. A past run is never made up or removed.
 - No cutter is deleted, each change to one adds to its log, and the log is never rewritten.
 - No two cutters have the same number, a minimum is never more than the starting thickness, a thickness is always more than zero, and a scrapped cutter is never out. A new release also checks these four on the rows that it starts with.
 - Only the toolroom can set someone else's name.
 
+A run's gears are the sum of its jobs, and at most 1,000,000. That's part of its type, so no other run can be made or loaded.
+
 One more rule is checked on every save, but isn't proved: no number or type is newly saved with extra spaces in it.
 
 ### What's accepted
-These are proved of the ten functions that register, edit, take, put back, hand in, recount, sharpen, correct, scrap and restore a cutter. Getting a request to them, with the right person and role, is only tested.
+These are proved of the twelve functions that register, edit, take, put back unused, put back still sharp, hand in, call in, recount, sharpen, correct, scrap and restore a cutter. Getting a request to them, with the right person and role, is only tested.
 
 - Each succeeds exactly when its request is valid, so none of them can refuse everything. The claims at the top of each say what's valid.
 - Each then saves what was asked, and changes nothing else about that cutter or any other. The dropping of extra spaces, and that a cutter takes its type's usual spelling, are only tested.
-- Taking a cutter starts a run with a new id from the store, and whatever ends, recounts or sharpens that run has to name it.
+- Taking a cutter starts a job with a new id from the store, and whatever ends or recounts that job has to name it. Whatever calls in or sharpens a run has to name its last job.
+- Recording a job never raises a cutter's gears left or changes its thickness.
 - The event that each gives to the log is of the right kind, and has the right figures. Writing it there and showing it are only tested.
 
 ### Estimates
@@ -54,15 +60,16 @@ These are proved of the function that estimates one cutter. A run is counted if 
 
 - The averages come from exactly the cutter's own counted runs if it has three, and otherwise from its type's, and it says which. So one or two runs never decide an estimate while the type has more. A cutter that's in service only has no estimate if there are no runs to go by.
 - The sharpenings left are the most that fit above the minimum, at the average grind.
-- A cutter that's below its minimum or scrapped has no gears left. Any other that has an estimate gets an average run, rounded down, from each sharpening, and from its present edge unless it's waiting.
+- A cutter that's below its minimum or scrapped has no gears left. Any other that has an estimate gets an average run, rounded down, from each sharpening. Its present edge adds an average run less the gears on it, never less than zero, and nothing if it's waiting.
 
 These are proved of the server's replies, starting from the saved cutters. Drawing them on the page is only tested.
 
-- The cabinet has one row for each cutter. That row and the cutter's screen have its own number, type and thicknesses, and say Ready exactly when it can be taken.
+- The cabinet has one row for each cutter. That row and the cutter's screen have its own number, type, thicknesses and gears on its edge. They say Ready exactly when it can be taken, and say exactly when it can be called in.
+- A cutter's Gears cut is the sum of its past runs and its edge.
 - The cabinet and a cutter's screen give it that same estimate. Its type's runs are those of every cutter of the type, including itself and any that's scrapped, and of no other.
 - The cabinet's total is the sum of its rows, and of every saved cutter's estimate. It says how many cutters it leaves out for having none.
 - The stock lists each cutter's type once, with the sum of that type's estimates, or with no figure if one is missing.
-- A type with no gears left has no weeks left, however long ago it was used, unless all its cutters are scrapped and its pace is zero. A type's pace is never zero while one of its cutters is out. Turning those into None left and Not in use is only tested.
+- A type with no gears left has no weeks left, however long ago it was used, unless all its cutters are scrapped and its pace is zero. A type's pace is never zero while one of its cutters is out, and is zero at once if it has no job and all its cutters are scrapped. Turning those into None left and Not in use is only tested.
 
 ### Wear
 These are proved of the functions that group and judge a type's runs. That the chart, the list of types and the operator's advice give them the right runs, and pass on their answer, is only tested.
@@ -76,11 +83,11 @@ These are proved of the functions that group and judge a type's runs. That the c
 The search for a cut is proved to find the most even one, and the search for two cuts to find a pair whenever there is one. That the groups then follow the most even pair, and how ties go, are only tested, against a slow model that tries every split.
 
 ### Only tested
-Everything else is only tested: the rest of the stock's pace and weeks, its counts of cutters, the order of each list, a cutter's list of runs, accounts, roles and invitations, who may read what, and all that the page shows. The tests include drawn cabinets that are compared with a slow model, people acting at once, screens that are out of date, lost replies, crashes, each table at widths from a phone's to a desk's, and the built server with 1,000 cutters and 10,000 runs, half of them of one type.
+Everything else is only tested: the rest of the stock's pace and weeks, its counts of cutters, the order of each list, the lists of a cutter's runs and jobs, the question before a well-used edge is put back, opening an earlier release's data, accounts, roles and invitations, who may read what, and all that the page shows. The tests include drawn cabinets and drawn late or repeated requests that are compared with slow models, people acting at once, screens that are out of date, lost replies, crashes, each table at widths from a phone's to a desk's, and the built server, both on an earlier release's data and with 1,000 cutters and 10,000 runs, half of them of one type.
 
 ## Finding your way
 
-- src/ is the server. Start with cutter.stet for the data, state.stet and rules.stet for the rules, access.stet for who may do what, invitations.stet for when a link lapses, life.stet for the estimate, and trend.stet for the wear chart's groups, which the code calls bands. meaning.stet defines the terms that the claims use.
+- src/ is the server. Start with cutter.stet for the data, state.stet and rules.stet for the rules, access.stet for who may do what, invitations.stet for when a link lapses, life.stet for the estimate, and trend.stet for the wear chart's groups, which the code calls bands. meaning.stet defines the terms that the claims use, and upgrade.stet reads a cutter that was saved before runs had jobs.
 - site/ is the page, which starts in site/src/app.stet.
 - The .tests files are the tests. `busy_workshop()` in src/workshop.tests fills a simulated server, which suits screenshots.
 - No table is private, since everyone who is signed in may see every cutter. Email addresses are kept with the accounts, and only the toolroom sees them.
@@ -88,6 +95,8 @@ Everything else is only tested: the rest of the stock's pace and weeks, its coun
 
 ## Putting it online
 Stet's pages are experimental, and `stet doc KNOWN.pages` lists their known bugs.
+
+Data from before runs had jobs opens as it is, and each of its runs becomes one job. Back it up before you deploy, since that earlier release can't open what this one saves.
 
 For a hosting service, run `stet release --verify --target x86_64-linux-gnu` and then `stet deploy docker`, which adds a Dockerfile and out/backup. Ship everything in out/, and give it these settings. `stet doc DEPLOY BACKUPS` has the rest.
 - HOST=0.0.0.0 serves other machines, and PORT is 8080 by default. HOSTS lists the names that people call it by, separated by commas, such as notes.example.com or a router's nas.lan or nas.fritz.box. The server refuses any other, apart from an address or a local name such as localhost.
