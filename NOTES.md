@@ -1,13 +1,13 @@
 # Notes
 
 ## Open questions
-None.
+- **Should the toolroom be able to swap a cutter that an operator has?** The ticket gives the new cutter to the old one's operator, and the toolroom can hand in for anyone. But nobody can take a cutter in someone else's name, and the ticket doesn't lift that rule, so it's kept. For now, the toolroom hands the cutter in and the operator takes the next. To allow it, that rule needs an exception, and the log needs words for a take by one person for another.
 
 ## Rules that always hold
 ### Who may do what
 - Nobody sees anything until they've been invited and have signed in.
 - Everyone who is signed in sees every cutter, its history and the charts. Only the toolroom sees email addresses.
-- An **operator** takes cutters, and hands in or puts back the ones that they hold. They can correct their own job's count until the cutter is sharpened, whoever has it.
+- An **operator** takes cutters, and hands in, swaps or puts back the ones that they hold. They can correct their own job's count until the cutter is sharpened, whoever has it.
 - The **toolroom** can do that too. It also registers, calls in, sharpens, corrects and scraps cutters, hands one in or puts it back for someone else, corrects any job at any time, and invites or disables operators.
 - The **toolroom lead** can do all of that, and gives people their roles. Whoever runs the app, as its admin, is the lead, and so may record thickness.
 - An invitation doesn't outlast the rights of those who gave it. Its link only works while whoever last sent it may still invite people, and whoever gave its role may still give that role. If it has lapsed, the person has to be invited again. An account that has been accepted stays, whoever leaves.
@@ -34,6 +34,14 @@ A **job** is one person's use of a cutter, from taking it to giving its count an
 - Every recorded gear counts exactly once. A run's gears are the sum of its jobs, only change through them, and are never over 1,000,000.
 - No job is lost, doubled, or moved to another run or operator, even by a late or repeated request, or by scrapping its cutter. Only its count ever changes. A past run is never made up or removed.
 - Recording a job never raises a cutter's gears left or changes its thickness.
+
+### Swaps
+A **swap** is a hand-in and then a take, saved as one change and logged as those two.
+
+- One swap records one job and takes one cutter at most, even if its request is late or repeated.
+- A swap is refused whenever its hand-in would be, with the same message. One that's refused changes neither cutter.
+- The new cutter is one of the same type that's Ready as the swap is saved: the one with the fewest gears on its edge, then the least metal above its minimum, and then the first in the cabinet's order by number. If none is Ready, the old one is still handed in.
+- Only the person who has a cutter gets another by swapping it. The toolroom's swap of someone else's is refused if it would take a cutter, and is otherwise just a hand-in.
 
 ### Estimates
 - Remaining sharpenings are rounded down, so the estimate never counts on one that would take a cutter below its minimum.
@@ -62,7 +70,8 @@ A **job** is one person's use of a cutter, from taking it to giving its count an
 - The gears in an average run are rounded down too.
 - A Ready cutter with gears on its edge is also marked Part used, with how many. One whose jobs have all been corrected to 0 isn't, and can't be called in, but they stay listed and go into its next run.
 - The page asks before a cutter is put back still sharp with its estimate's average run on its edge, or more, and gives both figures. Declining saves nothing, and leaves the form as it was typed. It doesn't ask if there's no estimate, or if the count would be refused.
-- Enter in the form for a count hands the cutter in.
+- Enter in the form for a count only hands the cutter in.
+- Swap for another is only shown to the person who has the cutter. The page then says which cutter to fetch, or that no other of that type is ready. The new cutter's card has an empty count and note, and a swap on the old cutter's own screen goes on to the new one's.
 - A job that the toolroom ends for an operator is that operator's.
 - The toolroom's screen lists the cutters that can be called in, most gears first and then by number, including any that's worn out. One that's called in goes to the back of the queue. If its edge has gained a job or its gears have changed since it was shown, the toolroom is told, and has to press again.
 - The holder's card, the toolroom's cards and a cutter's screen show the gears on its edge, and each job's operator, count and note. Past runs show their jobs too, and Gears cut includes every job.
