@@ -68,6 +68,14 @@ pub fn loan_to_end(tx: Tx, saved: Cutter, job_id: Str) -> Loan {
   fail calls.invalid("{number} has already been handed in or put back.")
 }
 
+// A swap's new cutter is for whoever had the dull one, and nobody can take one in another's name.
+pub fn check_may_take_next(tx: Tx, dull: Cutter) {
+  if dull.place is :out(loan) and loan.operator_id == tx.user_id { return }
+  fail calls.forbidden(
+    "Only the person who took {dull.details.number} can swap it. Hand it in instead."
+  )
+}
+
 // An operator's own job is only theirs to correct until it has been sharpened.
 pub fn may_correct_job(user_id: Str, rank: Int, loan: Loan, is_sharpened: Bool) -> Bool {
   if is_sharpened { roles.is_toolroom(rank) } else { may_change_job(user_id, rank, loan) }

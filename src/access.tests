@@ -109,5 +109,7 @@ fn set_up_workshop(name: Str) -> Customer {
   dull = registered("{name}-3")
   _ = part_used(operator, dull, 30)
   grinder.send(Server.toolroom.call_in(edge_seen(grinder, dull)))
+  (swapped, _) = (registered("{name}-4"), registered("{name}-5"))
+  _ = operator.send(Server.floor.swap(swapped, taken(operator, swapped), 60, ""))
   Customer { people: [grinder, operator] }
 }

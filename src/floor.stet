@@ -1,4 +1,4 @@
-// What operators do on the shop floor: take a cutter, and then hand it in or put it back.
+// What operators do on the shop floor: take a cutter, and then hand it in, swap it or put it back.
 //
 // A screen may be out of date, and a request may come late. So whatever ends a job names that job,
 // and can't end a later one.
@@ -10,6 +10,7 @@ import ./account
 import ./cutter { Cutter, Job, Loan, Note, Place, Wait }
 import ./life { Tally }
 import ./meaning
+import ./replacement { Replacement }
 import ./state { State }
 
 export mutation take_out(edit db: State, edit tx: Tx, id: Text) {
@@ -72,6 +73,24 @@ export mutation hand_in(
   add_job(edit saved, Job { loan, gears, note, counted_at: tx.now })
   saved.place = :waiting(Wait { since: tx.now, was_called_in: false })
   db.record(edit tx, id, saved, :handed_in(gears))
+}
+
+// Hands a cutter in, and takes another of its type if one is ready. That's one change, so a refusal
+// of either part saves neither.
+export mutation swap(
+  edit db: State,
+  edit tx: Tx,
+  id: Text,
+  job_id: Text,
+  gears: Gears,
+  note: Note,
+) -> Replacement? {
+  dull = access.cutter(db, id)
+  hand_in(edit db, edit tx, id, job_id, gears, note)
+  next = try replacement.choose(db, dull.details.type_key())
+  access.check_may_take_next(tx, dull)
+  take_out(edit db, edit tx, next.id)
+  next
 }
 
 // The cutter is ready again, with this job's gears on its edge.
