@@ -1,14 +1,17 @@
 // Swapping a dull cutter for another, from the ticket's cases.
 import calls { Edit }
 import tasks
-import server/scenarios { TestClient }
+import test_tabs { BrowserTab, css }
+import server/scenarios { TestClient, becomes_true, wait }
 import ./account { joined, signed_in }
 import ./cutter { Details }
 import ./floor { part_used, shown, taken, used }
 import ./history { History, registered_thick }
-import ./jobs { proven_hob }
+import ./jobs { on_card, proven_hob }
+import ../share/measures { Thickness }
 import ./main { play }
-import ./register
+import ./register { hob }
+import ./toolroom { work }
 import ./cabinet
 
 // Everything that's saved about these cutters, including their logs.
@@ -24,6 +27,192 @@ fn jobs_on(viewer: TestClient, id: Str) -> List<Text> {
 fn held_by(operator: TestClient) -> List<Text> {
   cutters = operator.send(Server.cabinet.list()).cutters
   cutters.filter(it => it.loan?.is_mine == true).map(it => it.number)
+}
+
+// Ann has H-1, which has ten runs of 120 gears behind it. Returns its id, and her.
+fn ann_with_hob() -> (Text, TestClient) {
+  (id, ann) = (proven_hob(), joined("ann"))
+  _ = taken(ann, id)
+  (id, ann)
+}
+
+fn swap_in(tab: BrowserTab, number: Str, gears: Str) {
+  tab.type("Gears cut with {number}", gears)
+  tab.click("Swap for another {number}")
+}
+
+fn says_fetch(tab: BrowserTab, dull: Str, next: Str) -> Bool {
+  tab.is_visible("{dull} is with the toolroom. Fetch {next}.")
+}
+
+fn says_none_is_ready(tab: BrowserTab, dull: Str) -> Bool {
+  tab.is_visible("{dull} is with the toolroom. No other cutter of that type is ready.")
+}
+
+fn cards(tab: BrowserTab) -> List<Text> { tab.texts(css(".cutter-card h3")) }
+
+fn has_empty_form(tab: BrowserTab, number: Str) -> Bool {
+  tab.value("Gears cut with {number}") == "" and tab.value("Note on {number}") == ""
+}
+
+test "a swap hands one cutter in and takes another" with scenarios, test_tabs {
+  play(() => {
+    ((id, ann), spare) = (ann_with_hob(), registered_thick("H-2"))
+    tab = ann.open_tab("/")
+    tab.type("Note on H-1", "Dull")
+    swap_in(tab, "H-1", "120")
+    expect says_fetch(tab, "H-1", "H-2")
+    if each(false, true) { tab.reload() }
+    expect cards(tab) == ["H-2"] and has_empty_form(tab, "H-2")
+    expect tab.texts(css(".where")) == ["To sharpen", "Out with ann"]
+    expect tab.texts(css("td .gears-left")) == ["720", "≈ 2,040"]
+    expect tab.texts(css(".totals .figure")) == ["2,760", "0", "1", "1", "0"]
+
+    tab.visit("/cutters/{id}")
+    expect on_card(tab) == ["120 gears on its edge, in 1 job", "ann cut 120 gears: Dull"]
+    expect tab.texts(css(".log p"))[..2] == ["ann handed it in after 120 gears", "ann took it"]
+    tab.visit("/cutters/{spare}")
+    expect tab.texts(css(".log p")) == ["ann took it", "Toolroom lead registered it at 14.000 mm"]
+    tab.click("Put back H-2")
+    tab.click("Put it back")
+    expect tab.texts(css(".where")) == ["Ready"]
+  })
+}
+
+test "swaps use up the thinnest fresh cutters, and then a part-used one" with scenarios, test_tabs {
+  play(() => {
+    ((_, ann), lead) = (ann_with_hob(), signed_in("admin"))
+    others: List<(Text, Thickness, Thickness)> = [
+      ("H-2", 14, 10), ("H-3", 12, 10), ("H-4", 13, 12), ("H-5", 10.5, 10),
+    ]
+    ids = others.map(((number, starting_thickness, minimum_thickness)) => {
+      lead.send(Server.register.add(Details {
+        ..hob(number),
+        starting_thickness,
+        minimum_thickness,
+      }))
+    })
+
+    _ = part_used(joined("bo"), ids[3], 30)
+    tab = ann.open_tab("/")
+    for (dull, next) in [("H-1", "H-4"), ("H-4", "H-3"), ("H-3", "H-2"), ("H-2", "H-5")] {
+      swap_in(tab, dull, "0")
+      expect says_fetch(tab, dull, next) and cards(tab) == [next]
+    }
+
+    expect on_card(tab) == ["30 gears on its edge, in 1 job", "bo cut 30 gears"]
+    swap_in(tab, "H-5", "0")
+    expect says_none_is_ready(tab, "H-5") and cards(tab).is_empty()
+    expect tab.texts(css(".where")) == List.filled(5, Text("To sharpen"))
+  })
+}
+
+test "a tie goes by the cabinet's order, and Enter only hands in" with scenarios, test_tabs {
+  play(() => {
+    ((_, ann), _, ninth) = (ann_with_hob(), registered_thick("H-10"), registered_thick("H-9"))
+    tab = ann.open_tab("/")
+    swap_in(tab, "H-1", "100")
+    expect says_fetch(tab, "H-1", "H-9")
+    tab.type("Gears cut with H-9", "50")
+    tab.press_in(each("Gears cut with H-9", "Note on H-9"), "enter")
+    expect tab.texts(css("td .row-link")) == ["H-1", "H-9", "H-10"]
+    expect tab.texts(css(".where")) == ["To sharpen", "To sharpen", "Ready"]
+    expect jobs_on(ann, ninth) == ["ann 50"]
+  })
+}
+
+test "with no other of its type ready, a swap only hands in" with scenarios, test_tabs {
+  play(() => {
+    ((id, ann), bo) = (ann_with_hob(), joined("bo"))
+    others = [
+      registered_thick("H-2"),
+      registered_thick("H-3"),
+      registered_thick("S-1", type_name: "Shaper"),
+    ]
+
+    // Her screen opened while they were all ready.
+    tab = ann.open_tab("/")
+    tab.set_network(:late_request(2s))
+    swap_in(tab, "H-1", "100")
+    (_, _) = (taken(bo, others[0]), used(bo, others[1], 100))
+    before = records(others)
+    expect becomes_true(10s, () => says_none_is_ready(tab, "H-1"))
+    expect shown(ann, id).status is :waiting and jobs_on(ann, id) == ["ann 100"]
+    expect held_by(ann).is_empty() and records(others) == before
+  })
+}
+
+test "a swap with a count that's refused changes neither cutter" with scenarios, test_tabs {
+  play(() => {
+    (id, spare, ann) = (proven_hob(), registered_thick("H-2"), joined("ann"))
+    (_, _) = (part_used(ann, id, 30), taken(ann, id))
+    (before, tab) = (records([id, spare]), ann.open_tab("/"))
+    swap_in(tab, "H-1", "999971")
+    expect tab.is_visible("That would take the run over 1,000,000 gears.")
+    swap_in(tab, "H-1", "")
+    expect tab.is_focused("Gears cut with H-1") and records([id, spare]) == before
+    expect tab.texts(css(".where")) == ["Out with ann", "Ready"]
+
+    swap_in(tab, "H-1", "999970")
+    expect says_fetch(tab, "H-1", "H-2") and shown(ann, id).edge?.gears == 1_000_000
+  })
+}
+
+test "a swap that's sent again is saved once, and a late one is refused" with scenarios, test_tabs {
+  play(() => {
+    (id, ann) = ann_with_hob()
+    (_, third) = (registered_thick("H-2"), registered_thick("H-3"))
+    job_id = shown(ann, id).loan?.job_id else panic("she has it")
+    tab = ann.open_tab(each("/", "/cutters/{id}"))
+    tab.set_network(each(:lost_reply(1), :lost_request(1), :repeat(5s)))
+    swap_in(tab, "H-1", "100")
+    expect becomes_true(30s, () => says_fetch(tab, "H-1", "H-2"))
+    wait(45s)
+    expect cards(tab) == ["H-2"] and has_empty_form(tab, "H-2")
+    expect jobs_on(ann, id) == ["ann 100"] and held_by(ann) == ["H-2"]
+
+    signed_in("admin").send(Server.toolroom.sharpen(id, job_id, 0.25, false))
+    _ = taken(ann, id)
+    expect ann.send(Server.floor.swap(id, job_id, 100, "")) fails e
+      and e.message == "H-1 has already been handed in or put back."
+    expect shown(ann, third).status is :ready and held_by(ann) == ["H-1", "H-2"]
+  })
+}
+
+test "a swap on a cutter's own screen goes on to the new one's" with scenarios, test_tabs {
+  play(() => {
+    ((id, ann), spare) = (ann_with_hob(), registered_thick("H-2"))
+
+    // What she typed in an earlier job with H-2, and never saved, doesn't come back.
+    earlier = taken(ann, spare)
+    tab = ann.open_tab("/cutters/{spare}")
+    tab.type("Gears cut with H-2", "7")
+    tab.click("Cabinet")
+    ann.send(Server.floor.put_back(spare, earlier))
+    tab.click(css(".row-link", text: "H-1"))
+    expect tab.address() == "/cutters/{id}"
+
+    swap_in(tab, "H-1", "120")
+    expect says_fetch(tab, "H-1", "H-2") and tab.address() == "/cutters/{spare}"
+    expect cards(tab) == ["H-2"] and has_empty_form(tab, "H-2")
+    swap_in(tab, "H-2", "5")
+    expect says_none_is_ready(tab, "H-2") and tab.address() == "/cutters/{spare}"
+  })
+}
+
+test "the toolroom is only offered a swap for a cutter of its own" with scenarios, test_tabs {
+  play(() => {
+    ((id, _), lead) = (ann_with_hob(), signed_in("admin"))
+    (_, _) = (taken(lead, registered_thick("H-2")), registered_thick("H-3"))
+    tab = lead.open_tab("/cutters/{id}")
+    expect tab.is_visible("Hand in H-1") and not tab.is_visible("Swap for another H-1")
+
+    tab.visit("/toolroom")
+    for name in ["ann", "Toolroom lead"] { tab.click("Hand in for {name}") }
+    expect tab.is_visible("Hand in H-1") and not tab.is_visible("Swap for another H-1")
+    swap_in(tab, "H-2", "40")
+    expect says_fetch(tab, "H-2", "H-3") and tab.texts(css(".out h3")) == ["H-1", "H-3"]
+  })
 }
 
 test "a swap is refused whenever its hand-in is, in the same words" with scenarios {

@@ -1,4 +1,5 @@
-// Taking a cutter, handing it in and putting it back.
+// Taking a cutter, handing it in, swapping it and putting it back.
+import router
 import widgets/dialog
 import widgets/toasts
 import ../../share/measures { Gears }
@@ -50,7 +51,7 @@ pub view HeldCard(cutter: Listed) {
 }
 
 // Which of the form's buttons was pressed.
-type Ending = hand_in | still_sharp
+type Ending = hand_in | swap | still_sharp
 
 pub view HandInForm(cutter: Listed, loan: ListedLoan) {
   fn end_job(gears: Gears, note: Note, ending: Ending = :hand_in) {
@@ -59,6 +60,7 @@ pub view HandInForm(cutter: Listed, loan: ListedLoan) {
         await Server.floor.hand_in(cutter.id, loan.job_id, gears, note)
         toasts.show("{cutter.number} is with the toolroom.", kind: :success)
       }
+      :swap => await swap(cutter, loan, gears, note)
       :still_sharp => {
         if not await may_stay_sharp(cutter, gears) { return }
         await Server.floor.put_back_sharp(cutter.id, loan.job_id, gears, note)
@@ -93,9 +95,15 @@ pub view HandInForm(cutter: Listed, loan: ListedLoan) {
       autocomplete="off"
     />
     <div class="row">
+      // Enter presses the first of these.
       <button class="primary" name="ending" value="hand_in" aria-label="Hand in {cutter.number}">
         "Hand in"
       </button>
+      if loan.is_mine {
+        <button name="ending" value="swap" aria-label="Swap for another {cutter.number}">
+          "Swap for another"
+        </button>
+      }
       <button name="ending" value="still_sharp" aria-label="Put back still sharp {cutter.number}">
         "Put back still sharp"
       </button>
@@ -109,6 +117,26 @@ pub view HandInForm(cutter: Listed, loan: ListedLoan) {
       </button>
     </div>
   </form>
+}
+
+// A swap's answer says what to do next, so it stays for longer than other toasts.
+const swap_toast_time = 15s
+
+fn swap(dull: Listed, loan: ListedLoan, gears: Gears, note: Note) {
+  handed_in = "{dull.number} is with the toolroom."
+  match await Server.floor.swap(dull.id, loan.job_id, gears, note) {
+    none => toasts.show(
+      "{handed_in} No other cutter of that type is ready.",
+      kind: :warning,
+      duration: swap_toast_time,
+    )
+    some(next) => {
+      toasts.show("{handed_in} Fetch {next.number}.", kind: :success, duration: swap_toast_time)
+
+      // A cutter's own screen has no place for another's card.
+      if router.segments() == ["cutters", dull.id] { router.push("/cutters/{next.id}") }
+    }
+  }
 }
 
 // An edge that has cut an average run is probably dull, so putting it back takes a second press. A
