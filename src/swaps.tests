@@ -3,15 +3,15 @@ import calls { Edit }
 import tasks
 import test_tabs { BrowserTab, css }
 import server/scenarios { TestClient, becomes_true, wait }
+import ../share/measures { Thickness }
 import ./account { joined, signed_in }
 import ./cutter { Details }
 import ./floor { part_used, shown, taken, used }
 import ./history { History, registered_thick }
 import ./jobs { on_card, proven_hob }
-import ../share/measures { Thickness }
 import ./main { play }
 import ./register { hob }
-import ./toolroom { work }
+import ./toolroom
 import ./cabinet
 
 // Everything that's saved about these cutters, including their logs.
@@ -42,7 +42,7 @@ fn swap_in(tab: BrowserTab, number: Str, gears: Str) {
 }
 
 fn says_fetch(tab: BrowserTab, dull: Str, next: Str) -> Bool {
-  tab.is_visible("{dull} is with the toolroom. Fetch {next}.")
+  tab.is_visible("Fetch {next}. {dull} is with the toolroom.")
 }
 
 fn says_none_is_ready(tab: BrowserTab, dull: Str) -> Bool {
@@ -212,6 +212,27 @@ test "the toolroom is only offered a swap for a cutter of its own" with scenario
     expect tab.is_visible("Hand in H-1") and not tab.is_visible("Swap for another H-1")
     swap_in(tab, "H-2", "40")
     expect says_fetch(tab, "H-2", "H-3") and tab.texts(css(".out h3")) == ["H-1", "H-3"]
+  })
+}
+
+test "Swap is beside Hand in, and on a phone all four buttons suit a thumb"
+    with scenarios, test_tabs {
+  play(() => {
+    (id, lead) = (registered_thick("H-1"), signed_in("admin"))
+    (_, address) = (taken(lead, id), each<Text>("/", "/cutters/{id}", "/toolroom"))
+    tab = lead.open_tab(address)
+    if address == "/toolroom" { tab.click("Hand in for Toolroom lead") }
+    for width in [320, 360, 390, 430, 667, 800, 1_280] {
+      tab.resize(width, 900)
+      boxes = ["Hand in", "Swap for another", "Put back still sharp", "Put back"].map(
+        button => tab.bounding_box("{button} H-1")
+      )
+      fits = not tab.overflows_horizontally(css("html"))
+        and boxes.all(box => box.x + box.width <= F64(width))
+      are_large = width >= 768 or boxes.all(box => min(box.width, box.height) >= 44.0)
+      is_beside = boxes[1].y == boxes[0].y and boxes[1].x >= boxes[0].x + boxes[0].width + 8.0
+      expect (width, fits, are_large, is_beside) == (width, true, true, true)
+    }
   })
 }
 

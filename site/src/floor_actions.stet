@@ -119,19 +119,12 @@ pub view HandInForm(cutter: Listed, loan: ListedLoan) {
   </form>
 }
 
-// A swap's answer says what to do next, so it stays for longer than other toasts.
-const swap_toast_time = 15s
-
 fn swap(dull: Listed, loan: ListedLoan, gears: Gears, note: Note) {
   handed_in = "{dull.number} is with the toolroom."
   match await Server.floor.swap(dull.id, loan.job_id, gears, note) {
-    none => toasts.show(
-      "{handed_in} No other cutter of that type is ready.",
-      kind: :warning,
-      duration: swap_toast_time,
-    )
+    none => toasts.show("{handed_in} No other cutter of that type is ready.", kind: :warning)
     some(next) => {
-      toasts.show("{handed_in} Fetch {next.number}.", kind: :success, duration: swap_toast_time)
+      toasts.show("Fetch {next.number}. {handed_in}", kind: :success)
 
       // A cutter's own screen has no place for another's card.
       if router.segments() == ["cutters", dull.id] { router.push("/cutters/{next.id}") }
