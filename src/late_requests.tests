@@ -1,5 +1,5 @@
 // Draws requests for one cutter, many of them late, repeated or from the wrong person, and compares
-// what's saved with a slow model.
+// what's saved with a slow model. Two spare cutters of its type are there for swaps to take.
 import calls { Edit, Seen }
 import server/scenarios { TestClient }
 import ./account { joined, signed_in }
@@ -16,7 +16,7 @@ table Person | shown_as: Str {
   lead       | "Toolroom lead"
 }
 
-type Request = put_back | put_back_sharp | hand_in | call_in | sharpen | recount
+type Request = put_back | put_back_sharp | hand_in | swap | call_in | sharpen | recount
 
 table Count | gears: Int {
   nothing   | 0
@@ -28,6 +28,8 @@ table Count | gears: Int {
 data Step { person: Person, request: Request, count: Count }
 type Steps = List<Step> where 10 <= it.size <= 20
 
+const spare_numbers: List<Text> = ["H-2", "H-3"]
+
 // `run` counts the sharpenings before it.
 data Recorded { id: Text, person: Person, gears: Int, run: Int }
 
@@ -37,6 +39,7 @@ data Model {
   is_waiting: Bool = false,
   sharpenings: Int = 0,
   jobs: List<Recorded> = [],
+  spare_holders: List<Person> = [],
 }
 
 fn Model.jobs_of(self, run: Int) -> List<Recorded> { @jobs.filter(it => it.run == run) }
@@ -58,6 +61,12 @@ fn Model.apply(edit self, step: Step, job_id: Str) -> Bool {
 
       @holder = none
       @is_waiting = step.request is :hand_in
+    }
+    :swap => {
+      has_spare = @spare_holders.size < spare_numbers.size
+      if has_spare and @holder != step.person { return false }
+      if not @apply(Step { ..step, request: :hand_in }, job_id) { return false }
+      if has_spare { @spare_holders.push(step.person) }
     }
     :call_in => {
       if not is_lead or @holder is not none or @is_waiting { return false }
@@ -89,6 +98,7 @@ fn status_of(client: TestClient, id: Str, step: Step, job_id: Str, model: Model)
     :put_back => client.post_call(Server.floor.put_back(id, job_id))
     :put_back_sharp => client.post_call(Server.floor.put_back_sharp(id, job_id, gears, ""))
     :hand_in => client.post_call(Server.floor.hand_in(id, job_id, gears, ""))
+    :swap => client.post_call(Server.floor.swap(id, job_id, gears, ""))
     :call_in => client.post_call(Server.toolroom.call_in(seen))
     :sharpen => client.post_call(Server.toolroom.sharpen(id, job_id, 0.05, false))
     :recount => client.post_call(Server.corrections.recount(id, job_id, Edit.of(was, gears)))
@@ -107,12 +117,14 @@ test "every gear counts once, whatever requests come" (steps: Steps) with scenar
   set_time_limit(5m)
   play(() => {
     (id, clients) = (registered("H-1"), [joined("ann"), joined("bo"), signed_in("admin")])
+    spares = spare_numbers.map(number => registered(number))
     var model = Model {}
     for step in steps {
       client = clients[Int(step.person)]
       is_ready = model.holder is none and not model.is_waiting
       if is_ready
-          and (model.ids.is_empty() or step.request is :put_back | :put_back_sharp | :hand_in) {
+          and (model.ids.is_empty()
+            or step.request is :put_back | :put_back_sharp | :hand_in | :swap) {
         model.ids.push(taken(client, id))
         model.holder = step.person
       }
@@ -133,6 +145,9 @@ test "every gear counts once, whatever requests come" (steps: Steps) with scenar
       edge = screen.cutter.edge
       check_run(edge?.jobs else [], edge?.gears else 0, model, model.sharpenings)
       expect (screen.cutter.status is :waiting) == model.is_waiting
+      for i, spare in spares {
+        expect shown(client, spare).loan?.operator == model.spare_holders.get(i)?.shown_as
+      }
     }
   })
 }
