@@ -85,3 +85,10 @@ with signed_in_to_server() as cookie, ThreadPoolExecutor(8) as pool:
     groups = [(it["shortest"], it["longest"], it["runs"]) for it in chart["bands"]]
     assert groups == [(1, 1666, 1666), (1667, 3333, 1667), (3334, 5000, 1667)], groups
     assert timed("wear/cheapest_runs", cookie, type_name="Shaper") is None
+
+    # A swap chooses among all 500 of them. They tie until their numbers, and H-500 comes first.
+    ids = {it["number"]: it["id"] for it in call("cabinet/list", cookie)["cutters"]}
+    dull = ids["H-999"]
+    job = take(cookie, dull)
+    swapped = timed("floor/swap", cookie, id=dull, job_id=job, gears=1_000_000, note="n" * 300)
+    assert swapped == {"id": ids["H-500"], "number": "H-500"}, swapped
