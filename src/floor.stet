@@ -85,6 +85,49 @@ export mutation swap(
   gears: Gears,
   note: Note,
 ) -> Replacement? {
+  spec was = old db.cutters.row(id)
+  claim succeeds
+    == (was is some(it)
+      and may_record(tx, it, job_id, gears)
+      and it.place is :out(loan)
+      and (loan.operator_id == tx.user_id
+        or not replacement.any_is_ready(old db, it.details.type_key())))
+
+  // The dull cutter ends up just as a hand-in leaves it.
+  claim if succeeds and was is some(it) and it.place is :out(loan) {
+    place = Place.waiting(Wait { since: tx.now, was_called_in: false })
+    db.cutters.row(id) is some(now)
+      and adds_job(it, now, Job { loan, gears, note, counted_at: tx.now })
+      and now == Cutter { ..it, edge: now.edge, place }
+  }
+
+  claim if succeeds and was is some(it) {
+    db.cutters.row(id) is some(now) and adds_no_life(it, now)
+  }
+
+  // Its operator gets the best of those that were ready, if there were any.
+  claim if succeeds and was is some(it) {
+    (result is not none) == replacement.any_is_ready(old db, it.details.type_key())
+  }
+
+  claim if succeeds and result is some(next) and was is some(it) and it.place is :out(ended) {
+    next.is_best_in(old db, it.details.type_key())
+      and old db.cutters.row(next.id) is some(ready)
+      and db.cutters.row(next.id)?.place is some(:out(loan))
+      and Tx.new_id returned loan.job_id
+      and loan.operator_id == ended.operator_id
+      and loan.taken_at == tx.now
+      and db.cutters.row(next.id) == Cutter { ..ready, place: :out(loan) }
+  }
+
+  // Nobody is sent back to the cutter that they gave up, or given one that they aren't told of.
+  claim if succeeds { result?.id != id }
+  claim if succeeds {
+    every other: Text {
+      other == id or other == result?.id or db.cutters.row(other) == old db.cutters.row(other)
+    }
+  }
+
   dull = access.cutter(db, id)
   hand_in(edit db, edit tx, id, job_id, gears, note)
   next = try replacement.choose(db, dull.details.type_key())

@@ -54,6 +54,10 @@ pub spec fn jobs_on_edge(saved: Cutter) -> [Job] {
 
 pub spec fn gears_on_edge(saved: Cutter) -> Int { jobs_on_edge(saved).sum(it => it.gears) }
 
+pub spec fn is_ready_of_type(saved: Cutter, type_key: Str) -> Bool {
+  saved.details.type_key() == type_key and saved.place is :cabinet and not is_finished(saved)
+}
+
 pub spec fn can_be_called_in(saved: Cutter) -> Bool {
   saved.place is :cabinet and gears_on_edge(saved) > 0 and saved.scrapped_for is none
 }
