@@ -1,6 +1,6 @@
 # Sharpenings Left
 
-A gear factory's cutter register, which measures what's left of each cutter in gears. Operators take a cutter, and then hand it in with a count or put it back still sharp. The toolroom can call in one that's part used, and records the metal that it grinds away. From that history the app estimates the gears left in each cutter and in the cabinet, charts whether longer runs cost more metal per gear, and says which type of cutter will run out first.
+A gear factory's cutter register, which measures what's left of each cutter in gears. Operators take a cutter, and then hand it in with a count, swap it for another of its type, or put it back still sharp. The toolroom can call in one that's part used, and records the metal that it grinds away. From that history the app estimates the gears left in each cutter and in the cabinet, charts whether longer runs cost more metal per gear, and says which type of cutter will run out first.
 
     ADMIN_EMAIL=you@example.com ADMIN_PASSWORD=a-long-password stet run
 
@@ -47,12 +47,14 @@ A run's gears are the sum of its jobs, and at most 1,000,000. That's part of its
 One more rule is checked on every save, but isn't proved: no number or type is newly saved with extra spaces in it.
 
 ### What's accepted
-These are proved of the twelve functions that register, edit, take, put back unused, put back still sharp, hand in, call in, recount, sharpen, correct, scrap and restore a cutter. Getting a request to them, with the right person and role, is only tested.
+These are proved of the thirteen functions that register, edit, take, put back unused, put back still sharp, hand in, swap, call in, recount, sharpen, correct, scrap and restore a cutter. Getting a request to them, with the right person and role, is only tested.
 
 - Each succeeds exactly when its request is valid, so none of them can refuse everything. The claims at the top of each say what's valid.
 - Each then saves what was asked, and changes nothing else about that cutter or any other. The dropping of extra spaces, and that a cutter takes its type's usual spelling, are only tested.
 - Taking a cutter starts a job with a new id from the store, and whatever ends or recounts that job has to name it. Whatever calls in or sharpens a run has to name its last job.
 - Recording a job never raises a cutter's gears left or changes its thickness.
+- A swap is refused whenever its hand-in would be, and otherwise only if it would take a cutter in someone else's name. It records one job, and takes one cutter exactly when another of the type is Ready. That's the one that its reply names, and no third cutter changes. That a refusal has the hand-in's message and saves nothing, and that a repeated request gets the first one's reply, are only tested.
+- The cutter that a swap takes has the fewest gears on its edge, then the least metal above its minimum, and then the first number by Stet's text order. That this is the cabinet's order is only tested.
 - The event that each gives to the log is of the right kind, and has the right figures. Writing it there and showing it are only tested.
 
 ### Estimates
@@ -87,7 +89,7 @@ Everything else is only tested: the rest of the stock's pace and weeks, its coun
 
 ## Finding your way
 
-- src/ is the server. Start with cutter.stet for the data, state.stet and rules.stet for the rules, access.stet for who may do what, invitations.stet for when a link lapses, life.stet for the estimate, and trend.stet for the wear chart's groups, which the code calls bands. meaning.stet defines the terms that the claims use, and upgrade.stet reads a cutter that was saved before runs had jobs.
+- src/ is the server. Start with cutter.stet for the data, state.stet and rules.stet for the rules, access.stet for who may do what, invitations.stet for when a link lapses, life.stet for the estimate, replacement.stet for which cutter a swap takes, and trend.stet for the wear chart's groups, which the code calls bands. meaning.stet defines the terms that the claims use, and upgrade.stet reads a cutter that was saved before runs had jobs.
 - site/ is the page, which starts in site/src/app.stet.
 - The .tests files are the tests. `busy_workshop()` in src/workshop.tests fills a simulated server, which suits screenshots.
 - No table is private, since everyone who is signed in may see every cutter. Email addresses are kept with the accounts, and only the toolroom sees them.
