@@ -129,8 +129,13 @@ export mutation swap(
   }
 
   dull = access.cutter(db, id)
+  chosen = replacement.choose(db, dull.details.type_key())
   hand_in(edit db, edit tx, id, job_id, gears, note)
-  next = try replacement.choose(db, dull.details.type_key())
+  next = try chosen
+
+  // The dull cutter was out, so another was chosen, and the hand-in has left that one ready.
+  prove next.id != id and identical(db.cutters.row(next.id), old db.cutters.row(next.id))
+  prove db.cutters.row(next.id) is some(it) and it.place is :cabinet and not meaning.is_finished(it)
   access.check_may_take_next(tx, dull)
   take_out(edit db, edit tx, next.id)
   next
