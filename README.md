@@ -26,7 +26,12 @@ A type with no gears left shows None left at the top of the stock list, for as l
 
 ## What's proved, and what's only tested
 
-The proofs trust Stet's store and its accounts, and its way of matching numbers and types whatever their case. They say nothing about a call that panics, so tests search for those.
+The proofs are about the server, and they all share these gaps:
+
+- They don't cover the page. What it sends and what it shows are only tested.
+- They take each person's role as given. Signing in, invitations and the giving of roles are only tested.
+- They trust Stet's store, and its way of matching numbers and types whatever their case. Two that look alike may still count as different, as with an invisible character, or the extra spaces under Known limits.
+- They say nothing about a request that ends in an internal error, so tests search for those.
 
 ### What's saved
 These are proved for every change that the server can make, and checked again as each is saved. No change may skip its proof.
@@ -34,37 +39,38 @@ These are proved for every change that the server can make, and checked again as
 - Only the toolroom registers or scraps a cutter, changes its starting or minimum thickness, or records or corrects a sharpening.
 - Nobody can take a cutter that is out, waiting to be sharpened, below its minimum or scrapped, or take one in someone else's name.
 - Only its operator or the toolroom can end a job or change its count, and once it's sharpened, only the toolroom.
-- A job is only added as its loan ends, and a hand-in always adds one. A cutter is only put back still sharp with at least one gear, and never below its minimum.
+- A job is only recorded as its cutter is handed in or put back still sharp, and a hand-in always records one. A cutter is only put back still sharp with at least one gear, and never below its minimum.
 - Only the toolroom calls a cutter in, and only one that's in the cabinet, has gears on its edge and isn't scrapped.
-- A cutter that's waiting keeps its place in the queue, and only gets back to the cabinet by a sharpening, which takes all the jobs on its edge as one run.
+- A cutter that's waiting only gets back to the cabinet by a sharpening, which takes all the jobs on its edge as one run. Until then it keeps the time at which it joined the queue. That the queue is in that order is only tested.
 - No job is lost, doubled, or moved to another run or operator, and nothing about it changes but its count. A past run is never made up or removed.
 - No cutter is deleted, each change to one adds to its log, and the log is never rewritten.
-- No two cutters have the same number, a minimum is never more than the starting thickness, a thickness is always more than zero, and a scrapped cutter is never out. A new release also checks these four on the rows that it starts with.
+- No two cutters have the same number, a minimum is never more than the starting thickness, a thickness is always more than zero, and a scrapped cutter is never out. A new release also checks these four on the cutters that are already saved.
 - Only the toolroom can set someone else's name.
 
-A run's gears are the sum of its jobs, and at most 1,000,000. That's part of its type, so no other run can be made or loaded.
+A run's gears are the sum of its jobs, and at most 1,000,000. That's checked whenever a run is made or loaded.
 
 One more rule is checked on every save, but isn't proved: no number or type is newly saved with extra spaces in it.
 
 ### What's accepted
-These are proved of the thirteen functions that register, edit, take, put back unused, put back still sharp, hand in, swap, call in, recount, sharpen, correct, scrap and restore a cutter. Getting a request to them, with the right person and role, is only tested.
+These are proved of the requests to register, edit, take, put back unused, put back still sharp, hand in, swap, call in, sharpen, scrap and restore a cutter, and to correct a count or a grind.
 
-- Each succeeds exactly when its request is valid, so none of them can refuse everything. The claims at the top of each say what's valid.
+- Each succeeds exactly when it's valid, so a good request is never refused. The claims at the top of its function say what's valid.
 - Each then saves what was asked, and changes nothing else about that cutter or any other. The dropping of extra spaces, and that a cutter takes its type's usual spelling, are only tested.
-- Taking a cutter starts a job with a new id from the store, and whatever ends or recounts that job has to name it. Whatever calls in or sharpens a run has to name its last job.
+- A late request can't end or correct a later job, or call in or sharpen a later run, since each has to name the one that it's for.
 - Recording a job never raises a cutter's gears left or changes its thickness.
-- A swap is refused whenever its hand-in would be, and otherwise only if it would take a cutter in someone else's name. It records one job, and takes one cutter exactly when another of the type is Ready. That's the one that its reply names, and no third cutter changes. That a refusal has the hand-in's message and saves nothing, and that a repeated request gets the first one's reply, are only tested.
-- The cutter that a swap takes has the fewest gears on its edge, then the least metal above its minimum, and then the first number by Stet's text order. That this is the cabinet's order is only tested.
-- The event that each gives to the log is of the right kind, and has the right figures. Writing it there and showing it are only tested.
+- A swap is refused whenever its hand-in would be, and otherwise only if it would take a cutter in someone else's name. That a refusal has the hand-in's message and saves nothing is only tested.
+- A swap records one job, and takes one cutter exactly when another of the type is Ready. Its reply names that cutter, and no third one changes. That a repeated request gets the same reply is only tested.
+- The cutter that a swap takes has the fewest gears on its edge, then the least metal above its minimum, and then the first number. That the cabinet lists numbers in the same order is only tested.
+- Each change makes the right kind of log entry, with the right figures. That the entry is then saved and shown as it was made is only tested.
 
 ### Estimates
 These are proved of the function that estimates one cutter. A run is counted if it cut gears and isn't marked as damage.
 
 - The averages come from exactly the cutter's own counted runs if it has three, and otherwise from its type's, and it says which. So one or two runs never decide an estimate while the type has more. A cutter that's in service only has no estimate if there are no runs to go by.
-- The sharpenings left are the most that fit above the minimum, at the average grind.
+- The sharpenings left are the most that it can have, at the average grind, without going below its minimum.
 - A cutter that's below its minimum or scrapped has no gears left. Any other that has an estimate gets an average run, rounded down, from each sharpening. Its present edge adds an average run less the gears on it, never less than zero, and nothing if it's waiting.
 
-These are proved of the server's replies, starting from the saved cutters. Drawing them on the page is only tested.
+These are proved of the server's replies, starting from the saved cutters.
 
 - The cabinet has one row for each cutter. That row and the cutter's screen have its own number, type, thicknesses and gears on its edge. They say Ready exactly when it can be taken, and say exactly when it can be called in.
 - A cutter's Gears cut is the sum of its past runs and its edge.
@@ -82,10 +88,10 @@ These are proved of the functions that group and judge a type's runs. That the c
 - The longest group is compared with the cheapest other, or the shorter of two that tie, and their difference is given to the nearest percent.
 - The answer is Yes exactly when the longest runs cost at least 9.5% more, and the group that's advised then costs no more than any other. They're said to cost less from 9.5% less.
 
-The search for a cut is proved to find the most even one, and the search for two cuts to find a pair whenever there is one. That the groups then follow the most even pair, and how ties go, are only tested, against a slow model that tries every split.
+Where the runs are split is only proved in part. That there are three groups whenever that's possible, that the split is the most even one, and how ties go, are tested against a slow model that tries every split.
 
 ### Only tested
-Everything else is only tested: the rest of the stock's pace and weeks, its counts of cutters, the order of each list, the lists of a cutter's runs and jobs, the question before a well-used edge is put back, opening an earlier release's data, accounts, roles and invitations, who may read what, and all that the page shows. The tests include drawn cabinets and drawn late or repeated requests that are compared with slow models, people acting at once, screens that are out of date, lost replies, crashes, each table at widths from a phone's to a desk's, and the built server, both on an earlier release's data and with 1,000 cutters and 10,000 runs, half of them of one type.
+Everything else is only tested: the rest of the stock's pace and weeks, its counts of cutters, the order of each list, the lists of a cutter's runs and jobs, the question before a well-used edge is put back, opening an earlier release's data, and who may read what. The tests include drawn cabinets and drawn late or repeated requests that are compared with slow models, people acting at once, screens that are out of date, lost replies, crashes, each table at widths from a phone's to a desk's, and the built server, both on an earlier release's data and with 1,000 cutters and 10,000 runs, half of them of one type.
 
 ## Finding your way
 
