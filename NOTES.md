@@ -1,7 +1,7 @@
 # Notes
 
 ## Open questions
-- **Should the toolroom be able to swap a cutter that an operator has?** The ticket gives the new cutter to the old one's operator, and the toolroom can hand in for anyone. But nobody can take a cutter in someone else's name, and the ticket doesn't lift that rule, so it's kept. For now, the toolroom hands the cutter in and the operator takes the next. To allow it, that rule needs an exception, and the log needs words for a take by one person for another.
+There are none.
 
 ## Rules that always hold
 ### Who may do what
@@ -10,7 +10,7 @@
 - An **operator** takes cutters, and hands in, swaps or puts back the ones that they hold. They can correct their own job's count until the cutter is sharpened, whoever has it.
 - The **toolroom** can do that too. It also registers, calls in, sharpens, corrects and scraps cutters, hands one in or puts it back for someone else, corrects any job at any time, and invites or disables operators.
 - The **toolroom lead** can do all of that, and gives people their roles. Whoever runs the app, as its admin, is the lead, and so may record thickness.
-- An invitation doesn't outlast the rights of those who gave it. Its link only works while whoever last sent it may still invite people, and whoever gave its role may still give that role. If it has lapsed, the person has to be invited again. An account that has been accepted stays, whoever leaves.
+- An invitation doesn't outlast the rights of those who gave it. Its link only works while whoever last sent it may still invite people, and whoever gave its role may still give that role. A link that has lapsed works again if they regain those rights, and otherwise the person has to be invited again. An account that has been accepted stays, whoever leaves.
 
 ### Cutters
 - Only the toolroom records thickness, whether that's a new cutter's, its minimum, or the metal that was ground away.
@@ -41,7 +41,7 @@ A **swap** is a hand-in and then a take, saved as one change and logged as those
 - One swap records one job and takes one cutter at most, even if its request is late or repeated.
 - A swap is refused whenever its hand-in would be, with the same message. One that's refused changes neither cutter.
 - The new cutter is one of the same type that's Ready as the swap is saved: the one with the fewest gears on its edge, then the least metal above its minimum, and then the first in the cabinet's order by number. If none is Ready, the old one is still handed in.
-- Only the person who has a cutter gets another by swapping it. The toolroom's swap of someone else's is refused if it would take a cutter, and is otherwise just a hand-in.
+- Only the person who has a cutter gets another by swapping it, so the toolroom can't swap for an operator. Its swap of someone else's is refused if it would take a cutter, and is otherwise just a hand-in.
 
 ### Estimates
 - Remaining sharpenings are rounded down, so the estimate never counts on one that would take a cutter below its minimum.
