@@ -7,6 +7,7 @@ import ./cutter { Cutter }
 import ./events { Entry, Event }
 import ./roles { Role }
 import ./rules
+import ./wearing_out { Agreement }
 
 // A form shows the message that follows each `where`.
 pub type UserName = Text
@@ -37,15 +38,19 @@ pub type State {
 
 pub State is store.Tables
 
-// Saves a cutter, and logs what happened to it.
+// Saves a cutter, and logs what happened to it. `agreed` is for a change that may wear it out, and
+// has to come from the person who made it.
 pub fn State.record(
   edit self,
   edit tx: saved_state.Tx,
   id: Str,
   take saved: Cutter,
   take event: Event,
+  agreed: Agreement? = none,
 ) {
   proved require event.describes(@cutters.row(id), saved)
+  proved require not wearing_out.is_worn_out_by(@cutters.row(id), saved)
+    or wearing_out.is_agreed_for(agreed, saved)
 
   @cutters.put(id, saved)
   @log.insert((id, tx.new_id()), Entry { event, user_id: tx.user_id, at: tx.now })

@@ -10,7 +10,7 @@ import ./main { play }
 import ./people { invited }
 import ./toolroom { work }
 import ./corrections
-import ./history
+import ./history { registered_thick }
 import ./register
 
 // The tab hears nothing of the next change for twenty seconds.
@@ -138,5 +138,90 @@ test "an edit from a screen that's behind doesn't wear a cutter out unasked"
     expect asks_about(tab, 11.7, 11.8) and shown(tess, id).minimum == 10
     tab.click("Record it")
     expect shown(tess, id).minimum == 11.8 and not tab.is_visible("Save")
+  })
+}
+
+type Figure = new_grind | past_grind | starting | minimum
+type Timing = seen | unseen | while_asked
+
+// Fills in the form for a figure, and returns its button.
+fn enter_change(tab: BrowserTab, figure: Figure, taken: Mm) -> Text {
+  if figure is :new_grind {
+    tab.type("Ground off H-1 (mm)", "{taken}")
+    return "Record sharpening H-1"
+  }
+
+  tab.click(if figure is :past_grind { "Correct run 2" } else { "Edit" })
+  match figure {
+    :starting => tab.type("Starting thickness (mm)", "{14 - taken}")
+    :minimum => tab.type("Minimum thickness (mm)", "{10 + taken}")
+    else => tab.type("Ground off (mm)", "{0.5 + taken}")
+  }
+
+  "Save"
+}
+
+fn give_spare(tess: TestClient, id: Str, figure: Figure, given: Mm) {
+  match figure {
+    :starting => set_starting(tess, id, 14 + given)
+    :minimum => {
+      was = tess.send(Server.history.of_cutter(id)).details
+      now = Details { ..was, minimum_thickness: 10 - given }
+      _ = tess.send(Server.register.update(id, Edit.of(was, now)))
+    }
+    else => set_first_grind(tess, id, 2 - given)
+  }
+}
+
+// The lead changes one figure, which takes from what the cutter has to spare. Tess changes another,
+// which gives to it, or takes from it too.
+test "whatever two people change, a cutter is only worn out with the figures that were agreed to"
+    with scenarios, test_tabs {
+  set_time_limit(3m)
+  (mine, hers) = (Figure.all[each(0..4)], each<Figure>(:past_grind, :starting, :minimum))
+  if mine == hers { return }
+  (timing, taken, given) = each<(Timing, Mm, Mm)>(
+    (:seen, 1, -1),
+    (:unseen, 1, -0.5),
+    (:unseen, 1, -0.501),
+    (:unseen, 2, -0.1),
+    (:while_asked, 2, 0.1),
+    (:while_asked, 2, 0.5),
+  )
+
+  play(() => {
+    (id, lead) = (registered_thick("H-1"), signed_in("admin"))
+    tess = invited("tess", :toolroom).0
+    work(lead, id, [(100, 2), (100, 0.5)])  // This leaves 11.5 mm, and the minimum is 10.
+    _ = used(lead, id, 100)
+    tab = lead.open_tab("/cutters/{id}")
+    button = enter_change(tab, mine, taken)
+
+    if timing is :while_asked { tab.click(button) }
+    if timing is :unseen { fall_behind(tab) }
+    give_spare(tess, id, hers, given)
+    wait(2s)
+
+    // The lead accepts every question, and presses again if need be.
+    before = shown(tess, id)
+    var question: Text? = none
+    for _ in 0..2 {
+      if shown(tess, id) != before { break }
+      if not tab.is_visible("Record it") { tab.click(button) }
+      question = tab.texts(css("dialog.confirm p")).first()
+      if question is not none { tab.click("Record it") }
+      wait(1s)
+    }
+
+    after = shown(tess, id)
+    expect after.thickness - after.minimum == 1.5 + given - taken
+    if after.thickness < after.minimum {
+      expect question
+        == "It leaves {after.thickness} mm, and the minimum is {after.minimum} mm. Nobody will be able to take it."
+    }
+
+    if mine is :new_grind {
+      expect tab.is_visible("H-1 is now {after.thickness} mm thick.")
+    }
   })
 }
