@@ -19,6 +19,7 @@ There are none.
 - Nobody can take a cutter in someone else's name.
 - Only the person who has a cutter, or the toolroom, can hand it in or put it back.
 - A cutter that's waiting, whether it was handed in or called in, only gets back to the cabinet by being sharpened, which grinds off at least 0.001 mm.
+- No grind, correction or edit wears a cutter out unless that person agreed to the thickness and the minimum that it leaves. That goes by the cutter as it is when the change is saved.
 - Nobody can grind away all the metal that a cutter has, or more.
 - No two cutters have the same number.
 - No number or type is newly saved with extra spaces in it.
@@ -76,8 +77,9 @@ A **swap** is a hand-in and then a take, saved as one change and logged as those
 - The toolroom's screen lists the cutters that can be called in, most gears first and then by number, including any that's worn out. One that's called in goes to the back of the queue. If its edge has gained a job or its gears have changed since it was shown, the toolroom is told, and has to press again.
 - The holder's card, the toolroom's cards and a cutter's screen show the gears on its edge, and each job's operator, count and note. Past runs show their jobs too, and Gears cut includes every job.
 - The advice on the cheapest runs says that it includes the gears already on the edge.
-- A grind that takes a cutter below its minimum is recorded, after the page has asked once more. So is a correction to a grind that does that.
+- A grind that leaves a cutter below its minimum is recorded, after the page has asked once more. So is a correction to a grind that takes it there.
 - An edit asks in the same way if its starting or minimum thickness would take a cutter, even a scrapped one, from at or above its minimum to below it. Declining saves nothing, and leaves the form as it was typed. No other edit asks, so thicknesses that can't be saved are just refused.
+- If such a change would leave other figures than the person agreed to, or they weren't asked, nothing is saved and the form stays as it was typed. The page says that the cutter has changed, and the next press asks. A change that turns out not to wear it out is just saved, and the thickness that's reported after a grind is the one that was saved.
 - A cutter's screen says whose runs its estimate used, and how many. While they're its type's, it also says that the cutter goes by its own once it has three, and the cabinet marks its gears with ≈.
 - A cutter with two sharpenings left, or fewer, is marked Low in the cabinet, unless it's worn out or scrapped.
 - Runs are only compared within a type, in groups by length that have at least two runs each. There are three groups if that's possible, and otherwise two. If even two are impossible, any runs are shown as one group.

@@ -95,7 +95,7 @@ fn set_up_workshop(name: Str) -> Customer {
   _ = part_used(operator, id, 30)
   run_id = used(operator, id, 80)
   _ = operator.send(Server.corrections.recount(id, run_id, Edit.of(80, 90)))
-  grinder.send(Server.toolroom.sharpen(id, run_id, 1, false))
+  _ = grinder.send(Server.toolroom.sharpen(id, run_id, 1, false))
   was = Grinding { ground: 1, was_damaged: false }
   _ = grinder.send(Server.corrections.correct_run(id, run_id, Edit.of(was, Grinding {
     ..was,

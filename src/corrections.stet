@@ -7,6 +7,7 @@ import ./cutter { Cutter, Grinding, Job, Sharpening }
 import ./events { Recount }
 import ./meaning
 import ./state { State }
+import ./wearing_out { Agreement, may_leave }
 
 // An operator can correct their own count until the cutter has been sharpened, and the toolroom can
 // correct any.
@@ -74,6 +75,7 @@ export mutation correct_run(
   id: Text,
   run_id: Text,
   change: Edit<Grinding>,
+  agreed: Agreement? = none,
 ) -> Grinding {
   spec earlier = old db.cutters.row(id)
   spec found = earlier?.sharpenings.find_where(it => it.run.id() == run_id)
@@ -82,10 +84,12 @@ export mutation correct_run(
   // `State.invariants` says that a saved cutter has some metal.
   claim if earlier is some(it) and it.thickness() > 0 and found is some(at) {
     past = it.sharpenings[at]
+    (unground, minimum) = (it.thickness().units + past.ground.units, it.details.minimum_thickness)
     succeeds
       == (meaning.is_toolroom(tx)
         and change.over(past.grinding()) returns typed
-        and typed.ground.units < it.thickness().units + past.ground.units)
+        and typed.ground.units < unground
+        and (it.is_worn_out() or may_leave(agreed, unground - typed.ground.units, minimum)))
   }
 
   claim if succeeds and earlier is some(it) and found is some(at) {
@@ -102,7 +106,7 @@ export mutation correct_run(
   var saved = access.cutter(db, id)
   position = saved.sharpenings.find_where(it => it.run.id() == run_id)
     else fail calls.not_found("There's no such run.")
-  was = saved.sharpenings[position].figures()
+  (was, was_worn_out) = (saved.sharpenings[position].figures(), saved.is_worn_out())
   grinding = change.over(saved.sharpenings[position].grinding())
   saved.sharpenings[position].ground = grinding.ground
   saved.sharpenings[position].was_damaged = grinding.was_damaged
@@ -113,6 +117,13 @@ export mutation correct_run(
     fail calls.invalid("That would leave no metal at all.", field: "ground")
   }
 
-  db.record(edit tx, id, saved, :corrected(ordinal: position + 1, was: was, now: now))
+  if not was_worn_out { wearing_out.check_agreed(agreed, saved) }
+  db.record(
+    edit tx,
+    id,
+    saved,
+    :corrected(ordinal: position + 1, was: was, now: now),
+    agreed: agreed,
+  )
   grinding
 }

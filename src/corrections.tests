@@ -5,7 +5,7 @@ import ./account { joined, signed_in }
 import ./cutter { Details }
 import ./floor { registered, shown, taken, used }
 import ./main { play }
-import ./register { hob }
+import ./register { hob, set_minimum }
 import ./scrapping { as_seen }
 import ./toolroom { work }
 import ./stock
@@ -26,7 +26,7 @@ test "an operator corrects their own count until it's sharpened" with scenarios,
     recounting = Server.corrections.recount(id, run_id, Edit.of(120, 5))
     expect not bo.open_tab("/cutters/{id}").is_visible("Correct job 1 on H-1")
     expect bo.send(recounting) fails e and e.kind is :forbidden
-    signed_in("admin").send(Server.toolroom.sharpen(id, run_id, 0.2, false))
+    _ = signed_in("admin").send(Server.toolroom.sharpen(id, run_id, 0.2, false))
     expect ann.send(recounting) fails e and e.message.contains("has already been sharpened")
     tab.reload()
     expect tab.texts(css(".job")) == ["ann cut 120 gears"] and tab.count(css(".jobs button")) == 0
@@ -76,7 +76,7 @@ test "only the toolroom corrects a past run, and not over someone else's correct
   play(() => {
     (id, lead, ann) = (registered("H-1"), signed_in("admin"), joined("ann"))
     run_id = used(ann, id, 100)
-    lead.send(Server.toolroom.sharpen(id, run_id, 0.3, false))
+    _ = lead.send(Server.toolroom.sharpen(id, run_id, 0.3, false))
     was = Grinding { ground: 0.3, was_damaged: false }
     thinner =
       Server.corrections.correct_run(id, run_id, Edit.of(was, Grinding { ..was, ground: 0.4 }))
@@ -95,13 +95,12 @@ test "an operator is warned if a correction wears out the cutter that they have"
   play(() => {
     (id, lead, ann) = (registered("H-1"), signed_in("admin"), joined("ann"))
     run_id = used(ann, id, 100)
-    lead.send(Server.toolroom.sharpen(id, run_id, 0.21, false))
+    _ = lead.send(Server.toolroom.sharpen(id, run_id, 0.21, false))
     _ = taken(ann, id)
     was = Grinding { ground: 0.21, was_damaged: false }
-    _ = lead.send(Server.corrections.correct_run(id, run_id, Edit.of(was, Grinding {
-      ..was,
-      ground: 2.1,
-    })))
+    change = Edit.of(was, Grinding { ..was, ground: 2.1 })
+    agreed = Agreement { thickness: 9.9, minimum: 10 }
+    _ = lead.send(Server.corrections.correct_run(id, run_id, change, agreed: agreed))
 
     expect ann.open_tab("/").is_visible("It's below its minimum thickness. Stop, and hand it in.")
     expect shown(ann, id).gears_left == 0
@@ -133,15 +132,11 @@ test "whatever has become of a cutter, the toolroom can correct each job that it
   play(() => {
     (id, lead, ann) = (registered("H-1"), signed_in("admin"), joined("ann"))
     first_run = used(ann, id, 100)
-    lead.send(Server.toolroom.sharpen(id, first_run, 0.2, false))
+    _ = lead.send(Server.toolroom.sharpen(id, first_run, 0.2, false))
     place = each("cabinet", "out", "waiting")
     if place == "out" { _ = taken(ann, id) }
     if place == "waiting" { _ = used(ann, id, 50) }
-    if each(false, true) {
-      worn_out = Edit.of(hob("H-1"), Details { ..hob("H-1"), minimum_thickness: 12 })
-      _ = lead.send(Server.register.update(id, worn_out))
-    }
-
+    if each(false, true) { set_minimum(lead, id, 12) }
     if place != "out" and each(false, true) {
       lead.send(Server.scrapping.scrap(as_seen(lead, id), "Bent"))
     }
@@ -185,7 +180,9 @@ test "either form for a grind asks first exactly if it would leave too little, b
     work(lead, id, [(100, 0.5)])
     run_id = used(lead, id, 100)
     is_correction = each(false, true)
-    if is_correction { lead.send(Server.toolroom.sharpen(id, run_id, 0.3, false)) }
+    if is_correction {
+      _ = lead.send(Server.toolroom.sharpen(id, run_id, 0.3, false))
+    }
 
     // The second run starts at 11.5 mm, and the minimum is 10.
     (typed, asks, thickness) = each<(Text, Bool, Mm?)>(

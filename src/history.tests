@@ -19,7 +19,7 @@ test "a cutter's screen shows its runs, and the sums behind its estimate"
   play(() => {
     (id, lead, ann) = (registered("H-1"), signed_in("admin"), joined("ann"))
     work(lead, id, [(100, 0.25), (121, 0.3)])
-    lead.send(Server.toolroom.sharpen(id, used(ann, id, 20, note: "Crashed"), 0.5, true))
+    _ = lead.send(Server.toolroom.sharpen(id, used(ann, id, 20, note: "Crashed"), 0.5, true))
     tab = ann.open_tab("/")
     tab.click("H-1")
     expect tab.texts(css(".totals .figure")) == ["440", "3", "10.950", "10.000", "241"]
@@ -158,7 +158,7 @@ test "the log says who did what to this cutter, newest first" with scenarios, te
     (id, lead, ann) = (registered("H-1"), signed_in("admin"), joined("ann"))
     _ = used(ann, registered("H-2"), 5)
     ann.send(Server.floor.put_back(id, taken(ann, id)))
-    lead.send(Server.toolroom.sharpen(id, used(ann, id, 90), 0.2, false))
+    _ = lead.send(Server.toolroom.sharpen(id, used(ann, id, 90), 0.2, false))
     _ = taken(lead, id)
     tab = ann.open_tab("/cutters/{id}")
     expect tab.count(css(".log li")) == 6

@@ -5,11 +5,10 @@ import test_tabs { BrowserTab, css }
 import server/scenarios { TestClient }
 import ../share/measures { Grind }
 import ./account { joined, signed_in }
-import ./cutter { Details }
 import ./floor { part_used, registered, shown, taken, used }
 import ./history { dots, registered_thick }
 import ./main { play }
-import ./register { hob }
+import ./register { hob, set_minimum }
 import ./scrapping { as_seen }
 import ./toolroom { work }
 import ./corrections
@@ -180,7 +179,7 @@ test "a job that's corrected to 0 stays listed, and goes into the run" with scen
     expect tab.texts(css(".where")) == ["Ready"] and shown(ann, id).gears_left == 840
     expect on_card(tab) == ["0 gears on its edge, in 1 job", "ann cut 0 gears"]
 
-    signed_in("admin").send(Server.toolroom.sharpen(id, used(joined("bo"), id, 0), 0.1, false))
+    _ = signed_in("admin").send(Server.toolroom.sharpen(id, used(joined("bo"), id, 0), 0.1, false))
     tab.reload()
     expect tab.texts(css(".runs tbody tr:first-child .job"))
       == ["ann cut 0 gears", "bo cut 0 gears"]
@@ -204,12 +203,7 @@ test "a cutter keeps its jobs if it's scrapped, or falls below its minimum"
       and shown(ann, id).gears_left == 810
 
     tab.click("Take H-1")
-    was = lead.send(Server.history.of_cutter(id)).details
-    _ = lead.send(Server.register.update(id, Edit.of(was, Details {
-      ..was,
-      minimum_thickness: 11.501,
-    })))
-
+    set_minimum(lead, id, 11.501)
     put_back_sharp(tab, "20")
     expect tab.is_visible("H-1 is below its minimum thickness. Hand it in instead.")
     tab.click("Hand in H-1")
@@ -260,7 +254,7 @@ test "at any width, the longest jobs fit, and on a phone their buttons suit a th
   play(() => {
     (held, spare, lead) = (registered("H-1"), registered("H-2"), signed_in("admin"))
     _ = part_used(lead, held, 999_999, note: "x".repeat(300))
-    lead.send(Server.toolroom.sharpen(held, used(lead, held, 1), 0.2, true))
+    _ = lead.send(Server.toolroom.sharpen(held, used(lead, held, 1), 0.2, true))
     for id in [held, spare] { _ = part_used(lead, id, 999_999, note: "x".repeat(300)) }
     _ = taken(lead, held)
     (address, button) = each<(Text, Text)>(

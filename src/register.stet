@@ -7,6 +7,7 @@ import ./cutter { Cutter, Details, Number, TypeName }
 import ./cutter_types
 import ./meaning
 import ./state { State }
+import ./wearing_out { Agreement, may_leave }
 
 // Returns the new cutter's id.
 export mutation add(edit db: State, edit tx: Tx, details: Details) -> Text {
@@ -36,18 +37,27 @@ export mutation add(edit db: State, edit tx: Tx, details: Details) -> Text {
   id
 }
 
-export mutation update(edit db: State, edit tx: Tx, id: Text, change: Edit<Details>) -> Details {
+export mutation update(
+  edit db: State,
+  edit tx: Tx,
+  id: Text,
+  change: Edit<Details>,
+  agreed: Agreement? = none,
+) -> Details {
   spec earlier = old db.cutters.row(id)
   claim if earlier is none { fails }
 
   // `State.invariants` says that a saved cutter has some metal.
   claim if earlier is some(it) and it.thickness() > 0 {
+    ground = it.sharpenings.sum(past => past.ground.units)
     succeeds
       == (meaning.is_toolroom(tx)
         and change.over(it.details) returns typed
         and is_sensible(typed)
         and is_free(old db, id, typed)
-        and it.sharpenings.sum(past => past.ground.units) < typed.starting_thickness.units)
+        and ground < typed.starting_thickness.units
+        and (it.is_worn_out()
+          or may_leave(agreed, typed.starting_thickness.units - ground, typed.minimum_thickness)))
   }
 
   claim if succeeds and earlier is some(it) {
@@ -64,17 +74,20 @@ export mutation update(edit db: State, edit tx: Tx, id: Text, change: Edit<Detai
   prove earlier is some(it) and identical(it.details, was)
   if now == was { return now }
 
+  was_worn_out = saved.is_worn_out()
   saved.details = now
   if saved.thickness() <= 0 {
     fail calls.invalid("Its sharpenings would leave no metal at all.", field: "starting_thickness")
   }
+
+  if not was_worn_out { wearing_out.check_agreed(agreed, saved) }
 
   // Only this cutter can have had the number, so it stays unique.
   spec number = now.number_key()
   spec had_it = was.number_key() == number
   prove db.cutters.row(id) is some(it) and (it.details.number_key() == number) == had_it
   prove db.cutters.count_by(it => it.number, number) == Int(had_it)
-  db.record(edit tx, id, saved, :edited(was: was, now: now))
+  db.record(edit tx, id, saved, :edited(was: was, now: now), agreed: agreed)
   prove db.cutters.row(id) is some(it) and it.details.number_key() == number
   prove db.cutters.count_by(it => it.number, number) == 1 by { cases had_it }
   now

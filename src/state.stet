@@ -49,8 +49,7 @@ pub fn State.record(
   agreed: Agreement? = none,
 ) {
   proved require event.describes(@cutters.row(id), saved)
-  proved require not wearing_out.is_worn_out_by(@cutters.row(id), saved)
-    or wearing_out.is_agreed_for(agreed, saved)
+  proved require not wearing_out.is_worn_out_unasked(@cutters.row(id), saved, agreed)
 
   @cutters.put(id, saved)
   @log.insert((id, tx.new_id()), Entry { event, user_id: tx.user_id, at: tx.now })

@@ -5,7 +5,7 @@ import ./account { joined, signed_in }
 import ./cutter { Details, Loan }
 import ./floor { part_used, registered, taken, used }
 import ./main { play }
-import ./register { hob }
+import ./register { hob, set_minimum }
 import ./scrapping { as_seen }
 import ./toolroom { edge_seen, work }
 import ./cabinet
@@ -191,7 +191,7 @@ test "each job counts toward the pace from when its own count was first given"
     expect rows(tab) == ["Worm | 1 | 0 | 300 | 2 | 150 weeks"]
 
     // Neither a sharpening nor a correction makes the early job recent.
-    lead.send(Server.toolroom.sharpen(id, late, 0.5, false))
+    _ = lead.send(Server.toolroom.sharpen(id, late, 0.5, false))
     _ = lead.send(Server.corrections.recount(id, early, Edit.of(60, 76)))
     tab.reload()
     expect rows(tab) == ["Worm | 1 | 1 | 300 | 2 | 150 weeks"]
@@ -204,13 +204,9 @@ test "a type has none left if its only cutter is out and below its minimum"
     id = registered("H-1")
     work(signed_in("admin"), id, [(100, 0.5)])
     wait(week * 13)
-    (lead, was) = (signed_in("admin"), hob("H-1"))
+    lead = signed_in("admin")
     _ = taken(lead, id)
-    _ = lead.send(Server.register.update(id, Edit.of(was, Details {
-      ..was,
-      minimum_thickness: 12,
-    })))
-
+    set_minimum(lead, id, 12)
     expect rows(lead.open_tab("/stock")) == ["Hob m2 | 0 | 0 | 0 | – | None left"]
   })
 }

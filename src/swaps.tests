@@ -10,7 +10,7 @@ import ./floor { part_used, shown, taken, used }
 import ./history { History, registered_thick }
 import ./jobs { on_card, proven_hob }
 import ./main { play }
-import ./register { hob }
+import ./register { hob, set_minimum }
 import ./toolroom
 import ./cabinet
 
@@ -171,7 +171,7 @@ test "a swap that's sent again is saved once, and a late one is refused" with sc
     expect cards(tab) == ["H-2"] and has_empty_form(tab, "H-2")
     expect jobs_on(ann, id) == ["ann 100"] and held_by(ann) == ["H-2"]
 
-    signed_in("admin").send(Server.toolroom.sharpen(id, job_id, 0.25, false))
+    _ = signed_in("admin").send(Server.toolroom.sharpen(id, job_id, 0.25, false))
     _ = taken(ann, id)
     expect ann.send(Server.floor.swap(id, job_id, 100, "")) fails e
       and e.message == "H-1 has already been handed in or put back."
@@ -281,9 +281,8 @@ test "the toolroom can swap its own cutter, but can't take one for an operator" 
 test "a cutter that has fallen below its minimum can be swapped" with scenarios {
   play(() => {
     (id, _, ann) = (proven_hob(), registered_thick("H-2"), joined("ann"))
-    (job_id, was) = (taken(ann, id), records([id])[0].details)
-    thin = Details { ..was, minimum_thickness: 11.501 }
-    _ = signed_in("admin").send(Server.register.update(id, Edit.of(was, thin)))
+    job_id = taken(ann, id)
+    set_minimum(signed_in("admin"), id, 11.501)
     expect ann.send(Server.floor.swap(id, job_id, 20, ""))?.number == "H-2"
     expect jobs_on(ann, id) == ["ann 20"] and held_by(ann) == ["H-2"]
   })

@@ -1,11 +1,12 @@
 // Calling a cutter in, and recording what the toolroom grinds away.
 import calls { Seen }
 import server/backend { Tx }
-import ../share/measures { Gears, Grind }
+import ../share/measures { Gears, Grind, Mm }
 import ./access
 import ./cutter { Cutter, Place, Run, Sharpening, Wait }
 import ./meaning
 import ./state { State }
+import ./wearing_out { Agreement, may_leave }
 
 // What the toolroom saw on the cutter `id` when it chose to call it in.
 pub data SeenEdge { id: Text, run_id: Text, gears: Gears }
@@ -45,7 +46,8 @@ fn run_to_call_in(saved: Cutter) -> Run {
   }
 }
 
-// A grind that leaves the cutter below its minimum is recorded too, since it has happened.
+// Returns the thickness that's left. A grind that leaves the cutter below its minimum is recorded
+// too, since it has happened, once the person has agreed to that.
 export mutation sharpen(
   edit db: State,
   edit tx: Tx,
@@ -53,7 +55,8 @@ export mutation sharpen(
   run_id: Text,
   ground: Grind,
   was_damaged: Bool,
-) {
+  agreed: Agreement? = none,
+) -> Mm {
   spec was = old db.cutters.row(id)
   claim succeeds
     == (meaning.is_toolroom(tx)
@@ -61,7 +64,9 @@ export mutation sharpen(
       and it.scrapped_for is none
       and it.place is :waiting(_)
       and meaning.jobs_on_edge(it).last()?.loan.job_id == run_id
-      and ground < it.thickness())
+      and ground < it.thickness()
+      and may_leave(agreed, it.thickness().units - ground.units, it.details.minimum_thickness))
+  claim if succeeds { db.cutters.row(id)?.thickness() == result }
   claim if succeeds and was is some(it) and it.edge is some(run) {
     added = Sharpening { run, ground, was_damaged, grinder_id: tx.user_id, at: tx.now }
     db.cutters.row(id) is some(now)
@@ -95,7 +100,10 @@ export mutation sharpen(
 
   saved.edge = none
   saved.place = :cabinet
-  db.record(edit tx, id, saved, :sharpened(ground))
+  wearing_out.check_agreed(agreed, saved)
+  thickness = saved.thickness()
+  db.record(edit tx, id, saved, :sharpened(ground), agreed: agreed)
+  thickness
 }
 
 fn waiting_run(saved: Cutter, run_id: Str) -> Run {

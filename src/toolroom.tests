@@ -3,12 +3,12 @@ import tasks
 import test_tabs { css, open_blank_tab }
 import server/scenarios { TestClient, wait }
 import ./account { joined, sign_in_by_form, signed_in }
-import ./cutter { Details }
 import ./floor { part_used, registered, shown, taken, used }
 import ./jobs { figures, on_card, proven_hob }
+import ./listing { Listed }
 import ./main { play }
 import ./people { invited }
-import ./register { hob }
+import ./register { hob, set_minimum }
 import ./scrapping { as_seen }
 import ./corrections
 import ./history
@@ -16,8 +16,13 @@ import ./history
 // Has someone in the toolroom use and sharpen a cutter once for each `(gears, ground)`.
 pub fn work(grinder: TestClient, id: Str, history: [(Int, Grind)]) {
   for (gears, ground) in history {
-    grinder.send(Server.toolroom.sharpen(id, used(grinder, id, gears), ground, false))
+    (run_id, agreed) = (used(grinder, id, gears), left_by(shown(grinder, id), ground))
+    _ = grinder.send(Server.toolroom.sharpen(id, run_id, ground, false, agreed: agreed))
   }
+}
+
+pub fn left_by(cutter: Listed, ground: Grind) -> Agreement {
+  Agreement { thickness: cutter.thickness - ground, minimum: cutter.minimum }
 }
 
 pub fn edge_seen(viewer: TestClient, id: Str) -> Seen<SeenEdge> {
@@ -123,8 +128,7 @@ test "a grind is counted once, even if the server crashes or its disk fails" wit
     sharpening = Server.toolroom.sharpen(id, used(lead, id, 100), 0.25, false)
     same_call = lead.with_header("idempotency-key", "one-grind")
     _ = simulate(() => same_call.post_call(sharpening))
-    same_call.send(sharpening)
-    expect shown(lead, id).thickness == 11.75
+    expect same_call.send(sharpening) == 11.75 and shown(lead, id).thickness == 11.75
   })
 }
 
@@ -186,11 +190,7 @@ test "the toolroom lists just the cutters that it can call in, most gears first"
     _ = part_used(ann, ids[2], 1)
     work(lead, ids[3], [(0, 0.1)])
     _ = part_used(ann, ids[3], 5)
-    _ = lead.send(Server.register.update(ids[3], Edit.of(hob("Worn"), Details {
-      ..hob("Worn"),
-      minimum_thickness: 12,
-    })))
-
+    set_minimum(lead, ids[3], 12)
     _ = taken(ann, ids[4])
     _ = ann.send(Server.corrections.recount(ids[5], jobs[5], Edit.of(30, 0)))
     lead.send(Server.scrapping.scrap(as_seen(lead, ids[6]), "Lost"))
@@ -236,7 +236,7 @@ test "a late request can't call in an edge that has changed, or a later one" wit
       "used again" => _ = part_used(ann, id, 1)
       else => {
         lead.send(calling)
-        lead.send(Server.toolroom.sharpen(id, job_id, 0.2, false))
+        _ = lead.send(Server.toolroom.sharpen(id, job_id, 0.2, false))
         _ = part_used(ann, id, 300)
       }
     }

@@ -21,7 +21,7 @@ test "the chart plots a type's runs, and says what the long ones cost" with scen
   play(() => {
     lead = signed_in("admin")
     hob = wear_two_hobs(lead)
-    lead.send(Server.toolroom.sharpen(hob, used(lead, hob, 40), 0.8, true))
+    _ = lead.send(Server.toolroom.sharpen(hob, used(lead, hob, 40), 0.8, true))
     work(lead, hob, [(0, 0.05)])
     _ = registered("B-1", type_name: "Bevel 1/2 & more")
 
@@ -203,7 +203,7 @@ test "it's too soon to say until a second short run is counted" with scenarios, 
   play(() => {
     lead = signed_in("admin")
     id = wear_in_batches(lead, [(1, 50, 0.1), (10, 200, 0.8), (1, 0, 0.1)])
-    lead.send(Server.toolroom.sharpen(id, used(lead, id, 50), 0.9, true))
+    _ = lead.send(Server.toolroom.sharpen(id, used(lead, id, 50), 0.9, true))
     expect findings(lead) == Findings {
       groups: ["Runs of 50–200 gears: 3.95 µm per gear, over 11 runs"],
       answer: "It's too soon to say. That takes a few more runs, of different lengths.",

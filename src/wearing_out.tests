@@ -1,5 +1,6 @@
 // Two people in the toolroom change one cutter, and the lead's screen may be behind.
 import calls { Edit }
+import tasks
 import test_tabs { BrowserTab, css }
 import server/scenarios { TestClient, wait }
 import ../share/measures { Grind, Mm, Thickness }
@@ -11,10 +12,16 @@ import ./people { invited }
 import ./toolroom { work }
 import ./corrections
 import ./history { registered_thick }
-import ./register
+import ./register { hob, set_minimum }
 
-// The tab hears nothing of the next change for twenty seconds.
-fn fall_behind(tab: BrowserTab) { tab.set_network(:late_reply(20s), only: "live") }
+// Makes a change that a tab which has just been opened doesn't hear of for twenty seconds.
+fn unseen_by(tab: BrowserTab, change: fn()) {
+  before = tab.screen()
+  tab.set_network(:late_reply(20s), only: "live")
+  change()
+  wait(2s)
+  expect tab.screen() == before
+}
 
 fn set_starting(tess: TestClient, id: Str, starting_thickness: Thickness) {
   was = tess.send(Server.history.of_cutter(id)).details
@@ -42,10 +49,7 @@ test "a grind from a screen that's behind doesn't wear a cutter out unasked"
     _ = used(lead, id, 100)
     tab = lead.open_tab(each<Text>("/toolroom", "/cutters/{id}"))
     tab.type("Ground off H-1 (mm)", "0.3")
-    fall_behind(tab)
-    set_starting(tess, id, 10.2)
-    wait(1s)
-    expect tab.texts(css("output strong")) == ["Leaves 11.700 mm"]
+    unseen_by(tab, () => set_starting(tess, id, 10.2))
     tab.click("Record sharpening H-1")
     expect shown(tess, id).status is :waiting and shown(tess, id).thickness == 10.2
     expect says_it_changed(tab) and tab.value("Ground off H-1 (mm)") == "0.3"
@@ -64,8 +68,7 @@ test "a grind from a screen that's behind reports the thickness that was saved"
     _ = used(lead, id, 100)
     tab = lead.open_tab("/toolroom")
     tab.type("Ground off H-1 (mm)", "0.3")
-    fall_behind(tab)
-    set_starting(tess, id, 13)
+    unseen_by(tab, () => set_starting(tess, id, 13))
     tab.click("Record sharpening H-1")
     expect tab.is_visible("H-1 is now 12.700 mm thick.") and shown(tess, id).thickness == 12.7
   })
@@ -107,8 +110,7 @@ test "a correction from a screen that's behind doesn't wear a cutter out unasked
     tab = lead.open_tab("/cutters/{id}")
     tab.click("Correct run 2")
     tab.type("Ground off (mm)", "1.500")
-    fall_behind(tab)
-    set_first_grind(tess, id, 1.5)
+    unseen_by(tab, () => set_first_grind(tess, id, 1.5))
     tab.click("Save")
     expect shown(tess, id).thickness == 10.25
     expect says_it_changed(tab) and tab.value("Ground off (mm)") == "1.500"
@@ -128,8 +130,10 @@ test "an edit from a screen that's behind doesn't wear a cutter out unasked"
     tab = lead.open_tab("/cutters/{id}")
     tab.click("Edit")
     tab.type("Minimum thickness (mm)", "11.800")
-    fall_behind(tab)
-    _ = tess.send(Server.toolroom.sharpen(id, run_id, 0.3, false))
+    unseen_by(tab, () => {
+      _ = tess.send(Server.toolroom.sharpen(id, run_id, 0.3, false))
+    })
+
     tab.click("Save")
     expect shown(tess, id).minimum == 10
     expect says_it_changed(tab) and tab.value("Minimum thickness (mm)") == "11.800"
@@ -164,11 +168,7 @@ fn enter_change(tab: BrowserTab, figure: Figure, taken: Mm) -> Text {
 fn give_spare(tess: TestClient, id: Str, figure: Figure, given: Mm) {
   match figure {
     :starting => set_starting(tess, id, 14 + given)
-    :minimum => {
-      was = tess.send(Server.history.of_cutter(id)).details
-      now = Details { ..was, minimum_thickness: 10 - given }
-      _ = tess.send(Server.register.update(id, Edit.of(was, now)))
-    }
+    :minimum => set_minimum(tess, id, 10 - given)
     else => set_first_grind(tess, id, 2 - given)
   }
 }
@@ -198,9 +198,12 @@ test "whatever two people change, a cutter is only worn out with the figures tha
     button = enter_change(tab, mine, taken)
 
     if timing is :while_asked { tab.click(button) }
-    if timing is :unseen { fall_behind(tab) }
-    give_spare(tess, id, hers, given)
-    wait(2s)
+    if timing is :unseen {
+      unseen_by(tab, () => give_spare(tess, id, hers, given))
+    } else {
+      give_spare(tess, id, hers, given)
+      wait(2s)
+    }
 
     // The lead accepts every question, and presses again if need be.
     before = shown(tess, id)
@@ -223,5 +226,38 @@ test "whatever two people change, a cutter is only worn out with the figures tha
     if mine is :new_grind {
       expect tab.is_visible("H-1 is now {after.thickness} mm thick.")
     }
+  })
+}
+
+test "a grind asks even if someone else has just worn the cutter out" with scenarios, test_tabs {
+  play(() => {
+    (id, lead, tess) = (registered("H-1"), signed_in("admin"), invited("tess", :toolroom).0)
+    work(lead, id, [(100, 0.5)])
+    _ = used(lead, id, 100)
+    tab = lead.open_tab("/toolroom")
+    tab.type("Ground off H-1 (mm)", "0.3")
+    unseen_by(tab, () => set_minimum(tess, id, 11.8))
+    tab.click("Record sharpening H-1")
+    expect says_it_changed(tab) and shown(tess, id).thickness == 11.5
+    tab.click("Record sharpening H-1")
+    expect asks_about(tab, 11.2, 11.8)
+  })
+}
+
+test "of two changes at once that would only wear a cutter out together, one is refused"
+    with scenarios {
+  play(() => {
+    (id, lead, tess) = (registered("H-1"), signed_in("admin"), invited("tess", :toolroom).0)
+    grinding = Server.toolroom.sharpen(id, used(lead, id, 100), 0.3, false)
+    strict = Details { ..hob("H-1"), minimum_thickness: 11.8 }
+    editing = Server.register.update(id, Edit.of(hob("H-1"), strict))
+    replies = simulate(only: [], () => {
+      tasks.map_index(2, i => {
+        if i == 0 { lead.post_call(grinding).status() } else { tess.post_call(editing).status() }
+      })
+    })
+
+    now = shown(lead, id)
+    expect replies.sorted() == [200, 400] and now.thickness >= now.minimum
   })
 }

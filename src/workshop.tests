@@ -9,7 +9,7 @@ import ./roles { Role }
 import ./people
 import ./reset
 import ./register
-import ./toolroom
+import ./toolroom { left_by }
 
 // A type's grind is `cleanup` micrometers, plus `wear` times the cube of how long the run was.
 data Design {
@@ -95,7 +95,8 @@ fn work_a_week(ids: [Text], week: Int) {
     was_damaged = (week, i) == (6, 0)
     microns = design.cleanup + design.wear * percent * percent * percent / 1_000_000 + rng.below(40)
     ground = Grind(Mm.units(if was_damaged { microns * 2 } else { microns }))
-    tess.send(Server.toolroom.sharpen(id, run_id, ground, was_damaged))
+    agreed = left_by(shown(tess, id), ground)
+    _ = tess.send(Server.toolroom.sharpen(id, run_id, ground, was_damaged, agreed: agreed))
   }
 }
 

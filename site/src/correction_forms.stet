@@ -1,10 +1,12 @@
 // The dialogs in which people correct a job's count, or a run's grind.
 import editing { Draft }
+import ../../share/measures { Grind }
 import ../../src/corrections
 import ../../src/history { PastRun }
 import ../../src/listing { Listed, ListedJob }
+import ../../src/wearing_out { Agreement }
 import ./layout { Field, FormButtons, FormDialog }
-import ./sharpening_form { may_leave }
+import ./sharpening_form { agrees, question_for }
 
 pub view RecountDialog(cutter_id: Str, job: ListedJob, on.close) {
   var draft = Draft.of(job.gears)
@@ -32,12 +34,9 @@ pub view CorrectionDialog(cutter: Listed, run: PastRun, on.close) {
       edits={edit @draft}
       key={run.id}
       on.submit={
-        if @draft.ground.value() is some(ground) and cutter.thickness >= cutter.minimum {
-          left = cutter.thickness + run.grinding.ground - ground
-          if not await may_leave(cutter.number, left, cutter.minimum) { return }
-        }
-
-        await Server.corrections.correct_run(cutter.id, run.id, form)
+        question = question_for_correction(cutter, run, @draft.ground.value())
+        if not await agrees(cutter.number, question) { return }
+        await Server.corrections.correct_run(cutter.id, run.id, form, agreed: question)
         on.close()
       }
     >
@@ -52,4 +51,11 @@ pub view CorrectionDialog(cutter: Listed, run: PastRun, on.close) {
       <FormButtons accept="Save" on.cancel={on.close()}/>
     </form>
   </FormDialog>
+}
+
+// There's only a question if the new grind would wear the cutter out, and it isn't already.
+fn question_for_correction(cutter: Listed, run: PastRun, typed: Grind?) -> Agreement? {
+  ground = try typed
+  if cutter.thickness < cutter.minimum { return none }
+  question_for(cutter.thickness + run.grinding.ground - ground, cutter.minimum)
 }

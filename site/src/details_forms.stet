@@ -6,8 +6,9 @@ import widgets/toasts
 import ../../src/cutter { Details, TypeName }
 import ../../src/listing { Listed }
 import ../../src/register
+import ../../src/wearing_out { Agreement }
 import ./layout { Field, FormButtons, FormDialog }
-import ./sharpening_form { may_leave }
+import ./sharpening_form { agrees, question_for }
 
 pub view RegisterDialog(on.close) {
   var draft = Draft<Details>.blank()
@@ -37,8 +38,9 @@ pub view DetailsDialog(cutter: Listed, details: Details, on.close) {
       edits={edit @draft}
       key={cutter.id}
       on.submit={
-        if @draft.value() is some(typed) and not await may_save(cutter, typed) { return }
-        await Server.register.update(cutter.id, form)
+        question = question_for_edit(cutter, @draft.value())
+        if not await agrees(cutter.number, question) { return }
+        await Server.register.update(cutter.id, form, agreed: question)
         on.close()
       }
     >
@@ -48,12 +50,13 @@ pub view DetailsDialog(cutter: Listed, details: Details, on.close) {
   </FormDialog>
 }
 
-// Asks first if the new thicknesses would wear the cutter out. A minimum that's more than the
-// starting thickness is for the server to refuse.
-fn may_save(cutter: Listed, typed: Details) -> Bool {
-  (starting, minimum) = (typed.starting_thickness, typed.minimum_thickness)
-  if cutter.thickness < cutter.minimum or minimum > starting { return true }
-  await may_leave(cutter.number, cutter.thickness - cutter.starting + starting, minimum)
+// There's only a question if the new thicknesses would wear the cutter out, and it isn't already. A
+// minimum that's more than the starting thickness is for the server to refuse.
+fn question_for_edit(cutter: Listed, typed: Details?) -> Agreement? {
+  details = try typed
+  (starting, minimum) = (details.starting_thickness, details.minimum_thickness)
+  if cutter.thickness < cutter.minimum or minimum > starting { return none }
+  question_for(cutter.thickness - cutter.starting + starting, minimum)
 }
 
 view DetailsFields(edit details: Draft<Details>) {

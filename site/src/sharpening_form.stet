@@ -4,6 +4,7 @@ import widgets/toasts
 import ../../share/measures { Grind, Mm }
 import ../../src/listing { Listed, ListedRun }
 import ../../src/toolroom
+import ../../src/wearing_out { Agreement }
 import ./layout { Field }
 import ./words
 
@@ -11,9 +12,9 @@ pub view SharpeningForm(cutter: Listed, run: ListedRun) {
   var typed: Mm? = none
 
   fn record(ground: Grind, was_damaged: Bool) {
-    left = cutter.thickness - ground
-    if not await may_leave(cutter.number, left, cutter.minimum) { return }
-    await Server.toolroom.sharpen(cutter.id, run.id, ground, was_damaged)
+    question = question_for(cutter.thickness - ground, cutter.minimum)
+    if not await agrees(cutter.number, question) { return }
+    left = await Server.toolroom.sharpen(cutter.id, run.id, ground, was_damaged, agreed: question)
     toasts.show("{cutter.number} is now {words.mm(left)} thick.", kind: :success)
   }
 
@@ -40,13 +41,18 @@ pub view SharpeningForm(cutter: Listed, run: ListedRun) {
   </form>
 }
 
-// A slipped decimal point would write off a costly cutter, so that takes a second press. A change
-// that leaves no metal at all is for the server to refuse.
-pub fn may_leave(number: Str, left: Mm, minimum: Mm) -> Bool {
-  if left >= minimum or left <= 0 { return true }
+// What to ask about a change that leaves this thickness, if anything. One that leaves no metal at
+// all is for the server to refuse.
+pub fn question_for(thickness: Mm, minimum: Mm) -> Agreement? {
+  if 0 < thickness < minimum { Agreement { thickness, minimum } } else { none }
+}
+
+// Send the same figures with the change, so that the server can tell if they're out of date.
+pub fn agrees(number: Str, question: Agreement?) -> Bool {
+  left = question else return true
   await dialog.confirm(
     "This wears {number} out",
-    detail: "It leaves {words.mm(left)}, and the minimum is {words.mm(minimum)}. Nobody will be able to take it.",
+    detail: "It leaves {words.mm(left.thickness)}, and the minimum is {words.mm(left.minimum)}. Nobody will be able to take it.",
     accept: "Record it",
     is_destructive: true,
   )
