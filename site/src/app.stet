@@ -1,6 +1,8 @@
 // The page. Each screen is a view with an address, in one of the files that's imported here.
 import calls { CallError }
 import site
+import widgets/dialog
+import ../../src/toolroom
 import ./layout { Layout, Masthead }
 import ./account_screen
 import ./cabinet_screen
@@ -13,6 +15,9 @@ import ./toolroom_screen
 import ./wear_screen
 
 const config = site.Config {}
+
+// Only a grind undoes a call-in, and a list may move under a finger. So every screen asks first.
+claim before Server.toolroom.call_in(_) { dialog.confirm returned true }
 
 // This takes a screen's place if there's no such address, or if a query that the screen awaits is
 // refused.
