@@ -74,7 +74,8 @@ A **swap** is a hand-in and then a take, saved as one change and logged as those
 - Enter in the form for a count only hands the cutter in.
 - Swap for another is only shown to the person who has the cutter. The page then says which cutter to fetch, or that no other of that type is ready. The new cutter's card has an empty count and note, and a swap on the old cutter's own screen goes on to the new one's.
 - A job that the toolroom ends for an operator is that operator's.
-- The toolroom's screen lists the cutters that can be called in, most gears first and then by number, including any that's worn out. One that's called in goes to the back of the queue. If its edge has gained a job or its gears have changed since it was shown, the toolroom is told, and has to press again.
+- Call in asks first, on every screen. The question names the cutter, gives the gears on its edge, and says that only a sharpening returns it. Declining saves nothing.
+- The toolroom's screen lists the cutters that can be called in, most gears first and then by number, including any that's worn out. One that's called in goes to the back of the queue. If its edge has gained a job or its gears have changed since it was shown, even while the question is open, the toolroom is told, and has to press again.
 - The holder's card, the toolroom's cards and a cutter's screen show the gears on its edge, and each job's operator, count and note. Past runs show their jobs too, and Gears cut includes every job.
 - The advice on the cheapest runs says that it includes the gears already on the edge.
 - A grind that leaves a cutter below its minimum is recorded, after the page has asked once more. So is a correction to a grind that takes it there.

@@ -37,19 +37,12 @@ test "a second tap on the same spot doesn't call in another cutter" with scenari
     tab.click("Cancel")
     expect ids.map(id => lead.send(Server.history.of_cutter(id))) == records
 
-    spot = tab.bounding_box("Call in H-7")
     tab.click("Call in H-7")
     tab.click("Call it in")
     wait(500ms)
-    page = tab.bounding_box(css("html"))
-    tab.point_at(
-      css("html"),
-      spot.x + spot.width / 2.0 - page.x,
-      spot.y + spot.height / 2.0 - page.y,
-    )
-    tab.click(css("html"))
+    tab.click("Call in H-6")  // On a list that's scrolled down, this has moved into the same spot.
     wait(1s)
-    expect waiting(lead) == ["H-7"]
+    expect waiting(lead) == ["H-7"] and asks_about(tab, "H-6", 30)
   })
 }
 
@@ -75,5 +68,23 @@ test "a cutter that gains a job while its question is open isn't called in"
     expect asks_about(tab, "H-1", 35)
     tab.click("Call it in")
     expect waiting(lead) == ["H-1"]
+  })
+}
+
+test "a cutter that has gained a job since it was shown takes one more press"
+    with scenarios, test_tabs {
+  play(() => {
+    (id, lead) = (part_used_hobs(1)[0], signed_in("admin"))
+    tab = lead.open_tab("/toolroom")
+    _ = part_used(lead, id, 5)
+    wait(5s)
+    for is_called_in in [false, true] {
+      tab.click("Call in H-1")
+      expect asks_about(tab, "H-1", 35)
+      tab.click("Call it in")
+      expect tab.has_text(css("body"), "has changed") != is_called_in
+      expect waiting(lead).has("H-1") == is_called_in
+      wait(1s)
+    }
   })
 }

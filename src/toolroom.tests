@@ -156,6 +156,7 @@ test "the toolroom calls a part-used cutter in, and sharpens it" with scenarios,
 
     tab = lead.open_tab(each<Text>("/toolroom", "/cutters/{id}"))
     tab.click("Call in H-1")
+    tab.click("Call it in")
     expect on_card(tab) == [
       "150 gears on its edge, in 3 jobs",
       "ann cut 119 gears",
@@ -204,8 +205,10 @@ test "the toolroom lists just the cutters that it can call in, most gears first"
 
     // Each goes to the back of the queue, however long ago its jobs were.
     tab.click("Call in Worn")
+    tab.click("Call it in")
     wait(1s)
     tab.click("Call in H-9")
+    tab.click("Call it in")
     expect tab.texts(css(".waiting h3")) == ["Waiting", "Worn", "H-9"]
     expect tab.texts(css(".part-used h3")) == ["H-11", "H-10"]
   })
@@ -219,6 +222,7 @@ test "a screen that's out of date can't call in a cutter that has been taken"
     slow = signed_in("admin").open_tab("/toolroom")
     slow.set_network(:late_request(2s))
     slow.click("Call in H-1")
+    slow.click("Call it in")
     _ = taken(bo, id)
     wait(10s)
     expect slow.has_text(css("body"), "H-1 is out, so it can't be called in.")
