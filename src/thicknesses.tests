@@ -1,0 +1,108 @@
+// How the page reads and writes a thickness or a grind, which is the same in every language.
+import test_tabs { BrowserTab, css, open_blank_tab }
+import server/scenarios
+import ../share/measures { Mm }
+import ./account { sign_in_by_form, signed_in }
+import ./floor { registered, shown, taken, used }
+import ./main { play }
+import ./cabinet
+
+fn lead_speaking(language: Str, address: Str) -> BrowserTab {
+  tab = open_blank_tab()
+  tab.set_language(language)
+  tab.visit(address)
+  sign_in_by_form(tab, "admin", "a-password")
+  tab
+}
+
+fn register_at(tab: BrowserTab, starting: Str, minimum: Str) {
+  tab.click("Register a cutter")
+  tab.type("Number", "H-1")
+  tab.type("Type", "Hob m2")
+  tab.type("Starting thickness (mm)", starting)
+  tab.type("Minimum thickness (mm)", minimum)
+  tab.click("Register")
+}
+
+test "every form takes three decimals after a comma or a point, in any language"
+    with scenarios, test_tabs {
+  play(() => {
+    (tab, lead) = (lead_speaking(each("en-US", "de-DE", "it-IT", "fr-FR"), "/"), signed_in("admin"))
+    register_at(tab, "14,125", "10.000")
+    cutters = lead.send(Server.cabinet.list()).cutters
+    expect cutters.map(it => "{it.thickness} {it.minimum}") == ["14.125 10.000"]
+
+    id = cutters[0].id
+    _ = used(lead, id, 100)
+    tab.visit("/cutters/{id}")
+    tab.type("Ground off H-1 (mm)", "1,125")
+    expect tab.texts(css("output strong")) == ["Leaves 13.000 mm"]
+    tab.click("Record sharpening H-1")
+    expect shown(lead, id).thickness == 13
+
+    tab.click("Correct run 1")
+    tab.type("Ground off (mm)", "0,25")
+    tab.click("Save")
+    expect shown(lead, id).thickness == 13.875
+
+    tab.click("Edit")
+    tab.type("Minimum thickness (mm)", "10.125")
+    tab.click("Save")
+    expect shown(lead, id).minimum == 10.125
+
+    _ = used(lead, id, 100)
+    tab.reload()
+    tab.type("Ground off H-1 (mm)", "1,000")
+    tab.click("Record sharpening H-1")
+    expect shown(lead, id).thickness == 12.875
+  })
+}
+
+test "a thickness with a thousands separator, or over the limit, is refused"
+    with scenarios, test_tabs {
+  play(() => {
+    tab = lead_speaking(each("en-US", "de-DE", "it-IT", "fr-FR"), "/")
+    unreadable = "Enter a plain number such as 0.500, with at most 3 decimal places."
+    (typed, message) = each<(Text, Text)>(
+      ("1.000,5", unreadable),
+      ("1,000.000", unreadable),
+      ("1,0,0", unreadable),
+      ("1 000", unreadable),
+      ("14,1255", unreadable),
+      ("14125", "Enter a thickness from 0.001 to 1000 mm."),
+      ("1000,001", "Enter a thickness from 0.001 to 1000 mm."),
+      ("", "This is required."),
+    )
+
+    register_at(tab, typed, "0.5")
+    expect tab.texts(css(".field-error")) == [message]
+    expect tab.value("Starting thickness (mm)") == typed
+    expect signed_in("admin").send(Server.cabinet.list()).cutters.is_empty()
+  })
+}
+
+test "a grind may be in another script's digits, and is still typed after a reload"
+    with scenarios, test_tabs {
+  play(() => {
+    (id, lead) = (registered("H-1"), signed_in("admin"))
+    _ = used(lead, id, 100)
+    (tab, typed) =
+      (lead.open_tab("/toolroom"), each(",5", "\u{a0}0,5000 ", "٠٫٥", "０．５", "０，５"))
+    tab.type("Ground off H-1 (mm)", typed)
+    tab.reload()
+    expect tab.value("Ground off H-1 (mm)") == typed
+    tab.click("Record sharpening H-1")
+    expect shown(lead, id).thickness == 11.5
+  })
+}
+
+test "in English, a count may have a thousands separator" with scenarios, test_tabs {
+  play(() => {
+    (id, lead) = (registered("H-1"), signed_in("admin"))
+    _ = taken(lead, id)
+    tab = lead.open_tab("/")
+    tab.type("Gears cut with H-1", "1,200")
+    tab.click("Hand in H-1")
+    expect shown(lead, id).edge?.gears == 1_200
+  })
+}
