@@ -1,11 +1,13 @@
 // How the page reads and writes a thickness or a grind, which is the same in every language.
 import test_tabs { BrowserTab, css, open_blank_tab }
 import server/scenarios
-import ../share/measures { Mm }
+import ../share/measures { Mm, Thickness }
 import ./account { sign_in_by_form, signed_in }
+import ./cutter { Details }
 import ./floor { registered, shown, taken, used }
 import ./main { play }
 import ./cabinet
+import ./register { hob }
 
 fn lead_speaking(language: Str, address: Str) -> BrowserTab {
   tab = open_blank_tab()
@@ -105,4 +107,42 @@ test "in English, a count may have a thousands separator" with scenarios, test_t
     tab.click("Hand in H-1")
     expect shown(lead, id).edge?.gears == 1_200
   })
+}
+
+// Between them, these have each kind of decimal mark, thousands separator and digit.
+const languages: List<Text> = ["en-US", "en-DE", "de-DE", "de-CH", "fr-FR", "ar-EG"]
+
+// Reads a thickness off its cutter's screen, and types that into another cutter's.
+fn check_typed_back(thickness: Thickness, language: Str, mark: Str) {
+  lead = signed_in("admin")
+  details = Details { ..hob("H-1"), starting_thickness: thickness, minimum_thickness: thickness }
+  tab = lead_speaking(language, "/cutters/{lead.send(Server.register.add(details))}")
+  written = tab.texts(css(".totals .figure"))[2]
+  expect tab.texts(css("text.minimum")) == ["Minimum {written} mm"]
+  for tick in tab.texts(css(".y-tick")) {
+    expect Mm.read(tick.replace(",", ".")) is some(it) and (it - thickness).abs() <= 0.02
+  }
+
+  other = registered("H-2")
+  tab.visit("/cutters/{other}")
+  tab.click("Edit")
+  tab.type("Starting thickness (mm)", written)
+  tab.type("Minimum thickness (mm)", written.replace(".", mark))
+  tab.click("Save")
+  expect (shown(lead, other).thickness, shown(lead, other).minimum) == (thickness, thickness)
+}
+
+test "the thinnest and the thickest can be typed back as the page writes them, in any language"
+    with scenarios, test_tabs {
+  language = languages[each(0..languages.size)]
+  play(() => check_typed_back(each<Thickness>(0.001, 1, 999.999, 1_000), language, ","))
+}
+
+test "any thickness can be typed back as the page writes it, with either mark" (
+  thickness: Thickness,
+  language: u8,
+  has_comma: Bool,
+) with scenarios, test_tabs {
+  mark = if has_comma { "," } else { "." }
+  play(() => check_typed_back(thickness, languages[language % languages.size], mark))
 }
