@@ -21,6 +21,7 @@ There are none.
 - A cutter that's waiting, whether it was handed in or called in, only gets back to the cabinet by being sharpened, which grinds off at least 0.001 mm.
 - No grind, correction or edit wears a cutter out unless that person agreed to the thickness and the minimum that it leaves. That goes by the cutter as it is when the change is saved.
 - Nobody can grind away all the metal that a cutter has, or more.
+- Every thickness that the page writes can be typed back, in any language, and means the same.
 - No two cutters have the same number.
 - No number or type is newly saved with extra spaces in it.
 - A cutter's minimum is never more than its starting thickness.
@@ -67,7 +68,7 @@ A **swap** is a hand-in and then a take, saved as one change and logged as those
 - When a cutter is registered or edited, each stretch of white space inside its number or type, including tabs and no-break spaces, is saved as one ordinary space. One space still differs from none, so H 1 and H1 are two cutters. The limits on their length apply to what was typed.
 - Numbers and types are then matched without regard to case, or to spaces around them. A cutter takes the spelling that its type already has, so while a type has several cutters, an edit can't change only its capitals.
 - A number that an earlier release saved with extra spaces is still taken, so no other cutter can be given it, with or without them.
-- Thickness is in millimeters, to three decimal places.
+- Thickness is in millimeters, to three decimal places. In a thickness or a grind, in every language, a single comma or point is the decimal mark, and there are no thousands separators. So 1,000 is one millimeter, and more than one mark is refused. The page writes them with a point. A count of gears goes by the browser's language.
 - The gears in an average run are rounded down too.
 - A Ready cutter with gears on its edge is also marked Part used, with how many. One whose jobs have all been corrected to 0 isn't, and can't be called in, but they stay listed and go into its next run.
 - The page asks before a cutter is put back still sharp with its estimate's average run on its edge, or more, and gives both figures. Declining saves nothing, and leaves the form as it was typed. It doesn't ask if there's no estimate, or if the count would be refused.

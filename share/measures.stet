@@ -3,7 +3,7 @@
 // Millimeters, exact to the micrometer. `units` counts micrometers.
 pub type Mm = Decimal(3)
 
-pub type Thickness = Mm where 0 < it <= 1_000, "Enter a thickness from 0.001 to 1,000 mm."
+pub type Thickness = Mm where 0 < it <= 1_000, "Enter a thickness from 0.001 to 1000 mm."
 
 pub type Grind = Mm where 0 < it <= 1_000, "Enter the metal that was ground off, such as 0.25."
 

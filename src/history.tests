@@ -180,7 +180,7 @@ test "the largest and smallest figures can be shown" with scenarios, test_tabs {
     lead = signed_in("admin")
     (minimum, ground, figures) = each(
       (Thickness(0.001), Grind(0.001), "999,999,000,000 999,998 999.999 0.001 1,000,000"),
-      (Thickness(1_000), Grind(999.999), "0 0 0.001 1,000.000 1,000,000"),
+      (Thickness(1_000), Grind(999.999), "0 0 0.001 1000.000 1,000,000"),
     )
     details = Details { ..hob("H-1"), starting_thickness: 1_000, minimum_thickness: minimum }
     id = lead.send(Server.register.add(details))

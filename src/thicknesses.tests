@@ -1,13 +1,16 @@
 // How the page reads and writes a thickness or a grind, which is the same in every language.
 import test_tabs { BrowserTab, css, open_blank_tab }
-import server/scenarios
+import server/scenarios { becomes_true }
 import ../share/measures { Mm, Thickness }
 import ./account { sign_in_by_form, signed_in }
 import ./cutter { Details }
 import ./floor { registered, shown, taken, used }
 import ./main { play }
 import ./cabinet
-import ./register { hob }
+import ./register { hob, set_minimum }
+import ./toolroom
+
+const unreadable = "Enter a plain number such as 0.500, with at most 3 decimal places."
 
 fn lead_speaking(language: Str, address: Str) -> BrowserTab {
   tab = open_blank_tab()
@@ -64,7 +67,6 @@ test "a thickness with a thousands separator, or over the limit, is refused"
     with scenarios, test_tabs {
   play(() => {
     tab = lead_speaking(each("en-US", "de-DE", "it-IT", "fr-FR"), "/")
-    unreadable = "Enter a plain number such as 0.500, with at most 3 decimal places."
     (typed, message) = each<(Text, Text)>(
       ("1.000,5", unreadable),
       ("1,000.000", unreadable),
@@ -145,4 +147,48 @@ test "any thickness can be typed back as the page writes it, with either mark" (
 ) with scenarios, test_tabs {
   mark = if has_comma { "," } else { "." }
   play(() => check_typed_back(thickness, languages[language % languages.size], mark))
+}
+
+test "both forms for a grind take the same entries, and refuse the rest in the same words"
+    with scenarios, test_tabs {
+  play(() => {
+    (id, lead, is_correction) = (registered("H-1"), signed_in("admin"), each(false, true))
+    run_id = used(lead, id, 100)
+    if is_correction {
+      _ = lead.send(Server.toolroom.sharpen(id, run_id, 0.1, false))
+    }
+
+    (typed, messages) = each<(Text, List<Text>)>(
+      ("1,125", []),
+      ("1.1250", []),
+      ("1,1255", [unreadable]),
+      ("1.1,25", [unreadable]),
+      ("0,000", ["Enter the metal that was ground off, such as 0.25."]),
+      ("1125", ["Enter the metal that was ground off, such as 0.25."]),
+      ("", ["This is required."]),
+    )
+
+    (tab, before) = (lead_speaking("de-DE", "/cutters/{id}"), shown(lead, id).thickness)
+    if is_correction { tab.click("Correct run 1") }
+    tab.type(if is_correction { "Ground off (mm)" } else { "Ground off H-1 (mm)" }, typed)
+    tab.click(if is_correction { "Save" } else { "Record sharpening H-1" })
+    expect tab.texts(css(".field-error")) == messages
+    expect shown(lead, id).thickness == if messages.is_empty() { 10.875 } else { before }
+  })
+}
+
+test "someone else's edit shows in an open form, beside a thickness that has been typed"
+    with scenarios, test_tabs {
+  play(() => {
+    (id, lead) = (registered("H-1"), signed_in("admin"))
+    tab = lead_speaking("de-DE", "/cutters/{id}")
+    tab.click("Edit")
+    tab.type("Starting thickness (mm)", "14,125")
+    set_minimum(lead, id, 9.5)
+    expect becomes_true(15s, () => tab.value("Minimum thickness (mm)") == "9.500")
+
+    // The first press only points the change out.
+    for _ in 0..2 { tab.click("Save") }
+    expect shown(lead, id).thickness == 14.125 and shown(lead, id).minimum == 9.5
+  })
 }

@@ -7,6 +7,7 @@ import ../../src/listing { Listed, ListedJob }
 import ../../src/wearing_out { Agreement }
 import ./layout { Field, FormButtons, FormDialog }
 import ./sharpening_form { agrees, question_for }
+import ./typed_mm { GrindField }
 
 pub view RecountDialog(cutter_id: Str, job: ListedJob, on.close) {
   var draft = Draft.of(job.gears)
@@ -43,7 +44,7 @@ pub view CorrectionDialog(cutter: Listed, run: PastRun, on.close) {
       <p class="muted">
         "The thickness and the estimate follow. The log keeps the old figures. To change its gears, correct one of its jobs."
       </p>
-      <Field label="Ground off (mm)" inputmode="decimal" value={edit @draft.ground} required/>
+      <GrindField label="Ground off (mm)" ground={edit @draft.ground}/>
       <label>
         <input type="checkbox" checked={edit @draft.was_damaged}/>
         "Damaged, not just worn"

@@ -9,6 +9,7 @@ import ../../src/register
 import ../../src/wearing_out { Agreement }
 import ./layout { Field, FormButtons, FormDialog }
 import ./sharpening_form { agrees, question_for }
+import ./typed_mm { ThicknessField }
 
 pub view RegisterDialog(on.close) {
   var draft = Draft<Details>.blank()
@@ -63,19 +64,15 @@ view DetailsFields(edit details: Draft<Details>) {
   <Field label="Number" hint="As it's etched on the cutter." value={edit @details.number} required/>
   <TypeField name={edit @details.type_name}/>
   <div class="pair">
-    <Field
+    <ThicknessField
       label="Starting thickness (mm)"
       hint="Measured when it's registered."
-      inputmode="decimal"
-      value={edit @details.starting_thickness}
-      required
+      thickness={edit @details.starting_thickness}
     />
-    <Field
+    <ThicknessField
       label="Minimum thickness (mm)"
       hint="Any thinner, and it's worn out."
-      inputmode="decimal"
-      value={edit @details.minimum_thickness}
-      required
+      thickness={edit @details.minimum_thickness}
     />
   </div>
 }

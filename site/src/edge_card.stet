@@ -17,14 +17,18 @@ pub view EdgeCard(cutter: Listed, run: ListedRun, may_call_in: Bool) {
       <EdgeJobs cutter={cutter}/>
     </div>
     if may_call_in and cutter.can_be_called_in {
-      <button aria-label="Call in {cutter.number}" on.click={@asking_about = CallIn { number: cutter.number, seen: @decision.seen }}>
+      <button
+        aria-label="Call in {cutter.number}"
+        on.click={@asking_about = CallIn { number: cutter.number, seen: @decision.seen }}
+      >
         "Call in to sharpen"
       </button>
     }
   </article>
 }
 
-// `seen` is the edge as it was at the press, so the answer is about the gears that were asked about.
+// `seen` is the edge as it was at the press, so the answer is about the gears that were asked
+// about.
 data CallIn { number: Text, seen: Seen<SeenEdge> }
 
 var asking_about: CallIn? = none

@@ -1,20 +1,22 @@
 // The form in which the toolroom records a grind.
 import widgets/dialog
 import widgets/toasts
-import ../../share/measures { Grind, Mm }
+import ../../share/measures { Mm }
 import ../../src/listing { Listed, ListedRun }
 import ../../src/toolroom
 import ../../src/wearing_out { Agreement }
 import ./layout { Field }
+import ./typed_mm
 import ./words
 
 pub view SharpeningForm(cutter: Listed, run: ListedRun) {
-  var typed: Mm? = none
+  var typed = ""
 
-  fn record(ground: Grind, was_damaged: Bool) {
-    question = question_for(cutter.thickness - ground, cutter.minimum)
+  fn record(ground: Text, was_damaged: Bool) {
+    grind = typed_mm.grind_in("ground", ground)
+    question = question_for(cutter.thickness - grind, cutter.minimum)
     if not await agrees(cutter.number, question) { return }
-    left = await Server.toolroom.sharpen(cutter.id, run.id, ground, was_damaged, agreed: question)
+    left = await Server.toolroom.sharpen(cutter.id, run.id, grind, was_damaged, agreed: question)
     toasts.show("{cutter.number} is now {words.mm(left)} thick.", kind: :success)
   }
 
@@ -28,7 +30,7 @@ pub view SharpeningForm(cutter: Listed, run: ListedRun) {
       required
       value={edit @typed}
     />
-    <Outcome cutter={cutter} ground={@typed}/>
+    <Outcome cutter={cutter} ground={typed_mm.parse(@typed)}/>
     <div class="row">
       <label>
         <input type="checkbox" name="was_damaged" aria-label="{cutter.number} was damaged"/>

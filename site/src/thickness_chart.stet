@@ -25,6 +25,8 @@ pub view ThicknessChart(record: History) {
     x_title="Sharpenings"
     y_title="Thickness (mm)"
   >
+    // A thickness has no thousands separator.
+    view y_tick(mm) { "{(mm * 1000.0).round() / 1000.0}" }
     <rect class="too-thin" x="0" y="{floor}%" width="100%" height="{100.0 - floor}%"/>
     <line class="minimum" x1="0" x2="100%" y1="{floor}%" y2="{floor}%"/>
     <text class="minimum" x="8" y="{floor}%" dy="-6">"Minimum {words.mm(cutter.minimum)}"</text>

@@ -28,7 +28,8 @@ pub fn lengths(band: Band) -> Text {
   "{band.shortest.with_commas()}–{gears(band.longest)}"
 }
 
-pub fn decimal(length: Mm) -> Text { locale.number(length, decimals: 3) }
+// This is the same in every language, and has no thousands separator, so that it can be typed back.
+pub fn decimal(length: Mm) -> Text { "{length}" }
 pub fn mm(length: Mm) -> Text { "{decimal(length)} mm" }
 
 // A long run costs a fraction of a micrometer for each gear, which takes another digit.
