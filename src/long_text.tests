@@ -2,9 +2,12 @@
 import test_tabs { BrowserTab, css }
 import server/scenarios { TestClient, anonymous, checkpoint }
 import ./account { mailed_code, signed_in }
-import ./floor { registered, taken }
+import ./cutter { Details }
+import ./floor { part_used, registered, taken, used }
 import ./main { play }
+import ./toolroom { work }
 import ./people
+import ./register
 import ./reset
 
 const long_type = "Hob m2.5 PA20 2-start RH class AA TiAlN 80x120x32"
@@ -33,6 +36,45 @@ test "a long type doesn't push Gears left or Take out of sight" with scenarios, 
       expect (width, tab.overflows_horizontally(css("html, div:has(> table), td")))
         == (width, false)
       expect tab.is_visible(long_type) and tab.is_visible("W".repeat(60))
+    }
+  })
+}
+
+// Cutters that are ready, part used, out and waiting, with the widest text and the largest figures.
+fn widest_cutters(worker: TestClient) -> List<Text> {
+  ids = List.filled_by(5, i => worker.send(Server.register.add(Details {
+    number: "W".repeat(23) + "{i}",
+    type_name: "W".repeat(60),
+    starting_thickness: 1_000,
+    minimum_thickness: if i == 4 { 999.999 } else { 0.001 },
+  })))
+
+  for id in ids { work(worker, id, [(1_000_000, 0.001)]) }
+  _ = part_used(worker, ids[1], 999_999)
+  _ = taken(worker, ids[2])
+  _ = used(worker, ids[3], 1_000_000)
+  ids
+}
+
+// Each of these could scroll sideways, or spill over what's beside it.
+const boxes = "html, header, div:has(> table), td, .card, dialog"
+
+test "from a phone's width up, every screen fits the longest text and the largest figures"
+    with scenarios, test_tabs {
+  set_time_limit(3m)
+  play(() => {
+    worker = longest_named()
+    ids = widest_cutters(worker)
+    tab = worker.open_tab("/")
+    addresses: List<Text> = ["/", "/toolroom", "/stock", "/wear", "/people", "/account"]
+    for address in addresses + ids[1..4].map(id => "/cutters/{id}") {
+      tab.visit(address)
+
+      // These are on both sides of each width at which the layout changes.
+      for width in [390, 639, 640, 767, 768, 769, 820, 959, 960, 1_055, 1_056, 1_280] {
+        tab.resize(width, 900)
+        expect (address, width, tab.overflows_horizontally(css(boxes))) == (address, width, false)
+      }
     }
   })
 }
