@@ -83,6 +83,7 @@ A **swap** is a hand-in and then a take, saved as one change and logged as those
 - An edit asks in the same way if its starting or minimum thickness would take a cutter, even a scrapped one, from at or above its minimum to below it. Declining saves nothing, and leaves the form as it was typed. No other edit asks, so thicknesses that can't be saved are just refused.
 - If such a change would leave other figures than the person agreed to, or they weren't asked, nothing is saved and the form stays as it was typed. The page says that the cutter has changed, and the next press asks. A change that turns out not to wear it out is just saved, and the thickness that's reported after a grind is the one that was saved.
 - A cutter's screen says whose runs its estimate used, and how many. While they're its type's, it also says that the cutter goes by its own once it has three, and the cabinet marks its gears with ≈.
+- From 390 pixels up, the cabinet shows Gears left and Take without scrolling sideways. Long numbers, types and names wrap, on every screen. Only one's own name in the top bar is cut short.
 - A cutter with two sharpenings left, or fewer, is marked Low in the cabinet, unless it's worn out or scrapped.
 - Runs are only compared within a type, in groups by length that have at least two runs each. There are three groups if that's possible, and otherwise two. If even two are impossible, any runs are shown as one group.
 - Of the possible splits, the most even is taken: the one whose groups' numbers of runs have the smallest sum of squares. On a tie, it's the one with fewest runs in the shortest group, and then in the middle one.

@@ -8,6 +8,7 @@
 /* The frame */
 .flow section { border-color: var(--border); border-top-width: 1px }
 .me { display: flex; align-items: center; gap: .5rem; color: inherit; text-decoration: none; line-height: 1.2 }
+.me > .wide-only { max-width: 13rem; overflow: hidden; text-overflow: ellipsis } /* The bar can't grow. */
 .me small { display: block; color: var(--muted-foreground) }
 .lobby { max-width: 28rem; padding-top: 10vh }
 .masthead { display: grid; justify-items: center; gap: .25rem; margin-bottom: 1.5rem; text-align: center }
@@ -17,6 +18,15 @@
 .lobby h1 { font-size: 1.25rem }
 .centered { text-align: center }
 .refusal { align-items: center; justify-items: center; padding: 15vh 1rem; text-align: center }
+
+/* A number, a type or a name may be one long word. It wraps, since types often differ only at the end. */
+hgroup, summary, dialog h2, [popover], [role=option], .toast, .where small, .cutter-number, .type-name { overflow-wrap: anywhere }
+td:is(.cutter-number, .type-name), td .where small, [role=option] { white-space: normal }
+@media (48rem < width) {
+  /* Only the type gives way to the other columns, so a short number or name stays on one line. */
+  td.cutter-number a, td .where small { display: block; width: max-content; max-width: min(11vw, 9rem) }
+  td.type-name { min-width: 4.5rem }
+}
 
 /* Forms */
 .field { display: grid; gap: .25rem; align-content: start }
@@ -34,8 +44,8 @@
 
 /* The panel of figures at the top of a screen */
 .totals {
-  display: grid;
-  grid-template-columns: 2.4fr repeat(4, minmax(max-content, 1fr));
+  display: flex;
+  flex-wrap: wrap;
   align-items: center;
   gap: 1rem 0;
   padding: 1.5rem 0;
@@ -44,16 +54,17 @@
   background: repeating-linear-gradient(115deg, #ffffff08 0 1px, #0000 1px 7px), var(--blued-steel);
   print-color-adjust: exact;
 }
-.totals > div { display: grid; padding-inline: 1.5rem }
+.totals > div { display: grid; flex: 1; min-width: max-content; padding-inline: 1.5rem }
+.totals .headline { flex-grow: 2.4 }
 .totals > div + div { border-inline-start: 1px solid #ffffff30 }
 .totals :is(dt, dd) { margin: 0; color: #cddbf5 }
 .totals .figure { color: #fff; font-size: 1.75rem; font-weight: 650; line-height: 1.25; font-variant-numeric: tabular-nums }
 .totals .headline .figure { font-size: 3rem; line-height: 1.1; letter-spacing: -.02em }
 @media (width < 48rem) {
-  .totals { display: flex; flex-wrap: wrap; align-items: end; padding: 1rem 1rem 1rem 0; font-size: .85rem }
-  .totals > div { flex: 1 1 min-content; padding-inline: 1rem 0 }
+  .totals { align-items: end; padding: 1rem 1rem 1rem 0; font-size: .85rem }
+  .totals > div { flex: 1 1 min-content; min-width: auto; padding-inline: 1rem 0 }
   .totals > div + div { border: 0 }
-  .totals .headline { flex-basis: 100% }
+  .totals .headline { flex-basis: 100%; overflow-wrap: anywhere }
   .totals .figure { font-size: 1.25rem }
 }
 
@@ -149,6 +160,7 @@ tbody .row-link { font-weight: 600 }
   td .meter { display: none }
   .runs td.wrap { min-width: 0 }
   .runs .ground { display: inline-grid; justify-items: end }
+  td .where .badge, table:has(.cutter-number) th button { white-space: normal; text-align: inherit }
   td .where { flex-direction: column; align-items: start; gap: 0 }
   .shell table :is(th, td):not(:first-child, :last-child) { padding-inline: .4rem }
 }

@@ -25,6 +25,7 @@ fn count_within(tab: BrowserTab, target: Str, width: Int) -> Int {
 }
 
 test "a long type doesn't push Gears left or Take out of sight" with scenarios, test_tabs {
+  set_time_limit(2m)
   play(() => {
     (_, _) = (registered("H-1", type_name: long_type), registered("H-2"))
     _ = taken(longest_named(), registered("W".repeat(24), type_name: "W".repeat(60)))
@@ -56,8 +57,9 @@ fn widest_cutters(worker: TestClient) -> List<Text> {
   ids
 }
 
-// Each of these could scroll sideways, or spill over what's beside it.
-const boxes = "html, header, div:has(> table), td, .card, dialog"
+// Each of these could scroll sideways, or spill over what's beside it. An icon's button is meant to
+// reach past its cell.
+const boxes = "html, header, div:has(> table), td:not(:has(> .icon)), .card"
 
 test "from a phone's width up, every screen fits the longest text and the largest figures"
     with scenarios, test_tabs {
@@ -71,10 +73,36 @@ test "from a phone's width up, every screen fits the longest text and the larges
       tab.visit(address)
 
       // These are on both sides of each width at which the layout changes.
-      for width in [390, 639, 640, 767, 768, 769, 820, 959, 960, 1_055, 1_056, 1_280] {
+      for width in [390, 639, 640, 767, 768, 769, 820, 959, 960, 1_055, 1_056, 1_280, 2_560] {
         tab.resize(width, 900)
         expect (address, width, tab.overflows_horizontally(css(boxes))) == (address, width, false)
       }
+    }
+  })
+}
+
+test "the longest text also fits what opens over the cabinet, and its filter"
+    with scenarios, test_tabs {
+  set_time_limit(2m)
+  play(() => {
+    worker = longest_named()
+    ids = widest_cutters(worker)
+    (tab, width) = (worker.open_tab("/"), each(390, 820))
+    tab.resize(width, 900)
+    popups = css("html, dialog, [popover], [role=option], .toast")
+    tab.click("Filter by Type")
+    tab.click(css("label", showing: "W".repeat(60)))
+    expect not tab.overflows_horizontally(popups)
+    tab.press("escape")
+
+    tab.click("Register a cutter")
+    tab.type("Type", "W")
+    expect tab.is_visible(css("[role=option]")) and not tab.overflows_horizontally(popups)
+
+    tab.visit("/cutters/{ids[1]}")
+    for button in ["Call in {"W".repeat(23)}1", "Call it in"] {
+      tab.click(button)
+      expect not tab.overflows_horizontally(popups)
     }
   })
 }

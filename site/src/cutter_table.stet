@@ -14,8 +14,8 @@ pub view CutterTable(cutters: List<Listed>, query: Query, on.query: Query) {
     .filter(it => @shows_scrapped or it is not :scrapped)
     .map(it => FilterOption { value: it.name, label: words.status(it) })
   live columns = [
-    column("number", "Cutter"),
-    column("type_name", "Type", filter: true),
+    column("number", "Cutter", cell_class: "cutter-number"),
+    column("type_name", "Type", filter: true, cell_class: "type-name"),
     column("status", "Status", options: @statuses, also_shows: ["loan.operator"]),
     column("thickness", "Thickness", searchable: false),
     column("sharpenings_left", "Sharpenings left", searchable: false),

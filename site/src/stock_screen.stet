@@ -11,7 +11,7 @@ const full_bar_weeks = 26
 view StockScreen() at "/stock" in Shell {
   live supplies = await Server.stock.by_type()
   live columns = [
-    column("name", "Type"),
+    column("name", "Type", cell_class: "type-name"),
     column("in_service", "In service"),
     column("ready", "Ready now"),
     column("gears_left", "Gears left"),
