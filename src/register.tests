@@ -295,3 +295,57 @@ test "each stretch of white space between words becomes one space, and the rest 
 
   expect single_spaced(typed) == expected
 }
+
+test "an invisible character doesn't make another number" with scenarios, test_tabs {
+  play(() => {
+    (_, other, lead) = (registered("H-1"), registered("H-2"), signed_in("admin"))
+    twin = each("H-1\u{200b}", "H-1\u{2060}", "H-1\u{7}", "H\u{ad}-1", "\u{202a}H-1\u{202c}")
+    expect lead.send(Server.register.add(hob(twin))) fails e
+      and e.message == "Another cutter already has that number."
+
+    tab = lead.open_tab("/cutters/{other}")
+    tab.click("Edit")
+    tab.type("Number", twin)
+    tab.click("Save")
+    expect tab.is_visible("Another cutter already has that number.")
+    expect shown(lead, other).number == "H-2"
+  })
+}
+
+test "a pasted number and type are saved as they look" with scenarios {
+  play(() => {
+    (_, lead) = (registered("H-1"), signed_in("admin"))
+    pasted = registered("H-3\u{200b}", type_name: "Hob \u{200b} m2")
+    ids = [pasted, registered("H\t4"), registered("H–1")]
+    expect ids.map(id => shown(lead, id).number) == ["H-3", "H 4", "H–1"]
+    expect lead.send(Server.stock.by_type()).map(it => (it.name, it.in_service)) == [("Hob m2", 4)]
+
+    expect lead.send(Server.register.add(hob("\u{7}"))) fails e and e.field == "number"
+    expect lead.send(Server.register.add(hob("H-5", type_name: "\u{7} \u{ad}"))) fails e
+      and e.field == "type_name"
+  })
+}
+
+test "invisible characters that are already saved stay until that cutter is edited" {
+  (plain, twin) = (hob("H-1"), hob("H-1\u{200b}"))
+  lone = hob("H-2\u{200b}", type_name: "Hob\u{2060} m2")
+  var db = saved_earlier([plain, twin, lone]), tx = toolroom_tx()
+  expect add(edit db, edit tx, hob("H-2")) fails calls.CallError(e) and e.field == "number"
+  expect update(edit db, edit tx, "1", Edit.of(twin, twin)) fails calls.CallError(e)
+    and e.field == "number"
+
+  _ = update(edit db, edit tx, "0", Edit.of(plain, Details { ..plain, minimum_thickness: 9 }))
+  _ = update(edit db, edit tx, "2", Edit.of(lone, lone))
+  expect names_in(db) == ["H-1: Hob m2", "H-1\u{200b}: Hob m2", "H-2: Hob m2"]
+}
+
+// That's how people tidy what an earlier release saved.
+test "an edit is sent even if nothing was typed" with scenarios, test_tabs {
+  play(() => {
+    tab = signed_in("admin").open_tab("/cutters/{registered("H-1")}")
+    tab.click("Edit")
+    tab.set_network(:late_request(1s), only: "register/update")
+    tab.click("Save")
+    expect becomes_true(5s, () => not tab.is_visible("Save"))
+  })
+}
