@@ -349,3 +349,51 @@ test "an edit is sent even if nothing was typed" with scenarios, test_tabs {
     expect becomes_true(5s, () => not tab.is_visible("Save"))
   })
 }
+
+// Every character that has one of Unicode's properties, apart from white space.
+fn chars_with(property: Str) -> List<Char> {
+  var found = List<Char>()
+  for range in (unicode.property_ranges(property) else panic("it's a property")).chunks(2) {
+    for code in range[0]..=range[1] { found.push(Char(code)) }
+  }
+
+  found.filter(c => not c.is_space())
+}
+
+fn is_number_refused(db: State, id: Str?, number: Number) -> Bool {
+  var after = copy db, tx = toolroom_tx()
+  {
+    match id {
+      none => _ = add(edit after, edit tx, hob(number))
+      some(it) =>
+        _ = update(edit after, edit tx, it, Edit.of(access.cutter(db, it).details, hob(number)))
+    }
+
+    false
+  } catch calls.CallError(e) {
+    e.field == "number"
+  }
+}
+
+test "no cutter is given a number that differs from another's only by invisible characters" {
+  set_time_limit(2m)
+  for c in chars_with(each("Cf", "Cc", "Default_Ignorable_Code_Point")) {
+    for twin in ["{c}H 1", "H {c} 1", "H 1{c}{c}"] {
+      db = saved_earlier([hob("H 1"), hob("H 2")])
+      expect is_number_refused(db, none, twin) and is_number_refused(db, "1", twin)
+    }
+
+    // That holds if it's the saved number that has them, even beside another of its kind.
+    db = saved_earlier([hob("H 1{c}"), hob("H 2"), hob("{c}H 1{c}")])
+    expect is_number_refused(db, none, "H 1") and is_number_refused(db, "1", "H 1")
+    expect is_number_refused(db, "2", "H 1") and not is_number_refused(db, "2", "H 3{c}")
+  }
+}
+
+test "every format and control character is dropped, wherever it is" {
+  for c in chars_with(each("Cf", "Cc")) {
+    var db = empty_state(), tx = toolroom_tx()
+    _ = add(edit db, edit tx, hob("{c}H{c}-1 {c}", type_name: "W{c}älz {c} m2.5 20°{c}"))
+    expect names_in(db) == ["H-1: Wälz m2.5 20°"]
+  }
+}

@@ -106,3 +106,12 @@ pub fn has_no_extra_spaces(name: Str) -> Bool {
 
   true
 }
+
+// White space is left to the rule above.
+pub fn has_no_format_or_control(name: Str) -> Bool {
+  for c in name.chars {
+    if unicode.category(c) is :format | :control and not c.is_space() { return false }
+  }
+
+  true
+}

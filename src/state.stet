@@ -95,7 +95,7 @@ pub State is saved_state.Stored {
       tx.keeps_rule("only the toolroom records thickness", same_thickness or is_toolroom)
     proved require kept_thickness
 
-    // This isn't an invariant, since an earlier release's rows may break it until they're edited.
+    // These two aren't invariants, since an earlier release's rows may break them until edited.
     is_single_spaced = cutters.all_new_values(
       before.cutters,
       it => it.details,
@@ -105,6 +105,17 @@ pub State is saved_state.Stored {
     )
 
     tx.guard_rule("no number or type is newly saved with extra spaces", is_single_spaced)
+
+    is_plain = cutters.all_new_values(
+      before.cutters,
+      it => it.details,
+      details => {
+        rules.has_no_format_or_control(details.number)
+          and rules.has_no_format_or_control(details.type_name)
+      },
+    )
+
+    tx.guard_rule("no number or type is newly saved with a format or control character", is_plain)
 
     same_scrapping = cutters.all_changes(before.cutters, (_, was, now) => {
       was?.scrapped_for == now?.scrapped_for

@@ -296,6 +296,16 @@ test "a cutter that already has extra spaces can be used, but can't keep them th
     == "no number or type is newly saved with extra spaces"
 }
 
+test "no number or type is newly saved with a format or control character" {
+  name = each("H-1\u{200b}", "H\u{ad}-1", "\u{7}H-1", "H-1\u{feff}")
+  details = each(hob(name), hob("H-1", type_name: name))
+  expect rule_against("tess", each<Cutter?>(none, fresh), Cutter { details })
+    == "no number or type is newly saved with a format or control character"
+
+  // A cutter that already has one can still be used.
+  expect rule_against("ann", Cutter { details }, Cutter { ..out_with("ann"), details }) is none
+}
+
 test "a minimum is never more than the starting thickness" {
   was = each<Cutter?>(none, fresh)
   var now = copy fresh
