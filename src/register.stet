@@ -11,18 +11,17 @@ import ./wearing_out { Agreement, may_leave }
 
 // Returns the new cutter's id.
 export mutation add(edit db: State, edit tx: Tx, details: Details) -> Text {
-  claim succeeds
-    == (meaning.is_toolroom(tx)
-      and is_sensible(details)
-      and every (_, other) in old db.cutters.entries() {
-        not clashes(details, other) and not looks_like(details, other)
-      })
-
+  claim succeeds == (meaning.is_toolroom(tx) and is_sensible(details) and is_new(old db, details))
   claim if succeeds {
     old db.cutters.row(result) is none
       and db.cutters.row(result) is some(now)
       and is_tidied(now.details, details)
       and db.saved_only(old db, result, Cutter { details: now.details })
+  }
+
+  // The proof that no two cutters have the same number goes by this.
+  claim if succeeds and db.cutters.row(result) is some(now) {
+    db.cutters.count_by(it => it.number, now.details.number_key()) == 1
   }
 
   access.check_is_toolroom(tx.role)
@@ -111,14 +110,13 @@ fn checked(db: State, id: Str, typed: Details) -> Details {
     is_tidied(result, typed) and result.number_key() == plain_key(typed)
   }
 
-  number = Number.of(single_spaced(typed.number))
-    else fail calls.invalid("Enter a number.", field: "number")
-  type_name = TypeName.of(single_spaced(typed.type_name))
-    else fail calls.invalid("Enter a type.", field: "type_name")
+  number = Number.of(tidy(typed.number)) else fail calls.invalid("Enter a number.", field: "number")
+  type_name =
+    TypeName.of(tidy(typed.type_name)) else fail calls.invalid("Enter a type.", field: "type_name")
 
   number_key = unicode.name_key(number)
   prove number_key == plain_key(typed)
-  if is_taken(db, id, number_key) or is_new_look_alike(db, id, number_key) {
+  if is_taken(db, id, number_key) or is_new_look_alike(db, id, number_key, typed) {
     fail calls.invalid("Another cutter already has that number.", field: "number")
   }
 
@@ -144,26 +142,35 @@ fn is_taken(db: State, id: Str, number_key: Str) -> Bool {
   db.cutters.find(it => it.number, number_key) is some((other_id, _)) and other_id != id
 }
 
-// An earlier release may have saved this number with extra spaces, where the index won't find it.
-// A cutter that's already one of such a pair isn't refused for that.
-fn is_new_look_alike(db: State, id: Str, number_key: Str) -> Bool {
+// The index won't find a number that was saved with extra spaces or invisible characters. A cutter
+// that's already one of such a pair may keep the number that it has.
+fn is_new_look_alike(db: State, id: Str, number_key: Str, typed: Details) -> Bool {
   claim result
-    == (not (db.cutters.row(id) is some(own) and plain_key(own.details) == number_key)
-      and any (_, other) in db.cutters.entries() { plain_key(other.details) == number_key })
+    == (db.cutters.row(id)?.details.number_key() != number_key
+      and any (other_id, other) in db.cutters.entries() {
+        other_id != id and looks_like(typed, other)
+      })
 
-  alike = db.cutters.all().to_list().filter(((_, saved)) => {
-    unicode.name_key(single_spaced(saved.details.number)) == number_key
-  })
+  if db.cutters.get(id)?.details.number_key() == number_key { return false }
+  look = look_of(typed.number)
+  db.cutters.all()
+    .to_list()
+    .any(((other_id, other)) => { other_id != id and look_of(other.details.number) == look })
+}
 
-  prove every row in alike {
-    db.cutters.entries().has(row) and plain_key(row.1.details) == number_key
-  }
+// Numbers that a person couldn't tell apart have the same look. This also leaves out the invisible
+// characters that are saved, such as a variation selector.
+fn look_of(number: Str) -> Text {
+  unicode.name_key(tidy(without(number, unicode.is_default_ignorable)))
+}
 
-  prove every row in db.cutters.entries() {
-    if plain_key(row.1.details) == number_key { alike.has(row) }
-  }
+// A number or a type as it's saved. Spaces go last, since dropping a character may join two.
+fn tidy(text: Str) -> Text {
+  single_spaced(without(text, c => unicode.category(c) is :format | :control and not c.is_space()))
+}
 
-  not alike.is_empty() and not alike.any(it => it.0 == id)
+fn without(text: Str, is_dropped: fn(Char) -> Bool) -> Text {
+  unicode.split_where(text, c => is_dropped(c)).join("")
 }
 
 // Drops the white space around `text`, and makes each stretch inside it one ordinary space.
@@ -180,18 +187,18 @@ fn usual_spelling(db: State, id: Str, typed: TypeName) -> TypeName {
   typed
 }
 
-// The rest says what the claims mean. A number or a type is saved without its extra spaces.
-// These take `single_spaced` on trust, so `State.rules` checks what it gives on every save.
+// The rest says what the claims mean. These take `tidy` and `look_of` on trust, so `State.rules`
+// checks what `tidy` gives on every save, and the tests try both with every invisible character.
 spec fn is_sensible(typed: Details) -> Bool {
   opaque
-  Number.of(single_spaced(typed.number)) is not none
-    and TypeName.of(single_spaced(typed.type_name)) is not none
+  Number.of(tidy(typed.number)) is not none
+    and TypeName.of(tidy(typed.type_name)) is not none
     and typed.minimum_thickness <= typed.starting_thickness
 }
 
 spec fn plain_key(details: Details) -> Text {
   opaque
-  unicode.name_key(single_spaced(details.number))
+  unicode.name_key(tidy(details.number))
 }
 
 spec fn clashes(typed: Details, other: Cutter) -> Bool {
@@ -199,19 +206,26 @@ spec fn clashes(typed: Details, other: Cutter) -> Bool {
 }
 
 spec fn looks_like(typed: Details, other: Cutter) -> Bool {
-  plain_key(other.details) == plain_key(typed)
+  look_of(other.details.number) == look_of(typed.number)
+}
+
+spec fn is_new(db: State, typed: Details) -> Bool {
+  opaque
+  every (_, other) in db.cutters.entries() {
+    not clashes(typed, other) and not looks_like(typed, other)
+  }
 }
 
 spec fn is_free(db: State, id: Str, typed: Details) -> Bool {
-  has_it = db.cutters.row(id) is some(own) and looks_like(typed, own)
+  has_it = db.cutters.row(id) is some(own) and clashes(typed, own)
   every (other_id, other) in db.cutters.entries() {
     other_id == id or (not clashes(typed, other) and (has_it or not looks_like(typed, other)))
   }
 }
 
 spec fn is_tidied(saved: Details, typed: Details) -> Bool {
-  saved.number == single_spaced(typed.number)
-    and saved.type_key() == unicode.name_key(single_spaced(typed.type_name))
+  saved.number == tidy(typed.number)
+    and saved.type_key() == unicode.name_key(tidy(typed.type_name))
     and saved.starting_thickness == typed.starting_thickness
     and saved.minimum_thickness == typed.minimum_thickness
 }

@@ -384,7 +384,7 @@ test "no cutter is given a number that differs from another's only by invisible 
     }
 
     // That holds if it's the saved number that has them, even beside another of its kind.
-    db = saved_earlier([hob("H 1{c}"), hob("H 2"), hob("{c}H 1{c}")])
+    db = saved_earlier([hob("H{c} 1"), hob("H 2"), hob("H {c}1")])
     expect is_number_refused(db, none, "H 1") and is_number_refused(db, "1", "H 1")
     expect is_number_refused(db, "2", "H 1") and not is_number_refused(db, "2", "H 3{c}")
   }
