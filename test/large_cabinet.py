@@ -92,3 +92,16 @@ with signed_in_to_server() as cookie, ThreadPoolExecutor(8) as pool:
     job = take(cookie, dull)
     swapped = timed("floor/swap", cookie, id=dull, job_id=job, gears=1_000_000, note="n" * 300)
     assert swapped == {"id": ids["H-500"], "number": "H-500"}, swapped
+
+    # A new number is compared with all 1,000, and so is one that an edit gives.
+    details = call("history/of_cutter", cookie, id=dull)["details"]
+    longest = details | {"number": "W\u200b" * 12, "type_name": "W\u200b" * 30}
+    added = timed("register/add", cookie, details=longest)
+    assert call("history/of_cutter", cookie, id=added)["details"]["number"] == "W" * 12
+    change = {"was": details, "now": details | {"number": "W" * 24, "minimum_thickness": 12}}
+    agreed = {"thickness": 11, "minimum": 12}
+    timed("register/update", cookie, id=dull, change=change, agreed=agreed)
+    run = call("history/of_cutter", cookie, id=dull)["runs"][0]
+    change = {"was": run["grinding"], "now": run["grinding"] | {"ground": 0.2}}
+    timed("corrections/correct_run", cookie, id=dull, run_id=run["id"], change=change)
+    assert call("history/of_cutter", cookie, id=dull)["cutter"]["thickness"] == 11.1
