@@ -1,7 +1,7 @@
 # Notes
 
 ## Open questions
-There are none.
+- **If an earlier release saved two twins that both have extra spaces or invisible characters, may an edit give one of them the plain number?** That used to be allowed for spaces, and the ticket says to treat the two alike. But it also says that no cutter is newly given a number that differs from another's only by invisible characters, so it's now refused for both. One of the twins has to be renumbered first.
 
 ## Rules that always hold
 ### Who may do what
@@ -69,7 +69,7 @@ A **swap** is a hand-in and then a take, saved as one change and logged as those
 - When a cutter is registered or edited, Unicode's format and control characters are dropped from its number and type, apart from white space. Then each stretch of white space inside them, including tabs and no-break spaces, is saved as one ordinary space. One space still differs from none, so H 1 and H1 are two cutters. The limits on their length apply to what was typed.
 - Numbers and types are then matched without regard to case, or to spaces around them. A cutter takes the spelling that its type already has, so while a type has several cutters, an edit can't change only its capitals.
 - Unicode's other invisible characters, such as variation selectors, are saved, but they don't make a number differ from another.
-- A number that an earlier release saved with extra spaces or invisible characters is still taken, so no other cutter can be given it, with or without them. That holds even if the other's own number looks the same, so of two that both have some, one has to be renumbered before the other can be edited.
+- A number that an earlier release saved with extra spaces or invisible characters is still taken, so no other cutter can be given it, with or without them.
 - Thickness is in millimeters, to three decimal places. In a thickness or a grind, in every language, a single comma or point is the decimal mark, and there are no thousands separators. So 1,000 is one millimeter, and more than one mark is refused. The page writes them with a point. A count of gears goes by the browser's language.
 - The gears in an average run are rounded down too.
 - A Ready cutter with gears on its edge is also marked Part used, with how many. One whose jobs have all been corrected to 0 isn't, and can't be called in, but they stay listed and go into its next run.

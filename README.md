@@ -20,17 +20,18 @@ A type with no gears left shows None left at the top of the stock list, for as l
 
 ## Known limits
 
-- A number or a type that an earlier release saved with extra spaces keeps them until that cutter is next edited. So two cutters may still have numbers that look the same, and the one with the extra spaces can only be edited if it's given a number that's free. A type may still have two stock rows, each with part of its history. A cutter that's registered or edited joins the row without the extra spaces, so edit all of that type's cutters together. Opening Edit and pressing Save is enough.
+- Visible characters that look alike still differ, such as a hyphen and a dash, or O and 0. So H-1 and H–1 are two cutters, and types can be split in the same way. A type can also be split by an invisible character that isn't a format or control character, such as a variation selector.
+- A number or a type that an earlier release saved with extra spaces, or with format or control characters such as a zero-width space, keeps them until that cutter is next edited. So two cutters may still have numbers that look the same, and one that has the extras can only be edited if it's given a number that's free. A type may still have two stock rows, each with part of its history. A cutter that's registered or edited joins the row without the extras, so edit all of that type's cutters together. Opening Edit and pressing Save is enough.
 - There's no daily limit on an account's changes, since everyone is invited and can be disabled. A script that's signed in could make a cutter's log or its list of jobs very long, and its screen slow to load.
 - The wear chart has no table of its dots. A dot's cutter is only in its tooltip, so someone with only a keyboard has to look through each cutter's runs.
 
 ## What's proved, and what's only tested
 
-The proofs are about the server, and they all share these gaps:
+One thing is proved of the page: on every screen, it only sends a call-in after a yes to a question. What that question says is only tested. The other proofs are about the server, and they all share these gaps:
 
 - They don't cover the page. What it sends and what it shows are only tested.
 - They take each person's role as given. Signing in, invitations and the giving of roles are only tested.
-- They trust Stet's store, and its way of matching numbers and types whatever their case. Two that look alike may still count as different, as with an invisible character, or the extra spaces under Known limits.
+- They trust Stet's store, and its way of matching numbers and types whatever their case. They also trust the functions that drop spaces and invisible characters, which are tested with every invisible one. Two that look alike may still count as different, as Known limits says.
 - They say nothing about a request that ends in an internal error, so tests search for those.
 
 ### What's saved
@@ -49,13 +50,15 @@ These are proved for every change that the server can make, and checked again as
 
 A run's gears are the sum of its jobs, and at most 1,000,000. That's checked whenever a run is made or loaded.
 
-One more rule is checked on every save, but isn't proved: no number or type is newly saved with extra spaces in it.
+Two more rules are checked on every save, but aren't proved: no number or type is newly saved with extra spaces in it, or with a format or control character.
 
 ### What's accepted
 These are proved of the requests to register, edit, take, put back unused, put back still sharp, hand in, swap, call in, sharpen, scrap and restore a cutter, and to correct a count or a grind.
 
 - Each succeeds exactly when it's valid, so a good request is never refused. The claims at the top of its function say what's valid.
-- Each then saves what was asked, and changes nothing else about that cutter or any other. The dropping of extra spaces, and that a cutter takes its type's usual spelling, are only tested.
+- Each then saves what was asked, and changes nothing else about that cutter or any other. The dropping of extra spaces and invisible characters, and that a cutter takes its type's usual spelling, are only tested.
+- A grind, a correction or an edit only wears a cutter out if the request has the very thickness and minimum that it leaves, going by the cutter as it's saved. No other request wears one out. That the page only sends figures that the person agreed to is only tested.
+- A grind's reply is the thickness that was saved. That the page reports it is only tested.
 - A late request can't end or correct a later job, or call in or sharpen a later run, since each has to name the one that it's for.
 - Recording a job never raises a cutter's gears left or changes its thickness.
 - A swap is refused whenever its hand-in would be, and otherwise only if it would take a cutter in someone else's name. That a refusal has the hand-in's message and saves nothing is only tested.
@@ -91,12 +94,12 @@ These are proved of the functions that group and judge a type's runs. That the c
 Where the runs are split is only proved in part. That there are three groups whenever that's possible, that the split is the most even one, and how ties go, are tested against a slow model that tries every split.
 
 ### Only tested
-Everything else is only tested: the rest of the stock's pace and weeks, its counts of cutters, the order of each list, the lists of a cutter's runs and jobs, the question before a well-used edge is put back, opening an earlier release's data, and who may read what. The tests include drawn cabinets and drawn late or repeated requests that are compared with slow models, people acting at once, screens that are out of date, lost replies, crashes, each table at widths from a phone's to a desk's, and the built server, both on an earlier release's data and with 1,000 cutters and 10,000 runs, half of them of one type.
+Everything else is only tested: the rest of the stock's pace and weeks, its counts of cutters, the order of each list, the lists of a cutter's runs and jobs, the question before a well-used edge is put back, reading and writing a thickness in any language, opening an earlier release's data, and who may read what. The tests include drawn cabinets and drawn late or repeated requests that are compared with slow models, people acting at once, screens that are out of date, lost replies, crashes, each screen with the longest text at widths from a phone's to a desk's, and the built server, both on an earlier release's data and with 1,000 cutters and 10,000 runs, half of them of one type.
 
 ## Finding your way
 
-- src/ is the server. Start with cutter.stet for the data, state.stet and rules.stet for the rules, access.stet for who may do what, invitations.stet for when a link lapses, life.stet for the estimate, replacement.stet for which cutter a swap takes, and trend.stet for the wear chart's groups, which the code calls bands. meaning.stet defines the terms that the claims use, and upgrade.stet reads a cutter that was saved before runs had jobs.
-- site/ is the page, which starts in site/src/app.stet.
+- src/ is the server. Start with cutter.stet for the data, state.stet and rules.stet for the rules, access.stet for who may do what, invitations.stet for when a link lapses, life.stet for the estimate, replacement.stet for which cutter a swap takes, wearing_out.stet for agreeing to wear one out, and trend.stet for the wear chart's groups, which the code calls bands. meaning.stet defines the terms that the claims use, and upgrade.stet reads a cutter that was saved before runs had jobs.
+- site/ is the page, which starts in site/src/app.stet. typed_mm.stet reads each thickness and grind that's typed.
 - The .tests files are the tests. `busy_workshop()` in src/workshop.tests fills a simulated server, which suits screenshots.
 - No table is private, since everyone who is signed in may see every cutter. Email addresses are kept with the accounts, and only the toolroom sees them.
 - The tables are extra/data_table, and the dialogs, toasts, tooltips and combobox are Stet's widgets. Stet has no part for charts, so those are drawn here. The wear screen's types are links and not widgets/tabs, so that each has an address.
@@ -105,6 +108,8 @@ Everything else is only tested: the rest of the stock's pace and weeks, its coun
 Stet's pages are experimental, and `stet doc KNOWN.pages` lists their known bugs.
 
 Data from before runs had jobs opens as it is, and each of its runs becomes one job. Back it up before you deploy, since that earlier release can't open what this one saves.
+
+After you deploy, have the toolroom reload any page that's open. One from an earlier release may not send what was agreed to, and is then told that the cutter has changed whenever it would wear one out.
 
 For a hosting service, run `stet release --verify --target x86_64-linux-gnu` and then `stet deploy docker`, which adds a Dockerfile and out/backup. Ship everything in out/, and give it these settings. `stet doc DEPLOY BACKUPS` has the rest.
 - HOST=0.0.0.0 serves other machines, and PORT is 8080 by default. HOSTS lists the names that people call it by, separated by commas, such as notes.example.com or a router's nas.lan or nas.fritz.box. The server refuses any other, apart from an address or a local name such as localhost.
