@@ -12,7 +12,7 @@ Open http://127.0.0.1:8080 and sign in, as the toolroom lead. Register a few cut
     its edge now     = the average run − the gears on it, never below 0, and 0 while it waits
     gears left       = sharpenings left × the average run + its edge now
 
-A job is one person's use of a cutter, and a run is all the jobs that one sharpening ends. The averages are its type's until a cutter has three counted runs of its own. Each cutter's screen shows these sums. [NOTES.md](NOTES.md) has the rules, and what was decided where the brief is silent.
+A job is one person's use of a cutter, and a run is all the jobs that one sharpening ends. The average run is rounded down too. The averages are its type's until a cutter has three counted runs of its own, and meanwhile the cabinet marks its gears with ≈. Each cutter's screen shows these sums. [NOTES.md](NOTES.md) has the rules, and what was decided where the brief is silent.
 
 ## Retiring a type
 
