@@ -40,6 +40,27 @@ test "an empty cabinet says so" with scenarios, test_tabs {
   })
 }
 
+test "a search finds who has a cutter, outlasts Back, and leaves out the scrapped until asked"
+    with scenarios, test_tabs {
+  play(() => {
+    (lead, ids) = (signed_in("admin"), ["H-1", "H-2", "H-3"].map(number => registered(number)))
+    _ = taken(joined("ann"), ids[1])
+    lead.send(Server.scrapping.scrap(as_seen(lead, ids[2]), "Lost"))
+    (tab, search) = (lead.open_tab("/"), css("input[type=search]"))
+    tab.type(search, "ann")
+    expect tab.texts(css(".row-link")) == ["H-2"]
+    tab.click("H-2")
+    expect tab.address() == "/cutters/{ids[1]}"
+    tab.back()
+    expect tab.value(search) == "ann" and tab.texts(css(".row-link")) == ["H-2"]
+
+    tab.type(search, "H-3")
+    expect tab.count(css(".row-link")) == 0
+    tab.click("Show 1 scrapped")
+    expect tab.texts(css(".row-link")) == ["H-3"]
+  })
+}
+
 test "a tablet shows that a cutter is running low" with scenarios, test_tabs {
   play(() => {
     lead = signed_in("admin")

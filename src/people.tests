@@ -1,4 +1,4 @@
-import test_tabs { open_tab }
+import test_tabs { css, open_tab }
 import server/scenarios { TestClient, anonymous, checkpoint }
 import ./account { mailed_code, signed_in }
 import ./main { play }
@@ -36,6 +36,28 @@ test "the lead invites someone to the toolroom, demotes them, and disables them"
     expect ann.send(Server.people.list()) fails e and e.kind is :forbidden
     office.click("Disable ann@example.com")
     expect ann.send(Server.people.list()) fails e and e.kind is :signed_out
+  })
+}
+
+test "deleting an invitation ends its link and frees its address" with scenarios, test_tabs {
+  play(() => {
+    (lead, since) = (signed_in("admin"), checkpoint())
+    lead.send(Server.people.invite("Cy", "cy@example.com", :operator))
+    (office, link) = (lead.open_tab("/people"), "/reset#{mailed_code("cy", since)}")
+    expect office.texts(css(".people li:has(.badge) > div"))
+      == ["Cy Invited Operator · cy@example.com"]
+    office.click("Delete cy@example.com")
+    expect office.texts(css(".people li small")) == ["Toolroom lead · admin@example.com"]
+
+    visitor = open_tab(link, browser: "Cy's")
+    visitor.type("Password", "a-password")
+    visitor.click("Set password")
+    expect visitor.is_visible("This link has been used or has expired.")
+
+    _ = invited("cy")
+    office.reload()
+    expect office.is_visible("Disable cy@example.com")
+    expect not office.is_visible("Delete cy@example.com") and not office.is_visible("Invited")
   })
 }
 

@@ -102,6 +102,25 @@ test "an edit is refused if it's an operator's, is out of date or makes no sense
   })
 }
 
+test "an edit can only change a type's capitals while it has one cutter" with scenarios, test_tabs {
+  play(() => {
+    (id, lead) = (registered("H-1"), signed_in("admin"))
+    tab = lead.open_tab("/cutters/{id}")
+    tab.click("Edit")
+    tab.type("Number", "h-1")
+    tab.type("Type", "HOB M2")
+    tab.click("Save")
+    expect (shown(lead, id).number, shown(lead, id).type_name) == ("h-1", "HOB M2")
+    expect shown(lead, registered("H-2", type_name: "Hob m2")).type_name == "HOB M2"
+
+    before = lead.send(Server.history.of_cutter(id))
+    tab.click("Edit")
+    tab.type("Type", "Hob m2")
+    tab.click("Save")
+    expect not tab.is_visible("Save") and lead.send(Server.history.of_cutter(id)) == before
+  })
+}
+
 test "an edit asks before it wears a cutter out, and declining saves nothing"
     with scenarios, test_tabs {
   play(() => {
@@ -323,6 +342,25 @@ test "a pasted number and type are saved as they look" with scenarios {
     expect lead.send(Server.register.add(hob("\u{7}"))) fails e and e.field == "number"
     expect lead.send(Server.register.add(hob("H-5", type_name: "\u{7} \u{ad}"))) fails e
       and e.field == "type_name"
+  })
+}
+
+test "the limit on a number's length counts a character that would be dropped"
+    with scenarios, test_tabs {
+  play(() => {
+    lead = signed_in("admin")
+    tab = lead.open_tab("/")
+    tab.click("Register a cutter")
+    tab.type("Number", "W".repeat(24) + "\u{200b}")
+    tab.type("Type", "Hob m2")
+    tab.type("Starting thickness (mm)", "12")
+    tab.type("Minimum thickness (mm)", "10")
+    tab.click("Register")
+    expect tab.texts(css(".field-error")) == ["Enter a number of up to 24 characters."]
+
+    tab.type("Number", "W".repeat(23) + "\u{200b}")
+    tab.click("Register")
+    expect lead.send(Server.cabinet.list()).cutters.map(it => it.number) == ["W".repeat(23)]
   })
 }
 

@@ -101,6 +101,15 @@ test "the stock screen puts the type that runs out first at the top" with scenar
   })
 }
 
+test "a type with less than a week of gears left says so" with scenarios, test_tabs {
+  play(() => {
+    work(signed_in("admin"), registered("H-1"), [(100, 0.5), (100, 0.5), (100, 0.5), (100, 0.5)])
+    wait(week * 2 + 1m)
+    expect rows(signed_in("admin").open_tab("/stock"))
+      == ["Hob m2 | 1 | 1 | 100 | 200 | Order soon Under a week"]
+  })
+}
+
 test "a type that has run out stays at the top until its cutters are scrapped"
     with scenarios, test_tabs {
   play(() => {

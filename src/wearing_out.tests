@@ -9,6 +9,7 @@ import ./cutter { Details, Grinding }
 import ./floor { registered, shown, used }
 import ./main { play }
 import ./people { invited }
+import ./scrapping { as_seen }
 import ./toolroom { work }
 import ./corrections
 import ./history { registered_thick }
@@ -41,6 +42,35 @@ fn asks_about(tab: BrowserTab, left: Mm, minimum: Mm) -> Bool {
 }
 
 fn says_it_changed(tab: BrowserTab) -> Bool { tab.has_text(css(".form-error"), "H-1 has changed") }
+
+test "an edit asks about a scrapped cutter, and a correction doesn't about a worn-out one"
+    with scenarios, test_tabs {
+  play(() => {
+    (id, lead) = (registered("H-1"), signed_in("admin"))
+    work(lead, id, [(100, 0.5)])
+    lead.send(Server.scrapping.scrap(as_seen(lead, id), "Lost"))
+    tab = lead.open_tab("/cutters/{id}")
+    tab.click("Edit")
+    tab.type("Minimum thickness (mm)", "11.6")
+    tab.click("Save")
+    expect asks_about(tab, 11.5, 11.6)
+    tab.click("Record it")
+    expect tab.texts(css(".where")) == ["Scrapped"] and shown(lead, id).minimum == 11.6
+    tab.click("Return to service")
+    expect tab.texts(css(".where")) == ["Worn out"]
+
+    corrections: List<(Text, Mm, Text)> = [("0.6", 11.4, "Worn out"), ("0.4", 11.6, "Ready")]
+    for (typed, thickness, status) in corrections {
+      tab.click("Correct run 1")
+      tab.type("Ground off (mm)", typed)
+      tab.click("Save")
+      expect not tab.is_visible("This wears H-1 out") and not tab.is_visible("Save")
+      expect shown(lead, id).thickness == thickness and tab.texts(css(".where")) == [status]
+    }
+
+    expect tab.texts(css(".headline .figure")) == ["100"]
+  })
+}
 
 test "a grind from a screen that's behind doesn't wear a cutter out unasked"
     with scenarios, test_tabs {
