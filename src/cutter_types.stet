@@ -3,7 +3,7 @@ import unicode
 import extra/text_order
 import server/backend { User }
 import ./access
-import ./cutter { Cutter, Sharpening }
+import ./cutter { Cutter, Sharpening, TypeName }
 import ./meaning { rows_of_type, sharpenings_of_type }
 import ./state { State }
 
@@ -70,4 +70,16 @@ fn sort_by_name(edit types: List<CutterType>) {
   claim is_permutation(types, old types)
 
   text_order.sort_by(edit types, it => it.name)
+}
+
+// Every cutter of a type spells it in the same way, so that the cabinet's filter finds them all.
+// `id` is the cutter that's being edited, if one is.
+pub fn usual_spelling(db: State, id: Str?, typed: TypeName) -> TypeName {
+  claim unicode.name_key(result) == unicode.name_key(typed)
+
+  for (other_id, other) in access.cutters_of_type(db, unicode.name_key(typed)) {
+    if id != other_id { return other.details.type_name }
+  }
+
+  typed
 }

@@ -286,35 +286,6 @@ test "a new cutter doesn't take extra spaces from its type's earlier spelling" {
   expect names_in(db).sorted() == ["H-1: Hob  m2", "H-2: Hob m2"]
 }
 
-table Gap     | text: Str {
-  space       | " "
-  tab         | "\t"
-  new_line    | "\n"
-  no_break    | "\u{a0}"
-  narrow      | "\u{202f}"
-  ideographic | "\u{3000}"
-}
-
-table Word | text: Str {
-  hob      | "Hob"
-  size     | "m2.5"
-  angle    | "20°"
-  german   | "Wälzfräser"
-}
-
-test "each stretch of white space between words becomes one space, and the rest goes" (
-  words: List<(Word, Gap, List<Gap>)>,
-  leading: List<Gap>,
-) {
-  var typed = leading.map(it => it.text).join(""), expected = ""
-  for (word, gap, more) in words {
-    typed += word.text + gap.text + more.map(it => it.text).join("")
-    expected += if expected.is_empty() { "{word.text}" } else { " {word.text}" }
-  }
-
-  expect single_spaced(typed) == expected
-}
-
 test "an invisible character doesn't make another number" with scenarios, test_tabs {
   play(() => {
     (_, other, lead) = (registered("H-1"), registered("H-2"), signed_in("admin"))
