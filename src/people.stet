@@ -1,9 +1,9 @@
-// What staff and admins do to other people's accounts. Each can change those of a lower rank, and
-// admins can also demote or disable each other. Nobody can change their own, so an admin is always
-// left.
+// What the toolroom does to other people's accounts. Each person can change those of a lower rank,
+// and leads can also demote or disable each other. Nobody can change their own, so a lead is always
+// left. `Staff` is Stet's word for a caller who is in the toolroom.
 //
 // Nothing here sets a password or an address, since whoever can do that can sign in as anyone, and
-// read what's private to them. People choose their own passwords, by a link that's mailed to them.
+// work in their name. People choose their own passwords, by a link that's mailed to them.
 import settings
 import server/backend { After, Staff, Tx }
 import server/members
@@ -15,16 +15,16 @@ import ./roles
 import ./roles { Role }
 import ./state { database, Sponsors, State }
 
-// If the role went to whoever joined first, a stranger could take over a new server. If no admin
-// can sign in, a new ADMIN_EMAIL adds another, who can then disable the old ones.
-pub fn add_first_admin() {
+// Nobody can invite the first lead, so the settings name them. If no lead can sign in, a new
+// ADMIN_EMAIL adds another, who can then disable the old ones.
+pub fn add_first_lead() {
   name = UserName.of("{settings.text("ADMIN_NAME") else ""}") else "Toolroom lead"
   members.add_admin_from_env_with(
     "ADMIN_EMAIL",
     "ADMIN_PASSWORD",
     database,
     Role.lead.rank(),
-    (draft, admin) => { draft.state.names.insert(admin.id, name) },
+    (draft, lead) => { draft.state.names.insert(lead.id, name) },
   )
 }
 
@@ -84,7 +84,8 @@ export mutation set_role(staff: Staff, edit db: State, edit tx: Tx, id: Text, ro
   _ = db.invitations.update(id, sponsors => { sponsors.role_giver_id = tx.user_id })
 }
 
-// For someone who has left. They're signed out and can't sign in, and their rows stay.
+// For someone who has left. They're signed out and can't sign in, and their jobs and log
+// entries keep their name.
 export mutation set_disabled(
   staff: Staff,
   edit _db: State,

@@ -2,7 +2,7 @@
 // in place of `User` refuses anyone who isn't in the toolroom.
 import calls
 
-// The lead is the toolroom's, and is the app's admin.
+// The lead is in the toolroom too, and gives people their roles.
 pub type Role = operator | toolroom | lead
 
 // The gap is for roles that are added later, since a saved rank can't change its meaning.

@@ -16,7 +16,7 @@ import ./stock
 import ./toolroom
 import ./wear
 
-// To keep one user from filling the server, add `calls_per_tenant` (`stet doc OVERLOAD`).
+// There's no limit on one account's calls, since everyone is invited and can be disabled.
 pub fn config() -> http.Config {
   http.Config {
     logged_params: ["id"],  // The log shows each mutation's id, so it mustn't be a secret.
@@ -38,7 +38,6 @@ pub fn add(edit router: backend.Router) {
   toolroom.add_routes(edit router)
   wear.add_routes(edit router)
   backend.add_sign_out(edit router, database)
-  router.background(() => account_mail.send_codes(database))
   router.background(() => account_mail.send_links(database))
 }
 
