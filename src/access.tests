@@ -1,16 +1,17 @@
-import calls { Edit, Seen }
+import calls { Edit }
 import server/access_test { Customer }
 import server/request_search
 import server/scenarios { anonymous }
 import server/two_worlds
-import ./account { joined, signed_in }
-import ./cutter { Grinding }
-import ./floor { part_used, registered, taken, used }
-import ./main { play }
-import ./people { invited }
-import ./scrapping { as_seen }
-import ./toolroom { SeenEdge, edge_seen }
 import ./corrections
+import ./cutter { Grinding }
+import ./floor
+import ./main { play }
+import ./people
+import ./scrapping
+import ./toolroom
+import ./support/accounts { invited, joined, signed_in }
+import ./support/steps { as_seen, edge_seen, part_used, registered, taken, used }
 
 // This finds each export by itself. It fails if a visitor or someone who has left can use one, or
 // if an operator can use one that's for the toolroom. Everyone works on the same cabinet.

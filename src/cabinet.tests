@@ -1,11 +1,10 @@
 import test_tabs { BrowserTab, css }
 import server/scenarios
 import ../share/measures { Grind }
-import ./account { joined, signed_in }
-import ./floor { registered, taken, used }
 import ./main { play }
-import ./scrapping { as_seen }
-import ./toolroom { work }
+import ./scrapping
+import ./support/accounts { joined, signed_in }
+import ./support/steps { as_seen, registered, taken, used, work }
 
 test "the cabinet shows each cutter's life, and the total" with scenarios, test_tabs {
   play(() => {

@@ -1,11 +1,12 @@
 // A cutter that's called in by mistake only gets back by a grind, so the page asks first.
 import test_tabs { BrowserTab, css }
 import server/scenarios { TestClient, wait }
-import ./account { joined, signed_in }
-import ./floor { part_used, registered, shown, taken }
-import ./main { play }
 import ./cabinet
+import ./floor
 import ./history
+import ./main { play }
+import ./support/accounts { joined, signed_in }
+import ./support/steps { part_used, registered, taken }
 
 // H-1 and so on, each with 30 gears on its edge.
 fn part_used_hobs(count: Int) -> List<Text> {

@@ -1,14 +1,12 @@
 import test_tabs { css }
 import server/scenarios { wait }
 import ../share/measures { Mm }
-import ./account { joined, signed_in }
-import ./cutter { Details }
-import ./floor { registered, shown, taken, used }
 import ./main { play }
-import ./register { hob, set_minimum }
-import ./scrapping { as_seen }
-import ./toolroom { work }
+import ./scrapping
 import ./stock
+import ./toolroom
+import ./support/accounts { joined, signed_in }
+import ./support/steps { as_seen, registered, set_minimum, shown, taken, used, work }
 
 test "an operator corrects their own count until it's sharpened" with scenarios, test_tabs {
   play(() => {

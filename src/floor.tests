@@ -1,41 +1,9 @@
 import tasks
 import test_tabs { css }
-import server/scenarios { TestClient, becomes_true, kill, start, wait }
-import ./account { joined, signed_in }
-import ./cabinet
-import ./listing { Listed }
+import server/scenarios { becomes_true, kill, start, wait }
 import ./main { play }
-import ./register { hob }
-
-// Has the lead register a `hob`, and returns its id.
-pub fn registered(number: Str, type_name: Str = "Hob m2") -> Text {
-  signed_in("admin").send(Server.register.add(hob(number, type_name: type_name)))
-}
-
-pub fn shown(viewer: TestClient, id: Str) -> Listed {
-  cutters = viewer.send(Server.cabinet.list()).cutters
-  copy (cutters.first_where(it => it.id == id) else panic("it isn't listed"))
-}
-
-// Takes a cutter, and returns the job's id.
-pub fn taken(operator: TestClient, id: Str) -> Text {
-  operator.send(Server.floor.take_out(id))
-  shown(operator, id).loan?.job_id else panic("it has just been taken")
-}
-
-// Takes a cutter and hands it in, and returns the job's id, which is also its run's.
-pub fn used(operator: TestClient, id: Str, gears: Int, note: Str = "") -> Text {
-  job_id = taken(operator, id)
-  operator.send(Server.floor.hand_in(id, job_id, gears, note))
-  job_id
-}
-
-// Takes a cutter and puts it back still sharp, and returns the job's id.
-pub fn part_used(operator: TestClient, id: Str, gears: Int, note: Str = "") -> Text {
-  job_id = taken(operator, id)
-  operator.send(Server.floor.put_back_sharp(id, job_id, gears, note))
-  job_id
-}
+import ./support/accounts { joined, signed_in }
+import ./support/steps { registered, shown, taken }
 
 test "an operator takes a cutter and hands it in, as another watches" with scenarios, test_tabs {
   play(() => {

@@ -1,11 +1,14 @@
 import test_tabs { BrowserTab, css }
 import server/scenarios
 import ../share/measures { Grind, Thickness }
-import ./account { joined, signed_in }
-import ./floor { registered, taken, used }
+import ./floor
 import ./main { play }
-import ./register { hob }
-import ./toolroom { work }
+import ./register
+import ./toolroom
+import ./support/accounts { joined, signed_in }
+import ./support/samples { hob }
+import ./support/screens { dots }
+import ./support/steps { registered, registered_thick, taken, used, work }
 
 // What a cutter's screen says about the runs behind its estimate.
 fn source(tab: BrowserTab) -> Text { tab.texts(css(".working + p")).join("") }
@@ -69,12 +72,6 @@ test "a cutter with no estimate of its own says why" with scenarios, test_tabs {
   })
 }
 
-// Has the lead register a cutter with 4 mm to grind away.
-pub fn registered_thick(number: Str, type_name: Str = "Hob m2") -> Text {
-  details = Details { ..hob(number, type_name: type_name), starting_thickness: 14 }
-  signed_in("admin").send(Server.register.add(details))
-}
-
 test "a trial run doesn't outweigh its type's history, on any screen" with scenarios, test_tabs {
   play(() => {
     (proven, young, lead) = (registered_thick("H-1"), registered_thick("H-2"), signed_in("admin"))
@@ -128,14 +125,6 @@ test "the only cutter of a type has an estimate from its first run" with scenari
     tab = lead.open_tab("/cutters/{id}")
     expect tab.texts(css(".totals .figure"))[..2] == ["1,920", "15"]
     expect source(tab) == from_type("1 ordinary run")
-  })
-}
-
-// Where each of a chart's circles of this class is, as percentages across and down.
-pub fn dots(tab: BrowserTab, class: Str) -> List<Text> {
-  List.filled_by(tab.count(css("circle.{class}")), i => {
-    dot = css("circle:nth-child({i + 1} of .{class})")
-    "{tab.attribute(dot, "cx") else "?"} {tab.attribute(dot, "cy") else "?"}"
   })
 }
 

@@ -1,9 +1,10 @@
 import test_tabs { open_tab }
 import server/scenarios { anonymous, checkpoint, wait }
-import ./account { mailed_code, signed_in }
+import ./account
 import ./main { play }
-import ./people { id_of, invited }
+import ./people
 import ./reset
+import ./support/accounts { id_of, invited, mailed_code, signed_in }
 
 // An invitation's newest link, and the names of those who last sent it and gave it its role.
 data Pending { name: Text, code: Text, role: Role, sender: Text, role_giver: Text }

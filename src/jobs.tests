@@ -3,29 +3,19 @@ import calls { Edit }
 import tasks
 import test_tabs { BrowserTab, css }
 import server/scenarios { TestClient }
-import ../share/measures { Grind }
-import ./account { joined, signed_in }
-import ./floor { part_used, registered, shown, taken, used }
-import ./history { dots, registered_thick }
-import ./main { play }
-import ./register { hob, set_minimum }
-import ./scrapping { as_seen }
-import ./toolroom { work }
 import ./corrections
-
-// H-1 is 11.500 mm thick after ten runs of 120 gears, and has 6 sharpenings and 840 gears left.
-pub fn proven_hob() -> Text {
-  id = registered_thick("H-1")
-  work(signed_in("admin"), id, List.filled(10, (120, Grind(0.25))))
-  id
+import ./floor
+import ./history
+import ./main { play }
+import ./scrapping
+import ./toolroom
+import ./support/accounts { joined, signed_in }
+import ./support/screens { dots, figures, on_card }
+import ./support/steps {
+  as_seen, part_used, proven_hob, registered, set_minimum, shown, taken, used,
 }
 
-// On a cutter's screen: gears left, sharpenings left, thickness, minimum and gears cut.
-pub fn figures(tab: BrowserTab) -> Text { tab.texts(css(".totals .figure")).join(" | ") }
-
-pub fn on_card(tab: BrowserTab) -> List<Text> { tab.texts(css(".cutter-card :is(.edge, .job)")) }
-
-pub fn put_back_sharp(tab: BrowserTab, gears: Str) {
+fn put_back_sharp(tab: BrowserTab, gears: Str) {
   tab.type("Gears cut with H-1", gears)
   tab.click("Put back still sharp H-1")
 }

@@ -2,13 +2,14 @@
 // what's saved with a slow model. Two spare cutters of its type are there for swaps to take.
 import calls { Edit, Seen }
 import server/scenarios { TestClient }
-import ./account { joined, signed_in }
-import ./floor { registered, shown, taken }
+import ./corrections
+import ./floor
+import ./history
 import ./listing { ListedJob }
 import ./main { play }
 import ./toolroom { SeenEdge }
-import ./corrections
-import ./history
+import ./support/accounts { joined, signed_in }
+import ./support/steps { registered, shown, taken }
 
 table Person | shown_as: Str {
   ann        | "ann"

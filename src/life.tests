@@ -1,5 +1,5 @@
 import ../share/measures { Grind }
-import ./state { handed_in_by, job_by, out_with, run_with, sharpened }
+import ./support/samples { handed_in_by, job_by, out_with, run_with, sharpened }
 
 // Each of these cutters starts at 12 mm, and has a minimum of 10 mm. `others` has the runs of the
 // rest of its type.

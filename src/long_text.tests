@@ -1,14 +1,13 @@
 // The longest numbers, types and names have to wrap, and not push anything off the screen.
 import test_tabs { BrowserTab, css }
 import server/scenarios { TestClient, anonymous, checkpoint }
-import ./account { mailed_code, signed_in }
 import ./cutter { Details }
-import ./floor { part_used, registered, taken, used }
 import ./main { play }
-import ./toolroom { work }
 import ./people
 import ./register
 import ./reset
+import ./support/accounts { mailed_code, signed_in }
+import ./support/steps { part_used, registered, taken, used, work }
 
 const long_type = "Hob m2.5 PA20 2-start RH class AA TiAlN 80x120x32"
 

@@ -1,8 +1,8 @@
 // Scenes run the real main on a simulated network, disk and clock.
 import test_tabs { css }
 import server/scenarios
-import ./account { signed_in }
-import ./workshop { busy_workshop }
+import ./support/accounts { signed_in }
+import ./support/workshop { busy_workshop }
 
 // Starts the server and runs a scene.
 pub fn play(scene: fn()) {

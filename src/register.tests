@@ -1,30 +1,17 @@
 import test_tabs { css }
 import server/backend { fake_user }
 import server/saved_state
-import server/scenarios { TestClient, anonymous, becomes_true }
-import ../share/measures { Mm, Thickness }
-import ./account { joined, signed_in }
-import ./floor { registered, shown }
+import server/scenarios { anonymous, becomes_true }
+import ../share/measures { Mm }
+import ./cabinet
+import ./history
 import ./main { play }
 import ./roles { Role }
 import ./state { empty_state }
-import ./toolroom { work }
-import ./cabinet
-import ./history { registered_thick }
 import ./stock
-
-// A cutter with 2 mm to grind away.
-pub fn hob(number: Number, type_name: TypeName = "Hob m2") -> Details {
-  Details { number, type_name, starting_thickness: 12, minimum_thickness: 10 }
-}
-
-// The editor agrees if that wears the cutter out.
-pub fn set_minimum(editor: TestClient, id: Str, minimum: Thickness) {
-  saved = editor.send(Server.history.of_cutter(id))
-  change = Edit.of(saved.details, Details { ..saved.details, minimum_thickness: minimum })
-  agreed = Agreement { thickness: saved.cutter.thickness, minimum }
-  _ = editor.send(Server.register.update(id, change, agreed: agreed))
-}
+import ./support/accounts { joined, signed_in }
+import ./support/samples { hob }
+import ./support/steps { registered, registered_thick, shown, work }
 
 test "the toolroom registers a cutter, and its mistakes are explained" with scenarios, test_tabs {
   play(() => {

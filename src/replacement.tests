@@ -3,8 +3,8 @@ import ../share/measures { Grind, Mm, Thickness }
 import ./cabinet
 import ./cutter { Cutter, Details }
 import ./listing { Listed }
-import ./register { hob }
-import ./state { empty_state, handed_in_by, out_with, run_by, sharpened }
+import ./state { empty_state }
+import ./support/samples { handed_in_by, hob, out_with, run_by, sharpened }
 
 // The ids are in the order of this list.
 fn register_of(all: [Cutter]) -> State {

@@ -1,14 +1,11 @@
 import test_tabs { css }
-import server/scenarios { TestClient }
-import ./account { joined, signed_in }
-import ./floor { registered, shown, taken, used }
-import ./main { play }
-import ./toolroom { work }
+import server/scenarios
 import ./cabinet
-
-pub fn as_seen(viewer: TestClient, id: Str) -> Seen<Version> {
-  Seen.of(viewer.send(Server.history.of_cutter(id)).version)
-}
+import ./floor
+import ./main { play }
+import ./toolroom
+import ./support/accounts { joined, signed_in }
+import ./support/steps { as_seen, registered, shown, taken, used, work }
 
 test "a scrapped cutter leaves the cabinet and its total, until it's restored"
     with scenarios, test_tabs {

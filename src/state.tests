@@ -1,54 +1,20 @@
 // These tests break each rule in `State.rules` on purpose. The mutations never do, so nothing else
 // would notice if a rule were weakened or removed.
 import ../share/measures { Grind }
-import ./cutter { Details, Job, Loan, Place, Run, Sharpening, Wait }
-import ./register { hob }
+import ./cutter { Details, Job, Loan, Place, Wait }
+import ./support/samples {
+  fresh, handed_in_by, hob, job_by, loan_to, out_with, run_by, run_with, sharpened,
+}
 
-const fresh = Cutter { details: hob("H-1") }
 const scrapped = Cutter { ..fresh, scrapped_for: "Cracked" }
+const waiting = handed_in_by("ann").place
 
+// Only this module can make a State, since its log is read-only elsewhere.
 pub fn empty_state() -> State { State {} }
-
-fn loan_to(operator_id: Str) -> Loan {
-  Loan { job_id: "job", operator_id, taken_at: Moment.epoch() }
-}
-
-pub fn job_by(operator_id: Str, gears: Int = 100) -> Job {
-  Job { loan: loan_to(operator_id), gears, note: "", counted_at: Moment.epoch() }
-}
-
-pub fn run_with(jobs: List<Job>) -> Run { cutter.run_of(jobs) else panic("it's too long") }
-
-pub fn run_by(operator_id: Str, gears: Int = 100) -> Run {
-  run_with([job_by(operator_id, gears: gears)])
-}
-
-pub fn out_with(operator_id: Str) -> Cutter {
-  Cutter { ..fresh, place: :out(loan_to(operator_id)) }
-}
-
-const waiting = Place.waiting(Wait { since: Moment.epoch(), was_called_in: false })
-
-pub fn handed_in_by(operator_id: Str, gears: Int = 100) -> Cutter {
-  Cutter { ..fresh, edge: run_by(operator_id, gears: gears), place: waiting }
-}
 
 // A `hob` with these jobs on its edge.
 fn after_jobs(jobs: List<Job>, place: Place) -> Cutter {
   Cutter { ..fresh, edge: run_with(jobs), place }
-}
-
-// A `hob` that's back in the cabinet, with one sharpening for each `(gears, ground)`.
-pub fn sharpened(history: [(Int, Grind)]) -> Cutter {
-  sharpenings = history.map(((gears, ground)) => Sharpening {
-    run: run_by("ann", gears: gears),
-    ground,
-    was_damaged: false,
-    grinder_id: "tess",
-    at: Moment.epoch(),
-  })
-
-  Cutter { ..fresh, sharpenings }
 }
 
 fn entry_by(user_id: Str) -> Entry { Entry { event: :taken, user_id, at: Moment.epoch() } }

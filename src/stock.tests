@@ -1,15 +1,15 @@
 import calls { Edit }
 import test_tabs { BrowserTab, css }
 import server/scenarios { wait }
-import ./account { joined, signed_in }
-import ./cutter { Details, Loan }
-import ./floor { part_used, registered, taken, used }
-import ./main { play }
-import ./register { hob, set_minimum }
-import ./scrapping { as_seen }
-import ./toolroom { edge_seen, work }
 import ./cabinet
 import ./corrections
+import ./cutter { Loan }
+import ./floor
+import ./main { play }
+import ./scrapping
+import ./toolroom
+import ./support/accounts { joined, signed_in }
+import ./support/steps { as_seen, edge_seen, part_used, registered, set_minimum, taken, used, work }
 
 // The pace of these jobs, which are each `(weeks ago, gears)`.
 fn pace(jobs: [(Int, Int)]) -> Int? {

@@ -1,18 +1,20 @@
 // Swapping a dull cutter for another, from the ticket's cases.
-import calls { Edit }
+import calls
 import tasks
 import test_tabs { BrowserTab, css }
 import server/scenarios { TestClient, becomes_true, wait }
 import ../share/measures { Thickness }
-import ./account { joined, signed_in }
-import ./cutter { Details }
-import ./floor { part_used, shown, taken, used }
-import ./history { History, registered_thick }
-import ./jobs { on_card, proven_hob }
-import ./main { play }
-import ./register { hob, set_minimum }
-import ./toolroom
 import ./cabinet
+import ./cutter { Details }
+import ./floor
+import ./history { History }
+import ./main { play }
+import ./register
+import ./toolroom
+import ./support/accounts { joined, signed_in }
+import ./support/samples { hob }
+import ./support/screens { on_card }
+import ./support/steps { part_used, proven_hob, registered_thick, set_minimum, shown, taken, used }
 
 // Everything that's saved about these cutters, including their logs.
 fn records(ids: [Text]) -> List<History> {

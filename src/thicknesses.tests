@@ -2,13 +2,14 @@
 import test_tabs { BrowserTab, css, open_blank_tab }
 import server/scenarios { becomes_true }
 import ../share/measures { Mm, Thickness }
-import ./account { sign_in_by_form, signed_in }
-import ./cutter { Details }
-import ./floor { registered, shown, taken, used }
-import ./main { play }
 import ./cabinet
-import ./register { hob, set_minimum }
+import ./cutter { Details }
+import ./main { play }
+import ./register
 import ./toolroom
+import ./support/accounts { sign_in_by_form, signed_in }
+import ./support/samples { hob }
+import ./support/steps { registered, set_minimum, shown, taken, used }
 
 const unreadable = "Enter a plain number such as 0.500, with at most 3 decimal places."
 

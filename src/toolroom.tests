@@ -1,33 +1,16 @@
 import calls { Edit }
 import tasks
 import test_tabs { css, open_blank_tab }
-import server/scenarios { TestClient, wait }
-import ./account { joined, sign_in_by_form, signed_in }
-import ./floor { part_used, registered, shown, taken, used }
-import ./jobs { figures, on_card, proven_hob }
-import ./listing { Listed }
-import ./main { play }
-import ./people { invited }
-import ./register { hob, set_minimum }
-import ./scrapping { as_seen }
+import server/scenarios { wait }
 import ./corrections
+import ./floor
 import ./history
-
-// Has someone in the toolroom use and sharpen a cutter once for each `(gears, ground)`.
-pub fn work(grinder: TestClient, id: Str, history: [(Int, Grind)]) {
-  for (gears, ground) in history {
-    (run_id, agreed) = (used(grinder, id, gears), left_by(shown(grinder, id), ground))
-    _ = grinder.send(Server.toolroom.sharpen(id, run_id, ground, false, agreed: agreed))
-  }
-}
-
-pub fn left_by(cutter: Listed, ground: Grind) -> Agreement {
-  Agreement { thickness: cutter.thickness - ground, minimum: cutter.minimum }
-}
-
-pub fn edge_seen(viewer: TestClient, id: Str) -> Seen<SeenEdge> {
-  edge = shown(viewer, id).edge
-  Seen.of(SeenEdge { id, run_id: edge?.id else "", gears: edge?.gears else 0 })
+import ./main { play }
+import ./scrapping
+import ./support/accounts { invited, joined, sign_in_by_form, signed_in }
+import ./support/screens { figures, on_card }
+import ./support/steps {
+  as_seen, edge_seen, part_used, proven_hob, registered, set_minimum, shown, taken, used, work,
 }
 
 test "the toolroom works through its queue, longest wait first" with scenarios, test_tabs {

@@ -5,10 +5,11 @@ import ../share/measures { Grind, Mm, Thickness }
 import ./cabinet
 import ./cutter { Cutter, Details, Place, Sharpening }
 import ./history
-import ./state { State, empty_state, handed_in_by, job_by, out_with, run_by, run_with }
+import ./state { State, empty_state }
 import ./stock
 import ./trend
 import ./wear
+import ./support/samples { handed_in_by, job_by, out_with, run_by, run_with }
 
 // Two of these are one type, and a third only looks like it.
 table Spelling | typed: Str | type_key: Str {

@@ -1,5 +1,5 @@
 import ../share/measures { Grind, Mm }
-import ./state { sharpened }
+import ./support/samples { sharpened }
 
 fn bands_of(history: [(Int, Grind)]) -> List<Band> { bands(sharpened(history).sharpenings) }
 

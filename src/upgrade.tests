@@ -1,8 +1,8 @@
 import server/backend { fake_user }
 import ./history
-import ./register { hob }
 import ./state { empty_state }
 import ./stock
+import ./support/samples { hob }
 
 const week = 168h
 const today = Moment.epoch() + week * 100

@@ -1,13 +1,14 @@
 import test_tabs { css }
 import server/scenarios { TestClient }
 import ../share/measures { Grind }
-import ./account { joined, signed_in }
 import ./cutter { Details }
-import ./floor { registered, used }
-import ./history { dots }
 import ./main { play }
 import ./register
-import ./toolroom { work }
+import ./toolroom
+import ./support/accounts { joined, signed_in }
+import ./support/samples { hob }
+import ./support/screens { dots }
+import ./support/steps { registered, used, work }
 
 // Has two hobs do short, middling and long runs, which cost 4, 2 and 3 µm for each gear.
 fn wear_two_hobs(lead: TestClient) -> Text {
@@ -20,9 +21,9 @@ fn wear_two_hobs(lead: TestClient) -> Text {
 test "the chart plots a type's runs, and says what the long ones cost" with scenarios, test_tabs {
   play(() => {
     lead = signed_in("admin")
-    hob = wear_two_hobs(lead)
-    _ = lead.send(Server.toolroom.sharpen(hob, used(lead, hob, 40), 0.8, true))
-    work(lead, hob, [(0, 0.05)])
+    id = wear_two_hobs(lead)
+    _ = lead.send(Server.toolroom.sharpen(id, used(lead, id, 40), 0.8, true))
+    work(lead, id, [(0, 0.05)])
     _ = registered("B-1", type_name: "Bevel 1/2 & more")
 
     tab = lead.open_tab("/wear")
@@ -109,7 +110,7 @@ fn findings(lead: TestClient) -> Findings {
 
 // Registers H-1, and has it do each batch: so many runs, of so many gears, with this grind.
 fn wear_in_batches(lead: TestClient, batches: [(Int, Int, Grind)]) -> Text {
-  id = lead.send(Server.register.add(Details { ..register.hob("H-1"), starting_thickness: 50 }))
+  id = lead.send(Server.register.add(Details { ..hob("H-1"), starting_thickness: 50 }))
   for (runs, gears, ground) in batches { work(lead, id, List.filled(runs, (gears, ground))) }
   id
 }

@@ -4,16 +4,16 @@ import tasks
 import test_tabs { BrowserTab, css }
 import server/scenarios { TestClient, wait }
 import ../share/measures { Grind, Mm, Thickness }
-import ./account { signed_in }
-import ./cutter { Details, Grinding }
-import ./floor { registered, shown, used }
-import ./main { play }
-import ./people { invited }
-import ./scrapping { as_seen }
-import ./toolroom { work }
 import ./corrections
-import ./history { registered_thick }
-import ./register { hob, set_minimum }
+import ./cutter { Details, Grinding }
+import ./history
+import ./main { play }
+import ./register
+import ./scrapping
+import ./toolroom
+import ./support/accounts { invited, signed_in }
+import ./support/samples { hob }
+import ./support/steps { as_seen, registered, registered_thick, set_minimum, shown, used, work }
 
 // Makes a change that a tab which has just been opened doesn't hear of for twenty seconds.
 fn unseen_by(tab: BrowserTab, change: fn()) {

@@ -1,15 +1,15 @@
 // A workshop that has been busy for ten weeks, for tests and screenshots that need a full cabinet.
 import random
-import server/scenarios { TestClient, anonymous, checkpoint, wait }
-import ../share/measures { Grind, Mm }
-import ./account { mailed_code, signed_in }
-import ./cutter { Details }
-import ./floor { part_used, shown, taken, used }
-import ./roles { Role }
-import ./people
-import ./reset
-import ./register
-import ./toolroom { left_by }
+import server/scenarios { anonymous, checkpoint, wait }
+import ../../share/measures { Grind, Mm }
+import ../cutter { Details }
+import ../people
+import ../register
+import ../reset
+import ../roles { Role }
+import ../toolroom
+import ./accounts { mailed_code, signed_in }
+import ./steps { left_by, part_used, shown, taken, used }
 
 // A type's grind is `cleanup` micrometers, plus `wear` times the cube of how long the run was.
 data Design {
