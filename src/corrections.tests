@@ -6,7 +6,7 @@ import ./scrapping
 import ./stock
 import ./toolroom
 import ./support/accounts { joined, signed_in }
-import ./support/steps { as_seen, registered, set_minimum, shown, taken, used, work }
+import ./support/steps { as_seen, registered, set_thickness, shown, taken, used, work }
 
 test "an operator corrects their own count until it's sharpened" with scenarios, test_tabs {
   play(() => {
@@ -134,7 +134,7 @@ test "whatever has become of a cutter, the toolroom can correct each job that it
     place = each("cabinet", "out", "waiting")
     if place == "out" { _ = taken(ann, id) }
     if place == "waiting" { _ = used(ann, id, 50) }
-    if each(false, true) { set_minimum(lead, id, 12) }
+    if each(false, true) { set_thickness(lead, id, minimum: 12) }
     if place != "out" and each(false, true) {
       lead.send(Server.scrapping.scrap(as_seen(lead, id), "Bent"))
     }

@@ -12,7 +12,7 @@ import ./toolroom
 import ./support/accounts { joined, signed_in }
 import ./support/screens { dots, figures, on_card }
 import ./support/steps {
-  as_seen, part_used, proven_hob, registered, set_minimum, shown, taken, used,
+  as_seen, part_used, proven_hob, registered, set_thickness, shown, taken, used,
 }
 
 fn put_back_sharp(tab: BrowserTab, gears: Str) {
@@ -193,7 +193,7 @@ test "a cutter keeps its jobs if it's scrapped, or falls below its minimum"
       and shown(ann, id).gears_left == 810
 
     tab.click("Take H-1")
-    set_minimum(lead, id, 11.501)
+    set_thickness(lead, id, minimum: 11.501)
     put_back_sharp(tab, "20")
     expect tab.is_visible("H-1 is below its minimum thickness. Hand it in instead.")
     tab.click("Hand in H-1")

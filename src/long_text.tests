@@ -1,23 +1,14 @@
 // The longest numbers, types and names have to wrap, and not push anything off the screen.
 import test_tabs { BrowserTab, css }
-import server/scenarios { TestClient, anonymous, checkpoint }
+import server/scenarios { TestClient }
 import ./cutter { Details }
 import ./main { play }
-import ./people
 import ./register
-import ./reset
-import ./support/accounts { mailed_code, signed_in }
+import ./support/accounts { invited, signed_in }
 import ./support/steps { part_used, registered, taken, used, work }
 
 const long_type = "Hob m2.5 PA20 2-start RH class AA TiAlN 80x120x32"
-
-// Someone in the toolroom, whose name is as wide as one can be.
-fn longest_named() -> TestClient {
-  since = checkpoint()
-  signed_in("admin").send(Server.people.invite("W".repeat(100), "w@example.com", :toolroom))
-  anonymous().send(Server.reset.set_password(mailed_code("w", since), "a-password"))
-  signed_in("w")
-}
+const longest_name = "W".repeat(100)
 
 fn count_within(tab: BrowserTab, target: Str, width: Int) -> Int {
   tab.bounding_boxes(target).count(box => box.x >= 0.0 and box.x + box.width <= F64(width))
@@ -27,7 +18,8 @@ test "a long type doesn't push Gears left or Take out of sight" with scenarios, 
   set_time_limit(2m)
   play(() => {
     (_, _) = (registered("H-1", type_name: long_type), registered("H-2"))
-    _ = taken(longest_named(), registered("W".repeat(24), type_name: "W".repeat(60)))
+    (worker, _) = invited("w", :toolroom, full_name: longest_name)
+    _ = taken(worker, registered("W".repeat(24), type_name: "W".repeat(60)))
     tab = signed_in(each("admin", "w")).open_tab("/")
     for width in [820, 390, 768, 900, 1_024, 1_280] {
       tab.resize(width, 900)
@@ -64,7 +56,7 @@ test "from a phone's width up, every screen fits the longest text and the larges
     with scenarios, test_tabs {
   set_time_limit(3m)
   play(() => {
-    worker = longest_named()
+    (worker, _) = invited("w", :toolroom, full_name: longest_name)
     ids = widest_cutters(worker)
     tab = worker.open_tab("/")
     addresses: List<Text> = ["/", "/toolroom", "/stock", "/wear", "/people", "/account"]
@@ -84,7 +76,7 @@ test "the longest text also fits what opens over the cabinet, and its filter"
     with scenarios, test_tabs {
   set_time_limit(2m)
   play(() => {
-    worker = longest_named()
+    (worker, _) = invited("w", :toolroom, full_name: longest_name)
     ids = widest_cutters(worker)
     (tab, width) = (worker.open_tab("/"), each(390, 820))
     tab.resize(width, 900)

@@ -1,16 +1,14 @@
 import test_tabs { css }
 import server/backend { fake_user }
-import server/saved_state
 import server/scenarios { anonymous, becomes_true }
 import ../share/measures { Mm }
 import ./cabinet
 import ./history
 import ./main { play }
-import ./roles { Role }
-import ./state { empty_state }
 import ./stock
 import ./support/accounts { joined, signed_in }
-import ./support/samples { hob }
+import ./support/samples { fake_tx, fresh, hob, register_of }
+import ./support/screens { register_by_form }
 import ./support/steps { registered, registered_thick, shown, work }
 
 test "the toolroom registers a cutter, and its mistakes are explained" with scenarios, test_tabs {
@@ -18,12 +16,7 @@ test "the toolroom registers a cutter, and its mistakes are explained" with scen
     lead = signed_in("admin")
     _ = lead.send(Server.register.add(hob("H-10")))
     tab = lead.open_tab("/")
-    tab.click("Register a cutter")
-    tab.type("Number", " h-10")
-    tab.type("Type", "Hob m3 ")
-    tab.type("Starting thickness (mm)", "9.5")
-    tab.type("Minimum thickness (mm)", "14.25")
-    tab.click("Register")
+    register_by_form(tab, " h-10", type_name: "Hob m3 ", starting: "9.5", minimum: "14.25")
     expect tab.is_visible("Another cutter already has that number.")
 
     tab.type("Number", "H-9")
@@ -195,12 +188,7 @@ test "extra spaces don't make another number or another type" with scenarios, te
   play(() => {
     (_, lead) = (registered("H 1"), signed_in("admin"))
     tab = lead.open_tab("/")
-    tab.click("Register a cutter")
-    tab.type("Number", each("h  1", "h\u{a0}1"))
-    tab.type("Type", "HOB   M2")
-    tab.type("Starting thickness (mm)", "12")
-    tab.type("Minimum thickness (mm)", "10")
-    tab.click("Register")
+    register_by_form(tab, each("h  1", "h\u{a0}1"), type_name: "HOB   M2")
     expect tab.is_visible("Another cutter already has that number.")
 
     tab.type("Number", "H1")
@@ -226,24 +214,15 @@ test "an edit drops extra spaces too, and adding some is no change" with scenari
   })
 }
 
-// Cutters as an earlier release may have saved them, with ids from "0".
-fn saved_earlier(all: [Details]) -> State {
-  var db = empty_state()
-  for i, details in all { db.cutters.insert("{i}", Cutter { details }) }
-  db
-}
-
-fn toolroom_tx() -> Tx {
-  saved_state.fake_tx("tess", Moment.epoch(), Role.toolroom.rank())
-}
-
 fn names_in(db: State) -> List<Text> {
   db.cutters.all().values().map(it => "{it.details.number}: {it.details.type_name}")
 }
 
 test "extra spaces that are already saved stay until that cutter is edited" {
   (single, double) = (hob("H 1"), hob("H  1", type_name: "Hob  m2"))
-  var db = saved_earlier([single, double, hob("H  2", type_name: "Hob  m2")]), tx = toolroom_tx()
+  other = hob("H  2", type_name: "Hob  m2")
+  var db = register_of([single, double, other].map(details => Cutter { details }))
+  var tx = fake_tx("tess")
   expect stock.by_type(fake_user("ann"), db, Moment.epoch()).size == 2
 
   // Of a pair, the one with extra spaces needs a new number, and the other is edited as usual.
@@ -256,7 +235,7 @@ test "extra spaces that are already saved stay until that cutter is edited" {
 
 test "a number that's already saved with extra spaces can't be given to another cutter" {
   (double, other) = (hob("H  1"), hob("H 2"))
-  var db = saved_earlier([double, other]), tx = toolroom_tx()
+  var db = register_of([double, other].map(details => Cutter { details })), tx = fake_tx("tess")
   typed = hob(each("H  1", "h 1", "H\u{a0}1"))
   expect add(edit db, edit tx, typed) fails calls.CallError(e) and e.field == "number"
   expect update(edit db, edit tx, "1", Edit.of(other, typed)) fails calls.CallError(e)
@@ -268,7 +247,7 @@ test "a number that's already saved with extra spaces can't be given to another 
 }
 
 test "a new cutter doesn't take extra spaces from its type's earlier spelling" {
-  var db = saved_earlier([hob("H-1", type_name: "Hob  m2")]), tx = toolroom_tx()
+  var db = register_of([fresh("H-1", type_name: "Hob  m2")]), tx = fake_tx("tess")
   _ = add(edit db, edit tx, hob("H-2", type_name: "Hob  m2"))
   expect names_in(db).sorted() == ["H-1: Hob  m2", "H-2: Hob m2"]
 }
@@ -308,12 +287,7 @@ test "the limit on a number's length counts a character that would be dropped"
   play(() => {
     lead = signed_in("admin")
     tab = lead.open_tab("/")
-    tab.click("Register a cutter")
-    tab.type("Number", "W".repeat(24) + "\u{200b}")
-    tab.type("Type", "Hob m2")
-    tab.type("Starting thickness (mm)", "12")
-    tab.type("Minimum thickness (mm)", "10")
-    tab.click("Register")
+    register_by_form(tab, "W".repeat(24) + "\u{200b}")
     expect tab.texts(css(".field-error")) == ["Enter a number of up to 24 characters."]
 
     tab.type("Number", "W".repeat(23) + "\u{200b}")
@@ -325,7 +299,7 @@ test "the limit on a number's length counts a character that would be dropped"
 test "invisible characters that are already saved stay until that cutter is edited" {
   (plain, twin) = (hob("H-1"), hob("H-1\u{200b}"))
   lone = hob("H-2\u{200b}", type_name: "Hob\u{2060} m2")
-  var db = saved_earlier([plain, twin, lone]), tx = toolroom_tx()
+  var db = register_of([plain, twin, lone].map(details => Cutter { details })), tx = fake_tx("tess")
   expect add(edit db, edit tx, hob("H-2")) fails calls.CallError(e) and e.field == "number"
   expect update(edit db, edit tx, "1", Edit.of(twin, twin)) fails calls.CallError(e)
     and e.field == "number"
@@ -357,7 +331,7 @@ fn chars_with(property: Str) -> List<Char> {
 }
 
 fn is_number_refused(db: State, id: Str?, number: Number) -> Bool {
-  var after = copy db, tx = toolroom_tx()
+  var after = copy db, tx = fake_tx("tess")
   {
     match id {
       none => _ = add(edit after, edit tx, hob(number))
@@ -375,12 +349,12 @@ test "no cutter is given a number that differs from another's only by invisible 
   set_time_limit(2m)
   for c in chars_with(each("Cf", "Cc", "Default_Ignorable_Code_Point")) {
     for twin in ["{c}H 1", "H {c} 1", "H 1{c}{c}"] {
-      db = saved_earlier([hob("H 1"), hob("H 2")])
+      db = register_of([fresh("H 1"), fresh("H 2")])
       expect is_number_refused(db, none, twin) and is_number_refused(db, "1", twin)
     }
 
     // That holds if it's the saved number that has them, even beside another of its kind.
-    db = saved_earlier([hob("H{c} 1"), hob("H 2"), hob("H {c}1")])
+    db = register_of([fresh("H{c} 1"), fresh("H 2"), fresh("H {c}1")])
     expect is_number_refused(db, none, "H 1") and is_number_refused(db, "1", "H 1")
     expect is_number_refused(db, "2", "H 1") and not is_number_refused(db, "2", "H 3{c}")
   }
@@ -388,7 +362,7 @@ test "no cutter is given a number that differs from another's only by invisible 
 
 test "every format and control character is dropped, wherever it is" {
   for c in chars_with(each("Cf", "Cc")) {
-    var db = empty_state(), tx = toolroom_tx()
+    var db = register_of([]), tx = fake_tx("tess")
     _ = add(edit db, edit tx, hob("{c}H{c}-1 {c}", type_name: "W{c}älz {c} m2.5 20°{c}"))
     expect names_in(db) == ["H-1: Wälz m2.5 20°"]
   }

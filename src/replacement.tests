@@ -3,19 +3,9 @@ import ../share/measures { Grind, Mm, Thickness }
 import ./cabinet
 import ./cutter { Cutter, Details }
 import ./listing { Listed }
-import ./state { empty_state }
-import ./support/samples { handed_in_by, hob, out_with, run_by, sharpened }
-
-// The ids are in the order of this list.
-fn register_of(all: [Cutter]) -> State {
-  var db = empty_state()
-  for i, saved in all { db.cutters.insert(i.zero_pad(3), saved) }
-  db
-}
+import ./support/samples { fresh, handed_in_by, hob, out_with, register_of, run_by, sharpened }
 
 fn chosen_from(all: [Cutter]) -> Text? { choose(register_of(all), "hob m2")?.number }
-
-fn fresh(number: Str) -> Cutter { Cutter { details: hob(number) } }
 
 // It had 2 mm to spare before this grind.
 fn ground_by(ground: Grind, number: Str) -> Cutter {

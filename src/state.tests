@@ -3,10 +3,10 @@
 import ../share/measures { Grind }
 import ./cutter { Details, Job, Loan, Place, Wait }
 import ./support/samples {
-  fresh, handed_in_by, hob, job_by, loan_to, out_with, run_by, run_with, sharpened,
+  fake_tx, fresh, handed_in_by, hob, job_by, loan_to, out_with, run_by, run_with, sharpened,
 }
 
-const scrapped = Cutter { ..fresh, scrapped_for: "Cracked" }
+const scrapped = Cutter { ..fresh(), scrapped_for: "Cracked" }
 const waiting = handed_in_by("ann").place
 
 // Only this module can make a State, since its log is read-only elsewhere.
@@ -14,16 +14,10 @@ pub fn empty_state() -> State { State {} }
 
 // A `hob` with these jobs on its edge.
 fn after_jobs(jobs: List<Job>, place: Place) -> Cutter {
-  Cutter { ..fresh, edge: run_with(jobs), place }
+  Cutter { ..fresh(), edge: run_with(jobs), place }
 }
 
 fn entry_by(user_id: Str) -> Entry { Entry { event: :taken, user_id, at: Moment.epoch() } }
-
-// Tess is in the toolroom, and everyone else is an operator.
-fn fake_tx(user_id: Str) -> saved_state.Tx {
-  role: Role = if user_id == "tess" { :toolroom } else { :operator }
-  saved_state.fake_tx(user_id, Moment.epoch(), role.rank())
-}
 
 // Returns the name of the rule that stops `user_id` from making this edit, if one does.
 fn broken_by(user_id: Str, before: State, make_edit: fn(edit State)) -> Text? {
@@ -49,13 +43,13 @@ test "only the toolroom can set someone else's name" {
 }
 
 test "only the toolroom records thickness" {
-  var thicker = copy fresh, lenient = copy fresh
+  var thicker = fresh(), lenient = fresh()
   thicker.details.starting_thickness = 13
   lenient.details.minimum_thickness = 1
   (was, now) = each<(Cutter?, Cutter)>(
-    (none, fresh),
-    (fresh, thicker),
-    (fresh, lenient),
+    (none, fresh()),
+    (fresh(), thicker),
+    (fresh(), lenient),
     (handed_in_by("ann"), sharpened([(100, 0.2)])),
     (sharpened([(100, 0.2)]), sharpened([(100, 0.1)])),
   )
@@ -64,7 +58,7 @@ test "only the toolroom records thickness" {
 }
 
 test "only the toolroom scraps or restores a cutter" {
-  (was, now) = each((fresh, scrapped), (scrapped, fresh))
+  (was, now) = each((fresh(), scrapped), (scrapped, fresh()))
   expect rule_against("tess", was, now) is none
   expect rule_against("ann", was, now) == "only the toolroom scraps or restores a cutter"
 }
@@ -73,7 +67,7 @@ const taking_rule = "a cutter is only taken when it's ready, and in one's own na
 
 test "a cutter is only taken when it's ready" {
   taker = each("bo", "tess")
-  expect rule_against(taker, fresh, out_with(taker)) is none
+  expect rule_against(taker, fresh(), out_with(taker)) is none
   expect rule_against(taker, each(out_with("ann"), handed_in_by("ann")), out_with(taker))
     == taking_rule
 
@@ -82,13 +76,13 @@ test "a cutter is only taken when it's ready" {
 }
 
 test "a cutter is only taken in one's own name" {
-  expect rule_against(each("bo", "tess"), fresh, out_with("ann")) == taking_rule
+  expect rule_against(each("bo", "tess"), fresh(), out_with("ann")) == taking_rule
   expect rule_against("tess", none, out_with("tess")) == taking_rule
 }
 
 test "only its operator or the toolroom can change a job" {
   (was, now) = each(
-    (out_with("ann"), fresh),
+    (out_with("ann"), fresh()),
     (out_with("ann"), handed_in_by("ann")),
     (handed_in_by("ann"), handed_in_by("ann", gears: 5)),
   )
@@ -115,7 +109,7 @@ test "a used cutter waits until it's sharpened" {
   expect rule_against(
     "tess",
     handed_in_by("ann"),
-    each(fresh, part_used, requeued, sharpened([(999, 0.2)])),
+    each(fresh(), part_used, requeued, sharpened([(999, 0.2)])),
   ) == "a used cutter waits until it's sharpened"
 }
 
@@ -160,7 +154,7 @@ test "only the toolroom calls a cutter in, and only with gears on its edge" {
   expect rule_against("tess", part_used, handed_in_by("ann")) is none
   expect rule_against("ann", part_used, handed_in_by("ann")) == rule
 
-  unfit = each(fresh, after_jobs([job_by("ann", gears: 0)], :cabinet), Cutter {
+  unfit = each(fresh(), after_jobs([job_by("ann", gears: 0)], :cabinet), Cutter {
     ..part_used,
     scrapped_for: "Lost",
   })
@@ -169,7 +163,7 @@ test "only the toolroom calls a cutter in, and only with gears on its edge" {
 }
 
 test "a cutter that wasn't taken can't be handed in" {
-  expect rule_against(each("ann", "tess"), fresh, handed_in_by("ann")) == edge_rule
+  expect rule_against(each("ann", "tess"), fresh(), handed_in_by("ann")) == edge_rule
   expect rule_against("tess", none, handed_in_by("ann")) == edge_rule
 }
 
@@ -198,7 +192,7 @@ test "a job isn't lost or doubled as its cutter is taken, put back, scrapped or 
   part_used = after_jobs([job], :cabinet)
   (was, now) = each(
     (part_used, out),
-    (after_jobs([job], out.place), fresh),
+    (after_jobs([job], out.place), fresh()),
     (part_used, scrapped),
     (part_used, after_jobs([job, job], :cabinet)),
     (handed_in_by("ann"), Cutter { ..sharpened([(100, 0.2)]), edge: part_used.edge }),
@@ -220,9 +214,9 @@ test "a past run can be corrected, but keeps its jobs" {
 test "a past run is never made up or removed" {
   once = sharpened([(100, 0.2)])
   (was, now) = each<(Cutter?, Cutter)>(
-    (once, fresh),
+    (once, fresh()),
     (none, once),
-    (fresh, once),
+    (fresh(), once),
     (out_with("ann"), once),
     (handed_in_by("ann"), Cutter { ..handed_in_by("ann"), sharpenings: once.sharpenings }),
   )
@@ -231,7 +225,7 @@ test "a past run is never made up or removed" {
 
 test "no two cutters have the same number" {
   var before = State {}
-  before.cutters.insert("1", fresh)
+  before.cutters.insert("1", fresh())
   before.cutters.insert("2", Cutter { details: hob("H-2") })
   (id, rule) = (each("2", "new"), "no two cutters have the same number")
   (number, broken) = each<(Str, Text?)>(("H-3", none), ("H-1", rule), (" h-1 ", rule))
@@ -242,7 +236,7 @@ test "no two cutters have the same number" {
 }
 
 test "no number or type is newly saved with extra spaces" {
-  (was, rule) = (each<Cutter?>(none, fresh), "no number or type is newly saved with extra spaces")
+  (was, rule) = (each<Cutter?>(none, fresh()), "no number or type is newly saved with extra spaces")
   (name, broken) = each<(Str, Text?)>(
     ("H 1 a", none),
     ("H  1", rule),
@@ -265,7 +259,7 @@ test "a cutter that already has extra spaces can be used, but can't keep them th
 test "no number or type is newly saved with a format or control character" {
   name = each("H-1\u{200b}", "H\u{ad}-1", "\u{7}H-1", "H-1\u{feff}")
   details = each(hob(name), hob("H-1", type_name: name))
-  expect rule_against("tess", each<Cutter?>(none, fresh), Cutter { details })
+  expect rule_against("tess", each<Cutter?>(none, fresh()), Cutter { details })
     == "no number or type is newly saved with a format or control character"
 
   // A cutter that already has one can still be used.
@@ -273,8 +267,8 @@ test "no number or type is newly saved with a format or control character" {
 }
 
 test "a minimum is never more than the starting thickness" {
-  was = each<Cutter?>(none, fresh)
-  var now = copy fresh
+  was = each<Cutter?>(none, fresh())
+  var now = fresh()
   now.details.starting_thickness = 10
   expect rule_against("tess", was, now) is none
   now.details.minimum_thickness = 10.001
@@ -292,12 +286,12 @@ test "a cutter always has some metal left" {
 }
 
 test "a cutter is never deleted" {
-  expect rule_against("tess", fresh, none) == "a cutter is never deleted"
+  expect rule_against("tess", fresh(), none) == "a cutter is never deleted"
 }
 
 test "every change to a cutter is logged" {
   expect broken_by("tess", State {}, after => {
-    after.cutters.insert("1", fresh)
+    after.cutters.insert("1", fresh())
     if each(false, true) { after.log.insert(("another", "entry"), entry_by("tess")) }
   }) == "every change to a cutter is logged"
 }

@@ -9,7 +9,9 @@ import ./main { play }
 import ./scrapping
 import ./toolroom
 import ./support/accounts { joined, signed_in }
-import ./support/steps { as_seen, edge_seen, part_used, registered, set_minimum, taken, used, work }
+import ./support/steps {
+  as_seen, edge_seen, part_used, registered, set_thickness, taken, used, work,
+}
 
 // The pace of these jobs, which are each `(weeks ago, gears)`.
 fn pace(jobs: [(Int, Int)]) -> Int? {
@@ -215,7 +217,7 @@ test "a type has none left if its only cutter is out and below its minimum"
     wait(week * 13)
     lead = signed_in("admin")
     _ = taken(lead, id)
-    set_minimum(lead, id, 12)
+    set_thickness(lead, id, minimum: 12)
     expect rows(lead.open_tab("/stock")) == ["Hob m2 | 0 | 0 | 0 | – | None left"]
   })
 }

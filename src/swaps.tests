@@ -14,7 +14,9 @@ import ./toolroom
 import ./support/accounts { joined, signed_in }
 import ./support/samples { hob }
 import ./support/screens { on_card }
-import ./support/steps { part_used, proven_hob, registered_thick, set_minimum, shown, taken, used }
+import ./support/steps {
+  part_used, proven_hob, registered_thick, set_thickness, shown, taken, used,
+}
 
 // Everything that's saved about these cutters, including their logs.
 fn records(ids: [Text]) -> List<History> {
@@ -284,7 +286,7 @@ test "a cutter that has fallen below its minimum can be swapped" with scenarios 
   play(() => {
     (id, _, ann) = (proven_hob(), registered_thick("H-2"), joined("ann"))
     job_id = taken(ann, id)
-    set_minimum(signed_in("admin"), id, 11.501)
+    set_thickness(signed_in("admin"), id, minimum: 11.501)
     expect ann.send(Server.floor.swap(id, job_id, 20, ""))?.number == "H-2"
     expect jobs_on(ann, id) == ["ann 20"] and held_by(ann) == ["H-2"]
   })

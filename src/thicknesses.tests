@@ -1,5 +1,5 @@
 // How the page reads and writes a thickness or a grind, which is the same in every language.
-import test_tabs { BrowserTab, css, open_blank_tab }
+import test_tabs { css }
 import server/scenarios { becomes_true }
 import ../share/measures { Mm, Thickness }
 import ./cabinet
@@ -7,34 +7,18 @@ import ./cutter { Details }
 import ./main { play }
 import ./register
 import ./toolroom
-import ./support/accounts { sign_in_by_form, signed_in }
+import ./support/accounts { lead_speaking, signed_in }
 import ./support/samples { hob }
-import ./support/steps { registered, set_minimum, shown, taken, used }
+import ./support/screens { register_by_form }
+import ./support/steps { registered, set_thickness, shown, taken, used }
 
 const unreadable = "Enter a plain number such as 0.500, with at most 3 decimal places."
-
-fn lead_speaking(language: Str, address: Str) -> BrowserTab {
-  tab = open_blank_tab()
-  tab.set_language(language)
-  tab.visit(address)
-  sign_in_by_form(tab, "admin", "a-password")
-  tab
-}
-
-fn register_at(tab: BrowserTab, starting: Str, minimum: Str) {
-  tab.click("Register a cutter")
-  tab.type("Number", "H-1")
-  tab.type("Type", "Hob m2")
-  tab.type("Starting thickness (mm)", starting)
-  tab.type("Minimum thickness (mm)", minimum)
-  tab.click("Register")
-}
 
 test "every form takes three decimals after a comma or a point, in any language"
     with scenarios, test_tabs {
   play(() => {
     (tab, lead) = (lead_speaking(each("en-US", "de-DE", "it-IT", "fr-FR"), "/"), signed_in("admin"))
-    register_at(tab, "14,125", "10.000")
+    register_by_form(tab, "H-1", starting: "14,125", minimum: "10.000")
     cutters = lead.send(Server.cabinet.list()).cutters
     expect cutters.map(it => "{it.thickness} {it.minimum}") == ["14.125 10.000"]
 
@@ -79,7 +63,7 @@ test "a thickness with a thousands separator, or over the limit, is refused"
       ("", "This is required."),
     )
 
-    register_at(tab, typed, "0.5")
+    register_by_form(tab, "H-1", starting: typed, minimum: "0.5")
     expect tab.texts(css(".field-error")) == [message]
     expect tab.value("Starting thickness (mm)") == typed
     expect signed_in("admin").send(Server.cabinet.list()).cutters.is_empty()
@@ -185,7 +169,7 @@ test "someone else's edit shows in an open form, beside a thickness that has bee
     tab = lead_speaking("de-DE", "/cutters/{id}")
     tab.click("Edit")
     tab.type("Starting thickness (mm)", "14,125")
-    set_minimum(lead, id, 9.5)
+    set_thickness(lead, id, minimum: 9.5)
     expect becomes_true(15s, () => tab.value("Minimum thickness (mm)") == "9.500")
 
     // The first press only points the change out.

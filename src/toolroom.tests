@@ -1,16 +1,16 @@
 import calls { Edit }
 import tasks
-import test_tabs { css, open_blank_tab }
+import test_tabs { css }
 import server/scenarios { wait }
 import ./corrections
 import ./floor
 import ./history
 import ./main { play }
 import ./scrapping
-import ./support/accounts { invited, joined, sign_in_by_form, signed_in }
+import ./support/accounts { invited, joined, lead_speaking, signed_in }
 import ./support/screens { figures, on_card }
 import ./support/steps {
-  as_seen, edge_seen, part_used, proven_hob, registered, set_minimum, shown, taken, used, work,
+  as_seen, edge_seen, part_used, proven_hob, registered, set_thickness, shown, taken, used, work,
 }
 
 test "the toolroom works through its queue, longest wait first" with scenarios, test_tabs {
@@ -118,11 +118,9 @@ test "a grind is counted once, even if the server crashes or its disk fails" wit
 test "the form shows what a grind leaves, however the grinder writes a decimal"
     with scenarios, test_tabs {
   play(() => {
-    (id, lead, tab) = (registered("H-1"), signed_in("admin"), open_blank_tab())
+    (id, lead) = (registered("H-1"), signed_in("admin"))
     _ = used(lead, id, 100)
-    tab.set_language("de-DE")
-    tab.visit("/toolroom")
-    sign_in_by_form(tab, "admin", "a-password")
+    tab = lead_speaking("de-DE", "/toolroom")
     tab.type("Ground off H-1 (mm)", each("0,25", "0.25", " 0,250 "))
     expect tab.texts(css("output strong")) == ["Leaves 11.750 mm"]
     tab.click("Record sharpening H-1")
@@ -174,7 +172,7 @@ test "the toolroom lists just the cutters that it can call in, most gears first"
     _ = part_used(ann, ids[2], 1)
     work(lead, ids[3], [(0, 0.1)])
     _ = part_used(ann, ids[3], 5)
-    set_minimum(lead, ids[3], 12)
+    set_thickness(lead, ids[3], minimum: 12)
     _ = taken(ann, ids[4])
     _ = ann.send(Server.corrections.recount(ids[5], jobs[5], Edit.of(30, 0)))
     lead.send(Server.scrapping.scrap(as_seen(lead, ids[6]), "Lost"))

@@ -5,11 +5,10 @@ import ../share/measures { Grind, Mm, Thickness }
 import ./cabinet
 import ./cutter { Cutter, Details, Place, Sharpening }
 import ./history
-import ./state { State, empty_state }
 import ./stock
 import ./trend
 import ./wear
-import ./support/samples { handed_in_by, job_by, out_with, run_by, run_with }
+import ./support/samples { handed_in_by, job_by, out_with, register_of, run_by, run_with }
 
 // Two of these are one type, and a third only looks like it.
 table Spelling | typed: Str | type_key: Str {
@@ -66,11 +65,7 @@ fn saved_as(number: Int, drawn: Drawn) -> Cutter {
 }
 
 // The ids aren't in the order of the numbers, since 10 comes before 2.
-fn register_of(all: [Drawn]) -> State {
-  var db = empty_state()
-  for i, drawn in all { db.cutters.insert("{i}", saved_as(i, drawn)) }
-  db
-}
+fn all_saved(all: [Drawn]) -> List<Cutter> { List.filled_by(all.size, i => saved_as(i, all[i])) }
 
 data Left { sharpenings: Int?, gears: Int?, is_borrowed: Bool = false }
 
@@ -104,7 +99,7 @@ fn counted(cutters: [Drawn]) -> List<DrawnRun> {
 }
 
 test "the cabinet lists each cutter's estimate, and its total is their sum" (all: List<Drawn>) {
-  shown = cabinet.list(fake_user("ann"), register_of(all))
+  shown = cabinet.list(fake_user("ann"), register_of(all_saved(all)))
   expected = all.map(drawn => modeled(drawn, all))
   expect shown.cutters.map(it => it.id) == List.filled_by(all.size, i => "{i}")
   expect shown.cutters.map(it => Left {
@@ -118,7 +113,7 @@ test "the cabinet lists each cutter's estimate, and its total is their sum" (all
 }
 
 test "a cutter's screen agrees with its row in the cabinet" (all: List<Drawn>) {
-  (ann, db) = (fake_user("ann"), register_of(all))
+  (ann, db) = (fake_user("ann"), register_of(all_saved(all)))
   for row in cabinet.list(ann, db).cutters {
     screen = history.of_cutter(ann, db, row.id)
     expect screen.cutter == row
@@ -128,7 +123,7 @@ test "a cutter's screen agrees with its row in the cabinet" (all: List<Drawn>) {
 }
 
 test "the stock has each type once, with the sum of its cutters' estimates" (all: List<Drawn>) {
-  supplies = stock.by_type(fake_user("ann"), register_of(all), Moment.epoch())
+  supplies = stock.by_type(fake_user("ann"), register_of(all_saved(all)), Moment.epoch())
   type_keys = supplies.map(supply => supply.name.trim().lower_ascii())
   expect type_keys.sorted() == Set.of(all.map(it => "{it.spelling.type_key}")).keys().sorted()
   for i, supply in supplies {
@@ -150,7 +145,11 @@ test "the stock has each type once, with the sum of its cutters' estimates" (all
 test "after a quiet year, just the types that have run out and aren't retired have no weeks left" (
   all: List<Drawn>,
 ) {
-  for supply in stock.by_type(fake_user("ann"), register_of(all), Moment.epoch() + 24h * 365) {
+  for supply in stock.by_type(
+    fake_user("ann"),
+    register_of(all_saved(all)),
+    Moment.epoch() + 24h * 365,
+  ) {
     cutters = of_type(all, supply.name.trim().lower_ascii())
     was_used =
       cutters.any(it => not it.runs.is_empty() or not it.edge.is_empty() or it.place is :waiting)
@@ -169,7 +168,7 @@ test "after a quiet year, just the types that have run out and aren't retired ha
 test "the chart, the list of types and the advice all follow the type's own runs" (
   all: List<Drawn>,
 ) {
-  (ann, db) = (fake_user("ann"), register_of(all))
+  (ann, db) = (fake_user("ann"), register_of(all_saved(all)))
   for spelling in Spelling.all {
     cutters = of_type(all, spelling.type_key)
     sharpenings = cutters.flat_map(drawn => saved_as(0, drawn).sharpenings)

@@ -1,8 +1,7 @@
 import server/backend { fake_user }
 import ./history
-import ./state { empty_state }
 import ./stock
-import ./support/samples { hob }
+import ./support/samples { hob, register_of }
 
 const week = 168h
 const today = Moment.epoch() + week * 100
@@ -43,9 +42,8 @@ test "a cutter that an earlier release saved keeps its thickness, its estimate a
     (:out(run.loan), 840, 12),
     (:waiting(run), 720, 17),
   )
-  var db = empty_state()
-  db.cutters.insert("1", old_cutter(place).upgraded())
-  shown = history.of_cutter(fake_user("ann"), db, "1").cutter
+  db = register_of([old_cutter(place).upgraded()])
+  shown = history.of_cutter(fake_user("ann"), db, "0").cutter
   expect shown.thickness == 11.5 and shown.sharpenings_left == 6 and shown.gears_left == gears_left
   expect stock.by_type(fake_user("ann"), db, today)[0].gears_per_week == pace
 }

@@ -13,7 +13,7 @@ import ./scrapping
 import ./toolroom
 import ./support/accounts { invited, signed_in }
 import ./support/samples { hob }
-import ./support/steps { as_seen, registered, registered_thick, set_minimum, shown, used, work }
+import ./support/steps { as_seen, registered, registered_thick, set_thickness, shown, used, work }
 
 // Makes a change that a tab which has just been opened doesn't hear of for twenty seconds.
 fn unseen_by(tab: BrowserTab, change: fn()) {
@@ -22,11 +22,6 @@ fn unseen_by(tab: BrowserTab, change: fn()) {
   change()
   wait(2s)
   expect tab.screen() == before
-}
-
-fn set_starting(tess: TestClient, id: Str, starting_thickness: Thickness) {
-  was = tess.send(Server.history.of_cutter(id)).details
-  _ = tess.send(Server.register.update(id, Edit.of(was, Details { ..was, starting_thickness })))
 }
 
 fn set_first_grind(tess: TestClient, id: Str, ground: Grind) {
@@ -79,7 +74,7 @@ test "a grind from a screen that's behind doesn't wear a cutter out unasked"
     _ = used(lead, id, 100)
     tab = lead.open_tab(each<Text>("/toolroom", "/cutters/{id}"))
     tab.type("Ground off H-1 (mm)", "0.3")
-    unseen_by(tab, () => set_starting(tess, id, 10.2))
+    unseen_by(tab, () => set_thickness(tess, id, starting: 10.2))
     tab.click("Record sharpening H-1")
     expect shown(tess, id).status is :waiting and shown(tess, id).thickness == 10.2
     expect says_it_changed(tab) and tab.value("Ground off H-1 (mm)") == "0.3"
@@ -98,7 +93,7 @@ test "a grind from a screen that's behind reports the thickness that was saved"
     _ = used(lead, id, 100)
     tab = lead.open_tab("/toolroom")
     tab.type("Ground off H-1 (mm)", "0.3")
-    unseen_by(tab, () => set_starting(tess, id, 13))
+    unseen_by(tab, () => set_thickness(tess, id, starting: 13))
     tab.click("Record sharpening H-1")
     expect tab.is_visible("H-1 is now 12.700 mm thick.") and shown(tess, id).thickness == 12.7
   })
@@ -115,7 +110,7 @@ test "a grind goes by a thickness that's corrected while its question is open"
     expect asks_about(tab, 9.5, 10)
 
     (starting, left) = each<(Thickness, Mm)>((14, 11.5), (11, 8.5))
-    set_starting(tess, id, starting)
+    set_thickness(tess, id, starting: starting)
     wait(10s)
     tab.click("Record it")
     if left < 10 {
@@ -197,8 +192,8 @@ fn enter_change(tab: BrowserTab, figure: Figure, taken: Mm) -> Text {
 
 fn give_spare(tess: TestClient, id: Str, figure: Figure, given: Mm) {
   match figure {
-    :starting => set_starting(tess, id, 14 + given)
-    :minimum => set_minimum(tess, id, 10 - given)
+    :starting => set_thickness(tess, id, starting: 14 + given)
+    :minimum => set_thickness(tess, id, minimum: 10 - given)
     else => set_first_grind(tess, id, 2 - given)
   }
 }
@@ -266,7 +261,7 @@ test "a grind asks even if someone else has just worn the cutter out" with scena
     _ = used(lead, id, 100)
     tab = lead.open_tab("/toolroom")
     tab.type("Ground off H-1 (mm)", "0.3")
-    unseen_by(tab, () => set_minimum(tess, id, 11.8))
+    unseen_by(tab, () => set_thickness(tess, id, minimum: 11.8))
     tab.click("Record sharpening H-1")
     expect says_it_changed(tab) and shown(tess, id).thickness == 11.5
     tab.click("Record sharpening H-1")

@@ -1,5 +1,5 @@
 // People for a scene. Each has the address NAME@example.com, and the password "a-password".
-import test_tabs { BrowserTab }
+import test_tabs { BrowserTab, open_blank_tab }
 import server/scenarios {
   Checkpoint, TestClient, anonymous, as_user, becomes_true, checkpoint, last_as_reply,
 }
@@ -14,10 +14,11 @@ pub fn signed_in(name: Str) -> TestClient {
   as_user(name).with_login(anonymous().post_call(signing_in))
 }
 
-// Returns someone who has accepted the lead's invitation, and their account's id.
-pub fn invited(name: Str, role: Role = :operator) -> (TestClient, Text) {
+// Returns someone who has accepted the lead's invitation, and their account's id. They're shown as
+// `name` unless they have a `full_name`.
+pub fn invited(name: Str, role: Role = :operator, full_name: Str? = none) -> (TestClient, Text) {
   (lead, since) = (signed_in("admin"), checkpoint())
-  lead.send(Server.people.invite(name, "{name}@example.com", role))
+  lead.send(Server.people.invite(full_name else name, "{name}@example.com", role))
   anonymous().send(Server.reset.set_password(mailed_code(name, since), "a-password"))
   (signed_in(name), id_of(lead, name))
 }
@@ -42,4 +43,13 @@ pub fn sign_in_by_form(tab: BrowserTab, name: Str, password: Str) {
   tab.type("Email", "{name}@example.com")
   tab.type("Password", password)
   tab.click("Sign in")
+}
+
+// The lead's page, in a browser that's set to this language.
+pub fn lead_speaking(language: Str, address: Str) -> BrowserTab {
+  tab = open_blank_tab()
+  tab.set_language(language)
+  tab.visit(address)
+  sign_in_by_form(tab, "admin", "a-password")
+  tab
 }

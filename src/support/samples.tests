@@ -1,13 +1,19 @@
-// Cutters as they're saved, for tests that need no server.
+// Cutters as they're saved, and a State to hold them, for tests that need no server.
+import server/saved_state
 import ../../share/measures { Grind }
 import ../cutter { Cutter, Details, Job, Loan, Number, Run, Sharpening, TypeName, Wait }
+import ../roles { Role }
+import ../state { State, empty_state }
 
 // A cutter with 2 mm to grind away.
 pub fn hob(number: Number, type_name: TypeName = "Hob m2") -> Details {
   Details { number, type_name, starting_thickness: 12, minimum_thickness: 10 }
 }
 
-pub const fresh = Cutter { details: hob("H-1") }
+// A `hob` that has never been used.
+pub fn fresh(number: Number = "H-1", type_name: TypeName = "Hob m2") -> Cutter {
+  Cutter { details: hob(number, type_name: type_name) }
+}
 
 pub fn loan_to(operator_id: Str) -> Loan {
   Loan { job_id: "job", operator_id, taken_at: Moment.epoch() }
@@ -24,12 +30,12 @@ pub fn run_by(operator_id: Str, gears: Int = 100) -> Run {
 }
 
 pub fn out_with(operator_id: Str) -> Cutter {
-  Cutter { ..fresh, place: :out(loan_to(operator_id)) }
+  Cutter { ..fresh(), place: :out(loan_to(operator_id)) }
 }
 
 pub fn handed_in_by(operator_id: Str, gears: Int = 100) -> Cutter {
   wait = Wait { since: Moment.epoch(), was_called_in: false }
-  Cutter { ..fresh, edge: run_by(operator_id, gears: gears), place: :waiting(wait) }
+  Cutter { ..fresh(), edge: run_by(operator_id, gears: gears), place: :waiting(wait) }
 }
 
 // A `hob` that's back in the cabinet, with one sharpening for each `(gears, ground)`.
@@ -42,5 +48,18 @@ pub fn sharpened(history: [(Int, Grind)]) -> Cutter {
     at: Moment.epoch(),
   })
 
-  Cutter { ..fresh, sharpenings }
+  Cutter { ..fresh(), sharpenings }
+}
+
+// The ids count up from "0". No rule is checked, so these may be as an earlier release saved them.
+pub fn register_of(cutters: [Cutter]) -> State {
+  var db = empty_state()
+  for i, saved in cutters { db.cutters.insert("{i}", saved) }
+  db
+}
+
+// Tess is in the toolroom, and everyone else is an operator.
+pub fn fake_tx(user_id: Str) -> saved_state.Tx {
+  role: Role = if user_id == "tess" { :toolroom } else { :operator }
+  saved_state.fake_tx(user_id, Moment.epoch(), role.rank())
 }

@@ -1,4 +1,4 @@
-// Reading what a screen shows.
+// Reading what a screen shows, and filling in its forms.
 import test_tabs { BrowserTab, css }
 
 // On a cutter's screen: gears left, sharpenings left, thickness, minimum and gears cut.
@@ -12,4 +12,20 @@ pub fn dots(tab: BrowserTab, class: Str) -> List<Text> {
     dot = css("circle:nth-child({i + 1} of .{class})")
     "{tab.attribute(dot, "cx") else "?"} {tab.attribute(dot, "cy") else "?"}"
   })
+}
+
+// From the cabinet.
+pub fn register_by_form(
+  tab: BrowserTab,
+  number: Str,
+  type_name: Str = "Hob m2",
+  starting: Str = "12",
+  minimum: Str = "10",
+) {
+  tab.click("Register a cutter")
+  tab.type("Number", number)
+  tab.type("Type", type_name)
+  tab.type("Starting thickness (mm)", starting)
+  tab.type("Minimum thickness (mm)", minimum)
+  tab.click("Register")
 }

@@ -34,12 +34,24 @@ pub fn proven_hob() -> Text {
   id
 }
 
-// The editor agrees if that wears the cutter out.
-pub fn set_minimum(editor: TestClient, id: Str, minimum: Thickness) {
+// Edits either thickness, and agrees if that wears the cutter out.
+pub fn set_thickness(
+  editor: TestClient,
+  id: Str,
+  starting: Thickness? = none,
+  minimum: Thickness? = none,
+) {
   saved = editor.send(Server.history.of_cutter(id))
-  change = Edit.of(saved.details, Details { ..saved.details, minimum_thickness: minimum })
-  agreed = Agreement { thickness: saved.cutter.thickness, minimum }
-  _ = editor.send(Server.register.update(id, change, agreed: agreed))
+  was = saved.details
+  now = Details {
+    ..was,
+    starting_thickness: starting else was.starting_thickness,
+    minimum_thickness: minimum else was.minimum_thickness,
+  }
+
+  thickness = saved.cutter.thickness - was.starting_thickness + now.starting_thickness
+  agreed = Agreement { thickness, minimum: now.minimum_thickness }
+  _ = editor.send(Server.register.update(id, Edit.of(was, now), agreed: agreed))
 }
 
 pub fn shown(viewer: TestClient, id: Str) -> Listed {

@@ -1,14 +1,11 @@
 // A workshop that has been busy for ten weeks, for tests and screenshots that need a full cabinet.
 import random
-import server/scenarios { anonymous, checkpoint, wait }
+import server/scenarios { wait }
 import ../../share/measures { Grind, Mm }
 import ../cutter { Details }
-import ../people
 import ../register
-import ../reset
-import ../roles { Role }
 import ../toolroom
-import ./accounts { mailed_code, signed_in }
+import ./accounts { invited, signed_in }
 import ./steps { left_by, part_used, shown, taken, used }
 
 // A type's grind is `cleanup` micrometers, plus `wear` times the cube of how long the run was.
@@ -52,20 +49,14 @@ const designs: List<Design> = [
   },
 ]
 
-// Tess is in the toolroom, and the rest are operators. Each signs in by their first name.
-fn hire_everyone() {
-  for name in ["Tess Okafor", "Ann Lindqvist", "Marek Novák", "Priya Raman"] {
-    (login, since) = (name.cut(' ').0.lower_ascii(), checkpoint())
-    role: Role = if login == "tess" { :toolroom } else { :operator }
-    signed_in("admin").send(Server.people.invite(name, "{login}@example.com", role))
-    anonymous().send(Server.reset.set_password(mailed_code(login, since), "a-password"))
-  }
-}
-
-// Returns the cutters' ids.
+// Returns the cutters' ids. Tess is in the toolroom, and Ann, Marek and Priya are operators. Each
+// signs in by their first name.
 pub fn busy_workshop() -> List<Text> {
-  hire_everyone()
-  tess = signed_in("tess")
+  (tess, _) = invited("tess", :toolroom, full_name: "Tess Okafor")
+  for full_name in ["Ann Lindqvist", "Marek Novák", "Priya Raman"] {
+    _ = invited(full_name.cut(' ').0.lower_ascii(), full_name: full_name)
+  }
+
   ids = List.filled_by(12, i => tess.send(Server.register.add(details_of(i))))
   for week in 0..10 {
     work_a_week(ids[..week + 2], week)
