@@ -1,6 +1,5 @@
 import test_tabs { css }
 import server/scenarios { wait }
-import ../share/measures { Mm }
 import ./main { play }
 import ./scrapping
 import ./stock
@@ -148,59 +147,5 @@ test "whatever has become of a cutter, the toolroom can correct each job that it
     }
 
     expect tab.texts(css(".totals .figure")).last() == "0"
-  })
-}
-
-test "a slipped decimal point in a correction doesn't wear a cutter out unasked"
-    with scenarios, test_tabs {
-  play(() => {
-    (id, lead) = (registered("H-1"), signed_in("admin"))
-    work(lead, id, [(100, 0.2)])
-    tab = lead.open_tab("/cutters/{id}")
-    tab.click("Correct run 1")
-    tab.type("Ground off (mm)", "2.5")
-    tab.click("Save")
-    expect shown(lead, id).status is :ready and tab.is_visible("This wears H-1 out")
-
-    // Backing out keeps the form, so that the figure can be put right.
-    tab.press("escape")
-    expect tab.value("Ground off (mm)") == "2.5"
-    tab.type("Ground off (mm)", "0.25")
-    tab.click("Save")
-    expect shown(lead, id).thickness == 11.75 and not tab.is_visible("Save")
-  })
-}
-
-test "either form for a grind asks first exactly if it would leave too little, but some, metal"
-    with scenarios, test_tabs {
-  play(() => {
-    (id, lead) = (registered("H-1"), signed_in("admin"))
-    work(lead, id, [(100, 0.5)])
-    run_id = used(lead, id, 100)
-    is_correction = each(false, true)
-    if is_correction {
-      _ = lead.send(Server.toolroom.sharpen(id, run_id, 0.3, false))
-    }
-
-    // The second run starts at 11.5 mm, and the minimum is 10.
-    (typed, asks, thickness) = each<(Text, Bool, Mm?)>(
-      ("0.2", false, 11.3),
-      ("1.5", false, 10),
-      ("1.501", true, 9.999),
-      ("11.499", true, 0.001),
-      ("11.5", false, none),
-    )
-
-    (tab, before) = (lead.open_tab("/cutters/{id}"), shown(lead, id).thickness)
-    if is_correction { tab.click("Correct run 2") }
-    tab.type(if is_correction { "Ground off (mm)" } else { "Ground off H-1 (mm)" }, typed)
-    tab.click(if is_correction { "Save" } else { "Record sharpening H-1" })
-    expect tab.is_visible("This wears H-1 out") == asks
-    if asks {
-      expect shown(lead, id).thickness == before
-      tab.click("Record it")
-    }
-
-    expect shown(lead, id).thickness == (thickness else before)
   })
 }

@@ -1,7 +1,6 @@
 import test_tabs { css }
 import server/backend { fake_user }
 import server/scenarios { anonymous, becomes_true }
-import ../share/measures { Mm }
 import ./cabinet
 import ./history
 import ./main { play }
@@ -9,7 +8,7 @@ import ./stock
 import ./support/accounts { joined, signed_in }
 import ./support/samples { fake_tx, fresh, hob, register_of }
 import ./support/screens { register_by_form }
-import ./support/steps { registered, registered_thick, shown, work }
+import ./support/steps { registered, shown, work }
 
 test "the toolroom registers a cutter, and its mistakes are explained" with scenarios, test_tabs {
   play(() => {
@@ -98,89 +97,6 @@ test "an edit can only change a type's capitals while it has one cutter" with sc
     tab.type("Type", "Hob m2")
     tab.click("Save")
     expect not tab.is_visible("Save") and lead.send(Server.history.of_cutter(id)) == before
-  })
-}
-
-test "an edit asks before it wears a cutter out, and declining saves nothing"
-    with scenarios, test_tabs {
-  play(() => {
-    (id, lead) = (registered_thick("H-1"), signed_in("admin"))
-    work(lead, id, [(100, 1)])
-    tab = lead.open_tab("/cutters/{id}")
-    tab.click("Edit")
-    tab.type("Minimum thickness (mm)", "13.000")
-    tab.click("Save")
-    expect shown(lead, id).minimum == 13 and not tab.is_visible("Save")
-
-    before = lead.send(Server.history.of_cutter(id))
-    tab.click("Edit")
-    tab.type("Minimum thickness (mm)", "13.001")
-    tab.click("Save")
-    expect tab.is_visible("This wears H-1 out")
-    expect tab.is_visible(
-      "It leaves 13.000 mm, and the minimum is 13.001 mm. Nobody will be able to take it."
-    )
-    if each(false, true) { tab.press("escape") } else { tab.click("Cancel") }
-    expect tab.value("Minimum thickness (mm)") == "13.001"
-    expect lead.send(Server.history.of_cutter(id)) == before and before.cutter.status is :ready
-
-    tab.click("Save")
-    tab.click("Record it")
-    expect tab.texts(css(".where")) == ["Worn out"] and shown(lead, id).minimum == 13.001
-
-    tab.click("Edit")
-    tab.type("Number", "H-2")
-    tab.click("Save")
-    expect tab.texts(css("h1")) == ["H-2"] and not tab.is_visible("Save")
-  })
-}
-
-test "an edit asks exactly if its thicknesses can be saved, and newly wear the cutter out"
-    with scenarios, test_tabs {
-  play(() => {
-    (id, lead) = (registered("H-1"), signed_in("admin"))
-
-    // The cutter starts at 12 mm, and its minimum is 10.
-    (ground, starting, minimum, asks, thickness) = each<(Mm, Text, Text, Bool, Mm?)>(
-      (1, "11", "10", false, 10),
-      (1, "10.999", "10", true, 9.999),
-      (1, "13", "12", false, 12),
-      (1, "11.5", "10.501", true, 10.5),
-      (1, "1.001", "1", true, 0.001),
-      (1, "1", "1", false, none),
-      (1, "12", "12.001", false, none),
-      (1, "12", "thick", false, none),
-      (3, "11", "10.5", false, 8),
-    )
-
-    work(lead, id, [(100, ground)])
-    (tab, before) = (lead.open_tab("/cutters/{id}"), shown(lead, id))
-    tab.click("Edit")
-    tab.type("Starting thickness (mm)", starting)
-    tab.type("Minimum thickness (mm)", minimum)
-    tab.click("Save")
-    expect tab.is_visible("This wears H-1 out") == asks
-    if asks {
-      expect shown(lead, id) == before
-      tab.click("Record it")
-    }
-
-    after = shown(lead, id)
-    expect if thickness is some(mm) { after.thickness == mm } else { after == before }
-  })
-}
-
-test "an edit's question allows for a grind that was recorded while its form was open"
-    with scenarios, test_tabs {
-  play(() => {
-    (id, lead) = (registered("H-1"), signed_in("admin"))
-    tab = lead.open_tab("/cutters/{id}")
-    tab.click("Edit")
-    tab.type("Minimum thickness (mm)", "11.5")
-    work(lead, id, [(100, 1)])
-    expect becomes_true(15s, () => tab.texts(css(".totals .figure")).has("11.000"))
-    tab.click("Save")
-    expect tab.is_visible("This wears H-1 out") and shown(lead, id).status is :ready
   })
 }
 

@@ -1,8 +1,8 @@
-// Two people in the toolroom change one cutter, and the lead's screen may be behind.
+// The question before a grind, a correction or an edit wears a cutter out.
 import calls { Edit }
 import tasks
 import test_tabs { BrowserTab, css }
-import server/scenarios { TestClient, wait }
+import server/scenarios { TestClient, becomes_true, wait }
 import ../share/measures { Grind, Mm, Thickness }
 import ./corrections
 import ./cutter { Details, Grinding }
@@ -15,28 +15,134 @@ import ./support/accounts { invited, signed_in }
 import ./support/samples { hob }
 import ./support/steps { as_seen, registered, registered_thick, set_thickness, shown, used, work }
 
-// Makes a change that a tab which has just been opened doesn't hear of for twenty seconds.
-fn unseen_by(tab: BrowserTab, change: fn()) {
-  before = tab.screen()
-  tab.set_network(:late_reply(20s), only: "live")
-  change()
-  wait(2s)
-  expect tab.screen() == before
-}
-
-fn set_first_grind(tess: TestClient, id: Str, ground: Grind) {
-  run = copy tess.send(Server.history.of_cutter(id)).runs[0]
-  change = Edit.of(run.grinding, Grinding { ..run.grinding, ground })
-  _ = tess.send(Server.corrections.correct_run(id, run.id, change))
-}
-
 fn asks_about(tab: BrowserTab, left: Mm, minimum: Mm) -> Bool {
   tab.is_visible(
     "It leaves {left} mm, and the minimum is {minimum} mm. Nobody will be able to take it."
   )
 }
 
-fn says_it_changed(tab: BrowserTab) -> Bool { tab.has_text(css(".form-error"), "H-1 has changed") }
+test "either form for a grind asks first exactly if it would leave too little, but some, metal"
+    with scenarios, test_tabs {
+  play(() => {
+    (id, lead) = (registered("H-1"), signed_in("admin"))
+    work(lead, id, [(100, 0.5)])
+    run_id = used(lead, id, 100)
+    is_correction = each(false, true)
+    if is_correction {
+      _ = lead.send(Server.toolroom.sharpen(id, run_id, 0.3, false))
+    }
+
+    // The second run starts at 11.5 mm, and the minimum is 10.
+    (typed, asks, thickness) = each<(Text, Bool, Mm?)>(
+      ("0.2", false, 11.3),
+      ("1.5", false, 10),
+      ("1.501", true, 9.999),
+      ("11.499", true, 0.001),
+      ("11.5", false, none),
+    )
+
+    (tab, before) = (lead.open_tab("/cutters/{id}"), shown(lead, id).thickness)
+    if is_correction { tab.click("Correct run 2") }
+    tab.type(if is_correction { "Ground off (mm)" } else { "Ground off H-1 (mm)" }, typed)
+    tab.click(if is_correction { "Save" } else { "Record sharpening H-1" })
+    expect tab.is_visible("This wears H-1 out") == asks
+    if asks {
+      expect shown(lead, id).thickness == before
+      tab.click("Record it")
+    }
+
+    expect shown(lead, id).thickness == (thickness else before)
+  })
+}
+
+test "a slipped decimal point in a correction doesn't wear a cutter out unasked"
+    with scenarios, test_tabs {
+  play(() => {
+    (id, lead) = (registered("H-1"), signed_in("admin"))
+    work(lead, id, [(100, 0.2)])
+    tab = lead.open_tab("/cutters/{id}")
+    tab.click("Correct run 1")
+    tab.type("Ground off (mm)", "2.5")
+    tab.click("Save")
+    expect shown(lead, id).status is :ready and tab.is_visible("This wears H-1 out")
+
+    // Backing out keeps the form, so that the figure can be put right.
+    tab.press("escape")
+    expect tab.value("Ground off (mm)") == "2.5"
+    tab.type("Ground off (mm)", "0.25")
+    tab.click("Save")
+    expect shown(lead, id).thickness == 11.75 and not tab.is_visible("Save")
+  })
+}
+
+test "an edit asks before it wears a cutter out, and declining saves nothing"
+    with scenarios, test_tabs {
+  play(() => {
+    (id, lead) = (registered_thick("H-1"), signed_in("admin"))
+    work(lead, id, [(100, 1)])
+    tab = lead.open_tab("/cutters/{id}")
+    tab.click("Edit")
+    tab.type("Minimum thickness (mm)", "13.000")
+    tab.click("Save")
+    expect shown(lead, id).minimum == 13 and not tab.is_visible("Save")
+
+    before = lead.send(Server.history.of_cutter(id))
+    tab.click("Edit")
+    tab.type("Minimum thickness (mm)", "13.001")
+    tab.click("Save")
+    expect tab.is_visible("This wears H-1 out")
+    expect tab.is_visible(
+      "It leaves 13.000 mm, and the minimum is 13.001 mm. Nobody will be able to take it."
+    )
+    if each(false, true) { tab.press("escape") } else { tab.click("Cancel") }
+    expect tab.value("Minimum thickness (mm)") == "13.001"
+    expect lead.send(Server.history.of_cutter(id)) == before and before.cutter.status is :ready
+
+    tab.click("Save")
+    tab.click("Record it")
+    expect tab.texts(css(".where")) == ["Worn out"] and shown(lead, id).minimum == 13.001
+
+    tab.click("Edit")
+    tab.type("Number", "H-2")
+    tab.click("Save")
+    expect tab.texts(css("h1")) == ["H-2"] and not tab.is_visible("Save")
+  })
+}
+
+test "an edit asks exactly if its thicknesses can be saved, and newly wear the cutter out"
+    with scenarios, test_tabs {
+  play(() => {
+    (id, lead) = (registered("H-1"), signed_in("admin"))
+
+    // The cutter starts at 12 mm, and its minimum is 10.
+    (ground, starting, minimum, asks, thickness) = each<(Mm, Text, Text, Bool, Mm?)>(
+      (1, "11", "10", false, 10),
+      (1, "10.999", "10", true, 9.999),
+      (1, "13", "12", false, 12),
+      (1, "11.5", "10.501", true, 10.5),
+      (1, "1.001", "1", true, 0.001),
+      (1, "1", "1", false, none),
+      (1, "12", "12.001", false, none),
+      (1, "12", "thick", false, none),
+      (3, "11", "10.5", false, 8),
+    )
+
+    work(lead, id, [(100, ground)])
+    (tab, before) = (lead.open_tab("/cutters/{id}"), shown(lead, id))
+    tab.click("Edit")
+    tab.type("Starting thickness (mm)", starting)
+    tab.type("Minimum thickness (mm)", minimum)
+    tab.click("Save")
+    expect tab.is_visible("This wears H-1 out") == asks
+    if asks {
+      expect shown(lead, id) == before
+      tab.click("Record it")
+    }
+
+    after = shown(lead, id)
+    expect if thickness is some(mm) { after.thickness == mm } else { after == before }
+  })
+}
 
 test "an edit asks about a scrapped cutter, and a correction doesn't about a worn-out one"
     with scenarios, test_tabs {
@@ -66,6 +172,25 @@ test "an edit asks about a scrapped cutter, and a correction doesn't about a wor
     expect tab.texts(css(".headline .figure")) == ["100"]
   })
 }
+
+// In the rest, two people in the toolroom change one cutter, and the lead's screen may be behind.
+
+// Makes a change that a tab which has just been opened doesn't hear of for twenty seconds.
+fn unseen_by(tab: BrowserTab, change: fn()) {
+  before = tab.screen()
+  tab.set_network(:late_reply(20s), only: "live")
+  change()
+  wait(2s)
+  expect tab.screen() == before
+}
+
+fn set_first_grind(tess: TestClient, id: Str, ground: Grind) {
+  run = copy tess.send(Server.history.of_cutter(id)).runs[0]
+  change = Edit.of(run.grinding, Grinding { ..run.grinding, ground })
+  _ = tess.send(Server.corrections.correct_run(id, run.id, change))
+}
+
+fn says_it_changed(tab: BrowserTab) -> Bool { tab.has_text(css(".form-error"), "H-1 has changed") }
 
 test "a grind from a screen that's behind doesn't wear a cutter out unasked"
     with scenarios, test_tabs {
@@ -167,6 +292,20 @@ test "an edit from a screen that's behind doesn't wear a cutter out unasked"
     expect asks_about(tab, 11.7, 11.8) and shown(tess, id).minimum == 10
     tab.click("Record it")
     expect shown(tess, id).minimum == 11.8 and not tab.is_visible("Save")
+  })
+}
+
+test "an edit's question allows for a grind that was recorded while its form was open"
+    with scenarios, test_tabs {
+  play(() => {
+    (id, lead) = (registered("H-1"), signed_in("admin"))
+    tab = lead.open_tab("/cutters/{id}")
+    tab.click("Edit")
+    tab.type("Minimum thickness (mm)", "11.5")
+    work(lead, id, [(100, 1)])
+    expect becomes_true(15s, () => tab.texts(css(".totals .figure")).has("11.000"))
+    tab.click("Save")
+    expect tab.is_visible("This wears H-1 out") and shown(lead, id).status is :ready
   })
 }
 
