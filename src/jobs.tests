@@ -239,6 +239,17 @@ test "of several who end one job at once, one does, as another corrects theirs" 
   })
 }
 
+test "a job is counted once, even if the server crashes or its disk fails" with scenarios {
+  play(() => {
+    (id, ann) = (registered("H-1"), joined("ann"))
+    putting_back = Server.floor.put_back_sharp(id, taken(ann, id), 30, "")
+    same_call = ann.with_header("idempotency-key", "one-job")
+    _ = simulate(() => same_call.post_call(putting_back))
+    same_call.send(putting_back)
+    expect shown(ann, id).edge?.jobs.map(it => it.gears) == [30] and shown(ann, id).status is :ready
+  })
+}
+
 test "at any width, the longest jobs fit, and on a phone their buttons suit a thumb"
     with scenarios, test_tabs {
   play(() => {

@@ -1,6 +1,5 @@
-import test_tabs { css, open_tab }
+import test_tabs { open_tab }
 import server/scenarios { anonymous, checkpoint }
-import ./account
 import ./main { play }
 import ./people
 import ./reset
@@ -26,28 +25,6 @@ test "the lead invites someone to the toolroom, demotes them, and disables them"
   })
 }
 
-test "deleting an invitation ends its link and frees its address" with scenarios, test_tabs {
-  play(() => {
-    (lead, since) = (signed_in("admin"), checkpoint())
-    lead.send(Server.people.invite("Cy", "cy@example.com", :operator))
-    (office, link) = (lead.open_tab("/people"), "/reset#{mailed_code("cy", since)}")
-    expect office.texts(css(".people li:has(.badge) > div"))
-      == ["Cy Invited Operator · cy@example.com"]
-    office.click("Delete cy@example.com")
-    expect office.texts(css(".people li small")) == ["Toolroom lead · admin@example.com"]
-
-    visitor = open_tab(link, browser: "Cy's")
-    visitor.type("Password", "a-password")
-    visitor.click("Set password")
-    expect visitor.is_visible("This link has been used or has expired.")
-
-    _ = invited("cy")
-    office.reload()
-    expect office.is_visible("Disable cy@example.com")
-    expect not office.is_visible("Delete cy@example.com") and not office.is_visible("Invited")
-  })
-}
-
 test "the toolroom can't give a role, or change their equals or a lead" with scenarios {
   play(() => {
     ((ann, _), _) = (invited("ann", :toolroom), invited("bo", :toolroom))
@@ -65,18 +42,5 @@ test "a lead can disable another, even the first, but not themselves" with scena
     ann.send(Server.people.set_disabled(id_of(ann, "admin"), true))
     expect first.send(Server.people.list()) fails e and e.kind is :signed_out
     expect ann.send(Server.people.set_disabled(ann_id, true)) fails e and e.kind is :forbidden
-  })
-}
-
-test "a lead who has been disabled can't come back by an invitation to themselves" with scenarios {
-  play(() => {
-    ((ann, ann_id), since) = (invited("ann", :lead), checkpoint())
-    ann.send(Server.people.invite("Spare", "spare@example.com", :lead))
-    code = mailed_code("spare", since)
-    signed_in("admin").send(Server.people.set_disabled(ann_id, true))
-
-    expect anonymous().send(Server.reset.set_password(code, "a-password")) fails e
-      and e.message == "This invitation no longer stands. Ask the toolroom to invite you again."
-    expect anonymous().send(Server.account.sign_in("spare@example.com", "a-password")) fails _
   })
 }

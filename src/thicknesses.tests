@@ -85,6 +85,19 @@ test "a grind may be in another script's digits, and is still typed after a relo
   })
 }
 
+test "the form shows what a grind leaves, however the grinder writes a decimal"
+    with scenarios, test_tabs {
+  play(() => {
+    (id, lead) = (registered("H-1"), signed_in("admin"))
+    _ = used(lead, id, 100)
+    tab = lead_speaking("de-DE", "/toolroom")
+    tab.type("Ground off H-1 (mm)", each("0,25", "0.25", " 0,250 "))
+    expect tab.texts(css("output strong")) == ["Leaves 11.750 mm"]
+    tab.click("Record sharpening H-1")
+    expect shown(lead, id).thickness == 11.75
+  })
+}
+
 test "in English, a count may have a thousands separator" with scenarios, test_tabs {
   play(() => {
     (id, lead) = (registered("H-1"), signed_in("admin"))

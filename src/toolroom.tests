@@ -6,7 +6,7 @@ import server/scenarios { wait }
 import ./floor
 import ./history
 import ./main { play }
-import ./support/accounts { invited, joined, lead_speaking, signed_in }
+import ./support/accounts { invited, joined, signed_in }
 import ./support/steps { registered, shown, taken, used, work }
 
 test "the toolroom works through its queue, longest wait first" with scenarios, test_tabs {
@@ -108,18 +108,5 @@ test "a grind is counted once, even if the server crashes or its disk fails" wit
     same_call = lead.with_header("idempotency-key", "one-grind")
     _ = simulate(() => same_call.post_call(sharpening))
     expect same_call.send(sharpening) == 11.75 and shown(lead, id).thickness == 11.75
-  })
-}
-
-test "the form shows what a grind leaves, however the grinder writes a decimal"
-    with scenarios, test_tabs {
-  play(() => {
-    (id, lead) = (registered("H-1"), signed_in("admin"))
-    _ = used(lead, id, 100)
-    tab = lead_speaking("de-DE", "/toolroom")
-    tab.type("Ground off H-1 (mm)", each("0,25", "0.25", " 0,250 "))
-    expect tab.texts(css("output strong")) == ["Leaves 11.750 mm"]
-    tab.click("Record sharpening H-1")
-    expect shown(lead, id).thickness == 11.75
   })
 }

@@ -1,4 +1,5 @@
-// Cutters as they're saved, and a State to hold them, for tests that need no server.
+// Cutters as they're saved, a State to hold them, and other values for tests that need no server.
+import unicode
 import server/saved_state
 import ../../share/measures { Grind }
 import ../cutter { Cutter, Details, Job, Loan, Number, Run, Sharpening, TypeName, Wait }
@@ -62,4 +63,18 @@ pub fn register_of(cutters: [Cutter]) -> State {
 pub fn fake_tx(user_id: Str) -> saved_state.Tx {
   role: Role = if user_id == "tess" { :toolroom } else { :operator }
   saved_state.fake_tx(user_id, Moment.epoch(), role.rank())
+}
+
+pub fn names_in(db: State) -> List<Text> {
+  db.cutters.all().values().map(it => "{it.details.number}: {it.details.type_name}")
+}
+
+// Every character that has one of Unicode's properties, apart from white space.
+pub fn chars_with(property: Str) -> List<Char> {
+  var found = List<Char>()
+  for range in (unicode.property_ranges(property) else panic("it's a property")).chunks(2) {
+    for code in range[0]..=range[1] { found.push(Char(code)) }
+  }
+
+  found.filter(c => not c.is_space())
 }
