@@ -1,12 +1,10 @@
 // The dialogs in which people correct a job's count, or a run's grind.
 import editing { Draft }
-import ../../share/measures { Grind }
 import ../../src/corrections
 import ../../src/history { PastRun }
 import ../../src/listing { Listed, ListedJob }
-import ../../src/wearing_out { Agreement }
+import ./agreements
 import ./layout { Field, FormButtons, FormDialog }
-import ./sharpening_form { agrees, question_for }
 import ./typed_mm { GrindField }
 
 pub view RecountDialog(cutter_id: Str, job: ListedJob, on.close) {
@@ -35,9 +33,9 @@ pub view CorrectionDialog(cutter: Listed, run: PastRun, on.close) {
       edits={edit @draft}
       key={run.id}
       on.submit={
-        question = question_for_correction(cutter, run, @draft.ground.value())
-        if not await agrees(cutter.number, question) { return }
-        await Server.corrections.correct_run(cutter.id, run.id, form, agreed: question)
+        agreement = agreements.for_correction(cutter, run.grinding.ground, @draft.ground.value())
+        if not await agreements.is_confirmed(cutter, agreement) { return }
+        await Server.corrections.correct_run(cutter.id, run.id, form, agreed: agreement)
         on.close()
       }
     >
@@ -52,11 +50,4 @@ pub view CorrectionDialog(cutter: Listed, run: PastRun, on.close) {
       <FormButtons accept="Save" on.cancel={on.close()}/>
     </form>
   </FormDialog>
-}
-
-// There's only a question if the new grind would wear the cutter out, and it isn't already.
-fn question_for_correction(cutter: Listed, run: PastRun, typed: Grind?) -> Agreement? {
-  ground = try typed
-  if cutter.thickness < cutter.minimum { return none }
-  question_for(cutter.thickness + run.grinding.ground - ground, cutter.minimum)
 }

@@ -6,9 +6,8 @@ import widgets/toasts
 import ../../src/cutter { Details, TypeName }
 import ../../src/listing { Listed }
 import ../../src/register
-import ../../src/wearing_out { Agreement }
+import ./agreements
 import ./layout { Field, FormButtons, FormDialog }
-import ./sharpening_form { agrees, question_for }
 import ./typed_mm { ThicknessField }
 
 pub view RegisterDialog(on.close) {
@@ -39,9 +38,9 @@ pub view DetailsDialog(cutter: Listed, details: Details, on.close) {
       edits={edit @draft}
       key={cutter.id}
       on.submit={
-        question = question_for_edit(cutter, @draft.value())
-        if not await agrees(cutter.number, question) { return }
-        await Server.register.update(cutter.id, form, agreed: question)
+        agreement = agreements.for_edit(cutter, @draft.value())
+        if not await agreements.is_confirmed(cutter, agreement) { return }
+        await Server.register.update(cutter.id, form, agreed: agreement)
         on.close()
       }
     >
@@ -49,15 +48,6 @@ pub view DetailsDialog(cutter: Listed, details: Details, on.close) {
       <FormButtons accept="Save" on.cancel={on.close()}/>
     </form>
   </FormDialog>
-}
-
-// There's only a question if the new thicknesses would wear the cutter out, and it isn't already. A
-// minimum that's more than the starting thickness is for the server to refuse.
-fn question_for_edit(cutter: Listed, typed: Details?) -> Agreement? {
-  details = try typed
-  (starting, minimum) = (details.starting_thickness, details.minimum_thickness)
-  if cutter.thickness < cutter.minimum or minimum > starting { return none }
-  question_for(cutter.thickness - cutter.starting + starting, minimum)
 }
 
 view DetailsFields(edit details: Draft<Details>) {

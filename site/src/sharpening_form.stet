@@ -1,10 +1,9 @@
 // The form in which the toolroom records a grind.
-import widgets/dialog
 import widgets/toasts
 import ../../share/measures { Mm }
 import ../../src/listing { Listed, ListedRun }
 import ../../src/toolroom
-import ../../src/wearing_out { Agreement }
+import ./agreements
 import ./layout { Field }
 import ./typed_mm
 import ./words
@@ -14,9 +13,9 @@ pub view SharpeningForm(cutter: Listed, run: ListedRun) {
 
   fn record(ground: Text, was_damaged: Bool) {
     grind = typed_mm.grind_in("ground", ground)
-    question = question_for(cutter.thickness - grind, cutter.minimum)
-    if not await agrees(cutter.number, question) { return }
-    left = await Server.toolroom.sharpen(cutter.id, run.id, grind, was_damaged, agreed: question)
+    agreement = agreements.for_grind(cutter, grind)
+    if not await agreements.is_confirmed(cutter, agreement) { return }
+    left = await Server.toolroom.sharpen(cutter.id, run.id, grind, was_damaged, agreed: agreement)
     toasts.show("{cutter.number} is now {words.mm(left)} thick.", kind: :success)
   }
 
@@ -41,23 +40,6 @@ pub view SharpeningForm(cutter: Listed, run: ListedRun) {
       </button>
     </div>
   </form>
-}
-
-// What to ask about a change that leaves this thickness, if anything. One that leaves no metal at
-// all is for the server to refuse.
-pub fn question_for(thickness: Mm, minimum: Mm) -> Agreement? {
-  if 0 < thickness < minimum { Agreement { thickness, minimum } } else { none }
-}
-
-// Send the same figures with the change, so that the server can tell if they're out of date.
-pub fn agrees(number: Str, question: Agreement?) -> Bool {
-  left = question else return true
-  await dialog.confirm(
-    "This wears {number} out",
-    detail: "It leaves {words.mm(left.thickness)}, and the minimum is {words.mm(left.minimum)}. Nobody will be able to take it.",
-    accept: "Record it",
-    is_destructive: true,
-  )
 }
 
 // How thick the cutter is, or will be after the grind that has been typed.
