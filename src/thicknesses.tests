@@ -98,6 +98,17 @@ test "the form shows what a grind leaves, however the grinder writes a decimal"
   })
 }
 
+test "in English, a grind may not have a thousands separator" with scenarios, test_tabs {
+  play(() => {
+    (id, lead) = (registered("H-1"), signed_in("admin"))
+    _ = used(lead, id, 100)
+    tab = lead.open_tab("/toolroom")
+    tab.type("Ground off H-1 (mm)", each("1,000.000", "1,000,000", " "))
+    tab.click("Record sharpening H-1")
+    expect tab.texts(css(".field-error")) == [unreadable]
+  })
+}
+
 test "in English, a count may have a thousands separator" with scenarios, test_tabs {
   play(() => {
     (id, lead) = (registered("H-1"), signed_in("admin"))

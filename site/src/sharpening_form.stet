@@ -4,8 +4,7 @@ import ../../share/measures { Mm }
 import ../../src/listing { Listed, ListedRun }
 import ../../src/toolroom
 import ./agreements
-import ./layout { Field }
-import ./typed_mm
+import ./typed_mm { MmField }
 import ./words
 
 pub view SharpeningForm(cutter: Listed, run: ListedRun) {
@@ -20,13 +19,12 @@ pub view SharpeningForm(cutter: Listed, run: ListedRun) {
   }
 
   <form class="inline-form" on.submit={await record(form)}>
-    <Field
+    // A named field gets its text back after a reload. A `GrindField` edits a draft, and wouldn't.
+    <MmField
       label="Ground off (mm)"
       aria-label="Ground off {cutter.number} (mm)"
       name="ground"
-      inputmode="decimal"
       autocomplete="off"
-      required
       value={edit @typed}
     />
     <Outcome cutter={cutter} ground={typed_mm.parse(@typed)}/>

@@ -21,21 +21,24 @@ pub fn parse(typed: Str) -> Mm? {
   Mm.read(plain)
 }
 
-// For a form that has no draft. It refuses an entry in the same words as a `GrindField` does.
+// What's typed in this is only text. Read it with `grind_in`, or use one of the two fields below.
+pub view MmField(label: Str, hint: Str = "", ...input) {
+  <Field label={label} hint={hint} inputmode="decimal" required .../>
+}
+
+// Reads a form's named field, and refuses an entry in the words that a `GrindField` would.
 pub fn grind_in(field: Str, typed: Str) -> Grind {
   amount = parse(typed) else fail calls.invalid(
     "Enter a plain number such as 0.500, with at most 3 decimal places.",
     field: field,
   )
-  Grind.of(amount)
-    else fail calls.invalid("Enter the metal that was ground off, such as 0.25.", field: field)
+  Grind.of(amount) else fail calls.invalid(measures.not_a_grind, field: field)
 }
 
+// These tie an `MmField` to a draft. There are two, since a view has to name its draft's type.
 pub view GrindField(label: Str, edit ground: Draft<Grind>) {
-  <Field
+  <MmField
     label={label}
-    inputmode="decimal"
-    required
     value={@ground.text()}
     form-part={edit @ground}
     on.input={editing.enter(edit @ground, respelled(value), shown: value)}
@@ -43,11 +46,9 @@ pub view GrindField(label: Str, edit ground: Draft<Grind>) {
 }
 
 pub view ThicknessField(label: Str, hint: Str, edit thickness: Draft<Thickness>) {
-  <Field
+  <MmField
     label={label}
     hint={hint}
-    inputmode="decimal"
-    required
     value={@thickness.text()}
     form-part={edit @thickness}
     on.input={editing.enter(edit @thickness, respelled(value), shown: value)}
