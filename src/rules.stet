@@ -1,11 +1,20 @@
-// What `State.rules` asks of each cutter that a change touches. `was` is none for a cutter that's
-// being added. The mutations don't call these, so a slip in one of them isn't repeated here.
+// What `State.rules` asks of each row that a change touches. `was` is none for a row that's being
+// added, and `now` for one that's being removed. The mutations don't call these, so a slip in one
+// of them isn't repeated here.
 import unicode
 import ./cutter { Cutter, Job }
+import ./events { Entry }
+import ./state { State }
+
+pub fn is_own_name(member_id: Str, user_id: Str) -> Bool { member_id == user_id }
 
 // Nothing that a cutter's thickness or its minimum comes from has changed.
 pub fn leaves_thickness(was: Cutter?, now: Cutter?) -> Bool {
   was?.details == now?.details and was?.sharpenings == now?.sharpenings
+}
+
+pub fn leaves_scrapping(was: Cutter?, now: Cutter?) -> Bool {
+  was?.scrapped_for == now?.scrapped_for
 }
 
 // A loan only begins on a cutter that was ready, and it's the caller's.
@@ -94,6 +103,16 @@ fn ends_wait(before: Cutter, after: Cutter) -> Bool {
 fn are_same_jobs(earlier: [Job], later: [Job]) -> Bool {
   later.size == earlier.size
     and every i, job in earlier { later[i] == Job { ..job, gears: later[i].gears } }
+}
+
+pub fn is_not_deleted(_was: Cutter?, now: Cutter?) -> Bool { now is not none }
+
+pub fn is_logged(before: State, after: State, cutter_id: Str) -> Bool {
+  after.log.count_under(cutter_id) > before.log.count_under(cutter_id)
+}
+
+pub fn is_own_new_entry(was: Entry?, now: Entry?, user_id: Str) -> Bool {
+  was is none and now?.user_id == user_id
 }
 
 // Any white space inside a number or a type is a single ordinary space.

@@ -77,158 +77,179 @@ pub State is saved_state.Stored {
   keeps_jobs = true
   staff_role = Role.toolroom.rank()  // The lowest rank for an export that takes `Staff`.
 
-  // This runs after every change. If a rule is broken, nothing is saved. `proved require` has
-  // `stet prove` show that no mutation can break one, including any that's added later. A
-  // `guard_rule` is only checked.
+  // This runs after every change. If a rule is broken, nothing is saved. The rules are named here,
+  // and rules.stet has the test for each.
+  //
+  // A `proved require` has `stet prove` show that no mutation can break the rule, including any
+  // that's added later. That line never runs, so it can't make the call itself, and each rule needs
+  // a name and a line of its own. A helper's lines only reach the mutations if this function has
+  // one too, which is why the first rule is here.
   fn rules(before: State, after: State, edit tx: saved_state.Tx) {
-    State { names, invitations: _, cutters, log } = after
-    is_toolroom = roles.is_toolroom(tx.role)
+    State { names, invitations: _, cutters: _, log: _ } = after  // A new table has to be listed.
 
-    only_own_name = names.all_changes(before.names, (member_id, _, _) => member_id == tx.user_id)
-    kept_names =
-      tx.keeps_rule("only the toolroom can set someone else's name", only_own_name or is_toolroom)
-    proved require kept_names
-
-    same_thickness =
-      cutters.all_changes(before.cutters, (_, was, now) => { rules.leaves_thickness(was, now) })
-    kept_thickness =
-      tx.keeps_rule("only the toolroom records thickness", same_thickness or is_toolroom)
-    proved require kept_thickness
-
-    // These two aren't invariants, since an earlier release's rows may break them until edited.
-    is_single_spaced = cutters.all_new_values(
-      before.cutters,
-      it => it.details,
-      details => {
-        rules.has_no_extra_spaces(details.number) and rules.has_no_extra_spaces(details.type_name)
-      },
+    is_own_name = tx.keeps_rule(
+      "only the toolroom can set someone else's name",
+      names.all_changes(before.names, (member_id, _, _) => rules.is_own_name(member_id, tx.user_id))
+        or roles.is_toolroom(tx.role),
     )
+    proved require is_own_name
 
-    tx.guard_rule("no number or type is newly saved with extra spaces", is_single_spaced)
-
-    is_plain = cutters.all_new_values(
-      before.cutters,
-      it => it.details,
-      details => {
-        rules.has_no_format_or_control(details.number)
-          and rules.has_no_format_or_control(details.type_name)
-      },
-    )
-
-    tx.guard_rule("no number or type is newly saved with a format or control character", is_plain)
-
-    same_scrapping = cutters.all_changes(before.cutters, (_, was, now) => {
-      was?.scrapped_for == now?.scrapped_for
-    })
-
-    kept_scrapping =
-      tx.keeps_rule("only the toolroom scraps or restores a cutter", same_scrapping or is_toolroom)
-    proved require kept_scrapping
-
-    taken_fairly = cutters.all_changes(before.cutters, (_, was, now) => {
-      rules.is_taken_fairly(was, now, tx.user_id)
-    })
-
-    kept_taking =
-      tx.keeps_rule("a cutter is only taken when it's ready, and in one's own name", taken_fairly)
-    proved require kept_taking
-
-    only_own_jobs = cutters.all_changes(before.cutters, (_, was, now) => {
-      rules.leaves_others_jobs(was, now, tx.user_id)
-    })
-
-    kept_jobs = tx.keeps_rule(
-      "only its operator or the toolroom can change a job",
-      only_own_jobs or is_toolroom,
-    )
-    proved require kept_jobs
-
-    is_sharpened = cutters.all_changes(before.cutters, (_, was, now) => {
-      rules.waits_until_sharpened(was, now)
-    })
-
-    kept_sharpening = tx.keeps_rule("a used cutter waits until it's sharpened", is_sharpened)
-    proved require kept_sharpening
-
-    same_edge = cutters.all_changes(before.cutters, (_, was, now) => rules.keeps_edge(was, now))
-    kept_edge =
-      tx.keeps_rule("a job on the edge is never made up, lost or given to another", same_edge)
-    proved require kept_edge
-
-    put_back_fairly =
-      cutters.all_changes(before.cutters, (_, was, now) => rules.is_put_back_fairly(was, now))
-    kept_sharp = tx.keeps_rule(
-      "a cutter is only put back still sharp if it cut gears and isn't worn out",
-      put_back_fairly,
-    )
-    proved require kept_sharp
-
-    called_in_fairly = cutters.all_changes(before.cutters, (_, was, now) => {
-      rules.is_called_in_fairly(was, now, is_toolroom)
-    })
-
-    kept_calling = tx.keeps_rule(
-      "only the toolroom calls a cutter in, and only with gears on its edge",
-      called_in_fairly,
-    )
-    proved require kept_calling
-
-    same_past =
-      cutters.all_changes(before.cutters, (_, was, now) => rules.keeps_past_runs(was, now))
-    kept_past = tx.keeps_rule("a past run is never made up, removed or given to another", same_past)
-    proved require kept_past
-
-    none_deleted = cutters.all_changes(before.cutters, (_, _, now) => now is not none)
-    kept_cutters = tx.keeps_rule("a cutter is never deleted", none_deleted)
-    proved require kept_cutters
-
-    is_logged = cutters.all_changes(before.cutters, (id, _, _) => {
-      log.count_under(id) > before.log.count_under(id)
-    })
-
-    kept_logging = tx.keeps_rule("every change to a cutter is logged", is_logged)
-    proved require kept_logging
-
-    only_added =
-      log.all_changes(before.log, (_, was, now) => { was is none and now?.user_id == tx.user_id })
-    kept_log = tx.keeps_rule("the log is only added to, and in one's own name", only_added)
-    proved require kept_log
+    keep_rights(before, after, edit tx)
+    keep_jobs_and_runs(before, after, edit tx)
+    keep_log(before, after, edit tx)
+    guard_text(before, after, edit tx)
   }
 
-  // A release also tests this on the rows that it starts with.
+  // These are about what a row holds, and not how it changed, so a release also tests them on the
+  // rows that it starts with. Each is one comparison, which is written in place.
   fn invariants(before: State, after: State, edit checks: saved_state.Checks) {
     State { cutters, .. } = after
 
-    has_metal = cutters.all_new_values(before.cutters, it => it.thickness(), mm => mm > 0)
-    kept_metal = checks.keeps_rule("a cutter always has some metal left", has_metal)
-    proved require kept_metal
-
-    is_unique = cutters.all_new_values(
-      before.cutters,
-      it => it.details.number_key(),
-      number => { cutters.count_by(it => it.number, number) == 1 },
+    has_metal = checks.keeps_rule(
+      "a cutter always has some metal left",
+      cutters.all_new_values(before.cutters, it => it.thickness(), mm => mm > 0),
     )
+    proved require has_metal
 
-    kept_numbers = checks.keeps_rule("no two cutters have the same number", is_unique)
-    proved require kept_numbers
-
-    has_room = cutters.all_new_values(
-      before.cutters,
-      it => it.details,
-      details => { details.minimum_thickness <= details.starting_thickness },
+    number_is_unique = checks.keeps_rule(
+      "no two cutters have the same number",
+      cutters.all_new_values(
+        before.cutters,
+        it => it.details.number_key(),
+        number => { cutters.count_by(it => it.number, number) == 1 },
+      ),
     )
+    proved require number_is_unique
 
-    kept_minimum =
-      checks.keeps_rule("a minimum is never more than the starting thickness", has_room)
-    proved require kept_minimum
-
-    is_back = cutters.all_new_values(
-      before.cutters,
-      it => it.place is :out(_) and it.scrapped_for is not none,
-      is_out_and_scrapped => not is_out_and_scrapped,
+    minimum_is_within_start = checks.keeps_rule(
+      "a minimum is never more than the starting thickness",
+      cutters.all_new_values(
+        before.cutters,
+        it => it.details,
+        details => { details.minimum_thickness <= details.starting_thickness },
+      ),
     )
+    proved require minimum_is_within_start
 
-    kept_back = checks.keeps_rule("a scrapped cutter is never out", is_back)
-    proved require kept_back
+    scrapped_is_not_out = checks.keeps_rule(
+      "a scrapped cutter is never out",
+      cutters.all_new_values(
+        before.cutters,
+        it => it.place is :out(_) and it.scrapped_for is not none,
+        is_out_and_scrapped => not is_out_and_scrapped,
+      ),
+    )
+    proved require scrapped_is_not_out
   }
+}
+
+// Whether a test from rules.stet holds for each cutter that the change touched.
+fn each_cutter(before: State, after: State, holds: fn(Cutter?, Cutter?) -> Bool) -> Bool {
+  after.cutters.all_changes(before.cutters, (_, was, now) => holds(was, now))
+}
+
+fn keep_rights(before: State, after: State, edit tx: saved_state.Tx) {
+  is_toolroom = roles.is_toolroom(tx.role)
+
+  leaves_thickness = tx.keeps_rule(
+    "only the toolroom records thickness",
+    each_cutter(before, after, rules.leaves_thickness) or is_toolroom,
+  )
+  proved require leaves_thickness
+
+  leaves_scrapping = tx.keeps_rule(
+    "only the toolroom scraps or restores a cutter",
+    each_cutter(before, after, rules.leaves_scrapping) or is_toolroom,
+  )
+  proved require leaves_scrapping
+
+  is_taken_fairly = tx.keeps_rule(
+    "a cutter is only taken when it's ready, and in one's own name",
+    each_cutter(before, after, (was, now) => rules.is_taken_fairly(was, now, tx.user_id)),
+  )
+  proved require is_taken_fairly
+
+  leaves_others_jobs = tx.keeps_rule(
+    "only its operator or the toolroom can change a job",
+    each_cutter(before, after, (was, now) => rules.leaves_others_jobs(was, now, tx.user_id))
+      or is_toolroom,
+  )
+  proved require leaves_others_jobs
+}
+
+fn keep_jobs_and_runs(before: State, after: State, edit tx: saved_state.Tx) {
+  is_toolroom = roles.is_toolroom(tx.role)
+
+  waits_until_sharpened = tx.keeps_rule(
+    "a used cutter waits until it's sharpened",
+    each_cutter(before, after, rules.waits_until_sharpened),
+  )
+  proved require waits_until_sharpened
+
+  keeps_edge = tx.keeps_rule(
+    "a job on the edge is never made up, lost or given to another",
+    each_cutter(before, after, rules.keeps_edge),
+  )
+  proved require keeps_edge
+
+  is_put_back_fairly = tx.keeps_rule(
+    "a cutter is only put back still sharp if it cut gears and isn't worn out",
+    each_cutter(before, after, rules.is_put_back_fairly),
+  )
+  proved require is_put_back_fairly
+
+  is_called_in_fairly = tx.keeps_rule(
+    "only the toolroom calls a cutter in, and only with gears on its edge",
+    each_cutter(before, after, (was, now) => rules.is_called_in_fairly(was, now, is_toolroom)),
+  )
+  proved require is_called_in_fairly
+
+  keeps_past_runs = tx.keeps_rule(
+    "a past run is never made up, removed or given to another",
+    each_cutter(before, after, rules.keeps_past_runs),
+  )
+  proved require keeps_past_runs
+}
+
+fn keep_log(before: State, after: State, edit tx: saved_state.Tx) {
+  is_not_deleted =
+    tx.keeps_rule("a cutter is never deleted", each_cutter(before, after, rules.is_not_deleted))
+  proved require is_not_deleted
+
+  is_logged = tx.keeps_rule(
+    "every change to a cutter is logged",
+    after.cutters.all_changes(before.cutters, (id, _, _) => rules.is_logged(before, after, id)),
+  )
+  proved require is_logged
+
+  is_own_new_entry = tx.keeps_rule(
+    "the log is only added to, and in one's own name",
+    after.log.all_changes(
+      before.log,
+      (_, was, now) => rules.is_own_new_entry(was, now, tx.user_id),
+    ),
+  )
+  proved require is_own_new_entry
+}
+
+// These are only checked, and not proved. They aren't invariants, since an earlier release's rows
+// may break them until they're edited.
+fn guard_text(before: State, after: State, edit tx: saved_state.Tx) {
+  tx.guard_rule(
+    "no number or type is newly saved with extra spaces",
+    each_new_text(before, after, rules.has_no_extra_spaces),
+  )
+  tx.guard_rule(
+    "no number or type is newly saved with a format or control character",
+    each_new_text(before, after, rules.has_no_format_or_control),
+  )
+}
+
+// Whether a test holds for the number and the type of each cutter whose details are new.
+fn each_new_text(before: State, after: State, holds: fn(Str) -> Bool) -> Bool {
+  after.cutters.all_new_values(
+    before.cutters,
+    it => it.details,
+    details => holds(details.number) and holds(details.type_name),
+  )
 }
