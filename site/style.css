@@ -124,7 +124,7 @@ tbody .row-link { font-weight: 600 }
 .plot .trace.expected { stroke-width: 1; stroke-dasharray: 4 4 }
 .plot .dot { fill: var(--chart-1) }
 .plot .dot.hollow { fill: var(--background); stroke: var(--chart-1); stroke-width: 1.5 }
-.plot .dot.ordinary { fill-opacity: .7 }
+.plot .dot.counted { fill-opacity: .7 }
 .plot .dot.damaged { fill: var(--card); stroke: var(--destructive); stroke-width: 1.5 }
 .plot .band { stroke: var(--warning-mark); stroke-width: 5; stroke-linecap: round; pointer-events: none }
 .plot .band-middle { fill: var(--warning-mark); transform: translate(-12px, -2.5px); pointer-events: none }

@@ -28,12 +28,12 @@ test "each route keeps users apart" with scenarios {
 test "only the toolroom can tell what someone's email address is" with scenarios {
   set_time_limit(5m)
   two_worlds.run(play, worlds => {
-    (admin, (bo, _)) = (signed_in("admin"), invited("bo"))
+    (lead, (bo, _)) = (signed_in("admin"), invited("bo"))
     _ = worlds.secretly_either(
-      owner: admin,
+      owner: lead,
       outsiders: [bo, anonymous()],
-      () => admin.post_call(Server.people.invite("Ann", "ann@example.com", :operator)),
-      () => admin.post_call(Server.people.invite("Ann", "amy@example.com", :operator)),
+      () => lead.post_call(Server.people.invite("Ann", "ann@example.com", :operator)),
+      () => lead.post_call(Server.people.invite("Ann", "amy@example.com", :operator)),
     )
 
     // It can't make up these calls by itself.
@@ -56,14 +56,14 @@ const needs_account = """
 // This is called for each of two users, on one server. If the test can't make an export work, it
 // prints a line to add here, and a release waits for that.
 fn set_up_users(name: Str) -> Customer {
-  (user, signed_out, admin) = (joined(name), joined("old-{name}"), signed_in("admin"))
+  (user, signed_out, lead) = (joined(name), joined("old-{name}"), signed_in("admin"))
   expect signed_out.post("/_calls/sign_out", "").status() == 204
   ((clerk, _), (leaver, leaver_id)) =
     (invited("clerk-{name}", :toolroom), invited("left-{name}", :toolroom))
-  admin.send(Server.people.set_disabled(leaver_id, true))
+  lead.send(Server.people.set_disabled(leaver_id, true))
   Customer {
     people: [user],
-    staff: [copy admin, copy clerk],  // They may see every user's data.
+    staff: [copy lead, copy clerk],  // They may see every user's data.
     staff_only: [
       "/_calls/people/*", "/_calls/register/*", "/_calls/scrapping/*", "/_calls/toolroom/*",
       "/_calls/cabinet/bench", "/_calls/corrections/correct_run",

@@ -10,7 +10,7 @@ import ./support/steps { as_seen, registered, set_thickness, shown, taken, used,
 test "an operator corrects their own count until it's sharpened" with scenarios, test_tabs {
   play(() => {
     (id, ann, bo) = (registered("H-1"), joined("ann"), joined("bo"))
-    run_id = used(ann, id, 1_200)
+    job_id = used(ann, id, 1_200)
     tab = ann.open_tab("/cutters/{id}")
     expect not tab.is_visible("Record sharpening H-1")
     tab.click("Correct job 1 on H-1")
@@ -20,10 +20,10 @@ test "an operator corrects their own count until it's sharpened" with scenarios,
     expect tab.texts(css(".log p"))[0]
       == "ann corrected their count from 1,200 gears to 120 gears, in job 1 of run 1"
 
-    recounting = Server.corrections.recount(id, run_id, Edit.of(120, 5))
+    recounting = Server.corrections.recount(id, job_id, Edit.of(120, 5))
     expect not bo.open_tab("/cutters/{id}").is_visible("Correct job 1 on H-1")
     expect bo.send(recounting) fails e and e.kind is :forbidden
-    _ = signed_in("admin").send(Server.toolroom.sharpen(id, run_id, 0.2, false))
+    _ = signed_in("admin").send(Server.toolroom.sharpen(id, job_id, 0.2, false))
     expect ann.send(recounting) fails e and e.message.contains("has already been sharpened")
     tab.reload()
     expect tab.texts(css(".job")) == ["ann cut 120 gears"] and tab.count(css(".jobs button")) == 0
@@ -31,7 +31,7 @@ test "an operator corrects their own count until it's sharpened" with scenarios,
     // The toolroom still can, but not over a count that it hasn't seen.
     lead = signed_in("admin")
     expect lead.send(recounting) == 5
-    expect lead.send(Server.corrections.recount(id, run_id, Edit.of(120, 6))) fails e
+    expect lead.send(Server.corrections.recount(id, job_id, Edit.of(120, 6))) fails e
       and e.code == "changed_elsewhere"
     tab.reload()
     expect tab.texts(css(".log p"))[0]
@@ -128,8 +128,8 @@ test "whatever has become of a cutter, the toolroom can correct each job that it
     with scenarios, test_tabs {
   play(() => {
     (id, lead, ann) = (registered("H-1"), signed_in("admin"), joined("ann"))
-    first_run = used(ann, id, 100)
-    _ = lead.send(Server.toolroom.sharpen(id, first_run, 0.2, false))
+    run_id = used(ann, id, 100)
+    _ = lead.send(Server.toolroom.sharpen(id, run_id, 0.2, false))
     place = each("cabinet", "out", "waiting")
     if place == "out" { _ = taken(ann, id) }
     if place == "waiting" { _ = used(ann, id, 50) }

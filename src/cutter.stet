@@ -72,8 +72,8 @@ pub fn Sharpening.figures(self) -> Figures {
 }
 
 // Damage is a one-off, so it says nothing about what a run usually costs. Nor does a run that cut
-// no gears.
-pub fn Sharpening.is_ordinary(self) -> Bool { not @was_damaged and @run.gears > 0 }
+// no gears. The page calls any other an ordinary run.
+pub fn Sharpening.is_counted(self) -> Bool { not @was_damaged and @run.gears > 0 }
 
 pub fn Sharpening.microns_per_gear(self) -> F64? {
   if @run.gears == 0 { none } else { F64(@ground.units) / F64(@run.gears) }

@@ -180,6 +180,6 @@ test "the largest and smallest figures can be shown" with scenarios, test_tabs {
     expect tab.texts(css(".totals .figure")).join(" ") == figures
     expect dots(tab, "measured").size == 2 and tab.count(css("circle.hollow")) == 0
     tab.visit("/wear")
-    expect dots(tab, "ordinary").size == 1
+    expect dots(tab, "counted").size == 1
   })
 }

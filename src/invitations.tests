@@ -52,15 +52,15 @@ test "a link works exactly while those who sent it and gave its role could do so
     with scenarios {
   set_time_limit(3m)
   play(() => {
-    (admin, ids) = (signed_in("admin"), [invited("ann", :lead).1, invited("bo", :lead).1])
+    (first_lead, ids) = (signed_in("admin"), [invited("ann", :lead).1, invited("bo", :lead).1])
     pending = every_kind_of_invitation()
     id = ids[each(0, 1)]
     match each<Fate>(:becomes(:toolroom), :becomes(:operator), :disabled, :enabled_again) {
-      :becomes(role) => admin.send(Server.people.set_role(id, role))
-      :disabled => admin.send(Server.people.set_disabled(id, true))
+      :becomes(role) => first_lead.send(Server.people.set_role(id, role))
+      :disabled => first_lead.send(Server.people.set_disabled(id, true))
       :enabled_again => {
-        admin.send(Server.people.set_disabled(id, true))
-        admin.send(Server.people.set_disabled(id, false))
+        first_lead.send(Server.people.set_disabled(id, true))
+        first_lead.send(Server.people.set_disabled(id, false))
       }
     }
 
@@ -114,10 +114,10 @@ test "deleting an invitation ends its link and frees its address" with scenarios
 test "a lapsed invitation can be sent again, and once accepted it outlasts its sender"
     with scenarios, test_tabs {
   play(() => {
-    (admin, tess_id, bo_id) =
+    (first_lead, tess_id, bo_id) =
       (signed_in("admin"), invited("tess", :toolroom).1, invited("bo", :toolroom).1)
     _ = sent("tess", "cy", :operator)
-    admin.send(Server.people.set_disabled(tess_id, true))
+    first_lead.send(Server.people.set_disabled(tess_id, true))
 
     // Asking for a new link doesn't get round it.
     tab = open_tab("/reset#{code_on_request("cy")}")
@@ -126,7 +126,7 @@ test "a lapsed invitation can be sent again, and once accepted it outlasts its s
     expect tab.is_visible("This invitation no longer stands. Ask the toolroom to invite you again.")
 
     anonymous().send(Server.reset.set_password(sent("bo", "cy", :operator).code, "a-password"))
-    admin.send(Server.people.set_disabled(bo_id, true))
+    first_lead.send(Server.people.set_disabled(bo_id, true))
     anonymous().send(Server.reset.set_password(code_on_request("cy"), "a-password"))
     expect signed_in("cy").send(Server.account.me()).role is :operator
   })

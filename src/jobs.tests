@@ -20,7 +20,7 @@ fn put_back_sharp(tab: BrowserTab, gears: Str) {
   tab.click("Put back still sharp H-1")
 }
 
-fn wear_dots(viewer: TestClient) -> Int { dots(viewer.open_tab("/wear"), "ordinary").size }
+fn wear_dots(viewer: TestClient) -> Int { dots(viewer.open_tab("/wear"), "counted").size }
 
 test "a cutter that's put back still sharp is ready, with less left" with scenarios, test_tabs {
   play(() => {

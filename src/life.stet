@@ -7,7 +7,7 @@ import ./meaning { fits, is_young, spare_microns, sums_in, sums_of, sums_of_type
 // type's history.
 const own_runs_needed = 3
 
-// The totals of some ordinary runs, from which the averages come.
+// The totals of some counted runs, from which the averages come.
 pub data Tally { runs: Size = 0, gears: Size = 0, ground: Mm = 0 } where runs == 0 or ground > 0
 
 pub fn tally_of(sharpenings: [Sharpening]) -> Tally {
@@ -16,7 +16,7 @@ pub fn tally_of(sharpenings: [Sharpening]) -> Tally {
 
   var total = Tally {}
   for sharpening in sharpenings {
-    if not sharpening.is_ordinary() { continue }
+    if not sharpening.is_counted() { continue }
     total = total.plus(Tally { runs: 1, gears: sharpening.run.gears, ground: sharpening.ground })
   }
 

@@ -52,9 +52,9 @@ test "only the toolroom scraps, and not a cutter that's out or has changed" with
     (id, lead, ann) = (registered("H-1"), signed_in("admin"), joined("ann"))
     scrapping = Server.scrapping.scrap(as_seen(lead, id), "Lost")
     expect ann.send(scrapping) fails e and e.kind is :forbidden
-    run_id = taken(ann, id)
+    job_id = taken(ann, id)
     expect lead.send(scrapping) fails e and e.message == "H-1 is out. Hand it in first."
-    ann.send(Server.floor.put_back(id, run_id))
+    ann.send(Server.floor.put_back(id, job_id))
     expect lead.send(scrapping) fails e and e.code == "changed_elsewhere"
 
     lead.send(Server.scrapping.scrap(as_seen(lead, id), "Lost"))

@@ -82,11 +82,11 @@ fn supply_of(group: CutterType, now: Moment) -> Supply {
   // A type that was scrapped without ever being used has no pace to wait for.
   jobs = group.cutters.flat_map(saved => saved.jobs())
   is_all_scrapped = group.cutters.all(saved => saved.is_scrapped())
-  counted: Int? = if jobs.is_empty() and is_all_scrapped { 0 } else { gears_per_week(jobs, now) }
+  from_jobs: Int? = if jobs.is_empty() and is_all_scrapped { 0 } else { gears_per_week(jobs, now) }
 
   // A cutter that's out is in use, though its gears aren't known until the job ends.
   is_any_out = group.cutters.any(saved => saved.place is :out(_))
-  pace: Int? = if counted == 0 and is_any_out { none } else { counted }
+  pace: Int? = if from_jobs == 0 and is_any_out { none } else { from_jobs }
 
   Supply {
     name: group.name,

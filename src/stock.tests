@@ -175,11 +175,11 @@ test "a type is in use while one of its cutters is out" with scenarios, test_tab
     tab = ann.open_tab("/stock")
     expect rows(tab) == ["Worm | 1 | 1 | 400 | 0 | Not in use"]
 
-    run_id = taken(ann, id)
+    job_id = taken(ann, id)
     tab.reload()
     expect rows(tab) == ["Worm | 1 | 0 | 400 | – | Too soon to say"]
 
-    ann.send(Server.floor.hand_in(id, run_id, 120, ""))
+    ann.send(Server.floor.hand_in(id, job_id, 120, ""))
     tab.reload()
     expect rows(tab) == ["Worm | 1 | 0 | 300 | 10 | 30 weeks"]
   })

@@ -12,10 +12,10 @@ import ./support/steps { registered, shown, taken, used, work }
 test "the toolroom works through its queue, longest wait first" with scenarios, test_tabs {
   play(() => {
     (first, second, ann) = (registered("H-1"), registered("H-2"), joined("ann"))
-    slow_run = taken(ann, first)
+    slow_job = taken(ann, first)
     _ = used(ann, second, 1_200, note: "Chipped")
     wait(1m)
-    ann.send(Server.floor.hand_in(first, slow_run, 1, ""))
+    ann.send(Server.floor.hand_in(first, slow_job, 1, ""))
     tab = invited("tess", :toolroom).0.open_tab("/toolroom")
     expect tab.texts(css(".waiting h3")) == ["H-2", "H-1"]
     expect tab.texts(css(".job")) == ["ann cut 1,200 gears: Chipped", "ann cut 1 gear"]

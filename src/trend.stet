@@ -31,7 +31,7 @@ pub data Comparison { longest: Band, shorter: Band, percent: Int }
 const least_runs_in_band = 2
 const least_percent = 10
 
-// The ordinary runs in bands that are as even as they can be, shortest first. There are three if
+// The counted runs in bands that are as even as they can be, shortest first. There are three if
 // that's possible, and otherwise two, or else one that can't be compared with anything.
 pub fn bands(sharpenings: [Sharpening]) -> List<Band> {
   // There are bands to compare whenever the runs can be divided into shorter and longer ones.
@@ -60,7 +60,7 @@ pub fn bands(sharpenings: [Sharpening]) -> List<Band> {
 
   claim every i in 1..result.size { result[i - 1].longest < result[i].shortest }
 
-  runs = sharpenings.filter(it => it.is_ordinary()).sorted_by(it => it.run.gears)
+  runs = sharpenings.filter(it => it.is_counted()).sorted_by(it => it.run.gears)
   proof cuts_divide(sharpenings, runs)
   if cuts_in_three(runs) is some((first, second)) {
     proof holds_its_lengths(sharpenings, runs, 0, first)

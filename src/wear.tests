@@ -31,7 +31,7 @@ test "the chart plots a type's runs, and says what the long ones cost" with scen
       == ["Yes. Runs of 100–120 gears cost 50% more metal per gear than runs of 60–70 gears."]
     expect tab.texts(css(".x-tick")) == ["20", "40", "60", "80", "100", "120"]
     expect tab.texts(css(".y-tick")) == ["0", "1", "2", "3", "4", "5"]
-    expect dots(tab, "ordinary")
+    expect dots(tab, "counted")
       == ["0% 0%", "40% 60%", "80% 40%", "10% 33.3%", "50% 60%", "100% 40%"]
     expect dots(tab, "damaged") == ["20% 0%"]
     expect not tab.has_text(css(".legend"), "So does an average")

@@ -27,9 +27,9 @@ def add_used_cutter(cookie, number, type_name, lengths):
     }
     cutter = call("register/add", cookie, details=details)
     for gears in lengths:
-        run = take(cookie, cutter)
-        call("floor/hand_in", cookie, id=cutter, job_id=run, gears=gears, note="")
-        call("toolroom/sharpen", cookie, id=cutter, run_id=run, ground=0.3, was_damaged=False)
+        job = take(cookie, cutter)
+        call("floor/hand_in", cookie, id=cutter, job_id=job, gears=gears, note="")
+        call("toolroom/sharpen", cookie, id=cutter, run_id=job, ground=0.3, was_damaged=False)
 
 
 def add_hob(cookie, number):

@@ -20,8 +20,8 @@ view CabinetScreen(
   edit page_size: Int = 50,
 ) at "/" in Shell {
   live me = await Server.account.me()
-  live stock = await Server.cabinet.list()
-  live held = @stock.cutters.filter(it => it.loan?.is_mine == true)
+  live cabinet = await Server.cabinet.list()
+  live held = @cabinet.cutters.filter(it => it.loan?.is_mine == true)
   live query = Query {
     search: @search,
     filter: @filter,
@@ -41,7 +41,7 @@ view CabinetScreen(
       </button>
     }
   </header>
-  if not @stock.cutters.is_empty() { <Totals stock={@stock}/> }
+  if not @cabinet.cutters.is_empty() { <Totals cabinet={@cabinet}/> }
   if not @held.is_empty() {
     <section aria-label="With you">
       <h2>"With you"</h2>
@@ -50,7 +50,7 @@ view CabinetScreen(
       </div>
     </section>
   }
-  if @stock.cutters.is_empty() {
+  if @cabinet.cutters.is_empty() {
     <p class="empty">
       "The cabinet is empty. Cutters appear here once the toolroom registers them."
     </p>
@@ -58,7 +58,7 @@ view CabinetScreen(
     <section>
       <h2>"All cutters"</h2>
       <CutterTable
-        cutters={@stock.cutters}
+        cutters={@cabinet.cutters}
         query={@query}
         on.query={(@search, @filter, @sort, @page, @page_size) = value.parts()}
       />
@@ -67,20 +67,20 @@ view CabinetScreen(
   if @is_registering { <RegisterDialog on.close={@is_registering = false}/> }
 }
 
-view Totals(stock: Cabinet) {
-  left_out = "Leaves out {stock.unestimated.with_noun("cutter", "cutters")} with no history"
+view Totals(cabinet: Cabinet) {
+  left_out = "Leaves out {cabinet.unestimated.with_noun("cutter", "cutters")} with no history"
 
   <dl class="totals">
     <Figure
       label="Gears left in the cabinet"
-      value={stock.gears_left.with_commas()}
-      remark={if stock.unestimated > 0 { left_out } else { "" }}
+      value={cabinet.gears_left.with_commas()}
+      remark={if cabinet.unestimated > 0 { left_out } else { "" }}
       class="headline"
     />
     for status in [Status.ready, Status.out, Status.waiting, Status.worn_out] {
       <Figure
         label={words.status(status)}
-        value="{stock.cutters.count(it => it.status == status)}"
+        value="{cabinet.cutters.count(it => it.status == status)}"
       />
     }
   </dl>

@@ -24,7 +24,7 @@ pub view WearChart(chart: Chart) {
   >
     for point in chart.points {
       <circle
-        class="dot {if point.was_damaged { "damaged" } else { "ordinary" }}"
+        class="dot {if point.was_damaged { "damaged" } else { "counted" }}"
         cx="{x.across(F64(point.gears))}%"
         cy="{max(0.0, y.down(point.microns_per_gear))}%"
         r="5"
