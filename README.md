@@ -68,7 +68,7 @@ Take everything else as only tested. That includes what the page sends and shows
 - **The server is in src/.** Start with cutter.stet for the data, state.stet and rules.stet for the rules, and access.stet for who may do what. The requests that change a cutter are in register.stet, floor.stet, toolroom.stet, corrections.stet and scrapping.stet. The estimate is in life.stet, and the wear chart's groups, which the code calls bands, are in trend.stet. The terms that the claims use are in meaning.stet.
 - **The page is in site/,** and starts in site/src/app.stet. Its tables are extra/data_table, and its dialogs, toasts, tooltips and combobox are Stet's widgets. Stet has no part for charts, so those are drawn here. The wear screen's types are links and not widgets/tabs, so that each has an address.
 - **A module's tests are beside it,** as floor.tests is beside floor.stet. A subject that spans modules has a file of its own, such as calling_in.tests, jobs.tests, swaps.tests or thicknesses.tests. The scripts in test/ run the built server.
-- **Helpers that tests share are in src/support/.** Its accounts.tests makes people, steps.tests works cutters on a server, screens.tests reads and fills in screens, and samples.tests builds cutters with no server. `busy_workshop()` in workshop.tests fills a server for screenshots. Only `play`, which starts a scene, is in src/main.tests.
+- **Helpers that tests share are in src/support/.** Its accounts.tests makes people, steps.tests works cutters on a server, screens.tests reads and fills in screens, and samples.tests builds cutters with no server. `busy_workshop()` in workshop.tests fills a server for screenshots. A scene starts with `play`, from src/main.tests.
 
 ## Putting it online
 Stet's pages are experimental, and `stet doc KNOWN.pages` lists their known bugs.

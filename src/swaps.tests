@@ -1,5 +1,4 @@
 // Swapping a dull cutter for another. Which one it takes is also tested in replacement.tests.
-import calls
 import tasks
 import test_tabs { BrowserTab, css }
 import server/scenarios { TestClient, becomes_true, wait }

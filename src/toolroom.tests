@@ -1,5 +1,4 @@
 // Recording a grind. Calling a cutter in is tested in calling_in.tests.
-import calls
 import tasks
 import test_tabs { css }
 import server/scenarios { wait }
